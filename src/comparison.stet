@@ -1,0 +1,148 @@
+// Lays what a calculator used beside a rate's official values, to find the days that were wrong.
+// This has the register's main rules, as claims that are proved for every day.
+import ../share/amounts { Amount }
+import ./history
+import ./history { ChangeNumber, History, Revision }
+import ./timeline
+import ./timeline { Day, Run, Timeline }
+
+// Each number is that of the change which reviewed the day, or reopened it.
+pub type Standing = unreviewed | reviewed(ChangeNumber) | reopened(ChangeNumber)
+
+// `marks` has what analysts last said of each day, which a correction may since have overtaken.
+pub data Comparison { official: History, installed: History, marks: Timeline<Standing> }
+
+// All that's known about one day.
+pub data Finding { official: Amount?, installed: Amount?, standing: Standing }
+
+pub fn Finding.is_wrong(self) -> Bool {
+  @official is not none and @installed is not none and @official != @installed
+}
+
+// A day that has been reviewed stays in the list even if a correction makes it right, since the
+// work may have been redone with the value that was corrected.
+pub fn Finding.is_listed(self) -> Bool { @is_wrong() or @standing is not :unreviewed }
+
+pub fn Finding.needs_review(self) -> Bool { @is_listed() and @standing is not :reviewed(_) }
+
+// The plain definition, a day at a time, which the faster code below is proved to agree with.
+pub spec fn Comparison.on(self, day: Day) -> Finding {
+  last_changed = max(@official.last_changed.on(day), @installed.last_changed.on(day))
+  Finding {
+    official: @official.value_on(day),
+    installed: @installed.value_on(day),
+    standing: match @marks.on(day) {
+      :reviewed(review) if review < last_changed => :reopened(last_changed)
+      else => @marks.on(day)
+    },
+  }
+}
+
+pub fn Comparison.findings(self) -> Timeline<Finding> {
+  claim every day: Day { result.on(day) == @on(day) }
+
+  values = timeline.combine(@official.values(), @installed.values(), (a, b) => (a, b))
+  last_changed =
+    timeline.combine(@official.last_changed, @installed.last_changed, (a, b) => max(a, b))
+  standings = timeline.combine(@marks, last_changed, (mark, changed) => {
+    if mark is :reviewed(review) and changed > review { :reopened(changed) } else { mark }
+  })
+
+  timeline.combine(values, standings, ((official, installed), standing) => {
+    Finding { official, installed, standing }
+  })
+}
+
+// January 1, 1970. No entry can be dated before it.
+pub const first_day = 0
+
+// The stretches up to today that are wrong or have been reviewed, oldest first.
+pub fn Comparison.stretches(self, today: Day) -> List<Run<Finding>> {
+  // No wrong day is missed.
+  claim every day in first_day..=today {
+    if @differs_on(day) {
+      any stretch in result { stretch.first <= day <= stretch.last }
+    }
+  }
+
+  // Nor is a reopened one.
+  claim every day in first_day..=today {
+    if @on(day).standing is :reopened(_) {
+      any stretch in result { stretch.first <= day <= stretch.last }
+    }
+  }
+
+  // What a stretch says is true of each of its days, so no right day is called wrong.
+  claim every stretch in result {
+    every day in stretch.first..=stretch.last {
+      stretch.value == @on(day) and stretch.value.is_wrong() == @differs_on(day)
+    }
+  }
+
+  // No day is listed twice, or before it has come.
+  claim every i in 0..result.size {
+    every j in 0..i { result[j].last < result[i].first }
+  }
+
+  claim every stretch in result { stretch.first <= stretch.last <= today }
+
+  @findings().runs(first_day, today).filter(run => run.value.is_listed())
+}
+
+// The spec's own words, which don't go through `Finding.is_wrong`.
+spec fn Comparison.differs_on(self, day: Day) -> Bool {
+  @official.value_on(day) is some(official)
+    and @installed.value_on(day) is some(installed)
+    and installed != official
+}
+
+// Gives the marks after an analyst has set the standing of some days.
+pub fn Comparison.marked(self, first: Day, last: Day, standing: Standing) -> Timeline<Standing> {
+  require first <= last
+  claim every day: Day {
+    result.on(day) == if first <= day <= last { standing } else { @marks.on(day) }
+  }
+
+  timeline.combine(@marks, timeline.during(first, last), (mark, is_chosen) => {
+    if is_chosen { standing } else { mark }
+  })
+}
+
+// ## What a change does to a day
+// In each of these, `change` has to be newer than whatever has happened to the day so far.
+
+spec fn Comparison.is_older_than(self, change: ChangeNumber, day: Day) -> Bool {
+  @official.last_changed.on(day) < change
+    and @installed.last_changed.on(day) < change
+    and if @marks.on(day) is :reviewed(review) { review < change }
+}
+
+// Editing either history reopens a reviewed day if it changes that day's value, and otherwise
+// leaves the day alone. It never closes a day, even by putting an old value back.
+pub proof fn corrections_reopen_the_days_that_they_change(
+  before: Comparison,
+  after: Comparison,
+  change: ChangeNumber,
+  day: Day,
+) {
+  require before.is_older_than(change, day) and identical(before.marks, after.marks)
+  require history.is_stamped_on(day, before.official, after.official, change)
+  require history.is_stamped_on(day, before.installed, after.installed, change)
+
+  spec was = before.on(day)
+  spec now = after.on(day)
+  spec is_changed = was.official != now.official or was.installed != now.installed
+  claim if is_changed and was.standing is :reviewed(_) { now.standing == :reopened(change) }
+  claim if not is_changed { now == was }
+  claim if was.standing is :reopened(_) { now.needs_review() }
+  claim if was.standing is :unreviewed { now.standing is :unreviewed }
+}
+
+// A review closes the days that it covers, including those that had been reopened.
+pub proof fn a_review_closes_its_days(comparison: Comparison, change: ChangeNumber, day: Day) {
+  require comparison.official.last_changed.on(day) < change
+  require comparison.installed.last_changed.on(day) < change
+  require comparison.marks.on(day) == :reviewed(change)
+
+  claim not comparison.on(day).needs_review()
+}
