@@ -28,9 +28,13 @@ test "only an admin can tell what someone's email address is" with scenarios {
 }
 
 // A role is refused everything but what's listed, so a new route has to be added to one of these.
+const for_visitors = """
+  /_calls/account/join /_calls/account/sign_in /_calls/reset/* /_calls/session /_calls/sign_out
+  """
+
 const for_everyone = """
-  /_calls/* except /_calls/account/* /_calls/reset/* /_calls/session /_calls/sign_out
-  /_calls/rates/list
+  /_calls/* except {for_visitors} /_calls/account/*
+  /_calls/journal/list /_calls/rates/list
   """
 
 const for_analysts = "/_calls/rates/*"
@@ -52,7 +56,7 @@ fn set_up_team(name: Str) -> Customer {
       (developer, for_everyone),
       (viewer, for_everyone),
       (admin, "{for_everyone} /_calls/people/*"),
-      (leaver, "/_calls/rates/* /_calls/account/me"),
+      (leaver, "/_calls/* except {for_visitors}"),
     ],
   }
 }

@@ -7,8 +7,8 @@ import ./timeline { Day, Timeline }
 pub type ChangeNumber = Int
 
 pub data Entry {
-  value: Amount?,  // It's none if a calculator stopped using the rate.
-  source: Text = "",  // The decree or the release.
+  value: Amount?,          // It's none if a calculator stopped using the rate.
+  source: Text = "",       // The decree or the release.
   announced: Day? = none,  // Only an official value has this.
 }
 

@@ -4,6 +4,7 @@ import unicode
 import server/backend { Tx, User }
 import ../share/amounts { Unit }
 import ./access
+import ./journal
 import ./state { Description, Name, Rate, RateId, State }
 
 pub data RateDetails { name: Name, unit: Unit = :percent, description: Description = "" }
@@ -22,7 +23,7 @@ export query list(_user: User, db: State) -> List<ListedRate> {
 export mutation add(edit db: State, edit tx: Tx, details: RateDetails) -> RateId {
   access.permit(tx.role, :edit_official)
   id = RateId(tx.new_id())
-  save(edit db, id, details)
+  save(edit db, tx, id, details)
   id
 }
 
@@ -34,16 +35,20 @@ export mutation update(
 ) -> RateDetails {
   access.permit(tx.role, :edit_official)
   details = change.over(RateDetails(access.rate(db, id)))
-  save(edit db, id, details)
+  save(edit db, tx, id, details)
   details
 }
 
-fn save(edit db: State, id: RateId, details: RateDetails) {
+fn save(edit db: State, tx: Tx, id: RateId, details: RateDetails) {
   namesake = db.rates.find(it => it.name, unicode.name_key(details.name))
   if namesake is some((other_id, _)) and other_id != id {
     fail calls.invalid("There's already a rate with that name.", field: "name")
   }
 
   RateDetails { name, unit, description } = details
-  db.rates.put(id, Rate { name, unit, description })
+  (was, now) = (db.rates.get(id), Rate { name, unit, description })
+  if was == now { return }
+
+  db.rates.put(id, now)
+  journal.record(edit db, tx, :rate(was, now), rate: id)
 }

@@ -1,9 +1,12 @@
-// What the server saves, and the rules that every change has to follow.
+// What the server saves. rules.stet says how that may change.
+part rules
+
 import unicode
 import server/members
 import server/saved_state
 import server/store
 import ../share/amounts { Unit }
+import ./history { ChangeNumber }
 import ./roles { Role }
 
 pub type RateId = distinct Text
@@ -26,14 +29,24 @@ pub RateIndexes is store.Indexes<RateId, Rate> {
   fn add_keys(edit self, _id: RateId, rate: Rate) { @name.add_unique(unicode.name_key(rate.name)) }
 }
 
+// In each pair, `was` is none for something new.
+pub type Event = | rate(was: Rate?, now: Rate)
+
+// An entry in the journal. `note` is the author's reason.
+pub data Change { at: Moment, author_id: Text, event: Event, rate: RateId?, note: Text }
+
 // Everyone who has been invited may read all of these rows, so none of them is private.
 pub type State {
   // By user id. Show these to others, and not email addresses.
   pub names: store.Table<Text, UserName> = store.Table(),
   pub rates: store.Table<RateId, Rate, store.InMemory, RateIndexes> = store.Table(),
+  pub journal: store.Table<ChangeNumber, Change> = store.Table(),
 }
 
 pub State is store.Tables
+
+// The number that the change which is being made will have in the journal.
+pub fn State.next_change(self) -> ChangeNumber { @journal.size() + 1 }
 
 pub const database = saved_state.Database<State>.new()
 
@@ -46,29 +59,4 @@ pub const store_options: saved_state.Options = saved_state.Options {
     // the rest.
     top_role: Role.admin.rank(),
   },
-}
-
-pub State is saved_state.Stored {
-  keeps_members = true
-  keeps_jobs = true
-  staff_role = Role.admin.rank()  // The lowest rank for an export that takes `Staff`.
-
-  // This runs after every change. If a rule is broken, nothing is saved. A rule that has a
-  // `proved require` is also proved of every mutation, including any that's added later.
-  fn rules(before: State, after: State, edit tx: saved_state.Tx) {
-    State { names, rates } = after
-    is_analyst = tx.role == Role.analyst.rank()
-
-    only_own_name = names.all_changes(before.names, (member_id, _, _) => member_id == tx.user_id)
-    tx.guard_rule(
-      "only an admin can set someone else's name",
-      only_own_name or tx.role >= Role.admin.rank(),
-    )
-
-    kept_official = tx.keeps_rule(
-      "only an analyst changes rates",
-      rates.all_changes(before.rates, (_, _, _) => is_analyst),
-    )
-    proved require kept_official
-  }
 }

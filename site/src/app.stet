@@ -3,6 +3,7 @@ import calls { CallError }
 import site
 import ./layout { Layout }
 import ./account_screen
+import ./journal_screen
 import ./people_screen
 import ./rates_screen
 import ./reset_screens

@@ -3,11 +3,17 @@
 
 const iva = Rate { name: "IVA", unit: :percent, description: "" }
 
+fn change_by(author_id: Str) -> Change {
+  Change { at: Moment.epoch(), author_id, event: :rate(none, iva), rate: none, note: "" }
+}
+
 // Returns the rule that Ann would break by this edit, in a register that has one rate.
 fn broken_rule(role: Role, make_edit: fn(edit State)) -> Text? {
   var before = State {}
   before.rates.insert("iva", iva)
+  before.journal.insert(1, change_by("bo"))
   var after = copy before, tx = saved_state.fake_tx("ann", Moment.epoch(), role.rank())
+  after.journal.insert(2, change_by("ann"))
   make_edit(edit after)
   saved_state.run_rules(before, after, edit tx)
   tx.broken_rule.map(error => "{error.text()}")
@@ -23,4 +29,24 @@ test "only an admin can set someone else's name" {
 test "only an analyst changes rates" (role: Role) {
   broken = broken_rule(role, db => db.rates.put("iva", Rate { ..iva, name: "VAT" }))
   expect broken == if role is :analyst { none } else { "only an analyst changes rates" }
+}
+
+test "the journal is never edited" {
+  expect broken_rule(:admin, db => db.journal.put(1, change_by("ann")))
+    == "the journal is never edited"
+  expect broken_rule(:admin, db => db.journal.remove(1)) == "the journal is never edited"
+}
+
+test "a change is recorded under its author's name" {
+  expect broken_rule(:admin, db => db.journal.put(2, change_by("bo")))
+    == "a change is recorded under its author's name"
+}
+
+test "every change is in the journal" {
+  broken = broken_rule(:analyst, db => {
+    db.rates.put("iva", Rate { ..iva, name: "VAT" })
+    db.journal.remove(2)
+  })
+
+  expect broken == "every change is in the journal"
 }

@@ -1,0 +1,47 @@
+// The record of who changed what, and when. Its entries number the changes.
+import server/backend { Tx, User }
+import ./account
+import ./deeds
+import ./history { ChangeNumber }
+import ./labels
+import ./labels { RateLabel }
+import ./state { Change, Event, RateId, State }
+
+pub fn record(edit db: State, tx: Tx, event: Event, rate: RateId? = none, note: Str = "") {
+  change = Change { at: tx.now, author_id: tx.user_id, event, rate, note }
+  db.journal.insert(db.next_change(), change)
+}
+
+pub data ListedChange {
+  key number: ChangeNumber,
+  at: Moment,
+  author: Text,
+  deed: Text,
+  rate: RateLabel?,
+  note: Text,
+}
+
+// `next` is what to pass as `before` for the following page, if there is one.
+pub data JournalPage { changes: List<ListedChange>, next: Text? }
+
+const page_size = 40
+
+// Gives the newest changes first, either all of them or those about one rate.
+export query list(_user: User, db: State, rate: RateId?, before: Text?) -> JournalPage {
+  page = db.journal.all().reversed().page(before else "", page_size, (number, change) => {
+    if rate is none or change.rate == rate { listed(db, number, change) } else { none }
+  })
+
+  JournalPage { changes: page.items, next: page.next }
+}
+
+fn listed(db: State, number: ChangeNumber, change: Change) -> ListedChange {
+  ListedChange {
+    number,
+    at: change.at,
+    author: account.name_of(db, change.author_id),
+    deed: deeds.describe(change.event),
+    rate: change.rate.map(id => labels.rate(db, id)),
+    note: change.note,
+  }
+}

@@ -1,0 +1,39 @@
+import calls { Edit }
+import test_tabs { css }
+import server/scenarios
+import ./main { play }
+import ./people { invited }
+import ./rates { RateDetails }
+
+test "the journal says who did what, and can be narrowed to one rate" with scenarios, test_tabs {
+  play(() => {
+    ((ana, _), (vera, _)) = (invited("ana", :analyst), invited("vera"))
+    expect vera.open_tab("/journal").is_visible("Nothing has been recorded yet.")
+
+    (vat, iva) = (RateDetails { name: "VAT" }, RateDetails { name: "IVA" })
+    id = ana.send(Server.rates.add(vat))
+    _ = ana.send(Server.rates.add(RateDetails { name: "UMA" }))
+    _ = ana.send(Server.rates.update(id, Edit.of(vat, iva)))
+    _ = ana.send(Server.rates.update(id, Edit.of(iva, iva)))  // This changes nothing.
+
+    tab = vera.open_tab("/journal")
+    expect tab.texts(css(".subject")) == ["IVA", "UMA", "IVA"]
+    expect tab.has_text(css(".journal small"), "#3 · Mar 1, 2027, 3:0")
+    tab.visit("/journal?rate={id}")
+    expect tab.texts(css(".deed")) == ["ana renamed “VAT” to “IVA”.", "ana added the rate."]
+  })
+}
+
+test "the second page starts where the first one ends" with scenarios, test_tabs {
+  play(() => {
+    (ana, _) = invited("ana", :analyst)
+    for number in 1..=42 {
+      _ = ana.send(Server.rates.add(RateDetails { name: "Rate {number}" }))
+    }
+
+    tab = ana.open_tab("/journal")
+    expect tab.texts(css(".subject")).last() == "Rate 3"
+    tab.click("Older changes")
+    expect tab.texts(css(".subject")) == ["Rate 2", "Rate 1"]
+  })
+}
