@@ -1,6 +1,8 @@
 // Who may do what. Everyone who has been invited may read the whole register, and each mutation
 // begins by asking `permit`. If one forgets, `State.rules` still stops it.
 import calls
+import time { Date }
+import ./history { Entry, History }
 import ./roles
 import ./roles { Role }
 import ./state { Rate, RateId, State }
@@ -35,4 +37,15 @@ pub fn permit(rank: Int, action: Action) {
 
 pub fn rate(db: State, id: RateId) -> Rate {
   db.rates.get(id) else fail calls.not_found("There's no such rate.")
+}
+
+pub fn official(db: State, id: RateId) -> History {
+  _ = rate(db, id)
+  db.official_of(id)
+}
+
+// The entry that someone wants to correct or withdraw.
+pub fn entry(history: History, from: Date) -> Entry {
+  history.entry_from(from)
+    else fail calls.invalid("Someone has just moved or withdrawn that entry.")
 }

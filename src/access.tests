@@ -34,10 +34,10 @@ const for_visitors = """
 
 const for_everyone = """
   /_calls/* except {for_visitors} /_calls/account/*
-  /_calls/journal/list /_calls/rates/list
+  /_calls/journal/list /_calls/rates/list /_calls/rates/one
   """
 
-const for_analysts = "/_calls/rates/*"
+const for_analysts = "/_calls/rates/* /_calls/official/*"
 
 fn set_up_team(name: Str) -> Customer {
   admin = signed_in("admin")

@@ -2,7 +2,7 @@
 // This has the register's main rules, as claims that are proved for every day.
 import ../share/amounts { Amount }
 import ./history
-import ./history { ChangeNumber, History, Revision }
+import ./history { ChangeNumber, History }
 import ./timeline
 import ./timeline { Day, Run, Timeline }
 

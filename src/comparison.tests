@@ -1,6 +1,7 @@
 // A slow model keeps one cell for each day, and reopens days by walking over them. It knows nothing
 // of timelines or of the numbers of changes.
-import ./history { Entry }
+import ../share/days
+import ./history { Entry, Revision }
 
 const last_day = 9
 
@@ -62,6 +63,10 @@ fn Comparison.revise(edit self, side: Side, revision: Revision, number: ChangeNu
   edited = edited.revised(revision, number)
 }
 
+fn entry(day: Int, value: Value) -> Entry {
+  Entry { from: days.date_of(day), value: value.amount() }
+}
+
 fn played(changes: [Change]) -> Comparison {
   var comparison = Comparison {
     official: History.blank(),
@@ -72,11 +77,10 @@ fn played(changes: [Change]) -> Comparison {
   for index, change in changes {
     number = index + 1
     match change {
-      :enter(side, day, value) =>
-        comparison.revise(side, :add(day, Entry { value: value.amount() }), number)
+      :enter(side, day, value) => comparison.revise(side, :add(entry(day, value)), number)
       :move(side, from, to, value) =>
-        comparison.revise(side, :correct(from, to, Entry { value: value.amount() }), number)
-      :withdraw(side, day) => comparison.revise(side, :withdraw(day), number)
+        comparison.revise(side, :correct(entry(from, value), entry(to, value)), number)
+      :withdraw(side, day) => comparison.revise(side, :withdraw(entry(day, :low)), number)
       :review(a, b) => comparison.marks = comparison.marked(min(a, b), max(a, b), :reviewed(number))
     }
   }

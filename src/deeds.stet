@@ -1,11 +1,15 @@
 // Puts the journal's entries into words.
+import ../share/amounts { Unit }
+import ../share/days
+import ./history { Entry, Revision }
 import ./state { Event, Rate }
 
 // What the author did, to follow their name.
-pub fn describe(event: Event) -> Text {
+pub fn describe(event: Event, unit: Unit) -> Text {
   match event {
     :rate(none, _) => "added the rate"
     :rate(some(was), now) => rate_edit(was, now)
+    :official(revision) => official_edit(revision, unit)
   }
 }
 
@@ -18,4 +22,23 @@ fn rate_edit(was: Rate, now: Rate) -> Text {
 
   if was.description != now.description { edits.push("edited the description") }
   edits.join(" and ")
+}
+
+fn official_edit(revision: Revision, unit: Unit) -> Text {
+  match revision {
+    :add(entry) => "entered the official value {terms(entry, unit)}"
+    :correct(was, now) => "corrected the official value {terms(was, unit)} to {terms(now, unit)}"
+    :withdraw(entry) => "withdrew the official value {terms(entry, unit)}"
+  }
+}
+
+// All that an entry says, so that the journal keeps whatever a correction replaces.
+fn terms(entry: Entry, unit: Unit) -> Text {
+  value = entry.value.map(amount => unit.show(amount)) else "no value"
+  var details = List<Text>()
+  if not entry.source.is_blank() { details.push(entry.source) }
+  if entry.announced is some(day) { details.push("announced {days.show(day)}") }
+
+  main = "{value} from {days.show(entry.from)}"
+  if details.is_empty() { main } else { "{main} ({details.join(", ")})" }
 }

@@ -1,15 +1,22 @@
 // What a value has been on each day: either a rate's official value, or what one calculator used.
+import time { Date }
+import server/store
 import ../share/amounts { Amount }
+import ../share/days { EntryDate }
 import ./timeline
 import ./timeline { Day, Timeline }
 
 // Changes are numbered from 1 in the order that they're made, and 0 comes before them all.
 pub type ChangeNumber = Int
 
+pub type Source = Text where it.char_count() <= 200, "Keep this to 200 characters."
+
+// A value, and the day that it began. No two entries in a history begin on the same day.
 pub data Entry {
-  value: Amount?,          // It's none if a calculator stopped using the rate.
-  source: Text = "",       // The decree or the release.
-  announced: Day? = none,  // Only an official value has this.
+  from: EntryDate,
+  value: Amount?,                // It's none if a calculator stopped using the rate.
+  source: Source = "",           // The decree or the release.
+  announced: EntryDate? = none,  // Only an official value has this.
 }
 
 // `last_changed` has, for each day, the last change that gave that day a different value. A review
@@ -19,6 +26,8 @@ pub type History {
   pub readonly entries: Timeline<Entry?> = timeline.always(none),
   pub readonly last_changed: Timeline<ChangeNumber> = timeline.always(0),
 }
+
+pub History is store.Row
 
 pub fn History.blank() -> History { History {} }
 
@@ -30,23 +39,41 @@ pub fn History.values(self) -> Timeline<Amount?> {
   @entries.map(entry => entry?.value)
 }
 
-pub fn History.has_entry_on(self, day: Day) -> Bool { @entries.step_on(day) is not none }
+pub fn History.entry_from(self, from: Date) -> Entry? { try @entries.step_on(from.day_number()) }
 
-// One edit to a history. An entry is known by its first day, and a correction can move it.
-pub type Revision =
-  | add(from: Day, entry: Entry)
-  | correct(was_from: Day, from: Day, entry: Entry)
-  | withdraw(from: Day)
+// Oldest first.
+pub fn History.list(self) -> List<Entry> { @entries.steps.filter_map(step => step.value) }
+
+// One edit to a history. A correction can also move an entry to another day.
+pub type Revision = add(Entry) | correct(was: Entry, now: Entry) | withdraw(Entry)
+
+pub fn Revision.added(self) -> Entry? {
+  match self {
+    :add(entry) | :correct(_, entry) => entry
+    :withdraw(_) => none
+  }
+}
+
+fn Revision.removed(self) -> Entry? {
+  match self {
+    :withdraw(entry) | :correct(entry, _) => entry
+    :add(_) => none
+  }
+}
+
+// The day on which the revision would overwrite an entry that it isn't about, if there is one.
+pub fn History.clash_with(self, revision: Revision) -> Date? {
+  from = (try revision.added()).from
+  if @entry_from(from) is not none and revision.removed()?.from != from { from } else { none }
+}
 
 // This is the only way to change a history.
 pub fn History.revised(self, revision: Revision, change: ChangeNumber) -> History {
   claim every day: Day { is_stamped_on(day, self, result, change) }
 
-  entries = match revision {
-    :add(from, entry) => @entries.with_step(from, entry)
-    :correct(was_from, from, entry) => @entries.without_step(was_from).with_step(from, entry)
-    :withdraw(from) => @entries.without_step(from)
-  }
+  var entries = copy @entries
+  if revision.removed() is some(entry) { entries = entries.without_step(entry.from.day_number()) }
+  if revision.added() is some(entry) { entries = entries.with_step(entry.from.day_number(), entry) }
 
   differs = timeline.combine(@entries, entries, (was, now) => was?.value != now?.value)
   last_changed = timeline.combine(differs, @last_changed, (is_different, earlier) => {

@@ -36,12 +36,13 @@ export query list(_user: User, db: State, rate: RateId?, before: Text?) -> Journ
 }
 
 fn listed(db: State, number: ChangeNumber, change: Change) -> ListedChange {
+  rate = change.rate.map(id => labels.rate(db, id))
   ListedChange {
     number,
     at: change.at,
     author: account.name_of(db, change.author_id),
-    deed: deeds.describe(change.event),
-    rate: change.rate.map(id => labels.rate(db, id)),
+    deed: deeds.describe(change.event, rate?.unit else :number),
+    rate,
     note: change.note,
   }
 }

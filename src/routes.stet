@@ -4,6 +4,7 @@ import server/http
 import ./account
 import ./account_mail
 import ./journal
+import ./official
 import ./people
 import ./rates
 import ./reset
@@ -19,6 +20,7 @@ pub fn config() -> http.Config {
 pub fn add(edit router: backend.Router) {
   account.add_routes(edit router)
   journal.add_routes(edit router)
+  official.add_routes(edit router)
   people.add_routes(edit router)
   rates.add_routes(edit router)
   reset.add_routes(edit router)

@@ -9,7 +9,7 @@ pub State is saved_state.Stored {
 
   fn rules(before: State, after: State, edit tx: saved_state.Tx) {
     // A new table won't compile until it's listed here.
-    State { names, rates, journal } = after
+    State { names, rates, official, journal } = after
 
     // ## Who may change what
     only_own_name = names.all_changes(before.names, (member_id, _, _) => member_id == tx.user_id)
@@ -20,8 +20,24 @@ pub State is saved_state.Stored {
 
     is_analyst = tx.role == Role.analyst.rank()
     keeps_official = rates.all_changes(before.rates, (_, _, _) => false)
-    kept_official = tx.keeps_rule("only an analyst changes rates", is_analyst or keeps_official)
+      and official.all_changes(before.official, (_, _, _) => false)
+    kept_official =
+      tx.keeps_rule("only an analyst changes official values", is_analyst or keeps_official)
     proved require kept_official
+
+    // ## Corrections
+    stamps_days = official.all_changes(before.official, (_, was, now) => {
+      is_revision(was, now, before.next_change())
+    })
+
+    kept_stamps = tx.keeps_rule("a correction reopens just the days that it changes", stamps_days)
+    proved require kept_stamps
+
+    keeps_units = rates.all_changes(before.rates, (id, was, now) => {
+      was is none or was?.unit == now?.unit or not before.has_values(id)
+    })
+
+    tx.guard_rule("a rate with values keeps its unit", keeps_units)
 
     // ## The journal
     only_adds = journal.all_old_rows(before.journal, _ => false)
@@ -36,4 +52,9 @@ pub State is saved_state.Stored {
     kept_record = tx.keeps_rule("every change is in the journal", is_recorded)
     proved require kept_record
   }
+}
+
+// A history is never removed, and a change stamps its number on just the days that it alters.
+fn is_revision(was: History?, now: History?, change: ChangeNumber) -> Bool {
+  now is some(after) and history.is_stamped(was else History.blank(), after, change)
 }

@@ -1,5 +1,7 @@
 // These tests break each rule in `State.rules` on purpose. The mutations never do, so nothing else
 // would notice if a rule were weakened or removed.
+import time
+import ./history { Entry }
 
 const iva = Rate { name: "IVA", unit: :percent, description: "" }
 
@@ -7,10 +9,13 @@ fn change_by(author_id: Str) -> Change {
   Change { at: Moment.epoch(), author_id, event: :rate(none, iva), rate: none, note: "" }
 }
 
-// Returns the rule that Ann would break by this edit, in a register that has one rate.
+// Returns the rule that Ann would break by this edit, in a register where IVA has a value and
+// the UMA has none.
 fn broken_rule(role: Role, make_edit: fn(edit State)) -> Text? {
   var before = State {}
   before.rates.insert("iva", iva)
+  before.rates.insert("uma", Rate { ..iva, name: "UMA" })
+  before.official.insert("iva", begun_by(1))
   before.journal.insert(1, change_by("bo"))
   var after = copy before, tx = saved_state.fake_tx("ann", Moment.epoch(), role.rank())
   after.journal.insert(2, change_by("ann"))
@@ -26,9 +31,27 @@ test "only an admin can set someone else's name" {
     == "only an admin can set someone else's name"
 }
 
-test "only an analyst changes rates" (role: Role) {
-  broken = broken_rule(role, db => db.rates.put("iva", Rate { ..iva, name: "VAT" }))
-  expect broken == if role is :analyst { none } else { "only an analyst changes rates" }
+const sixteen = Entry { from: time.Date { year: 1970, month: 1, day: 1 }, value: 16 }
+
+// A history that has been given one entry by this change.
+fn begun_by(change: ChangeNumber) -> History { History.blank().revised(:add(sixteen), change) }
+
+test "only an analyst changes official values" (role: Role) {
+  expected: Text? = if role is :analyst { none } else { "only an analyst changes official values" }
+  expect broken_rule(role, db => db.rates.put("iva", Rate { ..iva, name: "VAT" })) == expected
+  expect broken_rule(role, db => db.official.put("uma", begun_by(2))) == expected
+}
+
+test "a correction reopens just the days that it changes" {
+  rule = "a correction reopens just the days that it changes"
+  expect broken_rule(:analyst, db => db.official.put("uma", begun_by(1))) == rule
+  expect broken_rule(:analyst, db => db.official.put("iva", begun_by(2))) == rule
+  expect broken_rule(:analyst, db => db.official.remove("iva")) == rule
+}
+
+test "a rate with values keeps its unit" {
+  expect broken_rule(:analyst, db => db.rates.put("iva", Rate { ..iva, unit: :pesos }))
+    == "a rate with values keeps its unit"
 }
 
 test "the journal is never edited" {

@@ -6,7 +6,8 @@ import server/members
 import server/saved_state
 import server/store
 import ../share/amounts { Unit }
-import ./history { ChangeNumber }
+import ./history
+import ./history { ChangeNumber, History, Revision }
 import ./roles { Role }
 
 pub type RateId = distinct Text
@@ -20,6 +21,10 @@ pub type Name = Text
 
 pub type Description = Text where it.char_count() <= 500, "Keep this to 500 characters."
 
+pub type Note = Text
+  where not it.is_blank() and it.char_count() <= 1_000,
+    "Say a few words, in up to 1,000 characters."
+
 // A rate or a limit that calculators use, such as the general rate of IVA.
 pub data Rate { name: Name, unit: Unit, description: Description }
 
@@ -29,8 +34,9 @@ pub RateIndexes is store.Indexes<RateId, Rate> {
   fn add_keys(edit self, _id: RateId, rate: Rate) { @name.add_unique(unicode.name_key(rate.name)) }
 }
 
-// In each pair, `was` is none for something new.
-pub type Event = | rate(was: Rate?, now: Rate)
+pub type Event =
+  | rate(was: Rate?, now: Rate)  // `was` is none for a new one.
+  | official(Revision)
 
 // An entry in the journal. `note` is the author's reason.
 pub data Change { at: Moment, author_id: Text, event: Event, rate: RateId?, note: Text }
@@ -40,6 +46,7 @@ pub type State {
   // By user id. Show these to others, and not email addresses.
   pub names: store.Table<Text, UserName> = store.Table(),
   pub rates: store.Table<RateId, Rate, store.InMemory, RateIndexes> = store.Table(),
+  pub official: store.Table<RateId, History> = store.Table(),
   pub journal: store.Table<ChangeNumber, Change> = store.Table(),
 }
 
@@ -47,6 +54,11 @@ pub State is store.Tables
 
 // The number that the change which is being made will have in the journal.
 pub fn State.next_change(self) -> ChangeNumber { @journal.size() + 1 }
+
+pub fn State.official_of(self, rate: RateId) -> History { @official.get(rate) else History.blank() }
+
+// Whether a value has ever been recorded for the rate, even one that has been withdrawn since.
+pub fn State.has_values(self, rate: RateId) -> Bool { @official.has(rate) }
 
 pub const database = saved_state.Database<State>.new()
 

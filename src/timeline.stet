@@ -3,6 +3,7 @@
 // The register is made of these. Each operation claims what its result is on every day, so the
 // rules can be stated a day at a time, while the work only grows with the number of changes.
 import time
+import server/store
 
 // The number of days since January 1, 1970.
 pub type Day = Int
@@ -12,6 +13,8 @@ pub data Step<T> { from: time.DayNumber, value: T }
 // `initial` holds before the first step, and the last step holds from then on.
 pub type Timeline<T> { pub readonly initial: T, pub readonly steps: List<Step<T>> }
   where are_in_order(steps)
+
+pub Timeline<T: store.Row> is store.Row
 
 fn are_in_order<T>(steps: [Step<T>]) -> Bool {
   claim result == every i in 0..steps.size {

@@ -1,0 +1,110 @@
+import server/scenarios
+import ./main { play }
+import ./people { invited }
+import ./rates { RateDetails }
+import ./team { Team, date }
+
+with scenarios
+
+test "the list has each rate's value today, and its next" {
+  play(() => {
+    team = Team()
+    iva = team.add_rate("IVA")
+    team.enter(iva, "2027-04-01", 19)
+    team.enter(iva, "2027-03-02", 18)
+    team.enter(iva, "2027-03-01", 17)
+    team.enter(iva, "2010-01-01", 16)
+    listed = copy team.dev.send(Server.rates.list())[0]
+    expect listed.current?.value == 17 and listed.next?.value == 18
+  })
+}
+
+test "an entry or a correction can't overwrite another value" {
+  play(() => {
+    team = Team()
+    iva = team.add_rate("IVA")
+    team.enter(iva, "2027-01-01", 16)
+    team.enter(iva, "2027-02-01", 17)
+    clash = "A value already takes effect on 1 Jan 2027. Correct that one instead."
+    expect team.enter(iva, "2027-01-01", 18) fails e and e.message == clash
+
+    was = team.official_from(iva, "2027-02-01")
+    moved = Edit.of(was, OfficialValue { ..was, from: date("2027-01-01") })
+    expect team.ana.send(Server.official.correct(iva, was.from, moved, "Typo")) fails e
+      and e.message == clash
+  })
+}
+
+test "a value can't have been announced tomorrow" {
+  play(() => {
+    team = Team()
+    iva = team.add_rate("IVA")
+    expect team.enter(iva, "2027-04-01", 17, announced: "2027-03-02") fails e
+      and e.field == "announced"
+    team.enter(iva, "2027-04-01", 17, announced: "2027-03-01")
+  })
+}
+
+test "a value that has changed can't be corrected or withdrawn from a screen that's behind" {
+  play(() => {
+    team = Team()
+    iva = team.add_rate("IVA")
+    team.enter(iva, "2027-01-01", 16)
+    was = team.official_from(iva, "2027-01-01")
+    team.correct(iva, "2027-01-01", 17)
+
+    correction = Server.official.correct(
+      iva,
+      was.from,
+      Edit.of(was, OfficialValue { ..was, value: 8 }),
+      "Typo",
+    )
+    withdrawal = Server.official.withdraw(iva, Seen.of(was), "Typo")
+    expect team.ana.send(correction) fails e and e.code == "changed_elsewhere"
+    expect team.ana.send(withdrawal) fails e and e.code == "changed_elsewhere"
+
+    team.withdraw(iva, "2027-01-01")
+    expect team.ana.send(correction) fails e and e.message.contains("moved or withdrawn")
+  })
+}
+
+test "only an analyst can enter, correct or withdraw a value" {
+  play(() => {
+    (team, (other, _)) = (Team(), invited("bo", each(:developer, :viewer, :admin)))
+    iva = team.add_rate("IVA")
+    team.enter(iva, "2027-01-01", 16)
+    intruders = Team { ana: other, dev: team.dev }
+    expect intruders.enter(iva, "2027-02-01", 8) fails e and e.kind is :forbidden
+    expect intruders.correct(iva, "2027-01-01", 8) fails e and e.kind is :forbidden
+    expect intruders.withdraw(iva, "2027-01-01") fails e and e.kind is :forbidden
+  })
+}
+
+test "a rate's unit can change only until it has a value" {
+  play(() => {
+    team = Team()
+    uma = team.add_rate("UMA")
+    (percent, pesos) = (RateDetails { name: "UMA" }, RateDetails { name: "UMA", unit: :pesos })
+    _ = team.ana.send(Server.rates.update(uma, Edit.of(percent, pesos)))
+    team.enter(uma, "2025-02-01", 113.14)
+    expect team.ana.send(Server.rates.update(uma, Edit.of(pesos, percent))) fails e
+      and e.field == "unit"
+  })
+}
+
+test "the journal keeps what a correction replaced" {
+  play(() => {
+    team = Team()
+    iva = team.add_rate("IVA")
+    team.enter(iva, "2027-01-01", 16, announced: "2027-01-09")
+    team.correct(iva, "2027-01-01", 17)
+    team.withdraw(iva, "2027-01-01")
+    changes = team.dev.send(Server.journal.list(none, none)).changes
+    terms = "from 1 Jan 2027 (announced 9 Jan 2027)"
+    expect changes[..3].map(change => "{change.deed}: {change.note}") == [
+      "withdrew the official value 17% {terms}: A mistake.",
+      "corrected the official value 16% {terms} to 17% {terms}: An erratum.",
+      "entered the official value 16% {terms}: ",
+    ]
+  })
+}
