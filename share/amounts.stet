@@ -17,7 +17,8 @@ pub fn Unit.show(self, amount: Amount) -> Text {
   }
 }
 
-fn digits(amount: Amount, least_decimals: Int = 0) -> Text {
+// The number alone, with no more decimals than it needs.
+pub fn digits(amount: Amount, least_decimals: Int = 0) -> Text {
   whole = (amount.units / 1_000_000).with_commas()
   var decimals = (amount.units % 1_000_000).zero_pad(6)
   while decimals.size > least_decimals and decimals.ends_with("0") {

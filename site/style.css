@@ -11,8 +11,11 @@
 .whoami small { display: block; color: var(--muted-foreground) }
 .whoami small, .role { text-transform: capitalize }
 
+.detail { display: block; color: var(--muted-foreground); font-weight: normal }
+
 .form-dialog { width: 32rem }
 .form-dialog footer { justify-content: end }
+.field-pair { display: grid; grid-template-columns: repeat(auto-fit, minmax(10rem, 1fr)); gap: 1rem }
 .password-form { max-width: 26rem }
 
 .sign-in { width: 100%; max-width: 24rem; margin-inline: auto }

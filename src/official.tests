@@ -1,3 +1,4 @@
+import test_tabs { css }
 import server/scenarios
 import ./main { play }
 import ./people { invited }
@@ -106,5 +107,97 @@ test "the journal keeps what a correction replaced" {
       "corrected the official value 16% {terms} to 17% {terms}: An erratum.",
       "entered the official value 16% {terms}: ",
     ]
+  })
+}
+
+// ## Through the page
+
+test "an analyst enters a value that was announced late, corrects it and withdraws it"
+    with test_tabs {
+  play(() => {
+    team = Team()
+    uma = team.add_rate("UMA", unit: :pesos)
+    team.enter(uma, "2027-06-01", 130)
+    tab = team.ana.open_tab("/rates/{uma}")
+    rows = css(".official-values tbody tr")
+
+    tab.click("Enter a value")
+    tab.type("Value", "1,120.5")
+    tab.type("Takes effect on", "2027-02-01")
+    tab.type("Announced on", "2027-02-13")
+    tab.type("Source", "DOF")
+    tab.click("Save")
+    expect tab.texts(rows)
+      == ["1 Jun 2027 Coming $130.00", "1 Feb 2027 In force $1,120.50 13 Feb 2027 12 days late DOF"]
+
+    tab.click("Correct the value from 1 Feb 2027")
+    expect tab.value("Value") == "1,120.5"
+    tab.type("Takes effect on", "2027-02-13")
+    tab.type("Reason", "I misread the decree.")
+    tab.click("Save")
+    expect tab.texts(rows)[1] == "13 Feb 2027 In force $1,120.50 13 Feb 2027 DOF"
+
+    tab.click("Withdraw the value from 1 Jun 2027")
+    tab.type("Reason", "It was only a draft.")
+    tab.click("Withdraw")
+    expect tab.count(rows) == 1
+
+    tab.click("Rates")
+    expect tab.texts(css("tbody tr")) == ["UMA $1,120.50 13 Feb 2027"]
+  })
+}
+
+test "a correction to the source doesn't undo another analyst's correction to the value"
+    with test_tabs {
+  play(() => {
+    team = Team()
+    iva = team.add_rate("IVA")
+    team.enter(iva, "2027-01-01", 16)
+    tab = invited("bo", :analyst).0.open_tab("/rates/{iva}")
+    tab.click("Correct the value from 1 Jan 2027")
+    tab.type("Source", "DOF")
+    tab.type("Reason", "It had no source.")
+    team.correct(iva, "2027-01-01", 17)
+    scenarios.wait(5s)
+    tab.click("Save")
+    expect team.official_from(iva, "2027-01-01").source == ""
+
+    tab.click("Save")
+    expect team.official_from(iva, "2027-01-01")
+      == OfficialValue { from: date("2027-01-01"), value: 17, source: "DOF" }
+  })
+}
+
+test "a mistyped value or year is explained, and isn't saved" with test_tabs {
+  play(() => {
+    team = Team()
+    iva = team.add_rate("IVA")
+    tab = team.ana.open_tab("/rates/{iva}")
+    tab.click("Enter a value")
+    tab.type("Value", "-1")
+    tab.type("Takes effect on", "2207-01-01")
+    tab.click("Save")
+    expect tab.is_visible("Enter a number from 0 to under a trillion.")
+    expect tab.is_visible("Enter a date from 1970 to 2099.")
+
+    tab.type("Takes effect on", "2027-01-01")
+    for typo in ["1,5", "16.0000001", "sixteen"] {
+      tab.type("Value", typo)
+      tab.click("Save")
+      expect team.ana.send(Server.rates.one(iva)).values.is_empty()
+    }
+  })
+}
+
+test "a developer sees the values, but no way to change them" with test_tabs {
+  play(() => {
+    team = Team()
+    iva = team.add_rate("IVA")
+    team.enter(iva, "2027-01-01", 16)
+    tab = team.dev.open_tab("/rates/{iva}")
+    expect tab.is_visible("16%")
+    for button in ["Enter a value", "Edit details", "Correct the value from 1 Jan 2027"] {
+      expect not tab.is_visible(button)
+    }
   })
 }

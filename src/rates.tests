@@ -6,14 +6,16 @@ import ./people { invited }
 test "an analyst adds rates, which are listed by name" with scenarios, test_tabs {
   play(() => {
     tab = invited("ana", :analyst).0.open_tab("/")
-    expect tab.has_text(css(".empty"), "No rates yet")
+    expect tab.has_text(css("main"), "No rates yet")
     for name in ["UMA", "iva"] {
       tab.click("Add a rate")
       tab.type("Name", name)
       tab.click("Save")
+      expect tab.texts(css("h1")) == [name]
+      tab.click("Rates")
     }
 
-    expect tab.texts(css(".list li")) == ["iva", "UMA"]
+    expect tab.texts(css(".row-link")) == ["iva", "UMA"]
   })
 }
 

@@ -5,6 +5,7 @@ import ./layout { Layout }
 import ./account_screen
 import ./journal_screen
 import ./people_screen
+import ./rate_screen
 import ./rates_screen
 import ./reset_screens
 import ./sign_in { SignInForm }

@@ -1,7 +1,9 @@
 // Adding a rate, and editing its details.
 import editing { Draft }
+import router
 import ../../share/amounts { Unit }
 import ../../src/rates { RateDetails }
+import ../../src/state { RateId }
 import ./form_parts { Field, FormButtons, FormDialog }
 
 table unit_label(unit: Unit) -> Str {
@@ -20,8 +22,8 @@ pub view NewRateDialog(on.close) {
       edits={edit @draft}
       key="new rate"
       on.submit={
-        _ = await Server.rates.add(form)
-        on.close()
+        id = await Server.rates.add(form)
+        router.push("/rates/{id}")
       }
     >
       <RateFields rate={edit @draft}/>
@@ -30,13 +32,32 @@ pub view NewRateDialog(on.close) {
   </FormDialog>
 }
 
-view RateFields(edit rate: Draft<RateDetails>) {
+pub view EditRateDialog(id: RateId, details: RateDetails, has_values: Bool, on.close) {
+  var draft = Draft.of(details)
+
+  <FormDialog title="Edit the rate's details" on.close={on.close()}>
+    <form
+      edits={edit @draft}
+      key={id}
+      on.submit={
+        await Server.rates.update(id, form)
+        on.close()
+      }
+    >
+      <RateFields rate={edit @draft} has_values={has_values}/>
+      <FormButtons on.cancel={on.close()}/>
+    </form>
+  </FormDialog>
+}
+
+view RateFields(edit rate: Draft<RateDetails>, has_values: Bool = false) {
   <Field label="Name" value={edit @rate.name} placeholder="IVA, general rate" required autofocus/>
   <label>
     "Measured in"
-    <select value={edit @rate.unit}>
+    <select aria-label="Measured in" value={edit @rate.unit} disabled={has_values}>
       for unit in Unit.all { <option value={unit.name}>{unit_label(unit)}</option> }
     </select>
+    <small>"This can't change once a value has been recorded."</small>
   </label>
   <Field
     label="Description"

@@ -1,13 +1,41 @@
 // The list of rates and limits.
+import fields
 import icons { Icon }
-import ../../src/rates
+import time { Date }
+import extra/data_table { DataTable }
+import ../../share/days
+import ../../src/account
+import ../../src/rates { ListedRate }
 import ./layout { Shell }
 import ./rate_form { NewRateDialog }
-import ../../src/account
+
+data Row { id: Text, name: Text, description: Text, value: Text, since: Date?, next: Text }
+
+Row is fields.Fields
+
+fn Row.new(rate: ListedRate) -> Row {
+  unit = rate.details.unit
+  Row {
+    id: Text(rate.id),
+    name: rate.details.name,
+    description: rate.details.description,
+    value: rate.current.map(it => unit.show(it.value)) else "None",
+    since: rate.current?.from,
+    next: rate.next.map(it => "{unit.show(it.value)} from {days.show(it.from)}") else "",
+  }
+}
+
+const columns = [
+  data_table.column("name", "Rate or limit", cell_class: "wrap", also_shows: ["description"]),
+  data_table.column("value", "Official today", sortable: false, numeric: true),
+  data_table.column("since", "Since"),
+  data_table.column("next", "Next change", sortable: false),
+]
 
 view RatesScreen() at "/" in Shell {
   live me = await Server.account.me()
   live listed = await Server.rates.list()
+  live table = data_table.table(@listed.map(rate => Row(rate)), row => row.id, columns)
   var is_adding = false
 
   <title>"Rates and limits"</title>
@@ -20,9 +48,17 @@ view RatesScreen() at "/" in Shell {
       </button>
     }
   </header>
-  if @listed.is_empty() { <p class="empty">"No rates yet. An analyst adds them."</p> }
-  <ul class="list">
-    for rate in @listed { <li>{rate.details.name}</li> }
-  </ul>
+  <DataTable table={@table} label="Rates and limits" empty="No rates yet. An analyst adds them.">
+    view cell(row, field) {
+      match field {
+        "name" => {
+          <a class="row-link" href="/rates/{row.id}">{row.name}</a>
+          <small class="detail">{row.description}</small>
+        }
+        "since" => if row.since is some(day) { {days.show(day)} }
+        else => "{@table.cell_text(row, field)}"
+      }
+    }
+  </DataTable>
   if @is_adding { <NewRateDialog on.close={@is_adding = false}/> }
 }
