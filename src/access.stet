@@ -5,7 +5,7 @@ import time { Date }
 import ./history { Entry, History }
 import ./roles
 import ./roles { Role }
-import ./state { Rate, RateId, State }
+import ./state { Calculator, CalculatorId, Rate, RateId, State }
 
 pub type Action = edit_official | review | edit_installed | manage_people
 
@@ -37,6 +37,10 @@ pub fn permit(rank: Int, action: Action) {
 
 pub fn rate(db: State, id: RateId) -> Rate {
   db.rates.get(id) else fail calls.not_found("There's no such rate.")
+}
+
+pub fn calculator(db: State, id: CalculatorId) -> Calculator {
+  db.calculators.get(id) else fail calls.not_found("There's no such calculator.")
 }
 
 pub fn official(db: State, id: RateId) -> History {

@@ -35,9 +35,11 @@ const for_visitors = """
 const for_everyone = """
   /_calls/* except {for_visitors} /_calls/account/*
   /_calls/journal/list /_calls/rates/list /_calls/rates/one
+  /_calls/calculators/list /_calls/calculators/one
   """
 
 const for_analysts = "/_calls/rates/* /_calls/official/*"
+const for_developers = "/_calls/calculators/*"
 
 fn set_up_team(name: Str) -> Customer {
   admin = signed_in("admin")
@@ -53,7 +55,7 @@ fn set_up_team(name: Str) -> Customer {
     staff_only: ["/_calls/people/*"],
     refused: [
       (analyst, "{for_everyone} {for_analysts}"),
-      (developer, for_everyone),
+      (developer, "{for_everyone} {for_developers}"),
       (viewer, for_everyone),
       (admin, "{for_everyone} /_calls/people/*"),
       (leaver, "/_calls/* except {for_visitors}"),

@@ -2,13 +2,15 @@
 import ../share/amounts { Unit }
 import ../share/days
 import ./history { Entry, Revision }
-import ./state { Event, Rate }
+import ./state { Calculator, Event, Rate }
 
 // What the author did, to follow their name.
 pub fn describe(event: Event, unit: Unit) -> Text {
   match event {
     :rate(none, _) => "added the rate"
     :rate(some(was), now) => rate_edit(was, now)
+    :calculator(none, _) => "added the calculator"
+    :calculator(some(was), now) => calculator_edit(was, now)
     :official(revision) => official_edit(revision, unit)
   }
 }
@@ -20,6 +22,13 @@ fn rate_edit(was: Rate, now: Rate) -> Text {
     edits.push("changed the unit from {was.unit.name} to {now.unit.name}")
   }
 
+  if was.description != now.description { edits.push("edited the description") }
+  edits.join(" and ")
+}
+
+fn calculator_edit(was: Calculator, now: Calculator) -> Text {
+  var edits = List<Text>()
+  if was.name != now.name { edits.push("renamed “{was.name}” to “{now.name}”") }
   if was.description != now.description { edits.push("edited the description") }
   edits.join(" and ")
 }

@@ -4,11 +4,18 @@ import ./account
 import ./deeds
 import ./history { ChangeNumber }
 import ./labels
-import ./labels { RateLabel }
-import ./state { Change, Event, RateId, State }
+import ./labels { CalculatorLabel, RateLabel }
+import ./state { CalculatorId, Change, Event, RateId, State }
 
-pub fn record(edit db: State, tx: Tx, event: Event, rate: RateId? = none, note: Str = "") {
-  change = Change { at: tx.now, author_id: tx.user_id, event, rate, note }
+pub fn record(
+  edit db: State,
+  tx: Tx,
+  event: Event,
+  rate: RateId? = none,
+  calculator: CalculatorId? = none,
+  note: Str = "",
+) {
+  change = Change { at: tx.now, author_id: tx.user_id, event, rate, calculator, note }
   db.journal.insert(db.next_change(), change)
 }
 
@@ -18,6 +25,7 @@ pub data ListedChange {
   author: Text,
   deed: Text,
   rate: RateLabel?,
+  calculator: CalculatorLabel?,
   note: Text,
 }
 
@@ -26,10 +34,18 @@ pub data JournalPage { changes: List<ListedChange>, next: Text? }
 
 const page_size = 40
 
-// Gives the newest changes first, either all of them or those about one rate.
-export query list(_user: User, db: State, rate: RateId?, before: Text?) -> JournalPage {
+// Gives the newest changes first, or just those about a rate or a calculator.
+export query list(
+  _user: User,
+  db: State,
+  rate: RateId?,
+  calculator: CalculatorId?,
+  before: Text?,
+) -> JournalPage {
   page = db.journal.all().reversed().page(before else "", page_size, (number, change) => {
-    if rate is none or change.rate == rate { listed(db, number, change) } else { none }
+    is_wanted = (rate is none or change.rate == rate)
+      and (calculator is none or change.calculator == calculator)
+    if is_wanted { listed(db, number, change) } else { none }
   })
 
   JournalPage { changes: page.items, next: page.next }
@@ -43,6 +59,7 @@ fn listed(db: State, number: ChangeNumber, change: Change) -> ListedChange {
     author: account.name_of(db, change.author_id),
     deed: deeds.describe(change.event, rate?.unit else :number),
     rate,
+    calculator: change.calculator.map(id => labels.calculator(db, id)),
     note: change.note,
   }
 }

@@ -100,7 +100,7 @@ test "the journal keeps what a correction replaced" {
     team.enter(iva, "2027-01-01", 16, announced: "2027-01-09")
     team.correct(iva, "2027-01-01", 17)
     team.withdraw(iva, "2027-01-01")
-    changes = team.dev.send(Server.journal.list(none, none)).changes
+    changes = team.dev.send(Server.journal.list(none, none, none)).changes
     terms = "from 1 Jan 2027 (announced 9 Jan 2027)"
     expect changes[..3].map(change => "{change.deed}: {change.note}") == [
       "withdrew the official value 17% {terms}: A mistake.",

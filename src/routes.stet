@@ -3,6 +3,7 @@ import server/backend
 import server/http
 import ./account
 import ./account_mail
+import ./calculators
 import ./journal
 import ./official
 import ./people
@@ -19,6 +20,7 @@ pub fn config() -> http.Config {
 // A file's add_routes serves its queries and mutations.
 pub fn add(edit router: backend.Router) {
   account.add_routes(edit router)
+  calculators.add_routes(edit router)
   journal.add_routes(edit router)
   official.add_routes(edit router)
   people.add_routes(edit router)

@@ -9,7 +9,7 @@ pub State is saved_state.Stored {
 
   fn rules(before: State, after: State, edit tx: saved_state.Tx) {
     // A new table won't compile until it's listed here.
-    State { names, rates, official, journal } = after
+    State { names, rates, calculators, official, journal } = after
 
     // ## Who may change what
     only_own_name = names.all_changes(before.names, (member_id, _, _) => member_id == tx.user_id)
@@ -24,6 +24,12 @@ pub State is saved_state.Stored {
     kept_official =
       tx.keeps_rule("only an analyst changes official values", is_analyst or keeps_official)
     proved require kept_official
+
+    is_developer = tx.role == Role.developer.rank()
+    keeps_installed = calculators.all_changes(before.calculators, (_, _, _) => false)
+    kept_installed =
+      tx.keeps_rule("only a developer changes what's installed", is_developer or keeps_installed)
+    proved require kept_installed
 
     // ## Corrections
     stamps_days = official.all_changes(before.official, (_, was, now) => {
@@ -48,7 +54,7 @@ pub State is saved_state.Stored {
     kept_authors = tx.keeps_rule("a change is recorded under its author's name", is_signed)
     proved require kept_authors
 
-    is_recorded = journal.size() > before.journal.size() or keeps_official
+    is_recorded = journal.size() > before.journal.size() or (keeps_official and keeps_installed)
     kept_record = tx.keeps_rule("every change is in the journal", is_recorded)
     proved require kept_record
   }

@@ -6,7 +6,14 @@ import ./history { Entry }
 const iva = Rate { name: "IVA", unit: :percent, description: "" }
 
 fn change_by(author_id: Str) -> Change {
-  Change { at: Moment.epoch(), author_id, event: :rate(none, iva), rate: none, note: "" }
+  Change {
+    at: Moment.epoch(),
+    author_id,
+    event: :rate(none, iva),
+    rate: none,
+    calculator: none,
+    note: "",
+  }
 }
 
 // Returns the rule that Ann would break by this edit, in a register where IVA has a value and
@@ -40,6 +47,18 @@ test "only an analyst changes official values" (role: Role) {
   expected: Text? = if role is :analyst { none } else { "only an analyst changes official values" }
   expect broken_rule(role, db => db.rates.put("iva", Rate { ..iva, name: "VAT" })) == expected
   expect broken_rule(role, db => db.official.put("uma", begun_by(2))) == expected
+}
+
+const payroll = Calculator { name: "Payroll", description: "" }
+
+test "only a developer changes what's installed" (role: Role) {
+  expected: Text? = if role is :developer {
+    none
+  } else {
+    "only a developer changes what's installed"
+  }
+
+  expect broken_rule(role, db => db.calculators.put("payroll", payroll)) == expected
 }
 
 test "a correction reopens just the days that it changes" {

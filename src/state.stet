@@ -11,6 +11,7 @@ import ./history { ChangeNumber, History, Revision }
 import ./roles { Role }
 
 pub type RateId = distinct Text
+pub type CalculatorId = distinct Text
 
 // A form shows the message that follows each `where`.
 pub type UserName = Text
@@ -34,18 +35,40 @@ pub RateIndexes is store.Indexes<RateId, Rate> {
   fn add_keys(edit self, _id: RateId, rate: Rate) { @name.add_unique(unicode.name_key(rate.name)) }
 }
 
+// A system that uses rates, such as the one that works out surcharges.
+pub data Calculator { name: Name, description: Description }
+
+pub data CalculatorIndexes { name: store.Index<Text> }
+
+pub CalculatorIndexes is store.Indexes<CalculatorId, Calculator> {
+  fn add_keys(edit self, _id: CalculatorId, calculator: Calculator) {
+    @name.add_unique(unicode.name_key(calculator.name))
+  }
+}
+
+// `was` is none for a rate or a calculator that's new.
 pub type Event =
-  | rate(was: Rate?, now: Rate)  // `was` is none for a new one.
+  | rate(was: Rate?, now: Rate)
+  | calculator(was: Calculator?, now: Calculator)
   | official(Revision)
 
 // An entry in the journal. `note` is the author's reason.
-pub data Change { at: Moment, author_id: Text, event: Event, rate: RateId?, note: Text }
+pub data Change {
+  at: Moment,
+  author_id: Text,
+  event: Event,
+  rate: RateId?,
+  calculator: CalculatorId?,
+  note: Text,
+}
 
 // Everyone who has been invited may read all of these rows, so none of them is private.
 pub type State {
   // By user id. Show these to others, and not email addresses.
   pub names: store.Table<Text, UserName> = store.Table(),
   pub rates: store.Table<RateId, Rate, store.InMemory, RateIndexes> = store.Table(),
+  pub calculators: store.Table<CalculatorId, Calculator, store.InMemory, CalculatorIndexes> =
+    store.Table(),
   pub official: store.Table<RateId, History> = store.Table(),
   pub journal: store.Table<ChangeNumber, Change> = store.Table(),
 }

@@ -3,10 +3,11 @@ import calls { Edit, Seen }
 import time { Date }
 import server/scenarios { TestClient }
 import ../share/amounts { Amount, Unit }
+import ./calculators { CalculatorDetails }
 import ./official { OfficialValue }
 import ./people { invited }
 import ./rates { RateDetails }
-import ./state { RateId }
+import ./state { CalculatorId, RateId }
 
 pub fn date(text: Str) -> Date { Date.parse(text) else panic("that isn't a date") }
 
@@ -39,4 +40,8 @@ pub fn Team.correct(self, rate: RateId, from: Str, value: Amount) {
 
 pub fn Team.withdraw(self, rate: RateId, from: Str) {
   @ana.send(Server.official.withdraw(rate, Seen.of(@official_from(rate, from)), "A mistake."))
+}
+
+pub fn Team.add_calculator(self, name: Str) -> CalculatorId {
+  @dev.send(Server.calculators.add(CalculatorDetails { name }))
 }

@@ -3,6 +3,8 @@ import calls { CallError }
 import site
 import ./layout { Layout }
 import ./account_screen
+import ./calculator_screen
+import ./calculators_screen
 import ./journal_screen
 import ./people_screen
 import ./rate_screen

@@ -4,11 +4,15 @@ import locale
 import router
 import ../../share/days { office_zone }
 import ../../src/journal { ListedChange }
-import ../../src/state { RateId }
+import ../../src/state { CalculatorId, RateId }
 import ./layout { Shell }
 
-view JournalScreen(rate: RateId? = none, before: Text? = none) at "/journal" in Shell {
-  live page = await Server.journal.list(rate, before)
+view JournalScreen(
+  rate: RateId? = none,
+  calculator: CalculatorId? = none,
+  before: Text? = none,
+) at "/journal" in Shell {
+  live page = await Server.journal.list(rate, calculator, before)
 
   <title>"Journal"</title>
   <header>
@@ -16,7 +20,9 @@ view JournalScreen(rate: RateId? = none, before: Text? = none) at "/journal" in 
       <h1>"Journal"</h1>
       <p>"Every change to the register, in Mexico City time. Nobody can edit or remove one."</p>
     </hgroup>
-    if rate is not none { <a class="button" href="/journal">"Show everything"</a> }
+    if rate is not none or calculator is not none {
+      <a class="button" href="/journal">"Show everything"</a>
+    }
   </header>
   if @page.changes.is_empty() { <p class="empty">"Nothing has been recorded yet."</p> }
   <ol class="list journal">
@@ -33,6 +39,10 @@ view ChangeRow(change: ListedChange) {
     <div>
       <p class="subject">
         if change.rate is some(rate) { <a href="/rates/{rate.id}">{rate.name}</a> }
+        if change.calculator is some(calculator) {
+          if change.rate is not none { <span class="muted">" in "</span> }
+          <a href="/calculators/{calculator.id}">{calculator.name}</a>
+        }
       </p>
       <p class="deed">"{change.author} {change.deed}."</p>
       if not change.note.is_empty() { <blockquote>{change.note}</blockquote> }

@@ -33,6 +33,9 @@ pub view Shell(children: view()) in Layout {
       <a class="brand" href="/"><Icon name={icons.scale}/>"When the Rate Was Wrong"</a>
       <nav>
         <NavLink to="/" section=""><Icon name={icons.percent}/>"Rates"</NavLink>
+        <NavLink to="/calculators" section="calculators">
+          <Icon name={icons.calculator}/>"Calculators"
+        </NavLink>
         <NavLink to="/journal" section="journal"><Icon name={icons.scroll_text}/>"Journal"</NavLink>
         if @me.allowed.has(:manage_people) {
           <NavLink to="/people" section="people"><Icon name={icons.users}/>"People"</NavLink>

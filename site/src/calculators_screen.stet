@@ -1,0 +1,54 @@
+// The list of calculators.
+import fields
+import icons { Icon }
+import extra/data_table { DataTable }
+import ../../src/account
+import ../../src/calculators { ListedCalculator }
+import ./calculator_form { NewCalculatorDialog }
+import ./layout { Shell }
+
+data Row { id: Text, name: Text, description: Text }
+
+Row is fields.Fields
+
+fn Row.new(calculator: ListedCalculator) -> Row {
+  Row {
+    id: Text(calculator.id),
+    name: calculator.details.name,
+    description: calculator.details.description,
+  }
+}
+
+const columns = [
+  data_table.column("name", "Calculator", cell_class: "wrap", also_shows: ["description"]),
+]
+
+view CalculatorsScreen() at "/calculators" in Shell {
+  live me = await Server.account.me()
+  live listed = await Server.calculators.list()
+  live table = data_table.table(@listed.map(it => Row(it)), row => row.id, columns)
+  var is_adding = false
+
+  <title>"Calculators"</title>
+  <header>
+    <hgroup><h1>"Calculators"</h1><p>"The systems that use the rates and limits."</p></hgroup>
+    if @me.allowed.has(:edit_installed) {
+      <button class="primary" on.click={@is_adding = true}>
+        <Icon name={icons.plus}/>
+        "Add a calculator"
+      </button>
+    }
+  </header>
+  <DataTable table={@table} label="Calculators" empty="No calculators yet. A developer adds them.">
+    view cell(row, field) {
+      match field {
+        "name" => {
+          <a class="row-link" href="/calculators/{row.id}">{row.name}</a>
+          <small class="detail">{row.description}</small>
+        }
+        else => "{@table.cell_text(row, field)}"
+      }
+    }
+  </DataTable>
+  if @is_adding { <NewCalculatorDialog on.close={@is_adding = false}/> }
+}
