@@ -2,10 +2,11 @@
 // begins by asking `permit`. If one forgets, `State.rules` still stops it.
 import calls
 import time { Date }
+import ./comparison { Comparison }
 import ./history { Entry, History }
 import ./roles
 import ./roles { Role }
-import ./state { Calculator, CalculatorId, Rate, RateId, State }
+import ./state { Calculator, CalculatorId, Pair, Rate, RateId, State }
 
 pub type Action = edit_official | review | edit_installed | manage_people
 
@@ -46,6 +47,11 @@ pub fn calculator(db: State, id: CalculatorId) -> Calculator {
 pub fn official(db: State, id: RateId) -> History {
   _ = rate(db, id)
   db.official_of(id)
+}
+
+pub fn comparison(db: State, pair: Pair) -> Comparison {
+  _ = (rate(db, pair.rate), calculator(db, pair.calculator))
+  db.comparison(pair)
 }
 
 // The entry that someone wants to correct or withdraw.

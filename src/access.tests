@@ -35,11 +35,11 @@ const for_visitors = """
 const for_everyone = """
   /_calls/* except {for_visitors} /_calls/account/*
   /_calls/journal/list /_calls/rates/list /_calls/rates/one
-  /_calls/calculators/list /_calls/calculators/one
+  /_calls/calculators/list /_calls/calculators/one /_calls/reports/list /_calls/reports/one
   """
 
 const for_analysts = "/_calls/rates/* /_calls/official/*"
-const for_developers = "/_calls/calculators/*"
+const for_developers = "/_calls/calculators/* /_calls/installed/*"
 
 fn set_up_team(name: Str) -> Customer {
   admin = signed_in("admin")

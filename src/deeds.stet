@@ -12,6 +12,7 @@ pub fn describe(event: Event, unit: Unit) -> Text {
     :calculator(none, _) => "added the calculator"
     :calculator(some(was), now) => calculator_edit(was, now)
     :official(revision) => official_edit(revision, unit)
+    :installed(revision) => installed_edit(revision, unit)
   }
 }
 
@@ -38,6 +39,14 @@ fn official_edit(revision: Revision, unit: Unit) -> Text {
     :add(entry) => "entered the official value {terms(entry, unit)}"
     :correct(was, now) => "corrected the official value {terms(was, unit)} to {terms(now, unit)}"
     :withdraw(entry) => "withdrew the official value {terms(entry, unit)}"
+  }
+}
+
+fn installed_edit(revision: Revision, unit: Unit) -> Text {
+  match revision {
+    :add(entry) => "recorded that it used {terms(entry, unit)}"
+    :correct(was, now) => "corrected the installed {terms(was, unit)} to {terms(now, unit)}"
+    :withdraw(entry) => "withdrew the record that it used {terms(entry, unit)}"
   }
 }
 

@@ -4,10 +4,12 @@ import server/http
 import ./account
 import ./account_mail
 import ./calculators
+import ./installed
 import ./journal
 import ./official
 import ./people
 import ./rates
+import ./reports
 import ./reset
 import ./state { database }
 
@@ -21,10 +23,12 @@ pub fn config() -> http.Config {
 pub fn add(edit router: backend.Router) {
   account.add_routes(edit router)
   calculators.add_routes(edit router)
+  installed.add_routes(edit router)
   journal.add_routes(edit router)
   official.add_routes(edit router)
   people.add_routes(edit router)
   rates.add_routes(edit router)
+  reports.add_routes(edit router)
   reset.add_routes(edit router)
   backend.add_sign_out(edit router, database)
   router.background(() => account_mail.send_codes(database))

@@ -9,7 +9,7 @@ pub State is saved_state.Stored {
 
   fn rules(before: State, after: State, edit tx: saved_state.Tx) {
     // A new table won't compile until it's listed here.
-    State { names, rates, calculators, official, journal } = after
+    State { names, rates, calculators, official, installed, journal } = after
 
     // ## Who may change what
     only_own_name = names.all_changes(before.names, (member_id, _, _) => member_id == tx.user_id)
@@ -27,15 +27,17 @@ pub State is saved_state.Stored {
 
     is_developer = tx.role == Role.developer.rank()
     keeps_installed = calculators.all_changes(before.calculators, (_, _, _) => false)
+      and installed.all_changes(before.installed, (_, _, _) => false)
     kept_installed =
       tx.keeps_rule("only a developer changes what's installed", is_developer or keeps_installed)
     proved require kept_installed
 
-    // ## Corrections
-    stamps_days = official.all_changes(before.official, (_, was, now) => {
-      is_revision(was, now, before.next_change())
-    })
-
+    // ## Values
+    change = before.next_change()
+    stamps_days = official.all_changes(
+      before.official,
+      (_, was, now) => is_revision(was, now, change),
+    ) and installed.all_changes(before.installed, (_, was, now) => is_revision(was, now, change))
     kept_stamps = tx.keeps_rule("a correction reopens just the days that it changes", stamps_days)
     proved require kept_stamps
 
@@ -44,6 +46,13 @@ pub State is saved_state.Stored {
     })
 
     tx.guard_rule("a rate with values keeps its unit", keeps_units)
+
+    is_in_the_past = installed.all_changes(before.installed, (_, was, now) => {
+      known = was?.list() else []
+      (now?.list() else []).all(entry => entry.from <= office.today(tx.now) or known.has(entry))
+    })
+
+    tx.guard_rule("an installation isn't dated in the future", is_in_the_past)
 
     // ## The journal
     only_adds = journal.all_old_rows(before.journal, _ => false)
@@ -57,6 +66,21 @@ pub State is saved_state.Stored {
     is_recorded = journal.size() > before.journal.size() or (keeps_official and keeps_installed)
     kept_record = tx.keeps_rule("every change is in the journal", is_recorded)
     proved require kept_record
+  }
+
+  fn invariants(before: State, after: State, edit checks: saved_state.Checks) {
+    State { rates, calculators, official, installed, .. } = after
+
+    keeps_all = rates.all_changes(before.rates, (_, _, now) => now is not none)
+      and calculators.all_changes(before.calculators, (_, _, now) => now is not none)
+    checks.guard_rule("a rate or a calculator is never removed", keeps_all)
+
+    has_owners = official.all_changes(before.official, (id, _, _) => rates.has(id))
+      and installed.all_changes(
+        before.installed,
+        (ids, _, _) => rates.has(ids.0) and calculators.has(ids.1),
+      )
+    checks.guard_rule("a history's rate and calculator exist", has_owners)
   }
 }
 

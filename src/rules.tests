@@ -4,6 +4,8 @@ import time
 import ./history { Entry }
 
 const iva = Rate { name: "IVA", unit: :percent, description: "" }
+const payroll = Calculator { name: "Payroll", description: "" }
+const pair = (RateId("iva"), CalculatorId("payroll"))
 
 fn change_by(author_id: Str) -> Change {
   Change {
@@ -17,14 +19,15 @@ fn change_by(author_id: Str) -> Change {
 }
 
 // Returns the rule that Ann would break by this edit, in a register where IVA has a value and
-// the UMA has none.
+// the UMA has none. It's 10 January 1970 in the office.
 fn broken_rule(role: Role, make_edit: fn(edit State)) -> Text? {
   var before = State {}
   before.rates.insert("iva", iva)
   before.rates.insert("uma", Rate { ..iva, name: "UMA" })
+  before.calculators.insert("payroll", payroll)
   before.official.insert("iva", begun_by(1))
   before.journal.insert(1, change_by("bo"))
-  var after = copy before, tx = saved_state.fake_tx("ann", Moment.epoch(), role.rank())
+  var after = copy before, tx = saved_state.fake_tx("ann", Moment.epoch() + 240h, role.rank())
   after.journal.insert(2, change_by("ann"))
   make_edit(edit after)
   saved_state.run_rules(before, after, edit tx)
@@ -49,8 +52,6 @@ test "only an analyst changes official values" (role: Role) {
   expect broken_rule(role, db => db.official.put("uma", begun_by(2))) == expected
 }
 
-const payroll = Calculator { name: "Payroll", description: "" }
-
 test "only a developer changes what's installed" (role: Role) {
   expected: Text? = if role is :developer {
     none
@@ -58,7 +59,12 @@ test "only a developer changes what's installed" (role: Role) {
     "only a developer changes what's installed"
   }
 
-  expect broken_rule(role, db => db.calculators.put("payroll", payroll)) == expected
+  expect broken_rule(role, db => db.calculators.put("payroll", Calculator {
+    ..payroll,
+    name: "Wages",
+  })) == expected
+
+  expect broken_rule(role, db => db.installed.put(pair, begun_by(2))) == expected
 }
 
 test "a correction reopens just the days that it changes" {
@@ -66,11 +72,28 @@ test "a correction reopens just the days that it changes" {
   expect broken_rule(:analyst, db => db.official.put("uma", begun_by(1))) == rule
   expect broken_rule(:analyst, db => db.official.put("iva", begun_by(2))) == rule
   expect broken_rule(:analyst, db => db.official.remove("iva")) == rule
+  expect broken_rule(:developer, db => db.installed.put(pair, begun_by(1))) == rule
 }
 
 test "a rate with values keeps its unit" {
   expect broken_rule(:analyst, db => db.rates.put("iva", Rate { ..iva, unit: :pesos }))
     == "a rate with values keeps its unit"
+}
+
+test "an installation isn't dated in the future" {
+  entry = Entry { ..sixteen, from: sixteen.from.with_day(11) }
+  expect broken_rule(
+    :developer,
+    db => db.installed.put(pair, History.blank().revised(:add(entry), 2)),
+  ) == "an installation isn't dated in the future"
+}
+
+test "a history's rate and calculator exist, and stay" {
+  rule = "a history's rate and calculator exist"
+  expect broken_rule(:analyst, db => db.official.put("isr", begun_by(2))) == rule
+  expect broken_rule(:developer, db => db.installed.put(("iva", "x"), begun_by(2))) == rule
+  expect broken_rule(:analyst, db => db.rates.remove("uma"))
+    == "a rate or a calculator is never removed"
 }
 
 test "the journal is never edited" {

@@ -6,9 +6,12 @@ import server/members
 import server/saved_state
 import server/store
 import ../share/amounts { Unit }
+import ./comparison { Comparison }
 import ./history
 import ./history { ChangeNumber, History, Revision }
+import ./office
 import ./roles { Role }
+import ./timeline
 
 pub type RateId = distinct Text
 pub type CalculatorId = distinct Text
@@ -46,11 +49,17 @@ pub CalculatorIndexes is store.Indexes<CalculatorId, Calculator> {
   }
 }
 
+// One calculator's use of one rate.
+pub data Pair { rate: RateId, calculator: CalculatorId }
+
+pub fn Pair.ids(self) -> (RateId, CalculatorId) { (@rate, @calculator) }
+
 // `was` is none for a rate or a calculator that's new.
 pub type Event =
   | rate(was: Rate?, now: Rate)
   | calculator(was: Calculator?, now: Calculator)
   | official(Revision)
+  | installed(Revision)
 
 // An entry in the journal. `note` is the author's reason.
 pub data Change {
@@ -70,6 +79,7 @@ pub type State {
   pub calculators: store.Table<CalculatorId, Calculator, store.InMemory, CalculatorIndexes> =
     store.Table(),
   pub official: store.Table<RateId, History> = store.Table(),
+  pub installed: store.Table<(RateId, CalculatorId), History> = store.Table(),
   pub journal: store.Table<ChangeNumber, Change> = store.Table(),
 }
 
@@ -80,8 +90,18 @@ pub fn State.next_change(self) -> ChangeNumber { @journal.size() + 1 }
 
 pub fn State.official_of(self, rate: RateId) -> History { @official.get(rate) else History.blank() }
 
+pub fn State.comparison(self, pair: Pair) -> Comparison {
+  Comparison {
+    official: @official_of(pair.rate),
+    installed: @installed.get(pair.ids()) else History.blank(),
+    marks: timeline.always(:unreviewed),
+  }
+}
+
 // Whether a value has ever been recorded for the rate, even one that has been withdrawn since.
-pub fn State.has_values(self, rate: RateId) -> Bool { @official.has(rate) }
+pub fn State.has_values(self, rate: RateId) -> Bool {
+  @official.has(rate) or @installed.count_under(rate) > 0
+}
 
 pub const database = saved_state.Database<State>.new()
 

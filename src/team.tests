@@ -3,11 +3,14 @@ import calls { Edit, Seen }
 import time { Date }
 import server/scenarios { TestClient }
 import ../share/amounts { Amount, Unit }
+import ../share/days
 import ./calculators { CalculatorDetails }
+import ./installed { Installation }
 import ./official { OfficialValue }
 import ./people { invited }
 import ./rates { RateDetails }
-import ./state { CalculatorId, RateId }
+import ./state { CalculatorId, Pair, RateId }
+import ./reports
 
 pub fn date(text: Str) -> Date { Date.parse(text) else panic("that isn't a date") }
 
@@ -44,4 +47,45 @@ pub fn Team.withdraw(self, rate: RateId, from: Str) {
 
 pub fn Team.add_calculator(self, name: Str) -> CalculatorId {
   @dev.send(Server.calculators.add(CalculatorDetails { name }))
+}
+
+pub fn Team.install(self, pair: Pair, from: Str, value: Amount) {
+  @dev.send(Server.installed.record(pair, Installation { from: date(from), in_use: :using(value) }))
+}
+
+pub fn Team.installation_from(self, pair: Pair, from: Str) -> Installation {
+  installed = @dev.send(Server.reports.one(pair)).installed
+  copy (installed.first_where(it => it.from == date(from)) else panic("nothing was installed then"))
+}
+
+pub fn Team.move(self, pair: Pair, from: Str, to: Str) {
+  was = @installation_from(pair, from)
+  change = Edit.of(was, Installation { ..was, from: date(to) })
+  _ = @dev.send(Server.installed.correct(pair, was.from, change, "The log says so."))
+}
+
+pub fn Team.uninstall(self, pair: Pair, from: Str) {
+  @dev.send(Server.installed.withdraw(pair, Seen.of(@installation_from(pair, from)), "A mistake."))
+}
+
+// IVA has been 16% since the start of 2026, and Invoices has used that from the first day.
+pub fn Team.add_pair(self) -> Pair {
+  pair = Pair { rate: @add_rate("IVA"), calculator: @add_calculator("Invoices") }
+  @enter(pair.rate, "2026-01-01", 16)
+  @install(pair, "2026-01-01", 16)
+  pair
+}
+
+pub fn Team.stretches(self, pair: Pair) -> List<Text> {
+  @ana.send(Server.reports.one(pair)).stretches.map(stretch => {
+    values =
+      [stretch.installed, stretch.official].map(it => it.map(n => Unit.percent.show(n)) else "none")
+    standing = match stretch.standing {
+      :unreviewed => "unreviewed"
+      :reviewed(_) => "reviewed"
+      :reopened(_) => "reopened"
+    }
+
+    "{days.show_span(stretch.first, stretch.last)}: {values.join(" for ")}, {standing}"
+  })
 }

@@ -1,0 +1,107 @@
+import server/scenarios
+import server/scenarios { wait }
+import ./main { play }
+import ./people { invited }
+import ./team { Team, date }
+
+with scenarios
+
+test "the days between the effective date and the installation are wrong" {
+  play(() => {
+    team = Team()
+    pair = team.add_pair()
+    team.enter(pair.rate, "2027-01-01", 17)
+    team.install(pair, "2027-01-15", 17.00)
+    expect team.stretches(pair) == ["1 – 14 Jan 2027: 16% for 17%, unreviewed"]
+  })
+}
+
+test "a value that's installed early is wrong too, and so is a mistyped one" {
+  play(() => {
+    team = Team()
+    pair = team.add_pair()
+    team.enter(pair.rate, "2027-01-01", 17)
+    team.install(pair, "2026-12-30", 17)
+    team.install(pair, "2027-02-10", 17.000001)
+    team.install(pair, "2027-02-11", 17)
+    expect team.stretches(pair) == [
+      "30 – 31 Dec 2026: 17% for 16%, unreviewed",
+      "10 Feb 2027: 17.000001% for 17%, unreviewed",
+    ]
+  })
+}
+
+test "a coming value makes a calculator wrong at midnight in Mexico City, and each day after" {
+  play(() => {
+    team = Team()
+    pair = team.add_pair()
+    team.enter(pair.rate, "2027-03-02", 17)
+    wait(20h)  // It's already 2 March in UTC.
+    expect team.stretches(pair).is_empty()
+    wait(1h)
+    expect team.stretches(pair) == ["2 Mar 2027: 16% for 17%, unreviewed"]
+    wait(24h)
+    expect team.stretches(pair) == ["2 – 3 Mar 2027: 16% for 17%, unreviewed"]
+  })
+}
+
+test "a day isn't wrong before there's an official value, or once the calculator has stopped" {
+  play(() => {
+    team = Team()
+    pair = team.add_pair()
+    team.install(pair, "2025-06-01", 15)
+    team.enter(pair.rate, "2027-01-01", 17)
+    stop = Installation { from: date("2027-01-04"), in_use: :stopped }
+    team.dev.send(Server.installed.record(pair, stop))
+    expect team.stretches(pair) == ["1 – 3 Jan 2027: 16% for 17%, unreviewed"]
+  })
+}
+
+test "an installation can't be dated tomorrow, or overwrite another" {
+  play(() => {
+    team = Team()
+    pair = team.add_pair()
+    expect team.install(pair, "2027-03-02", 17) fails e and e.message.contains("hasn't come")
+    team.install(pair, "2027-03-01", 17)
+    expect team.install(pair, "2027-03-01", 18) fails e and e.message.contains("already an install")
+    expect team.move(pair, "2027-03-01", "2027-03-02") fails e and e.message.contains("hasn't come")
+    expect team.move(pair, "2027-03-01", "2026-01-01") fails e and e.message.contains("already an")
+  })
+}
+
+test "an installation that has changed can't be corrected or withdrawn from a screen that's behind" {
+  play(() => {
+    team = Team()
+    pair = team.add_pair()
+    was = team.installation_from(pair, "2026-01-01")
+    change = Edit.of(was, Installation { ..was, in_use: :using(8) })
+    _ = team.dev.send(Server.installed.correct(pair, was.from, change, "Typo"))
+
+    stale = Edit.of(was, Installation { ..was, release: "1.0" })
+    expect team.dev.send(Server.installed.correct(pair, was.from, stale, "Typo")) fails e
+      and e.code == "changed_elsewhere"
+    expect team.dev.send(Server.installed.withdraw(pair, Seen.of(was), "Typo")) fails e
+      and e.code == "changed_elsewhere"
+  })
+}
+
+test "only a developer can record, correct or withdraw an installation" {
+  play(() => {
+    (team, (other, _)) = (Team(), invited("bo", each(:analyst, :viewer, :admin)))
+    pair = team.add_pair()
+    intruders = Team { ana: team.ana, dev: other }
+    expect intruders.install(pair, "2027-02-01", 8) fails e and e.kind is :forbidden
+    expect intruders.move(pair, "2026-01-01", "2026-01-02") fails e and e.kind is :forbidden
+    expect intruders.uninstall(pair, "2026-01-01") fails e and e.kind is :forbidden
+  })
+}
+
+test "a rate or a calculator that doesn't exist is refused" {
+  play(() => {
+    team = Team()
+    real = team.add_pair()
+    pair = each(Pair { ..real, rate: "none" }, Pair { ..real, calculator: "none" })
+    expect team.install(pair, "2027-01-01", 16) fails e and e.kind is :not_found
+    expect team.stretches(pair) fails e and e.kind is :not_found
+  })
+}
