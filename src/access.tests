@@ -4,6 +4,8 @@ import server/two_worlds
 import ./account { signed_in }
 import ./main { play }
 import ./people { invited }
+import ./state { Pair }
+import ./team { Team }
 
 // The whole team shares one register. So this fails if a role can use what it shouldn't, or if a
 // visitor can see anything. It finds each export by itself, including any that's added later.
@@ -36,9 +38,10 @@ const for_everyone = """
   /_calls/* except {for_visitors} /_calls/account/*
   /_calls/journal/list /_calls/rates/list /_calls/rates/one
   /_calls/calculators/list /_calls/calculators/one /_calls/reports/list /_calls/reports/one
+  /_calls/reviews/stretch
   """
 
-const for_analysts = "/_calls/rates/* /_calls/official/*"
+const for_analysts = "/_calls/rates/* /_calls/official/* /_calls/reviews/*"
 const for_developers = "/_calls/calculators/* /_calls/installed/*"
 
 fn set_up_team(name: Str) -> Customer {
@@ -48,6 +51,19 @@ fn set_up_team(name: Str) -> Customer {
   (viewer, _) = invited("viewer-{name}", :viewer)
   (leaver, leaver_id) = invited("left-{name}", :analyst)
   admin.send(Server.people.set_disabled(leaver_id, true))
+
+  // This gives the test a wrong stretch and a reviewed one to work on.
+  team = Team { ana: copy analyst, dev: copy developer }
+  pair = Pair {
+    rate: team.add_rate("IVA {name}"),
+    calculator: team.add_calculator("Invoices {name}"),
+  }
+
+  team.enter(pair.rate, "2027-01-01", 17, announced: "2027-01-09")
+  team.install(pair, "2027-01-01", 16)
+  team.review(pair, "2027-01-01", "2027-01-10")
+  team.take_back(pair, "2027-01-01")
+  team.review(pair, "2027-01-01", "2027-01-05")
 
   Customer {
     people: [copy analyst, copy developer, copy viewer],

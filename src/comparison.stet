@@ -108,6 +108,22 @@ pub fn Comparison.marked(self, first: Day, last: Day, standing: Standing) -> Tim
   })
 }
 
+// Whether this change may leave these marks. It can only review days that are over and need it.
+pub fn Comparison.allows(
+  self,
+  marks: Timeline<Standing>,
+  change: ChangeNumber,
+  today: Day,
+) -> Bool {
+  is_over = timeline.during(first_day, today - 1)
+  is_due =
+    timeline.combine(@findings(), is_over, (finding, over) => over and finding.needs_review())
+  edits = timeline.combine(@marks, marks, (was, now) => if was == now { none } else { some(now) })
+  timeline.on_every_day(edits, is_due, (new_mark, due) => {
+    new_mark is none or new_mark == :reopened(change) or (due and new_mark == :reviewed(change))
+  })
+}
+
 // ## What a change does to a day
 // In each of these, `change` has to be newer than whatever has happened to the day so far.
 

@@ -13,6 +13,8 @@ pub fn describe(event: Event, unit: Unit) -> Text {
     :calculator(some(was), now) => calculator_edit(was, now)
     :official(revision) => official_edit(revision, unit)
     :installed(revision) => installed_edit(revision, unit)
+    :reviewed(first, last) => "reviewed {days.show_span(first, last)}"
+    :taken_back(first, last) => "took back the review of {days.show_span(first, last)}"
   }
 }
 

@@ -5,7 +5,7 @@ import ./deeds
 import ./history { ChangeNumber }
 import ./labels
 import ./labels { CalculatorLabel, RateLabel }
-import ./state { CalculatorId, Change, Event, RateId, State }
+import ./state { CalculatorId, Change, Event, Pair, RateId, State }
 
 pub fn record(
   edit db: State,
@@ -49,6 +49,22 @@ export query list(
   })
 
   JournalPage { changes: page.items, next: page.next }
+}
+
+// The changes to this pair or its rate that pass a test, newest first.
+pub fn about(
+  db: State,
+  pair: Pair,
+  is_wanted: fn(ChangeNumber, Change) -> Bool,
+) -> List<ListedChange> {
+  var found = List<ListedChange>()
+  for row in db.journal.all_with_key(it => it.rate, pair.rate).reversed() {
+    (number, change) = (row.key(), row.value())
+    is_about_it = change.calculator is none or change.calculator == pair.calculator
+    if is_about_it and is_wanted(number, change) { found.push(listed(db, number, change)) }
+  }
+
+  found
 }
 
 fn listed(db: State, number: ChangeNumber, change: Change) -> ListedChange {

@@ -11,6 +11,7 @@ import ./people
 import ./rates
 import ./reports
 import ./reset
+import ./reviews
 import ./state { database }
 
 pub fn config() -> http.Config {
@@ -30,6 +31,7 @@ pub fn add(edit router: backend.Router) {
   rates.add_routes(edit router)
   reports.add_routes(edit router)
   reset.add_routes(edit router)
+  reviews.add_routes(edit router)
   backend.add_sign_out(edit router, database)
   router.background(() => account_mail.send_codes(database))
   router.background(() => account_mail.send_links(database))

@@ -9,7 +9,7 @@ pub State is saved_state.Stored {
 
   fn rules(before: State, after: State, edit tx: saved_state.Tx) {
     // A new table won't compile until it's listed here.
-    State { names, rates, calculators, official, installed, journal } = after
+    State { names, rates, calculators, official, installed, marks, journal } = after
 
     // ## Who may change what
     only_own_name = names.all_changes(before.names, (member_id, _, _) => member_id == tx.user_id)
@@ -24,6 +24,10 @@ pub State is saved_state.Stored {
     kept_official =
       tx.keeps_rule("only an analyst changes official values", is_analyst or keeps_official)
     proved require kept_official
+
+    keeps_marks = marks.all_changes(before.marks, (_, _, _) => false)
+    kept_marks = tx.keeps_rule("only an analyst marks days as reviewed", is_analyst or keeps_marks)
+    proved require kept_marks
 
     is_developer = tx.role == Role.developer.rank()
     keeps_installed = calculators.all_changes(before.calculators, (_, _, _) => false)
@@ -54,6 +58,15 @@ pub State is saved_state.Stored {
 
     tx.guard_rule("an installation isn't dated in the future", is_in_the_past)
 
+    // ## Reviews
+    are_due = marks.all_changes(before.marks, (ids, _, now) => {
+      comparison = before.comparison(Pair { rate: ids.0, calculator: ids.1 })
+      today = office.today(tx.now).day_number()
+      now is some(new_marks) and comparison.allows(new_marks, change, today)
+    })
+
+    tx.guard_rule("a review covers only past days that needed one", are_due)
+
     // ## The journal
     only_adds = journal.all_old_rows(before.journal, _ => false)
     kept_entries = tx.keeps_rule("the journal is never edited", only_adds)
@@ -63,7 +76,8 @@ pub State is saved_state.Stored {
     kept_authors = tx.keeps_rule("a change is recorded under its author's name", is_signed)
     proved require kept_authors
 
-    is_recorded = journal.size() > before.journal.size() or (keeps_official and keeps_installed)
+    is_recorded =
+      journal.size() > before.journal.size() or (keeps_official and keeps_installed and keeps_marks)
     kept_record = tx.keeps_rule("every change is in the journal", is_recorded)
     proved require kept_record
   }

@@ -19,13 +19,18 @@ fn change_by(author_id: Str) -> Change {
 }
 
 // Returns the rule that Ann would break by this edit, in a register where IVA has a value and
-// the UMA has none. It's 10 January 1970 in the office.
+// the UMA has none. Payroll has had the wrong IVA since day 2, and today is day 9, or 10 January
+// 1970.
 fn broken_rule(role: Role, make_edit: fn(edit State)) -> Text? {
   var before = State {}
   before.rates.insert("iva", iva)
   before.rates.insert("uma", Rate { ..iva, name: "UMA" })
   before.calculators.insert("payroll", payroll)
   before.official.insert("iva", begun_by(1))
+  before.installed.insert(
+    pair,
+    History.blank().revised(:add(Entry { ..sixteen, from: sixteen.from.with_day(3), value: 8 }), 1),
+  )
   before.journal.insert(1, change_by("bo"))
   var after = copy before, tx = saved_state.fake_tx("ann", Moment.epoch() + 240h, role.rank())
   after.journal.insert(2, change_by("ann"))
@@ -64,7 +69,7 @@ test "only a developer changes what's installed" (role: Role) {
     name: "Wages",
   })) == expected
 
-  expect broken_rule(role, db => db.installed.put(pair, begun_by(2))) == expected
+  expect broken_rule(role, db => db.installed.put(("uma", pair.1), begun_by(2))) == expected
 }
 
 test "a correction reopens just the days that it changes" {
@@ -84,7 +89,7 @@ test "an installation isn't dated in the future" {
   entry = Entry { ..sixteen, from: sixteen.from.with_day(11) }
   expect broken_rule(
     :developer,
-    db => db.installed.put(pair, History.blank().revised(:add(entry), 2)),
+    db => db.installed.put(("uma", pair.1), History.blank().revised(:add(entry), 2)),
   ) == "an installation isn't dated in the future"
 }
 
@@ -94,6 +99,23 @@ test "a history's rate and calculator exist, and stay" {
   expect broken_rule(:developer, db => db.installed.put(("iva", "x"), begun_by(2))) == rule
   expect broken_rule(:analyst, db => db.rates.remove("uma"))
     == "a rate or a calculator is never removed"
+}
+
+fn review(edit db: State, first: Int, last: Int, change: ChangeNumber) {
+  comparison = db.comparison(Pair { rate: pair.0, calculator: pair.1 })
+  db.marks.put(pair, comparison.marked(first, last, :reviewed(change)))
+}
+
+test "only an analyst marks days as reviewed" (role: Role) {
+  expected: Text? = if role is :analyst { none } else { "only an analyst marks days as reviewed" }
+  expect broken_rule(role, db => review(edit db, 2, 8, 2)) == expected
+}
+
+test "a review covers only past days that needed one" {
+  // The last of these would outlast the next correction.
+  (first, last, change) = each((1, 8, 2), (2, 9, 2), (2, 8, 99))
+  expect broken_rule(:analyst, db => review(edit db, first, last, change))
+    == "a review covers only past days that needed one"
 }
 
 test "the journal is never edited" {

@@ -1,17 +1,19 @@
 // What the server saves. rules.stet says how that may change.
 part rules
 
+import time { Date }
 import unicode
 import server/members
 import server/saved_state
 import server/store
 import ../share/amounts { Unit }
-import ./comparison { Comparison }
+import ./comparison { Comparison, Standing }
 import ./history
 import ./history { ChangeNumber, History, Revision }
 import ./office
 import ./roles { Role }
 import ./timeline
+import ./timeline { Timeline }
 
 pub type RateId = distinct Text
 pub type CalculatorId = distinct Text
@@ -60,6 +62,8 @@ pub type Event =
   | calculator(was: Calculator?, now: Calculator)
   | official(Revision)
   | installed(Revision)
+  | reviewed(first: Date, last: Date)
+  | taken_back(first: Date, last: Date)
 
 // An entry in the journal. `note` is the author's reason.
 pub data Change {
@@ -71,6 +75,14 @@ pub data Change {
   note: Text,
 }
 
+pub data ChangeIndexes { rate: store.Index<RateId> }
+
+pub ChangeIndexes is store.Indexes<ChangeNumber, Change> {
+  fn add_keys(edit self, _number: ChangeNumber, change: Change) {
+    if change.rate is some(id) { @rate.add(id) }
+  }
+}
+
 // Everyone who has been invited may read all of these rows, so none of them is private.
 pub type State {
   // By user id. Show these to others, and not email addresses.
@@ -80,7 +92,8 @@ pub type State {
     store.Table(),
   pub official: store.Table<RateId, History> = store.Table(),
   pub installed: store.Table<(RateId, CalculatorId), History> = store.Table(),
-  pub journal: store.Table<ChangeNumber, Change> = store.Table(),
+  pub marks: store.Table<(RateId, CalculatorId), Timeline<Standing>> = store.Table(),
+  pub journal: store.Table<ChangeNumber, Change, store.InMemory, ChangeIndexes> = store.Table(),
 }
 
 pub State is store.Tables
@@ -94,7 +107,7 @@ pub fn State.comparison(self, pair: Pair) -> Comparison {
   Comparison {
     official: @official_of(pair.rate),
     installed: @installed.get(pair.ids()) else History.blank(),
-    marks: timeline.always(:unreviewed),
+    marks: @marks.get(pair.ids()) else timeline.always(:unreviewed),
   }
 }
 

@@ -11,6 +11,8 @@ import ./people { invited }
 import ./rates { RateDetails }
 import ./state { CalculatorId, Pair, RateId }
 import ./reports
+import ./reports { Stretch }
+import ./reviews
 
 pub fn date(text: Str) -> Date { Date.parse(text) else panic("that isn't a date") }
 
@@ -74,6 +76,28 @@ pub fn Team.add_pair(self) -> Pair {
   @enter(pair.rate, "2026-01-01", 16)
   @install(pair, "2026-01-01", 16)
   pair
+}
+
+// The same, and then IVA rose to 17% on 1 January 2027. That was announced on the 13th, and
+// Invoices caught up on the 21st.
+pub fn Team.add_late_pair(self) -> Pair {
+  pair = @add_pair()
+  @enter(pair.rate, "2027-01-01", 17, announced: "2027-01-13")
+  @install(pair, "2027-01-21", 17)
+  pair
+}
+
+pub fn Team.stretch_at(self, pair: Pair, day: Str) -> Stretch {
+  @ana.send(Server.reviews.stretch(pair, date(day))).stretch
+}
+
+pub fn Team.review(self, pair: Pair, first: Str, last: Str) {
+  seen = Seen.of(@stretch_at(pair, first))
+  @ana.send(Server.reviews.mark(pair, seen, date(first), date(last), "Checked."))
+}
+
+pub fn Team.take_back(self, pair: Pair, day: Str) {
+  @ana.send(Server.reviews.take_back(pair, Seen.of(@stretch_at(pair, day)), "A mistake."))
 }
 
 pub fn Team.stretches(self, pair: Pair) -> List<Text> {

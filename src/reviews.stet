@@ -1,0 +1,122 @@
+// An analyst's word that the work of some wrong days has been checked.
+import calls { Seen }
+import time { Date }
+import server/backend { Now, Tx, User }
+import ../share/days
+import ./access
+import ./comparison { Comparison }
+import ./journal
+import ./journal { ListedChange }
+import ./office
+import ./reports { Report, Stretch }
+import ./state { Change, Note, Pair, State }
+
+// `story` has the reviews of these days, and the change that last reopened them, newest first.
+pub data StretchPage { report: Report, stretch: Stretch, story: List<ListedChange> }
+
+// Gives the stretch that this day is in.
+export query stretch(_user: User, now: Now, db: State, pair: Pair, day: Date) -> StretchPage {
+  today = office.today(now)
+  found = stretch_at(access.comparison(db, pair), day, today) else fail calls.not_found(
+    "The calculator wasn't wrong on {days.show(day)}, as the register stands now."
+  )
+
+  story = journal.about(db, pair, (number, change) => {
+    found.standing == :reopened(number) or is_review_of(change, found)
+  })
+
+  StretchPage { report: Report(db, pair, today), stretch: found, story }
+}
+
+fn is_review_of(change: Change, found: Stretch) -> Bool {
+  match change.event {
+    :reviewed(first, last) | :taken_back(first, last) => first <= found.last and found.first <= last
+    else => false
+  }
+}
+
+// Marks the days from `first` through `last`, which may be only a part of the stretch.
+export mutation mark(
+  edit db: State,
+  edit tx: Tx,
+  pair: Pair,
+  seen: Seen<Stretch>,
+  first: Date,
+  last: Date,
+  note: Note,
+) {
+  access.permit(tx.role, :review)
+  (comparison, today) = (access.comparison(db, pair), office.today(tx.now))
+  current = check_seen(comparison, seen, today)
+  if current.standing is :reviewed(_) {
+    fail calls.invalid("These days have already been reviewed.")
+  }
+
+  check_days(current, first, last, today)
+
+  marks = comparison.marked(first.day_number(), last.day_number(), :reviewed(db.next_change()))
+  db.marks.put(pair.ids(), marks)
+  journal.record(
+    edit db,
+    tx,
+    :reviewed(first, last),
+    rate: pair.rate,
+    calculator: pair.calculator,
+    note: note,
+  )
+}
+
+// For a review that was a mistake. Its days count as reopened.
+export mutation take_back(
+  edit db: State,
+  edit tx: Tx,
+  pair: Pair,
+  seen: Seen<Stretch>,
+  reason: Note,
+) {
+  access.permit(tx.role, :review)
+  comparison = access.comparison(db, pair)
+  Stretch { first, last, standing, .. } = check_seen(comparison, seen, office.today(tx.now))
+  if standing is not :reviewed(_) { fail calls.invalid("These days aren't marked as reviewed.") }
+
+  marks = comparison.marked(first.day_number(), last.day_number(), :reopened(db.next_change()))
+  db.marks.put(pair.ids(), marks)
+  journal.record(
+    edit db,
+    tx,
+    :taken_back(first, last),
+    rate: pair.rate,
+    calculator: pair.calculator,
+    note: reason,
+  )
+}
+
+fn stretch_at(comparison: Comparison, day: Date, today: Date) -> Stretch? {
+  runs = comparison.stretches(today.day_number())
+  Stretch(try runs.first_where(run => run.first <= day.day_number() <= run.last))
+}
+
+// Returns the stretch if it's still just as the analyst saw it, so that nobody signs for other
+// days or other values.
+fn check_seen(comparison: Comparison, seen: Seen<Stretch>, today: Date) -> Stretch {
+  current = stretch_at(comparison, seen.value.first, today) else fail calls.invalid(
+    "A correction has changed these days since you saw them. Look at them again."
+  )
+  seen.check_unchanged(current)
+  current
+}
+
+fn check_days(within: Stretch, first: Date, last: Date, today: Date) {
+  claim succeeds == (within.first <= first <= last <= within.last and last < today)
+
+  outside = "This stretch only covers {days.show_span(within.first, within.last)}."
+  if not (within.first <= first <= within.last) { fail calls.invalid(outside, field: "first") }
+  if last < first {
+    fail calls.invalid("The last day can't be before the first.", field: "last")
+  }
+
+  if last > within.last { fail calls.invalid(outside, field: "last") }
+  if last >= today {
+    fail calls.invalid("Today can't be reviewed until it's over.", field: "last")
+  }
+}
