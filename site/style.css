@@ -11,6 +11,8 @@
 .whoami small { display: block; color: var(--muted-foreground) }
 .whoami small, .role { text-transform: capitalize }
 
+h1 a { color: inherit; text-decoration: none }
+h1 a:hover { text-decoration: underline }
 .detail { display: block; color: var(--muted-foreground); font-weight: normal }
 
 .form-dialog { width: 32rem }

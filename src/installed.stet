@@ -12,7 +12,7 @@ import ./office
 import ./state { Note, Pair, State }
 
 // This isn't an optional, so that a field which is left blank can't mean "stopped".
-pub type InUse = using(amount: Amount) | stopped
+pub type InUse = using(Amount) | stopped
 
 pub data Installation { from: EntryDate, in_use: InUse, release: Source = "" }
 

@@ -1,7 +1,9 @@
+import test_tabs { css }
 import server/scenarios
 import server/scenarios { wait }
 import ./main { play }
 import ./people { invited }
+import ./roles { Role }
 import ./team { Team, date }
 
 with scenarios
@@ -103,5 +105,73 @@ test "a rate or a calculator that doesn't exist is refused" {
     pair = each(Pair { ..real, rate: "none" }, Pair { ..real, calculator: "none" })
     expect team.install(pair, "2027-01-01", 16) fails e and e.kind is :not_found
     expect team.stretches(pair) fails e and e.kind is :not_found
+  })
+}
+
+// ## Through the page
+
+test "a developer records, corrects and withdraws, and the figures follow" with test_tabs {
+  play(() => {
+    team = Team()
+    pair = team.add_pair()
+    team.enter(pair.rate, "2027-02-01", 17)
+    team.review(pair, "2027-02-01", "2027-02-04")
+    tab = team.dev.open_tab("/rates/{pair.rate}/{pair.calculator}")
+    (figures, stretches) = (css(".stats dd"), css(".stretches tbody tr"))
+    expect tab.texts(figures) == ["17%", "16%", "Wrong", "29", "25"]
+
+    tab.click("Record an installation")
+    expect tab.value("Value") == ""
+    tab.type("Value", "17")
+    tab.type("From", "2027-02-11")
+    tab.type("Release", "v2.1")
+    tab.click("Save")
+    expect tab.texts(figures) == ["17%", "17%", "Right", "10", "6"]
+    expect tab.texts(css(".installations tbody tr")) == ["11 Feb 2027 17% v2.1", "1 Jan 2026 16%"]
+    expect tab.texts(stretches)
+      == ["5 – 10 Feb 2027 6 16% 17% To review", "1 – 4 Feb 2027 4 16% 17% Reviewed"]
+
+    tab.click("Correct the installation of 11 Feb 2027")
+    expect tab.value("Value") == "17"
+    tab.type("What happened", "It stopped using this rate")
+    tab.type("From", "2027-02-04")
+    tab.type("Reason", "It was switched off.")
+    tab.click("Save")
+    expect tab.texts(figures) == ["17%", "None", "Not in use", "3", "1"]
+    expect tab.texts(stretches)[0] == "4 Feb 2027 1 None 17% Reopened No longer wrong"
+
+    tab.click("Withdraw the installation of 4 Feb 2027")
+    tab.type("Reason", "That was another calculator.")
+    tab.click("Withdraw")
+    expect tab.texts(figures) == ["17%", "16%", "Wrong", "29", "26"]
+  })
+}
+
+test "an installation is recorded once, whatever the network does" with test_tabs {
+  play(() => {
+    team = Team()
+    pair = team.add_pair()
+    tab = team.dev.open_tab("/rates/{pair.rate}/{pair.calculator}")
+    tab.click("Record an installation")
+    tab.type("Value", "17")
+    tab.type("From", "2027-02-11")
+    tab.set_network(each(:lost_request(1), :lost_reply(1), :repeat(5s)))
+    tab.click("Save")
+    wait(45s)
+    expect not tab.is_visible("Save")
+    expect team.dev.send(Server.journal.list(pair.rate, pair.calculator, none)).changes.size == 2
+  })
+}
+
+test "each role is offered just its own history to change" with test_tabs {
+  play(() => {
+    role = each(Role.viewer, :developer, :analyst, :admin)
+    pair = Team().add_pair()
+    tab = invited("bo", role).0.open_tab("/rates/{pair.rate}/{pair.calculator}")
+    for button in ["Record an installation", "Withdraw the installation of 1 Jan 2026"] {
+      expect tab.is_visible(button) == (role is :developer)
+    }
+
+    expect tab.is_visible("Enter a value") == (role is :analyst)
   })
 }

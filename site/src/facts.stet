@@ -1,0 +1,63 @@
+// What the screens read off a report.
+import time { Date }
+import ../../share/amounts { Amount, Unit }
+import ../../share/days
+import ../../src/official { OfficialValue }
+import ../../src/reports { Report, Stretch }
+import ../../src/state { Pair }
+
+pub table Status | label: Str  | tone: Literal {
+  to_review      | "To review" | "danger"
+  reopened       | "Reopened"  | "warning"
+  reviewed       | "Reviewed"  | "success"
+}
+
+pub fn status(stretch: Stretch) -> Status {
+  match stretch.standing {
+    :unreviewed => :to_review
+    :reopened(_) => :reopened
+    :reviewed(_) => :reviewed
+  }
+}
+
+pub fn length(stretch: Stretch) -> Int { days.count(stretch.first, stretch.last) }
+
+pub fn official_on(report: Report, day: Date) -> OfficialValue? {
+  report.official.last_where(value => value.from <= day)
+}
+
+pub fn installed_on(report: Report, day: Date) -> Amount? {
+  match (try report.installed.last_where(it => it.from <= day)).in_use {
+    :using(amount) => amount
+    :stopped => none
+  }
+}
+
+pub table Verdict | label: Str          | tone: Literal {
+  wrong           | "Wrong"             | "danger"
+  unofficial      | "No official value" | "warning"
+  right           | "Right"             | "success"
+  unused          | "Not in use"        | "muted"
+}
+
+// The page never compares values itself. A day is wrong if the server has listed it as wrong.
+pub fn verdict_on(report: Report, day: Date) -> Verdict {
+  if report.stretches.any(it => it.is_wrong and it.first <= day <= it.last) { return :wrong }
+  if installed_on(report, day) is none { return :unused }
+  if official_on(report, day) is none { :unofficial } else { :right }
+}
+
+// The days that an analyst has yet to review, including those that have been reopened.
+pub fn open_days(report: Report) -> Int {
+  report.stretches.filter(it => status(it) is not :reviewed).sum(length)
+}
+
+pub fn wrong_days(report: Report) -> Int { report.stretches.filter(it => it.is_wrong).sum(length) }
+
+pub fn show(unit: Unit, amount: Amount?) -> Text { amount.map(it => unit.show(it)) else "None" }
+
+pub fn pair_link(pair: Pair) -> Href { "/rates/{pair.rate}/{pair.calculator}" }
+
+pub fn stretch_link(pair: Pair, day: Date) -> Href {
+  "/stretches/{pair.rate}/{pair.calculator}/{day}"
+}

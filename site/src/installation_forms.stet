@@ -1,0 +1,97 @@
+// The dialogs in which a developer records, corrects and withdraws an installation.
+import calls
+import editing
+import editing { Draft }
+import ../../share/days
+import ../../src/installed { Installation }
+import ../../src/reports { Report }
+import ./form_parts
+import ./form_parts { AmountField, Field, FormButtons, FormDialog, ReasonField }
+
+fn subject(report: Report) -> Text { "{report.rate.name} in {report.calculator.name}" }
+
+// Neither the value nor the day is suggested, since the record has to say what really happened.
+pub view RecordDialog(report: Report, on.close) {
+  var draft = Draft<Installation>.blank().preset((edit it) => {
+    // This chooses the usual case, and leaves its field empty.
+    it.in_use.set(:using(0))
+    editing.enter(edit it.in_use.using, "")
+  })
+
+  <FormDialog title="Record an installation" subject={subject(report)} on.close={on.close()}>
+    <form
+      edits={edit @draft}
+      key="{report.pair.rate} {report.pair.calculator}"
+      on.submit={
+        await Server.installed.record(report.pair, form)
+        on.close()
+      }
+    >
+      <InstallationFields report={report} draft={edit @draft}/>
+      <FormButtons on.cancel={on.close()}/>
+    </form>
+  </FormDialog>
+}
+
+pub view CorrectInstallationDialog(report: Report, saved: Installation, on.close) {
+  var draft = Draft.of(saved).preset((edit it) => form_parts.tidy(edit it.in_use.using))
+
+  <FormDialog title="Correct an installation" subject={subject(report)} on.close={on.close()}>
+    <form
+      edits={edit @draft}
+      key="{report.pair.rate} {report.pair.calculator} {saved.from}"
+      on.submit={
+        await Server.installed.correct(report.pair, saved.from, form)
+        on.close()
+      }
+    >
+      <InstallationFields report={report} draft={edit @draft}/>
+      <ReasonField/>
+      <FormButtons on.cancel={on.close()}/>
+    </form>
+  </FormDialog>
+}
+
+pub view WithdrawInstallationDialog(report: Report, saved: Installation, on.close) {
+  live decision = calls.deciding_on(saved)
+
+  <FormDialog title="Withdraw an installation" subject={subject(report)} on.close={on.close()}>
+    <form
+      on.submit={
+        await Server.installed.withdraw(report.pair, @decision.seen, form)
+        on.close()
+      }
+    >
+      <p>
+        "The change on "
+        <strong>{days.show(saved.from)}</strong>
+        " will count as never having happened. The journal keeps a record of it."
+      </p>
+      <ReasonField/>
+      <FormButtons accept="Withdraw" is_destructive={true} on.cancel={on.close()}/>
+    </form>
+  </FormDialog>
+}
+
+view InstallationFields(report: Report, edit draft: Draft<Installation>) {
+  <label>
+    "What happened"
+    <select value={edit @draft.in_use}>
+      <option value="using">"It began using a value"</option>
+      <option value="stopped">"It stopped using this rate"</option>
+    </select>
+  </label>
+  <div class="field-pair">
+    if @draft.in_use.using.is_on() {
+      <AmountField unit={report.rate.unit} amount={edit @draft.in_use.using}/>
+    }
+    <Field
+      label="From"
+      hint="The first day in production."
+      type="date"
+      value={edit @draft.from}
+      required
+    />
+  </div>
+  <Field label="Release" hint="Optional. A version or a ticket." value={edit @draft.release}/>
+}

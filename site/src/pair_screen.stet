@@ -1,0 +1,57 @@
+// How one calculator has followed one rate.
+import icons { Icon }
+import ../../src/account
+import ../../src/reports
+import ../../src/reports { Report }
+import ../../src/state { CalculatorId, Pair, RateId }
+import ./badges { VerdictMark }
+import ./facts
+import ./installations { Installations }
+import ./layout { Shell }
+import ./official_values { OfficialValues }
+import ./stretch_table { StretchSection }
+
+view PairScreen(rate: RateId, calculator: CalculatorId) at "/rates/{rate}/{calculator}" in Shell {
+  live me = await Server.account.me()
+  live report = await Server.reports.one(Pair { rate, calculator })
+
+  <title>"{@report.rate.name} in {@report.calculator.name}"</title>
+  <header>
+    <hgroup>
+      <h1>
+        <a href="/rates/{rate}">{@report.rate.name}</a>
+        <span class="muted">" in "</span>
+        <a href="/calculators/{calculator}">{@report.calculator.name}</a>
+      </h1>
+    </hgroup>
+    <a class="button ghost" href="/journal?rate={rate}">
+      <Icon name={icons.scroll_text}/>"Its journal"
+    </a>
+  </header>
+  <Figures report={@report}/>
+  <StretchSection reports={[@report]} without={["rate", "calculator"]}/>
+  <Installations report={@report} may_edit={@me.allowed.has(:edit_installed)}/>
+  <OfficialValues
+    rate={@report.rate}
+    values={@report.official}
+    today={@report.today}
+    may_edit={@me.allowed.has(:edit_official)}
+  />
+}
+
+view Figures(report: Report) {
+  (unit, today) = (report.rate.unit, report.today)
+
+  <dl class="stats">
+    <div>
+      <dt>"Official today"</dt><dd>{facts.show(unit, facts.official_on(report, today)?.value)}</dd>
+    </div>
+    <div>
+      <dt>"Installed today"</dt>
+      <dd>{facts.show(unit, facts.installed_on(report, today))}</dd>
+      <dd><VerdictMark verdict={facts.verdict_on(report, today)}/></dd>
+    </div>
+    <div><dt>"Wrong days in all"</dt><dd>{facts.wrong_days(report).with_commas()}</dd></div>
+    <div><dt>"Days to review"</dt><dd>{facts.open_days(report).with_commas()}</dd></div>
+  </dl>
+}
