@@ -18,7 +18,7 @@ test "the journal says who did what, and can be narrowed to one rate" with scena
 
     tab = vera.open_tab("/journal")
     expect tab.texts(css(".subject")) == ["IVA", "UMA", "IVA"]
-    expect tab.has_text(css(".journal small"), "#3 · Mar 1, 2027, 3:0")
+    expect tab.has_text(css(".journal small"), "#3 · 1 Mar 2027, 3:0")
     tab.visit("/journal?rate={id}")
     expect tab.texts(css(".deed")) == ["ana renamed “VAT” to “IVA”.", "ana added the rate."]
   })

@@ -12,6 +12,7 @@ import ./rate_screen
 import ./rates_screen
 import ./reset_screens
 import ./sign_in { SignInForm }
+import ./stretch_screen
 
 const config = site.Config {}
 

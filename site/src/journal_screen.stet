@@ -1,10 +1,8 @@
 // Who changed what, newest first.
-import avatar { Avatar }
-import locale
 import router
-import ../../share/days { office_zone }
-import ../../src/journal { ListedChange }
+import ../../src/journal
 import ../../src/state { CalculatorId, RateId }
+import ./change_list { ChangeList }
 import ./layout { Shell }
 
 view JournalScreen(
@@ -25,28 +23,8 @@ view JournalScreen(
     }
   </header>
   if @page.changes.is_empty() { <p class="empty">"Nothing has been recorded yet."</p> }
-  <ol class="list journal">
-    for change in @page.changes { <ChangeRow change={change}/> }
-  </ol>
+  <ChangeList changes={@page.changes}/>
   if @page.next is some(next) {
     <a href={router.with_current_query("/journal?before={next}")}>"Older changes"</a>
   }
-}
-
-view ChangeRow(change: ListedChange) {
-  <li>
-    <Avatar name={change.author}/>
-    <div>
-      <p class="subject">
-        if change.rate is some(rate) { <a href="/rates/{rate.id}">{rate.name}</a> }
-        if change.calculator is some(calculator) {
-          if change.rate is not none { <span class="muted">" in "</span> }
-          <a href="/calculators/{calculator.id}">{calculator.name}</a>
-        }
-      </p>
-      <p class="deed">"{change.author} {change.deed}."</p>
-      if not change.note.is_empty() { <blockquote>{change.note}</blockquote> }
-    </div>
-    <small>"#{change.number} · {locale.date_time(change.at, zone: office_zone)}"</small>
-  </li>
 }

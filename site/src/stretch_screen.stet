@@ -1,0 +1,132 @@
+// One stretch: what happened, and what has been done about it.
+import time { Date }
+import ../../share/amounts { Amount, Unit }
+import ../../share/days
+import ../../src/account
+import ../../src/reports { Report, Stretch }
+import ../../src/reviews
+import ../../src/state { CalculatorId, Pair, RateId }
+import ./badges { StatusBadge }
+import ./change_list { ChangeList }
+import ./facts
+import ./layout { Shell }
+import ./review_forms { ReviewPanel }
+
+// It's found by any of its days, so that a link still works after its ends have moved.
+view StretchScreen(
+  rate: RateId,
+  calculator: CalculatorId,
+  day: Date,
+) at "/stretches/{rate}/{calculator}/{day}" in Shell {
+  live me = await Server.account.me()
+  live page = await Server.reviews.stretch(Pair { rate, calculator }, day)
+  live report = @page.report
+  live stretch = @page.stretch
+  live span = days.show_span(@stretch.first, @stretch.last)
+
+  <title>"{@report.rate.name}, {@span}"</title>
+  <header>
+    <hgroup>
+      <h1>{@span}</h1>
+      <p>
+        <a href={facts.pair_link(@report.pair)}>
+          "{@report.rate.name} in {@report.calculator.name}"
+        </a>
+      </p>
+    </hgroup>
+    <div class="standing"><StatusBadge stretch={@stretch}/></div>
+  </header>
+  <Figures unit={@report.rate.unit} stretch={@stretch}/>
+  <div class="columns">
+    <section class="wide">
+      <h2>"What happened"</h2>
+      <div class="account">
+        for sentence in explain(@report, @stretch) { <p>{sentence}</p> }
+      </div>
+      if not @page.story.is_empty() {
+        <ChangeList changes={@page.story} names_subjects={false}/>
+      }
+    </section>
+    <section>
+      <h2>"Review"</h2>
+      <ReviewPanel
+        pair={@report.pair}
+        stretch={@stretch}
+        today={@report.today}
+        may_review={@me.allowed.has(:review)}
+      />
+    </section>
+  </div>
+}
+
+view Figures(unit: Unit, stretch: Stretch) {
+  <dl class="stats">
+    <div><dt>"The calculator used"</dt><dd>{facts.show(unit, stretch.installed)}</dd></div>
+    <div><dt>"The official value"</dt><dd>{facts.show(unit, stretch.official)}</dd></div>
+    if stretch.is_wrong and stretch.installed is some(used) and stretch.official is some(official) {
+      <div>
+        <dt>
+          if used > official { "Too high by" } else { "Too low by" }
+        </dt>
+        <dd>{gap(unit, max(used, official) - min(used, official))}</dd>
+      </div>
+    }
+    <div><dt>"Days"</dt><dd>{facts.length(stretch).with_commas()}</dd></div>
+  </dl>
+}
+
+// From 16% to 17% is one point, and to call it 1% would be a different claim.
+fn gap(unit: Unit, size: Amount) -> Text {
+  if unit is not :percent { return unit.show(size) }
+  if size == 1 { "1 point" } else { "{Unit.number.show(size)} points" }
+}
+
+fn explain(report: Report, stretch: Stretch) -> List<Text> {
+  sentences = [
+    official_side(report, stretch),
+    late_notice(report, stretch),
+    installed_side(report, stretch),
+    ending(report, stretch),
+  ]
+
+  sentences.filter_map(sentence => sentence)
+}
+
+fn official_side(report: Report, stretch: Stretch) -> Text? {
+  official =
+    facts.official_on(report, stretch.first) else return "There's no official value for these days."
+  value = report.rate.unit.show(official.value)
+  "The official value of {value} took effect on {days.show(official.from)}{aside(official.source)}."
+}
+
+fn late_notice(report: Report, stretch: Stretch) -> Text? {
+  announced = try facts.official_on(report, stretch.first)?.announced
+  if announced <= stretch.first { return none }
+
+  notice = "It wasn't announced until {days.show(announced)}"
+  if announced > stretch.last { return "{notice}, when this stretch was already over." }
+  early = time.days_between(stretch.first, announced)
+  "{notice}, so {early} of these {facts.length(stretch)} days had passed by then."
+}
+
+fn installed_side(report: Report, stretch: Stretch) -> Text? {
+  installation = try report.installed.last_where(it => it.from <= stretch.first)
+  doing = match installation.in_use {
+    :using(amount) => "began using {report.rate.unit.show(amount)}"
+    :stopped => "stopped using this rate"
+  }
+
+  "{report.calculator.name} {doing} on {days.show(installation.from)}{aside(installation.release)}."
+}
+
+fn ending(report: Report, stretch: Stretch) -> Text? {
+  if not stretch.is_wrong {
+    return "These days are no longer wrong, but they were once reviewed as wrong. Any work that was redone then may need another look."
+  }
+
+  if stretch.last == report.today { "It's still wrong today." } else { none }
+}
+
+fn aside(text: Str) -> Text {
+  if text.is_blank() { "" } else { " ({text})" }
+}
