@@ -2,6 +2,7 @@
 import time { Date }
 import ../../share/amounts { Amount, Unit }
 import ../../share/days
+import ../../src/installed { Installation }
 import ../../src/official { OfficialValue }
 import ../../src/reports { Report, Stretch }
 import ../../src/state { Pair }
@@ -26,11 +27,12 @@ pub fn official_on(report: Report, day: Date) -> OfficialValue? {
   report.official.last_where(value => value.from <= day)
 }
 
+pub fn amount(installation: Installation) -> Amount? {
+  if installation.in_use is :using(value) { value } else { none }
+}
+
 pub fn installed_on(report: Report, day: Date) -> Amount? {
-  match (try report.installed.last_where(it => it.from <= day)).in_use {
-    :using(amount) => amount
-    :stopped => none
-  }
+  amount(try report.installed.last_where(it => it.from <= day))
 }
 
 pub table Verdict | label: Str          | tone: Literal {
@@ -54,7 +56,7 @@ pub fn open_days(report: Report) -> Int {
 
 pub fn wrong_days(report: Report) -> Int { report.stretches.filter(it => it.is_wrong).sum(length) }
 
-pub fn show(unit: Unit, amount: Amount?) -> Text { amount.map(it => unit.show(it)) else "None" }
+pub fn show(unit: Unit, value: Amount?) -> Text { value.map(it => unit.show(it)) else "None" }
 
 pub fn pair_link(pair: Pair) -> Href { "/rates/{pair.rate}/{pair.calculator}" }
 

@@ -5,15 +5,20 @@ import ../../src/reports
 import ../../src/reports { Report }
 import ../../src/state { CalculatorId, Pair, RateId }
 import ./badges { VerdictMark }
+import ./chart { PeriodPicker }
+import ./chart_layout
+import ./chart_layout { Period, Window }
 import ./facts
 import ./installations { Installations }
 import ./layout { Shell }
 import ./official_values { OfficialValues }
+import ./step_plot { PairChart }
 import ./stretch_table { StretchSection }
 
-view PairScreen(rate: RateId, calculator: CalculatorId) at "/rates/{rate}/{calculator}" in Shell {
+view PairScreen(rate: RateId, calculator: CalculatorId, edit period: Period = :year) at "/rates/{rate}/{calculator}" in Shell {
   live me = await Server.account.me()
   live report = await Server.reports.one(Pair { rate, calculator })
+  live window = Window.recent(@period, @report.today, chart_layout.entry_dates([@report]))
 
   <title>"{@report.rate.name} in {@report.calculator.name}"</title>
   <header>
@@ -29,6 +34,10 @@ view PairScreen(rate: RateId, calculator: CalculatorId) at "/rates/{rate}/{calcu
     </a>
   </header>
   <Figures report={@report}/>
+  <section>
+    <header><h2>"The two histories"</h2><PeriodPicker period={edit @period}/></header>
+    <PairChart window={@window} report={@report}/>
+  </section>
   <StretchSection reports={[@report]} without={["rate", "calculator"]}/>
   <Installations report={@report} may_edit={@me.allowed.has(:edit_installed)}/>
   <OfficialValues

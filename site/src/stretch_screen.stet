@@ -8,9 +8,11 @@ import ../../src/reviews
 import ../../src/state { CalculatorId, Pair, RateId }
 import ./badges { StatusBadge }
 import ./change_list { ChangeList }
+import ./chart_layout { Window }
 import ./facts
 import ./layout { Shell }
 import ./review_forms { ReviewPanel }
+import ./step_plot { PairChart }
 
 // It's found by any of its days, so that a link still works after its ends have moved.
 view StretchScreen(
@@ -37,6 +39,7 @@ view StretchScreen(
     <div class="standing"><StatusBadge stretch={@stretch}/></div>
   </header>
   <Figures unit={@report.rate.unit} stretch={@stretch}/>
+  <PairChart window={Window.around(@stretch.first, @stretch.last, @report.today)} report={@report}/>
   <div class="columns">
     <section class="wide">
       <h2>"What happened"</h2>

@@ -1,0 +1,43 @@
+.chart { --name-width: 11rem; margin: 0; font-size: .8125rem }
+.rows { position: relative; display: grid; gap: .375rem; padding-block: 1.75rem 1.5rem }
+
+.grid-lines { position: absolute; inset: 0 0 0 var(--name-width); overflow: hidden }
+.grid-lines > span { position: absolute; inset-block: 0; white-space: nowrap }
+.tick { padding-left: .3rem; border-left: 1px solid var(--border); color: var(--muted-foreground) }
+.future { right: 0; border-left: 1.5px solid var(--foreground); z-index: 2; pointer-events: none }
+.future b { position: absolute; bottom: 0; right: 100%; padding-right: .3rem; font-weight: 600 }
+
+.lane { position: relative; display: grid; grid-template-columns: var(--name-width) 1fr; align-items: center }
+.lane.installed + .lane.official { margin-top: 1rem }
+.name { min-width: 0; padding-right: .75rem; line-height: 1.25; overflow-wrap: anywhere }
+.name :global(a) { color: inherit; font-weight: 550; text-decoration: none }
+.name :global(a:hover) { text-decoration: underline }
+.track { position: relative; height: 2rem }
+.track > * { position: absolute; inset-block: 0 }
+
+.band { display: flex; overflow: hidden; align-items: center; border-radius: 3px; background: var(--accent); box-shadow: inset -2px 0 var(--background) }
+.band > span { position: relative; z-index: 1; padding-inline: .45rem; overflow: hidden; text-overflow: ellipsis; white-space: nowrap; font-variant-numeric: tabular-nums; pointer-events: none }
+.official .band { background: var(--primary); color: var(--primary-foreground) }
+
+/* Each status has its own pattern too, so that it doesn't rest on color alone. */
+.stretch { min-width: 4px; border-radius: 3px 3px 0 0; border-bottom: 5px solid var(--tone); background: color-mix(in srgb, var(--tone) 30%, transparent) }
+.stretch.danger { --tone: var(--destructive-fill) }
+.stretch.warning { --tone: var(--warning-mark); background: repeating-linear-gradient(135deg, color-mix(in srgb, var(--tone) 50%, transparent) 0 4px, color-mix(in srgb, var(--tone) 18%, transparent) 4px 8px) }
+.stretch.success { --tone: var(--success-mark); border-bottom-width: 2px; background: color-mix(in srgb, var(--tone) 22%, transparent) }
+a.stretch:hover { outline: 2px solid var(--tone); z-index: 3 }
+.unannounced { pointer-events: none; background: repeating-linear-gradient(45deg, transparent 0 3px, color-mix(in srgb, var(--background) 40%, transparent) 3px 6px) }
+
+figcaption { display: flex; flex-wrap: wrap; gap: .25rem 1.25rem; margin: .5rem 0 0 var(--name-width); color: var(--muted-foreground) }
+figcaption span { display: flex; align-items: center; gap: .4rem }
+figcaption i { width: 1rem; height: 1rem; border-radius: 3px }
+figcaption .unannounced { background-color: var(--primary) }
+.chart:not(:has(.track .unannounced)) .late-key { display: none }
+
+@media (width < 45rem) {
+  .chart { --name-width: 0rem }
+  .lane { grid-template-columns: 1fr; gap: .2rem }
+  .name { width: fit-content; background: var(--background) }
+  .tick:nth-child(even) { color: transparent }
+}
+
+@media print { .chart { print-color-adjust: exact } }

@@ -1,0 +1,89 @@
+// The histories as lanes along one time axis, with the wrong stretches marked on them.
+import ../../share/amounts { Unit }
+import ../../share/days
+import ../../src/official { OfficialValue }
+import ../../src/reports { Report, Stretch }
+import ./chart_layout { Band, Period, Place, Window }
+import ./facts
+import ./facts { Status }
+
+pub view PeriodPicker(edit period: Period) {
+  <div class="segmented" role="group" aria-label="Period">
+    for choice in Period.all {
+      <button class="small" aria-pressed={choice == @period} on.click={@period = choice}>{choice.label}</button>
+    }
+  </div>
+}
+
+pub view Chart(window: Window, children: view()) {
+  <figure class="chart">
+    <div class="rows">
+      <div class="grid-lines" aria-hidden="true">
+        for tick in window.ticks() {
+          <span class="tick" style.left="{window.start_of(tick.day)}%">{tick.label}</span>
+        }
+        if window.today < window.last {
+          <span class="future" style.left="{window.end_of(window.today)}%"><b>"Today"</b></span>
+        }
+      </div>
+      children()
+    </div>
+    <figcaption>
+      for status in Status.all { <span><i class="stretch {status.tone}"></i>{status.label}</span> }
+      <span class="late-key"><i class="unannounced"></i>"In effect, but not yet announced"</span>
+    </figcaption>
+  </figure>
+}
+
+pub view OfficialLane(window: Window, unit: Unit, values: List<OfficialValue>, children: view()) {
+  <div class="lane official">
+    <div class="name">children()</div>
+    <div class="track">
+      for band in window.official_bands(values) { <ValueBand band={band} unit={unit}/> }
+      for value in values key value.from {
+        place = window.unannounced(value) else continue
+        <Placed class="unannounced" place={place}/>
+      }
+    </div>
+  </div>
+}
+
+pub view InstalledLane(window: Window, report: Report, children: view()) {
+  <div class="lane installed">
+    <div class="name">children()</div>
+    <div class="track">
+      for band in window.installed_bands(report) { <ValueBand band={band} unit={report.rate.unit}/> }
+      for stretch in report.stretches key stretch.first {
+        place = window.place(stretch.first, stretch.last) else continue
+        <a
+          class="stretch {facts.status(stretch).tone}"
+          href={facts.stretch_link(report.pair, stretch.first)}
+          aria-label={summary(report, stretch)}
+          data-tip={summary(report, stretch)}
+          style.left="{place.left}%"
+          style.width="{place.right - place.left}%"
+        ></a>
+      }
+    </div>
+  </div>
+}
+
+fn summary(report: Report, stretch: Stretch) -> Text {
+  used = facts.show(report.rate.unit, stretch.installed)
+  official = facts.show(report.rate.unit, stretch.official)
+  values = if stretch.is_wrong { "used {used} instead of {official}" } else { "no longer wrong" }
+  "{days.show_span(stretch.first, stretch.last)}: {values}. {facts.status(stretch).label}."
+}
+
+view ValueBand(band: Band, unit: Unit) {
+  value = unit.show(band.value)
+  span = band.last.map(last => days.show_span(band.first, last)) else "from {days.show(band.first)}"
+
+  <Placed class="band" place={band.place} data-tip="{value}, {span}">
+    if band.place.right - band.place.left >= 4.0 { <span>{value}</span> }
+  </Placed>
+}
+
+view Placed(place: Place, children: view(), ...span) {
+  <span style.left="{place.left}%" style.width="{place.right - place.left}%" ...>children()</span>
+}

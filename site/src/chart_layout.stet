@@ -1,0 +1,115 @@
+// Where things go in the drawings. Every position is a percentage of the width or the height.
+import time { Date }
+import ../../share/amounts { Amount }
+import ../../share/days
+import ../../src/official { OfficialValue }
+import ../../src/reports { Report }
+import ./facts
+
+// The days that a drawing shows.
+pub data Window { first: Date, last: Date, today: Date }
+
+pub table Period | label: Str | length: Int? {
+  quarter        | "3 months" | 91
+  year           | "Year"     | 365
+  three_years    | "3 years"  | 1_096
+  all_time       | "All"      | none
+}
+
+fn shifted(day: Date, count: Int) -> Date {
+  day.plus_days(count) else panic("entries are from 1970 to 2099")
+}
+
+// It goes a little past today, so that a change which is about to take effect can be seen coming.
+pub fn Window.recent(period: Period, today: Date, entry_dates: [Date]) -> Window {
+  if period.length is some(length) {
+    return Window { first: shifted(today, -length), last: shifted(today, length / 10), today }
+  }
+
+  Window.around(
+    min(entry_dates.min() else today, today),
+    max(entry_dates.max() else today, today),
+    today,
+    share: 20,
+  )
+}
+
+// These days, with one `share` of their length to spare on each side, and at least a week.
+pub fn Window.around(first: Date, last: Date, today: Date, share: Int = 2) -> Window {
+  margin = max(7, days.count(first, last) / share)
+  Window { first: shifted(first, -margin), last: shifted(last, margin), today }
+}
+
+pub fn entry_dates(reports: [Report]) -> List<Date> {
+  reports.flat_map(
+    report => report.official.map(it => it.from) + report.installed.map(it => it.from)
+  )
+}
+
+// Where a day begins.
+pub fn Window.start_of(self, day: Date) -> F64 {
+  100.0 * F64(time.days_between(@first, day)) / F64(days.count(@first, @last))
+}
+
+pub fn Window.end_of(self, day: Date) -> F64 { @start_of(shifted(day, 1)) }
+
+pub data Place { left: F64, right: F64 }
+
+// The part of these days that's in the window, if any is.
+pub fn Window.place(self, first: Date, last: Date) -> Place? {
+  (from, through) = (max(first, @first), min(last, @last))
+  if from > through { none } else { Place { left: @start_of(from), right: @end_of(through) } }
+}
+
+// ## Values
+
+// A value, for as long as it held. `last` is none if it still does.
+pub data Band { key first: Date, last: Date?, value: Amount, place: Place }
+
+pub fn Window.official_bands(self, values: [OfficialValue]) -> List<Band> {
+  @bands(values.map(it => (it.from, some(it.value))), @last)
+}
+
+// These end today, since nobody knows what will be installed tomorrow.
+pub fn Window.installed_bands(self, report: Report) -> List<Band> {
+  @bands(report.installed.map(it => (it.from, facts.amount(it))), @today)
+}
+
+fn Window.bands(self, changes: [(Date, Amount?)], horizon: Date) -> List<Band> {
+  var bands = List<Band>()
+  for i, change in changes {
+    (first, some(value)) = change else continue
+    last = changes.get(i + 1).map(next => shifted(next.0, -1))
+    place = @place(first, last else horizon) else continue
+    bands.push(Band { first, last, value, place })
+  }
+
+  bands
+}
+
+// The days on which a value was already in effect, but hadn't been announced.
+pub fn Window.unannounced(self, value: OfficialValue) -> Place? {
+  @place(value.from, shifted(try value.announced, -1))
+}
+
+// ## The time axis
+
+pub data Tick { key day: Date, label: Text }
+
+// About six to twelve of them, on round dates.
+pub fn Window.ticks(self) -> List<Tick> {
+  length = days.count(@first, @last)
+  if length <= 70 {
+    mondays = @first.through(@last).filter(day => day.weekday() == 1)
+    return mondays.map(day => Tick { day, label: "{day.day} {days.month_name(day)}" })
+  }
+
+  step = [1, 3, 6, 12, 24, 60].first_where(months => length <= months * 420) else 240
+  starts = @first.year_month().through(@last.year_month()).map(month => month.first_day())
+  starts
+    .filter(day => day >= @first and (day.year * 12 + day.month - 1) % step == 0)
+    .map(day => Tick {
+      day,
+      label: if day.month == 1 { "{day.year}" } else { days.month_name(day) },
+    })
+}

@@ -1,0 +1,28 @@
+fn date(text: Str) -> Date { Date.parse(text) else panic("that isn't a date") }
+
+fn window(first: Str, last: Str) -> Window {
+  Window { first: date(first), last: date(last), today: date(last) }
+}
+
+test "days are placed by their edges, and cut off at the window's" {
+  ten_days = window("2027-01-01", "2027-01-10")
+  expect ten_days.place(date("2027-01-03"), date("2027-01-03")) == Place { left: 20.0, right: 30.0 }
+  expect ten_days.place(date("2026-01-01"), date("2028-01-01")) == Place { left: 0.0, right: 100.0 }
+  expect ten_days.place(date("2027-01-11"), date("2027-01-12")) is none
+}
+
+test "the axis counts in weeks, months or years" {
+  expect window("2027-01-01", "2027-01-20").ticks().map(it => it.label)
+    == ["4 Jan", "11 Jan", "18 Jan"]
+  expect window("2026-11-02", "2027-02-15").ticks().map(it => it.label) == ["Dec", "2027", "Feb"]
+  expect window("2025-12-01", "2027-05-01").ticks().map(it => it.label)
+    == ["2026", "Apr", "Jul", "Oct", "2027", "Apr"]
+  expect window("1970-01-01", "2099-12-31").ticks().size == 6
+}
+
+test "the whole history includes today, and a value that's far in the future" {
+  (today, far) = (date("2027-03-01"), date("2099-12-31"))
+  whole = Window.recent(:all_time, today, [far])
+  expect whole.first < today and far < whole.last
+  expect Window.recent(:all_time, today, []).place(today, today) is not none
+}
