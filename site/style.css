@@ -14,6 +14,8 @@
 h1 a { color: inherit; text-decoration: none }
 h1 a:hover { text-decoration: underline }
 .detail { display: block; color: var(--muted-foreground); font-weight: normal }
+.detail.danger { color: var(--destructive) }
+.detail.warning { color: var(--warning) }
 
 .form-dialog { width: 32rem }
 .form-dialog footer { justify-content: end }

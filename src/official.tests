@@ -143,7 +143,7 @@ test "an analyst enters a value that was announced late, corrects it and withdra
     expect tab.count(rows) == 1
 
     tab.click("Rates")
-    expect tab.texts(css("tbody tr")) == ["UMA $1,120.50 13 Feb 2027"]
+    expect tab.texts(css("tbody tr")) == ["UMA $1,120.50 13 Feb 2027 Not in use 0"]
   })
 }
 

@@ -2,6 +2,7 @@
 import test_tabs { BrowserTab, css }
 import server/scenarios
 import ./main { play }
+import ./sample { sample_office }
 import ./team { Team }
 
 with scenarios, test_tabs
@@ -45,5 +46,63 @@ test "a longer period brings older stretches into the drawing" {
     tab.click("All")
     tab.click("10 – 11 Jan 2026: used 15% instead of 16%. Reviewed.")
     expect tab.texts(css("h1")) == ["10 – 11 Jan 2026"]
+  })
+}
+
+test "the list of rates says how each stands" {
+  play(() => {
+    tab = sample_office().dev.open_tab("/")
+    expect tab.texts(css("tbody td:not(:first-child)")).chunks(5).map(cells => cells.join(" | "))
+      == [
+        "16% | 1 Jan 2010 |  | 2 of 2 right | 0",
+        "$7.0134 | 1 Jan 2027 | $6.6627 from 6 Mar 2027 | 1 of 1 right | 3",
+        "2.12% | 1 Jan 2027 |  | 1 of 2 wrong | 73",
+        "None |  |  | No official value | 0",
+        "$121.90 | 1 Feb 2027 |  | 1 of 2 wrong | 20",
+      ]
+  })
+}
+
+test "the list of calculators says how each stands" {
+  play(() => {
+    tab = sample_office().ana.open_tab("/calculators")
+    expect tab.texts(css(".row-link")) == ["Fines", "Invoice checker", "Payment plans", "Payroll"]
+    expect tab.texts(css("tbody td:not(:first-child)"))
+      == ["1 of 2 wrong", "24", "2 of 2 right", "3", "1 of 2 wrong", "60", "No official value", "9"]
+  })
+}
+
+test "a rate's screen has each of its calculators, and a calculator's each of its rates" {
+  play(() => {
+    tab = sample_office().ana.open_tab("/")
+    tab.click("Monthly surcharge")
+    expect tab.texts(css(".lane .name"))
+      == ["Official", "Fines Right today", "Payment plans Wrong today"]
+    expect tab.texts(css(".stretches tbody tr")) == [
+      "1 – 13 Jan 2027 13 Fines 2.07% 2.12% Reopened",
+      "1 Jan – 1 Mar 2027 60 Payment plans 2.07% 2.12% To review",
+      "1 – 8 Jan 2026 8 Fines 1.47% 2.07% Reviewed",
+    ]
+
+    tab.click("Calculators")
+    tab.click("Payment plans")
+    expect tab.texts(css(".lane.official .name"))
+      == ["General IVA Right today", "Monthly surcharge Wrong today"]
+    expect tab.count(css(".stretches tbody tr")) == 1
+  })
+}
+
+test "a developer gives a calculator its first rate" {
+  play(() => {
+    team = Team()
+    team.enter(team.add_rate("IVA"), "2026-01-01", 16)
+    tab = team.dev.open_tab("/calculators/{team.add_calculator("Refunds")}")
+    tab.click("Record an installation")
+    tab.click("IVA")
+    tab.type("Value", "16")
+    tab.type("From", "2027-02-01")
+    tab.click("Save")
+    expect tab.texts(css(".stats dd")) == ["16%", "16%", "Right", "0", "0"]
+    expect not tab.is_visible("Save")
   })
 }

@@ -23,8 +23,8 @@ pub fn Team.new() -> Team {
   Team { ana: invited("ana", :analyst).0, dev: invited("dev", :developer).0 }
 }
 
-pub fn Team.add_rate(self, name: Str, unit: Unit = :percent) -> RateId {
-  @ana.send(Server.rates.add(RateDetails { name, unit }))
+pub fn Team.add_rate(self, name: Str, unit: Unit = :percent, description: Str = "") -> RateId {
+  @ana.send(Server.rates.add(RateDetails { name, unit, description }))
 }
 
 pub fn Team.enter(self, rate: RateId, from: Str, value: Amount, announced: Str = "") {
@@ -47,8 +47,8 @@ pub fn Team.withdraw(self, rate: RateId, from: Str) {
   @ana.send(Server.official.withdraw(rate, Seen.of(@official_from(rate, from)), "A mistake."))
 }
 
-pub fn Team.add_calculator(self, name: Str) -> CalculatorId {
-  @dev.send(Server.calculators.add(CalculatorDetails { name }))
+pub fn Team.add_calculator(self, name: Str, description: Str = "") -> CalculatorId {
+  @dev.send(Server.calculators.add(CalculatorDetails { name, description }))
 }
 
 pub fn Team.install(self, pair: Pair, from: Str, value: Amount) {

@@ -1,7 +1,7 @@
 // The small marks that say how a day or a stretch stands.
-import ../../src/reports { Stretch }
+import ../../src/reports { Report, Stretch }
 import ./facts
-import ./facts { Verdict }
+import ./facts { Summary, Verdict }
 
 pub view StatusBadge(stretch: Stretch) {
   status = facts.status(stretch)
@@ -12,4 +12,25 @@ pub view StatusBadge(stretch: Stretch) {
 
 pub view VerdictMark(verdict: Verdict) {
   <span class="status {verdict.tone}">{verdict.label}</span>
+}
+
+// A link to a report, with how it stands today.
+pub view PairName(report: Report, children: view()) {
+  verdict = facts.verdict_on(report, report.today)
+
+  <a href={facts.pair_link(report.pair)}>children()</a>
+  <small class="detail {verdict.tone}">"{verdict.label} today"</small>
+}
+
+// How some reports stand today, taken together.
+pub view TodayMark(summary: Summary) {
+  if summary.wrong > 0 {
+    <span class="status danger">"{summary.wrong} of {summary.in_use} wrong"</span>
+  } else if summary.unofficial > 0 {
+    <VerdictMark verdict={:unofficial}/>
+  } else if summary.in_use > 0 {
+    <span class="status success">"{summary.in_use} of {summary.in_use} right"</span>
+  } else {
+    <VerdictMark verdict={:unused}/>
+  }
 }

@@ -1,14 +1,27 @@
-// One calculator.
+// One calculator, and how it has followed each of its rates.
 import icons { Icon }
+import widgets/menus
 import ../../src/account
 import ../../src/calculators
+import ../../src/rates { ListedRate }
+import ../../src/reports { Report }
 import ../../src/state { CalculatorId }
+import ./badges { PairName }
 import ./calculator_form { EditCalculatorDialog }
+import ./chart { Chart, InstalledLane, OfficialLane, PeriodPicker }
+import ./chart_layout
+import ./chart_layout { Period, Window }
 import ./layout { Shell }
+import ./stretch_table { StretchSection }
 
-view CalculatorScreen(id: CalculatorId) at "/calculators/{id}" in Shell {
+view CalculatorScreen(
+  id: CalculatorId,
+  edit period: Period = :year,
+) at "/calculators/{id}" in Shell {
   live me = await Server.account.me()
   live details = await Server.calculators.one(id)
+  live uses = await Server.reports.list(none, id)
+  live every_rate = await Server.rates.list()
   live may_edit = @me.allowed.has(:edit_installed)
   var is_editing = false
 
@@ -24,9 +37,49 @@ view CalculatorScreen(id: CalculatorId) at "/calculators/{id}" in Shell {
         <Icon name={icons.pencil}/>
         "Edit details"
       </button>
+      <RateMenu calculator={id} choices={@every_rate}/>
     }
   </header>
+  if @uses.is_empty() {
+    <p class="empty">"No rate has been recorded for this calculator. A developer does that."</p>
+  } else {
+    <Histories uses={@uses} period={edit @period}/>
+    <StretchSection reports={@uses} without={["calculator"]}/>
+  }
   if @is_editing {
     <EditCalculatorDialog id={id} details={@details} on.close={@is_editing = false}/>
   }
+}
+
+view RateMenu(calculator: CalculatorId, choices: List<ListedRate>) {
+  <menus.Menu class="primary">
+    view label() { "Record an installation" <Icon name={icons.chevron_down}/> }
+    for rate in choices {
+      <menus.MenuLink href="/rates/{rate.id}/{calculator}?record=true">
+        {rate.details.name}
+      </menus.MenuLink>
+    }
+    if choices.is_empty() {
+      <menus.MenuItem disabled on.click={}>"An analyst has to add a rate first"</menus.MenuItem>
+    }
+  </menus.Menu>
+}
+
+view Histories(uses: List<Report>, edit period: Period) {
+  today = uses.first()?.today else return
+  window = Window.recent(@period, today, chart_layout.entry_dates(uses))
+
+  <section>
+    <header><h2>"Official and installed"</h2><PeriodPicker period={edit @period}/></header>
+    <Chart window={window}>
+      for report in uses {
+        <OfficialLane window={window} unit={report.rate.unit} values={report.official}>
+          <PairName report={report}>{report.rate.name}</PairName>
+        </OfficialLane>
+        <InstalledLane window={window} report={report}>
+          <span class="muted">"Installed"</span>
+        </InstalledLane>
+      }
+    </Chart>
+  </section>
 }

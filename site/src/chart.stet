@@ -10,7 +10,9 @@ import ./facts { Status }
 pub view PeriodPicker(edit period: Period) {
   <div class="segmented" role="group" aria-label="Period">
     for choice in Period.all {
-      <button class="small" aria-pressed={choice == @period} on.click={@period = choice}>{choice.label}</button>
+      <button class="small" aria-pressed={choice == @period} on.click={@period = choice}>
+        {choice.label}
+      </button>
     }
   </div>
 }
@@ -29,7 +31,9 @@ pub view Chart(window: Window, children: view()) {
       children()
     </div>
     <figcaption>
-      for status in Status.all { <span><i class="stretch {status.tone}"></i>{status.label}</span> }
+      for status in Status.all {
+        <span><i class="stretch {status.tone}"></i>{status.label}</span>
+      }
       <span class="late-key"><i class="unannounced"></i>"In effect, but not yet announced"</span>
     </figcaption>
   </figure>
@@ -52,7 +56,9 @@ pub view InstalledLane(window: Window, report: Report, children: view()) {
   <div class="lane installed">
     <div class="name">children()</div>
     <div class="track">
-      for band in window.installed_bands(report) { <ValueBand band={band} unit={report.rate.unit}/> }
+      for band in window.installed_bands(report) {
+        <ValueBand band={band} unit={report.rate.unit}/>
+      }
       for stretch in report.stretches key stretch.first {
         place = window.place(stretch.first, stretch.last) else continue
         <a

@@ -56,6 +56,19 @@ pub fn open_days(report: Report) -> Int {
 
 pub fn wrong_days(report: Report) -> Int { report.stretches.filter(it => it.is_wrong).sum(length) }
 
+// How many of some reports are in each state today, and their days to review.
+pub data Summary { in_use: Int, wrong: Int, unofficial: Int, open_days: Int }
+
+pub fn summary(reports: [Report]) -> Summary {
+  verdicts = reports.map(report => verdict_on(report, report.today))
+  Summary {
+    in_use: verdicts.count(it => it is not :unused),
+    wrong: verdicts.count(it => it is :wrong),
+    unofficial: verdicts.count(it => it is :unofficial),
+    open_days: reports.sum(open_days),
+  }
+}
+
 pub fn show(unit: Unit, value: Amount?) -> Text { value.map(it => unit.show(it)) else "None" }
 
 pub fn pair_link(pair: Pair) -> Href { "/rates/{pair.rate}/{pair.calculator}" }

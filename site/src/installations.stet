@@ -19,9 +19,9 @@ const columns = [
   data_table.actions_column("Corrections", width: 96),
 ]
 
-type Open = nothing | recording | correcting(Installation) | withdrawing(Installation)
+type Open = nothing | correcting(Installation) | withdrawing(Installation)
 
-pub view Installations(report: Report, may_edit: Bool) {
+pub view Installations(report: Report, may_edit: Bool, edit is_recording: Bool) {
   live table = data_table.table(
     report.installed.map(saved => Row { saved }),
     row => "{row.saved.from}",
@@ -39,7 +39,7 @@ pub view Installations(report: Report, may_edit: Bool) {
     <header>
       <h2>"Installed values"</h2>
       if may_edit {
-        <button class="primary" on.click={@open = :recording}>
+        <button class="primary" on.click={@is_recording = true}>
           <Icon name={icons.plus}/>
           "Record an installation"
         </button>
@@ -74,9 +74,11 @@ pub view Installations(report: Report, may_edit: Bool) {
     }
   </section>
 
+  if @is_recording and may_edit {
+    <RecordDialog report={report} on.close={@is_recording = false}/>
+  }
   match @open {
     :nothing => {}
-    :recording => <RecordDialog report={report} on.close={@open = :nothing}/>
     :correcting(saved) => <CorrectInstallationDialog
       report={report}
       saved={latest(saved)}

@@ -15,7 +15,13 @@ import ./official_values { OfficialValues }
 import ./step_plot { PairChart }
 import ./stretch_table { StretchSection }
 
-view PairScreen(rate: RateId, calculator: CalculatorId, edit period: Period = :year) at "/rates/{rate}/{calculator}" in Shell {
+// With `record`, the form for an installation is open.
+view PairScreen(
+  rate: RateId,
+  calculator: CalculatorId,
+  edit period: Period = :year,
+  edit record: Bool = false,
+) at "/rates/{rate}/{calculator}" in Shell {
   live me = await Server.account.me()
   live report = await Server.reports.one(Pair { rate, calculator })
   live window = Window.recent(@period, @report.today, chart_layout.entry_dates([@report]))
@@ -39,7 +45,11 @@ view PairScreen(rate: RateId, calculator: CalculatorId, edit period: Period = :y
     <PairChart window={@window} report={@report}/>
   </section>
   <StretchSection reports={[@report]} without={["rate", "calculator"]}/>
-  <Installations report={@report} may_edit={@me.allowed.has(:edit_installed)}/>
+  <Installations
+    report={@report}
+    may_edit={@me.allowed.has(:edit_installed)}
+    is_recording={edit @record}
+  />
   <OfficialValues
     rate={@report.rate}
     values={@report.official}

@@ -1,18 +1,27 @@
-// One rate, with its official values.
+// One rate: its official values, and how each calculator has followed them.
 import icons { Icon }
 import ../../src/account
 import ../../src/labels { RateLabel }
 import ../../src/rates
+import ../../src/reports
 import ../../src/state { RateId }
+import ./badges { PairName }
+import ./chart { Chart, InstalledLane, OfficialLane, PeriodPicker }
+import ./chart_layout
+import ./chart_layout { Period, Window }
 import ./layout { Shell }
 import ./official_values { OfficialValues }
 import ./rate_form { EditRateDialog }
+import ./stretch_table { StretchSection }
 
-view RateScreen(id: RateId) at "/rates/{id}" in Shell {
+view RateScreen(id: RateId, edit period: Period = :year) at "/rates/{id}" in Shell {
   live me = await Server.account.me()
   live page = await Server.rates.one(id)
+  live uses = await Server.reports.list(id, none)
   live may_edit = @me.allowed.has(:edit_official)
   live rate = RateLabel { id, name: @page.details.name, unit: @page.details.unit }
+  live dates = chart_layout.entry_dates(@uses) + @page.values.map(it => it.from)
+  live window = Window.recent(@period, @page.today, @dates)
   var is_editing = false
 
   <title>{@rate.name}</title>
@@ -28,7 +37,23 @@ view RateScreen(id: RateId) at "/rates/{id}" in Shell {
       </button>
     }
   </header>
+  if not @dates.is_empty() {
+    <section>
+      <header><h2>"Official and installed"</h2><PeriodPicker period={edit @period}/></header>
+      <Chart window={@window}>
+        <OfficialLane window={@window} unit={@rate.unit} values={@page.values}>
+          "Official"
+        </OfficialLane>
+        for report in @uses {
+          <InstalledLane window={@window} report={report}>
+            <PairName report={report}>{report.calculator.name}</PairName>
+          </InstalledLane>
+        }
+      </Chart>
+    </section>
+  }
   <OfficialValues rate={@rate} values={@page.values} today={@page.today} may_edit={@may_edit}/>
+  if not @uses.is_empty() { <StretchSection reports={@uses} without={["rate"]}/> }
   if @is_editing {
     <EditRateDialog
       id={id}

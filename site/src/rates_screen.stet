@@ -6,14 +6,26 @@ import extra/data_table { DataTable }
 import ../../share/days
 import ../../src/account
 import ../../src/rates { ListedRate }
+import ../../src/reports { Report }
+import ./badges { TodayMark }
+import ./facts
+import ./facts { Summary }
 import ./layout { Shell }
 import ./rate_form { NewRateDialog }
 
-data Row { id: Text, name: Text, description: Text, value: Text, since: Date?, next: Text }
+data Row {
+  id: Text,
+  name: Text,
+  description: Text,
+  value: Text,
+  since: Date?,
+  next: Text,
+  summary: Summary,
+}
 
 Row is fields.Fields
 
-fn Row.new(rate: ListedRate) -> Row {
+fn Row.new(rate: ListedRate, uses: [Report]) -> Row {
   unit = rate.details.unit
   Row {
     id: Text(rate.id),
@@ -22,6 +34,7 @@ fn Row.new(rate: ListedRate) -> Row {
     value: rate.current.map(it => unit.show(it.value)) else "None",
     since: rate.current?.from,
     next: rate.next.map(it => "{unit.show(it.value)} from {days.show(it.from)}") else "",
+    summary: facts.summary(uses.filter(report => report.pair.rate == rate.id)),
   }
 }
 
@@ -30,12 +43,15 @@ const columns = [
   data_table.column("value", "Official today", sortable: false, numeric: true),
   data_table.column("since", "Since"),
   data_table.column("next", "Next change", sortable: false),
+  data_table.column("summary.wrong", "Calculators today"),
+  data_table.column("summary.open_days", "Days to review"),
 ]
 
 view RatesScreen() at "/" in Shell {
   live me = await Server.account.me()
   live listed = await Server.rates.list()
-  live table = data_table.table(@listed.map(rate => Row(rate)), row => row.id, columns)
+  live uses = await Server.reports.list(none, none)
+  live table = data_table.table(@listed.map(rate => Row(rate, @uses)), row => row.id, columns)
   var is_adding = false
 
   <title>"Rates and limits"</title>
@@ -56,6 +72,7 @@ view RatesScreen() at "/" in Shell {
           <small class="detail">{row.description}</small>
         }
         "since" => if row.since is some(day) { {days.show(day)} }
+        "summary.wrong" => <TodayMark summary={row.summary}/>
         else => "{@table.cell_text(row, field)}"
       }
     }

@@ -13,7 +13,9 @@ pub view PairChart(window: Window, report: Report) {
       <i class="line-key official"></i>
       "Official"
     </OfficialLane>
-    <InstalledLane window={window} report={report}><i class="line-key installed"></i>"Installed"</InstalledLane>
+    <InstalledLane window={window} report={report}>
+      <i class="line-key installed"></i>"Installed"
+    </InstalledLane>
   </Chart>
 }
 
@@ -61,7 +63,12 @@ view StepPlot(window: Window, report: Report) {
         <span style.top="{scale.y(value)}%">{report.rate.unit.show(value)}</span>
       }
     </div>
-    <svg viewBox="0 0 100 100" preserveAspectRatio="none" role="img" aria-label="The official and installed values over time">
+    <svg
+      viewBox="0 0 100 100"
+      preserveAspectRatio="none"
+      role="img"
+      aria-label="The official and installed values over time"
+    >
       for stretch in report.stretches if stretch.is_wrong key stretch.first {
         place = window.place(stretch.first, stretch.last) else continue
         (a, b) = (scale.y(stretch.official else continue), scale.y(stretch.installed else continue))
