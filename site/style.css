@@ -20,6 +20,8 @@ h1 a:hover { text-decoration: underline }
 .form-dialog { width: 32rem }
 .form-dialog footer { justify-content: end }
 .field-pair { display: grid; grid-template-columns: repeat(auto-fit, minmax(10rem, 1fr)); gap: 1rem }
+.getting-started { max-width: 40rem }
+.getting-started li + li { margin-top: .5rem }
 .password-form { max-width: 26rem }
 
 .sign-in { width: 100%; max-width: 24rem; margin-inline: auto }

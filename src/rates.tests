@@ -5,7 +5,7 @@ import ./people { invited }
 
 test "an analyst adds rates, which are listed by name" with scenarios, test_tabs {
   play(() => {
-    tab = invited("ana", :analyst).0.open_tab("/")
+    tab = invited("ana", :analyst).0.open_tab("/rates")
     expect tab.has_text(css("main"), "No rates yet")
     for name in ["UMA", "iva"] {
       tab.click("Add a rate")
@@ -34,7 +34,7 @@ test "two rates can't share a name, whatever its case" with scenarios {
 test "nobody else is offered that, or can do it" with scenarios, test_tabs {
   play(() => {
     (other, _) = invited("bo", each(:viewer, :developer, :admin))
-    expect not other.open_tab("/").is_visible("Add a rate")
+    expect not other.open_tab("/rates").is_visible("Add a rate")
     expect other.send(Server.rates.add(RateDetails { name: "IVA" })) fails e
       and e.message == "Only an analyst can change rates and their official values."
   })

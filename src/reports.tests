@@ -51,7 +51,7 @@ test "a longer period brings older stretches into the drawing" {
 
 test "the list of rates says how each stands" {
   play(() => {
-    tab = sample_office().dev.open_tab("/")
+    tab = sample_office().dev.open_tab("/rates")
     expect tab.texts(css("tbody td:not(:first-child)")).chunks(5).map(cells => cells.join(" | "))
       == [
         "16% | 1 Jan 2010 |  | 2 of 2 right | 0",
@@ -74,7 +74,7 @@ test "the list of calculators says how each stands" {
 
 test "a rate's screen has each of its calculators, and a calculator's each of its rates" {
   play(() => {
-    tab = sample_office().ana.open_tab("/")
+    tab = sample_office().ana.open_tab("/rates")
     tab.click("Monthly surcharge")
     expect tab.texts(css(".lane .name"))
       == ["Official", "Fines Right today", "Payment plans Wrong today"]

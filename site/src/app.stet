@@ -6,6 +6,7 @@ import ./account_screen
 import ./calculator_screen
 import ./calculators_screen
 import ./journal_screen
+import ./overview_screen
 import ./pair_screen
 import ./people_screen
 import ./rate_screen

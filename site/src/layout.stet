@@ -1,9 +1,12 @@
 // What goes around the screens.
 import avatar { Avatar }
 import icons { Icon }
+import locale
 import router
+import time
 import widgets/toasts
 import widgets/tooltips
+import ../../share/days
 import ../../src/account
 import ./sign_in { SignInAgain }
 
@@ -28,11 +31,22 @@ pub view Shell(children: view()) in Layout {
 
   task live { await Server.follow_changes() }
 
+  // A new day can make a calculator wrong, though nobody has saved anything.
+  task refresh_daily {
+    var day = office_day()
+    loop {
+      await sleep(1m)
+      if office_day() != day { Server.refresh() }
+      day = office_day()
+    }
+  }
+
   <div class="shell side">
     <header>
       <a class="brand" href="/"><Icon name={icons.scale}/>"When the Rate Was Wrong"</a>
       <nav>
-        <NavLink to="/" section=""><Icon name={icons.percent}/>"Rates"</NavLink>
+        <NavLink to="/" section=""><Icon name={icons.gauge}/>"Overview"</NavLink>
+        <NavLink to="/rates" section="rates"><Icon name={icons.percent}/>"Rates"</NavLink>
         <NavLink to="/calculators" section="calculators">
           <Icon name={icons.calculator}/>"Calculators"
         </NavLink>
@@ -56,6 +70,8 @@ pub view Shell(children: view()) in Layout {
   <toasts.ToastList/>
   <tooltips.Tooltips/>
 }
+
+fn office_day() -> time.Date? { locale.local_date(Clock.now(), days.office_zone) }
 
 // `section` is the first part of the addresses at which the link is marked as the current one.
 view NavLink(to: Href, section: Str, children: view()) {

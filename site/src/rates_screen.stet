@@ -47,7 +47,7 @@ const columns = [
   data_table.column("summary.open_days", "Days to review"),
 ]
 
-view RatesScreen() at "/" in Shell {
+view RatesScreen() at "/rates" in Shell {
   live me = await Server.account.me()
   live listed = await Server.rates.list()
   live uses = await Server.reports.list(none, none)

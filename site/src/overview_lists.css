@@ -1,0 +1,5 @@
+li { flex-wrap: nowrap }
+li > span { flex: none }
+li a { color: inherit; font-weight: 550; text-decoration: none }
+li a:hover { text-decoration: underline }
+ul:empty { display: none }
