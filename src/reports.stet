@@ -64,7 +64,7 @@ export query one(_user: User, now: Now, db: State, pair: Pair) -> Report {
   Report(db, pair, office.today(now))
 }
 
-// Gives every report, or just those about a rate or a calculator, in the order of their names.
+// Gives every report, or just those about a rate or a calculator.
 export query list(
   _user: User,
   now: Now,
@@ -72,13 +72,12 @@ export query list(
   rate: RateId?,
   calculator: CalculatorId?,
 ) -> List<Report> {
-  reports = all(db, office.today(now), pair => {
+  all(db, office.today(now), pair => {
     (rate is none or rate == pair.rate) and (calculator is none or calculator == pair.calculator)
   })
-
-  reports.sorted_by(it => (text_search.fold(it.rate.name), text_search.fold(it.calculator.name)))
 }
 
+// They're in the order of their names.
 pub fn all(db: State, today: Date, is_wanted: fn(Pair) -> Bool) -> List<Report> {
   var reports = List<Report>()
   for ids in db.installed.all().keys() {
@@ -90,5 +89,5 @@ pub fn all(db: State, today: Date, is_wanted: fn(Pair) -> Bool) -> List<Report> 
     if not report.installed.is_empty() or not report.stretches.is_empty() { reports.push(report) }
   }
 
-  reports
+  reports.sorted_by(it => (text_search.fold(it.rate.name), text_search.fold(it.calculator.name)))
 }

@@ -106,3 +106,17 @@ test "a developer gives a calculator its first rate" {
     expect not tab.is_visible("Save")
   })
 }
+
+test "the list of every stretch can be narrowed, and its totals follow" {
+  play(() => {
+    team = sample_office()
+    tab = team.dev.open_tab("/stretches")
+    expect tab.is_visible("7 stretches, with 122 wrong days")
+    expect tab.texts(css("tbody tr"))[0]
+      == "19 Feb – 1 Mar 2027 11 UMA, daily Fines $117.31 $121.90 To review"
+
+    tab.visit("/stretches?filter=status:to_review,status:reopened,calculator:Fines")
+    expect tab.is_visible("2 stretches, with 24 wrong days")
+    expect tab.texts(css(".row-link")) == ["19 Feb – 1 Mar 2027", "1 – 13 Jan 2027"]
+  })
+}

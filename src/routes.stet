@@ -4,6 +4,7 @@ import server/http
 import ./account
 import ./account_mail
 import ./calculators
+import ./download
 import ./installed
 import ./journal
 import ./official
@@ -32,6 +33,7 @@ pub fn add(edit router: backend.Router) {
   reports.add_routes(edit router)
   reset.add_routes(edit router)
   reviews.add_routes(edit router)
+  download.add_route(edit router)
   backend.add_sign_out(edit router, database)
   router.background(() => account_mail.send_codes(database))
   router.background(() => account_mail.send_links(database))

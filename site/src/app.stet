@@ -14,6 +14,7 @@ import ./rates_screen
 import ./reset_screens
 import ./sign_in { SignInForm }
 import ./stretch_screen
+import ./stretches_screen
 
 const config = site.Config {}
 

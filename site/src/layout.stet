@@ -46,6 +46,9 @@ pub view Shell(children: view()) in Layout {
       <a class="brand" href="/"><Icon name={icons.scale}/>"When the Rate Was Wrong"</a>
       <nav>
         <NavLink to="/" section=""><Icon name={icons.gauge}/>"Overview"</NavLink>
+        <NavLink to="/stretches" section="stretches">
+          <Icon name={icons.calendar_x}/>"Stretches"
+        </NavLink>
         <NavLink to="/rates" section="rates"><Icon name={icons.percent}/>"Rates"</NavLink>
         <NavLink to="/calculators" section="calculators">
           <Icon name={icons.calculator}/>"Calculators"
