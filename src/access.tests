@@ -38,7 +38,7 @@ const for_everyone = """
   /_calls/* except {for_visitors} /_calls/account/*
   /_calls/journal/list /_calls/rates/list /_calls/rates/one
   /_calls/calculators/list /_calls/calculators/one /_calls/reports/list /_calls/reports/one
-  /_calls/reviews/stretch
+  /_calls/reviews/stretch /_calls/previews/*
   """
 
 const for_analysts = "/_calls/rates/* /_calls/official/* /_calls/reviews/*"

@@ -9,6 +9,7 @@ import ./installed
 import ./journal
 import ./official
 import ./people
+import ./previews
 import ./rates
 import ./reports
 import ./reset
@@ -29,6 +30,7 @@ pub fn add(edit router: backend.Router) {
   journal.add_routes(edit router)
   official.add_routes(edit router)
   people.add_routes(edit router)
+  previews.add_routes(edit router)
   rates.add_routes(edit router)
   reports.add_routes(edit router)
   reset.add_routes(edit router)

@@ -2,9 +2,13 @@
 import calls
 import editing
 import editing { Draft }
+import time { Date }
 import ../../share/days
 import ../../src/installed { Installation }
+import ../../src/previews { NewValue, Proposal }
 import ../../src/reports { Report }
+import ./effect_note { InstalledEffect }
+import ./facts
 import ./form_parts
 import ./form_parts { AmountField, Field, FormButtons, FormDialog, ReasonField }
 
@@ -28,6 +32,7 @@ pub view RecordDialog(report: Report, on.close) {
       }
     >
       <InstallationFields report={report} draft={edit @draft}/>
+      <InstalledEffect pair={report.pair} proposal={proposal(@draft, none)}/>
       <FormButtons on.cancel={on.close()}/>
     </form>
   </FormDialog>
@@ -47,6 +52,7 @@ pub view CorrectInstallationDialog(report: Report, saved: Installation, on.close
     >
       <InstallationFields report={report} draft={edit @draft}/>
       <ReasonField/>
+      <InstalledEffect pair={report.pair} proposal={proposal(@draft, saved.from)}/>
       <FormButtons on.cancel={on.close()}/>
     </form>
   </FormDialog>
@@ -68,9 +74,16 @@ pub view WithdrawInstallationDialog(report: Report, saved: Installation, on.clos
         " will count as never having happened. The journal keeps a record of it."
       </p>
       <ReasonField/>
+      <InstalledEffect pair={report.pair} proposal={Proposal { removes: saved.from }}/>
       <FormButtons accept="Withdraw" is_destructive={true} on.cancel={on.close()}/>
     </form>
   </FormDialog>
+}
+
+// It proposes nothing until the form has been filled in.
+fn proposal(draft: Draft<Installation>, removes: Date?) -> Proposal {
+  typed = draft.value() else return Proposal {}
+  Proposal { removes, adds: NewValue { from: typed.from, value: facts.amount(typed) } }
 }
 
 view InstallationFields(report: Report, edit draft: Draft<Installation>) {

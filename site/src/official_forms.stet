@@ -1,9 +1,12 @@
 // The dialogs in which an analyst enters, corrects and withdraws an official value.
 import calls
 import editing { Draft }
+import time { Date }
 import ../../share/days
 import ../../src/labels { RateLabel }
 import ../../src/official { OfficialValue }
+import ../../src/previews { NewValue, Proposal }
+import ./effect_note { OfficialEffect }
 import ./form_parts
 import ./form_parts { AmountField, Field, FormButtons, FormDialog, ReasonField }
 
@@ -20,6 +23,7 @@ pub view EnterValueDialog(rate: RateLabel, on.close) {
       }
     >
       <ValueFields rate={rate} draft={edit @draft}/>
+      <OfficialEffect rate={rate.id} proposal={proposal(@draft, none)}/>
       <FormButtons on.cancel={on.close()}/>
     </form>
   </FormDialog>
@@ -39,6 +43,7 @@ pub view CorrectValueDialog(rate: RateLabel, saved: OfficialValue, on.close) {
     >
       <ValueFields rate={rate} draft={edit @draft}/>
       <ReasonField/>
+      <OfficialEffect rate={rate.id} proposal={proposal(@draft, saved.from)}/>
       <FormButtons on.cancel={on.close()}/>
     </form>
   </FormDialog>
@@ -59,9 +64,16 @@ pub view WithdrawValueDialog(rate: RateLabel, saved: OfficialValue, on.close) {
         " will count as never having taken effect. The journal keeps a record of it."
       </p>
       <ReasonField/>
+      <OfficialEffect rate={rate.id} proposal={Proposal { removes: saved.from }}/>
       <FormButtons accept="Withdraw" is_destructive={true} on.cancel={on.close()}/>
     </form>
   </FormDialog>
+}
+
+// It proposes nothing until the form has been filled in.
+fn proposal(draft: Draft<OfficialValue>, removes: Date?) -> Proposal {
+  typed = draft.value() else return Proposal {}
+  Proposal { removes, adds: NewValue { from: typed.from, value: typed.value } }
 }
 
 view ValueFields(rate: RateLabel, edit draft: Draft<OfficialValue>) {

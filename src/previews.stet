@@ -1,0 +1,82 @@
+// What an edit would do to the wrong days, so that its author can see that before they save.
+import time { Date }
+import server/backend { Now, User }
+import ../share/amounts { Amount }
+import ../share/days { EntryDate }
+import ./access
+import ./comparison
+import ./comparison { Comparison }
+import ./history { Entry, History, Revision }
+import ./office
+import ./state { Pair, RateId, State }
+import ./timeline
+
+// An entry to take out, one to put in, or both.
+pub data Proposal { removes: Date? = none, adds: NewValue? = none }
+pub data NewValue { from: EntryDate, value: Amount? }
+
+// Each is a count of days up to today. A day counts once for each calculator.
+pub data Effect { become_wrong: Int = 0, become_right: Int = 0, reopened: Int = 0 }
+
+// These give none if the edit couldn't be saved as it stands.
+export query official(
+  _user: User,
+  now: Now,
+  db: State,
+  rate: RateId,
+  proposal: Proposal,
+) -> Effect? {
+  revised = try applied(access.official(db, rate), proposal, db)
+  var total = Effect {}
+  for ids in db.installed.all().under(rate).keys() {
+    before = db.comparison(Pair { rate, calculator: ids.1 })
+    total.add(before, Comparison { ..before, official: copy revised }, office.today(now))
+  }
+
+  total
+}
+
+export query installed(
+  _user: User,
+  now: Now,
+  db: State,
+  pair: Pair,
+  proposal: Proposal,
+) -> Effect? {
+  (before, today) = (access.comparison(db, pair), office.today(now))
+  if proposal.adds?.from is some(day) and day > today { return none }
+
+  var total = Effect {}
+  total.add(
+    before,
+    Comparison { ..before, installed: try applied(before.installed, proposal, db) },
+    today,
+  )
+  total
+}
+
+fn applied(history: History, proposal: Proposal, db: State) -> History? {
+  added = proposal.adds.map(it => Entry { from: it.from, value: it.value })
+  revision: Revision = match (proposal.removes, added) {
+    (none, some(entry)) => :add(entry)
+    (some(from), some(entry)) => :correct(try history.entry_from(from), entry)
+    (some(from), none) => :withdraw(try history.entry_from(from))
+    (none, none) => return none
+  }
+
+  if history.clash_with(revision) is not none {
+    none
+  } else {
+    history.revised(revision, db.next_change())
+  }
+}
+
+fn Effect.add(edit self, before: Comparison, after: Comparison, today: Date) {
+  both = timeline.combine(before.findings(), after.findings(), (was, now) => (was, now))
+  for run in both.runs(comparison.first_day, today.day_number()) {
+    ((was, now), length) = (run.value, run.last - run.first + 1)
+    if now.is_wrong() and not was.is_wrong() { @become_wrong += length }
+    if was.is_wrong() and not now.is_wrong() { @become_right += length }
+    if was.standing is :reviewed(_) and now.standing is :reopened(_) { @reopened += length }
+  }
+}
