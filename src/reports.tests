@@ -120,3 +120,18 @@ test "the list of every stretch can be narrowed, and its totals follow" {
     expect tab.texts(css(".row-link")) == ["19 Feb – 1 Mar 2027", "1 – 13 Jan 2027"]
   })
 }
+
+test "a calculator that used a rate before its first official value is pointed out" {
+  play(() => {
+    team = Team()
+    pair = team.add_pair()
+    tab = team.ana.open_tab("/rates/{pair.rate}/{pair.calculator}")
+    expect tab.count(css(".alert")) == 0
+    team.install(pair, "2025-12-31", 16)
+    tab.reload()
+    expect tab.has_text(
+      css(".alert"),
+      "It was in use on 31 Dec 2025, when there's no official value.",
+    )
+  })
+}

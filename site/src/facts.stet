@@ -49,6 +49,12 @@ pub fn verdict_on(report: Report, day: Date) -> Verdict {
   if official_on(report, day) is none { :unofficial } else { :right }
 }
 
+// The first day that the calculator used the rate, if there's no official value to check that by.
+pub fn unchecked_since(report: Report) -> Date? {
+  first_use = (try report.installed.first_where(it => amount(it) is not none)).from
+  if official_on(report, first_use) is none { first_use } else { none }
+}
+
 // The days that an analyst has yet to review, including those that have been reopened.
 pub fn open_days(report: Report) -> Int {
   report.stretches.filter(it => status(it) is not :reviewed).sum(length)

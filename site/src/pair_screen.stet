@@ -1,5 +1,6 @@
 // How one calculator has followed one rate.
 import icons { Icon }
+import ../../share/days
 import ../../src/account
 import ../../src/reports
 import ../../src/reports { Report }
@@ -39,6 +40,11 @@ view PairScreen(
       <Icon name={icons.scroll_text}/>"Its journal"
     </a>
   </header>
+  if facts.unchecked_since(@report) is some(day) {
+    <p class="alert warning">
+      "It was in use on {days.show(day)}, when there's no official value. Such days can't be checked until an analyst enters one."
+    </p>
+  }
   <Figures report={@report}/>
   <section>
     <header><h2>"The two histories"</h2><PeriodPicker period={edit @period}/></header>
