@@ -13,11 +13,15 @@
 
 h1 a { color: inherit; text-decoration: none }
 h1 a:hover { text-decoration: underline }
+.after-text { margin-inline-start: .3rem }
+.entry-buttons { display: inline-flex; vertical-align: middle }
+.entry-buttons button { margin-inline: 0 }
 .detail { display: block; color: var(--muted-foreground); font-weight: normal }
 .detail.danger { color: var(--destructive) }
 .detail.warning { color: var(--warning) }
 
 .form-dialog { width: 32rem }
+.form-dialog form { margin-bottom: 0 }
 .form-dialog footer { justify-content: end }
 .field-pair { display: grid; grid-template-columns: repeat(auto-fit, minmax(10rem, 1fr)); gap: 1rem }
 .getting-started { max-width: 40rem }

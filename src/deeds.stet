@@ -39,7 +39,8 @@ fn calculator_edit(was: Calculator, now: Calculator) -> Text {
 fn official_edit(revision: Revision, unit: Unit) -> Text {
   match revision {
     :add(entry) => "entered the official value {terms(entry, unit)}"
-    :correct(was, now) => "corrected the official value {terms(was, unit)} to {terms(now, unit)}"
+    :correct(was, now) =>
+      "corrected the official value to {terms(now, unit)}. It had been {terms(was, unit)}"
     :withdraw(entry) => "withdrew the official value {terms(entry, unit)}"
   }
 }
@@ -47,7 +48,8 @@ fn official_edit(revision: Revision, unit: Unit) -> Text {
 fn installed_edit(revision: Revision, unit: Unit) -> Text {
   match revision {
     :add(entry) => "recorded that it used {terms(entry, unit)}"
-    :correct(was, now) => "corrected the installed {terms(was, unit)} to {terms(now, unit)}"
+    :correct(was, now) =>
+      "corrected the installed value to {terms(now, unit)}. It had been {terms(was, unit)}"
     :withdraw(entry) => "withdrew the record that it used {terms(entry, unit)}"
   }
 }

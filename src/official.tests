@@ -104,7 +104,7 @@ test "the journal keeps what a correction replaced" {
     terms = "from 1 Jan 2027 (announced 9 Jan 2027)"
     expect changes[..3].map(change => "{change.deed}: {change.note}") == [
       "withdrew the official value 17% {terms}: A mistake.",
-      "corrected the official value 16% {terms} to 17% {terms}: An erratum.",
+      "corrected the official value to 17% {terms}. It had been 16% {terms}: An erratum.",
       "entered the official value 16% {terms}: ",
     ]
   })

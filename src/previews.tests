@@ -19,7 +19,7 @@ test "an analyst is told what an edit would do across the calculators, and nothi
 
     // Days 1 to 10 would have been 16%, which Invoices used and Refunds didn't.
     tab.click("Correct the value from 1 Jan 2027")
-    expect tab.texts(note) == ["This makes no day wrong so far, and reopens none."]
+    expect tab.texts(note) == ["This makes no more days wrong, and reopens none."]
     tab.type("Takes effect on", "2027-01-11")
     expect tab.texts(note)
       == ["This reopens 8 reviewed days, makes 10 days wrong, and clears 10 wrong days."]

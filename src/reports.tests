@@ -86,8 +86,12 @@ test "a rate's screen has each of its calculators, and a calculator's each of it
 
     tab.click("Calculators")
     tab.click("Payment plans")
-    expect tab.texts(css(".lane.official .name"))
-      == ["General IVA Right today", "Monthly surcharge Wrong today"]
+    expect tab.texts(css(".lane .name")) == [
+      "General IVA Official",
+      "Installed Right today",
+      "Monthly surcharge Official",
+      "Installed Wrong today",
+    ]
     expect tab.count(css(".stretches tbody tr")) == 1
   })
 }

@@ -7,7 +7,7 @@ pub view StatusBadge(stretch: Stretch) {
   status = facts.status(stretch)
 
   <span class="badge {status.tone}">{status.label}</span>
-  if not stretch.is_wrong { " " <span class="badge">"No longer wrong"</span> }
+  if not stretch.is_wrong { " " <span class="badge after-text">"No longer wrong"</span> }
 }
 
 pub view VerdictMark(verdict: Verdict) {

@@ -11,6 +11,7 @@ import ./calculator_form { EditCalculatorDialog }
 import ./chart { Chart, InstalledLane, OfficialLane, PeriodPicker }
 import ./chart_layout
 import ./chart_layout { Period, Window }
+import ./facts
 import ./layout { Shell }
 import ./stretch_table { StretchSection }
 
@@ -74,10 +75,11 @@ view Histories(uses: List<Report>, edit period: Period) {
     <Chart window={window}>
       for report in uses {
         <OfficialLane window={window} unit={report.rate.unit} values={report.official}>
-          <PairName report={report}>{report.rate.name}</PairName>
+          <a href={facts.pair_link(report.pair)}>{report.rate.name}</a>
+          <small class="detail">"Official"</small>
         </OfficialLane>
         <InstalledLane window={window} report={report}>
-          <span class="muted">"Installed"</span>
+          <PairName report={report}>"Installed"</PairName>
         </InstalledLane>
       }
     </Chart>

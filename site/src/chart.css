@@ -25,12 +25,12 @@
 .stretch.warning { --tone: var(--warning-mark); background: repeating-linear-gradient(135deg, color-mix(in srgb, var(--tone) 50%, transparent) 0 4px, color-mix(in srgb, var(--tone) 18%, transparent) 4px 8px) }
 .stretch.success { --tone: var(--success-mark); border-bottom-width: 2px; background: color-mix(in srgb, var(--tone) 22%, transparent) }
 a.stretch:hover { outline: 2px solid var(--tone); z-index: 3 }
-.unannounced { pointer-events: none; background: repeating-linear-gradient(45deg, transparent 0 3px, color-mix(in srgb, var(--background) 40%, transparent) 3px 6px) }
+.unannounced { pointer-events: none; background: repeating-linear-gradient(45deg, transparent 0 3px, var(--primary-foreground) 3px 5px) bottom / 100% 7px no-repeat }
 
 figcaption { display: flex; flex-wrap: wrap; gap: .25rem 1.25rem; margin: .5rem 0 0 var(--name-width); color: var(--muted-foreground) }
 figcaption span { display: flex; align-items: center; gap: .4rem }
 figcaption i { width: 1rem; height: 1rem; border-radius: 3px }
-figcaption .unannounced { background-color: var(--primary) }
+figcaption .unannounced { background-color: var(--primary); background-size: 100% 100% }
 .chart:not(:has(.track .unannounced)) .late-key { display: none }
 
 @media (width < 45rem) {

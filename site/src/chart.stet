@@ -21,7 +21,8 @@ pub view Chart(window: Window, children: view()) {
   <figure class="chart">
     <div class="rows">
       <div class="grid-lines" aria-hidden="true">
-        for tick in window.ticks() {
+        // A label at the very end would be cut off.
+        for tick in window.ticks() if window.start_of(tick.day) < 95.0 {
           <span class="tick" style.left="{window.start_of(tick.day)}%">{tick.label}</span>
         }
         if window.today < window.last {

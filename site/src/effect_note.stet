@@ -8,6 +8,7 @@ pub view OfficialEffect(rate: RateId, proposal: Proposal) {
   live effect = Server.previews.official(rate, proposal)
 
   <EffectNote effect={@effect else none}/>
+  <small class="muted">"A day counts once for each calculator that uses this rate."</small>
 }
 
 pub view InstalledEffect(pair: Pair, proposal: Proposal) {
@@ -43,6 +44,6 @@ fn sentence(effect: Effect) -> Text {
     parts.push("clears {effect.become_right.with_noun("wrong day", "wrong days")}")
   }
 
-  if parts.is_empty() { return "This makes no day wrong so far, and reopens none." }
+  if parts.is_empty() { return "This makes no more days wrong, and reopens none." }
   "This {locale.list(parts)}."
 }

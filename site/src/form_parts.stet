@@ -32,7 +32,7 @@ pub view AmountField(unit: Unit, edit amount: Draft<Amount>) {
       "Value"
       <span class="input">
         <input aria-label="Value" inputmode="decimal" value={edit @amount} required autofocus/>
-        {unit_mark(unit)}
+        <span class="muted">{unit_mark(unit)}</span>
       </span>
     </label>
   </div>
@@ -51,22 +51,24 @@ pub view ReasonField() {
 
 // The buttons at the end of a row in either history.
 pub view EntryButtons(name: Str, on.correct, on.withdraw) {
-  <button
-    class="ghost icon small"
-    aria-label="Correct {name}"
-    data-tip="Correct"
-    on.click={on.correct()}
-  >
-    <Icon name={icons.pencil}/>
-  </button>
-  <button
-    class="ghost icon small"
-    aria-label="Withdraw {name}"
-    data-tip="Withdraw"
-    on.click={on.withdraw()}
-  >
-    <Icon name={icons.trash_2}/>
-  </button>
+  <span class="entry-buttons">
+    <button
+      class="ghost icon small"
+      aria-label="Correct {name}"
+      data-tip="Correct"
+      on.click={on.correct()}
+    >
+      <Icon name={icons.pencil}/>
+    </button>
+    <button
+      class="ghost icon small"
+      aria-label="Withdraw {name}"
+      data-tip="Withdraw"
+      on.click={on.withdraw()}
+    >
+      <Icon name={icons.trash_2}/>
+    </button>
+  </span>
 }
 
 pub view FormDialog(title: Str, subject: Str = "", on.close, children: view()) {

@@ -14,7 +14,7 @@ Row is fields.Fields
 
 const columns = [
   data_table.column("saved.from", "In use from"),
-  data_table.column("value", "Value", has_data: false),
+  data_table.column("value", "Value", numeric: true, cell_class: "card-top", has_data: false),
   data_table.column("saved.release", "Release", cell_class: "wrap"),
   data_table.actions_column("Corrections", width: 96),
 ]

@@ -15,7 +15,7 @@ Row is fields.Fields
 
 const columns = [
   data_table.column("saved.from", "Takes effect"),
-  data_table.column("saved.value", "Value"),
+  data_table.column("saved.value", "Value", cell_class: "card-top"),
   data_table.column("saved.announced", "Announced"),
   data_table.column("saved.source", "Source", cell_class: "wrap"),
   data_table.actions_column("Corrections", width: 96),
@@ -54,8 +54,8 @@ pub view OfficialValues(rate: RateLabel, values: List<OfficialValue>, today: Dat
         match field {
           "saved.from" => {
             "{days.show(value.from)} "
-            if value == @current { <span class="badge primary">"In force"</span> }
-            if value.from > today { <span class="badge">"Coming"</span> }
+            if value == @current { <span class="badge primary after-text">"In force"</span> }
+            if value.from > today { <span class="badge after-text">"Coming"</span> }
           }
           "saved.value" => <strong>{rate.unit.show(value.value)}</strong>
           "saved.announced" => <Announcement value={value}/>
@@ -97,6 +97,6 @@ view Announcement(value: OfficialValue) {
 
   "{days.show(announced)} "
   if days_late > 0 {
-    <span class="badge warning">"{days.show_count(days_late)} late"</span>
+    <span class="badge warning after-text">"{days.show_count(days_late)} late"</span>
   }
 }

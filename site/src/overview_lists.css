@@ -3,3 +3,4 @@ li > span { flex: none }
 li a { color: inherit; font-weight: 550; text-decoration: none }
 li a:hover { text-decoration: underline }
 ul:empty { display: none }
+li small { display: block; white-space: normal }

@@ -27,11 +27,9 @@ view OverviewScreen(edit period: Period = :year) at "/" in Shell {
   } else {
     <Figures uses={@uses} every_rate={@every_rate}/>
     <div class="columns">
-      <div class="stack">
-        <WrongToday uses={@uses}/>
-        <ComingUp uses={@uses} every_rate={@every_rate}/>
-      </div>
+      <WrongToday uses={@uses}/>
       <ReviewQueue uses={@uses}/>
+      <ComingUp uses={@uses} every_rate={@every_rate}/>
     </div>
     <EveryUse uses={@uses} period={edit @period}/>
   }

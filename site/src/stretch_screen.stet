@@ -39,9 +39,15 @@ view StretchScreen(
     <div class="standing"><StatusBadge stretch={@stretch}/></div>
   </header>
   <Figures unit={@report.rate.unit} stretch={@stretch}/>
-  <PairChart window={Window.around(@stretch.first, @stretch.last, @report.today)} report={@report}/>
+  <section>
+    <h2>"The two histories"</h2>
+    <PairChart
+      window={Window.around(@stretch.first, @stretch.last, @report.today)}
+      report={@report}
+    />
+  </section>
   <div class="columns">
-    <section class="wide">
+    <section>
       <h2>"What happened"</h2>
       <div class="account">
         for sentence in explain(@report, @stretch) { <p>{sentence}</p> }
