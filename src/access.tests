@@ -1,4 +1,5 @@
 import server/access_test { Customer }
+import server/request_search
 import server/scenarios { anonymous }
 import server/two_worlds
 import ./account { signed_in }
@@ -12,6 +13,13 @@ import ./team { Team }
 test "each role is kept to its own work" with scenarios {
   set_time_limit(5m)
   access_test.run(play, set_up_team, [:shared("/*")])
+}
+
+// This sends generated requests as each role, moves the clock and restarts the server. It fails if
+// one breaks a rule or panics, which would mean that a mutation is missing a refusal.
+test "no request breaks a rule" (seed: request_search.Seed) with scenarios {
+  set_time_limit(5m)
+  request_search.run(play, seed, set_up_team)
 }
 
 // This plays a scene twice, changing only a secret, and fails if any route then sends an outsider
@@ -60,7 +68,10 @@ fn set_up_team(name: Str) -> Customer {
   }
 
   team.enter(pair.rate, "2027-01-01", 17, announced: "2027-01-09")
-  team.install(pair, "2027-01-01", 16)
+  team.correct(pair.rate, "2027-01-01", 18)
+  team.install(pair, "2027-01-02", 16)
+  team.move(pair, "2027-01-02", "2027-01-01")
+  _ = team.add_rate("Unused {name}")
   team.review(pair, "2027-01-01", "2027-01-10")
   team.take_back(pair, "2027-01-01")
   team.review(pair, "2027-01-01", "2027-01-05")
