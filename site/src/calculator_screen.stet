@@ -10,7 +10,7 @@ import ./badges { PairName }
 import ./calculator_form { EditCalculatorDialog }
 import ./chart { Chart, InstalledLane, OfficialLane, PeriodPicker }
 import ./chart_layout
-import ./chart_layout { Period, Window }
+import ./chart_layout { Period, DayWindow }
 import ./facts
 import ./layout { Shell }
 import ./stretch_table { StretchSection }
@@ -68,7 +68,7 @@ view RateMenu(calculator: CalculatorId, choices: List<ListedRate>) {
 
 view Histories(uses: List<Report>, edit period: Period) {
   today = uses.first()?.today else return
-  window = Window.recent(@period, today, chart_layout.entry_dates(uses))
+  window = DayWindow.recent(@period, today, chart_layout.entry_dates(uses))
 
   <section>
     <header><h2>"Official and installed"</h2><PeriodPicker period={edit @period}/></header>

@@ -3,7 +3,7 @@ import ../../share/amounts { Unit }
 import ../../share/days
 import ../../src/official { OfficialValue }
 import ../../src/reports { Report, Stretch }
-import ./chart_layout { Band, Period, Place, Window }
+import ./chart_layout { Band, Period, Place, DayWindow }
 import ./facts
 import ./facts { Status }
 
@@ -17,7 +17,7 @@ pub view PeriodPicker(edit period: Period) {
   </div>
 }
 
-pub view Chart(window: Window, children: view()) {
+pub view Chart(window: DayWindow, children: view()) {
   <figure class="chart">
     <div class="rows">
       <div class="grid-lines" aria-hidden="true">
@@ -40,7 +40,7 @@ pub view Chart(window: Window, children: view()) {
   </figure>
 }
 
-pub view OfficialLane(window: Window, unit: Unit, values: List<OfficialValue>, children: view()) {
+pub view OfficialLane(window: DayWindow, unit: Unit, values: List<OfficialValue>, children: view()) {
   <div class="lane official">
     <div class="name">children()</div>
     <div class="track">
@@ -53,7 +53,7 @@ pub view OfficialLane(window: Window, unit: Unit, values: List<OfficialValue>, c
   </div>
 }
 
-pub view InstalledLane(window: Window, report: Report, children: view()) {
+pub view InstalledLane(window: DayWindow, report: Report, children: view()) {
   <div class="lane installed">
     <div class="name">children()</div>
     <div class="track">

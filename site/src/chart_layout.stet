@@ -7,7 +7,7 @@ import ../../src/reports { Report }
 import ./facts
 
 // The days that a drawing shows.
-pub data Window { first: Date, last: Date, today: Date }
+pub data DayWindow { first: Date, last: Date, today: Date }
 
 pub table Period | label: Str | length: Int? {
   quarter        | "3 months" | 91
@@ -21,12 +21,12 @@ fn shifted(day: Date, count: Int) -> Date {
 }
 
 // It goes a little past today, so that a change which is about to take effect can be seen coming.
-pub fn Window.recent(period: Period, today: Date, entry_dates: [Date]) -> Window {
+pub fn DayWindow.recent(period: Period, today: Date, entry_dates: [Date]) -> DayWindow {
   if period.length is some(length) {
-    return Window { first: shifted(today, -length), last: shifted(today, length / 10), today }
+    return DayWindow { first: shifted(today, -length), last: shifted(today, length / 10), today }
   }
 
-  Window.around(
+  DayWindow.around(
     min(entry_dates.min() else today, today),
     max(entry_dates.max() else today, today),
     today,
@@ -35,9 +35,9 @@ pub fn Window.recent(period: Period, today: Date, entry_dates: [Date]) -> Window
 }
 
 // These days, with one `share` of their length to spare on each side, and at least a week.
-pub fn Window.around(first: Date, last: Date, today: Date, share: Int = 2) -> Window {
+pub fn DayWindow.around(first: Date, last: Date, today: Date, share: Int = 2) -> DayWindow {
   margin = max(7, days.count(first, last) / share)
-  Window { first: shifted(first, -margin), last: shifted(last, margin), today }
+  DayWindow { first: shifted(first, -margin), last: shifted(last, margin), today }
 }
 
 pub fn entry_dates(reports: [Report]) -> List<Date> {
@@ -47,16 +47,16 @@ pub fn entry_dates(reports: [Report]) -> List<Date> {
 }
 
 // Where a day begins.
-pub fn Window.start_of(self, day: Date) -> F64 {
+pub fn DayWindow.start_of(self, day: Date) -> F64 {
   100.0 * F64(time.days_between(@first, day)) / F64(days.count(@first, @last))
 }
 
-pub fn Window.end_of(self, day: Date) -> F64 { @start_of(shifted(day, 1)) }
+pub fn DayWindow.end_of(self, day: Date) -> F64 { @start_of(shifted(day, 1)) }
 
 pub data Place { left: F64, right: F64 }
 
 // The part of these days that's in the window, if any is.
-pub fn Window.place(self, first: Date, last: Date) -> Place? {
+pub fn DayWindow.place(self, first: Date, last: Date) -> Place? {
   (from, through) = (max(first, @first), min(last, @last))
   if from > through { none } else { Place { left: @start_of(from), right: @end_of(through) } }
 }
@@ -66,16 +66,16 @@ pub fn Window.place(self, first: Date, last: Date) -> Place? {
 // A value, for as long as it held. `last` is none if it still does.
 pub data Band { key first: Date, last: Date?, value: Amount, place: Place }
 
-pub fn Window.official_bands(self, values: [OfficialValue]) -> List<Band> {
+pub fn DayWindow.official_bands(self, values: [OfficialValue]) -> List<Band> {
   @bands(values.map(it => (it.from, some(it.value))), @last)
 }
 
 // These end today, since nobody knows what will be installed tomorrow.
-pub fn Window.installed_bands(self, report: Report) -> List<Band> {
+pub fn DayWindow.installed_bands(self, report: Report) -> List<Band> {
   @bands(report.installed.map(it => (it.from, facts.amount(it))), @today)
 }
 
-fn Window.bands(self, changes: [(Date, Amount?)], horizon: Date) -> List<Band> {
+fn DayWindow.bands(self, changes: [(Date, Amount?)], horizon: Date) -> List<Band> {
   var bands = List<Band>()
   for i, change in changes {
     (first, some(value)) = change else continue
@@ -88,7 +88,7 @@ fn Window.bands(self, changes: [(Date, Amount?)], horizon: Date) -> List<Band> {
 }
 
 // The days on which a value was already in effect, but hadn't been announced.
-pub fn Window.unannounced(self, value: OfficialValue) -> Place? {
+pub fn DayWindow.unannounced(self, value: OfficialValue) -> Place? {
   @place(value.from, shifted(try value.announced, -1))
 }
 
@@ -97,7 +97,7 @@ pub fn Window.unannounced(self, value: OfficialValue) -> Place? {
 pub data Tick { key day: Date, label: Text }
 
 // About six to twelve of them, on round dates.
-pub fn Window.ticks(self) -> List<Tick> {
+pub fn DayWindow.ticks(self) -> List<Tick> {
   length = days.count(@first, @last)
   if length <= 70 {
     mondays = @first.through(@last).filter(day => day.weekday() == 1)

@@ -1,7 +1,7 @@
 fn date(text: Str) -> Date { Date.parse(text) else panic("that isn't a date") }
 
-fn window(first: Str, last: Str) -> Window {
-  Window { first: date(first), last: date(last), today: date(last) }
+fn window(first: Str, last: Str) -> DayWindow {
+  DayWindow { first: date(first), last: date(last), today: date(last) }
 }
 
 test "days are placed by their edges, and cut off at the window's" {
@@ -22,7 +22,7 @@ test "the axis counts in weeks, months or years" {
 
 test "the whole history includes today, and a value that's far in the future" {
   (today, far) = (date("2027-03-01"), date("2099-12-31"))
-  whole = Window.recent(:all_time, today, [far])
+  whole = DayWindow.recent(:all_time, today, [far])
   expect whole.first < today and far < whole.last
-  expect Window.recent(:all_time, today, []).place(today, today) is not none
+  expect DayWindow.recent(:all_time, today, []).place(today, today) is not none
 }

@@ -5,7 +5,7 @@ import ../../src/rates { ListedRate }
 import ../../src/reports { Report }
 import ./chart { Chart, InstalledLane, PeriodPicker }
 import ./chart_layout
-import ./chart_layout { Period, Window }
+import ./chart_layout { Period, DayWindow }
 import ./facts
 import ./layout { Shell }
 import ./overview_lists { ComingUp, ReviewQueue, WrongToday }
@@ -66,7 +66,7 @@ view Figures(uses: List<Report>, every_rate: List<ListedRate>) {
 
 view EveryUse(uses: List<Report>, edit period: Period) {
   today = uses.first()?.today else return
-  window = Window.recent(@period, today, chart_layout.entry_dates(uses))
+  window = DayWindow.recent(@period, today, chart_layout.entry_dates(uses))
 
   <section>
     <header><h2>"What each calculator used"</h2><PeriodPicker period={edit @period}/></header>

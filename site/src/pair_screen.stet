@@ -8,7 +8,7 @@ import ../../src/state { CalculatorId, Pair, RateId }
 import ./badges { VerdictMark }
 import ./chart { PeriodPicker }
 import ./chart_layout
-import ./chart_layout { Period, Window }
+import ./chart_layout { Period, DayWindow }
 import ./facts
 import ./installations { Installations }
 import ./layout { Shell }
@@ -25,7 +25,7 @@ view PairScreen(
 ) at "/rates/{rate}/{calculator}" in Shell {
   live me = await Server.account.me()
   live report = await Server.reports.one(Pair { rate, calculator })
-  live window = Window.recent(@period, @report.today, chart_layout.entry_dates([@report]))
+  live window = DayWindow.recent(@period, @report.today, chart_layout.entry_dates([@report]))
 
   <title>"{@report.rate.name} in {@report.calculator.name}"</title>
   <header>
@@ -37,7 +37,7 @@ view PairScreen(
       </h1>
     </hgroup>
     <a class="button ghost" href="/journal?rate={rate}">
-      <Icon name={icons.scroll_text}/>"Its journal"
+      <Icon name={icons.scroll_text}/>"The rate's journal"
     </a>
   </header>
   if facts.unchecked_since(@report) is some(day) {

@@ -8,7 +8,7 @@ import ../../src/state { RateId }
 import ./badges { PairName }
 import ./chart { Chart, InstalledLane, OfficialLane, PeriodPicker }
 import ./chart_layout
-import ./chart_layout { Period, Window }
+import ./chart_layout { Period, DayWindow }
 import ./layout { Shell }
 import ./official_values { OfficialValues }
 import ./rate_form { EditRateDialog }
@@ -21,7 +21,7 @@ view RateScreen(id: RateId, edit period: Period = :year) at "/rates/{id}" in She
   live may_edit = @me.allowed.has(:edit_official)
   live rate = RateLabel { id, name: @page.details.name, unit: @page.details.unit }
   live dates = chart_layout.entry_dates(@uses) + @page.values.map(it => it.from)
-  live window = Window.recent(@period, @page.today, @dates)
+  live window = DayWindow.recent(@period, @page.today, @dates)
   var is_editing = false
 
   <title>{@rate.name}</title>

@@ -4,7 +4,7 @@
 svg { width: 100%; height: 12rem; min-width: 0 }
 
 path { fill: none; vector-effect: non-scaling-stroke }
-.official { --line: color-mix(in srgb, var(--primary) 45%, transparent); --thickness: 7px }
+.official { --line: color-mix(in srgb, var(--primary-text) 55%, transparent); --thickness: 7px }
 .installed { --line: var(--foreground); --thickness: 2px }
 path.official, path.installed { stroke: var(--line); stroke-width: var(--thickness) }
 .line-key { display: inline-block; width: 1.25rem; height: var(--thickness); margin-right: .5rem; vertical-align: middle; background: var(--line) }

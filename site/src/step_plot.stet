@@ -3,10 +3,10 @@
 import ../../share/amounts { Amount }
 import ../../src/reports { Report }
 import ./chart { Chart, InstalledLane, OfficialLane }
-import ./chart_layout { Band, Window }
+import ./chart_layout { Band, DayWindow }
 import ./facts
 
-pub view PairChart(window: Window, report: Report) {
+pub view PairChart(window: DayWindow, report: Report) {
   <Chart window={window}>
     <StepPlot window={window} report={report}/>
     <OfficialLane window={window} unit={report.rate.unit} values={report.official}>
@@ -52,7 +52,7 @@ fn Scale.line(self, bands: [Band]) -> Text {
   path
 }
 
-view StepPlot(window: Window, report: Report) {
+view StepPlot(window: DayWindow, report: Report) {
   (official, installed) = (window.official_bands(report.official), window.installed_bands(report))
   values = (official + installed).map(band => band.value)
   scale = Scale { low: values.min() else return, high: values.max() else return }

@@ -8,7 +8,7 @@ import ../../src/reviews
 import ../../src/state { CalculatorId, Pair, RateId }
 import ./badges { StatusBadge }
 import ./change_list { ChangeList }
-import ./chart_layout { Window }
+import ./chart_layout { DayWindow }
 import ./facts
 import ./layout { Shell }
 import ./review_forms { ReviewPanel }
@@ -42,7 +42,7 @@ view StretchScreen(
   <section>
     <h2>"The two histories"</h2>
     <PairChart
-      window={Window.around(@stretch.first, @stretch.last, @report.today)}
+      window={DayWindow.around(@stretch.first, @stretch.last, @report.today)}
       report={@report}
     />
   </section>
