@@ -3,6 +3,7 @@ import test_tabs { BrowserTab, css }
 import server/scenarios
 import ./main { play }
 import ./sample { sample_office }
+import ./state { Pair }
 import ./team { Team }
 
 with scenarios, test_tabs
@@ -137,5 +138,32 @@ test "a calculator that used a rate before its first official value is pointed o
       css(".alert"),
       "It was in use on 31 Dec 2025, when there's no official value.",
     )
+  })
+}
+
+test "no screen breaks, whatever is clicked or typed" {
+  set_time_limit(3m)
+  play(() => {
+    team = sample_office()
+    person = if each(true, false) { team.ana } else { team.dev }
+    tab = person.open_tab("/")
+    tab.click(each("Monthly surcharge in Payment plans", "1 – 13 Jan 2027", "IEPS on petrol"))
+    tab.run_random_steps(60)
+  })
+}
+
+test "the least and the greatest values and dates can be shown" {
+  play(() => {
+    team = Team()
+    pair = Pair { rate: team.add_rate("Limit", :pesos), calculator: team.add_calculator("Old") }
+    team.enter(pair.rate, "1970-01-01", 999_999_999_999.999999)
+    team.enter(pair.rate, "2099-12-31", 1)
+    team.install(pair, "1970-01-01", 0)
+    team.review(pair, "1970-01-01", "2027-02-28")
+    tab = team.ana.open_tab("/rates/{pair.rate}/{pair.calculator}?period=all_time")
+    expect tab.texts(css(".stats dd"))
+      == ["$999,999,999,999.999999", "$0.00", "Wrong", "20,879", "1"]
+    tab.click("1 Jan 1970 – 28 Feb 2027")
+    expect tab.is_visible("Too low by") and tab.count(css("a.stretch")) == 2
   })
 }
