@@ -65,3 +65,20 @@ test "a new register says how to begin" {
     expect tab.texts(css("h1")) == ["People"]
   })
 }
+
+test "days that a correction has made right are waiting for review, but don't count as wrong" {
+  play(() => {
+    team = Team()
+    pair = team.add_pair()
+    team.enter(pair.rate, "2027-02-01", 17)
+    team.review(pair, "2027-02-01", "2027-02-10")
+    team.enter(pair.rate, "2027-02-11", 17)
+    team.correct(pair.rate, "2027-02-01", 16)
+
+    tab = team.dev.open_tab("/")
+    expect tab.has_text(css(".wrong-today"), "Wrong since 11 Feb 2027.")
+    expect tab.texts(css(".stats div"))[1] == "Days to review 29 in 2 stretches"
+    tab.click("Stretches")
+    expect tab.is_visible("2 stretches, with 19 wrong days")
+  })
+}

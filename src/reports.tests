@@ -35,6 +35,18 @@ test "the drawing puts each value and stretch on its days" {
   })
 }
 
+test "the installed line ends today, and the official one goes on" {
+  play(() => {
+    team = Team()
+    pair = team.add_pair()
+    team.enter(pair.rate, "2027-02-10", 17)  // That's 20 days, with today.
+    tab = team.dev.open_tab("/stretches/{pair.rate}/{pair.calculator}/2027-03-01")
+    expect tab.attribute(css("path.installed"), "d") == "M0.00 88.00H75.00"
+    expect tab.attribute(css("path.official"), "d") == "M0.00 88.00H25.00V12.00H100.00"
+    expect style_of(tab, ".future") == "left: 75%;"
+  })
+}
+
 test "a longer period brings older stretches into the drawing" {
   play(() => {
     team = Team()

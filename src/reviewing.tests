@@ -115,3 +115,15 @@ test "a link to a day that wasn't wrong says so" {
     expect tab.is_visible("The calculator wasn't wrong on 21 Jan 2027, as the register stands now.")
   })
 }
+
+test "a stretch doesn't show another calculator's review of the same days" {
+  play(() => {
+    team = Team()
+    pair = team.add_late_pair()
+    other = Pair { ..pair, calculator: team.add_calculator("Refunds") }
+    team.install(other, "2027-01-01", 16)
+    team.review(other, "2027-01-01", "2027-01-20")
+    expect open_stretch(team.ana, pair, "2027-01-01").texts(css(".standing, .deed"))
+      == ["To review"]
+  })
+}

@@ -16,7 +16,7 @@ pub view VerdictMark(verdict: Verdict) {
 
 // A link to a report, with how it stands today.
 pub view PairName(report: Report, children: view()) {
-  verdict = facts.verdict_on(report, report.today)
+  verdict = facts.verdict_today(report)
 
   <a href={facts.pair_link(report.pair)}>children()</a>
   <small class="detail {verdict.tone}">"{verdict.label} today"</small>

@@ -40,7 +40,12 @@ pub view Chart(window: DayWindow, children: view()) {
   </figure>
 }
 
-pub view OfficialLane(window: DayWindow, unit: Unit, values: List<OfficialValue>, children: view()) {
+pub view OfficialLane(
+  window: DayWindow,
+  unit: Unit,
+  values: List<OfficialValue>,
+  children: view(),
+) {
   <div class="lane official">
     <div class="name">children()</div>
     <div class="track">

@@ -42,11 +42,11 @@ pub table Verdict | label: Str          | tone: Literal {
   unused          | "Not in use"        | "muted"
 }
 
-// The page never compares values itself. A day is wrong if the server has listed it as wrong.
-pub fn verdict_on(report: Report, day: Date) -> Verdict {
-  if report.stretches.any(it => it.is_wrong and it.first <= day <= it.last) { return :wrong }
-  if installed_on(report, day) is none { return :unused }
-  if official_on(report, day) is none { :unofficial } else { :right }
+// The page never compares values itself. Today is wrong if the server has listed it as wrong.
+pub fn verdict_today(report: Report) -> Verdict {
+  if report.stretches.any(it => it.is_wrong and it.last == report.today) { return :wrong }
+  if installed_on(report, report.today) is none { return :unused }
+  if official_on(report, report.today) is none { :unofficial } else { :right }
 }
 
 // The first day that the calculator used the rate, if there's no official value to check that by.
@@ -66,7 +66,7 @@ pub fn wrong_days(report: Report) -> Int { report.stretches.filter(it => it.is_w
 pub data Summary { in_use: Int, wrong: Int, unofficial: Int, open_days: Int }
 
 pub fn summary(reports: [Report]) -> Summary {
-  verdicts = reports.map(report => verdict_on(report, report.today))
+  verdicts = reports.map(report => verdict_today(report))
   Summary {
     in_use: verdicts.count(it => it is not :unused),
     wrong: verdicts.count(it => it is :wrong),

@@ -9,8 +9,8 @@ import ./facts
 import ./stretch_table
 
 pub view WrongToday(uses: List<Report>) {
-  wrong = uses.filter(it => facts.verdict_on(it, it.today) is :wrong).sorted_by(wrong_since)
-  unofficial = uses.filter(it => facts.verdict_on(it, it.today) is :unofficial)
+  wrong = uses.filter(it => facts.verdict_today(it) is :wrong).sorted_by(wrong_since)
+  unofficial = uses.filter(it => facts.verdict_today(it) is :unofficial)
 
   <section class="wrong-today">
     <h2>"Needs attention today"</h2>
@@ -49,7 +49,7 @@ view Trouble(report: Report) {
         }
       </small>
     </div>
-    <VerdictMark verdict={facts.verdict_on(report, report.today)}/>
+    <VerdictMark verdict={facts.verdict_today(report)}/>
   </li>
 }
 

@@ -74,7 +74,7 @@ view Figures(report: Report) {
     <div>
       <dt>"Installed today"</dt>
       <dd>{facts.show(unit, facts.installed_on(report, today))}</dd>
-      <dd><VerdictMark verdict={facts.verdict_on(report, today)}/></dd>
+      <dd><VerdictMark verdict={facts.verdict_today(report)}/></dd>
     </div>
     <div><dt>"Wrong days in all"</dt><dd>{facts.wrong_days(report).with_commas()}</dd></div>
     <div><dt>"Days to review"</dt><dd>{facts.open_days(report).with_commas()}</dd></div>
