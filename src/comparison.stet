@@ -79,6 +79,13 @@ pub fn Comparison.stretches(self, today: Day) -> List<Run<Finding>> {
     }
   }
 
+  // A right day is only listed if it was once reviewed.
+  claim every stretch in result {
+    every day in stretch.first..=stretch.last {
+      @differs_on(day) or @marks.on(day) is not :unreviewed
+    }
+  }
+
   // No day is listed twice, or before it has come.
   claim every i in 0..result.size {
     every j in 0..i { result[j].last < result[i].first }

@@ -19,21 +19,21 @@ pub State is saved_state.Stored {
     )
 
     is_analyst = tx.role == Role.analyst.rank()
-    keeps_official = rates.all_changes(before.rates, (_, _, _) => false)
+    same_official = rates.all_changes(before.rates, (_, _, _) => false)
       and official.all_changes(before.official, (_, _, _) => false)
     kept_official =
-      tx.keeps_rule("only an analyst changes official values", is_analyst or keeps_official)
+      tx.keeps_rule("only an analyst changes official values", is_analyst or same_official)
     proved require kept_official
 
-    keeps_marks = marks.all_changes(before.marks, (_, _, _) => false)
-    kept_marks = tx.keeps_rule("only an analyst marks days as reviewed", is_analyst or keeps_marks)
+    same_marks = marks.all_changes(before.marks, (_, _, _) => false)
+    kept_marks = tx.keeps_rule("only an analyst marks days as reviewed", is_analyst or same_marks)
     proved require kept_marks
 
     is_developer = tx.role == Role.developer.rank()
-    keeps_installed = calculators.all_changes(before.calculators, (_, _, _) => false)
+    same_installed = calculators.all_changes(before.calculators, (_, _, _) => false)
       and installed.all_changes(before.installed, (_, _, _) => false)
     kept_installed =
-      tx.keeps_rule("only a developer changes what's installed", is_developer or keeps_installed)
+      tx.keeps_rule("only a developer changes what's installed", is_developer or same_installed)
     proved require kept_installed
 
     // ## Values
@@ -77,7 +77,7 @@ pub State is saved_state.Stored {
     proved require kept_authors
 
     is_recorded =
-      journal.size() > before.journal.size() or (keeps_official and keeps_installed and keeps_marks)
+      journal.size() > before.journal.size() or (same_official and same_installed and same_marks)
     kept_record = tx.keeps_rule("every change is in the journal", is_recorded)
     proved require kept_record
   }
