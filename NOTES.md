@@ -5,7 +5,7 @@ Each has been decided as below, and the owner may want otherwise.
 
 1. **What if a correction makes a reviewed day right?** The spec reopens *any* reviewed day whose official value changes. So the day stays on the list, as reopened and "no longer wrong", until an analyst looks again: the work may have been redone with the value that was later corrected. It isn't counted as a wrong day.
 2. **What if a developer corrects what was installed on a reviewed day?** The spec only speaks of official values. That day is reopened too, since its review was of a value that the calculator didn't use.
-3. **Is a day wrong if it has no official value, or no installed one?** No, since there's nothing to compare. A calculator that uses a rate before its first official value is pointed out instead.
+3. **Is a day wrong if it has no official value, or no installed one?** No, since there's nothing to compare. A calculator that used a rate before its first official value is pointed out instead, on the screen that compares the two.
 4. **Can today be reviewed?** No. A calculator that's still wrong can do more wrong work before midnight.
 5. **May an admin do an analyst's or a developer's work?** No. Otherwise a developer who runs the server could edit official values under their own name. An admin does choose who the analysts are, so has to be trusted.
 6. **Which language?** The spec is in English, and so is the app. Amounts are in Mexican pesos, and days are Mexico City's.
@@ -39,5 +39,7 @@ Who may do what:
 - Values are exact, from 0 to under a trillion, with up to six decimals. 16 and 16.00 are the same value.
 - Dates run from 1970 to 2099, which catches a mistyped year.
 - A review needs a note, and may cover just part of a stretch. Correcting or withdrawing an entry, or taking back a review, needs a reason.
+- An analyst can take a review back, and its days then count as reopened.
+- In every total, a day counts once for each rate in each calculator. Today counts as a day to review if it's wrong.
 - A developer can record that a calculator stopped using a rate. Its days aren't compared from then on.
 - Rates and calculators can be renamed but not deleted. No two rates share a name, and no two calculators do, whatever their case.
