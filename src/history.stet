@@ -26,10 +26,21 @@ pub type History {
   pub readonly entries: Timeline<Entry?> = timeline.always(none),
   pub readonly last_changed: Timeline<ChangeNumber> = timeline.always(0),
 }
+  // Each entry holds from the day that it names, and there's no value before the first.
+  claim @entries.initial is none
+  claim every step in @entries.steps {
+    step.value is some(entry) and entry.from.day_number() == step.from
+  }
 
 pub History is store.Row
 
-pub fn History.blank() -> History { History {} }
+pub fn History.blank() -> History {
+  claim every day: Day {
+    result.value_on(day) is none and result.last_changed.on(day) == 0
+  }
+
+  History {}
+}
 
 pub fn History.value_on(self, day: Day) -> Amount? { @entries.on(day)?.value }
 
@@ -39,10 +50,21 @@ pub fn History.values(self) -> Timeline<Amount?> {
   @entries.map(entry => entry?.value)
 }
 
-pub fn History.entry_from(self, from: Date) -> Entry? { try @entries.step_on(from.day_number()) }
+pub fn History.entry_from(self, from: Date) -> Entry? {
+  claim if result is some(entry) {
+    entry.from == from and @value_on(from.day_number()) == entry.value
+  }
+
+  try @entries.step_on(from.day_number())
+}
 
 // Oldest first.
-pub fn History.list(self) -> List<Entry> { @entries.steps.filter_map(step => step.value) }
+pub fn History.list(self) -> List<Entry> {
+  claim result.size == @entries.steps.size
+  claim every i, entry in result { @entries.steps[i].value == entry }
+
+  @entries.steps.map(step => step.value else panic("each step has an entry"))
+}
 
 // One edit to a history. A correction can also move an entry to another day.
 pub type Revision = add(Entry) | correct(was: Entry, now: Entry) | withdraw(Entry)
@@ -69,11 +91,43 @@ pub fn History.clash_with(self, revision: Revision) -> Date? {
 
 // This is the only way to change a history.
 pub fn History.revised(self, revision: Revision, change: ChangeNumber) -> History {
+  // It takes out one entry and puts in another, and leaves the rest.
+  claim every from: Date {
+    result.entry_from(from) == match revision {
+      :add(entry) | :correct(_, entry) if entry.from == from => some(entry)
+      :withdraw(entry) | :correct(entry, _) if entry.from == from => none
+      else => @entry_from(from)
+    }
+  }
+
+  // The new entry's value holds until the next entry. Any other day that the old entry covered goes
+  // back to the value that comes before it.
+  claim every day: Day {
+    result.value_on(day)
+      == if revision.added() is some(entry) and result.covers(entry, day) {
+        entry.value
+      } else if revision.removed() is some(entry) and @covers(entry, day) {
+        result.value_on(entry.from.day_number() - 1)
+      } else {
+        @value_on(day)
+      }
+  }
+
   claim every day: Day { is_stamped_on(day, self, result, change) }
 
   var entries = copy @entries
   if revision.removed() is some(entry) { entries = entries.without_step(entry.from.day_number()) }
+  spec rest = entries
   if revision.added() is some(entry) { entries = entries.with_step(entry.from.day_number(), entry) }
+
+  // If an entry moves back past no other, it still covers the days that it did.
+  prove if revision is :correct(was, now) {
+    every day: Day {
+      if @covers(was, day) and rest.reaches(now.from.day_number(), was.from.day_number() - 1) {
+        rest.reaches(now.from.day_number(), day)
+      }
+    }
+  }
 
   differs = timeline.combine(@entries, entries, (was, now) => was?.value != now?.value)
   last_changed = timeline.combine(differs, @last_changed, (is_different, earlier) => {
@@ -81,6 +135,11 @@ pub fn History.revised(self, revision: Revision, change: ChangeNumber) -> Histor
   })
 
   History { entries, last_changed }
+}
+
+// Whether the entry has begun by this day, and no later one has.
+spec fn History.covers(self, entry: Entry, day: Day) -> Bool {
+  @entries.reaches(entry.from.day_number(), day)
 }
 
 // The day bears this change's number if its value has changed, and otherwise keeps the one it had.

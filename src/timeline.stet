@@ -59,9 +59,21 @@ fn Timeline.begun_by(self, day: Day) -> Int {
   @steps.partition_point(step => step.from <= day)
 }
 
+// The value of the latest step that has begun. Every other claim is stated in terms of this.
 pub fn Timeline.on<T: Copy + Owned>(self, day: Day) -> T {
+  claim every step in @steps {
+    if @reaches(step.from, day) { identical(result, step.value) }
+  }
+
+  claim if every step in @steps { day < step.from } { identical(result, @initial) }
+
   begun = @begun_by(day)
   if begun == 0 { @initial } else { @steps[begun - 1].value }
+}
+
+// Whether a step that began on `from` would still hold on `day`, since none begins in between.
+pub spec fn Timeline.reaches<T>(self, from: Day, day: Day) -> Bool {
+  from <= day and every step in @steps { step.from <= from or day < step.from }
 }
 
 // The first day after `day` on which a step begins.
@@ -152,19 +164,43 @@ fn Timeline.end_of_run<T: Copy + Owned + Equal>(self, from: Day, last: Day) -> D
 
 // The value of the step that begins on this very day, if there is one.
 pub fn Timeline.step_on<T: Copy + Owned>(self, day: Day) -> T? {
+  claim every step in @steps {
+    if step.from == day { identical(result, some(step.value)) }
+  }
+
+  claim (result is none) == every step in @steps { step.from != day }
+
   @steps.first_where(step => step.from == day)?.value
 }
 
 // ## Changing steps
 
 // Adds a step, in place of any that begins on the same day.
-pub fn Timeline.with_step<T: Copy + Owned>(self, from: Day, value: T) -> Timeline<T> {
+pub fn Timeline.with_step<T: Copy + Owned>(self, from: time.DayNumber, value: T) -> Timeline<T> {
+  claim every day: Day {
+    identical(result.step_on(day), if day == from { some(value) } else { @step_on(day) })
+  }
+
+  claim every day: Day { result.reaches(from, day) == @reaches(from, day) }
+  claim every day: Day {
+    identical(result.on(day), if @reaches(from, day) { value } else { @on(day) })
+  }
+
   var steps = @without_step(from).steps
   steps.insert(steps.partition_point(step => step.from < from), Step { from, value })
   Timeline { initial: @initial, steps }
 }
 
-pub fn Timeline.without_step<T: Copy + Owned>(self, from: Day) -> Timeline<T> {
+// The value from the day before then carries on, until the next step.
+pub fn Timeline.without_step<T: Copy + Owned>(self, from: time.DayNumber) -> Timeline<T> {
+  claim every day: Day {
+    identical(result.step_on(day), if day == from { none } else { @step_on(day) })
+  }
+
+  claim every day: Day {
+    identical(result.on(day), if @reaches(from, day) { @on(from - 1) } else { @on(day) })
+  }
+
   Timeline { initial: @initial, steps: @steps.filter(step => step.from != from) }
 }
 

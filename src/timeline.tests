@@ -1,5 +1,5 @@
-// The claims cover the operations on whole timelines. These tests compare the editing of steps with
-// a plain map from each step's first day to its value.
+// These tests compare the editing of steps with a plain map from each step's first day to its
+// value, which shares nothing with the claims.
 
 type SmallDay = Int where 0 <= it <= 12
 type Digit = Int where 0 <= it <= 2
