@@ -91,13 +91,13 @@ pub fn Comparison.stretches(self, today: Day) -> List<Run<Finding>> {
     every j in 0..i { result[j].last < result[i].first }
   }
 
-  claim every stretch in result { stretch.first <= stretch.last <= today }
+  claim every stretch in result { first_day <= stretch.first <= stretch.last <= today }
 
   @findings().runs(first_day, today).filter(run => run.value.is_listed())
 }
 
 // The spec's own words, which don't go through `Finding.is_wrong`.
-spec fn Comparison.differs_on(self, day: Day) -> Bool {
+pub spec fn Comparison.differs_on(self, day: Day) -> Bool {
   @official.value_on(day) is some(official)
     and @installed.value_on(day) is some(installed)
     and installed != official
@@ -115,20 +115,42 @@ pub fn Comparison.marked(self, first: Day, last: Day, standing: Standing) -> Tim
   })
 }
 
-// Whether this change may leave these marks. It can only review days that are over and need it.
+// Whether this change may leave these marks. It can only review days that are over and need it, and
+// only take back a review that still counts. Either way, the mark has to bear its own number.
 pub fn Comparison.allows(
   self,
   marks: Timeline<Standing>,
   change: ChangeNumber,
   today: Day,
 ) -> Bool {
+  claim result == every day: Day {
+    marks.on(day) == @marks.on(day) or match marks.on(day) {
+      :reviewed(by) => by == change and first_day <= day < today and @is_open_on(day)
+      :reopened(by) => by == change and @on(day).standing is :reviewed(_)
+      :unreviewed => false
+    }
+  }
+
   is_over = timeline.during(first_day, today - 1)
-  is_due =
-    timeline.combine(@findings(), is_over, (finding, over) => over and finding.needs_review())
+  allowed =
+    timeline.combine(@findings(), is_over, (finding, over) => finding.next_mark(change, over))
   edits = timeline.combine(@marks, marks, (was, now) => if was == now { none } else { some(now) })
-  timeline.on_every_day(edits, is_due, (new_mark, due) => {
-    new_mark is none or new_mark == :reopened(change) or (due and new_mark == :reviewed(change))
-  })
+  timeline.on_every_day(edits, allowed, (new_mark, next) => new_mark is none or new_mark == next)
+}
+
+// The only mark that this change could give the day.
+fn Finding.next_mark(self, change: ChangeNumber, is_over: Bool) -> Standing? {
+  if @standing is :reviewed(_) { return :reopened(change) }
+  if is_over and @needs_review() { :reviewed(change) } else { none }
+}
+
+// The day is waiting for an analyst. This doesn't go through `Finding.needs_review`.
+pub spec fn Comparison.is_open_on(self, day: Day) -> Bool {
+  match @on(day).standing {
+    :unreviewed => @differs_on(day)
+    :reopened(_) => true
+    :reviewed(_) => false
+  }
 }
 
 // ## What a change does to a day

@@ -66,6 +66,16 @@ pub fn History.list(self) -> List<Entry> {
   @entries.steps.map(step => step.value else panic("each step has an entry"))
 }
 
+// Whether each entry that's dated after this day was already in `earlier`.
+pub fn History.adds_nothing_after(self, earlier: History, day: Date) -> Bool {
+  claim result == every from: Date {
+    if from > day and @entry_from(from) is some(entry) { earlier.entry_from(from) == entry }
+  }
+
+  prove every entry in @list() { @entry_from(entry.from) == entry }
+  @list().all(entry => entry.from <= day or earlier.entry_from(entry.from) == entry)
+}
+
 // One edit to a history. A correction can also move an entry to another day.
 pub type Revision = add(Entry) | correct(was: Entry, now: Entry) | withdraw(Entry)
 

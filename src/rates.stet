@@ -60,6 +60,7 @@ fn official_values(db: State, id: RateId) -> List<OfficialValue> {
 export mutation add(edit db: State, edit tx: Tx, details: RateDetails) -> RateId {
   access.permit(tx.role, :edit_official)
   id = RateId(tx.new_id())
+  if db.rates.has(id) { panic("an id is never given twice") }
   save(edit db, tx, id, details)
   id
 }

@@ -5,7 +5,7 @@ import server/backend { Now, User }
 import ../share/amounts { Amount }
 import ../share/days
 import ./access
-import ./comparison { Finding, Standing }
+import ./comparison { Comparison, Finding, first_day, Standing }
 import ./installed { Installation }
 import ./labels
 import ./labels { CalculatorLabel, RateLabel }
@@ -25,6 +25,8 @@ pub data Stretch {
 }
 
 pub fn Stretch.new(run: Run<Finding>) -> Stretch {
+  claim result.first.day_number() == run.first and result.last.day_number() == run.last
+
   Stretch {
     first: days.date_of(run.first),
     last: days.date_of(run.last),
@@ -33,6 +35,17 @@ pub fn Stretch.new(run: Run<Finding>) -> Stretch {
     is_wrong: run.value.is_wrong(),
     standing: run.value.standing,
   }
+}
+
+// Each of its days is one to list, and has just the values and the standing that it shows.
+pub spec fn Stretch.is_true_of(self, comparison: Comparison) -> Bool {
+  first_day <= @first.day_number() <= @last.day_number()
+    and every day in @first.day_number()..=@last.day_number() {
+      comparison.on(day)
+          == Finding { official: @official, installed: @installed, standing: @standing }
+        and @is_wrong == comparison.differs_on(day)
+        and (@is_wrong or @standing is not :unreviewed)
+    }
 }
 
 // Each list has the oldest first.

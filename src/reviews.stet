@@ -92,6 +92,10 @@ export mutation take_back(
 }
 
 fn stretch_at(comparison: Comparison, day: Date, today: Date) -> Stretch? {
+  claim if result is some(found) {
+    found.first <= day <= found.last and found.is_true_of(comparison)
+  }
+
   runs = comparison.stretches(today.day_number())
   Stretch(try runs.first_where(run => run.first <= day.day_number() <= run.last))
 }
@@ -99,6 +103,8 @@ fn stretch_at(comparison: Comparison, day: Date, today: Date) -> Stretch? {
 // Returns the stretch if it's still just as the analyst saw it, so that nobody signs for other
 // days or other values.
 fn check_seen(comparison: Comparison, seen: Seen<Stretch>, today: Date) -> Stretch {
+  claim if succeeds { result == seen.value and result.is_true_of(comparison) }
+
   current = stretch_at(comparison, seen.value.first, today) else fail calls.invalid(
     "A correction has changed these days since you saw them. Look at them again."
   )

@@ -49,14 +49,16 @@ pub State is saved_state.Stored {
       was is none or was?.unit == now?.unit or not before.has_values(id)
     })
 
-    tx.guard_rule("a rate with values keeps its unit", keeps_units)
+    kept_units = tx.keeps_rule("a rate with values keeps its unit", keeps_units)
+    proved require kept_units
 
     is_in_the_past = installed.all_changes(before.installed, (_, was, now) => {
-      known = was?.list() else []
-      (now?.list() else []).all(entry => entry.from <= office.today(tx.now) or known.has(entry))
+      now is some(saved)
+        and saved.adds_nothing_after(was else History.blank(), office.today(tx.now))
     })
 
-    tx.guard_rule("an installation isn't dated in the future", is_in_the_past)
+    kept_past = tx.keeps_rule("an installation isn't dated in the future", is_in_the_past)
+    proved require kept_past
 
     // ## Reviews
     are_due = marks.all_changes(before.marks, (ids, _, now) => {
@@ -65,7 +67,8 @@ pub State is saved_state.Stored {
       now is some(new_marks) and comparison.allows(new_marks, change, today)
     })
 
-    tx.guard_rule("a review covers only past days that needed one", are_due)
+    kept_due = tx.keeps_rule("a review covers only past days that needed one", are_due)
+    proved require kept_due
 
     // ## The journal
     only_adds = journal.all_old_rows(before.journal, _ => false)

@@ -118,6 +118,24 @@ test "a review covers only past days that needed one" {
     == "a review covers only past days that needed one"
 }
 
+test "a mark can't be erased, and only a review can be taken back" {
+  rule = "a review covers only past days that needed one"
+  expect broken_rule(:analyst, db => db.marks.put(pair, timeline.always(:reopened(2)))) == rule
+
+  unmarked = Comparison {
+    official: begun_by(1),
+    installed: begun_by(1),
+    marks: timeline.always(:unreviewed),
+  }
+
+  reviewed = Comparison { ..unmarked, marks: unmarked.marked(2, 5, :reviewed(2)) }
+  expect reviewed.allows(reviewed.marked(2, 5, :reopened(3)), 3, 9)
+  expect not reviewed.allows(reviewed.marked(2, 6, :reopened(3)), 3, 9)
+  expect not reviewed.allows(reviewed.marked(2, 5, :reopened(2)), 3, 9)
+  expect not reviewed.allows(reviewed.marked(2, 5, :reviewed(3)), 3, 9)
+  expect not reviewed.allows(unmarked.marks, 3, 9)
+}
+
 test "the journal is never edited" {
   expect broken_rule(:admin, db => db.journal.put(1, change_by("ann")))
     == "the journal is never edited"
