@@ -99,6 +99,16 @@ pub fn History.clash_with(self, revision: Revision) -> Date? {
   if @entry_from(from) is not none and revision.removed()?.from != from { from } else { none }
 }
 
+// Whether the entry that the revision says it replaces is really here, and it replaces no other.
+pub fn History.fits(self, revision: Revision) -> Bool {
+  match revision {
+    :add(entry) => @entry_from(entry.from) is none
+    :withdraw(entry) => @entry_from(entry.from) == entry
+    :correct(was, now) =>
+      @entry_from(was.from) == was and (now.from == was.from or @entry_from(now.from) is none)
+  }
+}
+
 // This is the only way to change a history.
 pub fn History.revised(self, revision: Revision, change: ChangeNumber) -> History {
   // It takes out one entry and puts in another, and leaves the rest.

@@ -94,7 +94,7 @@ export query list(
 pub fn all(db: State, today: Date, is_wanted: fn(Pair) -> Bool) -> List<Report> {
   var reports = List<Report>()
   for ids in db.installed.all().keys() {
-    pair = Pair { rate: ids.0, calculator: ids.1 }
+    pair = Pair.of(ids)
     if not is_wanted(pair) { continue }
 
     // If its only installation has been withdrawn, there may be nothing left to report.

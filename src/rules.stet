@@ -37,6 +37,11 @@ pub State is saved_state.Stored {
     proved require kept_installed
 
     // ## Values
+    keeps_all = rates.all_changes(before.rates, (_, _, now) => now is not none)
+      and calculators.all_changes(before.calculators, (_, _, now) => now is not none)
+    kept_all = tx.keeps_rule("a rate or a calculator is never removed", keeps_all)
+    proved require kept_all
+
     change = before.next_change()
     stamps_days = official.all_changes(
       before.official,
@@ -62,7 +67,7 @@ pub State is saved_state.Stored {
 
     // ## Reviews
     are_due = marks.all_changes(before.marks, (ids, _, now) => {
-      comparison = before.comparison(Pair { rate: ids.0, calculator: ids.1 })
+      comparison = before.comparison(Pair.of(ids))
       today = office.today(tx.now).day_number()
       now is some(new_marks) and comparison.allows(new_marks, change, today)
     })
@@ -79,18 +84,36 @@ pub State is saved_state.Stored {
     kept_authors = tx.keeps_rule("a change is recorded under its author's name", is_signed)
     proved require kept_authors
 
-    is_recorded =
-      journal.size() > before.journal.size() or (same_official and same_installed and same_marks)
+    is_numbered = journal.all_changes(before.journal, (number, _, entry) => {
+      number == change and entry?.at == tx.now
+    })
+
+    kept_numbers = tx.keeps_rule("an entry has its change's number and time", is_numbered)
+    proved require kept_numbers
+
+    // A change edits only the row that its entry is about.
+    subject = journal.get(change)?.subject()
+    is_recorded = rates.all_changes(before.rates, (id, _, _) => subject == :rate(id))
+      and calculators.all_changes(before.calculators, (id, _, _) => subject == :calculator(id))
+      and official.all_changes(before.official, (id, _, _) => subject == :official(id))
+      and installed.all_changes(
+        before.installed,
+        (ids, _, _) => subject == :installed(Pair.of(ids)),
+      )
+      and marks.all_changes(before.marks, (ids, _, _) => subject == :marks(Pair.of(ids)))
     kept_record = tx.keeps_rule("every change is in the journal", is_recorded)
     proved require kept_record
+
+    is_true = journal.all_changes(before.journal, (_, _, now) => {
+      now is some(entry) and tells_what_happened(entry, before, after)
+    })
+
+    kept_truth = tx.keeps_rule("an entry says just what was done", is_true)
+    proved require kept_truth
   }
 
   fn invariants(before: State, after: State, edit checks: saved_state.Checks) {
     State { rates, calculators, official, installed, .. } = after
-
-    keeps_all = rates.all_changes(before.rates, (_, _, now) => now is not none)
-      and calculators.all_changes(before.calculators, (_, _, now) => now is not none)
-    checks.guard_rule("a rate or a calculator is never removed", keeps_all)
 
     has_owners = official.all_changes(before.official, (id, _, _) => rates.has(id))
       and installed.all_changes(
@@ -104,4 +127,35 @@ pub State is saved_state.Stored {
 // A history is never removed, and a change stamps its number on just the days that it alters.
 fn is_revision(was: History?, now: History?, change: ChangeNumber) -> Bool {
   now is some(after) and history.is_stamped(was else History.blank(), after, change)
+}
+
+// Doing what the entry says to the row as it was gives the row as it is.
+fn tells_what_happened(entry: Change, before: State, after: State) -> Bool {
+  change = before.next_change()
+  subject = entry.subject() else return false
+  match (subject, entry.event) {
+    (:rate(id), :rate(was, now)) => before.rates.get(id) == was and after.rates.get(id) == now
+    (:calculator(id), :calculator(was, now)) =>
+      before.calculators.get(id) == was and after.calculators.get(id) == now
+    (:official(id), :official(revision)) => {
+      was = before.official_of(id)
+      was.fits(revision) and after.official.get(id) == was.revised(revision, change)
+    }
+    (:installed(pair), :installed(revision)) => {
+      was = before.comparison(pair).installed
+      was.fits(revision) and after.installed.get(pair.ids()) == was.revised(revision, change)
+    }
+    (:marks(pair), :reviewed(first, last) | :taken_back(first, last)) => {
+      standing: Standing = if entry.event is :reviewed(_, _) {
+        :reviewed(change)
+      } else {
+        :reopened(change)
+      }
+
+      first <= last
+        and after.marks.get(pair.ids())
+          == before.comparison(pair).marked(first.day_number(), last.day_number(), standing)
+    }
+    else => false
+  }
 }

@@ -1,43 +1,80 @@
 // These tests break each rule in `State.rules` on purpose. The mutations never do, so nothing else
 // would notice if a rule were weakened or removed.
 import time
+import ../share/days
 import ./history { Entry }
 
 const iva = Rate { name: "IVA", unit: :percent, description: "" }
+const vat = Rate { ..iva, name: "VAT" }
 const payroll = Calculator { name: "Payroll", description: "" }
-const pair = (RateId("iva"), CalculatorId("payroll"))
+const wages = Calculator { ..payroll, name: "Wages" }
+const pair = Pair { rate: "iva", calculator: "payroll" }
+const unused = Pair { ..pair, rate: "uma" }
+const sixteen = Entry { from: time.Date { year: 1970, month: 1, day: 1 }, value: 16 }
+const eight = Entry { from: sixteen.from.with_day(3), value: 8 }
 
-fn change_by(author_id: Str) -> Change {
-  Change {
-    at: Moment.epoch(),
-    author_id,
-    event: :rate(none, iva),
-    rate: none,
-    calculator: none,
-    note: "",
-  }
+// Today is day 9, or 10 January 1970, and the change that's being tried is the third.
+const noon = Moment.epoch() + 234h
+const this_change = 3
+
+// IVA has a value and the UMA has none. Payroll has had the wrong IVA since day 2.
+fn register() -> State {
+  var db = State {}
+  db.rates.insert("iva", iva)
+  db.rates.insert("uma", Rate { ..iva, name: "UMA" })
+  db.calculators.insert("payroll", payroll)
+  enter(edit db, "iva", sixteen)
+  install(edit db, pair, eight)
+  db
 }
 
-// Returns the rule that Ann would break by this edit, in a register where IVA has a value and
-// the UMA has none. Payroll has had the wrong IVA since day 2, and today is day 9, or 10 January
-// 1970.
+// Returns the rule that Ann would break by this edit.
 fn broken_rule(role: Role, make_edit: fn(edit State)) -> Text? {
-  var before = State {}
-  before.rates.insert("iva", iva)
-  before.rates.insert("uma", Rate { ..iva, name: "UMA" })
-  before.calculators.insert("payroll", payroll)
-  before.official.insert("iva", begun_by(1))
-  before.installed.insert(
-    pair,
-    History.blank().revised(:add(Entry { ..sixteen, from: sixteen.from.with_day(3), value: 8 }), 1),
-  )
-  before.journal.insert(1, change_by("bo"))
-  var after = copy before, tx = saved_state.fake_tx("ann", Moment.epoch() + 240h, role.rank())
-  after.journal.insert(2, change_by("ann"))
+  before = register()
+  var after = copy before, tx = saved_state.fake_tx("ann", noon, role.rank())
   make_edit(edit after)
   saved_state.run_rules(before, after, edit tx)
   tx.broken_rule.map(error => "{error.text()}")
 }
+
+// ## Edits with their journal entries, which a test can then spoil
+
+fn record(edit db: State, event: Event, rate: RateId?, calculator: CalculatorId?) {
+  entry = Change { at: noon, author_id: "ann", event, rate, calculator, note: "" }
+  db.journal.insert(db.next_change(), entry)
+}
+
+fn edit_rate(edit db: State, now: Rate) {
+  db.rates.put("iva", now)
+  record(edit db, :rate(iva, now), some("iva"), none)
+}
+
+fn rename_calculator(edit db: State) {
+  db.calculators.put("payroll", wages)
+  record(edit db, :calculator(payroll, wages), none, some("payroll"))
+}
+
+fn revise(edit db: State, rate: RateId, revision: Revision) {
+  db.official.put(rate, db.official_of(rate).revised(revision, db.next_change()))
+  record(edit db, :official(revision), rate, none)
+}
+
+fn enter(edit db: State, rate: RateId, entry: Entry) { revise(edit db, rate, :add(entry)) }
+
+fn install(edit db: State, at: Pair, entry: Entry) {
+  db.installed.put(at.ids(), db.comparison(at).installed.revised(:add(entry), db.next_change()))
+  record(edit db, :installed(:add(entry)), at.rate, at.calculator)
+}
+
+fn review(edit db: State, first: Int, last: Int, change: ChangeNumber = this_change) {
+  db.marks.put(pair.ids(), db.comparison(pair).marked(first, last, :reviewed(change)))
+  record(edit db, :reviewed(days.date_of(first), days.date_of(last)), pair.rate, pair.calculator)
+}
+
+// A history that has been given one entry by this change.
+fn begun_by(change: ChangeNumber) -> History { History.blank().revised(:add(sixteen), change) }
+
+// ## Who may change what
 
 test "only an admin can set someone else's name" {
   expect broken_rule(:viewer, db => db.names.put("ann", "Ann")) is none
@@ -46,15 +83,10 @@ test "only an admin can set someone else's name" {
     == "only an admin can set someone else's name"
 }
 
-const sixteen = Entry { from: time.Date { year: 1970, month: 1, day: 1 }, value: 16 }
-
-// A history that has been given one entry by this change.
-fn begun_by(change: ChangeNumber) -> History { History.blank().revised(:add(sixteen), change) }
-
 test "only an analyst changes official values" (role: Role) {
   expected: Text? = if role is :analyst { none } else { "only an analyst changes official values" }
-  expect broken_rule(role, db => db.rates.put("iva", Rate { ..iva, name: "VAT" })) == expected
-  expect broken_rule(role, db => db.official.put("uma", begun_by(2))) == expected
+  expect broken_rule(role, db => edit_rate(edit db, vat)) == expected
+  expect broken_rule(role, db => enter(edit db, "uma", sixteen)) == expected
 }
 
 test "only a developer changes what's installed" (role: Role) {
@@ -64,94 +96,152 @@ test "only a developer changes what's installed" (role: Role) {
     "only a developer changes what's installed"
   }
 
-  expect broken_rule(role, db => db.calculators.put("payroll", Calculator {
-    ..payroll,
-    name: "Wages",
-  })) == expected
-
-  expect broken_rule(role, db => db.installed.put(("uma", pair.1), begun_by(2))) == expected
-}
-
-test "a correction reopens just the days that it changes" {
-  rule = "a correction reopens just the days that it changes"
-  expect broken_rule(:analyst, db => db.official.put("uma", begun_by(1))) == rule
-  expect broken_rule(:analyst, db => db.official.put("iva", begun_by(2))) == rule
-  expect broken_rule(:analyst, db => db.official.remove("iva")) == rule
-  expect broken_rule(:developer, db => db.installed.put(pair, begun_by(1))) == rule
-}
-
-test "a rate with values keeps its unit" {
-  expect broken_rule(:analyst, db => db.rates.put("iva", Rate { ..iva, unit: :pesos }))
-    == "a rate with values keeps its unit"
-}
-
-test "an installation isn't dated in the future" {
-  entry = Entry { ..sixteen, from: sixteen.from.with_day(11) }
-  expect broken_rule(
-    :developer,
-    db => db.installed.put(("uma", pair.1), History.blank().revised(:add(entry), 2)),
-  ) == "an installation isn't dated in the future"
-}
-
-test "a history's rate and calculator exist, and stay" {
-  rule = "a history's rate and calculator exist"
-  expect broken_rule(:analyst, db => db.official.put("isr", begun_by(2))) == rule
-  expect broken_rule(:developer, db => db.installed.put(("iva", "x"), begun_by(2))) == rule
-  expect broken_rule(:analyst, db => db.rates.remove("uma"))
-    == "a rate or a calculator is never removed"
-}
-
-fn review(edit db: State, first: Int, last: Int, change: ChangeNumber) {
-  comparison = db.comparison(Pair { rate: pair.0, calculator: pair.1 })
-  db.marks.put(pair, comparison.marked(first, last, :reviewed(change)))
+  expect broken_rule(role, db => rename_calculator(edit db)) == expected
+  expect broken_rule(role, db => install(edit db, unused, sixteen)) == expected
 }
 
 test "only an analyst marks days as reviewed" (role: Role) {
   expected: Text? = if role is :analyst { none } else { "only an analyst marks days as reviewed" }
-  expect broken_rule(role, db => review(edit db, 2, 8, 2)) == expected
+  expect broken_rule(role, db => review(edit db, 2, 8)) == expected
 }
+
+// ## Values
+
+test "a correction reopens just the days that it changes" {
+  rule = "a correction reopens just the days that it changes"
+  expect broken_rule(:analyst, db => db.official.put("uma", begun_by(1))) == rule
+  expect broken_rule(:analyst, db => db.official.put("iva", begun_by(this_change))) == rule
+  expect broken_rule(:analyst, db => db.official.remove("iva")) == rule
+  expect broken_rule(:developer, db => db.installed.put(pair.ids(), begun_by(2))) == rule
+}
+
+test "a rate with values keeps its unit" {
+  expect broken_rule(:analyst, db => edit_rate(edit db, Rate { ..iva, unit: :pesos }))
+    == "a rate with values keeps its unit"
+}
+
+test "an installation isn't dated in the future" {
+  (today, tomorrow) = (sixteen.from.with_day(10), sixteen.from.with_day(11))
+  expect broken_rule(:developer, db => install(edit db, pair, Entry { ..sixteen, from: today }))
+    is none
+  expect broken_rule(:developer, db => install(edit db, unused, Entry {
+    ..sixteen,
+    from: tomorrow,
+  })) == "an installation isn't dated in the future"
+}
+
+test "a history's rate and calculator exist, and stay" {
+  rule = "a history's rate and calculator exist"
+  expect broken_rule(:analyst, db => enter(edit db, "isr", sixteen)) == rule
+  expect broken_rule(:developer, db => install(edit db, Pair { ..pair, calculator: "x" }, sixteen))
+    == rule
+  expect broken_rule(:analyst, db => db.rates.remove("uma"))
+    == "a rate or a calculator is never removed"
+}
+
+// ## Reviews
 
 test "a review covers only past days that needed one" {
   // The last of these would outlast the next correction.
-  (first, last, change) = each((1, 8, 2), (2, 9, 2), (2, 8, 99))
-  expect broken_rule(:analyst, db => review(edit db, first, last, change))
+  (first, last, change) = each((1, 8, this_change), (2, 9, this_change), (2, 8, 99))
+  expect broken_rule(:analyst, db => review(edit db, first, last, change: change))
     == "a review covers only past days that needed one"
 }
 
 test "a mark can't be erased, and only a review can be taken back" {
-  rule = "a review covers only past days that needed one"
-  expect broken_rule(:analyst, db => db.marks.put(pair, timeline.always(:reopened(2)))) == rule
+  expect broken_rule(
+    :analyst,
+    db => db.marks.put(pair.ids(), timeline.always(:reopened(this_change))),
+  ) == "a review covers only past days that needed one"
 
-  unmarked = Comparison {
-    official: begun_by(1),
-    installed: begun_by(1),
-    marks: timeline.always(:unreviewed),
-  }
-
-  reviewed = Comparison { ..unmarked, marks: unmarked.marked(2, 5, :reviewed(2)) }
-  expect reviewed.allows(reviewed.marked(2, 5, :reopened(3)), 3, 9)
-  expect not reviewed.allows(reviewed.marked(2, 6, :reopened(3)), 3, 9)
-  expect not reviewed.allows(reviewed.marked(2, 5, :reopened(2)), 3, 9)
-  expect not reviewed.allows(reviewed.marked(2, 5, :reviewed(3)), 3, 9)
-  expect not reviewed.allows(unmarked.marks, 3, 9)
+  var db = register()
+  review(edit db, 2, 5)
+  reviewed = db.comparison(pair)
+  expect reviewed.allows(reviewed.marked(2, 5, :reopened(4)), 4, 9)
+  expect not reviewed.allows(reviewed.marked(2, 6, :reopened(4)), 4, 9)
+  expect not reviewed.allows(reviewed.marked(2, 5, :reopened(3)), 4, 9)
+  expect not reviewed.allows(reviewed.marked(2, 5, :reviewed(4)), 4, 9)
+  expect not reviewed.allows(timeline.always(:unreviewed), 4, 9)
 }
 
+// ## The journal
+
 test "the journal is never edited" {
-  expect broken_rule(:admin, db => db.journal.put(1, change_by("ann")))
+  expect broken_rule(:admin, db => _ = db.journal.update(1, entry => { entry.note = "Edited" }))
     == "the journal is never edited"
   expect broken_rule(:admin, db => db.journal.remove(1)) == "the journal is never edited"
 }
 
+// Returns the rule that's broken if the entry for a fair review is spoiled in this way.
+fn spoiled_review(spoil: fn(edit Change)) -> Text? {
+  broken_rule(:analyst, db => {
+    review(edit db, 2, 8)
+    _ = db.journal.update(this_change, spoil)
+  })
+}
+
 test "a change is recorded under its author's name" {
-  expect broken_rule(:admin, db => db.journal.put(2, change_by("bo")))
+  expect spoiled_review(entry => { entry.author_id = "bo" })
     == "a change is recorded under its author's name"
 }
 
-test "every change is in the journal" {
+test "an entry has its change's number and time" {
+  rule = "an entry has its change's number and time"
+  expect spoiled_review(entry => { entry.at = noon - 1h }) == rule
+
   broken = broken_rule(:analyst, db => {
-    db.rates.put("iva", Rate { ..iva, name: "VAT" })
-    db.journal.remove(2)
+    edit_rate(edit db, vat)
+    record(edit db, :rate(iva, vat), some("iva"), none)
   })
 
-  expect broken == "every change is in the journal"
+  expect broken == rule
+}
+
+test "every change is in the journal" {
+  rule = "every change is in the journal"
+  expect broken_rule(:analyst, db => db.rates.put("iva", vat)) == rule
+  expect broken_rule(:developer, db => db.calculators.put("payroll", wages)) == rule
+  expect broken_rule(:analyst, db => db.official.put("uma", begun_by(this_change))) == rule
+  expect broken_rule(:developer, db => db.installed.put(unused.ids(), begun_by(this_change)))
+    == rule
+  expect spoiled_review(entry => { entry.rate = some("uma") }) == rule
+  expect spoiled_review(entry => { entry.calculator = none }) == rule
+
+  // One entry can't cover two edits.
+  broken = broken_rule(:analyst, db => {
+    db.rates.put("iva", vat)
+    review(edit db, 2, 8)
+  })
+
+  expect broken == rule
+}
+
+test "an entry says just what was done" {
+  rule = "an entry says just what was done"
+  (first, last) = (days.date_of(2), days.date_of(8))
+  expect spoiled_review(entry => { entry.event = :reviewed(first, days.date_of(7)) }) == rule
+  expect spoiled_review(entry => { entry.event = :taken_back(first, last) }) == rule
+
+  // None of these was done at all.
+  expect broken_rule(:admin, db => record(edit db, :rate(iva, vat), some("iva"), none)) == rule
+  expect broken_rule(
+    :admin,
+    db => record(edit db, :calculator(payroll, wages), none, some("payroll")),
+  ) == rule
+  expect broken_rule(:admin, db => record(edit db, :official(:add(eight)), some("iva"), none))
+    == rule
+  expect broken_rule(
+    :admin,
+    db => record(edit db, :installed(:add(sixteen)), pair.rate, pair.calculator),
+  ) == rule
+  expect broken_rule(:admin, db => record(edit db, :official(:add(eight)), none, none)) == rule
+}
+
+test "an entry can't hide a value that it replaced" {
+  rule = "an entry says just what was done"
+  (nine, misquoted) = (Entry { ..sixteen, value: 9 }, Entry { ..sixteen, value: 15 })
+  expect broken_rule(:analyst, db => revise(edit db, "iva", :correct(sixteen, nine))) is none
+  expect broken_rule(:analyst, db => revise(edit db, "iva", :correct(misquoted, nine))) == rule
+  expect broken_rule(:analyst, db => revise(edit db, "iva", :withdraw(misquoted))) == rule
+  expect broken_rule(:analyst, db => enter(edit db, "iva", nine)) == rule
 }

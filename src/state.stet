@@ -54,6 +54,8 @@ pub CalculatorIndexes is store.Indexes<CalculatorId, Calculator> {
 // One calculator's use of one rate.
 pub data Pair { rate: RateId, calculator: CalculatorId }
 
+pub fn Pair.of(ids: (RateId, CalculatorId)) -> Pair { Pair { rate: ids.0, calculator: ids.1 } }
+
 pub fn Pair.ids(self) -> (RateId, CalculatorId) { (@rate, @calculator) }
 
 // `was` is none for a rate or a calculator that's new.
@@ -73,6 +75,27 @@ pub data Change {
   rate: RateId?,
   calculator: CalculatorId?,
   note: Text,
+}
+
+// A row of the register, by its table and its key.
+pub type Subject =
+  | rate(RateId)
+  | calculator(CalculatorId)
+  | official(RateId)
+  | installed(Pair)
+  | marks(Pair)
+
+// The row that the entry is about. It's none if the entry's ids don't suit its event.
+pub fn Change.subject(self) -> Subject? {
+  match (@event, @rate, @calculator) {
+    (:rate(_, _), some(rate), none) => :rate(rate)
+    (:calculator(_, _), none, some(calculator)) => :calculator(calculator)
+    (:official(_), some(rate), none) => :official(rate)
+    (:installed(_), some(rate), some(calculator)) => :installed(Pair { rate, calculator })
+    (:reviewed(_, _) | :taken_back(_, _), some(rate), some(calculator)) =>
+      :marks(Pair { rate, calculator })
+    else => none
+  }
 }
 
 pub data ChangeIndexes { rate: store.Index<RateId> }
