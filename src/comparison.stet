@@ -25,6 +25,10 @@ pub fn Finding.is_listed(self) -> Bool { @is_wrong() or @standing is not :unrevi
 
 pub fn Finding.needs_review(self) -> Bool { @is_listed() and @standing is not :reviewed(_) }
 
+pub spec fn Finding.has_values_of(self, other: Finding) -> Bool {
+  @official == other.official and @installed == other.installed
+}
+
 // The plain definition, a day at a time, which the faster code below is proved to agree with.
 pub spec fn Comparison.on(self, day: Day) -> Finding {
   last_changed = max(@official.last_changed.on(day), @installed.last_changed.on(day))
@@ -154,7 +158,8 @@ pub spec fn Comparison.is_open_on(self, day: Day) -> Bool {
 }
 
 // ## What a change does to a day
-// In each of these, `change` has to be newer than whatever has happened to the day so far.
+// In each of these, `change` has to be newer than whatever has happened to the day so far. It is in
+// the saved register (soundness.stet), and rules.stet proves the same things of every mutation.
 
 spec fn Comparison.is_older_than(self, change: ChangeNumber, day: Day) -> Bool {
   @official.last_changed.on(day) < change

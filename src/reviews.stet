@@ -54,6 +54,8 @@ export mutation mark(
 
   check_days(current, first, last, today)
 
+  // So the pair has an installation, as `State.is_sound` asks of one with marks.
+  prove comparison.is_open_on(first.day_number())
   marks = comparison.marked(first.day_number(), last.day_number(), :reviewed(db.next_change()))
   db.marks.put(pair.ids(), marks)
   journal.record(
@@ -78,6 +80,9 @@ export mutation take_back(
   comparison = access.comparison(db, pair)
   Stretch { first, last, standing, .. } = check_seen(comparison, seen, office.today(tx.now))
   if standing is not :reviewed(_) { fail calls.invalid("These days aren't marked as reviewed.") }
+
+  // So the pair already has marks, and with them an installation.
+  prove comparison.on(first.day_number()).standing == standing
 
   marks = comparison.marked(first.day_number(), last.day_number(), :reopened(db.next_change()))
   db.marks.put(pair.ids(), marks)

@@ -42,7 +42,7 @@ pub State is saved_state.Stored {
     kept_all = tx.keeps_rule("a rate or a calculator is never removed", keeps_all)
     proved require kept_all
 
-    change = before.next_change()
+    (change, today) = (before.next_change(), office.today(tx.now))
     stamps_days = official.all_changes(
       before.official,
       (_, was, now) => is_revision(was, now, change),
@@ -58,8 +58,7 @@ pub State is saved_state.Stored {
     proved require kept_units
 
     is_in_the_past = installed.all_changes(before.installed, (_, was, now) => {
-      now is some(saved)
-        and saved.adds_nothing_after(was else History.blank(), office.today(tx.now))
+      now is some(saved) and saved.adds_nothing_after(was else History.blank(), today)
     })
 
     kept_past = tx.keeps_rule("an installation isn't dated in the future", is_in_the_past)
@@ -68,8 +67,7 @@ pub State is saved_state.Stored {
     // ## Reviews
     are_due = marks.all_changes(before.marks, (ids, _, now) => {
       comparison = before.comparison(Pair.of(ids))
-      today = office.today(tx.now).day_number()
-      now is some(new_marks) and comparison.allows(new_marks, change, today)
+      now is some(new_marks) and comparison.allows(new_marks, change, today.day_number())
     })
 
     kept_due = tx.keeps_rule("a review covers only past days that needed one", are_due)
@@ -110,6 +108,15 @@ pub State is saved_state.Stored {
 
     kept_truth = tx.keeps_rule("an entry says just what was done", is_true)
     proved require kept_truth
+
+    // ## What people then see, on every day of every pair
+    if not tx.skips_proof {
+      proved require if before.is_sound() { corrections_reopen_reviewed_days(before, after) }
+      proved require if before.is_sound() { nothing_else_reopens_a_day(before, after) }
+      proved require if before.is_sound() {
+        only_a_review_closes_a_day(before, after, is_analyst, today.day_number())
+      }
+    }
   }
 
   fn invariants(before: State, after: State, edit checks: saved_state.Checks) {
@@ -121,6 +128,11 @@ pub State is saved_state.Stored {
         (ids, _, _) => rates.has(ids.0) and calculators.has(ids.1),
       )
     checks.guard_rule("a history's rate and calculator exist", has_owners)
+
+    // A start tests the whole register, and each change after that is proved to keep it sound.
+    passes = before.journal.size() > 0 or after.passes_audit()
+    checks.guard_rule("each day's review and last change are in the journal", passes)
+    proved require if before.is_sound() and checks.have_passed() and passes { after.is_sound() }
   }
 }
 
@@ -157,5 +169,51 @@ fn tells_what_happened(entry: Change, before: State, after: State) -> Bool {
           == before.comparison(pair).marked(first.day_number(), last.day_number(), standing)
     }
     else => false
+  }
+}
+
+// A reviewed day whose official or installed value changes is reopened, by this very change.
+spec fn corrections_reopen_reviewed_days(before: State, after: State) -> Bool {
+  every pair: Pair, day: DayNumber {
+    (was, now) = (before.comparison(pair).on(day), after.comparison(pair).on(day))
+    if was.standing is :reviewed(_) and not now.has_values_of(was) {
+      now.standing == :reopened(before.next_change())
+    }
+  }
+}
+
+// A day that keeps its values keeps its standing, unless this change reviews it or takes its review
+// back.
+spec fn nothing_else_reopens_a_day(before: State, after: State) -> Bool {
+  every pair: Pair, day: DayNumber {
+    (was, now) = (before.comparison(pair).on(day), after.comparison(pair).on(day))
+    if now.has_values_of(was) and now.standing != was.standing {
+      now.standing is :reviewed(number) | :reopened(number)
+        and number == before.next_change()
+        and after.explains_mark(pair, now.standing, day)
+    }
+  }
+}
+
+// A day that isn't reviewed stays that way, even if an old value is put back, until an analyst
+// reviews it. It has to be over and waiting, and their review counts from that moment.
+spec fn only_a_review_closes_a_day(
+  before: State,
+  after: State,
+  is_analyst: Bool,
+  today: Day,
+) -> Bool {
+  every pair: Pair, day: DayNumber {
+    (was, now) = (before.comparison(pair).on(day), after.comparison(pair).on(day))
+    match now.standing {
+      :unreviewed => was.standing is :unreviewed
+      :reopened(_) => was.standing is not :unreviewed
+      :reviewed(number) => now.has_values_of(was)
+        and (was.standing == now.standing
+          or (is_analyst
+            and number == before.next_change()
+            and day < today
+            and before.comparison(pair).is_open_on(day)))
+    }
   }
 }

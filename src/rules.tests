@@ -245,3 +245,47 @@ test "an entry can't hide a value that it replaced" {
   expect broken_rule(:analyst, db => revise(edit db, "iva", :withdraw(misquoted))) == rule
   expect broken_rule(:analyst, db => enter(edit db, "iva", nine)) == rule
 }
+
+// ## The rows that a release starts with
+
+// Whether a start would accept the register, once days 2 to 5 are reviewed and it's then spoiled.
+fn is_accepted(spoil: fn(edit State)) -> Bool {
+  var db = register()
+  review(edit db, 2, 5)
+  spoil(edit db)
+  db.passes_audit()
+}
+
+fn set_marks(edit db: State, first: Int, last: Int, standing: Standing) {
+  db.marks.put(pair.ids(), db.comparison(pair).marked(first, last, standing))
+}
+
+test "a start refuses a review that isn't in the journal" {
+  expect is_accepted(_ => {})
+
+  // The first would outlast the next correction, and the second is an installation's number.
+  expect not is_accepted(db => set_marks(edit db, 2, 5, :reviewed(99)))
+  expect not is_accepted(db => set_marks(edit db, 2, 5, :reviewed(2)))
+  expect not is_accepted(db => set_marks(edit db, 2, 5, :reopened(this_change)))
+  expect not is_accepted(db => set_marks(edit db, 1, 5, :reviewed(this_change)))
+  expect not is_accepted(db => set_marks(edit db, 2, 6, :reviewed(this_change)))
+  expect not is_accepted(db => db.installed.remove(pair.ids()))
+}
+
+test "a start refuses a value whose last change isn't in the journal, or a gap in the numbers" {
+  expect not is_accepted(db => db.official.put("iva", begun_by(99)))
+  expect not is_accepted(db => db.official.put("uma", begun_by(1)))
+  expect not is_accepted(db => db.installed.put(pair.ids(), begun_by(1)))
+  expect not is_accepted(
+    db => db.journal.put(5, db.journal.get(1) else panic("there's a first entry"))
+  )
+}
+
+// With no journal before it, a change is audited just as a start is.
+test "the invariants run the audit" {
+  var db = register(), tx = saved_state.fake_tx("ann", noon)
+  db.journal.clear()
+  saved_state.run_rules(db, copy db, edit tx)
+  expect tx.broken_rule.map(error => "{error.text()}")
+    == "each day's review and last change are in the journal"
+}

@@ -1,7 +1,8 @@
 // What the server saves. rules.stet says how that may change.
 part rules
+part soundness
 
-import time { Date }
+import time { Date, DayNumber }
 import unicode
 import server/members
 import server/saved_state
@@ -13,7 +14,7 @@ import ./history { ChangeNumber, History, Revision }
 import ./office
 import ./roles { Role }
 import ./timeline
-import ./timeline { Timeline }
+import ./timeline { Day, Timeline }
 
 pub type RateId = distinct Text
 pub type CalculatorId = distinct Text

@@ -145,6 +145,15 @@ pub fn Timeline.runs<T: Copy + Owned + Equal>(self, first: Day, last: Day) -> Li
   runs
 }
 
+// The runs of every day that has a date.
+pub fn Timeline.all_runs<T: Copy + Owned + Equal>(self) -> List<Run<T>> {
+  claim every day: time.DayNumber {
+    any run in result { run.first <= day <= run.last }
+  }
+
+  @runs(-719_528, 2_932_896)  // The years 0 to 9999.
+}
+
 fn Timeline.end_of_run<T: Copy + Owned + Equal>(self, from: Day, last: Day) -> Day {
   require from <= last
   claim from <= result <= last

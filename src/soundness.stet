@@ -1,0 +1,95 @@
+// What's true of the saved register as a whole: each number that a day bears is that of an entry in
+// the journal, which is about that very row. So the next change is newer than all of them.
+part of state
+
+// Each mutation is proved to keep this, and a release tests it on the rows that it starts with.
+pub spec fn State.is_sound(self) -> Bool {
+  @is_numbered()
+    and @has_official_sources()
+    and @has_installed_sources()
+    and @has_mark_sources()
+    and @has_no_stray_marks()
+}
+
+pub proof fn a_new_register_is_sound() { claim State {}.is_sound() }
+
+spec fn State.is_numbered(self) -> Bool {
+  every number: ChangeNumber {
+    if @journal.row(number) is not none { 1 <= number <= @journal.count_in(:all) }
+  }
+}
+
+spec fn State.has_official_sources(self) -> Bool {
+  every rate: RateId, day: DayNumber {
+    if @official.row(rate) is some(saved) {
+      @explains_stamp(:official(rate), saved.last_changed.on(day))
+    }
+  }
+}
+
+spec fn State.has_installed_sources(self) -> Bool {
+  every ids: (RateId, CalculatorId), day: DayNumber {
+    if @installed.row(ids) is some(saved) {
+      @explains_stamp(:installed(Pair.of(ids)), saved.last_changed.on(day))
+    }
+  }
+}
+
+spec fn State.has_mark_sources(self) -> Bool {
+  every ids: (RateId, CalculatorId), day: DayNumber {
+    if @marks.row(ids) is some(saved) { @explains_mark(Pair.of(ids), saved.on(day), day) }
+  }
+}
+
+// Reports are found by their installations, so marks that had none would never be shown.
+spec fn State.has_no_stray_marks(self) -> Bool {
+  every ids: (RateId, CalculatorId) {
+    if @marks.row(ids) is not none { @installed.row(ids) is not none }
+  }
+}
+
+// A day whose value has never changed bears 0.
+fn State.explains_stamp(self, subject: Subject, stamp: ChangeNumber) -> Bool {
+  stamp == 0 or @journal.get(stamp)?.subject() == subject
+}
+
+// A mark's entry is a review of this day in this pair, or the taking back of one.
+fn State.explains_mark(self, pair: Pair, mark: Standing, day: Day) -> Bool {
+  (:reviewed(number) | :reopened(number)) = mark else return true
+  entry = @journal.get(number) else return false
+  entry.subject() == :marks(pair) and match (mark, entry.event) {
+    (:reviewed(_), :reviewed(first, last)) | (:reopened(_), :taken_back(first, last)) =>
+      first.day_number() <= day <= last.day_number()
+    else => false
+  }
+}
+
+// ## The same tests, as a start runs them
+
+fn State.passes_audit(self) -> Bool {
+  claim if result { @is_sound() }
+
+  count = @journal.size()
+  @journal.all().keys().all(number => 1 <= number <= count)
+    and @official.all().to_list().all(((rate, saved)) => @explains_stamps(:official(rate), saved))
+    and @installed.all()
+      .to_list()
+      .all(((ids, saved)) => @explains_stamps(:installed(Pair.of(ids)), saved))
+    and @marks.all()
+      .to_list()
+      .all(((ids, saved)) => @installed.has(ids) and @explains_marks(Pair.of(ids), saved))
+}
+
+fn State.explains_stamps(self, subject: Subject, saved: History) -> Bool {
+  claim result == every day: DayNumber { @explains_stamp(subject, saved.last_changed.on(day)) }
+
+  saved.last_changed.all_runs().all(run => @explains_stamp(subject, run.value))
+}
+
+fn State.explains_marks(self, pair: Pair, marks: Timeline<Standing>) -> Bool {
+  claim result == every day: DayNumber { @explains_mark(pair, marks.on(day), day) }
+
+  marks.all_runs().all(
+    run => @explains_mark(pair, run.value, run.first) and @explains_mark(pair, run.value, run.last)
+  )
+}
