@@ -69,9 +69,9 @@ pub fn Comparison.stretches(self, today: Day) -> List<Run<Finding>> {
     }
   }
 
-  // Nor is a reopened one.
+  // Nor is one that has been reviewed or reopened.
   claim every day in first_day..=today {
-    if @on(day).standing is :reopened(_) {
+    if @on(day).standing is not :unreviewed {
       any stretch in result { stretch.first <= day <= stretch.last }
     }
   }
@@ -97,6 +97,11 @@ pub fn Comparison.stretches(self, today: Day) -> List<Run<Finding>> {
 
   claim every stretch in result { first_day <= stretch.first <= stretch.last <= today }
 
+  // A stretch goes on until today, or until something changes.
+  claim every stretch in result {
+    stretch.last == today or @on(stretch.last + 1) != stretch.value
+  }
+
   @findings().runs(first_day, today).filter(run => run.value.is_listed())
 }
 
@@ -105,6 +110,11 @@ pub spec fn Comparison.differs_on(self, day: Day) -> Bool {
   @official.value_on(day) is some(official)
     and @installed.value_on(day) is some(installed)
     and installed != official
+}
+
+// The day belongs in a stretch. This doesn't go through `Finding.is_listed`.
+pub spec fn Comparison.is_listed_on(self, day: Day) -> Bool {
+  @differs_on(day) or @on(day).standing is not :unreviewed
 }
 
 // Gives the marks after an analyst has set the standing of some days.

@@ -29,7 +29,7 @@ const headings: List<Text> = [
 fn sheet(db: State, today: Date) -> csv.Writer {
   var writer = csv.Writer.for_people(',', [:words, :words])
   writer.write_row(headings)
-  for report in reports.all(db, today, _ => true) {
+  for report in reports.all(db, today, reports.Filter {}) {
     for stretch in report.stretches {
       writer.write_row(value_cells(report, stretch) + status_cells(db, stretch))
     }

@@ -29,6 +29,14 @@ pub data ListedChange {
   note: Text,
 }
 
+// It has the author, the time and the note of the entry with its number.
+pub spec fn ListedChange.tells_of(self, db: State) -> Bool {
+  db.journal.row(@number) is some(entry)
+    and @author == (db.names.row(entry.author_id) else "")
+    and @at == entry.at
+    and @note == entry.note
+}
+
 // `next` is what to pass as `before` for the following page, if there is one.
 pub data JournalPage { changes: List<ListedChange>, next: Text? }
 
@@ -55,8 +63,18 @@ export query list(
 pub fn about(
   db: State,
   pair: Pair,
-  is_wanted: fn(ChangeNumber, Change) -> Bool,
+  is_wanted: pure fn(ChangeNumber, Change) -> Bool,
 ) -> List<ListedChange> {
+  claim every found in result {
+    found.tells_of(db) and db.journal.row(found.number) is some(entry) and entry.bears_on(pair)
+  }
+
+  claim every number: ChangeNumber {
+    if db.journal.row(number) is some(entry) and entry.bears_on(pair) and is_wanted(number, entry) {
+      any found in result { found.number == number }
+    }
+  }
+
   var found = List<ListedChange>()
   for row in db.journal.all_with_key(it => it.rate, pair.rate).reversed() {
     (number, change) = (row.key(), row.value())

@@ -12,7 +12,7 @@ import ./labels { CalculatorLabel, RateLabel }
 import ./office
 import ./official { OfficialValue }
 import ./state { CalculatorId, Pair, RateId, State }
-import ./timeline { Run }
+import ./timeline { Day, Run }
 
 // Days in a row that have the same two values, and the same standing.
 pub data Stretch {
@@ -37,14 +37,16 @@ pub fn Stretch.new(run: Run<Finding>) -> Stretch {
   }
 }
 
+pub spec fn Stretch.has(self, day: Day) -> Bool { @first.day_number() <= day <= @last.day_number() }
+
 // Each of its days is one to list, and has just the values and the standing that it shows.
 pub spec fn Stretch.is_true_of(self, comparison: Comparison) -> Bool {
+  shown = Finding { official: @official, installed: @installed, standing: @standing }
   first_day <= @first.day_number() <= @last.day_number()
     and every day in @first.day_number()..=@last.day_number() {
-      comparison.on(day)
-          == Finding { official: @official, installed: @installed, standing: @standing }
+      comparison.on(day) == shown
+        and comparison.is_listed_on(day)
         and @is_wrong == comparison.differs_on(day)
-        and (@is_wrong or @standing is not :unreviewed)
     }
 }
 
@@ -59,7 +61,38 @@ pub data Report {
   today: Date,
 }
 
+// It names its pair, and lists each day up to today that's wrong or was reviewed, just once.
+pub spec fn Report.is_true_of(self, db: State, today: Date) -> Bool {
+  comparison = db.comparison(@pair)
+  @today == today
+    and @rate.names(db, @pair.rate)
+    and @calculator.names(db, @pair.calculator)
+    and (every stretch in @stretches { stretch.is_true_of(comparison) and stretch.last <= today })
+    and (every day in first_day..=today.day_number() {
+      if comparison.is_listed_on(day) {
+        any stretch in @stretches { stretch.has(day) }
+      }
+    })
+    and every i in 0..@stretches.size {
+      every j in 0..i { @stretches[j].last < @stretches[i].first }
+    }
+}
+
 pub fn Report.new(db: State, pair: Pair, today: Date) -> Report {
+  claim result.pair == pair and result.is_true_of(db, today)
+
+  // The histories that are drawn beside the stretches are the ones that were compared.
+  spec official = db.comparison(pair).official.list()
+  claim result.official.size == official.size and every i, shown in result.official {
+    shown.from == official[i].from and shown.value == official[i].value
+  }
+
+  spec installed = db.comparison(pair).installed.list()
+  claim result.installed.size == installed.size and every i, shown in result.installed {
+    shown.from == installed[i].from
+      and shown.in_use == if installed[i].value is some(amount) { :using(amount) } else { :stopped }
+  }
+
   comparison = db.comparison(pair)
   Report {
     pair,
@@ -73,6 +106,11 @@ pub fn Report.new(db: State, pair: Pair, today: Date) -> Report {
 }
 
 export query one(_user: User, now: Now, db: State, pair: Pair) -> Report {
+  claim succeeds == (db.rates.has(pair.rate) and db.calculators.has(pair.calculator))
+  claim if succeeds {
+    result.pair == pair and result.is_true_of(db, office.today(now))
+  }
+
   _ = access.comparison(db, pair)
   Report(db, pair, office.today(now))
 }
@@ -85,22 +123,73 @@ export query list(
   rate: RateId?,
   calculator: CalculatorId?,
 ) -> List<Report> {
-  all(db, office.today(now), pair => {
-    (rate is none or rate == pair.rate) and (calculator is none or calculator == pair.calculator)
-  })
+  claim succeeds and are_true(result, db, office.today(now), Filter { rate, calculator })
+
+  all(db, office.today(now), Filter { rate, calculator })
+}
+
+pub data Filter { rate: RateId? = none, calculator: CalculatorId? = none }
+
+fn Filter.admits(self, pair: Pair) -> Bool {
+  (@rate is none or @rate == pair.rate) and (@calculator is none or @calculator == pair.calculator)
+}
+
+// Each report is true and was asked for, no pair has two, and none that's due is missing.
+pub spec fn are_true(reports: [Report], db: State, today: Date, filter: Filter) -> Bool {
+  (every report in reports { filter.admits(report.pair) and report.is_true_of(db, today) })
+    and (every i in 0..reports.size {
+      every j in 0..i { reports[j].pair != reports[i].pair }
+    })
+    and every pair: Pair {
+      if db.is_sound() and is_due(db, pair, today, filter) {
+        any report in reports { report.pair == pair }
+      }
+    }
+}
+
+// The filter lets the pair through, and it has a day to list.
+pub spec fn is_due(db: State, pair: Pair, today: Date, filter: Filter) -> Bool {
+  filter.admits(pair)
+    and any day in first_day..=today.day_number() { db.comparison(pair).is_listed_on(day) }
 }
 
 // They're in the order of their names.
-pub fn all(db: State, today: Date, is_wanted: fn(Pair) -> Bool) -> List<Report> {
+pub fn all(db: State, today: Date, filter: Filter) -> List<Report> {
+  claim are_true(result, db, today, filter)
+
   var reports = List<Report>()
-  for ids in db.installed.all().keys() {
+  keys = db.installed.all().keys()
+  for done, ids in keys {
+    invariant every report in reports {
+      filter.admits(report.pair) and report.is_true_of(db, today)
+    }
+
+    invariant every report in reports {
+      any i in 0..done { report.pair == Pair.of(keys[i]) }
+    }
+
+    invariant every i in 0..reports.size {
+      every j in 0..i { reports[j].pair != reports[i].pair }
+    }
+
+    invariant every i in 0..done {
+      if is_due(db, Pair.of(keys[i]), today, filter) {
+        any report in reports { report.pair == Pair.of(keys[i]) }
+      }
+    }
+
     pair = Pair.of(ids)
-    if not is_wanted(pair) { continue }
+    if not filter.admits(pair) { continue }
 
     // If its only installation has been withdrawn, there may be nothing left to report.
     report = Report(db, pair, today)
     if not report.installed.is_empty() or not report.stretches.is_empty() { reports.push(report) }
   }
 
+  prove every pair: Pair {
+    if db.is_sound() and is_due(db, pair, today, filter) { keys.has(pair.ids()) }
+  }
+
+  prove are_true(reports, db, today, filter)
   reports.sorted_by(it => (text_search.fold(it.rate.name), text_search.fold(it.calculator.name)))
 }

@@ -4,11 +4,12 @@ import time { Date }
 import server/backend { Now, Tx, User }
 import ../share/days
 import ./access
-import ./comparison { Comparison }
+import ./comparison { Comparison, first_day }
 import ./journal
 import ./journal { ListedChange }
 import ./office
 import ./reports { Report, Stretch }
+import ./state
 import ./state { Change, Note, Pair, State }
 
 // `story` has the reviews of these days, and the change that last reopened them, newest first.
@@ -16,10 +17,41 @@ pub data StretchPage { report: Report, stretch: Stretch, story: List<ListedChang
 
 // Gives the stretch that this day is in.
 export query stretch(_user: User, now: Now, db: State, pair: Pair, day: Date) -> StretchPage {
+  spec comparison = db.comparison(pair)
+  spec is_known = db.rates.has(pair.rate) and db.calculators.has(pair.calculator)
+  claim succeeds
+    == (is_known
+      and first_day <= day.day_number()
+      and day <= office.today(now)
+      and comparison.is_listed_on(day.day_number()))
+  claim if succeeds {
+    result.stretch.has(day.day_number())
+      and result.stretch.is_true_of(comparison)
+      and result.report.pair == pair
+      and result.report.is_true_of(db, office.today(now))
+  }
+
+  // The story has the entry that gave these days their standing.
+  claim if succeeds
+      and db.is_sound()
+      and result.stretch.standing is :reviewed(number) | :reopened(number) {
+    any change in result.story { change.number == number and change.tells_of(db) }
+  }
+
   today = office.today(now)
   found = stretch_at(access.comparison(db, pair), day, today) else fail calls.not_found(
     "The calculator wasn't wrong on {days.show(day)}, as the register stands now."
   )
+
+  prove if db.is_sound() { db.accounts_for(pair, day.day_number(), found.standing) } by {
+    state.each_standing_is_accounted_for(db, pair, day.day_number())
+  }
+
+  prove if db.is_sound() and found.standing is :reviewed(number) | :reopened(number) {
+    db.journal.row(number) is some(entry)
+      and entry.bears_on(pair)
+      and (found.standing is :reopened(_) or is_review_of(entry, found))
+  }
 
   story = journal.about(db, pair, (number, change) => {
     found.standing == :reopened(number) or is_review_of(change, found)
@@ -97,6 +129,10 @@ export mutation take_back(
 }
 
 fn stretch_at(comparison: Comparison, day: Date, today: Date) -> Stretch? {
+  claim (result is not none)
+    == (first_day <= day.day_number()
+      and day <= today
+      and comparison.is_listed_on(day.day_number()))
   claim if result is some(found) {
     found.first <= day <= found.last and found.is_true_of(comparison)
   }

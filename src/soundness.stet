@@ -64,6 +64,20 @@ fn State.explains_mark(self, pair: Pair, mark: Standing, day: Day) -> Bool {
   }
 }
 
+// The number in a day's standing leads to the review of that day, or to what reopened it: taking a
+// review back, or an edit of one of its two histories.
+pub spec fn State.accounts_for(self, pair: Pair, day: Day, standing: Standing) -> Bool {
+  @explains_mark(pair, standing, day)
+    or (standing is :reopened(number)
+      and @journal.row(number)?.subject() is some(subject)
+      and (subject == :official(pair.rate) or subject == :installed(pair)))
+}
+
+pub proof fn each_standing_is_accounted_for(db: State, pair: Pair, day: DayNumber) {
+  require db.is_sound()
+  claim db.accounts_for(pair, day, db.comparison(pair).on(day).standing)
+}
+
 // ## The same tests, as a start runs them
 
 fn State.passes_audit(self) -> Bool {

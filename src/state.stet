@@ -99,6 +99,11 @@ pub fn Change.subject(self) -> Subject? {
   }
 }
 
+// The entry is about this pair, or about its rate in every calculator.
+pub spec fn Change.bears_on(self, pair: Pair) -> Bool {
+  @rate == pair.rate and (@calculator is none or @calculator == pair.calculator)
+}
+
 pub data ChangeIndexes { rate: store.Index<RateId> }
 
 pub ChangeIndexes is store.Indexes<ChangeNumber, Change> {

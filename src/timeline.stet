@@ -121,8 +121,12 @@ pub fn Timeline.runs<T: Copy + Owned + Equal>(self, first: Day, last: Day) -> Li
     every j in 0..i { result[j].last < result[i].first }
   }
 
+  // Each is as long as it can be.
+  claim every run in result { run.last == last or @on(run.last + 1) != run.value }
+
   var runs = List<Run<T>>(), from = first
   while from <= last {
+    invariant every run in runs { run.last == last or @on(run.last + 1) != run.value }
     invariant first <= from
     invariant every run in runs { first <= run.first <= run.last < from and run.last <= last }
     invariant every run in runs {
