@@ -6,6 +6,19 @@ import ./team { Team }
 
 with scenarios
 
+type Exact = Decimal(6)
+
+test "a value's cell reads back as exactly that value" (amount: Amount) {
+  expect Exact.read(number(amount))?.units == amount.units
+}
+
+test number {
+  none                         => ""
+  some(0)                      => "0"
+  some(1_000.000001)           => "1000.000001"
+  some(999_999_999_999.999999) => "999999999999.999999"
+}
+
 test "the spreadsheet has each stretch, and who reviewed or reopened it" {
   play(() => {
     team = Team()
