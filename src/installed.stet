@@ -9,6 +9,7 @@ import ./access
 import ./history { Entry, Revision, Source }
 import ./journal
 import ./office
+import ./roles { Role }
 import ./state { Note, Pair, State }
 
 // This isn't an optional, so that a field which is left blank can't mean "stopped".
@@ -22,11 +23,17 @@ pub fn Installation.new(entry: Entry) -> Installation {
 }
 
 fn Installation.entry(self) -> Entry {
+  claim result.from == @from and result.source == @release
+  claim if @in_use is :using(amount) { result.value == amount } else { result.value is none }
+
   value: Amount? = if @in_use is :using(amount) { amount } else { none }
   Entry { from: @from, value, source: @release }
 }
 
 export mutation record(edit db: State, edit tx: Tx, pair: Pair, installation: Installation) {
+  claim succeeds == may_save(old db, old tx, pair, :add(installation.entry()))
+  claim if succeeds { has_saved(db, old db, pair, :add(installation.entry()), "") }
+
   access.permit(tx.role, :edit_installed)
   save(edit db, tx, pair, :add(installation.entry()))
 }
@@ -39,6 +46,20 @@ export mutation correct(
   change: Edit<Installation>,
   reason: Note,
 ) -> Installation {
+  spec saved = (old db).comparison(pair).installed.entry_from(was_from)
+  claim if succeeds {
+    saved is some(was) and change.over(Installation(was)) == result
+  }
+
+  claim if saved is some(was)
+      and change.over(Installation(was)) returns typed
+      and typed.entry() != was {
+    succeeds == may_save(old db, old tx, pair, :correct(was, typed.entry()))
+      and if succeeds {
+        has_saved(db, old db, pair, :correct(was, typed.entry()), reason)
+      }
+  }
+
   access.permit(tx.role, :edit_installed)
   was = access.entry(access.comparison(db, pair).installed, was_from)
   installation = change.over(Installation(was))
@@ -54,10 +75,31 @@ export mutation withdraw(
   seen: Seen<Installation>,
   reason: Note,
 ) {
+  spec saved = (old db).comparison(pair).installed.entry_from(seen.value.from)
+  claim succeeds
+    == (saved is some(was)
+      and Installation(was) == seen.value
+      and may_save(old db, old tx, pair, :withdraw(was)))
+  claim if succeeds and saved is some(was) { has_saved(db, old db, pair, :withdraw(was), reason) }
+
   access.permit(tx.role, :edit_installed)
   was = access.entry(access.comparison(db, pair).installed, seen.value.from)
   seen.check_unchanged(Installation(was))
   save(edit db, tx, pair, :withdraw(was), reason: reason)
+}
+
+// All that it takes for an edit to be accepted.
+spec fn may_save(db: State, tx: Tx, pair: Pair, revision: Revision) -> Bool {
+  tx.role == Role.developer.rank()
+    and db.knows(pair)
+    and db.comparison(pair).installed.fits(revision)
+    and if revision.added() is some(entry) { entry.from <= office.today(tx.now) }
+}
+
+spec fn has_saved(db: State, before: State, pair: Pair, revision: Revision, reason: Str) -> Bool {
+  db.installed.row(pair.ids())
+      == before.comparison(pair).installed.revised(revision, before.next_change())
+    and journal.has_recorded(db, before, :installed(pair), :installed(revision), reason)
 }
 
 fn save(edit db: State, tx: Tx, pair: Pair, revision: Revision, reason: Str = "") {

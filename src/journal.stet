@@ -5,7 +5,7 @@ import ./deeds
 import ./history { ChangeNumber }
 import ./labels
 import ./labels { CalculatorLabel, RateLabel }
-import ./state { CalculatorId, Change, Event, Pair, RateId, State }
+import ./state { CalculatorId, Change, Event, Pair, RateId, State, Subject }
 
 pub fn record(
   edit db: State,
@@ -17,6 +17,20 @@ pub fn record(
 ) {
   change = Change { at: tx.now, author_id: tx.user_id, event, rate, calculator, note }
   db.journal.insert(db.next_change(), change)
+}
+
+// The change that began with `before` has this entry. `State.rules` ties that to the rows.
+pub spec fn has_recorded(
+  db: State,
+  before: State,
+  subject: Subject,
+  event: Event,
+  note: Str,
+) -> Bool {
+  db.journal.row(before.next_change()) is some(entry)
+    and entry.subject() == subject
+    and entry.event == event
+    and entry.note == note
 }
 
 pub data ListedChange {

@@ -9,6 +9,7 @@ import ./access
 import ./history { Entry, Revision, Source }
 import ./journal
 import ./office
+import ./roles { Role }
 import ./state { Note, RateId, State }
 
 pub data OfficialValue {
@@ -19,15 +20,23 @@ pub data OfficialValue {
 }
 
 pub fn OfficialValue.new(entry: Entry) -> OfficialValue {
+  claim result.entry() == entry
+
   value = entry.value else panic("an official entry always has a value")
   OfficialValue { from: entry.from, value, announced: entry.announced, source: entry.source }
 }
 
 fn OfficialValue.entry(self) -> Entry {
+  claim result.from == @from and result.value == @value
+  claim result.announced == @announced and result.source == @source
+
   Entry { from: @from, value: @value, announced: @announced, source: @source }
 }
 
 export mutation enter(edit db: State, edit tx: Tx, rate: RateId, value: OfficialValue) {
+  claim succeeds == may_save(old db, old tx, rate, :add(value.entry()))
+  claim if succeeds { has_saved(db, old db, rate, :add(value.entry()), "") }
+
   access.permit(tx.role, :edit_official)
   save(edit db, tx, rate, :add(value.entry()))
 }
@@ -40,6 +49,20 @@ export mutation correct(
   change: Edit<OfficialValue>,
   reason: Note,
 ) -> OfficialValue {
+  spec saved = (old db).official_of(rate).entry_from(was_from)
+  claim if succeeds {
+    saved is some(was) and change.over(OfficialValue(was)) == result
+  }
+
+  claim if saved is some(was)
+      and change.over(OfficialValue(was)) returns typed
+      and typed.entry() != was {
+    succeeds == may_save(old db, old tx, rate, :correct(was, typed.entry()))
+      and if succeeds {
+        has_saved(db, old db, rate, :correct(was, typed.entry()), reason)
+      }
+  }
+
   access.permit(tx.role, :edit_official)
   was = access.entry(access.official(db, rate), was_from)
   value = change.over(OfficialValue(was))
@@ -57,10 +80,28 @@ export mutation withdraw(
   seen: Seen<OfficialValue>,
   reason: Note,
 ) {
+  claim succeeds == may_save(old db, old tx, rate, :withdraw(seen.value.entry()))
+  claim if succeeds {
+    has_saved(db, old db, rate, :withdraw(seen.value.entry()), reason)
+  }
+
   access.permit(tx.role, :edit_official)
   was = access.entry(access.official(db, rate), seen.value.from)
   seen.check_unchanged(OfficialValue(was))
   save(edit db, tx, rate, :withdraw(was), reason: reason)
+}
+
+// All that it takes for an edit to be accepted.
+spec fn may_save(db: State, tx: Tx, rate: RateId, revision: Revision) -> Bool {
+  tx.role == Role.analyst.rank()
+    and db.rates.has(rate)
+    and db.official_of(rate).fits(revision)
+    and if revision.added()?.announced is some(day) { day <= office.today(tx.now) }
+}
+
+spec fn has_saved(db: State, before: State, rate: RateId, revision: Revision, reason: Str) -> Bool {
+  db.official.row(rate) == before.official_of(rate).revised(revision, before.next_change())
+    and journal.has_recorded(db, before, :official(rate), :official(revision), reason)
 }
 
 fn save(edit db: State, tx: Tx, rate: RateId, revision: Revision, reason: Str = "") {

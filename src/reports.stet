@@ -106,7 +106,7 @@ pub fn Report.new(db: State, pair: Pair, today: Date) -> Report {
 }
 
 export query one(_user: User, now: Now, db: State, pair: Pair) -> Report {
-  claim succeeds == (db.rates.has(pair.rate) and db.calculators.has(pair.calculator))
+  claim succeeds == db.knows(pair)
   claim if succeeds {
     result.pair == pair and result.is_true_of(db, office.today(now))
   }

@@ -4,11 +4,12 @@ import time { Date }
 import server/backend { Now, Tx, User }
 import ../share/days
 import ./access
-import ./comparison { Comparison, first_day }
+import ./comparison { Comparison, Finding, first_day }
 import ./journal
 import ./journal { ListedChange }
 import ./office
 import ./reports { Report, Stretch }
+import ./roles { Role }
 import ./state
 import ./state { Change, Note, Pair, State }
 
@@ -18,9 +19,8 @@ pub data StretchPage { report: Report, stretch: Stretch, story: List<ListedChang
 // Gives the stretch that this day is in.
 export query stretch(_user: User, now: Now, db: State, pair: Pair, day: Date) -> StretchPage {
   spec comparison = db.comparison(pair)
-  spec is_known = db.rates.has(pair.rate) and db.calculators.has(pair.calculator)
   claim succeeds
-    == (is_known
+    == (db.knows(pair)
       and first_day <= day.day_number()
       and day <= office.today(now)
       and comparison.is_listed_on(day.day_number()))
@@ -77,6 +77,28 @@ export mutation mark(
   last: Date,
   note: Note,
 ) {
+  spec shown = seen.value
+  claim succeeds
+    == (may_decide(old db, old tx, pair, shown)
+      and shown.standing is not :reviewed(_)
+      and shown.first <= first <= last <= shown.last
+      and last < office.today(tx.now))
+
+  // Those days are then reviewed, with the values that were on the analyst's screen.
+  claim if succeeds and (old db).is_sound() {
+    every day in first.day_number()..=last.day_number() {
+      db.comparison(pair).on(day) == Finding {
+        official: shown.official,
+        installed: shown.installed,
+        standing: :reviewed((old db).next_change()),
+      }
+    }
+  }
+
+  claim if succeeds {
+    journal.has_recorded(db, old db, :marks(pair), :reviewed(first, last), note)
+  }
+
   access.permit(tx.role, :review)
   (comparison, today) = (access.comparison(db, pair), office.today(tx.now))
   current = check_seen(comparison, seen, today)
@@ -108,6 +130,18 @@ export mutation take_back(
   seen: Seen<Stretch>,
   reason: Note,
 ) {
+  spec shown = seen.value
+  claim succeeds == (may_decide(old db, old tx, pair, shown) and shown.standing is :reviewed(_))
+  claim if succeeds {
+    every day in shown.first.day_number()..=shown.last.day_number() {
+      db.comparison(pair).on(day).standing is :reopened(_)
+    }
+  }
+
+  claim if succeeds {
+    journal.has_recorded(db, old db, :marks(pair), :taken_back(shown.first, shown.last), reason)
+  }
+
   access.permit(tx.role, :review)
   comparison = access.comparison(db, pair)
   Stretch { first, last, standing, .. } = check_seen(comparison, seen, office.today(tx.now))
@@ -126,6 +160,13 @@ export mutation take_back(
     calculator: pair.calculator,
     note: reason,
   )
+}
+
+// An analyst is asking, and the stretch is still just as they saw it.
+spec fn may_decide(db: State, tx: Tx, pair: Pair, shown: Stretch) -> Bool {
+  tx.role == Role.analyst.rank()
+    and db.knows(pair)
+    and stretch_at(db.comparison(pair), shown.first, office.today(tx.now)) == shown
 }
 
 fn stretch_at(comparison: Comparison, day: Date, today: Date) -> Stretch? {

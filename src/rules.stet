@@ -57,6 +57,23 @@ pub State is saved_state.Stored {
     kept_units = tx.keeps_rule("a rate with values keeps its unit", keeps_units)
     proved require kept_units
 
+    // Only a calculator can stop having a value, and a report would panic on such an official
+    // entry.
+    has_amount = journal.all_new_values(
+      before.journal,
+      it => it.event,
+      event => {
+        if event is :official(:add(entry) | :correct(_, entry)) {
+          entry.value is not none
+        } else {
+          true
+        }
+      },
+    )
+
+    kept_amounts = tx.keeps_rule("an official entry has a value", has_amount)
+    proved require kept_amounts
+
     is_in_the_past = installed.all_changes(before.installed, (_, was, now) => {
       now is some(saved) and saved.adds_nothing_after(was else History.blank(), today)
     })

@@ -120,6 +120,13 @@ test "a rate with values keeps its unit" {
     == "a rate with values keeps its unit"
 }
 
+test "an official entry has a value" {
+  stopped = Entry { ..eight, value: none }
+  revision: Revision = each(:add(stopped), :correct(sixteen, stopped))
+  expect broken_rule(:analyst, db => revise(edit db, "iva", revision))
+    == "an official entry has a value"
+}
+
 test "an installation isn't dated in the future" {
   (today, tomorrow) = (sixteen.from.with_day(10), sixteen.from.with_day(11))
   expect broken_rule(:developer, db => install(edit db, pair, Entry { ..sixteen, from: today }))

@@ -132,6 +132,10 @@ pub fn State.next_change(self) -> ChangeNumber { @journal.size() + 1 }
 
 pub fn State.official_of(self, rate: RateId) -> History { @official.get(rate) else History.blank() }
 
+pub spec fn State.knows(self, pair: Pair) -> Bool {
+  @rates.has(pair.rate) and @calculators.has(pair.calculator)
+}
+
 pub fn State.comparison(self, pair: Pair) -> Comparison {
   Comparison {
     official: @official_of(pair.rate),
