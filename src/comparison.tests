@@ -15,6 +15,7 @@ type Change =
   | move(Side, ModelDay, ModelDay, Value)
   | withdraw(Side, ModelDay)
   | review(ModelDay, ModelDay)
+  | take_back(ModelDay)
 
 table Value.amount(self) -> Amount? {
   :low     => 8
@@ -49,6 +50,7 @@ fn Model.apply(edit self, change: Change) {
     }
     :withdraw(side, day) => _ = @entries.swap_remove((side, day))
     :review(a, b) => for day in min(a, b)..=max(a, b) { @statuses[day] = :reviewed }
+    :take_back(day) => if @statuses[day] is :reviewed { @statuses[day] = :reopened }
   }
 
   for day in 0..=last_day {
@@ -82,6 +84,9 @@ fn played(changes: [Change]) -> Comparison {
         comparison.revise(side, :correct(entry(from, value), entry(to, value)), number)
       :withdraw(side, day) => comparison.revise(side, :withdraw(entry(day, :low)), number)
       :review(a, b) => comparison.marks = comparison.marked(min(a, b), max(a, b), :reviewed(number))
+      :take_back(day) => if comparison.findings().on(day).standing is :reviewed(_) {
+        comparison.marks = comparison.marked(day, day, :reopened(number))
+      }
     }
   }
 
@@ -103,11 +108,17 @@ test "the stretches match a model that goes day by day" (changes: List<Change>) 
     (official, installed) = model.values_on(day)
     is_wrong = official is some(a) and installed is some(b) and a != b
     found = stretches.filter(stretch => stretch.first <= day <= stretch.last).map(stretch => {
-      (stretch.value.is_wrong(), status_of(stretch.value.standing))
+      finding = stretch.value
+      (finding.official, finding.installed, finding.is_wrong(), status_of(finding.standing))
     })
 
     status = model.statuses[day]
-    expect found == if is_wrong or status is not :unreviewed { [(is_wrong, status)] } else { [] }
+    expect found
+      == if is_wrong or status is not :unreviewed {
+        [(official, installed, is_wrong, status)]
+      } else {
+        []
+      }
   }
 }
 
@@ -141,4 +152,9 @@ test "publishing the same value again reopens nothing" {
 test "undoing a correction doesn't bring the review back" {
   expect after_review([:enter(:official, 5, :low), :withdraw(:official, 5)])
     == ["2-4 wrong reviewed", "5-7 wrong reopened"]
+}
+
+test "a review that was taken back stays open through a correction and its undoing" {
+  expect after_review([:take_back(7), :enter(:official, 7, :low), :withdraw(:official, 7)])
+    == ["2-6 wrong reviewed", "7-7 wrong reopened"]
 }

@@ -1,0 +1,245 @@
+// Random people send random requests to the server, some of them from screens that are behind. It
+// has to accept just those that model.tests does, and then show what the model shows.
+import calls { Edit, Seen }
+import random
+import random { Rng }
+import server/scenarios
+import server/scenarios { TestClient, kill, start, wait }
+import ../share/amounts { Amount }
+import ./installed { Installation }
+import ./main { play }
+import ./model
+import ./model { Book, Entry, Model, Person, Request, Row, Use, date_of }
+import ./official { OfficialValue }
+import ./people { invited }
+import ./previews { Effect, NewValue, Proposal }
+import ./reports { Stretch }
+import ./state { CalculatorId, Pair, RateId }
+import ./team { Team }
+import ./reviews
+
+const step_count = 80
+
+test "the server agrees with a register that's kept a day at a time" (seed: u64) with scenarios {
+  set_time_limit(3m)
+  play(() => {
+    office = Office()
+    var rng = random.new(seed), register = Model(office.rates.size + office.calculators.size)
+    var behind = copy register
+    for step in 0..step_count {
+      if rng.chance(0.03) and register.today < model.day_count - 1 {
+        wait(24h)
+        register.today += 1
+      }
+
+      if rng.chance(0.03) {
+        kill()
+        start([])
+      }
+
+      if rng.chance(0.2) { behind = copy register }
+      request = draw_request(edit rng, if rng.chance(0.2) { behind } else { register })
+      (person, note) = (draw_person(edit rng, request), "Step {step}")
+      (before, promised) = (copy register, office.preview(request))
+      is_accepted = register.accepts(person, request)
+      expect office.accepts(person, request, note) == is_accepted
+
+      if is_accepted { register.apply(person, request, note) }
+      if is_accepted and request is :revise(_, _, _) { expect promised == effect(before, register) }
+      office.expect_to_show(register)
+    }
+  })
+}
+
+// ## Drawing requests
+
+// `shown` is what's on the person's screen.
+fn draw_request(edit rng: Rng, shown: Model) -> Request {
+  if rng.chance(0.5) and rng.choice(shown.rows()) is some(row) {
+    if rng.chance(if row.cell.mark is :reviewed(_) { 0.6 } else { 0.05 }) { return :take_back(row) }
+    if rng.chance(0.1) {
+      return :review(row, rng.below(model.day_count), rng.below(model.day_count))
+    }
+
+    first = if rng.chance(0.6) { row.first } else { rng.between(row.first, row.last) }
+    return :review(row, first, rng.between(first, row.last))
+  }
+
+  at = model.uses[rng.below(model.uses.size)]
+  book: Book = if rng.chance(0.5) { :official(at.rate) } else { :installed(at) }
+  removes = if rng.chance(0.5) { rng.choice(shown.entries_in(book)) } else { none }
+  if removes is not none and rng.chance(0.3) { return :revise(book, removes, none) }
+
+  day = if removes is some(entry) and rng.chance(0.5) {
+    entry.day
+  } else {
+    rng.below(model.day_count)
+  }
+
+  value: u8? = if book is :installed(_) and rng.chance(0.1) { none } else { u8(rng.below(3)) }
+  :revise(book, removes, Entry { day, value })
+}
+
+// It's usually someone whose job it is.
+fn draw_person(edit rng: Rng, request: Request) -> Person {
+  if rng.chance(0.1) { return Person.all[rng.below(Person.all.size)] }
+  if request is :revise(:installed(_), _, _) { :dev } else if rng.chance(0.5) { :ana } else { :bo }
+}
+
+// ## The server's side
+
+data Office { clients: List<TestClient>, rates: List<RateId>, calculators: List<CalculatorId> }
+
+fn Office.new() -> Office {
+  team = Team()
+  Office {
+    rates: [team.add_rate("Rate 0"), team.add_rate("Rate 1")],
+    calculators: [team.add_calculator("Calculator 0"), team.add_calculator("Calculator 1")],
+    clients: [team.ana, invited("bo", :analyst).0, team.dev, invited("vera").0],
+  }
+}
+
+fn Office.client(self, person: Person) -> TestClient { @clients[Int(person)] }
+
+fn Office.pair(self, at: Use) -> Pair {
+  Pair { rate: @rates[at.rate], calculator: @calculators[at.calculator] }
+}
+
+// A refusal has to be one that explains itself, and not a broken rule or a panic.
+fn Office.accepts(self, person: Person, request: Request, note: Text) -> Bool {
+  client = @client(person)
+  reply = match request {
+    :revise(:official(rate), removes, adds) =>
+      revise_official(client, @rates[rate], removes, adds, note)
+    :revise(:installed(at), removes, adds) =>
+      revise_installed(client, @pair(at), removes, adds, note)
+    :review(row, first, last) => client.post_call(
+      Server.reviews.mark(@pair(row.at), Seen.of(stretch(row)), date_of(first), date_of(last), note)
+    )
+    :take_back(row) =>
+      client.post_call(Server.reviews.take_back(@pair(row.at), Seen.of(stretch(row)), note))
+  }
+
+  expect reply.status() is 200 | 400 | 403 | 409
+  reply.status() == 200
+}
+
+fn revise_official(
+  client: TestClient,
+  rate: RateId,
+  removes: Entry?,
+  adds: Entry?,
+  note: Text,
+) -> scenarios.Reply {
+  match (removes.map(official_value), adds.map(official_value)) {
+    (none, some(now)) => client.post_call(Server.official.enter(rate, now))
+    (some(was), some(now)) =>
+      client.post_call(Server.official.correct(rate, was.from, Edit.of(was, now), note))
+    (some(was), none) => client.post_call(Server.official.withdraw(rate, Seen.of(was), note))
+    (none, none) => panic("a revision does something")
+  }
+}
+
+fn revise_installed(
+  client: TestClient,
+  pair: Pair,
+  removes: Entry?,
+  adds: Entry?,
+  note: Text,
+) -> scenarios.Reply {
+  match (removes.map(installation), adds.map(installation)) {
+    (none, some(now)) => client.post_call(Server.installed.record(pair, now))
+    (some(was), some(now)) =>
+      client.post_call(Server.installed.correct(pair, was.from, Edit.of(was, now), note))
+    (some(was), none) => client.post_call(Server.installed.withdraw(pair, Seen.of(was), note))
+    (none, none) => panic("a revision does something")
+  }
+}
+
+fn Office.preview(self, request: Request) -> Effect? {
+  :revise(book, removes, adds) = request else return none
+  proposal = Proposal {
+    removes: removes.map(entry => date_of(entry.day)),
+    adds: adds.map(entry => NewValue { from: date_of(entry.day), value: amount(entry.value) }),
+  }
+
+  match book {
+    :official(rate) => @client(:vera).send(Server.previews.official(@rates[rate], proposal))
+    :installed(at) => @client(:vera).send(Server.previews.installed(@pair(at), proposal))
+  }
+}
+
+fn Office.expect_to_show(self, register: Model) {
+  (reader, rows) = (@client(:vera), register.rows())
+  reports = reader.send(Server.reports.list(none, none))
+  expect reports.flat_map(report => report.stretches.map(it => (report.pair, it)))
+    == rows.map(row => (@pair(row.at), stretch(row)))
+
+  for at in model.uses {
+    report = reports.first_where(it => it.pair == @pair(at))
+    expect (report?.installed else []) == register.entries_in(:installed(at)).map(installation)
+    if report is some(found) {
+      expect found.official == register.entries_in(:official(at.rate)).map(official_value)
+    }
+  }
+
+  sheet = reader.get("/stretches.csv").body.replace("\"", "")
+  expect sheet.lines()[1..].map(it => Text(it.trim())) == rows.map(sheet_line)
+}
+
+// ## The model's answers, in the server's terms
+
+fn amount(value: u8?) -> Amount? { value.map(it => Amount.units(Int(it) * 1_000_000)) }
+
+fn official_value(entry: Entry) -> OfficialValue {
+  OfficialValue { from: date_of(entry.day), value: amount(entry.value) else panic("it has one") }
+}
+
+fn installation(entry: Entry) -> Installation {
+  Installation {
+    from: date_of(entry.day),
+    in_use: if amount(entry.value) is some(it) { :using(it) } else { :stopped },
+  }
+}
+
+fn stretch(row: Row) -> Stretch {
+  Stretch {
+    first: date_of(row.first),
+    last: date_of(row.last),
+    official: amount(row.cell.official),
+    installed: amount(row.cell.installed),
+    is_wrong: row.cell.is_wrong(),
+    standing: match row.cell.mark {
+      :unreviewed => :unreviewed
+      :reviewed(by) => :reviewed(by.number)
+      :corrected(by) | :taken_back(by) => :reopened(by.number)
+    },
+  }
+}
+
+fn sheet_line(row: Row) -> Text {
+  Row { at, first, last, cell } = row
+  values = [cell.installed, cell.official].map(value => value.map(it => "{it}") else "").join(",")
+  status = match cell.mark {
+    :unreviewed => "to review,,,"
+    :reviewed(by) => "reviewed,{by.author.name},{date_of(by.day)},{by.note}"
+    :corrected(by) | :taken_back(by) => "reopened,{by.author.name},{date_of(by.day)},{by.note}"
+  }
+
+  days = "{date_of(first)},{date_of(last)},{last - first + 1}"
+  "Rate {at.rate},Calculator {at.calculator},{days},{values},percent,{if cell.is_wrong() { "yes" } else { "no" }},{status}"
+}
+
+fn effect(before: Model, after: Model) -> Effect {
+  var total = Effect {}
+  for at in model.uses {
+    for day in 0..=before.today {
+      (was, now) = (before.cell(at, day), after.cell(at, day))
+      if now.is_wrong() and not was.is_wrong() { total.become_wrong += 1 }
+      if was.is_wrong() and not now.is_wrong() { total.become_right += 1 }
+      if was.mark is :reviewed(_) and now.mark is :corrected(_) { total.reopened += 1 }
+    }
+  }
+
+  total
+}

@@ -1,0 +1,142 @@
+// The whole register, kept the slow way: a cell for each day, reopened by walking over them. It's
+// written from SPEC.md and NOTES.md, and calls none of the server's code. agreement.tests plays the
+// same requests on this and on the server.
+import time { Date }
+import ./team { date }
+
+// Days count from 20 February 2027, so a scene starts on day 9.
+pub const first_today = 9
+pub const day_count = 14
+
+pub fn date_of(day: Int) -> Date { date("2027-02-20").plus_days(day) else panic("that's a date") }
+
+// One calculator's use of one rate. Each is numbered in the order of its name.
+pub data Use { rate: Int, calculator: Int }
+
+pub const uses: List<Use> = [
+  Use { rate: 0, calculator: 0 },
+  Use { rate: 0, calculator: 1 },
+  Use { rate: 1, calculator: 0 },
+]
+
+pub type Book = official(rate: Int) | installed(Use)
+
+// A value of none means that a calculator stopped.
+pub data Entry { day: Int, value: u8? }
+
+pub type Person = ana | bo | dev | vera
+
+pub data Signature { number: Int, author: Person, day: Int, note: Text }
+
+pub type Mark = unreviewed | reviewed(Signature) | corrected(Signature) | taken_back(Signature)
+
+pub data Cell { official: u8?, installed: u8?, mark: Mark }
+
+pub fn Cell.is_wrong(self) -> Bool {
+  @official is some(due) and @installed is some(used) and due != used
+}
+
+// Days in a row whose cells are all alike.
+pub data Row { at: Use, first: Int, last: Int, cell: Cell }
+
+pub type Request =
+  | revise(Book, removes: Entry?, adds: Entry?)
+  | review(Row, first: Int, last: Int)
+  | take_back(Row)
+
+pub type Model {
+  pub today: Int = first_today,
+  pub readonly changes: Int,
+  entries: Map<(Book, Int), Entry> = Map(),
+  marks: Map<(Use, Int), Mark> = Map(),
+}
+
+pub fn Model.new(changes: Int) -> Model { Model { changes } }
+
+pub fn Model.entries_in(self, book: Book) -> List<Entry> {
+  List.filled_by(day_count, day => @entries.get((book, day))).filter_map(entry => entry)
+}
+
+fn Model.value_on(self, book: Book, day: Int) -> u8? {
+  @entries_in(book).last_where(entry => entry.day <= day)?.value
+}
+
+pub fn Model.cell(self, at: Use, day: Int) -> Cell {
+  Cell {
+    official: @value_on(:official(at.rate), day),
+    installed: @value_on(:installed(at), day),
+    mark: @marks.get((at, day)) else :unreviewed,
+  }
+}
+
+pub fn Model.rows(self) -> List<Row> {
+  var rows = List<Row>()
+  for at in uses {
+    for day in 0..=@today {
+      cell = @cell(at, day)
+      if not cell.is_wrong() and cell.mark is :unreviewed { continue }
+      if rows.last() is some(row) and (row.at, row.last, row.cell) == (at, day - 1, cell) {
+        rows[rows.size - 1].last = day
+      } else {
+        rows.push(Row { at, first: day, last: day, cell })
+      }
+    }
+  }
+
+  rows
+}
+
+pub fn Model.accepts(self, person: Person, request: Request) -> Bool {
+  is_analyst = person is :ana | :bo
+  match request {
+    :revise(book, removes, adds) => {
+      may_edit = if book is :official(_) { is_analyst } else { person is :dev }
+      is_there = removes is none or @entries.get((book, removes?.day else 0)) == removes
+      may_edit and is_there and (adds is none or @has_room(book, adds?.day else 0, removes?.day))
+    }
+    :review(row, first, last) => is_analyst
+      and @rows().has(row)
+      and row.cell.mark is not :reviewed(_)
+      and row.first <= first <= last <= row.last
+      and last < @today
+    :take_back(row) => is_analyst and @rows().has(row) and row.cell.mark is :reviewed(_)
+  }
+}
+
+fn Model.has_room(self, book: Book, day: Int, freed: Int?) -> Bool {
+  (day == freed or not @entries.has((book, day))) and (book is :official(_) or day <= @today)
+}
+
+pub fn Model.apply(edit self, author: Person, request: Request, note: Str) {
+  // A correction that changes nothing isn't a change, and a new entry has no note.
+  if request is :revise(_, removes, adds) and removes == adds { return }
+  @changes += 1
+  signature = Signature {
+    number: @changes,
+    author,
+    day: @today,
+    note: if request is :revise(_, none, _) { "" } else { note },
+  }
+
+  match request {
+    :revise(book, removes, adds) => {
+      before = copy self
+      if removes is some(entry) { _ = @entries.swap_remove((book, entry.day)) }
+      if adds is some(entry) { @entries[(book, entry.day)] = entry }
+      @reopen_changed_days(before, signature)
+    }
+    :review(row, first, last) => for day in first..=last { @marks[(row.at, day)] = :reviewed(signature) }
+    :take_back(row) => for day in row.first..=row.last { @marks[(row.at, day)] = :taken_back(signature) }
+  }
+}
+
+fn Model.reopen_changed_days(edit self, before: Model, signature: Signature) {
+  for at in uses {
+    for day in 0..day_count {
+      cell = @cell(at, day)
+      if cell != before.cell(at, day) and cell.mark is :reviewed(_) | :corrected(_) {
+        @marks[(at, day)] = :corrected(signature)
+      }
+    }
+  }
+}
