@@ -1,6 +1,7 @@
 #!/usr/bin/env python3
-"""Fills the built server with ten years of a busy office, and checks its list of wrong days
-against one that's worked out here a day at a time, before and after a restart."""
+"""Fills the built server with ten years of a busy office, and then reviews, takes back, corrects
+and reviews again. Its spreadsheet is checked against one that's worked out here a day at a time,
+after each round and after a restart."""
 import csv, datetime, http.client, io, json, os, random, re, subprocess, tempfile, time, uuid
 
 RATES, CALCULATORS, VALUES = 30, 4, 20
@@ -78,71 +79,158 @@ def day(offset):
     return START + datetime.timedelta(offset)
 
 
-def wrong_days(official, installed):
-    """Each history maps the offset of a value's first day to that value."""
-    due = used = None
-    for offset in range(-10, DAYS):
-        due, used = official.get(offset, due), installed.get(offset, used)
-        if due is not None and used is not None and due != used:
-            yield day(offset)
+def offset_of(text):
+    return (datetime.date.fromisoformat(text) - START).days
 
 
-def add_rate(analyst, name, official):
-    rate = analyst.call("rates/add", details={"name": name})
-    for offset, value in official.items():
-        analyst.call("official/enter", rate=rate, value={"from": str(day(offset)), "value": value})
-    return rate
+class Use:
+    """One calculator's use of one rate. Each history maps the offset of a value's first day to that
+    value, and `marks` maps a day's offset to its status, who set that, and their note."""
+
+    def __init__(self, names, pair, official):
+        self.names, self.pair, self.official = names, pair, official
+        self.installed, self.marks = {}, {}
+
+    def values(self):
+        used = due = None
+        for offset in range(-10, DAYS):
+            used, due = self.installed.get(offset, used), self.official.get(offset, due)
+            yield offset, used, due
+
+    def listed_days(self):
+        for offset, used, due in self.values():
+            is_wrong = used is not None and due is not None and used != due
+            if is_wrong or offset in self.marks:
+                values = ("" if value is None else str(value) for value in (used, due))
+                mark = self.marks.get(offset, ("to review", "", ""))
+                yield (*self.names, offset, *values, "yes" if is_wrong else "no", *mark)
 
 
-def install(developer, pair, installed):
-    for offset, value in installed.items():
-        installation = {"from": str(day(offset)), "in_use": {"using": value}}
-        developer.call("installed/record", pair=pair, installation=installation)
+def official_value(offset, value):
+    return {"from": str(day(offset)), "value": value}
 
 
-def fill(analyst, developer):
-    """Returns the wrong days. Each value is installed a little early, on time or late."""
-    rng, wrong = random.Random(1), []
+def installation(offset, value):
+    return {"from": str(day(offset)), "in_use": {"using": value}}
+
+
+def fill(analyst, developer, rng):
+    """Each value is installed a little early, on time or late."""
+    uses = []
     names = [f"Calculator {n}" for n in range(CALCULATORS)]
     ids = [developer.call("calculators/add", details={"name": name}) for name in names]
     for rate_name in (f"Rate {n}" for n in range(RATES)):
         official = {n * 182: rng.randrange(1, 9) for n in range(VALUES)}
-        rate = add_rate(analyst, rate_name, official)
+        rate = analyst.call("rates/add", details={"name": rate_name})
+        for entry in official.items():
+            analyst.call("official/enter", rate=rate, value=official_value(*entry))
         for name, calculator in zip(names, ids):
-            installed = {at + rng.randrange(-5, 20): value for at, value in official.items()}
-            install(developer, {"rate": rate, "calculator": calculator}, installed)
-            wrong += [(rate_name, name, date) for date in wrong_days(official, installed)]
-    return sorted(wrong)
+            use = Use((rate_name, name), {"rate": rate, "calculator": calculator}, official)
+            use.installed = {at + rng.randrange(-5, 20): value for at, value in official.items()}
+            for entry in use.installed.items():
+                developer.call("installed/record", pair=use.pair, installation=installation(*entry))
+            uses.append(use)
+    return uses
 
 
-def listed_days(client):
+def review(analyst, use, rng):
+    """Reviews the first days of most open stretches, and takes back a few reviews."""
+    for seen in analyst.call("reports/one", pair=use.pair)["stretches"]:
+        first, last = offset_of(seen["first"]), offset_of(seen["last"])
+        note = f"Case {rng.randrange(10**6)}"
+        is_reviewed = use.marks.get(first, ("to review",))[0] == "reviewed"
+        if is_reviewed and rng.random() < 0.1:
+            analyst.call("reviews/take_back", pair=use.pair, seen=seen, reason=note)
+            status = "reopened"
+        elif not is_reviewed and rng.random() < 0.7:
+            last = rng.choice([last, rng.randint(first, last)])
+            span = {"first": str(day(first)), "last": str(day(last))}
+            analyst.call("reviews/mark", pair=use.pair, seen=seen, note=note, **span)
+            status = "reviewed"
+        else:
+            continue
+        use.marks.update({offset: (status, "analyst", note) for offset in range(first, last + 1)})
+
+
+def correct(client, role, uses, rng):
+    """Moves or changes a value that these uses share. It's never the last, which would leave a
+    calculator wrong up to the day that this runs."""
+    first, reason = uses[0], f"Erratum {rng.randrange(10**6)}"
+    if role == "analyst":
+        export, where = "official", {"rate": first.pair["rate"]}
+        terms, history = official_value, first.official
+    else:
+        export, where = "installed", {"pair": first.pair}
+        terms, history = installation, first.installed
+
+    before = [list(use.values()) for use in uses]
+    at = rng.choice(sorted(history)[1:-1])
+    was = (at, history.pop(at))
+    now = (at + rng.randrange(1, 9), rng.choice([was[1], rng.randrange(1, 9)]))
+    history[now[0]] = now[1]
+    change = {"was": terms(*was), "now": terms(*now)}
+    client.call(f"{export}/correct", was_from=str(day(at)), change=change, reason=reason, **where)
+
+    for use, values in zip(uses, before):
+        for offset, _, _ in set(use.values()) - set(values):
+            status, _, note = use.marks.get(offset, ("to review", "", ""))
+            if status == "reviewed" or note.startswith("Erratum"):
+                use.marks[offset] = ("reopened", role, reason)
+
+
+def check(client, uses):
+    """Returns the days that are listed, if they're the right ones."""
+    columns = ("Used", "Official", "Wrong", "Status", "Status set by", "Note")
     days = []
     for row in csv.DictReader(io.StringIO(client.request("GET", "/stretches.csv"))):
-        first = datetime.date.fromisoformat(row["First day"])
-        for n in range(int(row["Days"])):
-            days.append((row["Rate"], row["Calculator"], first + datetime.timedelta(n)))
-    return sorted(days)
+        first = offset_of(row["First day"])
+        assert offset_of(row["Last day"]) == first + int(row["Days"]) - 1, row
+        for offset in range(first, first + int(row["Days"])):
+            days.append((row["Rate"], row["Calculator"], offset, *(row[name] for name in columns)))
+
+    expected = [listed for use in uses for listed in use.listed_days()]
+    assert sorted(days) == sorted(expected), sorted(set(days) ^ set(expected))[:10]
+    return days
+
+
+def work(analyst, developer, uses, rng):
+    for use in uses:
+        review(analyst, use, rng)
+    for at in range(0, len(uses), CALCULATORS):
+        for _ in range(3):
+            correct(analyst, "analyst", uses[at : at + CALCULATORS], rng)
+    for use in uses:
+        correct(developer, "developer", [use], rng)
 
 
 with tempfile.TemporaryDirectory() as folder:
     server = start(folder)
     try:
         wait_for(is_up)
-        analyst = invited(folder, "analyst")
-        wrong = fill(analyst, invited(folder, "developer"))
-        assert listed_days(signed_in("analyst")) == wrong
+        rng = random.Random(1)
+        analyst, developer = invited(folder, "analyst"), invited(folder, "developer")
+        uses = fill(analyst, developer, rng)
+        check(analyst, uses)
+        work(analyst, developer, uses, rng)
+        check(analyst, uses)
 
         server.kill()
         server.wait()
         server = start(folder)
         wait_for(is_up)
-        reader = signed_in("developer")
-        assert listed_days(reader) == wrong
+        analyst, developer = signed_in("analyst"), signed_in("developer")
+        check(developer, uses)
+
+        # The changes' numbers have to carry on from where they were.
+        work(analyst, developer, uses, rng)
+        days = check(developer, uses)
+        kinds = {(is_wrong, status) for *_, is_wrong, status, _, _ in days}
+        assert len(kinds) == 5, kinds  # Only a right day can't be "to review".
 
         began = time.monotonic()
-        reports = reader.call("reports/list", rate=None, calculator=None)
+        reports = developer.call("reports/list", rate=None, calculator=None)
         assert len(reports) == RATES * CALCULATORS
-        print(f"{len(wrong)} wrong days, reported in {time.monotonic() - began:.3f} s.")
+        print(f"{len(days)} listed days, reported in {time.monotonic() - began:.3f} s.")
     finally:
         server.kill()
         server.wait()
