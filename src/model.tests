@@ -8,7 +8,9 @@ import ./team { date }
 pub const first_today = 9
 pub const day_count = 14
 
-pub fn date_of(day: Int) -> Date { date("2027-02-20").plus_days(day) else panic("that's a date") }
+pub fn date_of(day: Int) -> Date {
+  date("2027-02-20").plus_days(day) else panic("that's a date")
+}
 
 // One calculator's use of one rate. Each is numbered in the order of its name.
 pub data Use { rate: Int, calculator: Int }
@@ -125,8 +127,12 @@ pub fn Model.apply(edit self, author: Person, request: Request, note: Str) {
       if adds is some(entry) { @entries[(book, entry.day)] = entry }
       @reopen_changed_days(before, signature)
     }
-    :review(row, first, last) => for day in first..=last { @marks[(row.at, day)] = :reviewed(signature) }
-    :take_back(row) => for day in row.first..=row.last { @marks[(row.at, day)] = :taken_back(signature) }
+    :review(row, first, last) => for day in first..=last {
+      @marks[(row.at, day)] = :reviewed(signature)
+    }
+    :take_back(row) => for day in row.first..=row.last {
+      @marks[(row.at, day)] = :taken_back(signature)
+    }
   }
 }
 

@@ -3,8 +3,10 @@ import server/scenarios { TestClient, anonymous, checkpoint }
 import ./account { mailed_code, signed_in }
 import ./main { play }
 import ./people
+import ./rates { RateDetails }
 import ./reset
 import ./roles { Role }
+import ./journal
 
 // Returns someone whom the admin has invited, and their account's id.
 pub fn invited(name: Str, role: Role = :viewer) -> (TestClient, Text) {
@@ -59,5 +61,34 @@ test "an admin can disable another, even the first, but not themselves" with sce
     ann.send(Server.people.set_disabled(id_of(ann, "admin"), true))
     expect first.send(Server.people.list()) fails e and e.kind is :signed_out
     expect ann.send(Server.people.set_disabled(ann_id, true)) fails e and e.kind is :forbidden
+  })
+}
+
+// The journal keeps an author's id, and shows the name that's saved under it.
+test "an admin can't change or erase the name that someone's changes are under" with scenarios {
+  play(() => {
+    ((ann, ann_id), admin) = (invited("ann", :analyst), signed_in("admin"))
+    _ = ann.send(Server.rates.add(RateDetails { name: "IVA" }))
+
+    inviting = Server.people.invite("Bo", "ann@example.com", :developer)
+    expect admin.send(inviting) fails e and e.code == "taken"
+    expect admin.send(Server.people.withdraw(ann_id)) fails e and e.code == "in_use"
+    expect ann.send(Server.account.me()).role == :analyst
+    admin.send(Server.people.set_disabled(ann_id, true))
+    expect admin.send(inviting) fails e and e.code == "taken"
+    expect admin.send(Server.people.withdraw(ann_id)) fails e and e.code == "in_use"
+    expect admin.send(Server.journal.list(none, none, none)).changes.map(it => it.author) == ["ann"]
+  })
+}
+
+test "an invitation that's withdrawn lets nobody in" with scenarios {
+  play(() => {
+    (admin, since) = (signed_in("admin"), checkpoint())
+    admin.send(Server.people.invite("Ann", "ann@example.com", :analyst))
+    code = mailed_code("ann", since)
+    admin.send(Server.people.withdraw(id_of(admin, "ann")))
+    expect anonymous().send(Server.reset.set_password(code, "a-password")) fails e
+      and e.code == "bad-link"
+    expect admin.send(Server.people.list()).map(it => it.name) == ["Admin"]
   })
 }

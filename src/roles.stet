@@ -12,5 +12,10 @@ pub table Role.rank(self) -> Int {
 }
 
 pub fn with_rank(rank: Int) -> Role {
+  // So no two roles share a rank, and a rule that asks for an analyst's keeps developers out.
+  claim every role: Role {
+    if role.rank() == rank { result == role }
+  }
+
   Role.all.first_where(role => role.rank() == rank) else :viewer
 }

@@ -57,20 +57,8 @@ pub State is saved_state.Stored {
     kept_units = tx.keeps_rule("a rate with values keeps its unit", keeps_units)
     proved require kept_units
 
-    // Only a calculator can stop having a value, and a report would panic on such an official
-    // entry.
-    has_amount = journal.all_new_values(
-      before.journal,
-      it => it.event,
-      event => {
-        if event is :official(:add(entry) | :correct(_, entry)) {
-          entry.value is not none
-        } else {
-          true
-        }
-      },
-    )
-
+    has_amount =
+      journal.all_new_values(before.journal, it => it.event, event => not lacks_value(event))
     kept_amounts = tx.keeps_rule("an official entry has a value", has_amount)
     proved require kept_amounts
 
@@ -144,7 +132,8 @@ pub State is saved_state.Stored {
         before.installed,
         (ids, _, _) => rates.has(ids.0) and calculators.has(ids.1),
       )
-    checks.guard_rule("a history's rate and calculator exist", has_owners)
+    kept_owners = checks.keeps_rule("a history's rate and calculator exist", has_owners)
+    proved require kept_owners
 
     // A start tests the whole register, and each change after that is proved to keep it sound.
     passes = before.journal.size() > 0 or after.passes_audit()
@@ -156,6 +145,11 @@ pub State is saved_state.Stored {
 // A history is never removed, and a change stamps its number on just the days that it alters.
 fn is_revision(was: History?, now: History?, change: ChangeNumber) -> Bool {
   now is some(after) and history.is_stamped(was else History.blank(), after, change)
+}
+
+// Only a calculator can stop having a value, and a report would panic on such an official entry.
+fn lacks_value(event: Event) -> Bool {
+  event is :official(:add(entry) | :correct(_, entry)) and entry.value is none
 }
 
 // Doing what the entry says to the row as it was gives the row as it is.

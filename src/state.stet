@@ -144,6 +144,15 @@ pub fn State.comparison(self, pair: Pair) -> Comparison {
   }
 }
 
+// The rules and the reports both call `comparison`, so only this would notice a mistake in it.
+pub proof fn a_comparison_has_its_own_rows(db: State, pair: Pair, day: Day) {
+  spec found = db.comparison(pair)
+  spec ids = (pair.rate, pair.calculator)
+  claim found.official.value_on(day) == db.official.row(pair.rate)?.value_on(day)
+  claim found.installed.value_on(day) == db.installed.row(ids)?.value_on(day)
+  claim found.marks.on(day) == (db.marks.row(ids)?.on(day) else :unreviewed)
+}
+
 // Whether a value has ever been recorded for the rate, even one that has been withdrawn since.
 pub fn State.has_values(self, rate: RateId) -> Bool {
   @official.has(rate) or @installed.count_under(rate) > 0
