@@ -40,6 +40,7 @@ Who may do what:
 - Dates run from 1970 to 2099, which catches a mistyped year.
 - A review needs a note, and may cover just part of a stretch. Correcting or withdrawing an entry, or taking back a review, needs a reason.
 - An analyst can take a review back, and its days then count as reopened.
+- A reopened stretch names the latest edit that changed its days. If its review was taken back, it goes on naming that instead.
 - In every total, a day counts once for each rate in each calculator. Today counts as a day to review if it's wrong.
 - A developer can record that a calculator stopped using a rate. Its days aren't compared from then on.
 - Rates and calculators can be renamed but not deleted. No two rates share a name, and no two calculators do, whatever their case.

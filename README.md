@@ -12,27 +12,42 @@ Sign in at http://127.0.0.1:8081, and invite an analyst and a developer from Peo
 `stet prove` checks the claims, and `stet test --scripts` runs the tests. They need Node 22.15 or later, Chromium and Python 3.
 
 ## What's proved
-Of the code that compares two histories (src/comparison.stet), for any histories and every day:
-- Each day from 1970 to today on which the installed value differs from the official one is in exactly one stretch, which is marked wrong and has that day's values. No other day is marked wrong.
-- A correction reopens a reviewed day if it changes that day's value, and leaves a day whose value it doesn't change as it was. No correction closes a reopened day. This takes it as given that each change has a higher number than those before it. The journal's rules see to that, but the two proofs aren't joined.
-
-Of every mutation, including any that's added later (src/rules.stet):
+**Of every mutation,** including any that's added later, for every day of every rate in every calculator (src/rules.stet):
+- A correction reopens each reviewed day whose official or installed value it changes. A day that keeps its values keeps its standing, unless that change reviews it or takes its review back.
+- Only an analyst's review closes a day, so putting an old value back doesn't. The day has to be over and waiting for one.
 - Only an analyst changes rates, official values or reviews, and only a developer changes calculators or installations.
-- A change to a history is noted on exactly the days whose value it alters, which is what reopens them.
-- Each change to the register adds a journal entry under its author's name, and no entry is ever edited or removed.
+- Each change to the register adds one journal entry, with its author and time. The entry names the only row that changed, and redoing it on the old row gives the new one. No entry is ever edited or removed.
+- The number that a reviewed or reopened day bears leads to the journal's review of that day, or to the taking back or the edit that reopened it (src/soundness.stet).
+- No installation is dated in the future, no official entry is saved without a value, a rate that has values keeps its unit, and no rate or calculator is removed.
 
-These are checked on every change, and aren't proved: a review covers only past days that needed one, an installation isn't dated in the future, and a rate that has values keeps its unit.
+**Of the requests that edit values or review days** (src/official.stet, installed.stet and reviews.stet):
+- Each is accepted exactly when NOTES.md allows it, so a fair one isn't refused, and one from a screen that's out of date is. A correction that changes nothing is left out of this.
+- What's saved is the entry and the note that were sent. An entry's value holds from its day until the next entry, and a withdrawn one's days go back to the value before it (src/history.stet).
+- The days that an analyst marks are then reviewed, with the values that were on their screen.
+
+**Of what people read** (src/reports.stet, reviews.stet and download.stet):
+- Each day from 1970 to today that's wrong, or was ever reviewed, is in exactly one stretch of its report, and on exactly one line of the spreadsheet. That has the day's values and standing, and says that it's wrong exactly when both values exist and differ. No other day is listed.
+- The list of reports leaves out no calculator that has such a day, unless a filter does.
+- A stretch's story, and its line's status, have the author and the note of the entry that gave it its standing.
+
+**Where the proofs stop.** They begin at a request's arguments and end at a query's result, or at the spreadsheet's cells. They take Stet's store and its sign-in at their word, including the caller's role, and say nothing of a call that panics. Rows that another release saved aren't covered by the proofs about changes, so a new release audits them, and doesn't start if a day bears a number that the journal doesn't account for.
+
+One rule is checked on every change and isn't proved: only an admin sets someone else's name.
 
 ## What's only tested
-- That what's typed is saved as that value from that day, and that the journal describes it correctly.
-- That a stretch is as long as it can be, and that "today" is Mexico City's.
-- That a screen which is out of date can't review, correct or withdraw, and what happens in a race, after a lost reply and after a restart.
-- That visitors see nothing, and that only admins see email addresses. No table is private, since everyone who is invited may read the whole register.
-- Everything on the screens: the figures, lists, drawings and previews, and the spreadsheet.
-- Size. test/large_register.py gives the built server 120 uses of a rate, with 20 values each. The overview sends all of the histories to the page, so it would need paging at many times that.
+- That "today" is Mexico City's, that a filter picks the right reports, and their order.
+- Printing an amount, and putting the spreadsheet's cells in the file under the right headings.
+- The counts in a preview, the journal's wording, and its pages.
+- That a rate's or a calculator's details are saved as they were typed, and that no two share a name.
+- What happens in a race, after a lost reply and after a restart.
+- That visitors see nothing, that only admins see email addresses, and that an admin can't change the name on someone's changes. No table is private, since everyone who is invited may read the whole register.
+- Everything on the screens: the forms, figures, lists and drawings.
+- Size. test/large_register.py gives the built server 120 uses of a rate, with 20 values each, and then reviews and corrects them. The overview sends all of the histories to the page, so it would need paging at many times that.
+
+src/agreement.tests sends the server random edits, reviews and take-backs, from each of four people and across restarts and midnights. After each, the reports and the spreadsheet have to match src/model.tests, which keeps the register a day at a time and shares no logic with the server.
 
 ## The code
-Start with src/timeline.stet, history.stet and comparison.stet, which are plain functions. src/state.stet has what's saved, and access.stet who may do what. Most other files in src/ export what the screens in site/src/ call, and share/ has what both sides use. The .tests files are the tests, and src/sample.tests makes up an office for them.
+Start with src/timeline.stet, history.stet and comparison.stet, which are plain functions. src/state.stet has what's saved, rules.stet how it may change, and access.stet who may do what. Most other files in src/ export what the screens in site/src/ call, and share/ has what both sides use. The .tests files are the tests, and src/sample.tests makes up an office for them.
 
 The page uses Stet's look, data tables, dialogs, menus, toasts, tooltips and icons. Stet has no charts, so the drawings are its own. They leave out extra/zoomable, which would magnify the labels along with the days, and have buttons for the period instead. A review's days are two date fields and not a range slider, since they have to be exact. A rate is picked from a menu and not a combobox, since the list is short and the menu finds one by its first letters.
 
