@@ -26,7 +26,7 @@ Sign in at http://127.0.0.1:8081, and invite an analyst and a developer from Peo
 - The days that an analyst marks are then reviewed, with the values that were on their screen.
 
 **Of what people read** (src/reports.stet, reviews.stet and download.stet):
-- Each day from 1970 to today that's wrong, or was ever reviewed, is in exactly one stretch of its report, and on exactly one line of the spreadsheet. That has the day's values and standing, and says that it's wrong exactly when both values exist and differ. No other day is listed.
+- Each day from 1970 to today that's wrong, or was ever reviewed, is in exactly one stretch of its report, and on exactly one line of the spreadsheet. That has the day's values and standing, and says that it's wrong exactly when both values exist and differ. No other day is listed, and a report's stretch goes on until something changes.
 - The list of reports leaves out no calculator that has such a day, unless a filter does.
 - A stretch's story, and its line's status, have the author and the note of the entry that gave it its standing.
 

@@ -81,13 +81,20 @@ pub spec fn Report.is_true_of(self, db: State, today: Date) -> Bool {
 pub fn Report.new(db: State, pair: Pair, today: Date) -> Report {
   claim result.pair == pair and result.is_true_of(db, today)
 
+  // A stretch goes on until today, or until something changes.
+  spec saved = db.comparison(pair)
+  claim every stretch in result.stretches {
+    stretch.last == today
+      or saved.on(stretch.last.day_number() + 1) != saved.on(stretch.last.day_number())
+  }
+
   // The histories that are drawn beside the stretches are the ones that were compared.
-  spec official = db.comparison(pair).official.list()
+  spec official = saved.official.list()
   claim result.official.size == official.size and every i, shown in result.official {
     shown.from == official[i].from and shown.value == official[i].value
   }
 
-  spec installed = db.comparison(pair).installed.list()
+  spec installed = saved.installed.list()
   claim result.installed.size == installed.size and every i, shown in result.installed {
     shown.from == installed[i].from
       and shown.in_use == if installed[i].value is some(amount) { :using(amount) } else { :stopped }
