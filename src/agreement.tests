@@ -132,7 +132,7 @@ fn revise_official(
   note: Text,
 ) -> scenarios.Reply {
   match (removes.map(official_value), adds.map(official_value)) {
-    (none, some(now)) => client.post_call(Server.official.enter(rate, now))
+    (none, some(now)) => client.post_call(Server.official.enter(rate, Seen.of(:percent), now))
     (some(was), some(now)) =>
       client.post_call(Server.official.correct(rate, was.from, Edit.of(was, now), note))
     (some(was), none) => client.post_call(Server.official.withdraw(rate, Seen.of(was), note))
@@ -148,7 +148,7 @@ fn revise_installed(
   note: Text,
 ) -> scenarios.Reply {
   match (removes.map(installation), adds.map(installation)) {
-    (none, some(now)) => client.post_call(Server.installed.record(pair, now))
+    (none, some(now)) => client.post_call(Server.installed.record(pair, Seen.of(:percent), now))
     (some(was), some(now)) =>
       client.post_call(Server.installed.correct(pair, was.from, Edit.of(was, now), note))
     (some(was), none) => client.post_call(Server.installed.withdraw(pair, Seen.of(was), note))

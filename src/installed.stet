@@ -2,7 +2,7 @@
 import calls { Edit, Seen }
 import time { Date }
 import server/backend { Tx }
-import ../share/amounts { Amount }
+import ../share/amounts { Amount, Unit }
 import ../share/days
 import ../share/days { EntryDate }
 import ./access
@@ -30,8 +30,16 @@ fn Installation.entry(self) -> Entry {
   Entry { from: @from, value, source: @release }
 }
 
-export mutation record(edit db: State, edit tx: Tx, pair: Pair, installation: Installation) {
-  claim succeeds == may_save(old db, old tx, pair, :add(installation.entry()))
+export mutation record(
+  edit db: State,
+  edit tx: Tx,
+  pair: Pair,
+  unit: Seen<Unit>,
+  installation: Installation,
+) {
+  claim succeeds
+    == (may_save(old db, old tx, pair, :add(installation.entry()))
+      and (old db).measures_in(pair.rate, unit.value))
   claim if succeeds { has_saved(db, old db, pair, :add(installation.entry()), "") }
 
   access.permit(tx.role, :edit_installed)

@@ -2,7 +2,7 @@
 import calls { Edit, Seen }
 import time { Date }
 import server/backend { Tx }
-import ../share/amounts { Amount }
+import ../share/amounts { Amount, Unit }
 import ../share/days
 import ../share/days { EntryDate }
 import ./access
@@ -33,8 +33,17 @@ fn OfficialValue.entry(self) -> Entry {
   Entry { from: @from, value: @value, announced: @announced, source: @source }
 }
 
-export mutation enter(edit db: State, edit tx: Tx, rate: RateId, value: OfficialValue) {
-  claim succeeds == may_save(old db, old tx, rate, :add(value.entry()))
+// Only a new entry has to say which unit it was typed in, since that's fixed once there's a value.
+export mutation enter(
+  edit db: State,
+  edit tx: Tx,
+  rate: RateId,
+  unit: Seen<Unit>,
+  value: OfficialValue,
+) {
+  claim succeeds
+    == (may_save(old db, old tx, rate, :add(value.entry()))
+      and (old db).measures_in(rate, unit.value))
   claim if succeeds { has_saved(db, old db, rate, :add(value.entry()), "") }
 
   access.permit(tx.role, :edit_official)

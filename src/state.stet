@@ -136,6 +136,11 @@ pub spec fn State.knows(self, pair: Pair) -> Bool {
   @rates.has(pair.rate) and @calculators.has(pair.calculator)
 }
 
+// Someone who was shown this unit means the same by a number as the register does.
+pub spec fn State.measures_in(self, rate: RateId, unit: Unit) -> Bool {
+  @rates.row(rate)?.unit == unit
+}
+
 pub fn State.comparison(self, pair: Pair) -> Comparison {
   Comparison {
     official: @official_of(pair.rate),

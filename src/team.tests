@@ -27,9 +27,15 @@ pub fn Team.add_rate(self, name: Str, unit: Unit = :percent, description: Str = 
   @ana.send(Server.rates.add(RateDetails { name, unit, description }))
 }
 
+// It's percent for a rate that doesn't exist, so that a test can still send the request.
+fn Team.unit_of(self, rate: RateId) -> Seen<Unit> {
+  listed = @ana.send(Server.rates.list())
+  Seen.of(listed.first_where(it => it.id == rate)?.details.unit else :percent)
+}
+
 pub fn Team.enter(self, rate: RateId, from: Str, value: Amount, announced: Str = "") {
   official = OfficialValue { from: date(from), value, announced: Date.parse(announced) }
-  @ana.send(Server.official.enter(rate, official))
+  @ana.send(Server.official.enter(rate, @unit_of(rate), official))
 }
 
 pub fn Team.official_from(self, rate: RateId, from: Str) -> OfficialValue {
@@ -52,7 +58,8 @@ pub fn Team.add_calculator(self, name: Str, description: Str = "") -> Calculator
 }
 
 pub fn Team.install(self, pair: Pair, from: Str, value: Amount) {
-  @dev.send(Server.installed.record(pair, Installation { from: date(from), in_use: :using(value) }))
+  installation = Installation { from: date(from), in_use: :using(value) }
+  @dev.send(Server.installed.record(pair, @unit_of(pair.rate), installation))
 }
 
 pub fn Team.installation_from(self, pair: Pair, from: Str) -> Installation {

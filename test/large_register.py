@@ -123,12 +123,13 @@ def fill(analyst, developer, rng):
         official = {n * 182: rng.randrange(1, 9) for n in range(VALUES)}
         rate = analyst.call("rates/add", details={"name": rate_name})
         for entry in official.items():
-            analyst.call("official/enter", rate=rate, value=official_value(*entry))
+            analyst.call("official/enter", rate=rate, unit="percent", value=official_value(*entry))
         for name, calculator in zip(names, ids):
             use = Use((rate_name, name), {"rate": rate, "calculator": calculator}, official)
             use.installed = {at + rng.randrange(-5, 20): value for at, value in official.items()}
             for entry in use.installed.items():
-                developer.call("installed/record", pair=use.pair, installation=installation(*entry))
+                terms = installation(*entry)
+                developer.call("installed/record", pair=use.pair, unit="percent", installation=terms)
             uses.append(use)
     return uses
 

@@ -27,7 +27,7 @@ pub view RecordDialog(report: Report, on.close) {
       edits={edit @draft}
       key="{report.pair.rate} {report.pair.calculator}"
       on.submit={
-        await Server.installed.record(report.pair, form)
+        await Server.installed.record(report.pair, calls.Seen.of(report.rate.unit), form)
         on.close()
       }
     >

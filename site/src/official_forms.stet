@@ -18,7 +18,7 @@ pub view EnterValueDialog(rate: RateLabel, on.close) {
       edits={edit @draft}
       key={rate.id}
       on.submit={
-        await Server.official.enter(rate.id, form)
+        await Server.official.enter(rate.id, calls.Seen.of(rate.unit), form)
         on.close()
       }
     >
