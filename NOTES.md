@@ -30,7 +30,7 @@ Who may do what:
 - An analyst only signs for what they saw: days that are over, with the values that were on their screen.
 - Nobody records an installation for a day that hasn't come.
 - Every change to a value or a review is in the journal, under the name of whoever made it. The journal is never edited.
-- A rate's unit can't change once a value has been recorded for it.
+- A rate's unit can't change once a value has been recorded for it, and a value is only saved in the unit that was on its author's screen.
 
 ## Other rules that a user would notice
 - A value holds from its first day until the day before the next one begins. A day has one value, so an installation counts for the whole of its day.

@@ -43,6 +43,7 @@ export mutation record(
   claim if succeeds { has_saved(db, old db, pair, :add(installation.entry()), "") }
 
   access.permit(tx.role, :edit_installed)
+  unit.check_unchanged(access.rate(db, pair.rate).unit)
   save(edit db, tx, pair, :add(installation.entry()))
 }
 

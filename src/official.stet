@@ -47,6 +47,7 @@ export mutation enter(
   claim if succeeds { has_saved(db, old db, rate, :add(value.entry()), "") }
 
   access.permit(tx.role, :edit_official)
+  unit.check_unchanged(access.rate(db, rate).unit)
   save(edit db, tx, rate, :add(value.entry()))
 }
 

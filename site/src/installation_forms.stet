@@ -16,6 +16,7 @@ fn subject(report: Report) -> Text { "{report.rate.name} in {report.calculator.n
 
 // Neither the value nor the day is suggested, since the record has to say what really happened.
 pub view RecordDialog(report: Report, on.close) {
+  live unit = calls.deciding_on(report.rate.unit)
   var draft = Draft<Installation>.blank().preset((edit it) => {
     // This chooses the usual case, and leaves its field empty.
     it.in_use.set(:using(0))
@@ -27,7 +28,7 @@ pub view RecordDialog(report: Report, on.close) {
       edits={edit @draft}
       key="{report.pair.rate} {report.pair.calculator}"
       on.submit={
-        await Server.installed.record(report.pair, calls.Seen.of(report.rate.unit), form)
+        await Server.installed.record(report.pair, @unit.seen, form)
         on.close()
       }
     >

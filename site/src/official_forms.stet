@@ -11,6 +11,7 @@ import ./form_parts
 import ./form_parts { AmountField, Field, FormButtons, FormDialog, ReasonField }
 
 pub view EnterValueDialog(rate: RateLabel, on.close) {
+  live unit = calls.deciding_on(rate.unit)
   var draft = Draft<OfficialValue>.blank()
 
   <FormDialog title="Enter an official value" subject={rate.name} on.close={on.close()}>
@@ -18,7 +19,7 @@ pub view EnterValueDialog(rate: RateLabel, on.close) {
       edits={edit @draft}
       key={rate.id}
       on.submit={
-        await Server.official.enter(rate.id, calls.Seen.of(rate.unit), form)
+        await Server.official.enter(rate.id, @unit.seen, form)
         on.close()
       }
     >
