@@ -4,6 +4,7 @@ import server/scenarios
 import ./main { play }
 import ./people { invited }
 import ./rates { RateDetails }
+import ./team { Team }
 
 test "the journal says who did what, and can be narrowed to one rate" with scenarios, test_tabs {
   play(() => {
@@ -35,5 +36,27 @@ test "the second page starts where the first one ends" with scenarios, test_tabs
     expect tab.texts(css(".subject")).last() == "Rate 3"
     tab.click("Older changes")
     expect tab.texts(css(".subject")) == ["Rate 2", "Rate 1"]
+  })
+}
+
+test "a correction that changes nothing says so, and doesn't drop its reason"
+    with scenarios, test_tabs {
+  play(() => {
+    team = Team()
+    pair = team.add_pair()
+    (person, button) = each(
+      (team.ana, "Correct the value from 1 Jan 2026"),
+      (team.dev, "Correct the installation of 1 Jan 2026"),
+    )
+    tab = person.open_tab("/rates/{pair.rate}/{pair.calculator}")
+    tab.click(button)
+    tab.type("Reason", "It should be 17%.")
+    tab.click("Save")
+    expect tab.has_text(css("dialog"), "This is the same as what's saved")
+    expect tab.value("Reason") == "It should be 17%."
+
+    tab.type("Value", "17")
+    tab.click("Save")
+    expect person.open_tab("/journal").texts(css("blockquote")) == ["It should be 17%."]
   })
 }
