@@ -60,10 +60,9 @@ export mutation correct(
     saved is some(was) and change.over(Installation(was)) == result
   }
 
-  claim if saved is some(was)
-      and change.over(Installation(was)) returns typed
-      and typed.entry() != was {
-    succeeds == may_save(old db, old tx, pair, :correct(was, typed.entry()))
+  claim if saved is some(was) and change.over(Installation(was)) returns typed {
+    succeeds
+        == (typed.entry() != was and may_save(old db, old tx, pair, :correct(was, typed.entry())))
       and if succeeds {
         has_saved(db, old db, pair, :correct(was, typed.entry()), reason)
       }

@@ -94,7 +94,10 @@ pub fn Model.accepts(self, person: Person, request: Request) -> Bool {
     :revise(book, removes, adds) => {
       may_edit = if book is :official(_) { is_analyst } else { person is :dev }
       is_there = removes is none or @entries.get((book, removes?.day else 0)) == removes
-      may_edit and is_there and (adds is none or @has_room(book, adds?.day else 0, removes?.day))
+      may_edit
+        and is_there
+        and removes != adds
+        and (adds is none or @has_room(book, adds?.day else 0, removes?.day))
     }
     :review(row, first, last) => is_analyst
       and @rows().has(row)
@@ -110,9 +113,9 @@ fn Model.has_room(self, book: Book, day: Int, freed: Int?) -> Bool {
 }
 
 pub fn Model.apply(edit self, author: Person, request: Request, note: Str) {
-  // A correction that changes nothing isn't a change, and a new entry has no note.
-  if request is :revise(_, removes, adds) and removes == adds { return }
   @changes += 1
+
+  // A new entry has no note.
   signature = Signature {
     number: @changes,
     author,

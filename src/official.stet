@@ -64,10 +64,9 @@ export mutation correct(
     saved is some(was) and change.over(OfficialValue(was)) == result
   }
 
-  claim if saved is some(was)
-      and change.over(OfficialValue(was)) returns typed
-      and typed.entry() != was {
-    succeeds == may_save(old db, old tx, rate, :correct(was, typed.entry()))
+  claim if saved is some(was) and change.over(OfficialValue(was)) returns typed {
+    succeeds
+        == (typed.entry() != was and may_save(old db, old tx, rate, :correct(was, typed.entry())))
       and if succeeds {
         has_saved(db, old db, rate, :correct(was, typed.entry()), reason)
       }
