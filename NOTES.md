@@ -38,7 +38,7 @@ Who may do what:
 - An official value may take effect in the future. Its announcement date is optional, can't be in the future, and has no bearing on which days are wrong.
 - Values are exact, from 0 to under a trillion, with up to six decimals. 16 and 16.00 are the same value.
 - Dates run from 1970 to 2099, which catches a mistyped year.
-- A review needs a note, and may cover just part of a stretch. Correcting or withdrawing an entry, or taking back a review, needs a reason.
+- A review needs a note, and may cover just part of a stretch. Correcting or withdrawing an entry, or taking back a review, needs a reason. A correction that changes nothing is refused.
 - An analyst can take a review back, and its days then count as reopened.
 - A reopened stretch names the latest edit that changed its days. If its review was taken back, it goes on naming that instead.
 - In every total, a day counts once for each rate in each calculator. Today counts as a day to review if it's wrong.

@@ -21,7 +21,7 @@ Sign in at http://127.0.0.1:8081, and invite an analyst and a developer from Peo
 - No installation is dated in the future, no official entry is saved without a value, a rate that has values keeps its unit, and no rate or calculator is removed.
 
 **Of the requests that edit values or review days** (src/official.stet, installed.stet and reviews.stet):
-- Each is accepted exactly when NOTES.md allows it, so a fair one isn't refused, and one from a screen that's out of date is. A correction that changes nothing is left out of this.
+- Each is accepted exactly when NOTES.md allows it, so a fair one isn't refused, and one from a screen that's out of date is.
 - What's saved is the entry and the note that were sent. An entry's value holds from its day until the next entry, and a withdrawn one's days go back to the value before it (src/history.stet).
 - The days that an analyst marks are then reviewed, with the values that were on their screen.
 

@@ -3,7 +3,7 @@
 import calls
 import time { Date }
 import ./comparison { Comparison }
-import ./history { Entry, History }
+import ./history { Entry, History, Revision }
 import ./roles
 import ./roles { Role }
 import ./state { Calculator, CalculatorId, Pair, Rate, RateId, State }
@@ -58,4 +58,10 @@ pub fn comparison(db: State, pair: Pair) -> Comparison {
 pub fn entry(history: History, from: Date) -> Entry {
   history.entry_from(from)
     else fail calls.invalid("Someone has just moved or withdrawn that entry.")
+}
+
+// One that changes nothing is refused, so that its author doesn't take it for saved.
+pub fn correction(was: Entry, now: Entry) -> Revision {
+  if now == was { fail calls.invalid("This is the same as what's saved. Change it, or cancel.") }
+  :correct(was, now)
 }

@@ -71,8 +71,7 @@ export mutation correct(
   access.permit(tx.role, :edit_installed)
   was = access.entry(access.comparison(db, pair).installed, was_from)
   installation = change.over(Installation(was))
-  now = installation.entry()
-  if now != was { save(edit db, tx, pair, :correct(was, now), reason: reason) }
+  save(edit db, tx, pair, access.correction(was, installation.entry()), reason: reason)
   installation
 }
 

@@ -75,10 +75,7 @@ export mutation correct(
   access.permit(tx.role, :edit_official)
   was = access.entry(access.official(db, rate), was_from)
   value = change.over(OfficialValue(was))
-  if value.entry() != was {
-    save(edit db, tx, rate, :correct(was, value.entry()), reason: reason)
-  }
-
+  save(edit db, tx, rate, access.correction(was, value.entry()), reason: reason)
   value
 }
 
