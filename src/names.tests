@@ -1,5 +1,10 @@
+import calls { Edit }
+import random
+import random { Rng }
 import server/scenarios
+import ./calculators { CalculatorDetails }
 import ./main { play }
+import ./rates { RateDetails }
 import ./team { Team }
 
 with scenarios
@@ -12,5 +17,55 @@ test "a name that was pasted with a stray space isn't taken for a new one" {
     expect team.add_rate("General{gap}IVA") fails e and e.message.contains("already a rate")
     expect team.add_calculator("Payment{gap}plans") fails e
       and e.message.contains("already a calculator")
+  })
+}
+
+// Each list has several ways to type one word. The last word is the first two run together.
+const spellings: List<List<Text>> = [
+  ["IVA", "iva", "I\u{ad}VA", "\u{200e}Iva\u{200b}"],
+  ["Nómina", "NÓMINA", "No\u{301}mina", "Nó\u{2060}mina"],
+  ["Nomina", "nomina"],
+  ["IVANómina"],
+]
+
+const gaps: List<Text> = [" ", "  ", "\u{a0}", "\t", "\n", "\u{202f}", " \u{200b} "]
+
+fn spell(edit rng: Rng, words: [Int]) -> Text {
+  var name = ""
+  for word in words {
+    if not name.is_empty() or rng.chance(0.2) { name.add(gaps[rng.below(gaps.size)]) }
+    name.add(spellings[word][rng.below(spellings[word].size)])
+  }
+
+  name
+}
+
+test "a name is refused exactly when another has the same words" (seed: u64) {
+  play(() => {
+    team = Team()
+    var rng = random.new(seed), taken = Set<List<Int>>()
+    for step in 0..30 {
+      words = List.filled_by(rng.between(1, 2), _ => rng.below(spellings.size))
+      name = spell(edit rng, words)
+      (rate, calculator) = (RateDetails { name }, CalculatorDetails { name })
+      replies = if rng.chance(0.5) {
+        [
+          team.ana.post_call(Server.rates.add(rate)),
+          team.dev.post_call(Server.calculators.add(calculator)),
+        ]
+      } else {
+        draft = "Draft {step}"
+        renamed_rate =
+          Server.rates.update(team.add_rate(draft), Edit.of(RateDetails { name: draft }, rate))
+        renamed_calculator = Server.calculators.update(
+          team.add_calculator(draft),
+          Edit.of(CalculatorDetails { name: draft }, calculator),
+        )
+        [team.ana.post_call(renamed_rate), team.dev.post_call(renamed_calculator)]
+      }
+
+      expected = if taken.add(words) { 200 } else { 400 }
+      for reply in replies { expect reply.status() == expected }
+    }
   })
 }
