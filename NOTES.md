@@ -43,4 +43,4 @@ Who may do what:
 - A reopened stretch names the latest edit that changed its days. If its review was taken back, it goes on naming that instead.
 - In every total, a day counts once for each rate in each calculator. Today counts as a day to review if it's wrong.
 - A developer can record that a calculator stopped using a rate. Its days aren't compared from then on.
-- Rates and calculators can be renamed but not deleted. No two rates share a name, and no two calculators do, whatever their case.
+- Rates and calculators can be renamed but not deleted. No two rates share a name, and no two calculators do, whatever their case, their spacing or any invisible characters.

@@ -1,9 +1,9 @@
 // The systems that use the rates, which developers add.
 import calls { Edit }
-import unicode
 import server/backend { Tx, User }
 import ./access
 import ./journal
+import ./names
 import ./state { Calculator, CalculatorId, Description, Name, State }
 
 pub data CalculatorDetails { name: Name, description: Description = "" }
@@ -43,8 +43,7 @@ export mutation update(
 }
 
 fn save(edit db: State, tx: Tx, id: CalculatorId, details: CalculatorDetails) {
-  namesake = db.calculators.find(it => it.name, unicode.name_key(details.name))
-  if namesake is some((other_id, _)) and other_id != id {
+  if db.calculators.get(id)?.name != details.name and has_namesake(db, id, details.name) {
     fail calls.invalid("There's already a calculator with that name.", field: "name")
   }
 
@@ -54,4 +53,9 @@ fn save(edit db: State, tx: Tx, id: CalculatorId, details: CalculatorDetails) {
 
   db.calculators.put(id, now)
   journal.record(edit db, tx, :calculator(was, now), calculator: id)
+}
+
+fn has_namesake(db: State, id: CalculatorId, name: Str) -> Bool {
+  key = names.reading_key(name)
+  db.calculators.all().any(row => row.key() != id and names.reading_key(row.value().name) == key)
 }

@@ -1,11 +1,11 @@
 // The rates and limits that the register follows.
 import calls { Edit }
 import time { Date }
-import unicode
 import server/backend { Now, Tx, User }
 import ../share/amounts { Unit }
 import ./access
 import ./journal
+import ./names
 import ./office
 import ./official { OfficialValue }
 import ./state { Description, Name, Rate, RateId, State }
@@ -83,8 +83,7 @@ export mutation update(
 }
 
 fn save(edit db: State, tx: Tx, id: RateId, details: RateDetails) {
-  namesake = db.rates.find(it => it.name, unicode.name_key(details.name))
-  if namesake is some((other_id, _)) and other_id != id {
+  if db.rates.get(id)?.name != details.name and has_namesake(db, id, details.name) {
     fail calls.invalid("There's already a rate with that name.", field: "name")
   }
 
@@ -94,4 +93,9 @@ fn save(edit db: State, tx: Tx, id: RateId, details: RateDetails) {
 
   db.rates.put(id, now)
   journal.record(edit db, tx, :rate(was, now), rate: id)
+}
+
+fn has_namesake(db: State, id: RateId, name: Str) -> Bool {
+  key = names.reading_key(name)
+  db.rates.all().any(row => row.key() != id and names.reading_key(row.value().name) == key)
 }

@@ -1,0 +1,13 @@
+// Telling apart the names of rates, and those of calculators.
+import unicode
+
+// Names with the same key read the same on a screen. A saved register may already have two such
+// names, so the tables' unique indexes can't use this, and only a new name is tested with it.
+pub fn reading_key(name: Str) -> Text {
+  var visible = ""
+  for c in name.chars {
+    if not unicode.is_default_ignorable(c) { visible.push_char(c) }
+  }
+
+  unicode.name_key(unicode.words(visible).join(" "))
+}
