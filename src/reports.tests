@@ -35,6 +35,18 @@ test "the drawing puts each value and stretch on its days" {
   })
 }
 
+test "a value isn't drawn as unannounced once an announced one has replaced it" {
+  play(() => {
+    team = Team()
+    pair = team.add_late_pair()
+    team.enter(pair.rate, "2027-01-05", 17, announced: "2027-01-02")
+
+    // The late value only held for 4 days, and each is 2.5% wide.
+    tab = team.dev.open_tab("/stretches/{pair.rate}/{pair.calculator}/2027-01-01")
+    expect style_of(tab, ".track .unannounced") == "left: 25%; width: 10%;"
+  })
+}
+
 test "the installed line ends today, and the official one goes on" {
   play(() => {
     team = Team()
