@@ -50,8 +50,7 @@ pub view OfficialLane(
     <div class="name">children()</div>
     <div class="track">
       for band in window.official_bands(values) { <ValueBand band={band} unit={unit}/> }
-      for value in values key value.from {
-        place = window.unannounced(value) else continue
+      for i, place in window.unannounced(values) key i {
         <Placed class="unannounced" place={place}/>
       }
     </div>

@@ -88,8 +88,8 @@ fn DayWindow.bands(self, changes: [(Date, Amount?)], horizon: Date) -> List<Band
 }
 
 // The days on which a value was already in effect, but hadn't been announced.
-pub fn DayWindow.unannounced(self, value: OfficialValue) -> Place? {
-  @place(value.from, shifted(try value.announced, -1))
+pub fn DayWindow.unannounced(self, values: [OfficialValue]) -> List<Place> {
+  values.filter_map(value => @place(value.from, shifted(try value.announced, -1)))
 }
 
 // ## The time axis

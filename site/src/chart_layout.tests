@@ -26,3 +26,31 @@ test "the whole history includes today, and a value that's far in the future" {
   expect whole.first < today and far < whole.last
   expect DayWindow.recent(:all_time, today, []).place(today, today) is not none
 }
+
+// These go a little past each end of the window that's tried.
+type Offset = Int where -3 <= it <= 12
+
+test "each day is drawn with the official value that held on it, and hatched if that was unannounced" (
+  entries: List<(Offset, Offset?)>,
+) {
+  ten_days = window("2027-01-01", "2027-01-10")
+  var values = List<OfficialValue>()
+  for offset in -3..=12 {
+    (_, announced) = entries.first_where(entry => entry.0 == offset) else continue
+    values.push(OfficialValue {
+      from: shifted(ten_days.first, offset),
+      value: Amount.units(values.size),
+      announced: announced.map(it => shifted(ten_days.first, it)),
+    })
+  }
+
+  for offset in 0..10 {
+    (day, middle) = (shifted(ten_days.first, offset), F64(offset) * 10.0 + 5.0)
+    in_force = values.last_where(value => value.from <= day)
+    bands = ten_days.official_bands(values).filter(it => it.place.left < middle < it.place.right)
+    expect bands.size <= 1 and bands.first()?.value == in_force?.value
+
+    is_hatched = ten_days.unannounced(values).any(place => place.left < middle < place.right)
+    expect is_hatched == (in_force?.announced is some(announced) and day < announced)
+  }
+}
