@@ -89,7 +89,14 @@ fn DayWindow.bands(self, changes: [(Date, Amount?)], horizon: Date) -> List<Band
 
 // The days on which a value was already in effect, but hadn't been announced.
 pub fn DayWindow.unannounced(self, values: [OfficialValue]) -> List<Place> {
-  values.filter_map(value => @place(value.from, shifted(try value.announced, -1)))
+  var places = List<Place>()
+  for i, value in values {
+    announced = value.announced else continue
+    end = min(announced, values.get(i + 1)?.from else announced)
+    if @place(value.from, shifted(end, -1)) is some(place) { places.push(place) }
+  }
+
+  places
 }
 
 // ## The time axis
