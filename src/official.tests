@@ -168,6 +168,20 @@ test "a correction to the source doesn't undo another analyst's correction to th
   })
 }
 
+test "a limit of 1500 can be corrected by changing one digit" with test_tabs {
+  play(() => {
+    team = Team()
+    limit = team.add_rate("Limit", unit: :pesos)
+    team.enter(limit, "2027-01-01", 1_500)
+    tab = team.ana.open_tab("/rates/{limit}")
+    tab.click("Correct the value from 1 Jan 2027")
+    tab.type("Value", tab.value("Value").replace("5", "6"))
+    tab.type("Reason", "A typo.")
+    tab.click("Save")
+    expect team.official_from(limit, "2027-01-01").value == 1_600
+  })
+}
+
 test "a mistyped value or year is explained, and isn't saved" with test_tabs {
   play(() => {
     team = Team()
