@@ -18,7 +18,7 @@ pub fn Unit.show(self, amount: Amount) -> Text {
 }
 
 // The number alone, with no more decimals than it needs.
-pub fn digits(amount: Amount, least_decimals: Int = 0) -> Text {
+fn digits(amount: Amount, least_decimals: Int = 0) -> Text {
   whole = (amount.units / 1_000_000).with_commas()
   var decimals = (amount.units % 1_000_000).zero_pad(6)
   while decimals.size > least_decimals and decimals.ends_with("0") {
@@ -27,6 +27,9 @@ pub fn digits(amount: Amount, least_decimals: Int = 0) -> Text {
 
   if decimals.is_empty() { whole } else { "{whole}.{decimals}" }
 }
+
+// With no commas, for a field or a spreadsheet, which could read 1,500 as one and a half.
+pub fn plain(amount: Amount) -> Text { digits(amount).replace(",", "") }
 
 expect Unit.percent.show(16) == "16%"
 expect Unit.percent.show(0) == "0%"

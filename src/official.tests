@@ -131,7 +131,7 @@ test "an analyst enters a value that was announced late, corrects it and withdra
       == ["1 Jun 2027 Coming $130.00", "1 Feb 2027 In force $1,120.50 13 Feb 2027 12 days late DOF"]
 
     tab.click("Correct the value from 1 Feb 2027")
-    expect tab.value("Value") == "1,120.5"
+    expect tab.value("Value") == "1120.5"
     tab.type("Takes effect on", "2027-02-13")
     tab.type("Reason", "I misread the decree.")
     tab.click("Save")

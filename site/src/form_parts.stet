@@ -41,7 +41,7 @@ pub view AmountField(unit: Unit, edit amount: Draft<Amount>) {
 // Without this, a field that's filled from a saved 16 would show 16.000000.
 pub fn tidy(edit draft: Draft<Amount>) {
   if draft.value() is some(amount) {
-    editing.enter(edit draft, "{amount}", shown: amounts.digits(amount))
+    editing.enter(edit draft, "{amount}", shown: amounts.plain(amount))
   }
 }
 
