@@ -1,8 +1,11 @@
+import calls { Seen }
 import server/scenarios
 import server/scenarios { anonymous }
 import ./main { play }
+import ./people { invited }
 import ./state { Pair }
 import ./team { Team }
+import ./reviews
 
 with scenarios
 
@@ -40,5 +43,21 @@ test "the spreadsheet has each stretch, and who reviewed or reopened it" {
       "Ceiling,'=Payroll,2027-02-27,2027-03-01,3,9,11492.66,pesos,yes,to review,,,",
     ]
     expect anonymous().get("/stretches.csv").status() == 401
+  })
+}
+
+// The ' is what keeps a spreadsheet from making these 7, 100000 and a day in March or April.
+test "nothing that a person typed is left for a spreadsheet to turn into a number or a date" {
+  play(() => {
+    (team, typed) = (Team(), each("007", "1e5", "3-4"))
+    pair = Pair { rate: team.add_rate(typed), calculator: team.add_calculator(typed) }
+    team.enter(pair.rate, "2027-02-28", 17)
+    team.install(pair, "2027-02-28", 16)
+    seen = team.stretch_at(pair, "2027-02-28")
+    (analyst, _) = invited(typed, :analyst)
+    analyst.send(Server.reviews.mark(pair, Seen.of(seen), seen.first, seen.first, typed))
+
+    expect analyst.get("/stretches.csv").body.lines()[1].trim().replace("\"", "")
+      == "'{typed},'{typed},2027-02-28,2027-02-28,1,16,17,percent,yes,reviewed,'{typed},2027-03-01,'{typed}"
   })
 }
