@@ -24,14 +24,26 @@ pub fn add_route(edit router: backend.Router) {
   })
 }
 
-const headings: List<Text> = [
-  "Rate", "Calculator", "First day", "Last day", "Days", "Used", "Official", "Unit", "Wrong",
-  "Status", "Status set by", "Status set on", "Note",
+// Whatever people type goes in a column of words, which a spreadsheet won't convert.
+const columns: List<(Text, csv.ColumnFormat)> = [
+  ("Rate", :words),
+  ("Calculator", :words),
+  ("First day", :general),
+  ("Last day", :general),
+  ("Days", :general),
+  ("Used", :general),
+  ("Official", :general),
+  ("Unit", :words),
+  ("Wrong", :words),
+  ("Status", :words),
+  ("Status set by", :words),
+  ("Status set on", :general),
+  ("Note", :words),
 ]
 
 fn sheet(db: State, today: Date) -> csv.Writer {
-  var writer = csv.Writer.for_people(',', [:words, :words])
-  writer.write_row(headings)
+  var writer = csv.Writer.for_people(',', columns.map(column => column.1))
+  writer.write_row(columns.map(column => column.0))
   for line in lines(db, today) {
     writer.write_row(value_cells(line) + status_cells(db, line.stretch.standing))
   }
