@@ -1,9 +1,12 @@
 // Whatever has been saved has to be readable on a desktop and on a phone.
+import calls { Seen }
 import test_tabs { css }
 import server/scenarios
 import ./main { play }
+import ./official { OfficialValue }
+import ./reviews
 import ./state { Pair }
-import ./team { Team }
+import ./team { Team, date }
 
 with scenarios, test_tabs
 
@@ -16,5 +19,34 @@ test "on a phone, a stretch's two values don't run into each other" {
     tab = team.ana.open_tab("/stretches/{pair.rate}/{pair.calculator}/2027-01-01")
     tab.resize(390, 800)
     expect not tab.overflows_horizontally(css(".stats div"))
+  })
+}
+
+// Long text with no spaces is common enough, as in a system's name or a link to a decree.
+test "every screen has room for the longest values, names and notes" {
+  set_time_limit(2m)
+  play(() => {
+    (team, day) = (Team(), date("2027-01-01"))
+    pair = Pair {
+      rate: team.add_rate("R".repeat(80), :pesos, "D".repeat(500)),
+      calculator: team.add_calculator("C".repeat(80), "D".repeat(500)),
+    }
+
+    value = OfficialValue { from: day, value: 999_999_999_999.999999, source: "S".repeat(200) }
+    team.ana.send(Server.official.enter(pair.rate, Seen.of(:pesos), value))
+    team.install(pair, "{day}", 444_444_444_444.444444)
+    seen = Seen.of(team.stretch_at(pair, "{day}"))
+    team.ana.send(Server.reviews.mark(pair, seen, day, day, "N".repeat(1_000)))
+
+    tab = team.ana.open_tab("/")
+    tab.resize(each(390, 1_280), 800)
+    (rate, calculator) = (pair.rate, pair.calculator)
+    for address in [
+      "/", "/journal", "/rates", "/rates/{rate}", "/rates/{rate}/{calculator}", "/calculators",
+      "/calculators/{calculator}", "/stretches", "/stretches/{rate}/{calculator}/{day}",
+    ] {
+      tab.visit(address)
+      expect not tab.overflows_horizontally(css("html, hgroup, .stats div, .account"))
+    }
   })
 }
