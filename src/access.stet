@@ -62,6 +62,9 @@ pub fn entry(history: History, from: Date) -> Entry {
 
 // One that changes nothing is refused, so that its author doesn't take it for saved.
 pub fn correction(was: Entry, now: Entry) -> Revision {
-  if now == was { fail calls.invalid("This is the same as what's saved. Change it, or cancel.") }
+  if now == was {
+    fail calls.invalid("This is the same as what's saved. Change it, or cancel.")
+  }
+
   :correct(was, now)
 }

@@ -18,6 +18,8 @@ pub type InUse = using(Amount) | stopped
 pub data Installation { from: EntryDate, in_use: InUse, release: Source = "" }
 
 pub fn Installation.new(entry: Entry) -> Installation {
+  claim result.entry() == Entry { ..entry, announced: none }
+
   in_use: InUse = if entry.value is some(amount) { :using(amount) } else { :stopped }
   Installation { from: entry.from, in_use, release: entry.source }
 }

@@ -160,6 +160,11 @@ pub proof fn a_comparison_has_its_own_rows(db: State, pair: Pair, day: Day) {
 
 // Whether a value has ever been recorded for the rate, even one that has been withdrawn since.
 pub fn State.has_values(self, rate: RateId) -> Bool {
+  // The rule about units and `rates.update` both call this, so only this claim would notice a slip.
+  claim result
+    == (@official.row(rate) is not none
+      or any calculator: CalculatorId { @installed.row((rate, calculator)) is not none })
+
   @official.has(rate) or @installed.count_under(rate) > 0
 }
 

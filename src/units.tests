@@ -50,3 +50,13 @@ test "a value that was typed as a percentage isn't saved as pesos without a seco
     expect tab.texts(css("tbody strong")) == ["$16.00"]
   })
 }
+
+test "an installation fixes the unit too, even once it has been withdrawn" {
+  play(() => {
+    team = Team()
+    pair = add_unused_pair(team)
+    team.install(pair, "2027-01-01", 16)
+    if each(false, true) { team.uninstall(pair, "2027-01-01") }
+    expect set_unit(team, pair, :pesos) fails e and e.field == "unit"
+  })
+}
