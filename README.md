@@ -15,7 +15,7 @@ Sign in at http://127.0.0.1:8081, and invite an analyst and a developer from Peo
 **Of every mutation,** including any that's added later, for every day of every rate in every calculator (src/rules.stet):
 - A correction reopens each reviewed day whose official or installed value it changes. A day that keeps its values keeps its standing, unless that change reviews it or takes its review back.
 - Only an analyst's review closes a day, so putting an old value back doesn't. The day has to be over and waiting for one.
-- Only an analyst changes rates, official values or reviews, and only a developer changes calculators or installations.
+- Only an analyst changes rates, official values or reviews, only a developer changes calculators or installations, and only an admin sets someone else's name.
 - Each change to the register adds one journal entry, with its author and time. The entry names the only row that changed, and redoing it on the old row gives the new one. No entry is ever edited or removed.
 - The number that a reviewed or reopened day bears leads to the journal's review of that day, or to the taking back or the edit that reopened it (src/soundness.stet).
 - No installation is dated in the future, no official entry is saved without a value, a rate that has values keeps its unit, and no rate or calculator is removed.
@@ -31,8 +31,6 @@ Sign in at http://127.0.0.1:8081, and invite an analyst and a developer from Peo
 - A stretch's story, and its line's status, have the author and the note of the entry that gave it its standing.
 
 **Where the proofs stop.** They begin at a request's arguments and end at a query's result, or at the spreadsheet's cells. They take Stet's store and its sign-in at their word, including the caller's role, and say nothing of a call that panics. Rows that another release saved aren't covered by the proofs about changes, so a new release audits them, and doesn't start if a day bears a number that the journal doesn't account for.
-
-One rule is checked on every change and isn't proved: only an admin sets someone else's name.
 
 ## What's only tested
 - That "today" is Mexico City's, that a filter picks the right reports, and their order.

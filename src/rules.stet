@@ -13,10 +13,11 @@ pub State is saved_state.Stored {
 
     // ## Who may change what
     only_own_name = names.all_changes(before.names, (member_id, _, _) => member_id == tx.user_id)
-    tx.guard_rule(
+    kept_names = tx.keeps_rule(
       "only an admin can set someone else's name",
       only_own_name or tx.role >= Role.admin.rank(),
     )
+    proved require kept_names
 
     is_analyst = tx.role == Role.analyst.rank()
     same_official = rates.all_changes(before.rates, (_, _, _) => false)
