@@ -32,13 +32,15 @@ Sign in at http://127.0.0.1:8081, and invite an analyst and a developer from Peo
 
 **Where the proofs stop.** They begin at a request's arguments and end at a query's result, or at the spreadsheet's cells. They take Stet's store and its sign-in at their word, including the caller's role, and say nothing of a call that panics. Rows that another release saved aren't covered by the proofs about changes, so a new release audits them, and doesn't start if a day bears a number that the journal doesn't account for.
 
+One rule is checked on every change and isn't proved: the name of someone who is in the journal is never changed or erased.
+
 ## What's only tested
 - That "today" is Mexico City's, that a filter picks the right reports, and their order.
 - Printing an amount, and putting the spreadsheet's cells in the file under the right headings.
 - The counts in a preview, the journal's wording, and its pages.
 - That a rate's or a calculator's details are saved as they were typed, and that no two share a name.
 - What happens in a race, after a lost reply and after a restart.
-- That visitors see nothing, that only admins see email addresses, and that an admin can't change the name on someone's changes. No table is private, since everyone who is invited may read the whole register.
+- That visitors see nothing, and that only admins see email addresses. No table is private, since everyone who is invited may read the whole register.
 - Everything on the screens: the forms, figures, lists and drawings.
 - Size. test/large_register.py gives the built server 120 uses of a rate, with 20 values each, and then reviews and corrects them. The overview sends all of the histories to the page, so it would need paging at many times that.
 

@@ -88,6 +88,15 @@ pub State is saved_state.Stored {
     kept_authors = tx.keeps_rule("a change is recorded under its author's name", is_signed)
     proved require kept_authors
 
+    // An entry is shown under the name that its author has now.
+    keeps_names = names.all_changes(before.names, (member_id, was, now) => {
+      was is none
+        or was == now
+        or not before.journal.all().any(row => row.value().author_id == member_id)
+    })
+
+    tx.guard_rule("an author's name is never changed or erased", keeps_names)
+
     is_numbered = journal.all_changes(before.journal, (number, _, entry) => {
       number == change and entry?.at == tx.now
     })

@@ -192,6 +192,19 @@ test "a change is recorded under its author's name" {
     == "a change is recorded under its author's name"
 }
 
+test "an author's name is never changed or erased" {
+  var before = register()
+  for id in ["ann", "bo"] { before.names.put(id, "Someone") }
+
+  // Only Ann has made any changes.
+  (id, role) = each(("ann", Role.analyst), ("ann", :admin), ("bo", :admin))
+  var after = copy before, tx = saved_state.fake_tx("ann", noon, role.rank())
+  if each(true, false) { after.names.put(id, "Someone else") } else { after.names.remove(id) }
+  saved_state.run_rules(before, after, edit tx)
+  expected: Text? = if id == "ann" { "an author's name is never changed or erased" } else { none }
+  expect tx.broken_rule.map(error => "{error.text()}") == expected
+}
+
 test "an entry has its change's number and time" {
   rule = "an entry has its change's number and time"
   expect spoiled_review(entry => { entry.at = noon - 1h }) == rule
