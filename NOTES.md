@@ -5,10 +5,13 @@ Each has been decided as below, and the owner may want otherwise.
 
 1. **What if a correction makes a reviewed day right?** The spec reopens *any* reviewed day whose official value changes. So the day stays on the list, as reopened and "no longer wrong", until an analyst looks again: the work may have been redone with the value that was later corrected. It isn't counted as a wrong day.
 2. **What if a developer corrects what was installed on a reviewed day?** The spec only speaks of official values. That day is reopened too, since its review was of a value that the calculator didn't use.
-3. **Is a day wrong if it has no official value, or no installed one?** No, since there's nothing to compare. A calculator that used a rate before its first official value is pointed out instead, on the screen that compares the two.
+3. **Is a day wrong if it has no official value, or no installed one?** No, since there's nothing to compare. A calculator that used a rate before its first official value is pointed out instead, on the screen that compares the two. The overview only does that for today, so it can say that every wrong day has been reviewed while past days are unchecked.
 4. **Can today be reviewed?** No. A calculator that's still wrong can do more wrong work before midnight.
 5. **May an admin do an analyst's or a developer's work?** No. Otherwise a developer who runs the server could edit official values under their own name. An admin does choose who the analysts are, so has to be trusted.
 6. **Which language?** The spec is in English, and so is the app. Amounts are in Mexican pesos, and days are Mexico City's.
+7. **May a developer clear wrong days that no analyst has seen?** Yes. If they backdate, correct or withdraw an installation, unreviewed days that stop being wrong leave the list, and only the journal shows it. A new entry needs no reason, even if it's backdated. Such days could instead stay listed until an analyst agrees.
+8. **May two people have the same name?** Yes, and the journal can't tell them apart. Nor does it record who was given which role. So an admin could invite themselves as a second “Ana”, and review days under that name. Names could instead be unique, with roles in the journal.
+9. **May a developer's entry fix a rate's unit?** Yes. Any installation does, even one that's withdrawn or says that the calculator stopped. An analyst who chose the wrong unit then has to rename the rate and add another.
 
 ## Rules that must always hold
 Who may do what:
@@ -29,7 +32,7 @@ Who may do what:
 - A reopened day stays open until an analyst reviews it again, even if the old value is put back.
 - An analyst only signs for what they saw: days that are over, with the values that were on their screen.
 - Nobody records an installation for a day that hasn't come.
-- Every change to a value or a review is in the journal, under the name of whoever made it. The journal is never edited.
+- Every change to a value or a review is in the journal, under the name of whoever made it. The journal is never edited, and nor is an author's name.
 - A rate's unit can't change once a value has been recorded for it, and a value is only saved in the unit that was on its author's screen.
 
 ## Other rules that a user would notice

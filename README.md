@@ -22,6 +22,7 @@ Sign in at http://127.0.0.1:8081, and invite an analyst and a developer from Peo
 
 **Of the requests that edit values or review days** (src/official.stet, installed.stet and reviews.stet):
 - Each is accepted exactly when NOTES.md allows it, so a fair one isn't refused, and one from a screen that's out of date is.
+- A new value is only accepted in the unit that was on its author's screen.
 - What's saved is the entry and the note that were sent. An entry's value holds from its day until the next entry, and a withdrawn one's days go back to the value before it (src/history.stet).
 - The days that an analyst marks are then reviewed, with the values that were on their screen.
 
@@ -41,7 +42,7 @@ One rule is checked on every change and isn't proved: the name of someone who is
 - That a rate's or a calculator's details are saved as they were typed, and that no two share a name.
 - What happens in a race, after a lost reply and after a restart.
 - That visitors see nothing, and that only admins see email addresses. No table is private, since everyone who is invited may read the whole register.
-- Everything on the screens: the forms, figures, lists and drawings.
+- Everything on the screens: the forms, figures, lists and drawings, and that long values fit.
 - Size. test/large_register.py gives the built server 120 uses of a rate, with 20 values each, and then reviews and corrects them. The overview sends all of the histories to the page, so it would need paging at many times that.
 
 src/agreement.tests sends the server random edits, reviews and take-backs, from each of four people and across restarts and midnights. After each, the reports and the spreadsheet have to match src/model.tests, which keeps the register a day at a time and shares no logic with the server.
