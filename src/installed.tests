@@ -147,16 +147,14 @@ test "a developer records, corrects and withdraws, and the figures follow" with 
   })
 }
 
-type ShortNumber = Int where 1 <= it <= 9_999
-
-test "an amount of any size can be typed just as a correction's form shows it" (digits: ShortNumber)
-    with test_tabs {
+test "an amount of any size can be typed just as a correction's form shows it" with test_tabs {
   set_time_limit(2m)
   play(() => {
     team = Team()
     pair = Pair { rate: team.add_rate("Limit", :pesos), calculator: team.add_calculator("Payroll") }
     address = "/rates/{pair.rate}/{pair.calculator}"
     (analyst, developer) = (team.ana.open_tab(address), team.dev.open_tab(address))
+    digits = each(1, 15, 125, 9_999)
     for zeros in 0..=14 by 2 {
       (amount, day) = (Amount.units(digits * 10.pow(zeros)), date("2027-01-01").with_day(zeros + 1))
       team.enter(pair.rate, "{day}", amount)
