@@ -89,13 +89,13 @@ pub State is saved_state.Stored {
     proved require kept_authors
 
     // An entry is shown under the name that its author has now.
-    keeps_names = names.all_changes(before.names, (member_id, was, now) => {
+    spares_authors = names.all_changes(before.names, (member_id, was, now) => {
       was is none
         or was == now
         or not before.journal.all().any(row => row.value().author_id == member_id)
     })
 
-    tx.guard_rule("an author's name is never changed or erased", keeps_names)
+    tx.guard_rule("an author's name is never changed or erased", spares_authors)
 
     is_numbered = journal.all_changes(before.journal, (number, _, entry) => {
       number == change and entry?.at == tx.now
