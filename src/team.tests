@@ -1,7 +1,7 @@
 // What the scenes share. A scene starts on 1 March 2027, at about 03:00 in Mexico City.
 import calls { Edit, Seen }
 import time { Date }
-import server/scenarios { TestClient }
+import server/scenarios { TestClient, move_clock }
 import ../share/amounts { Amount, Unit }
 import ../share/days
 import ./calculators { CalculatorDetails }
@@ -91,6 +91,19 @@ pub fn Team.add_late_pair(self) -> Pair {
   pair = @add_pair()
   @enter(pair.rate, "2027-01-01", 17, announced: "2027-01-13")
   @install(pair, "2027-01-21", 17)
+  pair
+}
+
+// IVA is 15% from 1 January 2027 and 16% from 1 February. Counter caught up on the 21st, so it was
+// wrong for 20 days. All of that was recorded yesterday.
+pub fn Team.add_counter(self) -> Pair {
+  move_clock(-24h)
+  pair = Pair { rate: @add_rate("IVA"), calculator: @add_calculator("Counter") }
+  @enter(pair.rate, "2027-01-01", 15)
+  @enter(pair.rate, "2027-02-01", 16)
+  @install(pair, "2027-01-01", 15)
+  @install(pair, "2027-02-21", 16)
+  move_clock(24h)
   pair
 }
 
