@@ -131,6 +131,10 @@ pub State is saved_state.Stored {
       proved require if before.is_sound() {
         only_a_review_closes_a_day(before, after, is_analyst, today.day_number())
       }
+
+      proved require if before.is_sound() and not is_analyst {
+        waiting_days_keep_waiting(before, after, today)
+      }
     }
   }
 
@@ -235,6 +239,20 @@ spec fn only_a_review_closes_a_day(
             and number == before.next_change()
             and day < today
             and before.comparison(pair).is_open_on(day)))
+    }
+  }
+}
+
+// A past day that's waiting for review still is. The one exception is a day that was only listed
+// for being wrong, and whose installed value had already been set or changed today.
+spec fn waiting_days_keep_waiting(before: State, after: State, today: Date) -> Bool {
+  every pair: Pair, day: DayNumber {
+    was = before.comparison(pair)
+    if first_day <= day < today.day_number() and was.is_open_on(day) {
+      after.comparison(pair).is_open_on(day)
+        or (was.on(day).standing is :unreviewed
+          and before.journal.row(was.installed.last_changed.on(day)) is some(entry)
+          and office.today(entry.at) == today)
     }
   }
 }

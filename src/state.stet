@@ -8,7 +8,7 @@ import server/members
 import server/saved_state
 import server/store
 import ../share/amounts { Unit }
-import ./comparison { Comparison, Standing }
+import ./comparison { Comparison, first_day, Standing }
 import ./history
 import ./history { ChangeNumber, History, Revision }
 import ./office
