@@ -14,7 +14,7 @@ import ./official { OfficialValue }
 import ./people { invited }
 import ./previews { Effect, NewValue, Proposal }
 import ./reports { Stretch }
-import ./state { CalculatorId, Pair, RateId }
+import ./state { CalculatorId, Note, Pair, RateId }
 import ./team { Team }
 import ./reviews
 
@@ -27,7 +27,7 @@ test "the server agrees with a register that's kept a day at a time" (seed: u64)
     var rng = random.new(seed), register = Model(office.rates.size + office.calculators.size)
     var behind = copy register
     for step in 0..step_count {
-      if rng.chance(0.03) and register.today < model.day_count - 1 {
+      if rng.chance(0.05) and register.today < model.day_count - 1 {
         wait(24h)
         register.today += 1
       }
@@ -39,9 +39,9 @@ test "the server agrees with a register that's kept a day at a time" (seed: u64)
 
       if rng.chance(0.2) { behind = copy register }
       request = draw_request(edit rng, if rng.chance(0.2) { behind } else { register })
-      (person, note) = (draw_person(edit rng, request), "Step {step}")
+      (person, note) = (draw_person(edit rng, request), draw_note(edit rng, request, step))
       (before, promised) = (copy register, office.preview(request))
-      is_accepted = register.accepts(person, request)
+      is_accepted = register.accepts(person, request, note)
       expect office.accepts(person, request, note) == is_accepted
 
       if is_accepted { register.apply(person, request, note) }
@@ -84,6 +84,15 @@ fn draw_request(edit rng: Rng, shown: Model) -> Request {
 fn draw_person(edit rng: Rng, request: Request) -> Person {
   if rng.chance(0.1) { return Person.all[rng.below(Person.all.size)] }
   if request is :revise(:installed(_), _, _) { :dev } else if rng.chance(0.5) { :ana } else { :bo }
+}
+
+// A new official value has no note, and a new installation may have none.
+fn draw_note(edit rng: Rng, request: Request, step: Int) -> Text {
+  match request {
+    :revise(:official(_), none, _) => ""
+    :revise(:installed(_), none, _) if rng.chance(0.5) => ""
+    else => "Step {step}"
+  }
 }
 
 // ## The server's side
@@ -148,7 +157,8 @@ fn revise_installed(
   note: Text,
 ) -> scenarios.Reply {
   match (removes.map(installation), adds.map(installation)) {
-    (none, some(now)) => client.post_call(Server.installed.record(pair, Seen.of(:percent), now))
+    (none, some(now)) =>
+      client.post_call(Server.installed.record(pair, Seen.of(:percent), now, Note.of(note)))
     (some(was), some(now)) =>
       client.post_call(Server.installed.correct(pair, was.from, Edit.of(was, now), note))
     (some(was), none) => client.post_call(Server.installed.withdraw(pair, Seen.of(was), note))
@@ -211,6 +221,7 @@ fn stretch(row: Row) -> Stretch {
     is_wrong: row.cell.is_wrong(),
     standing: match row.cell.mark {
       :unreviewed => :unreviewed
+      :held(by) => :held(by.number)
       :reviewed(by) => :reviewed(by.number)
       :corrected(by) | :taken_back(by) => :reopened(by.number)
     },
@@ -222,6 +233,7 @@ fn sheet_line(row: Row) -> Text {
   values = [cell.installed, cell.official].map(value => value.map(it => "{it}") else "").join(",")
   status = match cell.mark {
     :unreviewed => "to review,,,"
+    :held(by) => "to review,{by.author.name},{date_of(by.day)},{by.note}"
     :reviewed(by) => "reviewed,{by.author.name},{date_of(by.day)},{by.note}"
     :corrected(by) | :taken_back(by) => "reopened,{by.author.name},{date_of(by.day)},{by.note}"
   }

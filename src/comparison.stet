@@ -6,21 +6,28 @@ import ./history { ChangeNumber, History }
 import ./timeline
 import ./timeline { Day, Run, Timeline }
 
-// Each number is that of the change which reviewed the day, or reopened it.
-pub type Standing = unreviewed | reviewed(ChangeNumber) | reopened(ChangeNumber)
+// Each number is that of the change which reviewed the day, reopened it or held it (holds.stet).
+pub type Standing =
+  | unreviewed
+  | reviewed(ChangeNumber)
+  | reopened(ChangeNumber)
+  | held(ChangeNumber)
 
-// `marks` has what analysts last said of each day, which a correction may since have overtaken.
+// `marks` has each day's hold, or what analysts last said of it, which a correction may since have
+// overtaken.
 pub data Comparison { official: History, installed: History, marks: Timeline<Standing> }
 
 // All that's known about one day.
 pub data Finding { official: Amount?, installed: Amount?, standing: Standing }
 
-pub fn Finding.is_wrong(self) -> Bool {
-  @official is not none and @installed is not none and @official != @installed
+pub fn Finding.is_wrong(self) -> Bool { are_at_odds(@official, @installed) }
+
+fn are_at_odds(official: Amount?, installed: Amount?) -> Bool {
+  official is not none and installed is not none and official != installed
 }
 
 // A day that has been reviewed stays in the list even if a correction makes it right, since the
-// work may have been redone with the value that was corrected.
+// work may have been redone with the value that was corrected. So does a day that's held.
 pub fn Finding.is_listed(self) -> Bool { @is_wrong() or @standing is not :unreviewed }
 
 pub fn Finding.needs_review(self) -> Bool { @is_listed() and @standing is not :reviewed(_) }
@@ -57,10 +64,18 @@ pub fn Comparison.findings(self) -> Timeline<Finding> {
   })
 }
 
+pub fn Comparison.wrong_days(self) -> Timeline<Bool> {
+  claim every day: Day { result.on(day) == @differs_on(day) }
+
+  timeline.combine(@official.entries, @installed.entries, (official, installed) => {
+    are_at_odds(official?.value, installed?.value)
+  })
+}
+
 // January 1, 1970. No entry can be dated before it.
 pub const first_day = 0
 
-// The stretches up to today that are wrong or have been reviewed, oldest first.
+// The stretches up to today that are wrong, held or have been reviewed, oldest first.
 pub fn Comparison.stretches(self, today: Day) -> List<Run<Finding>> {
   // No wrong day is missed.
   claim every day in first_day..=today {
@@ -69,7 +84,7 @@ pub fn Comparison.stretches(self, today: Day) -> List<Run<Finding>> {
     }
   }
 
-  // Nor is one that has been reviewed or reopened.
+  // Nor is one that has been held, reviewed or reopened.
   claim every day in first_day..=today {
     if @on(day).standing is not :unreviewed {
       any stretch in result { stretch.first <= day <= stretch.last }
@@ -83,7 +98,7 @@ pub fn Comparison.stretches(self, today: Day) -> List<Run<Finding>> {
     }
   }
 
-  // A right day is only listed if it was once reviewed.
+  // A right day is only listed if it's held or was once reviewed.
   claim every stretch in result {
     every day in stretch.first..=stretch.last {
       @differs_on(day) or @marks.on(day) is not :unreviewed
@@ -141,7 +156,7 @@ pub fn Comparison.allows(
     marks.on(day) == @marks.on(day) or match marks.on(day) {
       :reviewed(by) => by == change and first_day <= day < today and @is_open_on(day)
       :reopened(by) => by == change and @on(day).standing is :reviewed(_)
-      :unreviewed => false
+      :unreviewed | :held(_) => false
     }
   }
 
@@ -162,7 +177,7 @@ fn Finding.next_mark(self, change: ChangeNumber, is_over: Bool) -> Standing? {
 pub spec fn Comparison.is_open_on(self, day: Day) -> Bool {
   match @on(day).standing {
     :unreviewed => @differs_on(day)
-    :reopened(_) => true
+    :reopened(_) | :held(_) => true
     :reviewed(_) => false
   }
 }
@@ -195,10 +210,10 @@ pub proof fn corrections_reopen_the_days_that_they_change(
   claim if is_changed and was.standing is :reviewed(_) { now.standing == :reopened(change) }
   claim if not is_changed { now == was }
   claim if was.standing is :reopened(_) { now.needs_review() }
-  claim if was.standing is :unreviewed { now.standing is :unreviewed }
+  claim if was.standing is :unreviewed | :held(_) { now.standing == was.standing }
 }
 
-// A review closes the days that it covers, including those that had been reopened.
+// A review closes the days that it covers, including those that had been held or reopened.
 pub proof fn a_review_closes_its_days(comparison: Comparison, change: ChangeNumber, day: Day) {
   require comparison.official.last_changed.on(day) < change
   require comparison.installed.last_changed.on(day) < change

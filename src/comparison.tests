@@ -97,6 +97,7 @@ table status_of(standing: Standing) -> Status {
   :unreviewed  => :unreviewed
   :reviewed(_) => :reviewed
   :reopened(_) => :reopened
+  :held(_)     => panic("only the register holds days")
 }
 
 test "the stretches match a model that goes day by day" (changes: List<Change>) {

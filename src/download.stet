@@ -65,7 +65,7 @@ spec fn Line.is_true_of(self, db: State, today: Date) -> Bool {
 fn lines(db: State, today: Date) -> List<Line> {
   claim every line in result { line.is_true_of(db, today) }
 
-  // Each day that's wrong or was reviewed is on a line, and no day is on two.
+  // Each day that's wrong, held or was reviewed is on a line, and no day is on two.
   claim every pair: Pair {
     every day in first_day..=today.day_number() {
       if db.is_sound() and db.comparison(pair).is_listed_on(day) {
@@ -154,9 +154,9 @@ fn number(amount: Amount?) -> Text { amount.map(it => amounts.plain(it)) else ""
 
 fn status_cells(db: State, standing: Standing) -> List<Text> {
   claim result.size == 4
-  claim (result[0] == "to review") == (standing is :unreviewed)
+  claim (result[0] == "to review") == (standing is :unreviewed | :held(_))
   claim (result[0] == "reviewed") == (standing is :reviewed(_))
-  claim if standing is :reviewed(by) | :reopened(by) {
+  claim if standing is :reviewed(by) | :reopened(by) | :held(by) {
     db.journal.row(by) is some(entry)
       and result[1] == (db.names.row(entry.author_id) else "")
       and Date.parse(result[2]) == office.today(entry.at)
@@ -165,6 +165,7 @@ fn status_cells(db: State, standing: Standing) -> List<Text> {
 
   (status, change_number) = match standing {
     :unreviewed => return ["to review", "", "", ""]
+    :held(by) => ("to review", by)
     :reviewed(by) => ("reviewed", by)
     :reopened(by) => ("reopened", by)
   }

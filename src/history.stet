@@ -50,6 +50,12 @@ pub fn History.values(self) -> Timeline<Amount?> {
   @entries.map(entry => entry?.value)
 }
 
+pub fn History.differences(self, other: History) -> Timeline<Bool> {
+  claim every day: Day { result.on(day) == (@value_on(day) != other.value_on(day)) }
+
+  timeline.combine(@entries, other.entries, (a, b) => a?.value != b?.value)
+}
+
 pub fn History.entry_from(self, from: Date) -> Entry? {
   claim if result is some(entry) {
     entry.from == from and @value_on(from.day_number()) == entry.value

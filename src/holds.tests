@@ -1,9 +1,26 @@
 // A developer's edit can't take wrong days off the list before an analyst has seen them.
+import calls { Seen }
+import tasks
+import test_tabs { css }
 import server/scenarios
+import server/scenarios { kill, start, wait }
+import ./installed { Installation }
 import ./main { play }
-import ./team { Team }
+import ./team { Team, date }
+import ./reviews
+import ./reports
 
 with scenarios
+
+// Its wrong days, and its days to review.
+fn totals(team: Team, pair: Pair) -> List<Text> {
+  tab = team.ana.open_tab("/rates/{pair.rate}/{pair.calculator}")
+  tab.texts(css(".stats div:nth-child(n + 3) dd"))
+}
+
+fn sheet_lines(team: Team) -> List<Text> {
+  team.ana.get("/stretches.csv").body.lines()[1..].map(line => line.trim().replace("\"", ""))
+}
 
 test "a backdated installation leaves the wrong days on the list" {
   play(() => {
@@ -11,5 +28,156 @@ test "a backdated installation leaves the wrong days on the list" {
     pair = team.add_counter()
     team.move(pair, "2027-02-21", "2027-02-01")
     expect team.stretches(pair) == ["1 – 20 Feb 2027: 16% for 16%, held"]
+  })
+}
+
+test "a recording that holds days needs a reason, and they wait for an analyst" with test_tabs {
+  play(() => {
+    team = Team()
+    pair = team.add_counter()
+    before = team.dev.send(Server.reports.one(pair))
+    tab = team.dev.open_tab("/rates/{pair.rate}/{pair.calculator}?record=true")
+    tab.type("Value", "16")
+    tab.type("From", "2027-02-01")
+    tab.type("Reason", each("", "  "))
+    tab.click("Save")
+    expect tab.texts(css(".field-error"))
+      == ["This holds wrong days for review, so it needs a reason."]
+    expect team.dev.send(Server.reports.one(pair)) == before
+
+    tab.type("Reason", "Release 4.2")
+    tab.click("Save")
+    for _ in 0..2 {
+      expect tab.texts(css(".stretches tbody tr"))
+        == ["1 – 20 Feb 2027 20 16% 16% To review No longer wrong"]
+      expect totals(team, pair) == ["0", "20"]
+      expect sheet_lines(team) == [
+        "IVA,Counter,2027-02-01,2027-02-20,20,16,16,percent,no,to review,dev,2027-03-01,Release 4.2",
+      ]
+      kill()
+      start([])
+      tab.reload()
+    }
+
+    tab.click("1 – 20 Feb 2027")
+    expect tab.has_text(css(".account"), "they're held until an analyst does")
+    expect tab.texts(css(".deed, blockquote"))
+      == ["dev recorded that it used 16% from 1 Feb 2027.", "Release 4.2"]
+
+    team.review(pair, "2027-02-01", "2027-02-10")
+    expect totals(team, pair) == ["0", "10"]
+    expect team.ana.open_tab("/").texts(css(".review-queue li"))
+      == ["11 – 20 Feb 2027 IVA in Counter, 10 days To review No longer wrong"]
+  })
+}
+
+test "a typo can be put right on the same day, but that doesn't release a held day" with test_tabs {
+  play(() => {
+    team = Team()
+    pair = team.add_counter()
+    team.reinstall(pair, "2027-01-01", 14, reason: "The first edit.")
+    team.reinstall(pair, "2027-01-01", 16)
+    expect team.stretches(pair)
+      == ["1 – 31 Jan 2027: 16% for 15%, unreviewed", "1 – 20 Feb 2027: 16% for 16%, held"]
+    expect totals(team, pair) == ["31", "51"]
+
+    team.reinstall(pair, "2027-01-01", 15)
+    expect totals(team, pair) == ["20", "20"]
+    expect sheet_lines(team) == [
+      "IVA,Counter,2027-02-01,2027-02-20,20,15,16,percent,yes,to review,dev,2027-03-01,The first edit.",
+    ]
+  })
+}
+
+test "a withdrawal holds the wrong days, and an analyst's correction doesn't release them"
+    with test_tabs {
+  play(() => {
+    team = Team()
+    pair = team.add_counter()
+    team.uninstall(pair, "2027-01-01")
+    expect team.ana.open_tab("/stretches").texts(css("tbody tr"))
+      == ["1 – 20 Feb 2027 20 IVA Counter None 16% To review No longer wrong"]
+
+    team.postpone(pair.rate, "2027-02-01", "2027-02-21")
+    expect team.stretches(pair) == ["1 – 20 Feb 2027: none for 15%, held"]
+
+    // They stay even when the calculator has no entries left.
+    team.uninstall(pair, "2027-02-21")
+    expect team.ana.open_tab("/").texts(css(".stats div"))[1] == "Days to review 20 in 1 stretch"
+  })
+}
+
+test "a history that's typed in on one day holds nothing, until midnight in Mexico City" {
+  play(() => {
+    team = Team()
+    pair = Pair { ..team.add_counter(), calculator: team.add_calculator("Payroll") }
+    team.install(pair, "2027-01-01", 15)
+    wait(20h)  // It's already 2 March in UTC.
+    if each(true, false) {
+      team.install(pair, "2027-02-01", 16)
+      expect team.stretches(pair).is_empty()
+    } else {
+      wait(1h)
+      expect team.install(pair, "2027-02-01", 16) fails e and e.field == "reason"
+      team.install(pair, "2027-02-01", 16, reason: "I missed one.")
+      expect team.stretches(pair) == ["1 Feb – 1 Mar 2027: 16% for 16%, held"]
+    }
+  })
+}
+
+test "an analyst's correction takes the unreviewed days that it makes right off the list" {
+  play(() => {
+    team = Team()
+    pair = team.add_counter()
+    team.postpone(pair.rate, "2027-02-01", "2027-02-21")
+    expect team.stretches(pair).is_empty()
+  })
+}
+
+test "an edit that leaves a day's value as it was doesn't open the exception" {
+  play(() => {
+    team = Team()
+    pair = team.add_counter()
+    team.install(pair, "2027-02-01", 15)
+    team.reinstall(pair, "2027-02-01", 16)
+    expect team.stretches(pair) == ["1 – 20 Feb 2027: 16% for 16%, held"]
+  })
+}
+
+test "once a held day has been reviewed, it's reopened like any other" {
+  play(() => {
+    team = Team()
+    pair = team.add_counter()
+    team.install(pair, "2027-02-01", 16, reason: "Release 4.2")
+    expect team.take_back(pair, "2027-02-01") fails e and e.message.contains("aren't marked")
+    team.review(pair, "2027-02-01", "2027-02-20")
+    wait(24h)
+    team.install(pair, "2027-02-11", 15)
+    expect team.stretches(pair)
+      == ["1 – 10 Feb 2027: 16% for 16%, reviewed", "11 – 20 Feb 2027: 15% for 16%, reopened"]
+  })
+}
+
+test "when a review races a backdated installation, the days are still waiting afterwards" {
+  set_time_limit(2m)
+  play(() => {
+    simulate(only: [], () => {
+      team = Team()
+      pair = team.add_counter()
+      seen = team.stretch_at(pair, "2027-02-01")
+      marking = Server.reviews.mark(pair, Seen.of(seen), seen.first, seen.last, "Checked.")
+      backdated = Installation { from: date("2027-02-01"), in_use: :using(16) }
+      recording = Server.installed.record(pair, Seen.of(:percent), backdated, some("Release 4.2"))
+      replies = tasks.map_index(2, i => match i {
+        0 => team.ana.post_call(marking)
+        else => team.dev.post_call(recording)
+      })
+
+      was_reviewed = replies[0].status() == 200
+      expect (was_reviewed or replies[0].contains("changed_elsewhere"))
+        and replies[1].status() == 200
+      expect team.stretches(pair)
+        == ["1 – 20 Feb 2027: 16% for 16%, {if was_reviewed { "reopened" } else { "held" }}"]
+    })
   })
 }

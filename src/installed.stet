@@ -11,6 +11,7 @@ import ./journal
 import ./office
 import ./roles { Role }
 import ./state { Note, Pair, State }
+import ./timeline { Day }
 
 // This isn't an optional, so that a field which is left blank can't mean "stopped".
 pub type InUse = using(Amount) | stopped
@@ -38,15 +39,18 @@ export mutation record(
   pair: Pair,
   unit: Seen<Unit>,
   installation: Installation,
+  reason: Note?,
 ) {
+  spec revision = Revision.add(installation.entry())
   claim succeeds
-    == (may_save(old db, old tx, pair, :add(installation.entry()))
-      and (old db).measures_in(pair.rate, unit.value))
-  claim if succeeds { has_saved(db, old db, pair, :add(installation.entry()), "") }
+    == (may_save(old db, old tx, pair, revision)
+      and (old db).measures_in(pair.rate, unit.value)
+      and (reason is not none or not holds_days(old db, old tx, pair, revision)))
+  claim if succeeds { has_saved(db, old db, pair, revision, reason else "") }
 
   access.permit(tx.role, :edit_installed)
   unit.check_unchanged(access.rate(db, pair.rate).unit)
-  save(edit db, tx, pair, :add(installation.entry()))
+  save(edit db, tx, pair, :add(installation.entry()), reason)
 }
 
 export mutation correct(
@@ -73,7 +77,7 @@ export mutation correct(
   access.permit(tx.role, :edit_installed)
   was = access.entry(access.comparison(db, pair).installed, was_from)
   installation = change.over(Installation(was))
-  save(edit db, tx, pair, access.correction(was, installation.entry()), reason: reason)
+  save(edit db, tx, pair, access.correction(was, installation.entry()), reason)
   installation
 }
 
@@ -94,15 +98,20 @@ export mutation withdraw(
   access.permit(tx.role, :edit_installed)
   was = access.entry(access.comparison(db, pair).installed, seen.value.from)
   seen.check_unchanged(Installation(was))
-  save(edit db, tx, pair, :withdraw(was), reason: reason)
+  save(edit db, tx, pair, :withdraw(was), reason)
 }
 
-// All that it takes for an edit to be accepted.
+// All that it takes for an edit that has a reason to be accepted.
 spec fn may_save(db: State, tx: Tx, pair: Pair, revision: Revision) -> Bool {
   tx.role == Role.developer.rank()
     and db.knows(pair)
     and db.comparison(pair).installed.fits(revision)
     and if revision.added() is some(entry) { entry.from <= office.today(tx.now) }
+}
+
+spec fn holds_days(db: State, tx: Tx, pair: Pair, revision: Revision) -> Bool {
+  revised = db.comparison(pair).installed.revised(revision, db.next_change())
+  any day: Day { db.would_hold(pair, revised, office.today(tx.now), day) }
 }
 
 spec fn has_saved(db: State, before: State, pair: Pair, revision: Revision, reason: Str) -> Bool {
@@ -111,29 +120,39 @@ spec fn has_saved(db: State, before: State, pair: Pair, revision: Revision, reas
     and journal.has_recorded(db, before, :installed(pair), :installed(revision), reason)
 }
 
-fn save(edit db: State, tx: Tx, pair: Pair, revision: Revision, reason: Str = "") {
-  before = access.comparison(db, pair).installed
-  if before.clash_with(revision) is some(day) {
+fn save(edit db: State, tx: Tx, pair: Pair, revision: Revision, reason: Note?) {
+  (before, today) = (access.comparison(db, pair), office.today(tx.now))
+  if before.installed.clash_with(revision) is some(day) {
     fail calls.invalid(
       "There's already an installation on {days.show(day)}. Correct that one instead.",
       field: "from",
     )
   }
 
-  if revision.added()?.from is some(day) and day > office.today(tx.now) {
+  if revision.added()?.from is some(day) and day > today {
     fail calls.invalid(
       "That day hasn't come. Record it once it has really happened.",
       field: "from",
     )
   }
 
-  db.installed.put(pair.ids(), before.revised(revision, db.next_change()))
+  revised = before.installed.revised(revision, db.next_change())
+  marks = db.marks_with_holds(pair, revised, today)
+  if not marks.agrees_with(before.marks) {
+    if reason is none {
+      fail calls.invalid("This holds wrong days for review, so it needs a reason.", field: "reason")
+    }
+
+    db.marks.put(pair.ids(), marks)
+  }
+
+  db.installed.put(pair.ids(), revised)
   journal.record(
     edit db,
     tx,
     :installed(revision),
     rate: pair.rate,
     calculator: pair.calculator,
-    note: reason,
+    note: reason else "",
   )
 }

@@ -54,7 +54,7 @@ test "a day isn't wrong before there's an official value, or once the calculator
     team.install(pair, "2025-06-01", 15)
     team.enter(pair.rate, "2027-01-01", 17)
     stop = Installation { from: date("2027-01-04"), in_use: :stopped }
-    team.dev.send(Server.installed.record(pair, Seen.of(:percent), stop))
+    team.dev.send(Server.installed.record(pair, Seen.of(:percent), stop, none))
     expect team.stretches(pair) == ["1 – 3 Jan 2027: 16% for 17%, unreviewed"]
   })
 }

@@ -30,7 +30,12 @@ pub type Person = ana | bo | dev | vera
 
 pub data Signature { number: Int, author: Person, day: Int, note: Text }
 
-pub type Mark = unreviewed | reviewed(Signature) | corrected(Signature) | taken_back(Signature)
+pub type Mark =
+  | unreviewed
+  | held(Signature)
+  | reviewed(Signature)
+  | corrected(Signature)
+  | taken_back(Signature)
 
 pub data Cell { official: u8?, installed: u8?, mark: Mark }
 
@@ -51,6 +56,7 @@ pub type Model {
   pub readonly changes: Int,
   entries: Map<(Book, Int), Entry> = Map(),
   marks: Map<(Use, Int), Mark> = Map(),
+  installed_value_set_on: Map<(Use, Int), Int> = Map(),
 }
 
 pub fn Model.new(changes: Int) -> Model { Model { changes } }
@@ -88,7 +94,7 @@ pub fn Model.rows(self) -> List<Row> {
   rows
 }
 
-pub fn Model.accepts(self, person: Person, request: Request) -> Bool {
+pub fn Model.accepts(self, person: Person, request: Request, note: Str) -> Bool {
   is_analyst = person is :ana | :bo
   match request {
     :revise(book, removes, adds) => {
@@ -98,6 +104,7 @@ pub fn Model.accepts(self, person: Person, request: Request) -> Bool {
         and is_there
         and removes != adds
         and (adds is none or @has_room(book, adds?.day else 0, removes?.day))
+        and not (note.is_empty() and @holds_days(request))
     }
     :review(row, first, last) => is_analyst
       and @rows().has(row)
@@ -108,27 +115,28 @@ pub fn Model.accepts(self, person: Person, request: Request) -> Bool {
   }
 }
 
+fn Model.holds_days(self, request: Request) -> Bool {
+  var after = copy self
+  after.apply(:dev, request, "")
+  uses.any(at => List.filled_by(day_count, day => day).any(day => {
+    @cell(at, day).mark is :unreviewed and after.cell(at, day).mark is :held(_)
+  }))
+}
+
 fn Model.has_room(self, book: Book, day: Int, freed: Int?) -> Bool {
   (day == freed or not @entries.has((book, day))) and (book is :official(_) or day <= @today)
 }
 
 pub fn Model.apply(edit self, author: Person, request: Request, note: Str) {
   @changes += 1
-
-  // A new entry has no note.
-  signature = Signature {
-    number: @changes,
-    author,
-    day: @today,
-    note: if request is :revise(_, none, _) { "" } else { note },
-  }
-
+  signature = Signature { number: @changes, author, day: @today, note }
   match request {
     :revise(book, removes, adds) => {
       before = copy self
       if removes is some(entry) { _ = @entries.swap_remove((book, entry.day)) }
       if adds is some(entry) { @entries[(book, entry.day)] = entry }
       @reopen_changed_days(before, signature)
+      if book is :installed(at) { @hold_changed_days(before, at, signature) }
     }
     :review(row, first, last) => for day in first..=last {
       @marks[(row.at, day)] = :reviewed(signature)
@@ -147,5 +155,19 @@ fn Model.reopen_changed_days(edit self, before: Model, signature: Signature) {
         @marks[(at, day)] = :corrected(signature)
       }
     }
+  }
+}
+
+fn Model.hold_changed_days(edit self, before: Model, at: Use, signature: Signature) {
+  for day in 0..day_count {
+    was = before.cell(at, day)
+    if @cell(at, day).installed == was.installed { continue }
+
+    is_excepted = @installed_value_set_on.get((at, day)) == @today
+    if was.is_wrong() and was.mark is :unreviewed and day < @today and not is_excepted {
+      @marks[(at, day)] = :held(signature)
+    }
+
+    @installed_value_set_on[(at, day)] = @today
   }
 }

@@ -20,7 +20,8 @@ pub data Stretch {
   last: Date,
   official: Amount?,
   installed: Amount?,
-  is_wrong: Bool,  // It's false if a correction has made these days right since their review.
+  // It's false if a correction has made these days right since their review or hold.
+  is_wrong: Bool,
   standing: Standing,
 }
 
@@ -61,7 +62,7 @@ pub data Report {
   today: Date,
 }
 
-// It names its pair, and lists each day up to today that's wrong or was reviewed, just once.
+// It names its pair, and lists each day up to today that's wrong, held or was reviewed, just once.
 pub spec fn Report.is_true_of(self, db: State, today: Date) -> Bool {
   comparison = db.comparison(@pair)
   @today == today

@@ -13,7 +13,8 @@ import ./roles { Role }
 import ./state
 import ./state { Change, Note, Pair, State }
 
-// `story` has the reviews of these days, and the change that last reopened them, newest first.
+// `story` has the reviews of these days, and the change that held or last reopened them, newest
+// first.
 pub data StretchPage { report: Report, stretch: Stretch, story: List<ListedChange> }
 
 // Gives the stretch that this day is in.
@@ -34,7 +35,7 @@ export query stretch(_user: User, now: Now, db: State, pair: Pair, day: Date) ->
   // The story has the entry that gave these days their standing.
   claim if succeeds
       and db.is_sound()
-      and result.stretch.standing is :reviewed(number) | :reopened(number) {
+      and result.stretch.standing is :reviewed(number) | :reopened(number) | :held(number) {
     any change in result.story { change.number == number and change.tells_of(db) }
   }
 
@@ -47,14 +48,17 @@ export query stretch(_user: User, now: Now, db: State, pair: Pair, day: Date) ->
     state.each_standing_is_accounted_for(db, pair, day.day_number())
   }
 
-  prove if db.is_sound() and found.standing is :reviewed(number) | :reopened(number) {
+  prove if db.is_sound()
+      and found.standing is :reviewed(number) | :reopened(number) | :held(number) {
     db.journal.row(number) is some(entry)
       and entry.bears_on(pair)
-      and (found.standing is :reopened(_) or is_review_of(entry, found))
+      and (found.standing is :reopened(_) | :held(_) or is_review_of(entry, found))
   }
 
   story = journal.about(db, pair, (number, change) => {
-    found.standing == :reopened(number) or is_review_of(change, found)
+    found.standing == :reopened(number)
+      or found.standing == :held(number)
+      or is_review_of(change, found)
   })
 
   StretchPage { report: Report(db, pair, today), stretch: found, story }

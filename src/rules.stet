@@ -26,8 +26,11 @@ pub State is saved_state.Stored {
       tx.keeps_rule("only an analyst changes official values", is_analyst or same_official)
     proved require kept_official
 
-    same_marks = marks.all_changes(before.marks, (_, _, _) => false)
-    kept_marks = tx.keeps_rule("only an analyst marks days as reviewed", is_analyst or same_marks)
+    // An installation's edit marks the days that it holds, and a rule below says which those are.
+    (change, today) = (before.next_change(), office.today(tx.now))
+    subject = journal.get(change)?.subject()
+    only_holds = marks.all_changes(before.marks, (ids, _, _) => subject == :installed(Pair.of(ids)))
+    kept_marks = tx.keeps_rule("only an analyst marks days as reviewed", is_analyst or only_holds)
     proved require kept_marks
 
     is_developer = tx.role == Role.developer.rank()
@@ -43,7 +46,6 @@ pub State is saved_state.Stored {
     kept_all = tx.keeps_rule("a rate or a calculator is never removed", keeps_all)
     proved require kept_all
 
-    (change, today) = (before.next_change(), office.today(tx.now))
     stamps_days = official.all_changes(
       before.official,
       (_, was, now) => is_revision(was, now, change),
@@ -76,8 +78,13 @@ pub State is saved_state.Stored {
       now is some(new_marks) and comparison.allows(new_marks, change, today.day_number())
     })
 
-    kept_due = tx.keeps_rule("a review covers only past days that needed one", are_due)
+    kept_due =
+      tx.keeps_rule("a review covers only past days that needed one", are_due or only_holds)
     proved require kept_due
+
+    holds_days = subject is not some(:installed(pair)) or holds_its_days(pair, before, after, today)
+    kept_holds = tx.keeps_rule("an edit holds just the wrong days that it should", holds_days)
+    proved require kept_holds
 
     // ## The journal
     only_adds = journal.all_old_rows(before.journal, _ => false)
@@ -104,8 +111,7 @@ pub State is saved_state.Stored {
     kept_numbers = tx.keeps_rule("an entry has its change's number and time", is_numbered)
     proved require kept_numbers
 
-    // A change edits only the row that its entry is about.
-    subject = journal.get(change)?.subject()
+    // A change edits only the row that its entry is about, apart from the days that it holds.
     is_recorded = rates.all_changes(before.rates, (id, _, _) => subject == :rate(id))
       and calculators.all_changes(before.calculators, (id, _, _) => subject == :calculator(id))
       and official.all_changes(before.official, (id, _, _) => subject == :official(id))
@@ -113,7 +119,8 @@ pub State is saved_state.Stored {
         before.installed,
         (ids, _, _) => subject == :installed(Pair.of(ids)),
       )
-      and marks.all_changes(before.marks, (ids, _, _) => subject == :marks(Pair.of(ids)))
+      and (only_holds
+        or marks.all_changes(before.marks, (ids, _, _) => subject == :marks(Pair.of(ids))))
     kept_record = tx.keeps_rule("every change is in the journal", is_recorded)
     proved require kept_record
 
@@ -159,6 +166,12 @@ pub State is saved_state.Stored {
 // A history is never removed, and a change stamps its number on just the days that it alters.
 fn is_revision(was: History?, now: History?, change: ChangeNumber) -> Bool {
   now is some(after) and history.is_stamped(was else History.blank(), after, change)
+}
+
+// The pair's marks are as they were, apart from the holds that its new installed values call for.
+fn holds_its_days(pair: Pair, before: State, after: State, today: Date) -> Bool {
+  now = after.comparison(pair)
+  now.marks.agrees_with(before.marks_with_holds(pair, now.installed, today))
 }
 
 // Only a calculator can stop having a value, and a report would panic on such an official entry.
@@ -221,7 +234,8 @@ spec fn nothing_else_reopens_a_day(before: State, after: State) -> Bool {
 }
 
 // A day that isn't reviewed stays that way, even if an old value is put back, until an analyst
-// reviews it. It has to be over and waiting, and their review counts from that moment.
+// reviews it. It has to be over and waiting, and their review counts from that moment. Nothing else
+// ends a hold, or changes the edit that it names.
 spec fn only_a_review_closes_a_day(
   before: State,
   after: State,
@@ -232,7 +246,9 @@ spec fn only_a_review_closes_a_day(
     (was, now) = (before.comparison(pair).on(day), after.comparison(pair).on(day))
     match now.standing {
       :unreviewed => was.standing is :unreviewed
-      :reopened(_) => was.standing is not :unreviewed
+      :held(number) => was.standing == now.standing
+        or (was.standing is :unreviewed and number == before.next_change())
+      :reopened(_) => was.standing is :reviewed(_) | :reopened(_)
       :reviewed(number) => now.has_values_of(was)
         and (was.standing == now.standing
           or (is_analyst

@@ -171,6 +171,37 @@ test "a mark can't be erased, and only a review can be taken back" {
   expect not reviewed.allows(timeline.always(:unreviewed), 4, 9)
 }
 
+// ## Holds
+
+// On the next day, a developer dates the right value from day 5, and marks these days.
+fn backdating(marked: (Int, Int)?, standing: Standing) -> Text? {
+  before = register()
+  var after = copy before, tx = saved_state.fake_tx("ann", noon + 24h, Role.developer.rank())
+  install(edit after, pair, Entry { ..sixteen, from: days.date_of(5) })
+  _ = after.journal.update(this_change, entry => { entry.at = noon + 24h })
+  if marked is some((first, last)) { set_marks(edit after, first, last, standing) }
+  saved_state.run_rules(before, after, edit tx)
+  tx.broken_rule.map(error => "{error.text()}")
+}
+
+test "an edit holds just the wrong days that it should" {
+  rule = "an edit holds just the wrong days that it should"
+  expect backdating((5, 9), :held(this_change)) is none
+  expect backdating(each(none, some((6, 9)), some((4, 9)), some((5, 10))), :held(this_change))
+    == rule
+  expect backdating((5, 9), :held(2)) == rule
+  expect backdating((5, 9), :reviewed(this_change)) == rule
+}
+
+test "an installation's entry doesn't cover another pair's marks" {
+  broken = broken_rule(:developer, db => {
+    install(edit db, unused, sixteen)
+    set_marks(edit db, 2, 8, :held(this_change))
+  })
+
+  expect broken == "only an analyst marks days as reviewed"
+}
+
 // ## The journal
 
 test "the journal is never edited" {
@@ -290,6 +321,11 @@ test "a start refuses a review that isn't in the journal" {
   expect not is_accepted(db => set_marks(edit db, 1, 5, :reviewed(this_change)))
   expect not is_accepted(db => set_marks(edit db, 2, 6, :reviewed(this_change)))
   expect not is_accepted(db => db.installed.remove(pair.ids()))
+}
+
+test "a start refuses a hold that doesn't name an edit of that pair's installations" {
+  expect is_accepted(db => set_marks(edit db, 6, 7, :held(2)))
+  expect not is_accepted(db => set_marks(edit db, 6, 7, :held(each(1, this_change, 99))))
 }
 
 test "a start refuses a value whose last change isn't in the journal, or a gap in the numbers" {

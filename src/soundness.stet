@@ -53,10 +53,12 @@ fn State.explains_stamp(self, subject: Subject, stamp: ChangeNumber) -> Bool {
   stamp == 0 or @journal.get(stamp)?.subject() == subject
 }
 
-// A mark's entry is a review of this day in this pair, or the taking back of one.
+// A mark's entry is a review of this day in this pair, or the taking back of one. A hold's is an
+// edit of this pair's installations.
 fn State.explains_mark(self, pair: Pair, mark: Standing, day: Day) -> Bool {
-  (:reviewed(number) | :reopened(number)) = mark else return true
+  (:reviewed(number) | :reopened(number) | :held(number)) = mark else return true
   entry = @journal.get(number) else return false
+  if mark is :held(_) { return entry.subject() == :installed(pair) }
   entry.subject() == :marks(pair) and match (mark, entry.event) {
     (:reviewed(_), :reviewed(first, last)) | (:reopened(_), :taken_back(first, last)) =>
       first.day_number() <= day <= last.day_number()
@@ -64,8 +66,8 @@ fn State.explains_mark(self, pair: Pair, mark: Standing, day: Day) -> Bool {
   }
 }
 
-// The number in a day's standing leads to the review of that day, or to what reopened it: taking a
-// review back, or an edit of one of its two histories.
+// The number in a day's standing leads to the review of that day, to the edit that held it, or to
+// what reopened it: taking a review back, or an edit of one of its two histories.
 pub spec fn State.accounts_for(self, pair: Pair, day: Day, standing: Standing) -> Bool {
   @explains_mark(pair, standing, day)
     or (standing is :reopened(number)

@@ -1,4 +1,5 @@
 // What the server saves. rules.stet says how that may change.
+part holds
 part rules
 part soundness
 

@@ -9,7 +9,7 @@ import ./installed { Installation }
 import ./official { OfficialValue }
 import ./people { invited }
 import ./rates { RateDetails }
-import ./state { CalculatorId, Pair, RateId }
+import ./state { CalculatorId, Note, Pair, RateId }
 import ./reports
 import ./reports { Stretch }
 import ./reviews
@@ -49,6 +49,12 @@ pub fn Team.correct(self, rate: RateId, from: Str, value: Amount) {
   _ = @ana.send(Server.official.correct(rate, was.from, change, "An erratum."))
 }
 
+pub fn Team.postpone(self, rate: RateId, from: Str, to: Str) {
+  was = @official_from(rate, from)
+  change = Edit.of(was, OfficialValue { ..was, from: date(to) })
+  _ = @ana.send(Server.official.correct(rate, was.from, change, "It was put off."))
+}
+
 pub fn Team.withdraw(self, rate: RateId, from: Str) {
   @ana.send(Server.official.withdraw(rate, Seen.of(@official_from(rate, from)), "A mistake."))
 }
@@ -57,9 +63,9 @@ pub fn Team.add_calculator(self, name: Str, description: Str = "") -> Calculator
   @dev.send(Server.calculators.add(CalculatorDetails { name, description }))
 }
 
-pub fn Team.install(self, pair: Pair, from: Str, value: Amount) {
+pub fn Team.install(self, pair: Pair, from: Str, value: Amount, reason: Note? = none) {
   installation = Installation { from: date(from), in_use: :using(value) }
-  @dev.send(Server.installed.record(pair, @unit_of(pair.rate), installation))
+  @dev.send(Server.installed.record(pair, @unit_of(pair.rate), installation, reason))
 }
 
 pub fn Team.installation_from(self, pair: Pair, from: Str) -> Installation {
@@ -71,6 +77,12 @@ pub fn Team.move(self, pair: Pair, from: Str, to: Str) {
   was = @installation_from(pair, from)
   change = Edit.of(was, Installation { ..was, from: date(to) })
   _ = @dev.send(Server.installed.correct(pair, was.from, change, "The log says so."))
+}
+
+pub fn Team.reinstall(self, pair: Pair, from: Str, value: Amount, reason: Note = "A typo.") {
+  was = @installation_from(pair, from)
+  change = Edit.of(was, Installation { ..was, in_use: :using(value) })
+  _ = @dev.send(Server.installed.correct(pair, was.from, change, reason))
 }
 
 pub fn Team.uninstall(self, pair: Pair, from: Str) {
@@ -128,6 +140,7 @@ pub fn Team.stretches(self, pair: Pair) -> List<Text> {
       :unreviewed => "unreviewed"
       :reviewed(_) => "reviewed"
       :reopened(_) => "reopened"
+      :held(_) => "held"
     }
 
     "{days.show_span(stretch.first, stretch.last)}: {values.join(" for ")}, {standing}"

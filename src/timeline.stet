@@ -278,3 +278,9 @@ pub fn on_every_day<A: Copy + Owned, B: Copy + Owned>(
   prove every step in passes.steps { passes.on(step.from) == step.value }
   passes.initial and passes.steps.all(step => step.value)
 }
+
+pub fn Timeline.agrees_with<T: Copy + Owned + Equal>(self, other: Timeline<T>) -> Bool {
+  claim result == every day: Day { @on(day) == other.on(day) }
+
+  on_every_day(self, other, (a, b) => a == b)
+}

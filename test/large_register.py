@@ -204,6 +204,14 @@ def work(analyst, developer, uses, rng):
         correct(developer, "developer", [use], rng)
 
 
+def wait_out_midnight():
+    """Every edit here is made on one day, so none holds days. That ends at 06:00 UTC."""
+    seconds_left = (6 * 3_600 - time.time()) % 86_400
+    if seconds_left < 60:
+        time.sleep(seconds_left + 1)
+
+
+wait_out_midnight()
 with tempfile.TemporaryDirectory() as folder:
     server = start(folder)
     try:
@@ -226,7 +234,7 @@ with tempfile.TemporaryDirectory() as folder:
         work(analyst, developer, uses, rng)
         days = check(developer, uses)
         kinds = {(is_wrong, status) for *_, is_wrong, status, _, _ in days}
-        assert len(kinds) == 5, kinds  # Only a right day can't be "to review".
+        assert len(kinds) == 5, kinds  # A right day is only "to review" if it's held.
 
         began = time.monotonic()
         reports = developer.call("reports/list", rate=None, calculator=None)

@@ -15,7 +15,7 @@ pub table Status | label: Str  | tone: Literal {
 
 pub fn status(stretch: Stretch) -> Status {
   match stretch.standing {
-    :unreviewed => :to_review
+    :unreviewed | :held(_) => :to_review
     :reopened(_) => :reopened
     :reviewed(_) => :reviewed
   }
@@ -55,7 +55,7 @@ pub fn unchecked_since(report: Report) -> Date? {
   if official_on(report, first_use) is none { first_use } else { none }
 }
 
-// The days that an analyst has yet to review, including those that have been reopened.
+// The days that an analyst has yet to review, including those that are held or reopened.
 pub fn open_days(report: Report) -> Int {
   report.stretches.filter(it => status(it) is not :reviewed).sum(length)
 }

@@ -33,6 +33,12 @@ pub view RecordDialog(report: Report, on.close) {
       }
     >
       <InstallationFields report={report} draft={edit @draft}/>
+      <Field
+        label="Reason"
+        hint="Needed if this holds any days. It goes in the journal."
+        name="reason"
+        autocomplete="off"
+      />
       <InstalledEffect pair={report.pair} proposal={proposal(@draft, none)}/>
       <FormButtons on.cancel={on.close()}/>
     </form>

@@ -95,6 +95,7 @@ fn explain(report: Report, stretch: Stretch) -> List<Text> {
     official_side(report, stretch),
     late_notice(report, stretch),
     installed_side(report, stretch),
+    hold(stretch),
     ending(report, stretch),
   ]
 
@@ -128,9 +129,14 @@ fn installed_side(report: Report, stretch: Stretch) -> Text? {
   "{report.calculator.name} {doing} on {days.show(installation.from)}{aside(installation.release)}."
 }
 
+fn hold(stretch: Stretch) -> Text? {
+  if stretch.standing is not :held(_) { return none }
+  "A developer's edit changed the installed value of these days before anyone had reviewed them, so they're held until an analyst does."
+}
+
 fn ending(report: Report, stretch: Stretch) -> Text? {
   if not stretch.is_wrong {
-    return "These days are no longer wrong, but they were once reviewed as wrong. Any work that was redone then may need another look."
+    return "These days are no longer wrong, but they were once listed as wrong. Any work that was done or redone then may need another look."
   }
 
   if stretch.last == report.today { "It's still wrong today." } else { none }

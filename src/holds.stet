@@ -1,0 +1,49 @@
+// A developer who changes what was installed on a wrong day could otherwise take it off the list,
+// which is as good as reviewing it. So their edit holds the day until an analyst has seen it.
+part of state
+
+// The plain definition, for an edit that's made today and leaves `revised` installed.
+pub spec fn State.would_hold(self, pair: Pair, revised: History, today: Date, day: Day) -> Bool {
+  was = @comparison(pair)
+  first_day <= day < today.day_number()
+    and was.differs_on(day)
+    and was.on(day).standing is :unreviewed
+    and revised.value_on(day) != was.installed.value_on(day)
+    and not @was_made_on(was.installed.last_changed.on(day), today)
+}
+
+fn State.was_made_on(self, change: ChangeNumber, date: Date) -> Bool {
+  @journal.get(change) is some(entry) and office.today(entry.at) == date
+}
+
+// The pair's marks as that edit leaves them.
+pub fn State.marks_with_holds(
+  self,
+  pair: Pair,
+  revised: History,
+  today: Date,
+) -> Timeline<Standing> {
+  claim every day: Day {
+    result.on(day)
+      == if @would_hold(pair, revised, today, day) {
+        :held(@next_change())
+      } else {
+        @comparison(pair).marks.on(day)
+      }
+  }
+
+  (was, change) = (@comparison(pair), @next_change())
+
+  // Leaving out what was entered today lets a history be typed in, and a typo be put right.
+  is_over = timeline.during(first_day, today.day_number() - 1)
+  is_settled = timeline.combine(is_over, was.installed.last_changed, (over, last_change) => {
+    over and not @was_made_on(last_change, today)
+  })
+
+  is_changed = was.installed.differences(revised)
+  is_rewritten = timeline.combine(is_settled, is_changed, (a, b) => a and b)
+  is_held = timeline.combine(is_rewritten, was.wrong_days(), (a, b) => a and b)
+  timeline.combine(was.marks, is_held, (mark, held) => {
+    if held and mark is :unreviewed { :held(change) } else { mark }
+  })
+}
