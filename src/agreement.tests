@@ -248,7 +248,11 @@ fn effect(before: Model, after: Model) -> Effect {
     for day in 0..=before.today {
       (was, now) = (before.cell(at, day), after.cell(at, day))
       if now.is_wrong() and not was.is_wrong() { total.become_wrong += 1 }
-      if was.is_wrong() and not now.is_wrong() { total.become_right += 1 }
+      if was.is_wrong() and not now.is_wrong() and now.mark is not :held(_) {
+        total.become_right += 1
+      }
+
+      if was.mark is not :held(_) and now.mark is :held(_) { total.held += 1 }
       if was.mark is :reviewed(_) and now.mark is :corrected(_) { total.reopened += 1 }
     }
   }

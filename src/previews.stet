@@ -15,8 +15,9 @@ import ./timeline
 pub data Proposal { removes: Date? = none, adds: NewValue? = none }
 pub data NewValue { from: EntryDate, value: Amount? }
 
-// Each is a count of days up to today. A day counts once for each calculator.
-pub data Effect { become_wrong: Int = 0, become_right: Int = 0, reopened: Int = 0 }
+// Each is a count of days up to today. A day counts once for each calculator. `become_right` leaves
+// out the days that are held, since the edit doesn't clear those.
+pub data Effect { become_wrong: Int = 0, become_right: Int = 0, reopened: Int = 0, held: Int = 0 }
 
 // These give none if the edit couldn't be saved as it stands.
 export query official(
@@ -46,12 +47,10 @@ export query installed(
   (before, today) = (access.comparison(db, pair), office.today(now))
   if proposal.adds?.from is some(day) and day > today { return none }
 
+  revised = try applied(before.installed, proposal, db)
+  marks = db.marks_with_holds(pair, revised, today)
   var total = Effect {}
-  total.add(
-    before,
-    Comparison { ..before, installed: try applied(before.installed, proposal, db) },
-    today,
-  )
+  total.add(before, Comparison { ..before, installed: revised, marks }, today)
   total
 }
 
@@ -76,7 +75,9 @@ fn Effect.add(edit self, before: Comparison, after: Comparison, today: Date) {
   for run in both.runs(comparison.first_day, today.day_number()) {
     ((was, now), length) = (run.value, run.last - run.first + 1)
     if now.is_wrong() and not was.is_wrong() { @become_wrong += length }
-    if was.is_wrong() and not now.is_wrong() { @become_right += length }
+    is_held = now.standing is :held(_)
+    if was.is_wrong() and not now.is_wrong() and not is_held { @become_right += length }
+    if was.standing is :unreviewed and is_held { @held += length }
     if was.standing is :reviewed(_) and now.standing is :reopened(_) { @reopened += length }
   }
 }

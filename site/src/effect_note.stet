@@ -14,16 +14,17 @@ pub view OfficialEffect(rate: RateId, proposal: Proposal) {
 pub view InstalledEffect(pair: Pair, proposal: Proposal) {
   live effect = Server.previews.installed(pair, proposal)
 
-  <EffectNote effect={@effect else none}/>
+  <EffectNote effect={@effect else none} may_hold={true}/>
 }
 
 // It's always drawn, so that the buttons under it don't jump as the answer comes.
-view EffectNote(effect: Effect?) {
-  is_serious = effect is some(it) and (it.reopened > 0 or it.become_wrong > 0)
+view EffectNote(effect: Effect?, may_hold: Bool = false) {
+  is_serious = effect is some(it) and (it.held > 0 or it.reopened > 0 or it.become_wrong > 0)
 
   <p class="alert effect" class.warning={is_serious} role="status">
     if effect is some(known) {
       "{sentence(known)}"
+      if may_hold and known.held == 0 { " It holds no days." }
     } else {
       "What this does to past days will be shown here."
     }
@@ -32,6 +33,7 @@ view EffectNote(effect: Effect?) {
 
 fn sentence(effect: Effect) -> Text {
   var parts = List<Text>()
+  if effect.held > 0 { parts.push("holds {days.show_count(effect.held)} for review") }
   if effect.reopened > 0 {
     parts.push("reopens {effect.reopened.with_noun("reviewed day", "reviewed days")}")
   }
