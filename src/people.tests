@@ -1,5 +1,5 @@
-import test_tabs { open_tab }
-import server/scenarios { TestClient, anonymous, checkpoint }
+import test_tabs { BrowserTab, css, open_tab }
+import server/scenarios { TestClient, anonymous, checkpoint, wait }
 import ./account { mailed_code, signed_in }
 import ./main { play }
 import ./people
@@ -21,16 +21,20 @@ fn id_of(staff: TestClient, name: Str) -> Text {
   copy (everyone.first_where(it => it.email == "{name}@example.com") else panic("not listed")).id
 }
 
+fn invite_by_form(tab: BrowserTab, name: Str, email: Str, role: Str?) {
+  tab.click("Invite someone")
+  tab.type("Their name", name)
+  tab.type("Their email", email)
+  if role is some(chosen) { tab.type("Their role", chosen) }
+  tab.click("Invite")
+}
+
 test "an admin invites an analyst, makes them a developer, and disables them"
     with scenarios, test_tabs {
   play(() => {
     (office, since) = (signed_in("admin").open_tab("/account"), checkpoint())
     office.click("People")
-    office.click("Invite someone")
-    office.type("Their name", "ann")
-    office.type("Their email", "ann@example.com")
-    office.type("Their role", "analyst")
-    office.click("Invite")
+    invite_by_form(office, "ann", "ann@example.com", "analyst")
     anonymous().send(Server.reset.set_password(mailed_code("ann", since), "a-password"))
 
     ann = signed_in("ann")
@@ -90,5 +94,24 @@ test "an invitation that's withdrawn lets nobody in" with scenarios {
     expect anonymous().send(Server.reset.set_password(code, "a-password")) fails e
       and e.code == "bad-link"
     expect admin.send(Server.people.list()).map(it => it.name) == ["Admin"]
+  })
+}
+
+test "an invitation is refused if someone else has that name, even once they're disabled"
+    with scenarios, test_tabs {
+  play(() => {
+    (admin, since) = (signed_in("admin"), checkpoint())
+    admin.send(Server.people.invite("Ana", "ana@example.com", :analyst))
+    anonymous().send(Server.reset.set_password(mailed_code("ana", since), "a-password"))
+    if each(false, true) {
+      admin.send(Server.people.set_disabled(id_of(admin, "ana"), true))
+    }
+
+    tab = admin.open_tab("/people")
+    invite_by_form(tab, " ANA ", "other@example.com", "analyst")
+    expect tab.texts(css(".field-error")) == ["Someone else already has that name."]
+    expect admin.send(Server.people.list()).size == 2
+    wait(1m)
+    expect since.outgoing_calls("MAIL other@example.com").is_empty()
   })
 }
