@@ -1,9 +1,12 @@
 import calls { Edit }
 import random
 import random { Rng }
+import tasks
 import server/scenarios
+import ./account { signed_in }
 import ./calculators { CalculatorDetails }
 import ./main { play }
+import ./people
 import ./rates { RateDetails }
 import ./team { Team }
 
@@ -67,5 +70,40 @@ test "a name is refused exactly when another has the same words" (seed: u64) {
       expected = if taken.add(words) { 200 } else { 400 }
       for reply in replies { expect reply.status() == expected }
     }
+  })
+}
+
+// Inviting an address again gives it the new name, and frees the old one.
+test "an invitation is refused exactly when someone else's name has the same words" (seed: u64) {
+  play(() => {
+    admin = signed_in("admin")
+    var rng = random.new(seed), invitees = Map<Text, List<Int>>()
+    for _ in 0..30 {
+      email = "guest{rng.below(5)}@example.com"
+      if rng.chance(0.15) and invitees.swap_remove(email) is not none {
+        listed = admin.send(Server.people.list()).first_where(it => it.email == email)
+        admin.send(Server.people.withdraw(listed?.id else panic("they were invited")))
+        continue
+      }
+
+      words = List.filled_by(if rng.chance(0.7) { 1 } else { 2 }, _ => rng.below(spellings.size))
+      is_taken = invitees.any((other, theirs) => other != email and theirs == words)
+      reply = admin.post_call(Server.people.invite(spell(edit rng, words), email, :analyst))
+      expect reply.status() == if is_taken { 400 } else { 200 }
+      if not is_taken { invitees[email] = words }
+    }
+  })
+}
+
+test "when invitations for one name race, just one is sent" {
+  play(() => {
+    simulate(only: [], () => {
+      admins = [signed_in("admin"), signed_in("admin"), signed_in("admin")]
+      statuses = tasks.map_index(3, i => {
+        admins[i].post_call(Server.people.invite("Ana", "ana{i}@example.com", :analyst)).status()
+      })
+
+      expect statuses.sorted() == [200, 400, 400]
+    })
   })
 }
