@@ -1,4 +1,4 @@
-// Telling apart the names of rates, and those of calculators.
+// Telling apart the names of rates, those of calculators, and those of people.
 import unicode
 
 // Names with the same key read the same on a screen. A saved register may already have two such

@@ -3,12 +3,14 @@
 //
 // Nothing here sets a password or an address, since whoever can do that can sign in as anyone.
 // People choose their own passwords, by a link that's mailed to them.
+import calls
 import server/backend { After, Staff, Tx }
 import server/members
 import server/password_reset
 import ./account
 import ./account { UserName }
 import ./account_mail
+import ./names
 import ./roles
 import ./roles { Role }
 import ./state { database, State }
@@ -60,9 +62,18 @@ data Invitation { name: UserName, email: Text, role: Role }
 Invitation is backend.Change {
   fn save(self, staff: Staff, edit db: State, edit tx: Tx) {
     member = password_reset.invite(edit tx, @email, members.as_staff(staff), database)
+    if has_namesake(db, member.id, @name) {
+      fail calls.invalid("Someone else already has that name.", field: "name")
+    }
+
     members.set_role(edit tx, member.id, @role.rank(), members.as_staff(staff), database)
     db.names.put(member.id, @name)
   }
+}
+
+fn has_namesake(db: State, id: Str, name: Str) -> Bool {
+  key = names.reading_key(name)
+  db.names.all().any(row => row.key() != id and names.reading_key(row.value()) == key)
 }
 
 // Removes someone who hasn't accepted, which ends their link and frees their address.
