@@ -115,3 +115,38 @@ test "an invitation is refused if someone else has that name, even once they're 
     expect since.outgoing_calls("MAIL other@example.com").is_empty()
   })
 }
+
+test "everyone can read who was given which role, and by whom, but no email address"
+    with scenarios, test_tabs {
+  play(() => {
+    (vera, _) = invited("vera")
+    office = signed_in("admin").open_tab("/people")
+    for _ in 0..2 {
+      invite_by_form(office, "Luis", "luis@example.com", "developer")
+    }
+
+    for choice in [
+      "Make analyst",
+      "Make developer",
+      "Disable",
+      "Enable",
+      "Withdraw the invitation",
+    ] {
+      office.click("Change luis@example.com")
+      office.click(choice)
+    }
+
+    tab = vera.open_tab("/journal")
+    expect tab.texts(css(".deed")).reversed() == [
+      "Admin invited vera as a viewer.",
+      "Admin invited Luis as a developer.",
+      "Admin invited Luis as a developer.",
+      "Admin changed the role of Luis from developer to analyst.",
+      "Admin changed the role of Luis from analyst to developer.",
+      "Admin disabled the account of Luis, a developer.",
+      "Admin enabled the account of Luis, a developer.",
+      "Admin withdrew the invitation of Luis as a developer.",
+    ]
+    expect not vera.post_call(Server.journal.list(none, none, none)).contains("@")
+  })
+}
