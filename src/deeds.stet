@@ -2,7 +2,8 @@
 import ../share/amounts { Unit }
 import ../share/days
 import ./history { Entry, Revision }
-import ./state { Calculator, Event, Rate }
+import ./roles { Role }
+import ./state { AccountChange, Calculator, Event, Rate }
 
 // What the author did, to follow their name.
 pub fn describe(event: Event, unit: Unit) -> Text {
@@ -15,7 +16,26 @@ pub fn describe(event: Event, unit: Unit) -> Text {
     :installed(revision) => installed_edit(revision, unit)
     :reviewed(first, last) => "reviewed {days.show_span(first, last)}"
     :taken_back(first, last) => "took back the review of {days.show_span(first, last)}"
+    :account(change) => account_edit(change)
   }
+}
+
+fn account_edit(change: AccountChange) -> Text {
+  AccountChange { name, role, step, .. } = change
+  match step {
+    :invited => "invited {name} as {with_article(role)}"
+    :invitation_withdrawn => "withdrew the invitation of {name} as {with_article(role)}"
+    :role_changed(was) => "changed the role of {name} from {was.name} to {role.name}"
+    :disabled => "disabled the account of {name}, {with_article(role)}"
+    :enabled => "enabled the account of {name}, {with_article(role)}"
+  }
+}
+
+table with_article(role: Role) -> Str {
+  :viewer    => "a viewer"
+  :developer => "a developer"
+  :analyst   => "an analyst"
+  :admin     => "an admin"
 }
 
 fn rate_edit(was: Rate, now: Rate) -> Text {

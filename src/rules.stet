@@ -19,6 +19,14 @@ pub State is saved_state.Stored {
     )
     proved require kept_names
 
+    spares_accounts =
+      journal.all_new_values(before.journal, it => it.event, event => event is not :account(_))
+    kept_accounts = tx.keeps_rule(
+      "only an admin records a change to an account",
+      spares_accounts or tx.role >= Role.admin.rank(),
+    )
+    proved require kept_accounts
+
     is_analyst = tx.role == Role.analyst.rank()
     same_official = rates.all_changes(before.rates, (_, _, _) => false)
       and official.all_changes(before.official, (_, _, _) => false)
@@ -131,6 +139,13 @@ pub State is saved_state.Stored {
     kept_truth = tx.keeps_rule("an entry says just what was done", is_true)
     proved require kept_truth
 
+    event = journal.get(change)?.event
+    records_roles = tx.members.new_roles().all(given => {
+      event is some(:account(entry)) and entry.id == given.id and entry.role.rank() == given.role
+    })
+
+    tx.guard_rule("every role that's given is in the journal", records_roles)
+
     // ## What people then see, on every day of every pair
     if not tx.skips_proof {
       proved require if before.is_sound() { corrections_reopen_reviewed_days(before, after) }
@@ -206,6 +221,8 @@ fn tells_what_happened(entry: Change, before: State, after: State) -> Bool {
         and after.marks.get(pair.ids())
           == before.comparison(pair).marked(first.day_number(), last.day_number(), standing)
     }
+    (:account(id), :account(told)) =>
+      told.name == (after.names.get(id) else before.names.get(id) else "")
     else => false
   }
 }

@@ -60,6 +60,12 @@ pub fn Pair.of(ids: (RateId, CalculatorId)) -> Pair { Pair { rate: ids.0, calcul
 
 pub fn Pair.ids(self) -> (RateId, CalculatorId) { (@rate, @calculator) }
 
+pub type AccountStep = invited | invitation_withdrawn | role_changed(was: Role) | disabled | enabled
+
+// What an admin did to someone's account. It has its own copy of their name, which is erased if
+// their invitation is withdrawn. Everyone reads the journal, so it has no email address.
+pub data AccountChange { id: Text, name: Text, role: Role, step: AccountStep }
+
 // `was` is none for a rate or a calculator that's new.
 pub type Event =
   | rate(was: Rate?, now: Rate)
@@ -68,6 +74,7 @@ pub type Event =
   | installed(Revision)
   | reviewed(first: Date, last: Date)
   | taken_back(first: Date, last: Date)
+  | account(AccountChange)
 
 // An entry in the journal. `note` is the author's reason.
 pub data Change {
@@ -79,13 +86,14 @@ pub data Change {
   note: Text,
 }
 
-// A row of the register, by its table and its key.
+// A row of the register, by its table and its key, or someone's account.
 pub type Subject =
   | rate(RateId)
   | calculator(CalculatorId)
   | official(RateId)
   | installed(Pair)
   | marks(Pair)
+  | account(Text)
 
 // The row that the entry is about. It's none if the entry's ids don't suit its event.
 pub fn Change.subject(self) -> Subject? {
@@ -96,6 +104,7 @@ pub fn Change.subject(self) -> Subject? {
     (:installed(_), some(rate), some(calculator)) => :installed(Pair { rate, calculator })
     (:reviewed(_, _) | :taken_back(_, _), some(rate), some(calculator)) =>
       :marks(Pair { rate, calculator })
+    (:account(change), none, none) => :account(change.id)
     else => none
   }
 }
