@@ -24,7 +24,8 @@ test "the server agrees with a register that's kept a day at a time" (seed: u64)
   set_time_limit(3m)
   play(() => {
     office = Office()
-    var rng = random.new(seed), register = Model(office.rates.size + office.calculators.size)
+    changes_so_far = office.clients.size + office.rates.size + office.calculators.size
+    var rng = random.new(seed), register = Model(changes_so_far)
     var behind = copy register
     for step in 0..step_count {
       if rng.chance(0.05) and register.today < model.day_count - 1 {

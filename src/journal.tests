@@ -1,6 +1,7 @@
 import calls { Edit }
 import test_tabs { css }
 import server/scenarios
+import ./account { signed_in }
 import ./main { play }
 import ./people { invited }
 import ./rates { RateDetails }
@@ -8,8 +9,8 @@ import ./team { Team }
 
 test "the journal says who did what, and can be narrowed to one rate" with scenarios, test_tabs {
   play(() => {
+    expect signed_in("admin").open_tab("/journal").is_visible("Nothing has been recorded yet.")
     ((ana, _), (vera, _)) = (invited("ana", :analyst), invited("vera"))
-    expect vera.open_tab("/journal").is_visible("Nothing has been recorded yet.")
 
     (vat, iva) = (RateDetails { name: "VAT" }, RateDetails { name: "IVA" })
     id = ana.send(Server.rates.add(vat))
@@ -18,8 +19,8 @@ test "the journal says who did what, and can be narrowed to one rate" with scena
     _ = ana.send(Server.rates.update(id, Edit.of(iva, iva)))  // This changes nothing.
 
     tab = vera.open_tab("/journal")
-    expect tab.texts(css(".subject")) == ["IVA", "UMA", "IVA"]
-    expect tab.has_text(css(".journal small"), "#3 · 1 Mar 2027, 3:0")
+    expect tab.texts(css(".subject")) == ["IVA", "UMA", "IVA", "People", "People"]
+    expect tab.has_text(css(".journal small"), "#5 · 1 Mar 2027, 3:0")
     tab.visit("/journal?rate={id}")
     expect tab.texts(css(".deed")) == ["ana renamed “VAT” to “IVA”.", "ana added the rate."]
   })
@@ -35,7 +36,7 @@ test "the second page starts where the first one ends" with scenarios, test_tabs
     tab = ana.open_tab("/journal")
     expect tab.texts(css(".subject")).last() == "Rate 3"
     tab.click("Older changes")
-    expect tab.texts(css(".subject")) == ["Rate 2", "Rate 1"]
+    expect tab.texts(css(".subject")) == ["Rate 2", "Rate 1", "People"]
   })
 }
 

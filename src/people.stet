@@ -10,10 +10,11 @@ import server/password_reset
 import ./account
 import ./account { UserName }
 import ./account_mail
+import ./journal
 import ./names
 import ./roles
 import ./roles { Role }
-import ./state { database, State }
+import ./state { AccountChange, AccountStep, database, State }
 
 // If the role went to whoever joined first, a stranger could take over a new server. If no admin
 // can sign in, a new ADMIN_EMAIL adds another, who can then disable the old ones.
@@ -68,6 +69,7 @@ Invitation is backend.Change {
 
     members.set_role(edit tx, member.id, @role.rank(), members.as_staff(staff), database)
     db.names.put(member.id, @name)
+    record(edit db, tx, member.id, @role, :invited)
   }
 }
 
@@ -78,25 +80,46 @@ fn has_namesake(db: State, id: Str, name: Str) -> Bool {
 
 // Removes someone who hasn't accepted, which ends their link and frees their address.
 export mutation withdraw(staff: Staff, edit db: State, edit tx: Tx, id: Text) {
+  role = roles.with_rank(member_of(tx, id).role)
   members.withdraw_invitation(edit tx, id, members.as_staff(staff), database)
+  record(edit db, tx, id, role, :invitation_withdrawn)
   db.names.remove(id)
 }
 
-export mutation set_role(staff: Staff, edit _db: State, edit tx: Tx, id: Text, role: Role) {
+export mutation set_role(staff: Staff, edit db: State, edit tx: Tx, id: Text, role: Role) {
+  was = roles.with_rank(member_of(tx, id).role)
+  if was == role { return }
+
   members.set_role(edit tx, id, role.rank(), members.as_staff(staff), database)
+  record(edit db, tx, id, role, :role_changed(was))
 }
 
 // For someone who has left. They're signed out and can't sign in, and their rows stay.
 export mutation set_disabled(
   staff: Staff,
-  edit _db: State,
+  edit db: State,
   edit tx: Tx,
   id: Text,
   is_disabled: Bool,
 ) {
+  was = member_of(tx, id)
   if is_disabled {
     members.disable(edit tx, id, members.as_staff(staff), database)
   } else {
     members.enable(edit tx, id, members.as_staff(staff), database)
   }
+
+  if was.disabled != is_disabled {
+    step: AccountStep = if is_disabled { :disabled } else { :enabled }
+    record(edit db, tx, id, roles.with_rank(was.role), step)
+  }
+}
+
+fn member_of(tx: Tx, id: Str) -> members.Member {
+  tx.members.get(id) else fail calls.not_found("There's no such person.")
+}
+
+fn record(edit db: State, tx: Tx, id: Str, role: Role, step: AccountStep) {
+  change = AccountChange { id, name: account.name_of(db, id), role, step }
+  journal.record(edit db, tx, :account(change))
 }

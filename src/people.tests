@@ -81,7 +81,8 @@ test "an admin can't change or erase the name that someone's changes are under" 
     admin.send(Server.people.set_disabled(ann_id, true))
     expect admin.send(inviting) fails e and e.code == "taken"
     expect admin.send(Server.people.withdraw(ann_id)) fails e and e.code == "in_use"
-    expect admin.send(Server.journal.list(none, none, none)).changes.map(it => it.author) == ["ann"]
+    expect admin.send(Server.journal.list(none, none, none)).changes.map(it => it.author)
+      == ["Admin", "ann", "Admin"]
   })
 }
 
@@ -148,5 +149,18 @@ test "everyone can read who was given which role, and by whom, but no email addr
       "Admin withdrew the invitation of Luis as a developer.",
     ]
     expect not vera.post_call(Server.journal.list(none, none, none)).contains("@")
+  })
+}
+
+test "a request that's refused, or that changes nothing, isn't in the journal" with scenarios {
+  play(() => {
+    ((_, id), admin) = (invited("ann", :analyst), signed_in("admin"))
+    admin.send(Server.people.set_role(id, :analyst))
+    admin.send(Server.people.set_disabled(id, false))
+    expect admin.send(Server.people.set_role("nobody", :analyst)) fails e and e.kind is :not_found
+    expect admin.send(Server.people.set_role(id_of(admin, "admin"), :analyst)) fails e
+      and e.kind is :forbidden
+    expect admin.send(Server.journal.list(none, none, none)).changes.map(it => it.deed)
+      == ["invited ann as an analyst"]
   })
 }

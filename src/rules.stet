@@ -144,7 +144,8 @@ pub State is saved_state.Stored {
       event is some(:account(entry)) and entry.id == given.id and entry.role.rank() == given.role
     })
 
-    tx.guard_rule("every role that's given is in the journal", records_roles)
+    kept_roles = tx.keeps_rule("every role that's given is in the journal", records_roles)
+    proved require kept_roles
 
     // ## What people then see, on every day of every pair
     if not tx.skips_proof {

@@ -297,6 +297,46 @@ test "an entry can't hide a value that it replaced" {
   expect broken_rule(:analyst, db => enter(edit db, "iva", nine)) == rule
 }
 
+// ## Accounts
+
+// Returns the rule that's broken if Bo is made an analyst, with this entry in the journal.
+fn promotion(role: Role, told: AccountChange?) -> Text? {
+  var before = register(), tx = saved_state.fake_tx("ann", noon, role.rank())
+  bo = members.add_account(edit tx, "bo@example.com", members.no_password(), database).id
+  before.names.put(bo, "Bo")
+  members.set_role(edit tx, bo, Role.analyst.rank(), members.allowed_by_app(), database)
+
+  var after = copy before
+  if told is some(change) {
+    id = if change.id == "bo" { bo } else { change.id }
+    record(edit after, :account(AccountChange { ..change, id }), none, none)
+  }
+
+  saved_state.run_rules(before, after, edit tx)
+  tx.broken_rule.map(error => "{error.text()}")
+}
+
+const promoted = AccountChange {
+  id: "bo",
+  name: "Bo",
+  role: :analyst,
+  step: :role_changed(:developer),
+}
+
+test "every role that's given is in the journal" {
+  rule = "every role that's given is in the journal"
+  expect promotion(:admin, promoted) is none
+  expect promotion(:admin, none) == rule
+  expect promotion(:admin, AccountChange { ..promoted, role: :viewer }) == rule
+  expect promotion(:admin, AccountChange { ..promoted, id: "cy", name: "" }) == rule
+}
+
+test "an entry about an account is an admin's, and has that person's name" {
+  expect promotion(:analyst, promoted) == "only an admin records a change to an account"
+  expect promotion(:admin, AccountChange { ..promoted, name: "Cy" })
+    == "an entry says just what was done"
+}
+
 // ## The rows that a release starts with
 
 // Whether a start would accept the register, once days 2 to 5 are reviewed and it's then spoiled.

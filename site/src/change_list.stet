@@ -28,6 +28,7 @@ fn moment(at: Moment) -> Text {
 
 view Subject(change: ListedChange) {
   <p class="subject">
+    if change.rate is none and change.calculator is none { "People" }
     if change.rate is some(rate) { <a href="/rates/{rate.id}">{rate.name}</a> }
     if change.calculator is some(calculator) {
       if change.rate is not none { <span class="muted">" in "</span> }

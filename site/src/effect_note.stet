@@ -33,7 +33,10 @@ view EffectNote(effect: Effect?, may_hold: Bool = false) {
 
 fn sentence(effect: Effect) -> Text {
   var parts = List<Text>()
-  if effect.held > 0 { parts.push("holds {days.show_count(effect.held)} for review") }
+  if effect.held > 0 {
+    parts.push("holds {days.show_count(effect.held)} for review")
+  }
+
   if effect.reopened > 0 {
     parts.push("reopens {effect.reopened.with_noun("reviewed day", "reviewed days")}")
   }

@@ -16,7 +16,9 @@ view JournalScreen(
   <header>
     <hgroup>
       <h1>"Journal"</h1>
-      <p>"Every change to the register, in Mexico City time. Nobody can edit or remove one."</p>
+      <p>
+        "Every change to the register and to people's roles, in Mexico City time. Nobody can edit or remove one."
+      </p>
     </hgroup>
     if rate is not none or calculator is not none {
       <a class="button" href="/journal">"Show everything"</a>
