@@ -164,3 +164,15 @@ test "a request that's refused, or that changes nothing, isn't in the journal" w
       == ["invited ann as an analyst"]
   })
 }
+
+test "an invitation isn't sent again until a role has been chosen" with scenarios, test_tabs {
+  play(() => {
+    admin = signed_in("admin")
+    tab = admin.open_tab("/people")
+    invite_by_form(tab, "Luis", "luis@example.com", "developer")
+    invite_by_form(tab, "Luis", "luis@example.com", none)
+    expect tab.texts(css(".role")) == ["admin", "developer"]
+    expect tab.value("Their role") == "" and tab.count(css(".field-error")) == 1
+    expect admin.send(Server.journal.list(none, none, none)).changes.size == 1
+  })
+}
