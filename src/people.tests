@@ -176,3 +176,19 @@ test "an invitation isn't sent again until a role has been chosen" with scenario
     expect admin.send(Server.journal.list(none, none, none)).changes.size == 1
   })
 }
+
+test "an invitation gives just the role that was chosen in it, whatever came before"
+    with scenarios, test_tabs {
+  play(() => {
+    tab = signed_in("admin").open_tab("/people")
+    earlier = Role.all[each(0..Role.all.size)]
+    for chosen in Role.all {
+      invite_by_form(tab, "Luis", "luis@example.com", earlier.name)
+      invite_by_form(tab, "Luis", "luis@example.com", none)
+      expect tab.value("Their role") == "" and tab.texts(css(".role"))[1] == earlier.name
+      tab.type("Their role", chosen.name)
+      tab.click("Invite")
+      expect tab.texts(css(".role"))[1] == chosen.name
+    }
+  })
+}
