@@ -66,7 +66,7 @@ view PersonRow(person: Person) {
 }
 
 view InviteDialog(on.close) {
-  var role = Role.analyst
+  var role: Role? = none
 
   <FormDialog title="Invite someone" on.close={on.close()}>
     <form
@@ -80,10 +80,11 @@ view InviteDialog(on.close) {
       <Field label="Their email" name="email" type="email" required autocomplete="off"/>
       <label>
         "Their role"
-        <select name="role" aria-label="Their role" value={edit @role}>
+        <select name="role" aria-label="Their role" value={edit @role} required>
+          <option value="">"Choose a role"</option>
           for choice in Role.all { <option value={choice.name}>{choice.name}</option> }
         </select>
-        <small>{duties(@role)}</small>
+        if @role is some(chosen) { <small>{duties(chosen)}</small> }
       </label>
       <FormButtons accept="Invite" on.cancel={on.close()}/>
     </form>
