@@ -1,10 +1,13 @@
+import calls { Seen }
 import test_tabs { css }
 import server/scenarios
 import server/scenarios { wait }
 import ./account { signed_in }
+import ./installed { Installation }
 import ./main { play }
 import ./sample { sample_office }
-import ./team { Team }
+import ./state { Pair }
+import ./team { Team, date }
 
 with scenarios, test_tabs
 
@@ -80,5 +83,27 @@ test "days that a correction has made right are waiting for review, but don't co
     expect tab.texts(css(".stats div"))[1] == "Days to review 29 in 2 stretches"
     tab.click("Stretches")
     expect tab.is_visible("2 stretches, with 19 wrong days")
+  })
+}
+
+test "past days that have no official value are listed, until an analyst enters one" {
+  play(() => {
+    team = Team()
+    kiosk = Pair { ..team.add_counter(), calculator: team.add_calculator("Kiosk") }
+    team.install(kiosk, "2026-12-01", 15)
+    stop = Installation { from: date("2026-12-11"), in_use: :stopped }
+    team.dev.send(Server.installed.record(kiosk, Seen.of(:percent), stop, none))
+    team.install(kiosk, "2026-12-27", 15)
+    team.install(kiosk, "2027-02-01", 16)
+
+    tab = team.dev.open_tab("/")
+    expect tab.texts(css(".unchecked li")) == ["IVA in Kiosk 15 days with no official value"]
+    expect tab.texts(css(".stats div"))[1] == "Days to review 20 in 1 stretch"
+    tab.click("IVA in Kiosk")
+    expect tab.address() == "/rates/{kiosk.rate}/{kiosk.calculator}"
+
+    team.enter(kiosk.rate, "2026-12-01", 15)
+    tab.visit("/")
+    expect tab.count(css(".unchecked")) == 0
   })
 }
