@@ -127,6 +127,11 @@ pub spec fn Comparison.differs_on(self, day: Day) -> Bool {
     and installed != official
 }
 
+// The calculator used a value that there's nothing to compare with.
+pub spec fn Comparison.is_unchecked_on(self, day: Day) -> Bool {
+  @installed.value_on(day) is not none and @official.value_on(day) is none
+}
+
 // The day belongs in a stretch. This doesn't go through `Finding.is_listed`.
 pub spec fn Comparison.is_listed_on(self, day: Day) -> Bool {
   @differs_on(day) or @on(day).standing is not :unreviewed

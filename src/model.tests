@@ -94,6 +94,11 @@ pub fn Model.rows(self) -> List<Row> {
   rows
 }
 
+pub fn Model.unchecked_days(self, at: Use) -> Int {
+  cells = List.filled_by(@today + 1, day => @cell(at, day))
+  cells.count(cell => cell.installed is not none and cell.official is none)
+}
+
 pub fn Model.accepts(self, person: Person, request: Request, note: Str) -> Bool {
   is_analyst = person is :ana | :bo
   match request {

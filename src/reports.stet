@@ -59,6 +59,7 @@ pub data Report {
   official: List<OfficialValue>,
   installed: List<Installation>,
   stretches: List<Stretch>,
+  unchecked_days: Int,  // These had an installed value, and no official one.
   today: Date,
 }
 
@@ -89,6 +90,9 @@ pub fn Report.new(db: State, pair: Pair, today: Date) -> Report {
       or saved.on(stretch.last.day_number() + 1) != saved.on(stretch.last.day_number())
   }
 
+  claim result.unchecked_days
+    == range_list(first_day, today.day_number() + 1).count(day => saved.is_unchecked_on(day))
+
   // The histories that are drawn beside the stretches are the ones that were compared.
   spec official = saved.official.list()
   claim result.official.size == official.size and every i, shown in result.official {
@@ -109,6 +113,7 @@ pub fn Report.new(db: State, pair: Pair, today: Date) -> Report {
     official: comparison.official.list().map(entry => OfficialValue(entry)),
     installed: comparison.installed.list().map(entry => Installation(entry)),
     stretches: comparison.stretches(today.day_number()).map(run => Stretch(run)),
+    unchecked_days: 0,
     today,
   }
 }
