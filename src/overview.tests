@@ -32,6 +32,8 @@ test "the overview adds up what's wrong, what's waiting and what's coming" {
       "23 – 31 Jan 2027 UMA, daily in Payroll, 9 days To review",
       "19 Feb – 1 Mar 2027 UMA, daily in Fines, 11 days To review",
     ]
+    expect tab.texts(css(".unchecked li"))
+      == ["Subsidy ceiling in Payroll 152 days with no official value"]
     expect tab.texts(css(".coming-up li"))
       == ["IEPS on petrol $6.6627 from 6 Mar 2027, for Invoice checker In 5 days"]
     expect tab.count(css(".lane")) == 8

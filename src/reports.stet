@@ -90,8 +90,7 @@ pub fn Report.new(db: State, pair: Pair, today: Date) -> Report {
       or saved.on(stretch.last.day_number() + 1) != saved.on(stretch.last.day_number())
   }
 
-  claim result.unchecked_days
-    == range_list(first_day, today.day_number() + 1).count(day => saved.is_unchecked_on(day))
+  claim result.unchecked_days == saved.count_unchecked(today.day_number())
 
   // The histories that are drawn beside the stretches are the ones that were compared.
   spec official = saved.official.list()
@@ -113,7 +112,7 @@ pub fn Report.new(db: State, pair: Pair, today: Date) -> Report {
     official: comparison.official.list().map(entry => OfficialValue(entry)),
     installed: comparison.installed.list().map(entry => Installation(entry)),
     stretches: comparison.stretches(today.day_number()).map(run => Stretch(run)),
-    unchecked_days: 0,
+    unchecked_days: comparison.count_unchecked(today.day_number()),
     today,
   }
 }

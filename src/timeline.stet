@@ -175,6 +175,25 @@ fn Timeline.end_of_run<T: Copy + Owned + Equal>(self, from: Day, last: Day) -> D
   }
 }
 
+// How many of the days from `first` through `last` are true.
+pub fn count_days(days: Timeline<Bool>, first: Day, last: Day) -> Int {
+  // A proof's numbers have no limit, so the closure has to say that each is a Day.
+  claim result == range_list(first, last + 1).count(day => first <= day <= last and days.on(day))
+
+  var count = 0, from = first
+  while from <= last {
+    invariant first <= from <= max(first, last + 1)
+    invariant count == range_list(first, from).count(day => first <= day <= last and days.on(day))
+
+    through = days.end_of_run(from, last)
+    proof range_list_join(first, from, through + 1)
+    if days.on(from) { count += through - from + 1 }
+    from = through + 1
+  }
+
+  count
+}
+
 // The value of the step that begins on this very day, if there is one.
 pub fn Timeline.step_on<T: Copy + Owned>(self, day: Day) -> T? {
   claim every step in @steps {

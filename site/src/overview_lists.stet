@@ -1,4 +1,4 @@
-// The overview's three lists of things to do.
+// The overview's lists of things to do.
 import locale
 import time { Date }
 import ../../share/days
@@ -39,7 +39,7 @@ view Trouble(report: Report) {
 
   <li>
     <div>
-      <a href={facts.pair_link(report.pair)}>"{report.rate.name} in {report.calculator.name}"</a>
+      <PairLink report={report}/>
       <small>
         if facts.official_on(report, report.today) is some(official) {
           "Uses {used} instead of {report.rate.unit.show(official.value)}. "
@@ -82,6 +82,30 @@ pub view ReviewQueue(uses: List<Report>) {
       <a href="/stretches?filter=status:to_review,status:reopened">"See all {open.size}"</a>
     }
   </section>
+}
+
+pub view Unchecked(uses: List<Report>) {
+  unchecked = uses.filter(report => report.unchecked_days > 0)
+
+  if unchecked.is_empty() { return }
+
+  <section class="unchecked">
+    <h2>"Can't be checked yet"</h2>
+    <ul class="list">
+      for report in unchecked {
+        <li>
+          <div>
+            <PairLink report={report}/>
+            <small>"{days.show_count(report.unchecked_days)} with no official value"</small>
+          </div>
+        </li>
+      }
+    </ul>
+  </section>
+}
+
+view PairLink(report: Report) {
+  <a href={facts.pair_link(report.pair)}>"{report.rate.name} in {report.calculator.name}"</a>
 }
 
 pub view ComingUp(uses: List<Report>, every_rate: List<ListedRate>) {

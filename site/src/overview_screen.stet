@@ -1,4 +1,5 @@
-// The first screen: what's wrong now, what's waiting for review, and what's about to change.
+// The first screen: what's wrong now, what's waiting for review or can't be checked, and what's
+// about to change.
 import ../../share/days
 import ../../src/account
 import ../../src/rates { ListedRate }
@@ -8,7 +9,7 @@ import ./chart_layout
 import ./chart_layout { Period, DayWindow }
 import ./facts
 import ./layout { Shell }
-import ./overview_lists { ComingUp, ReviewQueue, WrongToday }
+import ./overview_lists { ComingUp, ReviewQueue, Unchecked, WrongToday }
 
 view OverviewScreen(edit period: Period = :year) at "/" in Shell {
   live me = await Server.account.me()
@@ -29,6 +30,7 @@ view OverviewScreen(edit period: Period = :year) at "/" in Shell {
     <div class="columns">
       <WrongToday uses={@uses}/>
       <ReviewQueue uses={@uses}/>
+      <Unchecked uses={@uses}/>
       <ComingUp uses={@uses} every_rate={@every_rate}/>
     </div>
     <EveryUse uses={@uses} period={edit @period}/>
