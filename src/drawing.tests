@@ -1,9 +1,13 @@
 // A number in the drawing mustn't be taken for another, on a desktop or on a phone.
-import test_tabs { BrowserTab, css }
+import random
+import test_tabs { BoundingBox, BrowserTab, css, role }
 import server/scenarios
+import server/scenarios { becomes_true }
+import ../share/amounts { Amount, Unit }
 import ./main { play }
 import ./state { Pair }
-import ./team { Team }
+import ./team { Team, date }
+import ./reports
 
 with scenarios, test_tabs
 
@@ -47,8 +51,89 @@ test "pointing at a reopened stretch gives its value, though it's no longer wron
     team.move(pair, "2027-01-25", "2027-01-20")
     tab = open_drawing(team, pair, 1_280)
     tab.hover(css("a.stretch.warning"))
-    expect scenarios.becomes_true(2s, () => tab.count(test_tabs.role(:tooltip)) == 1)
-    expect tab.texts(test_tabs.role(:tooltip))
+    expect becomes_true(2s, () => tab.count(role(:tooltip)) == 1)
+    expect tab.texts(role(:tooltip))
       == ["20 – 24 Jan 2027: used 15.2%, and no longer wrong. Reopened."]
   })
+}
+
+// ## Any history, as the browser lays it out
+
+test "whatever the values are, each number is whole and by its own line" (seed: u64) {
+  set_time_limit(2m)
+  play(() => {
+    team = Team()
+    pair = Pair { rate: team.add_rate("ISR"), calculator: team.add_calculator("Counter") }
+    var rng = random.new(seed), values = List<Amount>(), day = date("2026-03-01")
+    for _ in 0..rng.between(2, 7) {
+      value = Amount.units(rng.between(100, 140) * 100_000 + rng.below(2) * rng.below(100_000))
+      if values.is_empty() or rng.chance(0.3) {
+        team.enter(pair.rate, "{day}", value)
+      } else {
+        team.install(pair, "{day}", value)
+      }
+
+      values.push(value)
+      day = day.plus_days(rng.between(5, 55)) else panic("that's a date")
+    }
+
+    // This reopens the first wrong stretch, which may be right afterwards.
+    if team.ana.send(Server.reports.one(pair)).stretches.first() is some(stretch) {
+      team.review(pair, "{stretch.first}", "{stretch.last}")
+      first_use = team.ana.send(Server.reports.one(pair)).installed[0].from
+      team.reinstall(pair, "{first_use}", values[0])
+    }
+
+    report = team.ana.send(Server.reports.one(pair))
+    drawn = report.official.map(it => it.value) + report.installed.filter_map(it => {
+      if it.in_use is :using(value) { some(value) } else { none }
+    })
+
+    for width in [390, 1_280] {
+      tab = open_drawing(team, pair, width)
+      expect_true_labels(tab, drawn)
+      expect_whole_values(tab)
+      for stretch in report.stretches {
+        link = css("a.stretch[href$='{stretch.first}']")
+        used = Unit.percent.show(stretch.installed else panic("it never stopped"))
+        expect (tab.attribute(link, "data-tip") else "").contains("used {used}")
+      }
+    }
+  })
+}
+
+fn expect_true_labels(tab: BrowserTab, values: [Amount]) {
+  (low, high) = (values.min() else return, values.max() else return)
+  labels = tab.texts(css(".scale span"))
+  expect labels.has(Unit.percent.show(low)) and labels.has(Unit.percent.show(high))
+  if low == high { return }
+
+  plot = tab.bounding_box(css(".plot svg"))
+  for i, box in tab.bounding_boxes(css(".scale span")) {
+    own = values.first_where(it => Unit.percent.show(it) == labels[i]) else panic("it's a value")
+    own_gap = gap(box, plot, F64(own - low) / F64(high - low))
+    expect own_gap <= box.height
+    for other in values.filter(it => it != own) {
+      // Another line may run as close as it likes to the highest or the lowest.
+      spare = if own == low or own == high { -0.5 } else { box.height / 2.0 }
+      expect gap(box, plot, F64(other - low) / F64(high - low)) > own_gap + spare
+    }
+  }
+}
+
+// From a label's middle to the line that's this far from the lowest to the highest.
+fn gap(label: BoundingBox, plot: BoundingBox, share: F64) -> F64 {
+  (label.y + label.height / 2.0 - (plot.y + plot.height * (0.88 - 0.76 * share))).abs()
+}
+
+// A band shows only what's inside it.
+fn expect_whole_values(tab: BrowserTab) {
+  expect not tab.overflows_horizontally(css(".band span"))
+  bands = tab.bounding_boxes(css(".band:has(span)"))
+  for i, value in tab.bounding_boxes(css(".band span")) {
+    band = bands[i]
+    is_inside = value.x + value.width <= band.x + band.width + 0.5
+      and value.y + value.height <= band.y + band.height
+    expect is_inside or not value.overlaps(band)
+  }
 }
