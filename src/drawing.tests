@@ -77,11 +77,13 @@ test "whatever the values are, each number is whole and by its own line" (seed: 
       day = day.plus_days(rng.between(5, 55)) else panic("that's a date")
     }
 
-    // This reopens the first wrong stretch, which may be right afterwards.
+    // This usually reopens the first wrong stretch, which may be right afterwards.
     if team.ana.send(Server.reports.one(pair)).stretches.first() is some(stretch) {
-      team.review(pair, "{stretch.first}", "{stretch.last}")
-      first_use = team.ana.send(Server.reports.one(pair)).installed[0].from
-      team.reinstall(pair, "{first_use}", values[0])
+      team.review(pair, "{stretch.first}", "{min(stretch.last, date("2027-02-28"))}")
+      first_use = team.ana.send(Server.reports.one(pair)).installed[0]
+      if first_use.in_use != :using(values[0]) {
+        team.reinstall(pair, "{first_use.from}", values[0])
+      }
     }
 
     report = team.ana.send(Server.reports.one(pair))

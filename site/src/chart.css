@@ -15,8 +15,10 @@
 .track { position: relative; height: 2rem }
 .track > * { position: absolute; inset-block: 0 }
 
-.band { display: flex; overflow: hidden; align-items: center; border-radius: 3px; background: var(--accent); box-shadow: inset -2px 0 var(--background) }
-.band > span { position: relative; z-index: 1; padding-inline: .45rem; overflow: hidden; text-overflow: ellipsis; white-space: nowrap; font-variant-numeric: tabular-nums; pointer-events: none }
+/* A value that doesn't fit beside the empty ::before wraps under it, out of sight. */
+.band { display: flex; flex-wrap: wrap; overflow: hidden; align-items: center; border-radius: 3px; background: var(--accent); box-shadow: inset -2px 0 var(--background) }
+.band::before { content: ""; height: 100% }
+.band > span { position: relative; z-index: 1; flex: none; padding-inline: .3rem .2rem; white-space: nowrap; font-variant-numeric: tabular-nums; pointer-events: none }
 .official .band { background: var(--primary); color: var(--primary-foreground) }
 
 /* Each status has its own pattern too, so that it doesn't rest on color alone. */

@@ -80,10 +80,10 @@ pub view InstalledLane(window: DayWindow, report: Report, children: view()) {
 }
 
 fn summary(report: Report, stretch: Stretch) -> Text {
-  used = facts.show(report.rate.unit, stretch.installed)
+  used = stretch.installed.map(it => report.rate.unit.show(it)) else "no value"
   official = facts.show(report.rate.unit, stretch.official)
-  values = if stretch.is_wrong { "used {used} instead of {official}" } else { "no longer wrong" }
-  "{days.show_span(stretch.first, stretch.last)}: {values}. {facts.status(stretch).label}."
+  values = if stretch.is_wrong { "{used} instead of {official}" } else { "{used}, and no longer wrong" }
+  "{days.show_span(stretch.first, stretch.last)}: used {values}. {facts.status(stretch).label}."
 }
 
 view ValueBand(band: Band, unit: Unit) {

@@ -28,12 +28,21 @@ fn Scale.y(self, value: Amount) -> F64 {
   88.0 - 76.0 * F64(value - @low) / F64(@high - @low)
 }
 
-// The values that get a label, leaving out any that would overlap the one below.
+// How far a label's line has to be from any other, for it not to be taken for that one's.
+const label_room = 18.0
+
+// The values that get a label: the lowest, the highest, and any between them that has room.
 fn Scale.labels(self, values: [Amount]) -> List<Amount> {
-  var labels = List<Amount>()
+  var lines = List<Amount>(), labels = List<Amount>()
   for value in values.sorted() {
-    if labels.last() is some(below) and @y(below) - @y(value) < 11.0 { continue }
-    labels.push(value)
+    if lines.last() != value { lines.push(value) }
+  }
+
+  for i, value in lines {
+    is_labelled = value == @low
+      or value == @high
+      or min(@y(lines[i - 1]) - @y(value), @y(value) - @y(lines[i + 1])) >= label_room
+    if is_labelled { labels.push(value) }
   }
 
   labels
@@ -56,11 +65,12 @@ view StepPlot(window: DayWindow, report: Report) {
   (official, installed) = (window.official_bands(report.official), window.installed_bands(report))
   values = (official + installed).map(band => band.value)
   scale = Scale { low: values.min() else return, high: values.max() else return }
+  labels = scale.labels(values)
 
   <div class="plot">
     <div class="scale" aria-hidden="true">
-      for value in scale.labels(values) {
-        <span style.top="{scale.y(value)}%">{report.rate.unit.show(value)}</span>
+      for value in labels {
+        <span class.lowest={value == scale.low} style.top="{scale.y(value)}%">{report.rate.unit.show(value)}</span>
       }
     </div>
     <svg
@@ -69,6 +79,8 @@ view StepPlot(window: DayWindow, report: Report) {
       role="img"
       aria-label="The official and installed values over time"
     >
+      // A value's line may begin far from its label, so these lead the eye to it.
+      for value in labels { <path class="guide" d="M0 {scale.y(value).to_fixed(2)}H100"/> }
       for stretch in report.stretches if stretch.is_wrong key stretch.first {
         place = window.place(stretch.first, stretch.last) else continue
         (a, b) = (scale.y(stretch.official else continue), scale.y(stretch.installed else continue))
