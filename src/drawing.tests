@@ -59,12 +59,12 @@ test "pointing at a reopened stretch gives its value, though it's no longer wron
 
 // ## Any history, as the browser lays it out
 
-test "whatever the values are, each number is whole and by its own line" (seed: u64) {
+test "whatever the values are, each number is whole and by its own line" {
   set_time_limit(2m)
   play(() => {
     team = Team()
     pair = Pair { rate: team.add_rate("ISR"), calculator: team.add_calculator("Counter") }
-    var rng = random.new(seed), values = List<Amount>(), day = date("2026-03-01")
+    var rng = random.new(u64(each(0..16))), values = List<Amount>(), day = date("2026-03-01")
     for _ in 0..rng.between(2, 7) {
       value = Amount.units(rng.between(100, 140) * 100_000 + rng.below(2) * rng.below(100_000))
       if values.is_empty() or rng.chance(0.3) {
