@@ -5,6 +5,7 @@ import server/scenarios
 import ./main { play }
 import ./official { OfficialValue }
 import ./reviews
+import ./sample { sample_office }
 import ./state { Pair }
 import ./team { Team, date }
 
@@ -48,5 +49,15 @@ test "every screen has room for the longest values, names and notes" {
       tab.visit(address)
       expect not tab.overflows_horizontally(css("html, hgroup, .stats div, .account"))
     }
+  })
+}
+
+test "on the overview, a held stretch's two badges leave room for its dates" {
+  play(() => {
+    team = sample_office()
+    team.install(team.add_counter(), "2027-02-01", 16, reason: "Release 4.2")
+    tab = team.ana.open_tab("/")
+    tab.resize(each(390, 1_024, 1_280), 800)
+    expect tab.bounding_box("1 – 20 Feb 2027").height < 45.0  // That's two lines at most.
   })
 }

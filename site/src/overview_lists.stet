@@ -74,7 +74,7 @@ pub view ReviewQueue(uses: List<Report>) {
             </a>
             <small>"{row.rate} in {row.calculator}, {days.show_count(row.length)}"</small>
           </div>
-          <span><StatusBadge stretch={row.stretch}/></span>
+          <span class="badges"><StatusBadge stretch={row.stretch}/></span>
         </li>
       }
     </ul>

@@ -30,9 +30,9 @@ view OverviewScreen(edit period: Period = :year) at "/" in Shell {
     <div class="columns">
       <WrongToday uses={@uses}/>
       <ReviewQueue uses={@uses}/>
-      <Unchecked uses={@uses}/>
       <ComingUp uses={@uses} every_rate={@every_rate}/>
     </div>
+    <Unchecked uses={@uses}/>
     <EveryUse uses={@uses} period={edit @period}/>
   }
 }
