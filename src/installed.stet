@@ -138,6 +138,12 @@ fn save(edit db: State, tx: Tx, pair: Pair, revision: Revision, reason: Note?) {
 
   revised = before.installed.revised(revision, db.next_change())
   marks = db.marks_with_holds(pair, revised, today)
+
+  // A hold replaces no review, so a reviewed day that this changes is still reopened.
+  prove every day: Day {
+    if before.marks.on(day) is not :unreviewed { marks.on(day) == before.marks.on(day) }
+  }
+
   if not marks.agrees_with(before.marks) {
     if reason is none {
       fail calls.invalid("This holds wrong days for review, so it needs a reason.", field: "reason")

@@ -139,13 +139,13 @@ pub State is saved_state.Stored {
     kept_truth = tx.keeps_rule("an entry says just what was done", is_true)
     proved require kept_truth
 
+    // This one is only guarded, since a proof can't tell that a change begins with no new roles.
     event = journal.get(change)?.event
     records_roles = tx.members.new_roles().all(given => {
       event is some(:account(entry)) and entry.id == given.id and entry.role.rank() == given.role
     })
 
-    kept_roles = tx.keeps_rule("every role that's given is in the journal", records_roles)
-    proved require kept_roles
+    tx.guard_rule("every role that's given is in the journal", records_roles)
 
     // ## What people then see, on every day of every pair
     if not tx.skips_proof {

@@ -82,7 +82,12 @@ pub view InstalledLane(window: DayWindow, report: Report, children: view()) {
 fn summary(report: Report, stretch: Stretch) -> Text {
   used = stretch.installed.map(it => report.rate.unit.show(it)) else "no value"
   official = facts.show(report.rate.unit, stretch.official)
-  values = if stretch.is_wrong { "{used} instead of {official}" } else { "{used}, and no longer wrong" }
+  values = if stretch.is_wrong {
+    "{used} instead of {official}"
+  } else {
+    "{used}, and no longer wrong"
+  }
+
   "{days.show_span(stretch.first, stretch.last)}: used {values}. {facts.status(stretch).label}."
 }
 

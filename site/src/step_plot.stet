@@ -70,7 +70,9 @@ view StepPlot(window: DayWindow, report: Report) {
   <div class="plot">
     <div class="scale" aria-hidden="true">
       for value in labels {
-        <span class.lowest={value == scale.low} style.top="{scale.y(value)}%">{report.rate.unit.show(value)}</span>
+        <span class.lowest={value == scale.low} style.top="{scale.y(value)}%">
+          {report.rate.unit.show(value)}
+        </span>
       }
     </div>
     <svg
@@ -80,7 +82,9 @@ view StepPlot(window: DayWindow, report: Report) {
       aria-label="The official and installed values over time"
     >
       // A value's line may begin far from its label, so these lead the eye to it.
-      for value in labels { <path class="guide" d="M0 {scale.y(value).to_fixed(2)}H100"/> }
+      for value in labels {
+        <path class="guide" d="M0 {scale.y(value).to_fixed(2)}H100"/>
+      }
       for stretch in report.stretches if stretch.is_wrong key stretch.first {
         place = window.place(stretch.first, stretch.last) else continue
         (a, b) = (scale.y(stretch.official else continue), scale.y(stretch.installed else continue))
