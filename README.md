@@ -1,8 +1,10 @@
 # When the Rate Was Wrong
 
-A register for a tax office's software team. Analysts enter official rates and limits, with the days that they took effect. Developers record the day that each calculator really began using a value. The app draws the two histories together, lists every stretch when a calculator was wrong, and keeps it open until an analyst has reviewed the work. A backdated correction reopens the reviewed days that it changes, and its form says how many before it's saved. Every change goes in a journal, and the stretches can be downloaded as a spreadsheet.
+A register for a tax office's software team. Analysts enter official rates and limits, with the days that they took effect. Developers record the day that each calculator really began using a value. The app draws the two histories together, lists every stretch when a calculator was wrong, and keeps it open until an analyst has reviewed the work. A backdated correction reopens the reviewed days that it changes, and its form says how many before it's saved. If a developer's edit changes wrong days that nobody has reviewed, they're held on the list until an analyst does. Every change goes in a journal, including who was given which role, and the stretches can be downloaded as a spreadsheet.
 
-NOTES.md has who may do what, the rules, and the questions that the spec left open.
+NOTES.md has who may do what, and the rules.
+
+A new name of a rate, a calculator or an invited person can't be one that's taken, whatever its case, its spacing or any invisible characters. But letters that only look alike aren't noticed, so “Ana” with a Cyrillic А passes for another name.
 
 ## Starting it
     ADMIN_EMAIL=you@example.com ADMIN_PASSWORD=a-long-password stet run --watch
@@ -14,35 +16,39 @@ Sign in at http://127.0.0.1:8081, and invite an analyst and a developer from Peo
 ## What's proved
 **Of every mutation,** including any that's added later, for every day of every rate in every calculator (src/rules.stet):
 - A correction reopens each reviewed day whose official or installed value it changes. A day that keeps its values keeps its standing, unless that change reviews it or takes its review back.
+- Nobody but an analyst takes a past day that's waiting for review off the list. The one exception is a day that isn't held or reopened, and whose installed value was already set or changed earlier on the day of the edit.
+- An edit of an installation holds just the days that NOTES.md says (src/holds.stet). A day stays held, under that same edit, until it's reviewed.
 - Only an analyst's review closes a day, so putting an old value back doesn't. The day has to be over and waiting for one.
-- Only an analyst changes rates, official values or reviews, only a developer changes calculators or installations, and only an admin sets someone else's name.
-- Each change to the register adds one journal entry, with its author and time. The entry names the only row that changed, and redoing it on the old row gives the new one. No entry is ever edited or removed.
-- The number that a reviewed or reopened day bears leads to the journal's review of that day, or to the taking back or the edit that reopened it (src/soundness.stet).
+- Only an analyst changes rates, official values or reviews, only a developer changes calculators or installations, and only an admin sets someone else's name or adds a journal entry about an account.
+- Each change to the register adds one journal entry, with its author and time. The entry names the only row that changed, apart from the days that it holds, and redoing it on the old row gives the new one. No entry is ever edited or removed.
+- The number that a reviewed or reopened day bears leads to the journal's review of that day, or to the taking back or the edit that reopened it. A held day's leads to an edit of that calculator's installations (src/soundness.stet).
 - No installation is dated in the future, no official entry is saved without a value, a rate that has values keeps its unit, and no rate or calculator is removed.
 
 **Of the requests that edit values or review days** (src/official.stet, installed.stet and reviews.stet):
 - Each is accepted exactly when NOTES.md allows it, so a fair one isn't refused, and one from a screen that's out of date is.
-- A new value is only accepted in the unit that was on its author's screen.
+- A new value is only accepted in the unit that was on its author's screen, and an installation that holds days only with a reason.
 - What's saved is the entry and the note that were sent. An entry's value holds from its day until the next entry, and a withdrawn one's days go back to the value before it (src/history.stet).
 - The days that an analyst marks are then reviewed, with the values that were on their screen.
 
 **Of what people read** (src/reports.stet, reviews.stet and download.stet):
-- Each day from 1970 to today that's wrong, or was ever reviewed, is in exactly one stretch of its report, and on exactly one line of the spreadsheet. That has the day's values and standing, and says that it's wrong exactly when both values exist and differ. No other day is listed, and a report's stretch goes on until something changes.
+- Each day from 1970 to today that's wrong or held, or was ever reviewed, is in exactly one stretch of its report, and on exactly one line of the spreadsheet. That has the day's values and standing, and says that it's wrong exactly when both values exist and differ. No other day is listed, and a report's stretch goes on until something changes.
 - The list of reports leaves out no calculator that has such a day, unless a filter does.
+- A report counts just the days, up to today, that have an installed value and no official one. That the overview lists each such report is only tested.
 - A stretch's story, and its line's status, have the author and the note of the entry that gave it its standing.
 
 **Where the proofs stop.** They begin at a request's arguments and end at a query's result, or at the spreadsheet's cells. They take Stet's store and its sign-in at their word, including the caller's role, and say nothing of a call that panics. Rows that another release saved aren't covered by the proofs about changes, so a new release audits them, and doesn't start if a day bears a number that the journal doesn't account for.
 
-One rule is checked on every change and isn't proved: the name of someone who is in the journal is never changed or erased.
+Two rules are checked on every change and aren't proved: every role that an admin gives is in the journal, and the name of an author in the journal is never changed or erased.
 
 ## What's only tested
 - That "today" is Mexico City's, that a filter picks the right reports, and their order.
 - Printing an amount, and putting the spreadsheet's cells in the file under the right headings.
 - The counts in a preview, the journal's wording, and its pages.
 - That a rate's or a calculator's details are saved as they were typed, and that no two share a name.
+- That an invitation is refused if its name is taken, and that withdrawing one, disabling and enabling are in the journal.
 - What happens in a race, after a lost reply and after a restart.
 - That visitors see nothing, and that only admins see email addresses. No table is private, since everyone who is invited may read the whole register.
-- Everything on the screens: the forms, figures, lists and drawings, and that long values fit.
+- Everything on the screens: the forms, figures, lists and drawings, that long values fit, and that a drawing's numbers are whole and by their own lines.
 - Size. test/large_register.py gives the built server 120 uses of a rate, with 20 values each, and then reviews and corrects them. The overview sends all of the histories to the page, so it would need paging at many times that.
 
 src/agreement.tests sends the server random edits, reviews and take-backs, from each of four people and across restarts and midnights. After each, the reports and the spreadsheet have to match src/model.tests, which keeps the register a day at a time and shares no logic with the server.
@@ -55,9 +61,9 @@ The page uses Stet's look, data tables, dialogs, menus, toasts, tooltips and ico
 ## Putting it online
 Stet's pages are experimental, and `stet doc KNOWN.pages` lists their known bugs.
 
-For a hosting service, run `stet release --verify --target x86_64-linux-gnu` and then `stet deploy docker`, which adds a Dockerfile and out/backup. Ship everything in out/, and give it these settings. `stet doc DEPLOY BACKUPS` has the rest.
+For a hosting service, run `stet release --verify --target x86_64-linux-gnu` and then `stet deploy docker`, which adds a Dockerfile and out/backup. Ship everything in out/, and give it these settings. `stet doc DEPLOY BACKUPS` has the rest. Back up before you upgrade, since a release from before there were held days won't start on data that has one, or that has a journal entry about an account.
 - HOST=0.0.0.0 serves other machines, and PORT is 8080 by default. HOSTS lists the names that people call it by, separated by commas, such as notes.example.com or a router's nas.lan or nas.fritz.box. The server refuses any other, apart from an address or a local name such as localhost.
 - STET_BEHIND_PROXY=https says that a proxy in front of it handles TLS. With no proxy, as on a local network, set it to `none`. Passwords and cookies then travel unencrypted.
 - DATA is the folder that it saves in, which has to be on a disk that lasts. After the first start, set DATA_THERE=1, so that it won't start empty if that disk is missing. Back it up with `out/backup --from FOLDER --to NEW_FOLDER`, and never with cp.
-- ADMIN_EMAIL and ADMIN_PASSWORD add an admin. Use an address that's yours, since its mail can reset the password. If no admin can sign in, a new address adds another.
+- ADMIN_EMAIL and ADMIN_PASSWORD add an admin. Use an address that's yours, since its mail can reset the password. If no admin can sign in, a new address adds another. Each is named “Admin”, and adding one isn't in the journal.
 - SMTP is the mail relay's HOST:PORT, and SMTP_LOGIN is user:password@HOST if it needs a login. MAIL_FROM is the sender's address, and SITE_URL is where a mail's links lead.
