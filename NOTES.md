@@ -8,9 +8,11 @@ Who may do what:
 
 | | Viewer | Developer | Analyst | Admin |
 |-|-|-|-|-|
-| Read the whole register and its journal | yes | yes | yes | yes |
+| Read the whole register, its cases and its journal | yes | yes | yes | yes |
 | Add or edit rates, and enter, correct or withdraw official values | | | yes | |
 | Mark days reviewed, or take a review back | | | yes | |
+| Check cases, or withdraw a load | | | yes | |
+| Load a calculator's cases | | yes | | |
 | Add or edit calculators, and record, correct or withdraw installations | | yes | | |
 | Invite people, give roles, disable accounts and see email addresses | | | | yes |
 
@@ -23,8 +25,11 @@ Who may do what:
 - No developer's edit takes a past day that's waiting for review off the list, apart from the one exception under “Held days”.
 - Only an analyst's review closes a held day.
 - An analyst only signs for what they saw: days that are over, with the values that were on their screen.
+- Every case on a reviewed day has an analyst's check for that rate, made since that day's values last changed.
+- Developers can't check a case or remove one.
+- A load is saved whole or not at all, and never changes which days are wrong.
 - Nobody records an installation for a day that hasn't come.
-- Every change to a value or a review is in the journal, under the name of whoever made it. The journal is never edited, and nor is an author's name.
+- Every change to a value, a review, a case or a check is in the journal, under the name of whoever made it. The journal is never edited, and nor is an author's name.
 - Every role that an admin gives is in the journal.
 - A rate's unit can't change once a value has been recorded for it, and a value is only saved in the unit that was on its author's screen.
 
@@ -47,16 +52,40 @@ Who may do what:
 - A correction of what was installed reopens reviewed days too.
 - A reviewed day that a correction makes right stays listed, as reopened and “No longer wrong”. It isn't counted as wrong.
 - An analyst can take a review back, and its days then count as reopened.
-- A reopened stretch names the latest edit that changed its days. If its review was taken back, it goes on naming that instead.
+- A reopened stretch names the latest edit that changed its days. If its review was taken back, or a load reopened it, it goes on naming that instead.
 - In every total, a day counts once for each rate in each calculator. Today counts as a day to review if it's wrong.
 
 ### Held days
 - When a developer's recording, correction or withdrawal changes the installed value of an unreviewed wrong day that's over, the day is *held*. It stays listed until an analyst reviews it, whatever anyone changes meanwhile. From then on it's like any reviewed day.
 - The exception: an edit doesn't hold a day whose installed value was already set or changed earlier on the day of that edit. An entry that repeats the value which a day already had doesn't count as setting it. The exception never releases a held day.
+- An edit that lapses a check on an unreviewed day holds that day too, even an analyst's edit, and even under the exception. A day that's already held or reopened stays so.
 - A held day is “To review”, and counts among the days to review. Unless its values differ, it's also “No longer wrong”, and isn't counted as wrong.
 - Its stretch and its line in the spreadsheet name the edit that held it, with the author and the reason. A later edit doesn't hold it again.
-- Recording an installation needs a reason if it holds days. The developer's three forms say beforehand how many they'd hold, and no form counts a held day among those that it clears.
+- Recording an installation or entering an official value needs a reason if it holds days. Each edit's form says beforehand how many it would hold, and no form counts a held day among those that it clears.
 - An analyst's correction takes off the list the unreviewed days that it makes right, unless they're held. Days that were cleared before there were holds stay cleared.
+
+### Loading cases
+- A *case* is a folio and the day that a calculator handled it. A folio has 1 to 40 characters once it's trimmed, is compared as names are, and is unique within its calculator.
+- A file is CSV in UTF-8, with just the headings Folio and Day, in either order and any case, and up to 10,000 lines under them. Repeats count toward that, and blank lines don't. Days are written 2027-02-12.
+- A repeat of a known folio and day is skipped, and still belongs to the load that first added it. A load with nothing new adds no journal entry.
+- A malformed line, a future day, or one folio on two days refuses the whole file, naming the first bad line.
+- A new case reopens its day in every rate where that day is reviewed in that calculator, and those stretches name the load. The form says beforehand how many cases are new, and how many days would reopen.
+- Withdrawing a load needs a reason. The cases that it added go, with their checks, and no day's status changes.
+
+### Checking cases
+- A case is *affected*, once for each rate, when its day is in a listed stretch of that rate and calculator.
+- A check is for one rate, and is No change, Refund or Charge. The last two need an amount in pesos above zero, with two decimals at most.
+- A check can be made or replaced only while its day is over and waiting for review, and only with the values and the earlier check that were on the analyst's screen.
+- One step checks a stretch's remaining past cases as No change, including those whose checks have lapsed. It leaves out any that was loaded, or whose day ended or changed its values, since the screen was drawn. It's refused if that leaves none.
+- Days can't be reviewed while any of their cases is unchecked, and the refusal says how many. Taking a review back keeps its checks.
+- A check *lapses* when its day's official or installed value changes, even if that's put back. It's shown as lapsed until it's replaced, but its case is unchecked, and it's in no total.
+- Each load, withdrawal, check or one-step check is one journal entry. A load and its withdrawal are in their calculator's journal, and not in a rate's.
+
+### Reading cases
+- A stretch's page lists its cases by day and then folio, a page at a time, with how many are checked and the totals to refund and to charge. Folios go in the order of their characters, so A10 comes before A2.
+- The overview's “Cases to check” counts the affected cases that are unchecked, including today's.
+- A search is for a whole folio. It shows each calculator and day that has it, and each rate that affects it, with its check.
+- The cases' spreadsheet has a line for each affected case and rate. A lapsed check's line says who made it and when, and has no amount, so that a sum leaves it out.
 
 ### Names and people
 - Rates and calculators can be renamed but not deleted. No two rates share a name, and no two calculators do, whatever their case, their spacing or any invisible characters.
@@ -67,3 +96,4 @@ Who may do what:
 ### The drawing
 - The plot always labels its highest and lowest values. It labels another only where that can't be taken for a different line's.
 - A lane shows a value whole or not at all, and pointing at any stretch gives its value.
+- On a stretch's page, the drawing marks which stretch that is.
