@@ -1,0 +1,80 @@
+// Reads the file of a calculator's cases that a developer loads.
+import calls
+import csv
+import time { Date }
+import unicode
+import ../share/days
+import ../share/days { EntryDate }
+import ./names
+
+const max_lines = 10_000
+
+pub type Folio = Text where 1 <= it.char_count() <= 40
+
+// Two folios are the same if they have the same `folio_key`.
+pub data NewCase { folio: Folio, folio_key: Text, day: EntryDate }
+
+// Returns the cases that aren't known yet, each just once, or refuses the file at its first bad
+// line. `saved_day` gives the day of a folio that the calculator already has.
+pub fn new_cases(text: Str, today: Date, saved_day: fn(Str) -> Date?) -> List<NewCase> {
+  var reader = csv.reader(text, ',')
+  is_folio_first = read_headings(edit reader)
+
+  var found = List<NewCase>(), days_in_file = Map<Text, Date>(), line_count = 0
+  while read_line(edit reader) {
+    line_count += 1
+    if line_count > max_lines {
+      fail refusal(reader.line, "A file can have up to {max_lines.with_commas()} lines of cases.")
+    }
+
+    case = read_case(reader, is_folio_first, today)
+    known_day = days_in_file.get(case.folio_key) else saved_day(case.folio_key)
+    if known_day is some(day) {
+      if day == case.day { continue }
+      fail refusal(reader.line, "Folio {case.folio} is already on {days.show(day)}.")
+    }
+
+    days_in_file[case.folio_key] = case.day
+    found.push(case)
+  }
+
+  found
+}
+
+// Returns whether the folios are in the first column.
+fn read_headings(edit reader: csv.Reader) -> Bool {
+  _ = read_line(edit reader)
+  match reader.row.map(cell => unicode.name_key(cell)) {
+    ["folio", "day"] => true
+    ["day", "folio"] => false
+    else => fail refusal(reader.line, "The headings have to be Folio and Day.")
+  }
+}
+
+fn read_line(edit reader: csv.Reader) -> Bool {
+  reader.next() catch e {
+    fail refusal(e.line, "This isn't valid CSV. Look at its quotes.")
+  }
+}
+
+fn read_case(reader: csv.Reader, is_folio_first: Bool, today: Date) -> NewCase {
+  line = reader.line
+  [left, right] = reader.row else fail refusal(line, "It needs just a folio and a day.")
+  (typed_folio, typed_day) = if is_folio_first { (left, right) } else { (right, left) }
+
+  // A browser puts this in place of any bytes that it can't read, so two folios could become one.
+  if typed_folio.contains("\u{fffd}") { fail refusal(line, "Save the file as CSV in UTF-8.") }
+
+  (trimmed, folio_key) = (Text(unicode.trim(typed_folio)), names.reading_key(typed_folio))
+  (false, some(folio)) = (folio_key.is_empty(), Folio.of(trimmed))
+    else fail refusal(line, "A folio has 1 to 40 characters.")
+  day = read_day(typed_day)
+    else fail refusal(line, "The day has to be a date from 1970 on, written as 2027-02-12.")
+  if day > today { fail refusal(line, "{days.show(day)} hasn't come.") }
+
+  NewCase { folio, folio_key, day }
+}
+
+fn read_day(cell: Str) -> EntryDate? { EntryDate.of(try Date.parse(unicode.trim(cell))) }
+
+fn refusal(line: Int, why: Str) -> calls.CallError { calls.invalid("Line {line}: {why}") }
