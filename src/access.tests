@@ -50,7 +50,7 @@ const for_everyone = """
   """
 
 const for_analysts = "/_calls/rates/* /_calls/official/* /_calls/reviews/*"
-const for_developers = "/_calls/calculators/* /_calls/installed/*"
+const for_developers = "/_calls/calculators/* /_calls/installed/* /_calls/loads/add"
 
 fn set_up_team(name: Str) -> Customer {
   admin = signed_in("admin")
@@ -75,6 +75,7 @@ fn set_up_team(name: Str) -> Customer {
   team.review(pair, "2027-01-01", "2027-01-10")
   team.take_back(pair, "2027-01-01")
   team.review(pair, "2027-01-01", "2027-01-05")
+  _ = team.load(pair.calculator, ["A1,2027-01-20", "A2,2027-01-21", "A3,2027-02-01"])
 
   Customer {
     people: [copy analyst, copy developer, copy viewer],

@@ -6,10 +6,9 @@ import unicode
 import ../share/days
 import ../share/days { EntryDate }
 import ./names
+import ./state { Folio }
 
 const max_lines = 10_000
-
-pub type Folio = Text where 1 <= it.char_count() <= 40
 
 // Two folios are the same if they have the same `folio_key`.
 pub data NewCase { folio: Folio, folio_key: Text, day: EntryDate }

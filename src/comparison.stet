@@ -159,6 +159,22 @@ pub fn Comparison.marked(self, first: Day, last: Day, standing: Standing) -> Tim
   })
 }
 
+// Gives the marks after a change has reopened those of some days that are reviewed.
+pub fn Comparison.reopened_on(self, days: Timeline<Bool>, change: ChangeNumber) -> Timeline<Standing> {
+  claim every day: Day {
+    result.on(day)
+      == if days.on(day) and @on(day).standing is :reviewed(_) { :reopened(change) } else { @marks.on(day) }
+  }
+
+  is_reopened = timeline.combine(@findings(), days, (finding, is_chosen) => {
+    is_chosen and finding.standing is :reviewed(_)
+  })
+
+  timeline.combine(@marks, is_reopened, (mark, reopens) => {
+    if reopens { :reopened(change) } else { mark }
+  })
+}
+
 // Whether this change may leave these marks. It can only review days that are over and need it, and
 // only take back a review that still counts. Either way, the mark has to bear its own number.
 pub fn Comparison.allows(

@@ -17,6 +17,7 @@ pub fn describe(event: Event, unit: Unit) -> Text {
     :reviewed(first, last) => "reviewed {days.show_span(first, last)}"
     :taken_back(first, last) => "took back the review of {days.show_span(first, last)}"
     :account(change) => account_edit(change)
+    :loaded(load) => "loaded {load.count.with_noun("case", "cases")}, of {days.show_span(load.first, load.last)}"
   }
 }
 

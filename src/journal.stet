@@ -99,7 +99,7 @@ pub fn about(
   found
 }
 
-fn listed(db: State, number: ChangeNumber, change: Change) -> ListedChange {
+pub fn listed(db: State, number: ChangeNumber, change: Change) -> ListedChange {
   rate = change.rate.map(id => labels.rate(db, id))
   ListedChange {
     number,

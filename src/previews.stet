@@ -7,9 +7,11 @@ import ./access
 import ./comparison
 import ./comparison { Comparison }
 import ./history { Entry, History, Revision }
+import ./loads
 import ./office
-import ./state { Pair, RateId, State }
+import ./state { CalculatorId, Pair, RateId, State }
 import ./timeline
+import ./timeline { Day }
 
 // An entry to take out, one to put in, or both.
 pub data Proposal { removes: Date? = none, adds: NewValue? = none }
@@ -52,6 +54,23 @@ export query installed(
   var total = Effect {}
   total.add(before, Comparison { ..before, installed: revised, marks }, today)
   total
+}
+
+// A day that would reopen counts once for each rate.
+pub data LoadEffect { new_cases: Int = 0, reopened: Int = 0 }
+
+// It refuses a file just as loading it would.
+export query load(_user: User, now: Now, db: State, calculator: CalculatorId, file: Text) -> LoadEffect {
+  found = loads.new_cases(db, calculator, file, office.today(now))
+  loaded_days = timeline.on_days(found.map(case => Day(case.day.day_number())))
+  var total = Effect {}
+  for pair in db.uses_in(calculator) {
+    before = db.comparison(pair)
+    marks = before.reopened_on(loaded_days, db.next_change())
+    total.add(before, Comparison { ..before, marks }, office.today(now))
+  }
+
+  LoadEffect { new_cases: found.size, reopened: total.reopened }
 }
 
 fn applied(history: History, proposal: Proposal, db: State) -> History? {

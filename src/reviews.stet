@@ -51,15 +51,20 @@ export query stretch(_user: User, now: Now, db: State, pair: Pair, day: Date) ->
   prove if db.is_sound()
       and found.standing is :reviewed(number) | :reopened(number) | :held(number) {
     db.journal.row(number) is some(entry)
-      and entry.bears_on(pair)
+      and (entry.bears_on(pair) or (found.standing is :reopened(_) and entry.event is :loaded(_)))
       and (found.standing is :reopened(_) | :held(_) or is_review_of(entry, found))
   }
 
-  story = journal.about(db, pair, (number, change) => {
+  var story = journal.about(db, pair, (number, change) => {
     found.standing == :reopened(number)
       or found.standing == :held(number)
       or is_review_of(change, found)
   })
+
+  // A load isn't about any one rate, so it isn't among those.
+  if found.standing is :reopened(number) and db.journal.get(number) is some(entry) and entry.event is :loaded(_) {
+    story.insert(0, journal.listed(db, number, entry))
+  }
 
   StretchPage { report: Report(db, pair, today), stretch: found, story }
 }

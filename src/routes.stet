@@ -7,6 +7,7 @@ import ./calculators
 import ./download
 import ./installed
 import ./journal
+import ./loads
 import ./official
 import ./people
 import ./previews
@@ -28,6 +29,7 @@ pub fn add(edit router: backend.Router) {
   calculators.add_routes(edit router)
   installed.add_routes(edit router)
   journal.add_routes(edit router)
+  loads.add_routes(edit router)
   official.add_routes(edit router)
   people.add_routes(edit router)
   previews.add_routes(edit router)

@@ -9,7 +9,7 @@ pub State is saved_state.Stored {
 
   fn rules(before: State, after: State, edit tx: saved_state.Tx) {
     // A new table won't compile until it's listed here.
-    State { names, rates, calculators, official, installed, marks, journal } = after
+    State { names, rates, calculators, official, installed, marks, cases, journal } = after
 
     // ## Who may change what
     only_own_name = names.all_changes(before.names, (member_id, _, _) => member_id == tx.user_id)
@@ -34,11 +34,20 @@ pub State is saved_state.Stored {
       tx.keeps_rule("only an analyst changes official values", is_analyst or same_official)
     proved require kept_official
 
-    // An installation's edit marks the days that it holds, and a rule below says which those are.
+    // An edit marks the days that it holds, and a load those that it reopens. Rules below say which
+    // those are.
     (change, today) = (before.next_change(), office.today(tx.now))
     subject = journal.get(change)?.subject()
-    only_holds = marks.all_changes(before.marks, (ids, _, _) => subject == :installed(Pair.of(ids)))
-    kept_marks = tx.keeps_rule("only an analyst marks days as reviewed", is_analyst or only_holds)
+    event = journal.get(change)?.event
+    only_follows = marks.all_changes(before.marks, (ids, _, _) => {
+      installed.has(ids) and match subject {
+        some(:installed(pair)) => pair.ids() == ids
+        some(:cases(calculator)) => calculator == ids.1 and event is some(:loaded(_))
+        else => false
+      }
+    })
+
+    kept_marks = tx.keeps_rule("only an analyst marks days as reviewed", is_analyst or only_follows)
     proved require kept_marks
 
     is_developer = tx.role == Role.developer.rank()
@@ -47,6 +56,10 @@ pub State is saved_state.Stored {
     kept_installed =
       tx.keeps_rule("only a developer changes what's installed", is_developer or same_installed)
     proved require kept_installed
+
+    adds_no_cases = cases.all_changes(before.cases, (_, _, now) => now is none)
+    kept_loads = tx.keeps_rule("only a developer loads cases", is_developer or adds_no_cases)
+    proved require kept_loads
 
     // ## Values
     keeps_all = rates.all_changes(before.rates, (_, _, now) => now is not none)
@@ -69,7 +82,7 @@ pub State is saved_state.Stored {
     proved require kept_units
 
     has_amount =
-      journal.all_new_values(before.journal, it => it.event, event => not lacks_value(event))
+      journal.all_new_values(before.journal, it => it.event, told => not lacks_value(told))
     kept_amounts = tx.keeps_rule("an official entry has a value", has_amount)
     proved require kept_amounts
 
@@ -87,12 +100,29 @@ pub State is saved_state.Stored {
     })
 
     kept_due =
-      tx.keeps_rule("a review covers only past days that needed one", are_due or only_holds)
+      tx.keeps_rule("a review covers only past days that needed one", are_due or only_follows)
     proved require kept_due
 
     holds_days = subject is not some(:installed(pair)) or holds_its_days(pair, before, after, today)
     kept_holds = tx.keeps_rule("an edit holds just the wrong days that it should", holds_days)
     proved require kept_holds
+
+    // ## Cases
+    are_loaded = cases.all_changes(before.cases, (key, was, now) => {
+      was is none
+        and now?.load == change
+        and event is some(:loaded(_))
+        and key.1 <= today.day_number()
+    })
+
+    kept_cases = tx.keeps_rule("a case comes with a load, on a day that has come", are_loaded)
+    proved require kept_cases
+
+    reopens_days = (subject, event) is not (some(:cases(calculator)), some(:loaded(_)))
+      or reopens_its_days(calculator, before, after)
+    kept_reopening =
+      tx.keeps_rule("a load reopens just the reviewed days of its cases", reopens_days)
+    proved require kept_reopening
 
     // ## The journal
     only_adds = journal.all_old_rows(before.journal, _ => false)
@@ -119,7 +149,8 @@ pub State is saved_state.Stored {
     kept_numbers = tx.keeps_rule("an entry has its change's number and time", is_numbered)
     proved require kept_numbers
 
-    // A change edits only the row that its entry is about, apart from the days that it holds.
+    // A change edits only the row that its entry is about, apart from the days that it holds or
+    // reopens.
     is_recorded = rates.all_changes(before.rates, (id, _, _) => subject == :rate(id))
       and calculators.all_changes(before.calculators, (id, _, _) => subject == :calculator(id))
       and official.all_changes(before.official, (id, _, _) => subject == :official(id))
@@ -127,7 +158,8 @@ pub State is saved_state.Stored {
         before.installed,
         (ids, _, _) => subject == :installed(Pair.of(ids)),
       )
-      and (only_holds
+      and cases.all_changes(before.cases, (key, _, _) => subject == :cases(key.0))
+      and (only_follows
         or marks.all_changes(before.marks, (ids, _, _) => subject == :marks(Pair.of(ids))))
     kept_record = tx.keeps_rule("every change is in the journal", is_recorded)
     proved require kept_record
@@ -140,7 +172,6 @@ pub State is saved_state.Stored {
     proved require kept_truth
 
     // This one is only guarded, since a proof can't tell that a change begins with no new roles.
-    event = journal.get(change)?.event
     records_roles = tx.members.new_roles().all(given => {
       event is some(:account(entry)) and entry.id == given.id and entry.role.rank() == given.role
     })
@@ -190,6 +221,15 @@ fn holds_its_days(pair: Pair, before: State, after: State, today: Date) -> Bool 
   now.marks.agrees_with(before.marks_with_holds(pair, now.installed, today))
 }
 
+fn reopens_its_days(calculator: CalculatorId, before: State, after: State) -> Bool {
+  change = before.next_change()
+  loaded_days = after.days_loaded_by(change)
+  after.uses_in(calculator).all(pair => {
+    after.comparison(pair).marks
+      .agrees_with(before.comparison(pair).reopened_on(loaded_days, change))
+  })
+}
+
 // Only a calculator can stop having a value, and a report would panic on such an official entry.
 fn lacks_value(event: Event) -> Bool {
   event is :official(:add(entry) | :correct(_, entry)) and entry.value is none
@@ -222,6 +262,8 @@ fn tells_what_happened(entry: Change, before: State, after: State) -> Bool {
         and after.marks.get(pair.ids())
           == before.comparison(pair).marked(first.day_number(), last.day_number(), standing)
     }
+    (:cases(_), :loaded(load)) =>
+      load.count > 0 and after.cases.size() == before.cases.size() + load.count
     (:account(id), :account(told)) =>
       told.name == (after.names.get(id) else before.names.get(id) else "")
     else => false
@@ -238,8 +280,8 @@ spec fn corrections_reopen_reviewed_days(before: State, after: State) -> Bool {
   }
 }
 
-// A day that keeps its values keeps its standing, unless this change reviews it or takes its review
-// back.
+// A day that keeps its values keeps its standing, unless this change reviews it, takes its review
+// back or loads a case on it.
 spec fn nothing_else_reopens_a_day(before: State, after: State) -> Bool {
   every pair: Pair, day: DayNumber {
     (was, now) = (before.comparison(pair).on(day), after.comparison(pair).on(day))

@@ -202,6 +202,50 @@ test "an installation's entry doesn't cover another pair's marks" {
   expect broken == "only an analyst marks days as reviewed"
 }
 
+// ## Cases
+
+// The wrong days are reviewed from 2 through 5, and then Ann makes this edit.
+fn broken_case_rule(role: Role, make_edit: fn(edit State)) -> Text? {
+  var before = register()
+  review(edit before, 2, 5)
+  var after = copy before, tx = saved_state.fake_tx("ann", noon, role.rank())
+  make_edit(edit after)
+  saved_state.run_rules(before, after, edit tx)
+  tx.broken_rule.map(error => "{error.text()}")
+}
+
+fn load_case(edit db: State, day: DayNumber, folio: Folio, count: Int = 1) {
+  db.cases.put(("payroll", day, folio), Case { folio, load: db.next_change() })
+  load = Load { count, first: days.date_of(day), last: days.date_of(day) }
+  record(edit db, :loaded(load), none, some("payroll"))
+}
+
+test "only a developer loads cases" (role: Role) {
+  expected: Text? = if role is :developer { none } else { "only a developer loads cases" }
+  expect broken_case_rule(role, db => load_case(edit db, 9, "b")) == expected
+}
+
+test "a case comes with a load, on a day that has come" {
+  rule = "a case comes with a load, on a day that has come"
+  expect broken_case_rule(:developer, db => load_case(edit db, 10, "b")) == rule
+  expect broken_case_rule(:developer, db => {
+    db.cases.put(("payroll", 9, "b"), Case { folio: "b", load: db.next_change() })
+  }) == rule
+
+  expect broken_case_rule(:developer, db => load_case(edit db, 9, "b", count: 2))
+    == "an entry says just what was done"
+}
+
+test "a load reopens just the reviewed days of its cases" {
+  (first, last, is_fair) = each((4, 4, true), (4, 5, false), (5, 5, false), (6, 6, false))
+  broken = broken_case_rule(:developer, db => {
+    set_marks(edit db, first, last, :reopened(db.next_change()))
+    load_case(edit db, 4, "b")
+  })
+
+  expect broken == if is_fair { none } else { "a load reopens just the reviewed days of its cases" }
+}
+
 // ## The journal
 
 test "the journal is never edited" {

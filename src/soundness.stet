@@ -54,11 +54,15 @@ fn State.explains_stamp(self, subject: Subject, stamp: ChangeNumber) -> Bool {
 }
 
 // A mark's entry is a review of this day in this pair, or the taking back of one. A hold's is an
-// edit of this pair's installations.
+// edit of this pair's installations. A load of the calculator's cases may reopen a day too.
 fn State.explains_mark(self, pair: Pair, mark: Standing, day: Day) -> Bool {
   (:reviewed(number) | :reopened(number) | :held(number)) = mark else return true
   entry = @journal.get(number) else return false
   if mark is :held(_) { return entry.subject() == :installed(pair) }
+  if mark is :reopened(_) and entry.event is :loaded(_) {
+    return entry.subject() == :cases(pair.calculator)
+  }
+
   entry.subject() == :marks(pair) and match (mark, entry.event) {
     (:reviewed(_), :reviewed(first, last)) | (:reopened(_), :taken_back(first, last)) =>
       first.day_number() <= day <= last.day_number()
@@ -67,7 +71,7 @@ fn State.explains_mark(self, pair: Pair, mark: Standing, day: Day) -> Bool {
 }
 
 // The number in a day's standing leads to the review of that day, to the edit that held it, or to
-// what reopened it: taking a review back, or an edit of one of its two histories.
+// what reopened it: taking a review back, a load, or an edit of one of its two histories.
 pub spec fn State.accounts_for(self, pair: Pair, day: Day, standing: Standing) -> Bool {
   @explains_mark(pair, standing, day)
     or (standing is :reopened(number)

@@ -1,4 +1,5 @@
 // What the server saves. rules.stet says how that may change.
+part casework
 part holds
 part rules
 part soundness
@@ -75,6 +76,7 @@ pub type Event =
   | reviewed(first: Date, last: Date)
   | taken_back(first: Date, last: Date)
   | account(AccountChange)
+  | loaded(Load)
 
 // An entry in the journal. `note` is the author's reason.
 pub data Change {
@@ -86,13 +88,14 @@ pub data Change {
   note: Text,
 }
 
-// A row of the register, by its table and its key, or someone's account.
+// A row of the register, by its table and its key, a calculator's cases, or someone's account.
 pub type Subject =
   | rate(RateId)
   | calculator(CalculatorId)
   | official(RateId)
   | installed(Pair)
   | marks(Pair)
+  | cases(CalculatorId)
   | account(Text)
 
 // The row that the entry is about. It's none if the entry's ids don't suit its event.
@@ -104,6 +107,7 @@ pub fn Change.subject(self) -> Subject? {
     (:installed(_), some(rate), some(calculator)) => :installed(Pair { rate, calculator })
     (:reviewed(_, _) | :taken_back(_, _), some(rate), some(calculator)) =>
       :marks(Pair { rate, calculator })
+    (:loaded(_), none, some(calculator)) => :cases(calculator)
     (:account(change), none, none) => :account(change.id)
     else => none
   }
@@ -132,6 +136,7 @@ pub type State {
   pub official: store.Table<RateId, History> = store.Table(),
   pub installed: store.Table<(RateId, CalculatorId), History> = store.Table(),
   pub marks: store.Table<(RateId, CalculatorId), Timeline<Standing>> = store.Table(),
+  pub cases: store.Table<CaseKey, Case, store.InMemory, CaseIndexes> = store.Table(),
   pub journal: store.Table<ChangeNumber, Change, store.InMemory, ChangeIndexes> = store.Table(),
 }
 

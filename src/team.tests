@@ -6,6 +6,7 @@ import ../share/amounts { Amount, Unit }
 import ../share/days
 import ./calculators { CalculatorDetails }
 import ./installed { Installation }
+import ./loads
 import ./official { OfficialValue }
 import ./people { invited }
 import ./rates { RateDetails }
@@ -117,6 +118,42 @@ pub fn Team.add_counter(self) -> Pair {
   @install(pair, "2027-02-21", 16)
   move_clock(24h)
   pair
+}
+
+// The UMA is $100 from 1 January 2027 and $110 from 10 February. The calculator caught up on the
+// 16th. That was recorded yesterday too.
+pub fn Team.add_uma(self, calculator: CalculatorId) -> Pair {
+  move_clock(-24h)
+  pair = Pair { rate: @add_rate("UMA", :pesos), calculator }
+  @enter(pair.rate, "2027-01-01", 100)
+  @enter(pair.rate, "2027-02-10", 110)
+  @install(pair, "2027-01-01", 100)
+  @install(pair, "2027-02-16", 110)
+  move_clock(24h)
+  pair
+}
+
+pub fn file_of(lines: [Text]) -> Text { "Folio,Day\n{lines.join("\n")}" }
+
+// Returns how many cases were new.
+pub fn Team.load(self, calculator: CalculatorId, lines: [Text]) -> Int {
+  @dev.send(Server.loads.add(calculator, file_of(lines)))
+}
+
+pub const five_cases: List<Text> = ["A1,2027-01-31", "A2,2027-02-01", "A3,2027-02-12", "A4,2027-02-20", "A5,2027-02-21"]
+
+pub data Counter { iva: Pair, uma: Pair }
+
+// Counter had the wrong IVA on 1 to 20 February and the wrong UMA on 10 to 15, and has five cases.
+pub fn Team.add_cases(self) -> Counter {
+  iva = @add_counter()
+  uma = @add_uma(iva.calculator)
+  _ = @load(iva.calculator, five_cases)
+  Counter { iva, uma }
+}
+
+pub fn Team.story_of(self, pair: Pair, day: Str) -> List<Text> {
+  @ana.send(Server.reviews.stretch(pair, date(day))).story.map(change => change.deed)
 }
 
 pub fn Team.stretch_at(self, pair: Pair, day: Str) -> Stretch {

@@ -49,6 +49,29 @@ pub fn during(first: Day, last: Day) -> Timeline<Bool> {
   }
 }
 
+// True on each of these days, which may come in any order, and on no other.
+pub fn on_days(days: [Day]) -> Timeline<Bool> {
+  claim every day: Day { result.on(day) == days.has(day) }
+
+  var chosen = always(false)
+  (some(first), some(last)) = (days.min(), days.max()) else return chosen
+  wanted = Set.of(days)
+  for from in first..=last + 1 {
+    invariant every step in chosen.steps { step.from < from }
+    invariant every day: Day {
+      if day < from { chosen.on(day) == days.has(day) }
+    }
+
+    invariant every day: Day {
+      if from > last + 1 and day >= from { not chosen.on(day) }
+    }
+
+    chosen.end_with(from, wanted.has(from))
+  }
+
+  chosen
+}
+
 // ## Reading
 
 // How many of the steps have begun by this day.

@@ -44,3 +44,8 @@ test "runs are cut off at both ends, and a repeated value doesn't start a new on
     == ["3-4 a", "5-8 b", "9-9 c"]
   expect line.runs(4, 3).is_empty()
 }
+
+test "a list of days is true on just those" (chosen: List<SmallDay>) {
+  line = on_days(chosen.map(day => Day(day)))
+  for day in -1..=14 { expect line.on(day) == chosen.any(it => it == day) }
+}

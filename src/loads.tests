@@ -1,0 +1,107 @@
+import tasks
+import server/scenarios
+import server/scenarios { kill, start }
+import ./main { play }
+import ./previews { LoadEffect }
+import ./state { Pair }
+import ./team { Team, five_cases, file_of }
+import ./journal
+
+with scenarios
+
+fn deeds(team: Team) -> List<Text> {
+  team.ana.send(Server.journal.list(none, none, none)).changes.map(it => "{it.author} {it.deed}")
+}
+
+test "loading the same file again finds nothing new, and adds no entry" {
+  play(() => {
+    team = Team()
+    calculator = team.add_cases().iva.calculator
+    before = deeds(team)
+    expect before[0] == "dev loaded 5 cases, of 31 Jan – 21 Feb 2027"
+    kill()
+    start([])
+
+    plain = file_of(five_cases)
+    quoted = "\u{feff}\"{plain.replace(",", "\",\"").replace("\n", "\"\r\n\"")}\"\r\n"
+    for file in [plain, quoted] {
+      expect team.dev.send(Server.previews.load(calculator, file)) == LoadEffect {}
+      expect team.dev.send(Server.loads.add(calculator, file)) == 0
+    }
+
+    expect deeds(team) == before
+  })
+}
+
+test "a file with a bad line saves nothing" {
+  play(() => {
+    team = Team()
+    calculator = team.add_cases().iva.calculator
+    line = each("a3,2027-02-13", "A7,2027-03-02", "A7,2027-02-30")
+    expect team.load(calculator, ["A6,2027-02-02", line]) fails e
+      and e.message.starts_with("Line 3: ")
+    expect team.load(calculator, ["A6,2027-02-03"]) == 1
+  })
+}
+
+test "another calculator can have its own A3, and an analyst can't load a file" {
+  play(() => {
+    team = Team()
+    _ = team.add_cases()
+    kiosk = team.add_calculator("Kiosk")
+    expect team.ana.send(Server.loads.add(kiosk, file_of(["A3,2027-02-13"]))) fails e
+      and e.kind is :forbidden
+    expect team.load(kiosk, ["A3,2027-02-13"]) == 1
+  })
+}
+
+test "a new case reopens its day wherever that's reviewed in its calculator, and names its load" {
+  play(() => {
+    team = Team()
+    iva = team.add_counter()
+    uma = team.add_uma(iva.calculator)
+    kiosk = Pair { ..iva, calculator: team.add_calculator("Kiosk") }
+    team.install(kiosk, "2027-02-12", 15)
+    team.review(kiosk, "2027-02-12", "2027-02-12")
+    team.review(iva, "2027-02-01", "2027-02-19")
+    team.review(uma, "2027-02-10", "2027-02-15")
+
+    lines: List<Text> = ["B1,2027-02-12", "B2,2027-02-12", "B3,2027-02-20", "B4,2027-02-25"]
+    expect team.dev.send(Server.previews.load(iva.calculator, file_of(lines)))
+      == LoadEffect { new_cases: 4, reopened: 2 }
+    expect team.load(iva.calculator, lines) == 4
+
+    // This finds the day reopened already.
+    expect team.load(iva.calculator, ["B5,2027-02-12"]) == 1
+    expect team.stretches(iva) == [
+      "1 – 11 Feb 2027: 15% for 16%, reviewed",
+      "12 Feb 2027: 15% for 16%, reopened",
+      "13 – 19 Feb 2027: 15% for 16%, reviewed",
+      "20 Feb 2027: 15% for 16%, unreviewed",
+    ]
+    expect team.stretches(kiosk)[0] == "12 Feb 2027: 15% for 16%, reviewed"
+    for pair in [iva, uma] {
+      story = team.story_of(pair, "2027-02-12")
+      expect story.size == 2 and story[0] == "loaded 4 cases, of 12 – 25 Feb 2027"
+    }
+  })
+}
+
+test "when two files that put one folio on two days race, just one is loaded" {
+  set_time_limit(2m)
+  play(() => {
+    simulate(only: [], () => {
+      team = Team()
+      calculator = team.add_calculator("Counter")
+      replies = tasks.map_index(2, i => {
+        team.dev.post_call(Server.loads.add(calculator, file_of([
+          "B{i},2027-02-01",
+          "A1,2027-02-1{i}",
+        ])))
+      })
+
+      expect replies.map(it => it.status()).sorted() == [200, 400]
+      expect team.load(calculator, ["B0,2027-02-01", "B1,2027-02-01"]) == 1
+    })
+  })
+}
