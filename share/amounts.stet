@@ -4,6 +4,14 @@
 pub type Amount = Decimal(6)
   where 0 <= it < 1_000_000_000_000, "Enter a number from 0 to under a trillion."
 
+// What a taxpayer is owed, or owes.
+pub type Pesos = Decimal(2) where it > 0, "Enter an amount above zero, with two decimals at most."
+
+// It takes cents, since a total may be too large for a Pesos.
+pub fn show_cents(cents: i128) -> Text {
+  "${Int(cents / 100).with_commas()}.{Int(cents % 100).zero_pad(2)}"
+}
+
 pub type Unit = percent | pesos | umas | days | number
 
 // As Mexico writes it, and never rounded, since two values that differ mustn't look the same.

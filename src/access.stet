@@ -8,20 +8,21 @@ import ./roles
 import ./roles { Role }
 import ./state { Calculator, CalculatorId, Pair, Rate, RateId, State }
 
-pub type Action = edit_official | review | edit_installed | load_cases | manage_people
+pub type Action = edit_official | review | check_cases | edit_installed | load_cases | manage_people
 
 table may(role: Role, action: Action) -> Bool {
-  :analyst   | :edit_official or :review => true
-  :developer | :edit_installed or :load_cases           => true
-  :admin     | :manage_people            => true
-  _          | _                         => false
+  :analyst   | :edit_official or :review or :check_cases => true
+  :developer | :edit_installed or :load_cases            => true
+  :admin     | :manage_people                            => true
+  _          | _                                         => false
 }
 
 table refusal(action: Action) -> Str {
   :edit_official  => "Only an analyst can change rates and their official values."
   :review         => "Only an analyst can mark days as reviewed, or take a review back."
+  :check_cases    => "Only an analyst can check a case, or withdraw a load."
   :edit_installed => "Only a developer can change calculators and what's installed in them."
-  :load_cases => "Only a developer can load cases."
+  :load_cases     => "Only a developer can load cases."
   :manage_people  => "Only an admin can manage people."
 }
 
@@ -31,7 +32,10 @@ pub fn allowed(rank: Int) -> List<Action> {
 }
 
 pub fn permit(rank: Int, action: Action) {
-  claim if action is :edit_official | :review { succeeds == (rank == Role.analyst.rank()) }
+  claim if action is :edit_official | :review | :check_cases {
+    succeeds == (rank == Role.analyst.rank())
+  }
+
   claim if action is :edit_installed | :load_cases { succeeds == (rank == Role.developer.rank()) }
 
   if not may(roles.with_rank(rank), action) { fail calls.forbidden(refusal(action)) }

@@ -46,10 +46,10 @@ const for_everyone = """
   /_calls/* except {for_visitors} /_calls/account/*
   /_calls/journal/list /_calls/rates/list /_calls/rates/one
   /_calls/calculators/list /_calls/calculators/one /_calls/reports/list /_calls/reports/one
-  /_calls/reviews/stretch /_calls/previews/*
+  /_calls/reviews/stretch /_calls/previews/* /_calls/cases/*
   """
 
-const for_analysts = "/_calls/rates/* /_calls/official/* /_calls/reviews/*"
+const for_analysts = "/_calls/rates/* /_calls/official/* /_calls/reviews/* /_calls/checks/*"
 const for_developers = "/_calls/calculators/* /_calls/installed/* /_calls/loads/add"
 
 fn set_up_team(name: Str) -> Customer {
@@ -76,6 +76,7 @@ fn set_up_team(name: Str) -> Customer {
   team.take_back(pair, "2027-01-01")
   team.review(pair, "2027-01-01", "2027-01-05")
   _ = team.load(pair.calculator, ["A1,2027-01-20", "A2,2027-01-21", "A3,2027-02-01"])
+  team.check(pair, "A1", :refund(5))
 
   Customer {
     people: [copy analyst, copy developer, copy viewer],

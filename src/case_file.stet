@@ -6,12 +6,11 @@ import unicode
 import ../share/days
 import ../share/days { EntryDate }
 import ./names
-import ./state { Folio }
+import ./state { Folio, FolioKey }
 
 const max_lines = 10_000
 
-// Two folios are the same if they have the same `folio_key`.
-pub data NewCase { folio: Folio, folio_key: Text, day: EntryDate }
+pub data NewCase { folio: Folio, folio_key: FolioKey, day: EntryDate }
 
 // Returns the cases that aren't known yet, each just once, or refuses the file at its first bad
 // line. `saved_day` gives the day of a folio that the calculator already has.
@@ -64,9 +63,8 @@ fn read_case(reader: csv.Reader, is_folio_first: Bool, today: Date) -> NewCase {
   // A browser puts this in place of any bytes that it can't read, so two folios could become one.
   if typed_folio.contains("\u{fffd}") { fail refusal(line, "Save the file as CSV in UTF-8.") }
 
-  (trimmed, folio_key) = (Text(unicode.trim(typed_folio)), names.reading_key(typed_folio))
-  (false, some(folio)) = (folio_key.is_empty(), Folio.of(trimmed))
-    else fail refusal(line, "A folio has 1 to 40 characters.")
+  typed = (Folio.of(Text(unicode.trim(typed_folio))), FolioKey.of(names.reading_key(typed_folio)))
+  (some(folio), some(folio_key)) = typed else fail refusal(line, "A folio has 1 to 40 characters.")
   day = read_day(typed_day)
     else fail refusal(line, "The day has to be a date from 1970 on, written as 2027-02-12.")
   if day > today { fail refusal(line, "{days.show(day)} hasn't come.") }

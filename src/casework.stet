@@ -1,11 +1,13 @@
-// The taxpayers' cases that each calculator handled.
+// The taxpayers' cases that each calculator handled, and analysts' checks of them.
 part of state
 
 pub type Folio = Text where 1 <= it.char_count() <= 40
 
-// The text is the folio's `names.reading_key`. So a stretch's cases are next to each other, by day
-// and then folio.
-pub type CaseKey = (CalculatorId, DayNumber, Text)
+// A folio's `names.reading_key`. Two folios are the same if they have the same key.
+pub type FolioKey = Text where not it.is_empty()
+
+// So a stretch's cases are next to each other, by day and then folio.
+pub type CaseKey = (CalculatorId, DayNumber, FolioKey)
 
 // `load` is the change that added it.
 pub data Case { folio: Folio, load: ChangeNumber }
@@ -14,13 +16,18 @@ pub data CaseIndexes { folio: store.Index<(Text, CalculatorId)>, load: store.Ind
 
 pub CaseIndexes is store.Indexes<CaseKey, Case> {
   fn add_keys(edit self, key: CaseKey, case: Case) {
-    @folio.add_unique((key.2, key.0))
+    @folio.add_unique((Text(key.2), key.0))
     @load.add(case.load)
   }
 }
 
 // How many cases a load added, and the first and last of their days.
 pub data Load { count: Int, first: Date, last: Date }
+
+pub fn State.find_case(self, calculator: CalculatorId, day: Date, folio: Str) -> (CaseKey, Case)? {
+  key: CaseKey = (calculator, day.day_number(), try FolioKey.of(reading_key(folio)))
+  (key, try @cases.get(key))
+}
 
 pub fn State.days_loaded_by(self, load: ChangeNumber) -> Timeline<Bool> {
   claim every day: Day {
@@ -37,4 +44,30 @@ pub fn State.uses_in(self, calculator: CalculatorId) -> List<Pair> {
   }
 
   @installed.all().keys().filter(ids => ids.1 == calculator).map(ids => Pair.of(ids))
+}
+
+// ## Checks
+
+// An amount is the case's whole difference.
+pub type Outcome = no_change | refund(Pesos) | charge(Pesos)
+
+// A rate, and then a case's calculator, day, load and folio key.
+pub type CheckKey = (RateId, CalculatorId, DayNumber, ChangeNumber, Text)
+
+pub fn check_key(rate: RateId, key: CaseKey, case: Case) -> CheckKey {
+  (rate, key.0, key.1, case.load, Text(key.2))
+}
+
+// `number` is the change that made it.
+pub data Check { outcome: Outcome, number: ChangeNumber }
+
+// Like a review, a check only counts while it's newer than its day's values. Otherwise it has
+// lapsed.
+pub fn Check.stands(self, comparison: Comparison, day: Day) -> Bool {
+  comparison.last_change_on(day) < @number
+}
+
+// The case's latest check for this rate, which may have lapsed.
+pub fn State.check_of(self, rate: RateId, key: CaseKey, case: Case) -> Check? {
+  @checks.get(check_key(rate, key, case))
 }

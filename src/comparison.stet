@@ -49,16 +49,32 @@ pub spec fn Comparison.on(self, day: Day) -> Finding {
   }
 }
 
+// The last change that gave the day a different official or installed value.
+pub fn Comparison.last_change_on(self, day: Day) -> ChangeNumber {
+  max(@official.last_changed.on(day), @installed.last_changed.on(day))
+}
+
+pub fn Comparison.finding_on(self, day: Day) -> Finding {
+  claim result == @on(day)
+
+  Finding {
+    official: @official.value_on(day),
+    installed: @installed.value_on(day),
+    standing: @marks.on(day).after(@last_change_on(day)),
+  }
+}
+
+fn Standing.after(self, last_change: ChangeNumber) -> Standing {
+  if self is :reviewed(review) and last_change > review { :reopened(last_change) } else { self }
+}
+
 pub fn Comparison.findings(self) -> Timeline<Finding> {
   claim every day: Day { result.on(day) == @on(day) }
 
   values = timeline.combine(@official.values(), @installed.values(), (a, b) => (a, b))
   last_changed =
     timeline.combine(@official.last_changed, @installed.last_changed, (a, b) => max(a, b))
-  standings = timeline.combine(@marks, last_changed, (mark, changed) => {
-    if mark is :reviewed(review) and changed > review { :reopened(changed) } else { mark }
-  })
-
+  standings = timeline.combine(@marks, last_changed, (mark, changed) => mark.after(changed))
   timeline.combine(values, standings, ((official, installed), standing) => {
     Finding { official, installed, standing }
   })
@@ -160,10 +176,18 @@ pub fn Comparison.marked(self, first: Day, last: Day, standing: Standing) -> Tim
 }
 
 // Gives the marks after a change has reopened those of some days that are reviewed.
-pub fn Comparison.reopened_on(self, days: Timeline<Bool>, change: ChangeNumber) -> Timeline<Standing> {
+pub fn Comparison.reopened_on(
+  self,
+  days: Timeline<Bool>,
+  change: ChangeNumber,
+) -> Timeline<Standing> {
   claim every day: Day {
     result.on(day)
-      == if days.on(day) and @on(day).standing is :reviewed(_) { :reopened(change) } else { @marks.on(day) }
+      == if days.on(day) and @on(day).standing is :reviewed(_) {
+        :reopened(change)
+      } else {
+        @marks.on(day)
+      }
   }
 
   is_reopened = timeline.combine(@findings(), days, (finding, is_chosen) => {

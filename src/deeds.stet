@@ -1,9 +1,10 @@
 // Puts the journal's entries into words.
+import ../share/amounts
 import ../share/amounts { Unit }
 import ../share/days
 import ./history { Entry, Revision }
 import ./roles { Role }
-import ./state { AccountChange, Calculator, Event, Rate }
+import ./state { AccountChange, Calculator, Event, Outcome, Rate }
 
 // What the author did, to follow their name.
 pub fn describe(event: Event, unit: Unit) -> Text {
@@ -17,7 +18,18 @@ pub fn describe(event: Event, unit: Unit) -> Text {
     :reviewed(first, last) => "reviewed {days.show_span(first, last)}"
     :taken_back(first, last) => "took back the review of {days.show_span(first, last)}"
     :account(change) => account_edit(change)
-    :loaded(load) => "loaded {load.count.with_noun("case", "cases")}, of {days.show_span(load.first, load.last)}"
+    :loaded(load) =>
+      "loaded {load.count.with_noun("case", "cases")}, of {days.show_span(load.first, load.last)}"
+    :checked(folio, day, outcome) =>
+      "checked folio {folio}, of {days.show(day)}, as {verdict(outcome)}"
+  }
+}
+
+fn verdict(outcome: Outcome) -> Text {
+  match outcome {
+    :no_change => "no change"
+    :refund(amount) => "a refund of {amounts.show_cents(amount.units)}"
+    :charge(amount) => "a charge of {amounts.show_cents(amount.units)}"
   }
 }
 

@@ -60,7 +60,13 @@ export query installed(
 pub data LoadEffect { new_cases: Int = 0, reopened: Int = 0 }
 
 // It refuses a file just as loading it would.
-export query load(_user: User, now: Now, db: State, calculator: CalculatorId, file: Text) -> LoadEffect {
+export query load(
+  _user: User,
+  now: Now,
+  db: State,
+  calculator: CalculatorId,
+  file: Text,
+) -> LoadEffect {
   found = loads.new_cases(db, calculator, file, office.today(now))
   loaded_days = timeline.on_days(found.map(case => Day(case.day.day_number())))
   var total = Effect {}

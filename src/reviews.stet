@@ -40,9 +40,7 @@ export query stretch(_user: User, now: Now, db: State, pair: Pair, day: Date) ->
   }
 
   today = office.today(now)
-  found = stretch_at(access.comparison(db, pair), day, today) else fail calls.not_found(
-    "The calculator wasn't wrong on {days.show(day)}, as the register stands now."
-  )
+  found = listed_stretch(access.comparison(db, pair), day, today)
 
   prove if db.is_sound() { db.accounts_for(pair, day.day_number(), found.standing) } by {
     state.each_standing_is_accounted_for(db, pair, day.day_number())
@@ -62,11 +60,19 @@ export query stretch(_user: User, now: Now, db: State, pair: Pair, day: Date) ->
   })
 
   // A load isn't about any one rate, so it isn't among those.
-  if found.standing is :reopened(number) and db.journal.get(number) is some(entry) and entry.event is :loaded(_) {
+  if found.standing is :reopened(number)
+      and db.journal.get(number) is some(entry)
+      and entry.event is :loaded(_) {
     story.insert(0, journal.listed(db, number, entry))
   }
 
   StretchPage { report: Report(db, pair, today), stretch: found, story }
+}
+
+pub fn listed_stretch(comparison: Comparison, day: Date, today: Date) -> Stretch {
+  stretch_at(comparison, day, today) else fail calls.not_found(
+    "The calculator wasn't wrong on {days.show(day)}, as the register stands now."
+  )
 }
 
 fn is_review_of(change: Change, found: Stretch) -> Bool {

@@ -4,6 +4,8 @@ import server/http
 import ./account
 import ./account_mail
 import ./calculators
+import ./cases
+import ./checks
 import ./download
 import ./installed
 import ./journal
@@ -27,6 +29,8 @@ pub fn config() -> http.Config {
 pub fn add(edit router: backend.Router) {
   account.add_routes(edit router)
   calculators.add_routes(edit router)
+  cases.add_routes(edit router)
+  checks.add_routes(edit router)
   installed.add_routes(edit router)
   journal.add_routes(edit router)
   loads.add_routes(edit router)

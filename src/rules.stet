@@ -9,7 +9,7 @@ pub State is saved_state.Stored {
 
   fn rules(before: State, after: State, edit tx: saved_state.Tx) {
     // A new table won't compile until it's listed here.
-    State { names, rates, calculators, official, installed, marks, cases, journal } = after
+    State { names, rates, calculators, official, installed, marks, cases, checks, journal } = after
 
     // ## Who may change what
     only_own_name = names.all_changes(before.names, (member_id, _, _) => member_id == tx.user_id)
@@ -60,6 +60,12 @@ pub State is saved_state.Stored {
     adds_no_cases = cases.all_changes(before.cases, (_, _, now) => now is none)
     kept_loads = tx.keeps_rule("only a developer loads cases", is_developer or adds_no_cases)
     proved require kept_loads
+
+    same_checks = checks.all_changes(before.checks, (_, _, _) => false)
+      and cases.all_old_rows(before.cases, _ => false)
+    kept_checks =
+      tx.keeps_rule("only an analyst checks a case or removes one", is_analyst or same_checks)
+    proved require kept_checks
 
     // ## Values
     keeps_all = rates.all_changes(before.rates, (_, _, now) => now is not none)
@@ -123,6 +129,15 @@ pub State is saved_state.Stored {
     kept_reopening =
       tx.keeps_rule("a load reopens just the reviewed days of its cases", reopens_days)
     proved require kept_reopening
+
+    are_timely = if subject is some(:checks(pair)) {
+      checks_waiting_days(pair, before, after, today)
+    } else {
+      checks.all_changes(before.checks, (_, _, _) => false)
+    }
+
+    kept_timely = tx.keeps_rule("a check is of a past day that's waiting for review", are_timely)
+    proved require kept_timely
 
     // ## The journal
     only_adds = journal.all_old_rows(before.journal, _ => false)
@@ -230,6 +245,17 @@ fn reopens_its_days(calculator: CalculatorId, before: State, after: State) -> Bo
   })
 }
 
+// Each check that has changed is this pair's, and bears this change's number.
+fn checks_waiting_days(pair: Pair, before: State, after: State, today: Date) -> Bool {
+  comparison = before.comparison(pair)
+  after.checks.all_changes(before.checks, ((rate, calculator, day, _, _), _, now) => {
+    Pair { rate, calculator } == pair
+      and now?.number == before.next_change()
+      and day < today.day_number()
+      and comparison.finding_on(day).needs_review()
+  })
+}
+
 // Only a calculator can stop having a value, and a report would panic on such an official entry.
 fn lacks_value(event: Event) -> Bool {
   event is :official(:add(entry) | :correct(_, entry)) and entry.value is none
@@ -264,6 +290,12 @@ fn tells_what_happened(entry: Change, before: State, after: State) -> Bool {
     }
     (:cases(_), :loaded(load)) =>
       load.count > 0 and after.cases.size() == before.cases.size() + load.count
+    (:checks(pair), :checked(folio, day, outcome)) => {
+      (key, case) = before.find_case(pair.calculator, day, folio) else return false
+      checked = check_key(pair.rate, key, case)
+      after.checks.get(checked) == Check { outcome, number: change }
+        and after.checks.all_changes(before.checks, (changed, _, _) => changed == checked)
+    }
     (:account(id), :account(told)) =>
       told.name == (after.names.get(id) else before.names.get(id) else "")
     else => false

@@ -204,10 +204,12 @@ test "an installation's entry doesn't cover another pair's marks" {
 
 // ## Cases
 
-// The wrong days are reviewed from 2 through 5, and then Ann makes this edit.
+// Days 2 to 5 are reviewed, and the fourth change has loaded case a on day 7. Then Ann makes this
+// edit.
 fn broken_case_rule(role: Role, make_edit: fn(edit State)) -> Text? {
   var before = register()
   review(edit before, 2, 5)
+  load_case(edit before, 7, "a")
   var after = copy before, tx = saved_state.fake_tx("ann", noon, role.rank())
   make_edit(edit after)
   saved_state.run_rules(before, after, edit tx)
@@ -215,7 +217,11 @@ fn broken_case_rule(role: Role, make_edit: fn(edit State)) -> Text? {
 }
 
 fn load_case(edit db: State, day: DayNumber, folio: Folio, count: Int = 1) {
-  db.cases.put(("payroll", day, folio), Case { folio, load: db.next_change() })
+  db.cases.put(("payroll", day, FolioKey.of(folio) else panic("it has a key")), Case {
+    folio,
+    load: db.next_change(),
+  })
+
   load = Load { count, first: days.date_of(day), last: days.date_of(day) }
   record(edit db, :loaded(load), none, some("payroll"))
 }
@@ -244,6 +250,39 @@ test "a load reopens just the reviewed days of its cases" {
   })
 
   expect broken == if is_fair { none } else { "a load reopens just the reviewed days of its cases" }
+}
+
+fn check_case(
+  edit db: State,
+  day: DayNumber,
+  number: ChangeNumber = 5,
+  told: Outcome = :no_change,
+) {
+  db.checks.put(("iva", "payroll", day, 4, "a"), Check { outcome: :no_change, number })
+  record(edit db, :checked("a", days.date_of(day), told), pair.rate, pair.calculator)
+}
+
+test "only an analyst checks a case" (role: Role) {
+  expected: Text? = if role is :analyst {
+    none
+  } else {
+    "only an analyst checks a case or removes one"
+  }
+
+  expect broken_case_rule(role, db => check_case(edit db, 7)) == expected
+}
+
+test "a check is of a past day that's waiting for review" {
+  // These are a right day, a reviewed one, today, and a check that would never lapse.
+  (day, number) = each((1, 5), (4, 5), (9, 5), (7, 99))
+  expect broken_case_rule(:analyst, db => check_case(edit db, day, number: number))
+    == "a check is of a past day that's waiting for review"
+}
+
+test "a check's entry has its case and its outcome" {
+  rule = "an entry says just what was done"
+  expect broken_case_rule(:analyst, db => check_case(edit db, 8)) == rule
+  expect broken_case_rule(:analyst, db => check_case(edit db, 7, told: :refund(1))) == rule
 }
 
 // ## The journal

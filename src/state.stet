@@ -9,10 +9,11 @@ import unicode
 import server/members
 import server/saved_state
 import server/store
-import ../share/amounts { Unit }
+import ../share/amounts { Pesos, Unit }
 import ./comparison { Comparison, first_day, Standing }
 import ./history
 import ./history { ChangeNumber, History, Revision }
+import ./names { reading_key }
 import ./office
 import ./roles { Role }
 import ./timeline
@@ -77,6 +78,7 @@ pub type Event =
   | taken_back(first: Date, last: Date)
   | account(AccountChange)
   | loaded(Load)
+  | checked(folio: Folio, day: Date, outcome: Outcome)
 
 // An entry in the journal. `note` is the author's reason.
 pub data Change {
@@ -88,7 +90,8 @@ pub data Change {
   note: Text,
 }
 
-// A row of the register, by its table and its key, a calculator's cases, or someone's account.
+// A row of the register, by its table and its key, a calculator's cases, a pair's checks of
+// them, or someone's account.
 pub type Subject =
   | rate(RateId)
   | calculator(CalculatorId)
@@ -96,6 +99,7 @@ pub type Subject =
   | installed(Pair)
   | marks(Pair)
   | cases(CalculatorId)
+  | checks(Pair)
   | account(Text)
 
 // The row that the entry is about. It's none if the entry's ids don't suit its event.
@@ -108,6 +112,7 @@ pub fn Change.subject(self) -> Subject? {
     (:reviewed(_, _) | :taken_back(_, _), some(rate), some(calculator)) =>
       :marks(Pair { rate, calculator })
     (:loaded(_), none, some(calculator)) => :cases(calculator)
+    (:checked(_, _, _), some(rate), some(calculator)) => :checks(Pair { rate, calculator })
     (:account(change), none, none) => :account(change.id)
     else => none
   }
@@ -137,6 +142,7 @@ pub type State {
   pub installed: store.Table<(RateId, CalculatorId), History> = store.Table(),
   pub marks: store.Table<(RateId, CalculatorId), Timeline<Standing>> = store.Table(),
   pub cases: store.Table<CaseKey, Case, store.InMemory, CaseIndexes> = store.Table(),
+  pub checks: store.Table<CheckKey, Check> = store.Table(),
   pub journal: store.Table<ChangeNumber, Change, store.InMemory, ChangeIndexes> = store.Table(),
 }
 

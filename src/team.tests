@@ -1,16 +1,19 @@
 // What the scenes share. A scene starts on 1 March 2027, at about 03:00 in Mexico City.
 import calls { Edit, Seen }
 import time { Date }
+import extra/data_table { Query }
 import server/scenarios { TestClient, move_clock }
 import ../share/amounts { Amount, Unit }
 import ../share/days
 import ./calculators { CalculatorDetails }
+import ./cases { AffectedCase, CasePage }
+import ./checks
 import ./installed { Installation }
 import ./loads
 import ./official { OfficialValue }
 import ./people { invited }
 import ./rates { RateDetails }
-import ./state { CalculatorId, Note, Pair, RateId }
+import ./state { CalculatorId, Note, Outcome, Pair, RateId }
 import ./reports
 import ./reports { Stretch }
 import ./reviews
@@ -140,7 +143,9 @@ pub fn Team.load(self, calculator: CalculatorId, lines: [Text]) -> Int {
   @dev.send(Server.loads.add(calculator, file_of(lines)))
 }
 
-pub const five_cases: List<Text> = ["A1,2027-01-31", "A2,2027-02-01", "A3,2027-02-12", "A4,2027-02-20", "A5,2027-02-21"]
+pub const five_cases: List<Text> = [
+  "A1,2027-01-31", "A2,2027-02-01", "A3,2027-02-12", "A4,2027-02-20", "A5,2027-02-21",
+]
 
 pub data Counter { iva: Pair, uma: Pair }
 
@@ -151,6 +156,36 @@ pub fn Team.add_cases(self) -> Counter {
   _ = @load(iva.calculator, five_cases)
   Counter { iva, uma }
 }
+
+pub fn Team.page_at(self, pair: Pair, day: Str) -> CasePage {
+  @ana.send(Server.cases.in_stretch(pair, date(day), Query {}))
+}
+
+// The cases of the stretch that this day is in.
+pub fn Team.cases_at(self, pair: Pair, day: Str) -> List<Text> {
+  @page_at(pair, day).rows.map(case => {
+    check = case.check else return "{case.folio} unchecked"
+    outcome = match check.outcome {
+      :no_change => "no change"
+      :refund(amount) => "refund {amount}"
+      :charge(amount) => "charge {amount}"
+    }
+
+    "{case.folio} {if check.has_lapsed { "lapsed " } else { "" }}{outcome}"
+  })
+}
+
+pub fn Team.case(self, pair: Pair, folio: Str) -> AffectedCase {
+  stretches = @ana.send(Server.reports.one(pair)).stretches
+  affected = stretches.flat_map(it => @page_at(pair, "{it.first}").rows)
+  copy (affected.first_where(it => it.folio == folio) else panic("that rate doesn't affect it"))
+}
+
+pub fn Team.check(self, pair: Pair, folio: Str, outcome: Outcome) {
+  @ana.send(Server.checks.check(Seen.of(@case(pair, folio)), outcome))
+}
+
+pub fn Team.cases_to_check(self) -> Int { @dev.send(Server.cases.count_to_check()) }
 
 pub fn Team.story_of(self, pair: Pair, day: Str) -> List<Text> {
   @ana.send(Server.reviews.stretch(pair, date(day))).story.map(change => change.deed)

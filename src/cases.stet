@@ -1,0 +1,128 @@
+// The cases that a wrong rate touched, as people read them.
+import time { Date }
+import extra/data_table { Query }
+import server/backend { Now, User }
+import ../share/amounts { Amount }
+import ../share/days
+import ./access
+import ./account
+import ./comparison { Comparison }
+import ./office
+import ./reviews
+import ./state { Case, CaseKey, Check, Folio, Outcome, Pair, RateId, State }
+import ./timeline { Day }
+
+pub data ShownCheck { outcome: Outcome, has_lapsed: Bool, author: Text, at: Moment }
+
+fn ShownCheck.new(db: State, check: Check, has_lapsed: Bool) -> ShownCheck {
+  entry = db.journal.get(check.number) else panic("every change is in the journal")
+  author = account.name_of(db, entry.author_id)
+  ShownCheck { outcome: check.outcome, has_lapsed, author, at: entry.at }
+}
+
+// A case as one rate bears on it, with all that an analyst goes by when they check it.
+pub data AffectedCase {
+  pair: Pair,
+  folio: Folio,
+  day: Date,
+  official: Amount?,
+  installed: Amount?,
+  check: ShownCheck?,
+  may_be_checked: Bool,
+}
+
+pub fn AffectedCase.new(
+  db: State,
+  rate: RateId,
+  key: CaseKey,
+  case: Case,
+  comparison: Comparison,
+  today: Date,
+) -> AffectedCase {
+  (calculator, day, _) = key
+  finding = comparison.finding_on(day)
+  AffectedCase {
+    pair: Pair { rate, calculator },
+    folio: case.folio,
+    day: days.date_of(day),
+    official: finding.official,
+    installed: finding.installed,
+    check: db.check_of(rate, key, case)
+      .map(check => { ShownCheck(db, check, not check.stands(comparison, day)) }),
+    may_be_checked: finding.needs_review() and day < today.day_number(),
+  }
+}
+
+// The totals are in cents, and leave out the checks that have lapsed.
+pub data Tally { cases: Int, checked: Int = 0, to_refund: i128 = 0, to_charge: i128 = 0 }
+
+// This visits only the checks, since there may be far more cases.
+fn Tally.new(db: State, pair: Pair, comparison: Comparison, first: Day, last: Day) -> Tally {
+  Pair { rate, calculator } = pair
+  var tally = Tally {
+    cases: db.cases.all().from((calculator, first)).through((calculator, last)).count(),
+  }
+
+  for row in db.checks.all().from((rate, calculator, first)).through((rate, calculator, last)) {
+    ((_, _, day, _, _), check) = (row.key(), row.value())
+    if not check.stands(comparison, day) { continue }
+
+    tally.checked += 1
+    match check.outcome {
+      :no_change => {}
+      :refund(amount) => tally.to_refund += amount.units
+      :charge(amount) => tally.to_charge += amount.units
+    }
+  }
+
+  tally
+}
+
+pub data CasePage { rows: List<AffectedCase>, query: Query, tally: Tally }
+
+// One page of the cases in the stretch that this day is in, by day and then folio.
+export query in_stretch(
+  _user: User,
+  now: Now,
+  db: State,
+  pair: Pair,
+  day: Date,
+  query: Query,
+) -> CasePage {
+  (comparison, today) = (access.comparison(db, pair), office.today(now))
+  stretch = reviews.listed_stretch(comparison, day, today)
+  (first, last) = (stretch.first.day_number(), stretch.last.day_number())
+  tally = Tally(db, pair, comparison, first, last)
+
+  // A withdrawal may have taken away the page that was asked for.
+  last_page = max(tally.cases - 1, 0) / query.limit() * query.limit()
+  var rows = List<AffectedCase>(), to_skip = min(query.offset(), last_page)
+  for row in db.cases.all().from((pair.calculator, first)).through((pair.calculator, last)) {
+    if rows.size == query.limit() { break }
+    if to_skip > 0 {
+      to_skip -= 1
+    } else {
+      rows.push(AffectedCase(db, pair.rate, row.key(), row.value(), comparison, today))
+    }
+  }
+
+  CasePage { rows, query, tally }
+}
+
+// How many affected cases are unchecked. A case counts once for each rate.
+export query count_to_check(_user: User, now: Now, db: State) -> Int {
+  var count = 0
+  for ids in db.installed.all().keys() {
+    if db.cases.count_under(ids.1) == 0 { continue }
+
+    comparison = db.comparison(Pair.of(ids))
+    for stretch in comparison.stretches(office.today(now).day_number()) {
+      // A reviewed day has no unchecked case.
+      if not stretch.value.needs_review() { continue }
+      tally = Tally(db, Pair.of(ids), comparison, stretch.first, stretch.last)
+      count += tally.cases - tally.checked
+    }
+  }
+
+  count
+}

@@ -1,0 +1,109 @@
+import calls { Seen }
+import tasks
+import server/scenarios
+import server/scenarios { kill, start, wait }
+import ./cases { Tally }
+import ./main { play }
+import ./people { invited }
+import ./team { Counter, Team }
+import ./journal
+
+with scenarios
+
+test "each rate's stretch has the cases of its own days" {
+  play(() => {
+    team = Team()
+    Counter { iva, uma } = team.add_cases()
+    expect team.cases_at(iva, "2027-02-01") == ["A2 unchecked", "A3 unchecked", "A4 unchecked"]
+    expect team.cases_at(uma, "2027-02-10") == ["A3 unchecked"]
+    expect team.cases_to_check() == 4
+  })
+}
+
+test "a check is for one rate, and can be replaced" {
+  play(() => {
+    team = Team()
+    Counter { iva, uma } = team.add_cases()
+    team.check(iva, "A3", :charge(1))
+    team.check(iva, "A3", :refund(120.50))
+    team.check(iva, "A2", :charge(30))
+    kill()
+    start([])
+
+    expect team.cases_at(iva, "2027-02-01")
+      == ["A2 charge 30.00", "A3 refund 120.50", "A4 unchecked"]
+    expect team.page_at(iva, "2027-02-01").tally
+      == Tally { cases: 3, checked: 2, to_refund: 120_50, to_charge: 30_00 }
+    expect team.cases_at(uma, "2027-02-10") == ["A3 unchecked"]
+    expect team.cases_to_check() == 2
+    expect team.ana.send(Server.journal.list(iva.rate, none, none)).changes[..3].map(it => it.deed)
+      == [
+        "checked folio A2, of 1 Feb 2027, as a charge of $30.00",
+        "checked folio A3, of 12 Feb 2027, as a refund of $120.50",
+        "checked folio A3, of 12 Feb 2027, as a charge of $1.00",
+      ]
+  })
+}
+
+test "the largest amounts add up exactly" {
+  play(() => {
+    team = Team()
+    iva = team.add_cases().iva
+    for folio in ["A2", "A3"] { team.check(iva, folio, :refund(92_233_720_368_547_758.07)) }
+    expect team.page_at(iva, "2027-02-01").tally.to_refund == 18_446_744_073_709_551_614
+  })
+}
+
+test "a developer can't check a case" {
+  play(() => {
+    team = Team()
+    seen = Seen.of(team.case(team.add_cases().iva, "A3"))
+    expect team.dev.send(Server.checks.check(seen, :no_change)) fails e and e.kind is :forbidden
+  })
+}
+
+test "today's case is one to check, but not until today is over" {
+  play(() => {
+    team = Team()
+    iva = team.add_cases().iva
+    team.install(iva, "2027-03-01", 14)
+    _ = team.load(iva.calculator, ["B1,2027-03-01"])
+    expect team.cases_to_check() == 5
+    expect team.check(iva, "B1", :no_change) fails e and e.message.contains("its day is over")
+    wait(24h)
+    team.check(iva, "B1", :no_change)
+    expect team.cases_to_check() == 4
+  })
+}
+
+test "a check from a screen with an old value is refused" {
+  play(() => {
+    team = Team()
+    iva = team.add_cases().iva
+    seen = Seen.of(team.case(iva, "A3"))
+    team.reinstall(iva, "2027-01-01", 14)
+    expect team.ana.send(Server.checks.check(seen, :no_change)) fails e
+      and e.code == "changed_elsewhere"
+    expect team.case(iva, "A3").check is none
+  })
+}
+
+test "when two analysts check one case at once, the second is told" {
+  set_time_limit(2m)
+  play(() => {
+    simulate(only: [], () => {
+      (team, (bo, _)) = (Team(), invited("bo", :analyst))
+      iva = team.add_cases().iva
+      seen = Seen.of(team.case(iva, "A3"))
+      replies = tasks.map_index(2, i => match i {
+        0 => team.ana.post_call(Server.checks.check(seen, :refund(5)))
+        else => bo.post_call(Server.checks.check(seen, :charge(7)))
+      })
+
+      is_anas = replies[0].status() == 200
+      expect replies[if is_anas { 1 } else { 0 }].contains("changed_elsewhere")
+      expect team.cases_at(iva, "2027-02-01")[1]
+        == if is_anas { "A3 refund 5.00" } else { "A3 charge 7.00" }
+    })
+  })
+}
