@@ -71,3 +71,27 @@ pub fn Check.stands(self, comparison: Comparison, day: Day) -> Bool {
 pub fn State.check_of(self, rate: RateId, key: CaseKey, case: Case) -> Check? {
   @checks.get(check_key(rate, key, case))
 }
+
+// Each case of this day has a check for the pair's rate, which is newer than the day's values.
+pub spec fn State.is_all_checked(self, pair: Pair, day: Day) -> Bool {
+  every key: CaseKey {
+    if key.0 == pair.calculator and key.1 == day and @cases.row(key) is some(case) {
+      @check_of(pair.rate, key, case) is some(check) and check.stands(@comparison(pair), day)
+    }
+  }
+}
+
+pub fn State.count_unchecked_cases(self, pair: Pair, first: Day, last: Day) -> Int {
+  claim result >= 0 and (result == 0) == every day in first..=last { @is_all_checked(pair, day) }
+
+  comparison = @comparison(pair)
+  var count = 0
+  for row in @cases.all().from((pair.calculator, first)).through((pair.calculator, last)) {
+    key = row.key()
+    is_checked =
+      @check_of(pair.rate, key, row.value()) is some(check) and check.stands(comparison, key.1)
+    if not is_checked { count += 1 }
+  }
+
+  count
+}

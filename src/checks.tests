@@ -5,8 +5,10 @@ import server/scenarios { kill, start, wait }
 import ./cases { Tally }
 import ./main { play }
 import ./people { invited }
-import ./team { Counter, Team }
+import ./team { Counter, Team, file_of }
 import ./journal
+import ./loads
+import ./reviews
 
 with scenarios
 
@@ -104,6 +106,69 @@ test "when two analysts check one case at once, the second is told" {
       expect replies[if is_anas { 1 } else { 0 }].contains("changed_elsewhere")
       expect team.cases_at(iva, "2027-02-01")[1]
         == if is_anas { "A3 refund 5.00" } else { "A3 charge 7.00" }
+    })
+  })
+}
+
+// ## Reviews
+
+test "days are reviewed once their cases are checked, and taking that back keeps the checks" {
+  play(() => {
+    team = Team()
+    iva = team.add_cases().iva
+    expect team.review(iva, "2027-02-01", "2027-02-20") fails e
+      and e.message == "These days can't be reviewed, since 3 cases are unchecked."
+    team.review(iva, "2027-02-13", "2027-02-19")
+    team.check(iva, "A3", :refund(120.50))
+    expect team.review(iva, "2027-02-01", "2027-02-12") fails e and e.message.contains("1 case is")
+    team.review(iva, "2027-02-02", "2027-02-12")
+    expect team.check(iva, "A3", :no_change) fails e and e.message.contains("waiting for review")
+
+    team.take_back(iva, "2027-02-02")
+    expect team.cases_at(iva, "2027-02-02") == ["A3 refund 120.50"]
+    team.review(iva, "2027-02-02", "2027-02-12")
+  })
+}
+
+test "a check lapses when its day's value changes, even if that's put back" {
+  play(() => {
+    team = Team()
+    iva = team.add_reviewed_cases().iva
+    team.postpone(iva.rate, "2027-02-01", "2027-02-05")
+    expect team.stretches(iva)
+      == ["1 – 4 Feb 2027: 15% for 15%, reopened", "5 – 20 Feb 2027: 15% for 16%, reviewed"]
+    expect team.cases_at(iva, "2027-02-01") == ["A2 lapsed charge 30.00"]
+    expect team.page_at(iva, "2027-02-01").tally == Tally { cases: 1 }
+    expect team.cases_at(iva, "2027-02-05") == ["A3 refund 120.50", "A4 no change"]
+
+    team.postpone(iva.rate, "2027-02-05", "2027-02-01")
+    expect team.review(iva, "2027-02-01", "2027-02-04") fails e and e.message.contains("1 case is")
+    team.review(iva, "2027-02-02", "2027-02-04")
+  })
+}
+
+test "when a review races a load, the new case's day is waiting afterwards" {
+  set_time_limit(2m)
+  play(() => {
+    simulate(only: [], () => {
+      team = Team()
+      iva = team.add_counter()
+      seen = team.stretch_at(iva, "2027-02-01")
+      replies = tasks.map_index(2, i => match i {
+        0 => team.ana.post_call(
+          Server.reviews.mark(iva, Seen.of(seen), seen.first, seen.last, "Done.")
+        )
+        else => team.dev.post_call(Server.loads.add(iva.calculator, file_of(["B1,2027-02-12"])))
+      })
+
+      standing = team.stretch_at(iva, "2027-02-12").standing
+      if replies[0].status() == 200 {
+        expect standing is :reopened(_)
+      } else {
+        expect standing is :unreviewed and replies[0].contains("1 case is unchecked")
+      }
+
+      expect team.cases_to_check() == 1
     })
   })
 }

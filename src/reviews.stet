@@ -97,7 +97,8 @@ export mutation mark(
     == (may_decide(old db, old tx, pair, shown)
       and shown.standing is not :reviewed(_)
       and shown.first <= first <= last <= shown.last
-      and last < office.today(tx.now))
+      and last < office.today(tx.now)
+      and every day in first.day_number()..=last.day_number() { (old db).is_all_checked(pair, day) })
 
   // Those days are then reviewed, with the values that were on the analyst's screen.
   claim if succeeds and (old db).is_sound() {
@@ -122,6 +123,12 @@ export mutation mark(
   }
 
   check_days(current, first, last, today)
+  unchecked = db.count_unchecked_cases(pair, first.day_number(), last.day_number())
+  if unchecked > 0 {
+    fail calls.invalid(
+      "These days can't be reviewed, since {unchecked.with_noun("case is", "cases are")} unchecked."
+    )
+  }
 
   // So the pair has an installation, as `State.is_sound` asks of one with marks.
   prove comparison.is_open_on(first.day_number())

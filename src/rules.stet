@@ -109,6 +109,11 @@ pub State is saved_state.Stored {
       tx.keeps_rule("a review covers only past days that needed one", are_due or only_follows)
     proved require kept_due
 
+    are_checked = (subject, event) is not (some(:marks(pair)), some(:reviewed(first, last)))
+      or before.count_unchecked_cases(pair, first.day_number(), last.day_number()) == 0
+    kept_checked = tx.keeps_rule("a day with an unchecked case isn't reviewed", are_checked)
+    proved require kept_checked
+
     holds_days = subject is not some(:installed(pair)) or holds_its_days(pair, before, after, today)
     kept_holds = tx.keeps_rule("an edit holds just the wrong days that it should", holds_days)
     proved require kept_holds

@@ -279,6 +279,12 @@ test "a check is of a past day that's waiting for review" {
     == "a check is of a past day that's waiting for review"
 }
 
+test "a day with an unchecked case isn't reviewed" {
+  expect broken_case_rule(:analyst, db => review(edit db, 6, 6, change: 5)) is none
+  expect broken_case_rule(:analyst, db => review(edit db, 6, 8, change: 5))
+    == "a day with an unchecked case isn't reviewed"
+}
+
 test "a check's entry has its case and its outcome" {
   rule = "an entry says just what was done"
   expect broken_case_rule(:analyst, db => check_case(edit db, 8)) == rule

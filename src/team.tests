@@ -157,6 +157,16 @@ pub fn Team.add_cases(self) -> Counter {
   Counter { iva, uma }
 }
 
+// The same, and then IVA's three cases are checked and its days reviewed.
+pub fn Team.add_reviewed_cases(self) -> Counter {
+  counter = @add_cases()
+  @check(counter.iva, "A3", :refund(120.50))
+  @check(counter.iva, "A2", :charge(30))
+  @check(counter.iva, "A4", :no_change)
+  @review(counter.iva, "2027-02-01", "2027-02-20")
+  counter
+}
+
 pub fn Team.page_at(self, pair: Pair, day: Str) -> CasePage {
   @ana.send(Server.cases.in_stretch(pair, date(day), Query {}))
 }
