@@ -6,7 +6,7 @@ import ./comparison { Comparison }
 import ./history { Entry, History, Revision }
 import ./roles
 import ./roles { Role }
-import ./state { Calculator, CalculatorId, Pair, Rate, RateId, State }
+import ./state { Calculator, CalculatorId, Note, Pair, Rate, RateId, State }
 
 pub type Action = edit_official | review | check_cases | edit_installed | load_cases | manage_people
 
@@ -72,4 +72,11 @@ pub fn correction(was: Entry, now: Entry) -> Revision {
   }
 
   :correct(was, now)
+}
+
+// An edit may only hold days if it says why.
+pub fn hold(reason: Note?) {
+  if reason is none {
+    fail calls.invalid("This holds wrong days for review, so it needs a reason.", field: "reason")
+  }
 }

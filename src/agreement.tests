@@ -142,7 +142,7 @@ fn revise_official(
   note: Text,
 ) -> scenarios.Reply {
   match (removes.map(official_value), adds.map(official_value)) {
-    (none, some(now)) => client.post_call(Server.official.enter(rate, Seen.of(:percent), now))
+    (none, some(now)) => client.post_call(Server.official.enter(rate, Seen.of(:percent), now, Note.of(note)))
     (some(was), some(now)) =>
       client.post_call(Server.official.correct(rate, was.from, Edit.of(was, now), note))
     (some(was), none) => client.post_call(Server.official.withdraw(rate, Seen.of(was), note))

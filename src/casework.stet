@@ -37,15 +37,6 @@ pub fn State.days_loaded_by(self, load: ChangeNumber) -> Timeline<Bool> {
   timeline.on_days(@cases.all_with_key(it => it.load, load).keys().map(key => Day(key.1)))
 }
 
-// The calculator's use of each rate that has ever been recorded for it.
-pub fn State.uses_in(self, calculator: CalculatorId) -> List<Pair> {
-  claim every pair: Pair {
-    result.has(pair) == (pair.calculator == calculator and @installed.row(pair.ids()) is not none)
-  }
-
-  @installed.all().keys().filter(ids => ids.1 == calculator).map(ids => Pair.of(ids))
-}
-
 // ## Checks
 
 // An amount is the case's whole difference.
@@ -94,4 +85,24 @@ pub fn State.count_unchecked_cases(self, pair: Pair, first: Day, last: Day) -> I
   }
 
   count
+}
+
+pub spec fn State.has_standing_check(self, pair: Pair, day: Day) -> Bool {
+  any key: CheckKey {
+    (key.0, key.1) == pair.ids()
+      and key.2 == day
+      and @checks.row(key) is some(check)
+      and check.stands(@comparison(pair), day)
+  }
+}
+
+fn State.days_with_standing_checks(self, pair: Pair) -> Timeline<Bool> {
+  claim every day: Day { result.on(day) == @has_standing_check(pair, day) }
+
+  comparison = @comparison(pair)
+  standing = @checks.all()
+    .under(pair.ids())
+    .to_list()
+    .filter(((key, check)) => check.stands(comparison, key.2))
+  timeline.on_days(standing.map(((key, _)) => Day(key.2)))
 }

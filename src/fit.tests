@@ -34,7 +34,7 @@ test "every screen has room for the longest values, names and notes" {
     }
 
     value = OfficialValue { from: day, value: 999_999_999_999.999999, source: "S".repeat(200) }
-    team.ana.send(Server.official.enter(pair.rate, Seen.of(:pesos), value))
+    team.ana.send(Server.official.enter(pair.rate, Seen.of(:pesos), value, none))
     team.install(pair, "{day}", 444_444_444_444.444444)
     seen = Seen.of(team.stretch_at(pair, "{day}"))
     team.ana.send(Server.reviews.mark(pair, seen, day, day, "N".repeat(1_000)))

@@ -1,15 +1,26 @@
 // A developer who changes what was installed on a wrong day could otherwise take it off the list,
 // which is as good as reviewing it. So their edit holds the day until an analyst has seen it.
+// Anyone's edit does if it lapses a check, since money may already have moved.
 part of state
 
-// The plain definition, for an edit that's made today and leaves `revised` installed.
-pub spec fn State.would_hold(self, pair: Pair, revised: History, today: Date, day: Day) -> Bool {
+// The plain definition, for an edit that's made today and leaves these two histories.
+pub spec fn State.would_hold(
+  self,
+  pair: Pair,
+  official: History,
+  installed: History,
+  today: Date,
+  day: Day,
+) -> Bool {
   was = @comparison(pair)
-  first_day <= day < today.day_number()
+  changes_installed = installed.value_on(day) != was.installed.value_on(day)
+  changes_official = official.value_on(day) != was.official.value_on(day)
+  rewrites_wrong_day = changes_installed
+    and first_day <= day < today.day_number()
     and was.differs_on(day)
-    and was.on(day).standing is :unreviewed
-    and revised.value_on(day) != was.installed.value_on(day)
     and not @was_made_on(was.installed.last_changed.on(day), today)
+  lapses_check = (changes_installed or changes_official) and @has_standing_check(pair, day)
+  was.on(day).standing is :unreviewed and (rewrites_wrong_day or lapses_check)
 }
 
 fn State.was_made_on(self, change: ChangeNumber, date: Date) -> Bool {
@@ -20,12 +31,13 @@ fn State.was_made_on(self, change: ChangeNumber, date: Date) -> Bool {
 pub fn State.marks_with_holds(
   self,
   pair: Pair,
-  revised: History,
+  official: History,
+  installed: History,
   today: Date,
 ) -> Timeline<Standing> {
   claim every day: Day {
     result.on(day)
-      == if @would_hold(pair, revised, today, day) {
+      == if @would_hold(pair, official, installed, today, day) {
         :held(@next_change())
       } else {
         @comparison(pair).marks.on(day)
@@ -40,9 +52,15 @@ pub fn State.marks_with_holds(
     over and not @was_made_on(last_change, today)
   })
 
-  is_changed = was.installed.differences(revised)
-  is_rewritten = timeline.combine(is_settled, is_changed, (a, b) => a and b)
-  is_held = timeline.combine(is_rewritten, was.wrong_days(), (a, b) => a and b)
+  is_reinstalled = was.installed.differences(installed)
+  is_rewritten = timeline.combine(is_settled, is_reinstalled, (a, b) => a and b)
+  is_rewritten_wrong = timeline.combine(is_rewritten, was.wrong_days(), (a, b) => a and b)
+
+  is_changed =
+    timeline.combine(is_reinstalled, was.official.differences(official), (a, b) => a or b)
+  is_lapsed = timeline.combine(is_changed, @days_with_standing_checks(pair), (a, b) => a and b)
+
+  is_held = timeline.combine(is_rewritten_wrong, is_lapsed, (a, b) => a or b)
   timeline.combine(was.marks, is_held, (mark, held) => {
     if held and mark is :unreviewed { :held(change) } else { mark }
   })

@@ -181,3 +181,70 @@ test "when a review races a backdated installation, the days are still waiting a
     })
   })
 }
+
+// ## Edits that lapse a check
+
+test "an analyst's correction holds the day whose check it lapses" with test_tabs {
+  play(() => {
+    team = Team()
+    iva = team.add_cases().iva
+    team.check(iva, "A3", :refund(120.50))
+    tab = team.ana.open_tab("/rates/{iva.rate}")
+    tab.click("Correct the value from 1 Feb 2027")
+    tab.type("Takes effect on", "2027-02-21")
+    tab.type("Reason", "It was put off.")
+    expect tab.texts(css(".effect")) == ["This holds 1 day for review and clears 19 wrong days."]
+    tab.click("Save")
+
+    expect team.stretches(iva) == ["12 Feb 2027: 15% for 15%, held"]
+    expect team.story_of(iva, "2027-02-12")
+      == ["corrected the official value to 16% from 21 Feb 2027. It had been 16% from 1 Feb 2027"]
+    expect team.cases_at(iva, "2027-02-12") == ["A3 lapsed refund 120.50"]
+    expect team.cases_to_check() == 2
+    tab.visit("/")
+    expect tab.texts(css(".stats div"))[1] == "Days to review 7 in 2 stretches"
+    expect tab.texts(css(".review-queue li"))[1]
+      == "12 Feb 2027 IVA in Counter, 1 day To review No longer wrong"
+  })
+}
+
+test "a new official value that lapses checks needs a reason, and holds them in each calculator"
+    with test_tabs {
+  play(() => {
+    team = Team()
+    counter = team.add_cases().iva
+    kiosk = Pair { ..counter, calculator: team.add_calculator("Kiosk") }
+    team.install(kiosk, "2027-01-01", 15)
+    _ = team.load(kiosk.calculator, ["K1,2027-02-13"])
+    team.check(counter, "A3", :no_change)
+    team.check(kiosk, "K1", :no_change)
+
+    tab = team.ana.open_tab("/rates/{counter.rate}")
+    tab.click("Enter a value")
+    tab.type("Value", "15")
+    tab.type("Takes effect on", "2027-02-02")
+    expect tab.has_text(css(".effect"), "This holds 2 days for review")
+    tab.click("Save")
+    expect tab.texts(css(".field-error"))
+      == ["This holds wrong days for review, so it needs a reason."]
+    expect team.stretches(counter) == ["1 – 20 Feb 2027: 15% for 16%, unreviewed"]
+
+    tab.type("Reason", "Repealed.")
+    tab.click("Save")
+    expect team.stretches(counter)[1] == "12 Feb 2027: 15% for 15%, held"
+    expect team.stretches(kiosk)[1..] == ["13 Feb 2027: 15% for 15%, held"]
+  })
+}
+
+test "the same-day exception doesn't cover a day whose check would lapse" {
+  play(() => {
+    team = Team()
+    kiosk = Pair { ..team.add_counter(), calculator: team.add_calculator("Kiosk") }
+    team.install(kiosk, "2027-01-01", 15)
+    _ = team.load(kiosk.calculator, ["K1,2027-02-13", "K2,2027-02-14"])
+    team.check(kiosk, "K1", :refund(9))
+    expect team.install(kiosk, "2027-02-01", 16) fails e and e.field == "reason"
+    team.install(kiosk, "2027-02-01", 16, reason: "I missed one.")
+    expect team.stretches(kiosk) == ["13 Feb 2027: 16% for 16%, held"]
+  })
+}

@@ -110,8 +110,9 @@ spec fn may_save(db: State, tx: Tx, pair: Pair, revision: Revision) -> Bool {
 }
 
 spec fn holds_days(db: State, tx: Tx, pair: Pair, revision: Revision) -> Bool {
-  revised = db.comparison(pair).installed.revised(revision, db.next_change())
-  any day: Day { db.would_hold(pair, revised, office.today(tx.now), day) }
+  was = db.comparison(pair)
+  revised = was.installed.revised(revision, db.next_change())
+  any day: Day { db.would_hold(pair, was.official, revised, office.today(tx.now), day) }
 }
 
 spec fn has_saved(db: State, before: State, pair: Pair, revision: Revision, reason: Str) -> Bool {
@@ -137,7 +138,7 @@ fn save(edit db: State, tx: Tx, pair: Pair, revision: Revision, reason: Note?) {
   }
 
   revised = before.installed.revised(revision, db.next_change())
-  marks = db.marks_with_holds(pair, revised, today)
+  marks = db.marks_with_holds(pair, before.official, revised, today)
 
   // A hold replaces no review, so a reviewed day that this changes is still reopened.
   prove every day: Day {
@@ -145,10 +146,7 @@ fn save(edit db: State, tx: Tx, pair: Pair, revision: Revision, reason: Note?) {
   }
 
   if not marks.agrees_with(before.marks) {
-    if reason is none {
-      fail calls.invalid("This holds wrong days for review, so it needs a reason.", field: "reason")
-    }
-
+    access.hold(reason)
     db.marks.put(pair.ids(), marks)
   }
 

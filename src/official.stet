@@ -11,6 +11,7 @@ import ./journal
 import ./office
 import ./roles { Role }
 import ./state { Note, RateId, State }
+import ./timeline { Day }
 
 pub data OfficialValue {
   from: EntryDate,
@@ -40,15 +41,18 @@ export mutation enter(
   rate: RateId,
   unit: Seen<Unit>,
   value: OfficialValue,
+  reason: Note?,
 ) {
+  spec revision = Revision.add(value.entry())
   claim succeeds
-    == (may_save(old db, old tx, rate, :add(value.entry()))
-      and (old db).measures_in(rate, unit.value))
-  claim if succeeds { has_saved(db, old db, rate, :add(value.entry()), "") }
+    == (may_save(old db, old tx, rate, revision)
+      and (old db).measures_in(rate, unit.value)
+      and (reason is not none or not holds_days(old db, old tx, rate, revision)))
+  claim if succeeds { has_saved(db, old db, rate, revision, reason else "") }
 
   access.permit(tx.role, :edit_official)
   unit.check_unchanged(access.rate(db, rate).unit)
-  save(edit db, tx, rate, :add(value.entry()))
+  save(edit db, tx, rate, :add(value.entry()), reason)
 }
 
 export mutation correct(
@@ -75,7 +79,7 @@ export mutation correct(
   access.permit(tx.role, :edit_official)
   was = access.entry(access.official(db, rate), was_from)
   value = change.over(OfficialValue(was))
-  save(edit db, tx, rate, access.correction(was, value.entry()), reason: reason)
+  save(edit db, tx, rate, access.correction(was, value.entry()), reason)
   value
 }
 
@@ -94,10 +98,10 @@ export mutation withdraw(
   access.permit(tx.role, :edit_official)
   was = access.entry(access.official(db, rate), seen.value.from)
   seen.check_unchanged(OfficialValue(was))
-  save(edit db, tx, rate, :withdraw(was), reason: reason)
+  save(edit db, tx, rate, :withdraw(was), reason)
 }
 
-// All that it takes for an edit to be accepted.
+// All that it takes for an edit that has a reason to be accepted.
 spec fn may_save(db: State, tx: Tx, rate: RateId, revision: Revision) -> Bool {
   tx.role == Role.analyst.rank()
     and db.rates.has(rate)
@@ -105,13 +109,22 @@ spec fn may_save(db: State, tx: Tx, rate: RateId, revision: Revision) -> Bool {
     and if revision.added()?.announced is some(day) { day <= office.today(tx.now) }
 }
 
+spec fn holds_days(db: State, tx: Tx, rate: RateId, revision: Revision) -> Bool {
+  revised = db.official_of(rate).revised(revision, db.next_change())
+  any pair in db.uses_of(rate) {
+    any day: Day {
+      db.would_hold(pair, revised, db.comparison(pair).installed, office.today(tx.now), day)
+    }
+  }
+}
+
 spec fn has_saved(db: State, before: State, rate: RateId, revision: Revision, reason: Str) -> Bool {
   db.official.row(rate) == before.official_of(rate).revised(revision, before.next_change())
     and journal.has_recorded(db, before, :official(rate), :official(revision), reason)
 }
 
-fn save(edit db: State, tx: Tx, rate: RateId, revision: Revision, reason: Str = "") {
-  before = access.official(db, rate)
+fn save(edit db: State, tx: Tx, rate: RateId, revision: Revision, reason: Note?) {
+  (before, today) = (access.official(db, rate), office.today(tx.now))
   if before.clash_with(revision) is some(day) {
     fail calls.invalid(
       "A value already takes effect on {days.show(day)}. Correct that one instead.",
@@ -119,13 +132,23 @@ fn save(edit db: State, tx: Tx, rate: RateId, revision: Revision, reason: Str = 
     )
   }
 
-  if revision.added()?.announced is some(day) and day > office.today(tx.now) {
+  if revision.added()?.announced is some(day) and day > today {
     fail calls.invalid(
       "It can't have been announced on a day that hasn't come.",
       field: "announced",
     )
   }
 
-  db.official.put(rate, before.revised(revision, db.next_change()))
-  journal.record(edit db, tx, :official(revision), rate: rate, note: reason)
+  revised = before.revised(revision, db.next_change())
+  for pair in db.uses_of(rate) {
+    was = db.comparison(pair)
+    marks = db.marks_with_holds(pair, revised, was.installed, today)
+    if not marks.agrees_with(was.marks) {
+      access.hold(reason)
+      db.marks.put(pair.ids(), marks)
+    }
+  }
+
+  db.official.put(rate, revised)
+  journal.record(edit db, tx, :official(revision), rate: rate, note: reason else "")
 }

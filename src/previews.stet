@@ -31,9 +31,10 @@ export query official(
 ) -> Effect? {
   revised = try applied(access.official(db, rate), proposal, db)
   var total = Effect {}
-  for ids in db.installed.all().under(rate).keys() {
-    before = db.comparison(Pair { rate, calculator: ids.1 })
-    total.add(before, Comparison { ..before, official: copy revised }, office.today(now))
+  for pair in db.uses_of(rate) {
+    (before, today) = (db.comparison(pair), office.today(now))
+    marks = db.marks_with_holds(pair, revised, before.installed, today)
+    total.add(before, Comparison { ..before, official: copy revised, marks }, today)
   }
 
   total
@@ -50,7 +51,7 @@ export query installed(
   if proposal.adds?.from is some(day) and day > today { return none }
 
   revised = try applied(before.installed, proposal, db)
-  marks = db.marks_with_holds(pair, revised, today)
+  marks = db.marks_with_holds(pair, before.official, revised, today)
   var total = Effect {}
   total.add(before, Comparison { ..before, installed: revised, marks }, today)
   total

@@ -41,6 +41,7 @@ pub State is saved_state.Stored {
     event = journal.get(change)?.event
     only_follows = marks.all_changes(before.marks, (ids, _, _) => {
       installed.has(ids) and match subject {
+        some(:official(rate)) => rate == ids.0
         some(:installed(pair)) => pair.ids() == ids
         some(:cases(calculator)) => calculator == ids.1 and event is some(:loaded(_))
         else => false
@@ -114,7 +115,13 @@ pub State is saved_state.Stored {
     kept_checked = tx.keeps_rule("a day with an unchecked case isn't reviewed", are_checked)
     proved require kept_checked
 
-    holds_days = subject is not some(:installed(pair)) or holds_its_days(pair, before, after, today)
+    holds_days = match subject {
+      some(:official(rate)) =>
+        after.uses_of(rate).all(pair => holds_its_days(pair, before, after, today))
+      some(:installed(pair)) => holds_its_days(pair, before, after, today)
+      else => true
+    }
+
     kept_holds = tx.keeps_rule("an edit holds just the wrong days that it should", holds_days)
     proved require kept_holds
 
@@ -235,10 +242,10 @@ fn is_revision(was: History?, now: History?, change: ChangeNumber) -> Bool {
   now is some(after) and history.is_stamped(was else History.blank(), after, change)
 }
 
-// The pair's marks are as they were, apart from the holds that its new installed values call for.
+// The pair's marks are as they were, apart from the holds that its new values call for.
 fn holds_its_days(pair: Pair, before: State, after: State, today: Date) -> Bool {
   now = after.comparison(pair)
-  now.marks.agrees_with(before.marks_with_holds(pair, now.installed, today))
+  now.marks.agrees_with(before.marks_with_holds(pair, now.official, now.installed, today))
 }
 
 fn reopens_its_days(calculator: CalculatorId, before: State, after: State) -> Bool {

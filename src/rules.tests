@@ -285,6 +285,26 @@ test "a day with an unchecked case isn't reviewed" {
     == "a day with an unchecked case isn't reviewed"
 }
 
+test "an analyst's edit holds just the day whose check it lapses" {
+  var before = register()
+  load_case(edit before, 7, "a")
+  before.checks.put(("iva", "payroll", 7, 3, "a"), Check { outcome: :no_change, number: 4 })
+  record(edit before, :checked("a", days.date_of(7), :no_change), pair.rate, pair.calculator)
+
+  var after = copy before, tx = saved_state.fake_tx("ann", noon, Role.analyst.rank())
+  enter(edit after, "iva", eight)
+  held = each(none, some((7, 7)), some((6, 7)))
+  if held is some((first, last)) { set_marks(edit after, first, last, :held(5)) }
+  saved_state.run_rules(before, after, edit tx)
+  expected: Text? = if held == (7, 7) {
+    none
+  } else {
+    "an edit holds just the wrong days that it should"
+  }
+
+  expect tx.broken_rule.map(error => "{error.text()}") == expected
+}
+
 test "a check's entry has its case and its outcome" {
   rule = "an entry says just what was done"
   expect broken_case_rule(:analyst, db => check_case(edit db, 8)) == rule
@@ -452,9 +472,12 @@ test "a start refuses a review that isn't in the journal" {
   expect not is_accepted(db => db.installed.remove(pair.ids()))
 }
 
-test "a start refuses a hold that doesn't name an edit of that pair's installations" {
-  expect is_accepted(db => set_marks(edit db, 6, 7, :held(2)))
-  expect not is_accepted(db => set_marks(edit db, 6, 7, :held(each(1, this_change, 99))))
+test "a start refuses a hold that doesn't name an edit of one of that pair's histories" {
+  expect is_accepted(db => set_marks(edit db, 6, 7, :held(each(1, 2))))
+  expect not is_accepted(db => {
+    enter(edit db, "uma", sixteen)
+    set_marks(edit db, 6, 7, :held(each(this_change, 4, 99)))
+  })
 }
 
 test "a start refuses a value whose last change isn't in the journal, or a gap in the numbers" {

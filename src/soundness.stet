@@ -54,11 +54,14 @@ fn State.explains_stamp(self, subject: Subject, stamp: ChangeNumber) -> Bool {
 }
 
 // A mark's entry is a review of this day in this pair, or the taking back of one. A hold's is an
-// edit of this pair's installations. A load of the calculator's cases may reopen a day too.
+// edit of one of this pair's histories. A load of the calculator's cases may reopen a day too.
 fn State.explains_mark(self, pair: Pair, mark: Standing, day: Day) -> Bool {
   (:reviewed(number) | :reopened(number) | :held(number)) = mark else return true
   entry = @journal.get(number) else return false
-  if mark is :held(_) { return entry.subject() == :installed(pair) }
+  if mark is :held(_) {
+    return entry.subject() == :installed(pair) or entry.subject() == :official(pair.rate)
+  }
+
   if mark is :reopened(_) and entry.event is :loaded(_) {
     return entry.subject() == :cases(pair.calculator)
   }

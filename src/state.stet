@@ -179,6 +179,24 @@ pub proof fn a_comparison_has_its_own_rows(db: State, pair: Pair, day: Day) {
   claim found.marks.on(day) == (db.marks.row(ids)?.on(day) else :unreviewed)
 }
 
+// The calculator's use of each rate that has ever been recorded for it.
+pub fn State.uses_in(self, calculator: CalculatorId) -> List<Pair> {
+  claim every pair: Pair {
+    result.has(pair) == (pair.calculator == calculator and @installed.row(pair.ids()) is not none)
+  }
+
+  @installed.all().keys().filter(ids => ids.1 == calculator).map(ids => Pair.of(ids))
+}
+
+// Each calculator's use of the rate.
+pub fn State.uses_of(self, rate: RateId) -> List<Pair> {
+  claim every pair: Pair {
+    result.has(pair) == (pair.rate == rate and @installed.row(pair.ids()) is not none)
+  }
+
+  @installed.all().under(rate).keys().map(ids => Pair.of(ids))
+}
+
 // Whether a value has ever been recorded for the rate, even one that has been withdrawn since.
 pub fn State.has_values(self, rate: RateId) -> Bool {
   // The rule about units and `rates.update` both call this, so only this claim would notice a slip.

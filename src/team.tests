@@ -39,7 +39,7 @@ fn Team.unit_of(self, rate: RateId) -> Seen<Unit> {
 
 pub fn Team.enter(self, rate: RateId, from: Str, value: Amount, announced: Str = "") {
   official = OfficialValue { from: date(from), value, announced: Date.parse(announced) }
-  @ana.send(Server.official.enter(rate, @unit_of(rate), official))
+  @ana.send(Server.official.enter(rate, @unit_of(rate), official, none))
 }
 
 pub fn Team.official_from(self, rate: RateId, from: Str) -> OfficialValue {

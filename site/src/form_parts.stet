@@ -49,6 +49,15 @@ pub view ReasonField() {
   <Field label="Reason" hint="This goes in the journal." name="reason" required autocomplete="off"/>
 }
 
+pub view HoldReasonField() {
+  <Field
+    label="Reason"
+    hint="Needed if this holds any days. It goes in the journal."
+    name="reason"
+    autocomplete="off"
+  />
+}
+
 // The buttons at the end of a row in either history.
 pub view EntryButtons(name: Str, on.correct, on.withdraw) {
   <span class="entry-buttons">

@@ -10,7 +10,7 @@ import ../../src/reports { Report }
 import ./effect_note { InstalledEffect }
 import ./facts
 import ./form_parts
-import ./form_parts { AmountField, Field, FormButtons, FormDialog, ReasonField }
+import ./form_parts { AmountField, Field, FormButtons, FormDialog, HoldReasonField, ReasonField }
 
 fn subject(report: Report) -> Text { "{report.rate.name} in {report.calculator.name}" }
 
@@ -33,12 +33,7 @@ pub view RecordDialog(report: Report, on.close) {
       }
     >
       <InstallationFields report={report} draft={edit @draft}/>
-      <Field
-        label="Reason"
-        hint="Needed if this holds any days. It goes in the journal."
-        name="reason"
-        autocomplete="off"
-      />
+      <HoldReasonField/>
       <InstalledEffect pair={report.pair} proposal={proposal(@draft, none)}/>
       <FormButtons on.cancel={on.close()}/>
     </form>

@@ -8,7 +8,7 @@ import ../../src/official { OfficialValue }
 import ../../src/previews { NewValue, Proposal }
 import ./effect_note { OfficialEffect }
 import ./form_parts
-import ./form_parts { AmountField, Field, FormButtons, FormDialog, ReasonField }
+import ./form_parts { AmountField, Field, FormButtons, FormDialog, HoldReasonField, ReasonField }
 
 pub view EnterValueDialog(rate: RateLabel, on.close) {
   live unit = calls.deciding_on(rate.unit)
@@ -24,6 +24,7 @@ pub view EnterValueDialog(rate: RateLabel, on.close) {
       }
     >
       <ValueFields rate={rate} draft={edit @draft}/>
+      <HoldReasonField/>
       <OfficialEffect rate={rate.id} proposal={proposal(@draft, none)}/>
       <FormButtons on.cancel={on.close()}/>
     </form>

@@ -131,7 +131,7 @@ fn installed_side(report: Report, stretch: Stretch) -> Text? {
 
 fn hold(stretch: Stretch) -> Text? {
   if stretch.standing is not :held(_) { return none }
-  "A developer's edit changed the installed value of these days before anyone had reviewed them, so they're held until an analyst does."
+  "An edit changed a value of these days before anyone had reviewed them, so they're held until an analyst does."
 }
 
 fn ending(report: Report, stretch: Stretch) -> Text? {
