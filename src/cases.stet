@@ -7,6 +7,7 @@ import ../share/days
 import ./access
 import ./account
 import ./comparison { Comparison }
+import ./history { ChangeNumber }
 import ./office
 import ./reviews
 import ./state { Case, CaseKey, Check, Folio, Outcome, Pair, RateId, State }
@@ -63,11 +64,19 @@ fn Tally.new(db: State, pair: Pair, comparison: Comparison, first: Day, last: Da
     cases: db.cases.all().from((calculator, first)).through((calculator, last)).count(),
   }
 
+  var checked_batch: (ChangeNumber, Day)? = none
   for row in db.checks.all().from((rate, calculator, first)).through((rate, calculator, last)) {
-    ((_, _, day, _, _), check) = (row.key(), row.value())
+    ((_, _, day, load, folio_key), check) = (row.key(), row.value())
     if not check.stands(comparison, day) { continue }
 
-    tally.checked += 1
+    // A batch's row comes before those of its cases, and while it stands, so do they.
+    if folio_key.is_empty() {
+      checked_batch = (load, day)
+      tally.checked += db.cases.count_by(it => it.batch, (load, day))
+    } else if checked_batch != (load, day) {
+      tally.checked += 1
+    }
+
     match check.outcome {
       :no_change => {}
       :refund(amount) => tally.to_refund += amount.units
@@ -78,7 +87,11 @@ fn Tally.new(db: State, pair: Pair, comparison: Comparison, first: Day, last: Da
   tally
 }
 
-pub data CasePage { rows: List<AffectedCase>, query: Query, tally: Tally }
+// The latest change that a screen shows, and the day that it was drawn.
+pub data Drawn { change: ChangeNumber, on: Date }
+
+// `remaining` is how many unchecked cases are on days that are over.
+pub data CasePage { rows: List<AffectedCase>, query: Query, tally: Tally, remaining: Int, drawn: Drawn }
 
 // One page of the cases in the stretch that this day is in, by day and then folio.
 export query in_stretch(
@@ -106,7 +119,9 @@ export query in_stretch(
     }
   }
 
-  CasePage { rows, query, tally }
+  past = Tally(db, pair, comparison, first, min(last, today.day_number() - 1))
+  drawn = Drawn { change: db.journal.size(), on: today }
+  CasePage { rows, query, tally, remaining: past.cases - past.checked, drawn }
 }
 
 // How many affected cases are unchecked. A case counts once for each rate.

@@ -12,12 +12,18 @@ pub type CaseKey = (CalculatorId, DayNumber, FolioKey)
 // `load` is the change that added it.
 pub data Case { folio: Folio, load: ChangeNumber }
 
-pub data CaseIndexes { folio: store.Index<(Text, CalculatorId)>, load: store.Index<ChangeNumber> }
+// A *batch* is the cases that one load added on one day.
+pub data CaseIndexes {
+  folio: store.Index<(Text, CalculatorId)>,
+  load: store.Index<ChangeNumber>,
+  batch: store.Index<(ChangeNumber, DayNumber)>,
+}
 
 pub CaseIndexes is store.Indexes<CaseKey, Case> {
   fn add_keys(edit self, key: CaseKey, case: Case) {
     @folio.add_unique((Text(key.2), key.0))
     @load.add(case.load)
+    @batch.add((case.load, key.1))
   }
 }
 
@@ -49,6 +55,13 @@ pub fn check_key(rate: RateId, key: CaseKey, case: Case) -> CheckKey {
   (rate, key.0, key.1, case.load, Text(key.2))
 }
 
+// A one-step check saves just one row for each batch, so that it can cover any number of cases.
+// That row is the check of each case in the batch that has none of its own. No folio's key is
+// empty.
+pub fn batch_key(rate: RateId, key: CaseKey, case: Case) -> CheckKey {
+  (rate, key.0, key.1, case.load, "")
+}
+
 // `number` is the change that made it.
 pub data Check { outcome: Outcome, number: ChangeNumber }
 
@@ -60,14 +73,24 @@ pub fn Check.stands(self, comparison: Comparison, day: Day) -> Bool {
 
 // The case's latest check for this rate, which may have lapsed.
 pub fn State.check_of(self, rate: RateId, key: CaseKey, case: Case) -> Check? {
-  @checks.get(check_key(rate, key, case))
+  @checks.get(check_key(rate, key, case)) else @checks.get(batch_key(rate, key, case))
+}
+
+pub fn State.is_checked(
+  self,
+  rate: RateId,
+  key: CaseKey,
+  case: Case,
+  comparison: Comparison,
+) -> Bool {
+  @check_of(rate, key, case) is some(check) and check.stands(comparison, key.1)
 }
 
 // Each case of this day has a check for the pair's rate, which is newer than the day's values.
 pub spec fn State.is_all_checked(self, pair: Pair, day: Day) -> Bool {
   every key: CaseKey {
     if key.0 == pair.calculator and key.1 == day and @cases.row(key) is some(case) {
-      @check_of(pair.rate, key, case) is some(check) and check.stands(@comparison(pair), day)
+      @is_checked(pair.rate, key, case, @comparison(pair))
     }
   }
 }
@@ -78,10 +101,7 @@ pub fn State.count_unchecked_cases(self, pair: Pair, first: Day, last: Day) -> I
   comparison = @comparison(pair)
   var count = 0
   for row in @cases.all().from((pair.calculator, first)).through((pair.calculator, last)) {
-    key = row.key()
-    is_checked =
-      @check_of(pair.rate, key, row.value()) is some(check) and check.stands(comparison, key.1)
-    if not is_checked { count += 1 }
+    if not @is_checked(pair.rate, row.key(), row.value(), comparison) { count += 1 }
   }
 
   count

@@ -110,6 +110,70 @@ test "when two analysts check one case at once, the second is told" {
   })
 }
 
+// ## One step
+
+test "one step checks the remaining past cases, with one entry, and each can then be replaced" {
+  play(() => {
+    team = Team()
+    iva = team.add_counter()
+    team.uninstall(iva, "2027-02-21")
+    _ = team.load(iva.calculator, [
+      "B2,2027-02-21", "B1,2027-02-21", "B3,2027-02-21", "B4,2027-03-01",
+    ])
+    team.check(iva, "B2", :refund(2))
+    before = team.page_at(iva, "2027-02-21")
+    expect before.remaining == 2 and team.check_rest(iva, "2027-02-21") == 2
+    expect team.page_at(iva, "2027-02-21").drawn.change == before.drawn.change + 1
+    expect team.ana.send(Server.journal.list(none, none, none)).changes[0].deed
+      == "checked 2 remaining cases of 1 – 28 Feb 2027 as no change"
+
+    team.check(iva, "B3", :charge(3))
+    expect team.cases_at(iva, "2027-02-21")
+      == ["B1 no change", "B2 refund 2.00", "B3 charge 3.00", "B4 unchecked"]
+    expect team.page_at(iva, "2027-02-21").tally
+      == Tally { cases: 4, checked: 3, to_refund: 2_00, to_charge: 3_00 }
+    expect team.check_rest(iva, "2027-02-21") fails e and e.message.starts_with("None of the past")
+  })
+}
+
+test "one step leaves out a case that was loaded since the screen was drawn" {
+  play(() => {
+    team = Team()
+    iva = team.add_cases().iva
+    (seen, drawn) =
+      (Seen.of(team.stretch_at(iva, "2027-02-01")), team.page_at(iva, "2027-02-01").drawn)
+    _ = team.load(iva.calculator, ["B1,2027-02-12"])
+    expect team.dev.send(Server.checks.check_rest(iva, seen, drawn)) fails e
+      and e.kind is :forbidden
+    expect team.ana.send(Server.checks.check_rest(iva, seen, drawn)) == 3
+    expect team.cases_at(iva, "2027-02-01")
+      == ["A2 no change", "A3 no change", "B1 unchecked", "A4 no change"]
+  })
+}
+
+test "one step from an old screen is refused, or leaves a refund that has lapsed meanwhile" {
+  play(() => {
+    team = Team()
+    iva = team.add_reviewed_cases().iva
+    team.take_back(iva, "2027-02-01")
+    _ = team.load(iva.calculator, ["B1,2027-02-02"])
+    (seen, drawn) =
+      (Seen.of(team.stretch_at(iva, "2027-02-01")), team.page_at(iva, "2027-02-01").drawn)
+    team.enter(iva.rate, "2027-02-12", 17)
+    expect team.ana.send(Server.checks.check_rest(iva, seen, drawn)) fails e
+      and e.code == "changed_elsewhere"
+
+    team.withdraw(iva.rate, "2027-02-12")
+    expect team.ana.send(Server.checks.check_rest(iva, seen, drawn)) == 1
+    expect team.cases_at(iva, "2027-02-01")[2..]
+      == ["A3 lapsed refund 120.50", "A4 lapsed no change"]
+
+    // A new screen shows those two as remaining.
+    expect team.check_rest(iva, "2027-02-01") == 2
+    expect team.page_at(iva, "2027-02-01").tally == Tally { cases: 4, checked: 4, to_charge: 30_00 }
+  })
+}
+
 // ## Reviews
 
 test "days are reviewed once their cases are checked, and taking that back keeps the checks" {

@@ -22,6 +22,8 @@ pub fn describe(event: Event, unit: Unit) -> Text {
       "loaded {load.count.with_noun("case", "cases")}, of {days.show_span(load.first, load.last)}"
     :checked(folio, day, outcome) =>
       "checked folio {folio}, of {days.show(day)}, as {verdict(outcome)}"
+    :checked_rest(count, first, last) =>
+      "checked {count.with_noun("remaining case", "remaining cases")} of {days.show_span(first, last)} as no change"
   }
 }
 

@@ -206,7 +206,7 @@ fn stretch_at(comparison: Comparison, day: Date, today: Date) -> Stretch? {
 
 // Returns the stretch if it's still just as the analyst saw it, so that nobody signs for other
 // days or other values.
-fn check_seen(comparison: Comparison, seen: Seen<Stretch>, today: Date) -> Stretch {
+pub fn check_seen(comparison: Comparison, seen: Seen<Stretch>, today: Date) -> Stretch {
   claim if succeeds { result == seen.value and result.is_true_of(comparison) }
 
   current = stretch_at(comparison, seen.value.first, today) else fail calls.invalid(

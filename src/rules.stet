@@ -308,6 +308,14 @@ fn tells_what_happened(entry: Change, before: State, after: State) -> Bool {
       after.checks.get(checked) == Check { outcome, number: change }
         and after.checks.all_changes(before.checks, (changed, _, _) => changed == checked)
     }
+    (:checks(pair), :checked_rest(_, first, last)) => {
+      comparison = before.comparison(pair)
+      after.checks.all_changes(before.checks, (key, was, now) => {
+        first.day_number() <= key.2 <= last.day_number()
+          and now?.outcome == :no_change
+          and (was is not some(replaced) or not replaced.stands(comparison, key.2))
+      })
+    }
     (:account(id), :account(told)) =>
       told.name == (after.names.get(id) else before.names.get(id) else "")
     else => false

@@ -305,6 +305,22 @@ test "an analyst's edit holds just the day whose check it lapses" {
   expect tx.broken_rule.map(error => "{error.text()}") == expected
 }
 
+test "a one-step check is of its own days, and as no change" {
+  (last, outcome, is_fair) =
+    each((8, Outcome.no_change, true), (6, Outcome.no_change, false), (8, Outcome.charge(1), false))
+  broken = broken_case_rule(:analyst, db => {
+    db.checks.put(("iva", "payroll", 7, 4, ""), Check { outcome, number: 5 })
+    record(
+      edit db,
+      :checked_rest(1, days.date_of(6), days.date_of(last)),
+      pair.rate,
+      pair.calculator,
+    )
+  })
+
+  expect broken == if is_fair { none } else { "an entry says just what was done" }
+}
+
 test "a check's entry has its case and its outcome" {
   rule = "an entry says just what was done"
   expect broken_case_rule(:analyst, db => check_case(edit db, 8)) == rule

@@ -79,6 +79,7 @@ pub type Event =
   | account(AccountChange)
   | loaded(Load)
   | checked(folio: Folio, day: Date, outcome: Outcome)
+  | checked_rest(count: Int, first: Date, last: Date)
 
 // An entry in the journal. `note` is the author's reason.
 pub data Change {
@@ -112,7 +113,8 @@ pub fn Change.subject(self) -> Subject? {
     (:reviewed(_, _) | :taken_back(_, _), some(rate), some(calculator)) =>
       :marks(Pair { rate, calculator })
     (:loaded(_), none, some(calculator)) => :cases(calculator)
-    (:checked(_, _, _), some(rate), some(calculator)) => :checks(Pair { rate, calculator })
+    (:checked(_, _, _) | :checked_rest(_, _, _), some(rate), some(calculator)) =>
+      :checks(Pair { rate, calculator })
     (:account(change), none, none) => :account(change.id)
     else => none
   }

@@ -162,7 +162,7 @@ pub fn Team.add_reviewed_cases(self) -> Counter {
   counter = @add_cases()
   @check(counter.iva, "A3", :refund(120.50))
   @check(counter.iva, "A2", :charge(30))
-  @check(counter.iva, "A4", :no_change)
+  expect @check_rest(counter.iva, "2027-02-01") == 1
   @review(counter.iva, "2027-02-01", "2027-02-20")
   counter
 }
@@ -193,6 +193,11 @@ pub fn Team.case(self, pair: Pair, folio: Str) -> AffectedCase {
 
 pub fn Team.check(self, pair: Pair, folio: Str, outcome: Outcome) {
   @ana.send(Server.checks.check(Seen.of(@case(pair, folio)), outcome))
+}
+
+// Returns how many cases that covered.
+pub fn Team.check_rest(self, pair: Pair, day: Str) -> Int {
+  @ana.send(Server.checks.check_rest(pair, Seen.of(@stretch_at(pair, day)), @page_at(pair, day).drawn))
 }
 
 pub fn Team.cases_to_check(self) -> Int { @dev.send(Server.cases.count_to_check()) }
