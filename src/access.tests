@@ -46,10 +46,10 @@ const for_everyone = """
   /_calls/* except {for_visitors} /_calls/account/*
   /_calls/journal/list /_calls/rates/list /_calls/rates/one
   /_calls/calculators/list /_calls/calculators/one /_calls/reports/list /_calls/reports/one
-  /_calls/reviews/stretch /_calls/previews/* /_calls/cases/*
+  /_calls/reviews/stretch /_calls/previews/* /_calls/cases/* /_calls/loads/list
   """
 
-const for_analysts = "/_calls/rates/* /_calls/official/* /_calls/reviews/* /_calls/checks/*"
+const for_analysts = "/_calls/rates/* /_calls/official/* /_calls/reviews/* /_calls/checks/* /_calls/loads/withdraw"
 const for_developers = "/_calls/calculators/* /_calls/installed/* /_calls/loads/add"
 
 fn set_up_team(name: Str) -> Customer {

@@ -65,6 +65,12 @@ pub fn batch_key(rate: RateId, key: CaseKey, case: Case) -> CheckKey {
 // `number` is the change that made it.
 pub data Check { outcome: Outcome, number: ChangeNumber }
 
+pub data CheckIndexes { load: store.Index<ChangeNumber> }
+
+pub CheckIndexes is store.Indexes<CheckKey, Check> {
+  fn add_keys(edit self, key: CheckKey, _check: Check) { @load.add(key.3) }
+}
+
 // Like a review, a check only counts while it's newer than its day's values. Otherwise it has
 // lapsed.
 pub fn Check.stands(self, comparison: Comparison, day: Day) -> Bool {

@@ -4,7 +4,7 @@ import ../share/amounts { Unit }
 import ../share/days
 import ./history { Entry, Revision }
 import ./roles { Role }
-import ./state { AccountChange, Calculator, Event, Outcome, Rate }
+import ./state { AccountChange, Calculator, Event, Load, Outcome, Rate }
 
 // What the author did, to follow their name.
 pub fn describe(event: Event, unit: Unit) -> Text {
@@ -18,13 +18,17 @@ pub fn describe(event: Event, unit: Unit) -> Text {
     :reviewed(first, last) => "reviewed {days.show_span(first, last)}"
     :taken_back(first, last) => "took back the review of {days.show_span(first, last)}"
     :account(change) => account_edit(change)
-    :loaded(load) =>
-      "loaded {load.count.with_noun("case", "cases")}, of {days.show_span(load.first, load.last)}"
+    :loaded(load) => "loaded {contents(load)}"
+    :load_withdrawn(number, load) => "withdrew load #{number}, which had {contents(load)}"
     :checked(folio, day, outcome) =>
       "checked folio {folio}, of {days.show(day)}, as {verdict(outcome)}"
     :checked_rest(count, first, last) =>
       "checked {count.with_noun("remaining case", "remaining cases")} of {days.show_span(first, last)} as no change"
   }
+}
+
+fn contents(load: Load) -> Text {
+  "{load.count.with_noun("case", "cases")}, of {days.show_span(load.first, load.last)}"
 }
 
 fn verdict(outcome: Outcome) -> Text {

@@ -1,10 +1,12 @@
+import calls { Seen }
 import tasks
 import server/scenarios
 import server/scenarios { kill, start }
 import ./main { play }
 import ./previews { LoadEffect }
 import ./state { Pair }
-import ./team { Team, five_cases, file_of }
+import ./team { Counter, Team, five_cases, file_of }
+import ./checks
 import ./journal
 
 with scenarios
@@ -103,5 +105,48 @@ test "when two files that put one folio on two days race, just one is loaded" {
       expect replies.map(it => it.status()).sorted() == [200, 400]
       expect team.load(calculator, ["B0,2027-02-01", "B1,2027-02-01"]) == 1
     })
+  })
+}
+
+test "withdrawing a load removes its cases, and the days that it reopened stay so" {
+  play(() => {
+    team = Team()
+    Counter { iva, uma } = team.add_reviewed_cases()
+    team.check(uma, "A3", :no_change)
+    team.review(uma, "2027-02-10", "2027-02-15")
+    entry_count = deeds(team).size
+    expect team.load(iva.calculator, ["B1,2027-02-12", "B2,2027-02-25", "A3,2027-02-12"]) == 2
+    expect team.cases_at(iva, "2027-02-12") == ["A3 refund 120.50", "B1 unchecked"]
+    expect team.cases_at(uma, "2027-02-12") == ["A3 no change", "B1 unchecked"]
+    expect team.cases_to_check() == 2 and deeds(team).size == entry_count + 1
+
+    (number, stretches) =
+      (team.last_load(iva.calculator), team.stretches(iva) + team.stretches(uma))
+    withdrawal = Server.loads.withdraw(number, "The wrong file.")
+    expect team.dev.send(withdrawal) fails e and e.kind is :forbidden
+    team.ana.send(withdrawal)
+    expect team.ana.send(withdrawal) fails e and e.message.contains("already been withdrawn")
+    expect deeds(team)[0] == "ana withdrew load #{number}, which had 2 cases, of 12 – 25 Feb 2027"
+    expect team.cases_to_check() == 0 and team.stretches(iva) + team.stretches(uma) == stretches
+    expect team.cases_at(iva, "2027-02-12") == ["A3 refund 120.50"]
+    for pair in [iva, uma] { team.review(pair, "2027-02-12", "2027-02-12") }
+  })
+}
+
+test "a withdrawn case's checks go with it, so they hold no day and don't come back" {
+  play(() => {
+    team = Team()
+    iva = team.add_cases().iva
+    team.check(iva, "A3", :refund(1))
+    _ = team.check_rest(iva, "2027-02-01")
+    seen = Seen.of(team.case(iva, "A3"))
+    team.ana.send(Server.loads.withdraw(team.last_load(iva.calculator), "The wrong file."))
+    expect team.ana.send(Server.checks.check(seen, :no_change)) fails e
+      and e.message.contains("withdrawn")
+
+    expect team.load(iva.calculator, five_cases) == 5
+    expect team.cases_at(iva, "2027-02-01") == ["A2 unchecked", "A3 unchecked", "A4 unchecked"]
+    team.postpone(iva.rate, "2027-02-01", "2027-02-21")
+    expect team.stretches(iva).is_empty()
   })
 }

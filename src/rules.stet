@@ -126,14 +126,14 @@ pub State is saved_state.Stored {
     proved require kept_holds
 
     // ## Cases
-    are_loaded = cases.all_changes(before.cases, (key, was, now) => {
-      was is none
-        and now?.load == change
-        and event is some(:loaded(_))
-        and key.1 <= today.day_number()
+    are_loaded = cases.all_changes(before.cases, (key, was, now) => match (was, now, event) {
+      (none, some(case), some(:loaded(_))) => case.load == change and key.1 <= today.day_number()
+      (some(case), none, some(:load_withdrawn(number, _))) => case.load == number
+      else => false
     })
 
-    kept_cases = tx.keeps_rule("a case comes with a load, on a day that has come", are_loaded)
+    kept_cases =
+      tx.keeps_rule("a case comes and goes with its load, and isn't in the future", are_loaded)
     proved require kept_cases
 
     reopens_days = (subject, event) is not (some(:cases(calculator)), some(:loaded(_)))
@@ -145,10 +145,15 @@ pub State is saved_state.Stored {
     are_timely = if subject is some(:checks(pair)) {
       checks_waiting_days(pair, before, after, today)
     } else {
-      checks.all_changes(before.checks, (_, _, _) => false)
+      checks.all_changes(before.checks, (key, _, now) => {
+        now is none and event is some(:load_withdrawn(number, _)) and key.3 == number
+      })
     }
 
-    kept_timely = tx.keeps_rule("a check is of a past day that's waiting for review", are_timely)
+    kept_timely = tx.keeps_rule(
+      "a check is of a past day that's waiting, and only goes with its load",
+      are_timely,
+    )
     proved require kept_timely
 
     // ## The journal
@@ -302,6 +307,9 @@ fn tells_what_happened(entry: Change, before: State, after: State) -> Bool {
     }
     (:cases(_), :loaded(load)) =>
       load.count > 0 and after.cases.size() == before.cases.size() + load.count
+    (:cases(_), :load_withdrawn(number, load)) => before.journal.get(number)?.event == :loaded(load)
+      and after.cases.count_by(it => it.load, number) == 0
+      and after.checks.count_by(it => it.load, number) == 0
     (:checks(pair), :checked(folio, day, outcome)) => {
       (key, case) = before.find_case(pair.calculator, day, folio) else return false
       checked = check_key(pair.rate, key, case)

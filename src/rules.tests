@@ -231,8 +231,8 @@ test "only a developer loads cases" (role: Role) {
   expect broken_case_rule(role, db => load_case(edit db, 9, "b")) == expected
 }
 
-test "a case comes with a load, on a day that has come" {
-  rule = "a case comes with a load, on a day that has come"
+test "a case comes and goes with its load, and isn't in the future" {
+  rule = "a case comes and goes with its load, and isn't in the future"
   expect broken_case_rule(:developer, db => load_case(edit db, 10, "b")) == rule
   expect broken_case_rule(:developer, db => {
     db.cases.put(("payroll", 9, "b"), Case { folio: "b", load: db.next_change() })
@@ -240,6 +240,32 @@ test "a case comes with a load, on a day that has come" {
 
   expect broken_case_rule(:developer, db => load_case(edit db, 9, "b", count: 2))
     == "an entry says just what was done"
+}
+
+fn record_withdrawal(edit db: State, number: ChangeNumber) {
+  load = Load { count: 1, first: days.date_of(7), last: days.date_of(7) }
+  record(edit db, :load_withdrawn(number, load), none, some("payroll"))
+}
+
+test "only an analyst removes a case" (role: Role) {
+  broken = broken_case_rule(role, db => {
+    db.cases.remove(("payroll", 7, "a"))
+    record_withdrawal(edit db, 4)
+  })
+
+  expect broken
+    == if role is :analyst { none } else { "only an analyst checks a case or removes one" }
+}
+
+test "a withdrawal removes just its load's cases" {
+  expect broken_case_rule(:analyst, db => record_withdrawal(edit db, 4))
+    == "an entry says just what was done"
+  broken = broken_case_rule(:analyst, db => {
+    db.cases.remove(("payroll", 7, "a"))
+    record_withdrawal(edit db, 3)
+  })
+
+  expect broken == "a case comes and goes with its load, and isn't in the future"
 }
 
 test "a load reopens just the reviewed days of its cases" {
@@ -272,11 +298,11 @@ test "only an analyst checks a case" (role: Role) {
   expect broken_case_rule(role, db => check_case(edit db, 7)) == expected
 }
 
-test "a check is of a past day that's waiting for review" {
+test "a check is of a past day that's waiting, and only goes with its load" {
   // These are a right day, a reviewed one, today, and a check that would never lapse.
   (day, number) = each((1, 5), (4, 5), (9, 5), (7, 99))
   expect broken_case_rule(:analyst, db => check_case(edit db, day, number: number))
-    == "a check is of a past day that's waiting for review"
+    == "a check is of a past day that's waiting, and only goes with its load"
 }
 
 test "a day with an unchecked case isn't reviewed" {

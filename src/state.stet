@@ -78,6 +78,7 @@ pub type Event =
   | taken_back(first: Date, last: Date)
   | account(AccountChange)
   | loaded(Load)
+  | load_withdrawn(number: ChangeNumber, load: Load)
   | checked(folio: Folio, day: Date, outcome: Outcome)
   | checked_rest(count: Int, first: Date, last: Date)
 
@@ -112,7 +113,7 @@ pub fn Change.subject(self) -> Subject? {
     (:installed(_), some(rate), some(calculator)) => :installed(Pair { rate, calculator })
     (:reviewed(_, _) | :taken_back(_, _), some(rate), some(calculator)) =>
       :marks(Pair { rate, calculator })
-    (:loaded(_), none, some(calculator)) => :cases(calculator)
+    (:loaded(_) | :load_withdrawn(_, _), none, some(calculator)) => :cases(calculator)
     (:checked(_, _, _) | :checked_rest(_, _, _), some(rate), some(calculator)) =>
       :checks(Pair { rate, calculator })
     (:account(change), none, none) => :account(change.id)
@@ -125,11 +126,12 @@ pub spec fn Change.bears_on(self, pair: Pair) -> Bool {
   @rate == pair.rate and (@calculator is none or @calculator == pair.calculator)
 }
 
-pub data ChangeIndexes { rate: store.Index<RateId> }
+pub data ChangeIndexes { rate: store.Index<RateId>, loads: store.Index<CalculatorId> }
 
 pub ChangeIndexes is store.Indexes<ChangeNumber, Change> {
   fn add_keys(edit self, _number: ChangeNumber, change: Change) {
     if change.rate is some(id) { @rate.add(id) }
+    if change.event is :loaded(_) and change.calculator is some(id) { @loads.add(id) }
   }
 }
 
@@ -144,7 +146,7 @@ pub type State {
   pub installed: store.Table<(RateId, CalculatorId), History> = store.Table(),
   pub marks: store.Table<(RateId, CalculatorId), Timeline<Standing>> = store.Table(),
   pub cases: store.Table<CaseKey, Case, store.InMemory, CaseIndexes> = store.Table(),
-  pub checks: store.Table<CheckKey, Check> = store.Table(),
+  pub checks: store.Table<CheckKey, Check, store.InMemory, CheckIndexes> = store.Table(),
   pub journal: store.Table<ChangeNumber, Change, store.InMemory, ChangeIndexes> = store.Table(),
 }
 

@@ -143,6 +143,10 @@ pub fn Team.load(self, calculator: CalculatorId, lines: [Text]) -> Int {
   @dev.send(Server.loads.add(calculator, file_of(lines)))
 }
 
+pub fn Team.last_load(self, calculator: CalculatorId) -> Int {
+  @dev.send(Server.loads.list(calculator)).last()?.number else panic("it has a load")
+}
+
 pub const five_cases: List<Text> = [
   "A1,2027-01-31", "A2,2027-02-01", "A3,2027-02-12", "A4,2027-02-20", "A5,2027-02-21",
 ]
