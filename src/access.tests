@@ -89,7 +89,7 @@ fn set_up_team(name: Str) -> Customer {
       (developer, "{for_everyone} {for_developers}"),
       (viewer, for_everyone),
       (admin, "{for_everyone} /_calls/people/*"),
-      (leaver, "/stretches.csv /_calls/* except {for_visitors}"),
+      (leaver, "/cases.csv /stretches.csv /_calls/* except {for_visitors}"),
     ],
   }
 }

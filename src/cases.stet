@@ -1,4 +1,5 @@
 // The cases that a wrong rate touched, as people read them.
+import text_search
 import time { Date }
 import extra/data_table { Query }
 import server/backend { Now, User }
@@ -8,6 +9,9 @@ import ./access
 import ./account
 import ./comparison { Comparison }
 import ./history { ChangeNumber }
+import ./labels
+import ./labels { CalculatorLabel, RateLabel }
+import ./names
 import ./office
 import ./reviews
 import ./state { Case, CaseKey, Check, Folio, Outcome, Pair, RateId, State }
@@ -60,9 +64,7 @@ pub data Tally { cases: Int, checked: Int = 0, to_refund: i128 = 0, to_charge: i
 // This visits only the checks, since there may be far more cases.
 fn Tally.new(db: State, pair: Pair, comparison: Comparison, first: Day, last: Day) -> Tally {
   Pair { rate, calculator } = pair
-  var tally = Tally {
-    cases: db.cases.all().from((calculator, first)).through((calculator, last)).count(),
-  }
+  var tally = Tally { cases: db.cases_on(calculator, first, last).count() }
 
   var checked_batch: (ChangeNumber, Day)? = none
   for row in db.checks.all().from((rate, calculator, first)).through((rate, calculator, last)) {
@@ -91,7 +93,13 @@ fn Tally.new(db: State, pair: Pair, comparison: Comparison, first: Day, last: Da
 pub data Drawn { change: ChangeNumber, on: Date }
 
 // `remaining` is how many unchecked cases are on days that are over.
-pub data CasePage { rows: List<AffectedCase>, query: Query, tally: Tally, remaining: Int, drawn: Drawn }
+pub data CasePage {
+  rows: List<AffectedCase>,
+  query: Query,
+  tally: Tally,
+  remaining: Int,
+  drawn: Drawn,
+}
 
 // One page of the cases in the stretch that this day is in, by day and then folio.
 export query in_stretch(
@@ -110,7 +118,7 @@ export query in_stretch(
   // A withdrawal may have taken away the page that was asked for.
   last_page = max(tally.cases - 1, 0) / query.limit() * query.limit()
   var rows = List<AffectedCase>(), to_skip = min(query.offset(), last_page)
-  for row in db.cases.all().from((pair.calculator, first)).through((pair.calculator, last)) {
+  for row in db.cases_on(pair.calculator, first, last) {
     if rows.size == query.limit() { break }
     if to_skip > 0 {
       to_skip -= 1
@@ -140,4 +148,43 @@ export query count_to_check(_user: User, now: Now, db: State) -> Int {
   }
 
   count
+}
+
+pub data FoundCase {
+  calculator: CalculatorLabel,
+  folio: Folio,
+  day: Date,
+  rates: List<AffectingRate>,
+}
+
+pub data AffectingRate { rate: RateLabel, case: AffectedCase }
+
+// The case that each calculator has with this folio. Calculators and rates go by their names.
+export query search(_user: User, now: Now, db: State, folio: Text) -> List<FoundCase> {
+  found = db.cases
+    .all_by(it => it.folio)
+    .under(names.reading_key(folio))
+    .map(row => { FoundCase(db, row.key(), row.value(), office.today(now)) })
+
+  found.sorted_by(it => text_search.fold(it.calculator.name))
+}
+
+fn FoundCase.new(db: State, key: CaseKey, case: Case, today: Date) -> FoundCase {
+  (calculator, day, _) = key
+  var rates = List<AffectingRate>()
+  for pair in db.uses_in(calculator) {
+    comparison = db.comparison(pair)
+    if not comparison.finding_on(day).is_listed() { continue }
+
+    affected = AffectedCase(db, pair.rate, key, case, comparison, today)
+    rates.push(AffectingRate { rate: labels.rate(db, pair.rate), case: affected })
+  }
+
+  rates.sort_by(it => text_search.fold(it.rate.name))
+  FoundCase {
+    calculator: labels.calculator(db, calculator),
+    folio: case.folio,
+    day: days.date_of(day),
+    rates,
+  }
 }

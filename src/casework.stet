@@ -35,6 +35,11 @@ pub fn State.find_case(self, calculator: CalculatorId, day: Date, folio: Str) ->
   (key, try @cases.get(key))
 }
 
+// By day and then folio.
+pub fn State.cases_on(self, calculator: CalculatorId, first: Day, last: Day) -> store.Iter<CaseKey, Case, store.InMemory> {
+  @cases.all().from((calculator, first)).through((calculator, last))
+}
+
 pub fn State.days_loaded_by(self, load: ChangeNumber) -> Timeline<Bool> {
   claim every day: Day {
     result.on(day) == any key: CaseKey { key.1 == day and @cases.row(key)?.load == load }
@@ -106,7 +111,7 @@ pub fn State.count_unchecked_cases(self, pair: Pair, first: Day, last: Day) -> I
 
   comparison = @comparison(pair)
   var count = 0
-  for row in @cases.all().from((pair.calculator, first)).through((pair.calculator, last)) {
+  for row in @cases_on(pair.calculator, first, last) {
     if not @is_checked(pair.rate, row.key(), row.value(), comparison) { count += 1 }
   }
 

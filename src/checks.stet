@@ -53,7 +53,7 @@ export mutation check_rest(
   first = stretch.first.day_number()
   last = min(stretch.last.day_number(), min(today, drawn.on).day_number() - 1)
   var keys = Set<CheckKey>(), count = 0
-  for row in db.cases.all().from((pair.calculator, first)).through((pair.calculator, last)) {
+  for row in db.cases_on(pair.calculator, first, last) {
     (key, case) = (row.key(), row.value())
     was_on_screen = max(case.load, comparison.last_change_on(key.1)) <= drawn.change
     if not was_on_screen or db.is_checked(pair.rate, key, case, comparison) { continue }

@@ -150,7 +150,7 @@ fn value_cells(line: Line) -> List<Text> {
   ]
 }
 
-fn number(amount: Amount?) -> Text { amount.map(it => amounts.plain(it)) else "" }
+pub fn number(amount: Amount?) -> Text { amount.map(it => amounts.plain(it)) else "" }
 
 fn status_cells(db: State, standing: Standing) -> List<Text> {
   claim result.size == 4

@@ -4,6 +4,7 @@ import server/http
 import ./account
 import ./account_mail
 import ./calculators
+import ./case_download
 import ./cases
 import ./checks
 import ./download
@@ -41,6 +42,9 @@ pub fn add(edit router: backend.Router) {
   reports.add_routes(edit router)
   reset.add_routes(edit router)
   reviews.add_routes(edit router)
+
+  // The download keeps a view of the store, so a slow reader can't have it for ever.
+  router.with(http.Options { time_limit: 10m }, group => case_download.add_route(edit group))
   download.add_route(edit router)
   backend.add_sign_out(edit router, database)
   router.background(() => account_mail.send_codes(database))

@@ -1,0 +1,67 @@
+import server/scenarios
+import server/scenarios { anonymous, kill, start }
+import ./main { play }
+import ./people { invited }
+import ./team { Counter, Team, date }
+
+with scenarios
+
+fn sheet_lines(team: Team) -> List<Text> {
+  team.dev.get("/cases.csv").body.lines().map(line => line.trim().replace("\"", ""))
+}
+
+test "a search gives each calculator and day that has the folio, and each rate that affects it" {
+  play(() => {
+    (team, (vera, _)) = (Team(), invited("vera"))
+    _ = team.add_cases()
+    _ = team.load(team.add_calculator("Annex"), ["a3,2027-02-13", "A30,2027-02-13"])
+    kill()
+    start([])
+
+    search = vera.send(Server.cases.search(" a3 "))
+    expect search.map(it => "{it.folio} {it.calculator.name} {it.day}")
+      == ["a3 Annex 2027-02-13", "A3 Counter 2027-02-12"]
+    expect search[0].rates.is_empty()
+    expect search[1].rates.map(it => (it.rate.name, it.case.check))
+      == [("IVA", none), ("UMA", none)]
+    expect vera.send(Server.cases.search("A1")).map(it => it.rates.size) == [0]
+    expect vera.send(Server.cases.search(each("", " ", "A", "A".repeat(50_000)))).is_empty()
+  })
+}
+
+test "the cases' spreadsheet has a line for each affected case and rate" {
+  play(() => {
+    team = Team()
+    iva = team.add_reviewed_cases().iva
+    team.postpone(iva.rate, "2027-02-01", "2027-02-05")
+    _ = team.load(iva.calculator, ["007,2027-02-02", "=B1,2027-02-02"])
+    expect sheet_lines(team) == [
+      "Folio,Calculator,Day,Rate,Used,Official,Outcome,Amount,Checked by,Checked on",
+      "A2,Counter,2027-02-01,IVA,15,15,lapsed,,ana,2027-03-01",
+      "'007,Counter,2027-02-02,IVA,15,15,unchecked,,,",
+      "'=B1,Counter,2027-02-02,IVA,15,15,unchecked,,,",
+      "A3,Counter,2027-02-12,IVA,15,16,refund,120.50,ana,2027-03-01",
+      "A4,Counter,2027-02-20,IVA,15,16,no change,,ana,2027-03-01",
+      "A3,Counter,2027-02-12,UMA,100,110,unchecked,,,",
+    ]
+    expect anonymous().get("/cases.csv").status() == 401
+  })
+}
+
+test "a stretch's cases come a page at a time, by day and then folio" {
+  play(() => {
+    team = Team()
+    iva = team.add_cases().iva
+    _ = team.load(iva.calculator, ["b1,2027-02-12", "C1,2027-02-02"])
+    pages = [1, 2, 3, 9].map(page => {
+      found = team.dev.send(Server.cases.in_stretch(iva, date("2027-02-20"), Query {
+        page,
+        page_size: 2,
+      }))
+
+      found.rows.map(it => it.folio).join(" ")
+    })
+
+    expect pages == ["A2 C1", "A3 b1", "A4", "A4"]
+  })
+}
