@@ -3,53 +3,76 @@
 import calls { Edit, Seen }
 import random
 import random { Rng }
+import extra/data_table { Query }
 import server/scenarios
 import server/scenarios { TestClient, kill, start, wait }
-import ../share/amounts { Amount }
+import ../share/amounts { Amount, Pesos }
+import ./cases { AffectedCase, Drawn, ShownCheck, Tally }
 import ./installed { Installation }
 import ./main { play }
 import ./model
-import ./model { Book, Entry, Model, Person, Request, Row, Use, date_of }
+import ./model { Book, Case, Entry, Line, Model, Person, Request, Row, Use, date_of }
 import ./official { OfficialValue }
 import ./people { invited }
-import ./previews { Effect, NewValue, Proposal }
+import ./previews { Effect, LoadEffect, NewValue, Proposal }
 import ./reports { Stretch }
-import ./state { CalculatorId, Note, Pair, RateId }
-import ./team { Team }
+import ./state { CalculatorId, Note, Outcome, Pair, RateId }
+import ./team { Team, file_of }
+import ./checks
+import ./journal
+import ./loads
 import ./reviews
-
-const step_count = 80
 
 test "the server agrees with a register that's kept a day at a time" (seed: u64) with scenarios {
   set_time_limit(3m)
-  play(() => {
-    office = Office()
-    changes_so_far = office.clients.size + office.rates.size + office.calculators.size
-    var rng = random.new(seed), register = Model(changes_so_far)
-    var behind = copy register
-    for step in 0..step_count {
-      if rng.chance(0.05) and register.today < model.day_count - 1 {
-        wait(24h)
-        register.today += 1
-      }
+  play(() => play_steps(seed, 80, has_cases: false))
+}
 
-      if rng.chance(0.03) {
-        kill()
-        start([])
-      }
+test "it agrees when cases are loaded and checked too" (seed: u64) with scenarios {
+  set_time_limit(3m)
+  play(() => play_steps(seed, 120, has_cases: true))
+}
 
-      if rng.chance(0.2) { behind = copy register }
-      request = draw_request(edit rng, if rng.chance(0.2) { behind } else { register })
-      (person, note) = (draw_person(edit rng, request), draw_note(edit rng, request, step))
-      (before, promised) = (copy register, office.preview(request))
-      is_accepted = register.accepts(person, request, note)
-      expect office.accepts(person, request, note) == is_accepted
-
-      if is_accepted { register.apply(person, request, note) }
-      if is_accepted and request is :revise(_, _, _) { expect promised == effect(before, register) }
-      office.expect_to_show(register)
+fn play_steps(seed: u64, step_count: Int, has_cases: Bool = false) {
+  var office = Office()
+  changes_so_far = office.clients.size + office.rates.size + office.calculators.size
+  var rng = random.new(seed), register = Model(changes_so_far)
+  var behind = copy register
+  for step in 0..step_count {
+    if rng.chance(0.05) and register.today < model.day_count - 1 {
+      wait(24h)
+      register.today += 1
     }
-  })
+
+    if rng.chance(0.03) {
+      kill()
+      start([])
+    }
+
+    if rng.chance(0.2) { behind = copy register }
+    shown = if rng.chance(0.2) { copy behind } else { copy register }
+    request = if has_cases and rng.chance(0.5) {
+      draw_case_request(edit rng, shown)
+    } else {
+      draw_request(edit rng, shown)
+    }
+
+    (person, note) = (draw_person(edit rng, request), draw_note(edit rng, request, step))
+    (before, promised) = (copy register, office.preview(request))
+    is_accepted = register.accepts(person, request, note)
+    promised_load = if is_accepted { office.preview_load(request) } else { none }
+    expect office.accepts(person, request, note) == is_accepted
+
+    if is_accepted { register.apply(person, request, note) }
+    if is_accepted and request is :revise(_, _, _) { expect promised == effect(before, register) }
+    if promised_load is some(load) {
+      expect load.new_cases == register.loaded_by.size - before.loaded_by.size
+      expect load.reopened == effect(before, register).reopened
+    }
+
+    office.expect_to_show(register)
+    if has_cases { office.expect_to_show_cases(register) }
+  }
 }
 
 // ## Drawing requests
@@ -81,24 +104,59 @@ fn draw_request(edit rng: Rng, shown: Model) -> Request {
   :revise(book, removes, Entry { day, value })
 }
 
+fn draw_case_request(edit rng: Rng, shown: Model) -> Request {
+  if rng.chance(0.05) and rng.choice(shown.loaded_by.values()) is some(number) {
+    return :withdraw_load(number)
+  }
+
+  if rng.chance(0.35) and rng.choice(shown.all_lines()) is some(line) {
+    return :check(line, rng.between(-2, 2))
+  }
+
+  if rng.chance(0.5) and rng.choice(shown.rows()) is some(row) {
+    return :check_rest(row, shown.changes, shown.today)
+  }
+
+  // A folio usually has a day of its own, so most repeats are fair.
+  calculator = rng.below(2)
+  cases = List.filled_by(rng.below(5), _ => {
+    folio = rng.below(60)
+    day = if rng.chance(0.05) { rng.below(model.day_count) } else { folio % 11 }
+    Case { calculator, folio, day }
+  })
+
+  :load(calculator, cases)
+}
+
 // It's usually someone whose job it is.
 fn draw_person(edit rng: Rng, request: Request) -> Person {
   if rng.chance(0.1) { return Person.all[rng.below(Person.all.size)] }
-  if request is :revise(:installed(_), _, _) { :dev } else if rng.chance(0.5) { :ana } else { :bo }
+  if request is :revise(:installed(_), _, _) | :load(_, _) {
+    :dev
+  } else if rng.chance(0.5) {
+    :ana
+  } else {
+    :bo
+  }
 }
 
-// A new official value has no note, and a new installation may have none.
+// A load has no note, and a new value may have none.
 fn draw_note(edit rng: Rng, request: Request, step: Int) -> Text {
   match request {
-    :revise(:official(_), none, _) => ""
-    :revise(:installed(_), none, _) if rng.chance(0.5) => ""
+    :load(_, _) => ""
+    :revise(_, none, _) if rng.chance(0.5) => ""
     else => "Step {step}"
   }
 }
 
 // ## The server's side
 
-data Office { clients: List<TestClient>, rates: List<RateId>, calculators: List<CalculatorId> }
+data Office {
+  clients: List<TestClient>,
+  rates: List<RateId>,
+  calculators: List<CalculatorId>,
+  times: Map<Int, Moment> = Map(),  // of the changes, by their numbers
+}
 
 fn Office.new() -> Office {
   team = Team()
@@ -128,6 +186,17 @@ fn Office.accepts(self, person: Person, request: Request, note: Text) -> Bool {
     )
     :take_back(row) =>
       client.post_call(Server.reviews.take_back(@pair(row.at), Seen.of(stretch(row)), note))
+    :load(calculator, cases) =>
+      client.post_call(Server.loads.add(@calculators[calculator], file(cases)))
+    :withdraw_load(number) => client.post_call(Server.loads.withdraw(number, note))
+    :check(line, pesos) =>
+      client.post_call(Server.checks.check(Seen.of(@affected(line)), outcome(pesos)))
+    :check_rest(row, change, day) => client.post_call(
+      Server.checks.check_rest(@pair(row.at), Seen.of(stretch(row)), Drawn {
+        change,
+        on: date_of(day),
+      })
+    )
   }
 
   expect reply.status() is 200 | 400 | 403 | 409
@@ -142,7 +211,8 @@ fn revise_official(
   note: Text,
 ) -> scenarios.Reply {
   match (removes.map(official_value), adds.map(official_value)) {
-    (none, some(now)) => client.post_call(Server.official.enter(rate, Seen.of(:percent), now, Note.of(note)))
+    (none, some(now)) =>
+      client.post_call(Server.official.enter(rate, Seen.of(:percent), now, Note.of(note)))
     (some(was), some(now)) =>
       client.post_call(Server.official.correct(rate, was.from, Edit.of(was, now), note))
     (some(was), none) => client.post_call(Server.official.withdraw(rate, Seen.of(was), note))
@@ -180,6 +250,32 @@ fn Office.preview(self, request: Request) -> Effect? {
   }
 }
 
+fn Office.preview_load(self, request: Request) -> LoadEffect? {
+  :load(calculator, cases) = request else return none
+  @client(:vera).send(Server.previews.load(@calculators[calculator], file(cases)))
+}
+
+fn Office.expect_to_show_cases(edit self, register: Model) {
+  (reader, lines) = (@client(:vera), register.all_lines())
+  latest = reader.send(Server.journal.list(none, none, none)).changes[0]
+  expect latest.number == register.changes
+  @times[latest.number] = latest.at
+
+  expect reader.send(Server.cases.count_to_check()) == lines.count(line => not line.is_checked())
+  for row in register.rows() {
+    page = reader.send(Server.cases.in_stretch(@pair(row.at), date_of(row.last), Query {
+      page_size: 100,
+    }))
+
+    expect page.rows == register.lines(row).map(line => @affected(line))
+    expect page.tally == tally(register.lines(row))
+    expect page.remaining == register.rest(row, register.changes, register.today).size
+  }
+
+  sheet = reader.get("/cases.csv").body.replace("\"", "")
+  expect sheet.lines()[1..].map(it => Text(it.trim())) == lines.map(case_line)
+}
+
 fn Office.expect_to_show(self, register: Model) {
   (reader, rows) = (@client(:vera), register.rows())
   reports = reader.send(Server.reports.list(none, none))
@@ -214,6 +310,60 @@ fn installation(entry: Entry) -> Installation {
   }
 }
 
+fn folio(case: Case) -> Text { "F{case.folio.zero_pad(2)}" }
+
+fn file(cases: [Case]) -> Text {
+  file_of(cases.map(case => "{folio(case)},{date_of(case.day)}"))
+}
+
+fn outcome(pesos: Int) -> Outcome {
+  if pesos == 0 { return :no_change }
+  if pesos > 0 { :refund(Pesos.units(pesos * 100)) } else { :charge(Pesos.units(-pesos * 100)) }
+}
+
+fn Office.affected(self, line: Line) -> AffectedCase {
+  AffectedCase {
+    pair: @pair(line.at),
+    folio: folio(line.case),
+    day: date_of(line.case.day),
+    official: amount(line.cell.official),
+    installed: amount(line.cell.installed),
+    check: line.check.map(check => ShownCheck {
+      outcome: outcome(check.pesos),
+      has_lapsed: check.has_lapsed,
+      author: check.by.author.name,
+      at: @times.get(check.by.number) else panic("that change was seen"),
+    }),
+    may_be_checked: line.is_open,
+  }
+}
+
+fn tally(lines: [Line]) -> Tally {
+  cents = lines.filter(line => line.is_checked()).map(line => (line.check?.pesos else 0) * 100)
+  Tally {
+    cases: lines.size,
+    checked: cents.size,
+    to_refund: cents.sum(it => max(it, 0)),
+    to_charge: cents.sum(it => max(-it, 0)),
+  }
+}
+
+fn case_line(line: Line) -> Text {
+  Line { at, case, cell, .. } = line
+  values = [cell.installed, cell.official].map(value => value.map(it => "{it}") else "").join(",")
+  start = "{folio(case)},Calculator {at.calculator},{date_of(case.day)},Rate {at.rate},{values}"
+  check = line.check else return "{start},unchecked,,,"
+  verdict = if check.has_lapsed {
+    "lapsed,"
+  } else if check.pesos == 0 {
+    "no change,"
+  } else {
+    "{if check.pesos > 0 { "refund" } else { "charge" }},{check.pesos.abs()}.00"
+  }
+
+  "{start},{verdict},{check.by.author.name},{date_of(check.by.day)}"
+}
+
 fn stretch(row: Row) -> Stretch {
   Stretch {
     first: date_of(row.first),
@@ -225,7 +375,7 @@ fn stretch(row: Row) -> Stretch {
       :unreviewed => :unreviewed
       :held(by) => :held(by.number)
       :reviewed(by) => :reviewed(by.number)
-      :corrected(by) | :taken_back(by) => :reopened(by.number)
+      :corrected(by) | :taken_back(by) | :loaded(by) => :reopened(by.number)
     },
   }
 }
@@ -237,7 +387,8 @@ fn sheet_line(row: Row) -> Text {
     :unreviewed => "to review,,,"
     :held(by) => "to review,{by.author.name},{date_of(by.day)},{by.note}"
     :reviewed(by) => "reviewed,{by.author.name},{date_of(by.day)},{by.note}"
-    :corrected(by) | :taken_back(by) => "reopened,{by.author.name},{date_of(by.day)},{by.note}"
+    :corrected(by) | :taken_back(by) | :loaded(by) =>
+      "reopened,{by.author.name},{date_of(by.day)},{by.note}"
   }
 
   days = "{date_of(first)},{date_of(last)},{last - first + 1}"
@@ -255,7 +406,7 @@ fn effect(before: Model, after: Model) -> Effect {
       }
 
       if was.mark is not :held(_) and now.mark is :held(_) { total.held += 1 }
-      if was.mark is :reviewed(_) and now.mark is :corrected(_) { total.reopened += 1 }
+      if was.mark is :reviewed(_) and now.mark is :corrected(_) | :loaded(_) { total.reopened += 1 }
     }
   }
 

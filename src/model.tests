@@ -36,6 +36,7 @@ pub type Mark =
   | reviewed(Signature)
   | corrected(Signature)
   | taken_back(Signature)
+  | loaded(Signature)
 
 pub data Cell { official: u8?, installed: u8?, mark: Mark }
 
@@ -46,10 +47,24 @@ pub fn Cell.is_wrong(self) -> Bool {
 // Days in a row whose cells are all alike.
 pub data Row { at: Use, first: Int, last: Int, cell: Cell }
 
+pub data Case { calculator: Int, folio: Int, day: Int }
+
+// A refund is above zero, and a charge is below.
+pub data Check { pesos: Int, by: Signature, has_lapsed: Bool = false }
+
+// A case as one rate affects it.
+pub data Line { at: Use, case: Case, cell: Cell, check: Check?, is_open: Bool }
+
+pub fn Line.is_checked(self) -> Bool { @check?.has_lapsed == false }
+
 pub type Request =
   | revise(Book, removes: Entry?, adds: Entry?)
   | review(Row, first: Int, last: Int)
   | take_back(Row)
+  | load(calculator: Int, cases: List<Case>)
+  | withdraw_load(number: Int)
+  | check(Line, pesos: Int)
+  | check_rest(Row, screen_changes: Int, screen_day: Int)
 
 pub type Model {
   pub today: Int = first_today,
@@ -57,6 +72,9 @@ pub type Model {
   entries: Map<(Book, Int), Entry> = Map(),
   marks: Map<(Use, Int), Mark> = Map(),
   installed_value_set_on: Map<(Use, Int), Int> = Map(),
+  changed_by: Map<(Use, Int), Int> = Map(),
+  pub readonly loaded_by: Map<Case, Int> = Map(),
+  checks: Map<(Use, Case), Check> = Map(),
 }
 
 pub fn Model.new(changes: Int) -> Model { Model { changes } }
@@ -99,6 +117,31 @@ pub fn Model.unchecked_days(self, at: Use) -> Int {
   cells.count(cell => cell.installed is not none and cell.official is none)
 }
 
+// By day and then folio.
+pub fn Model.lines(self, row: Row) -> List<Line> {
+  cases = @loaded_by.keys().filter(it => it.calculator == row.at.calculator and row.first <= it.day <= row.last)
+  cases.sorted_by(it => (it.day, it.folio)).map(case => Line {
+    at: row.at,
+    case,
+    cell: Cell { ..row.cell, mark: :unreviewed },  // A check doesn't depend on whose mark it is.
+    check: @checks.get((row.at, case)),
+    is_open: case.day < @today and row.cell.mark is not :reviewed(_),
+  })
+}
+
+pub fn Model.all_lines(self) -> List<Line> { @rows().flat_map(row => @lines(row)) }
+
+// The cases that one step would cover, from a screen that was drawn then.
+pub fn Model.rest(self, row: Row, screen_changes: Int, screen_day: Int) -> List<Line> {
+  @lines(row).filter(line => {
+    line.is_open
+      and not line.is_checked()
+      and line.case.day < screen_day
+      and (@loaded_by.get(line.case) else 0) <= screen_changes
+      and (@changed_by.get((row.at, line.case.day)) else 0) <= screen_changes
+  })
+}
+
 pub fn Model.accepts(self, person: Person, request: Request, note: Str) -> Bool {
   is_analyst = person is :ana | :bo
   match request {
@@ -116,7 +159,17 @@ pub fn Model.accepts(self, person: Person, request: Request, note: Str) -> Bool 
       and row.cell.mark is not :reviewed(_)
       and row.first <= first <= last <= row.last
       and last < @today
+      and @lines(Row { ..row, first, last }).all(line => line.is_checked())
     :take_back(row) => is_analyst and @rows().has(row) and row.cell.mark is :reviewed(_)
+    :load(_, cases) => person is :dev and cases.all(case => {
+      case.day <= @today and (@loaded_by.keys() + cases).all(other => {
+        other.calculator != case.calculator or other.folio != case.folio or other.day == case.day
+      })
+    })
+    :withdraw_load(number) => is_analyst and @loaded_by.values().has(number)
+    :check(line, _) => is_analyst and line.is_open and @all_lines().has(line)
+    :check_rest(row, screen_changes, screen_day) =>
+      is_analyst and @rows().has(row) and not @rest(row, screen_changes, screen_day).is_empty()
   }
 }
 
@@ -133,6 +186,8 @@ fn Model.has_room(self, book: Book, day: Int, freed: Int?) -> Bool {
 }
 
 pub fn Model.apply(edit self, author: Person, request: Request, note: Str) {
+  if request is :load(_, cases) and cases.all(case => @loaded_by.has(case)) { return }
+
   @changes += 1
   signature = Signature { number: @changes, author, day: @today, note }
   match request {
@@ -142,12 +197,31 @@ pub fn Model.apply(edit self, author: Person, request: Request, note: Str) {
       if adds is some(entry) { @entries[(book, entry.day)] = entry }
       @reopen_changed_days(before, signature)
       if book is :installed(at) { @hold_changed_days(before, at, signature) }
+      @lapse_checks(before, signature)
     }
     :review(row, first, last) => for day in first..=last {
       @marks[(row.at, day)] = :reviewed(signature)
     }
     :take_back(row) => for day in row.first..=row.last {
       @marks[(row.at, day)] = :taken_back(signature)
+    }
+    :load(calculator, cases) => for case in cases {
+      if @loaded_by.has(case) { continue }
+      @loaded_by[case] = signature.number
+      for at in uses {
+        if at.calculator == calculator and @cell(at, case.day).mark is :reviewed(_) {
+          @marks[(at, case.day)] = :loaded(signature)
+        }
+      }
+    }
+    :withdraw_load(number) => {
+      @loaded_by.retain((_, load) => load != number)
+      kept = @loaded_by.keys()
+      @checks.retain(((_, case), _) => kept.has(case))
+    }
+    :check(line, pesos) => @checks[(line.at, line.case)] = Check { pesos, by: signature }
+    :check_rest(row, screen_changes, screen_day) => for line in @rest(row, screen_changes, screen_day) {
+      @checks[(line.at, line.case)] = Check { pesos: 0, by: signature }
     }
   }
 }
@@ -174,5 +248,21 @@ fn Model.hold_changed_days(edit self, before: Model, at: Use, signature: Signatu
     }
 
     @installed_value_set_on[(at, day)] = @today
+  }
+}
+
+fn Model.lapse_checks(edit self, before: Model, signature: Signature) {
+  for at in uses {
+    for day in 0..day_count {
+      (was, now) = (before.cell(at, day), @cell(at, day))
+      if (was.official, was.installed) == (now.official, now.installed) { continue }
+
+      @changed_by[(at, day)] = signature.number
+      for key, check in before.checks {
+        if key.0 != at or key.1.day != day or check.has_lapsed { continue }
+        @checks[key] = Check { ..check, has_lapsed: true }
+        if was.mark is :unreviewed { @marks[(at, day)] = :held(signature) }
+      }
+    }
   }
 }
