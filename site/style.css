@@ -14,7 +14,7 @@
 /* A long value takes the room that it needs, and is only broken if it's wider than the screen. */
 .stats { display: flex; flex-wrap: wrap }
 .stats > div { flex: 1 1 9rem; max-width: 100%; overflow-wrap: break-word }
-hgroup, .account { overflow-wrap: anywhere }
+hgroup, .account, .file-name { overflow-wrap: anywhere }
 
 h1 a { color: inherit; text-decoration: none }
 h1 a:hover { text-decoration: underline }

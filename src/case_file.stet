@@ -16,6 +16,7 @@ pub data NewCase { folio: Folio, folio_key: FolioKey, day: EntryDate }
 // line. `saved_day` gives the day of a folio that the calculator already has.
 pub fn new_cases(text: Str, today: Date, saved_day: fn(Str) -> Date?) -> List<NewCase> {
   var reader = csv.reader(text, ',')
+  reader.max_cells = 100  // so that a line of commas can't use up the memory
   is_folio_first = read_headings(edit reader)
 
   var found = List<NewCase>(), days_in_file = Map<Text, Date>(), line_count = 0

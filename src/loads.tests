@@ -1,5 +1,6 @@
 import calls { Seen }
 import tasks
+import test_tabs { BrowserTab, css }
 import server/scenarios
 import server/scenarios { kill, start }
 import ./main { play }
@@ -148,5 +149,56 @@ test "a withdrawn case's checks go with it, so they hold no day and don't come b
     expect team.cases_at(iva, "2027-02-01") == ["A2 unchecked", "A3 unchecked", "A4 unchecked"]
     team.postpone(iva.rate, "2027-02-01", "2027-02-21")
     expect team.stretches(iva).is_empty()
+  })
+}
+
+// ## On the screen
+
+fn choose_file(tab: BrowserTab, contents: [u8]) {
+  tab.add_file("cases.csv", "text/csv", contents)
+  tab.type(css("input[type=file]"), "cases.csv")
+}
+
+test "the form says what a file would do, and an analyst can withdraw its load" with test_tabs {
+  play(() => {
+    team = Team()
+    Counter { iva, uma } = team.add_reviewed_cases()
+    team.check(uma, "A3", :no_change)
+    team.review(uma, "2027-02-10", "2027-02-15")
+
+    tab = team.dev.open_tab("/calculators/{iva.calculator}")
+    tab.click("Load cases")
+    choose_file(tab, "\u{feff}Folio,Day\r\n\"B1\",2027-02-12\r\nB2,2027-02-25\r\nA1,2027-01-31\r\n")
+    expect tab.texts(css(".effect")) == ["2 cases are new, and 2 reviewed days would reopen."]
+    tab.click("Load")
+    number = team.last_load(iva.calculator)
+    expect tab.texts(css(".loads tbody tr"))[0]
+      .starts_with("#{number} 2 12 – 25 Feb 2027 dev, 1 Mar 2027")
+    expect not tab.is_visible("Withdraw load #{number}")
+
+    anas = team.ana.open_tab("/calculators/{iva.calculator}")
+    expect not anas.is_visible("Load cases")
+    anas.click("Withdraw load #{number}")
+    anas.type("Reason", "The wrong file.")
+    anas.click("Withdraw")
+    expect anas.texts(css(".loads tbody td:first-child")).map(it => it.contains("Withdrawn"))
+      == [true, false]
+    expect team.cases_to_check() == 0
+  })
+}
+
+test "the form names a file's first bad line, until another file is chosen" with test_tabs {
+  play(() => {
+    team = Team()
+    tab = team.dev.open_tab("/calculators/{team.add_calculator("Counter")}")
+    expect tab.is_visible("No cases have been loaded. A developer does that.")
+    tab.click("Load cases")
+    latin_n: List<u8> = [0xd1]
+    choose_file(tab, concat(["Folio,Day\nA1,2027-02-01\n", latin_n, "2,2027-02-01"]))
+    expect tab.has_text(css(".effect"), "Line 3: Save the file as CSV in UTF-8.")
+      and tab.is_disabled("Load")
+
+    choose_file(tab, "Folio,Day\nA1,2027-02-01")
+    expect tab.texts(css(".effect")) == ["1 case is new, and 0 reviewed days would reopen."]
   })
 }

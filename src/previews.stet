@@ -57,10 +57,9 @@ export query installed(
   total
 }
 
-// A day that would reopen counts once for each rate.
-pub data LoadEffect { new_cases: Int = 0, reopened: Int = 0 }
+// A day that would reopen counts once for each rate. `refusal` says why the file can't be loaded.
+pub data LoadEffect { new_cases: Int = 0, reopened: Int = 0, refusal: Text? = none }
 
-// It refuses a file just as loading it would.
 export query load(
   _user: User,
   now: Now,
@@ -68,7 +67,10 @@ export query load(
   calculator: CalculatorId,
   file: Text,
 ) -> LoadEffect {
-  found = loads.new_cases(db, calculator, file, office.today(now))
+  found = loads.new_cases(db, calculator, file, office.today(now)) catch e {
+    return LoadEffect { refusal: e.message }
+  }
+
   loaded_days = timeline.on_days(found.map(case => Day(case.day.day_number())))
   var total = Effect {}
   for pair in db.uses_in(calculator) {

@@ -34,10 +34,8 @@ pub fn add(edit router: backend.Router) {
   checks.add_routes(edit router)
   installed.add_routes(edit router)
   journal.add_routes(edit router)
-  loads.add_routes(edit router)
   official.add_routes(edit router)
   people.add_routes(edit router)
-  previews.add_routes(edit router)
   rates.add_routes(edit router)
   reports.add_routes(edit router)
   reset.add_routes(edit router)
@@ -46,6 +44,13 @@ pub fn add(edit router: backend.Router) {
   // The download keeps a view of the store, so a slow reader can't have it for ever.
   router.with(http.Options { time_limit: 10m }, group => case_download.add_route(edit group))
   download.add_route(edit router)
+
+  // These are sent a whole file of cases.
+  router.with(http.Options { max_body: 8_000_000 }, group => {
+    loads.add_routes(edit group)
+    previews.add_routes(edit group)
+  })
+
   backend.add_sign_out(edit router, database)
   router.background(() => account_mail.send_codes(database))
   router.background(() => account_mail.send_links(database))

@@ -3,6 +3,7 @@ import icons { Icon }
 import widgets/menus
 import ../../src/account
 import ../../src/calculators
+import ../../src/loads
 import ../../src/rates { ListedRate }
 import ../../src/reports { Report }
 import ../../src/state { CalculatorId }
@@ -13,6 +14,7 @@ import ./chart_layout
 import ./chart_layout { Period, DayWindow }
 import ./facts
 import ./layout { Shell }
+import ./load_table { Loads }
 import ./stretch_table { StretchSection }
 
 view CalculatorScreen(
@@ -23,6 +25,7 @@ view CalculatorScreen(
   live details = await Server.calculators.one(id)
   live uses = await Server.reports.list(none, id)
   live every_rate = await Server.rates.list()
+  live every_load = await Server.loads.list(id)
   live may_edit = @me.allowed.has(:edit_installed)
   var is_editing = false
 
@@ -47,6 +50,7 @@ view CalculatorScreen(
     <Histories uses={@uses} period={edit @period}/>
     <StretchSection reports={@uses} without={["calculator"]}/>
   }
+  <Loads calculator={id} name={@details.name} loads={@every_load} allowed={@me.allowed}/>
   if @is_editing {
     <EditCalculatorDialog id={id} details={@details} on.close={@is_editing = false}/>
   }

@@ -21,7 +21,7 @@ pub view ChangeList(changes: List<ListedChange>, names_subjects: Bool = true) {
   </ol>
 }
 
-fn moment(at: Moment) -> Text {
+pub fn moment(at: Moment) -> Text {
   day = locale.local_date(at, office_zone) else return locale.date_time(at)
   "{days.show(day)}, {locale.moment_time(at, zone: office_zone)}"
 }

@@ -77,6 +77,8 @@ pub fn summary(reports: [Report]) -> Summary {
 
 pub fn show(unit: Unit, value: Amount?) -> Text { value.map(it => unit.show(it)) else "None" }
 
+pub fn show_cases(count: Int) -> Text { count.with_noun("case", "cases") }
+
 pub fn pair_link(pair: Pair) -> Href { "/rates/{pair.rate}/{pair.calculator}" }
 
 pub fn stretch_link(pair: Pair, day: Date) -> Href {
