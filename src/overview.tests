@@ -18,6 +18,7 @@ test "the overview adds up what's wrong, what's waiting and what's coming" {
       "Wrong today 2 of 8 installed values",
       "Days to review 96 in 5 stretches",
       "Reopened 13 of those days",
+      "Cases to check 0 once for each rate",
       "About to change 1 of 5 rates",
     ]
     expect tab.texts(css(".wrong-today li div")) == [

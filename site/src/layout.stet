@@ -4,6 +4,7 @@ import icons { Icon }
 import locale
 import router
 import time
+import widgets/dialog
 import widgets/toasts
 import widgets/tooltips
 import ../../share/days
@@ -70,6 +71,7 @@ pub view Shell(children: view()) in Layout {
     </header>
     <main class="flow">children()</main>
   </div>
+  <dialog.ConfirmDialog/>
   <toasts.ToastList/>
   <tooltips.Tooltips/>
 }

@@ -2,6 +2,7 @@
 // about to change.
 import ../../share/days
 import ../../src/account
+import ../../src/cases
 import ../../src/rates { ListedRate }
 import ../../src/reports { Report }
 import ./chart { Chart, InstalledLane, PeriodPicker }
@@ -15,6 +16,7 @@ view OverviewScreen(edit period: Period = :year) at "/" in Shell {
   live me = await Server.account.me()
   live uses = await Server.reports.list(none, none)
   live every_rate = await Server.rates.list()
+  live cases_to_check = await Server.cases.count_to_check()
 
   <title>"Overview"</title>
   <header>
@@ -26,7 +28,7 @@ view OverviewScreen(edit period: Period = :year) at "/" in Shell {
   if @uses.is_empty() {
     <GettingStarted may_invite={@me.allowed.has(:manage_people)}/>
   } else {
-    <Figures uses={@uses} every_rate={@every_rate}/>
+    <Figures uses={@uses} every_rate={@every_rate} cases_to_check={@cases_to_check}/>
     <div class="columns">
       <WrongToday uses={@uses}/>
       <ReviewQueue uses={@uses}/>
@@ -37,7 +39,7 @@ view OverviewScreen(edit period: Period = :year) at "/" in Shell {
   }
 }
 
-view Figures(uses: List<Report>, every_rate: List<ListedRate>) {
+view Figures(uses: List<Report>, every_rate: List<ListedRate>, cases_to_check: Int) {
   summary = facts.summary(uses)
   open = uses.flat_map(report => report.stretches).filter(it => facts.status(it) is not :reviewed)
   reopened = open.filter(it => facts.status(it) is :reopened).sum(facts.length)
@@ -57,6 +59,11 @@ view Figures(uses: List<Report>, every_rate: List<ListedRate>) {
       <dt>"Reopened"</dt>
       <dd class.warning={reopened > 0}>{reopened.with_commas()}</dd>
       <dd>"of those days"</dd>
+    </div>
+    <div>
+      <dt>"Cases to check"</dt>
+      <dd>{cases_to_check.with_commas()}</dd>
+      <dd>"once for each rate"</dd>
     </div>
     <div>
       <dt>"About to change"</dt>

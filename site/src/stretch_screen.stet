@@ -1,12 +1,15 @@
 // One stretch: what happened, and what has been done about it.
 import time { Date }
+import extra/data_table { Query }
 import ../../share/amounts { Amount, Unit }
 import ../../share/days
 import ../../src/account
+import ../../src/cases
 import ../../src/reports { Report, Stretch }
 import ../../src/reviews
 import ../../src/state { CalculatorId, Pair, RateId }
 import ./badges { StatusBadge }
+import ./case_table { CaseSection }
 import ./change_list { ChangeList }
 import ./chart_layout { DayWindow }
 import ./facts
@@ -19,9 +22,16 @@ view StretchScreen(
   rate: RateId,
   calculator: CalculatorId,
   day: Date,
+  edit case_page: Int = 1,
+  edit page_size: Int = 25,
 ) at "/stretches/{rate}/{calculator}/{day}" in Shell {
   live me = await Server.account.me()
   live page = await Server.reviews.stretch(Pair { rate, calculator }, day)
+  live listed = await Server.cases.in_stretch(
+    Pair { rate, calculator },
+    day,
+    Query { page: @case_page, page_size: @page_size },
+  )
   live report = @page.report
   live stretch = @page.stretch
   live span = days.show_span(@stretch.first, @stretch.last)
@@ -66,6 +76,14 @@ view StretchScreen(
       />
     </section>
   </div>
+  <CaseSection
+    report={@report}
+    stretch={@stretch}
+    page={@listed}
+    query={Query { page: @case_page, page_size: @page_size }}
+    may_check={@me.allowed.has(:check_cases)}
+    on.query={(@case_page, @page_size) = (value.page, value.page_size)}
+  />
 }
 
 view Figures(unit: Unit, stretch: Stretch) {
