@@ -14,7 +14,7 @@
 /* A long value takes the room that it needs, and is only broken if it's wider than the screen. */
 .stats { display: flex; flex-wrap: wrap }
 .stats > div { flex: 1 1 9rem; max-width: 100%; overflow-wrap: break-word }
-hgroup, .account, .file-name { overflow-wrap: anywhere }
+hgroup, .account, .file-name, .found-case { overflow-wrap: anywhere }
 
 h1 a { color: inherit; text-decoration: none }
 h1 a:hover { text-decoration: underline }
@@ -31,7 +31,7 @@ h1 a:hover { text-decoration: underline }
 .field-pair { display: grid; grid-template-columns: repeat(auto-fit, minmax(10rem, 1fr)); gap: 1rem }
 .getting-started { max-width: 40rem }
 .getting-started li + li { margin-top: .5rem }
-.password-form { max-width: 26rem }
+.password-form, .folio-search { max-width: 26rem }
 
 .sign-in { width: 100%; max-width: 24rem; margin-inline: auto }
 main > .sign-in { margin-top: 10vh }

@@ -1,3 +1,4 @@
+import test_tabs { css }
 import server/scenarios
 import server/scenarios { anonymous, kill, start }
 import ./main { play }
@@ -63,5 +64,32 @@ test "a stretch's cases come a page at a time, by day and then folio" {
     })
 
     expect pages == ["A2 C1", "A3 b1", "A4", "A4"]
+  })
+}
+
+test "a viewer looks up a folio, and an analyst can check it there" with test_tabs {
+  play(() => {
+    (team, (vera, _)) = (Team(), invited("vera"))
+    uma = team.add_cases().uma
+    tab = vera.open_tab("/")
+    tab.click("Cases")
+    tab.type("Folio", " a3 ")
+    expect tab.texts(css(".found-case hgroup")) == ["Counter Folio A3, on 12 Feb 2027"]
+    expect tab.texts(css(".found-case li")) == [
+      "IVA Used: 15%. Official: 16%. Unchecked",
+      "UMA Used: $100.00. Official: $110.00. Unchecked",
+    ]
+    tab.type("Folio", "A1")
+    expect tab.texts(css(".found-case")) == ["Counter Folio A1, on 31 Jan 2027 No rate affects it."]
+    tab.type("Folio", "A9")
+    expect tab.is_visible("No calculator has that folio.")
+
+    anas = team.ana.open_tab("/cases?folio=A3")
+    anas.click("Check UMA in Counter")
+    anas.type("Outcome", "Charge")
+    anas.type("Amount", "7.5")
+    anas.click("Save")
+    expect team.cases_at(uma, "2027-02-12") == ["A3 charge 7.50"]
+    expect anas.texts(css(".found-case li strong")) == ["Charge $7.50"]
   })
 }

@@ -36,6 +36,9 @@ test "every screen has room for the longest values, names and notes" {
     value = OfficialValue { from: day, value: 999_999_999_999.999999, source: "S".repeat(200) }
     team.ana.send(Server.official.enter(pair.rate, Seen.of(:pesos), value, none))
     team.install(pair, "{day}", 444_444_444_444.444444)
+    folio = "W".repeat(40)
+    _ = team.load(pair.calculator, ["{folio},{day}"])
+    team.check(pair, folio, :refund(92_233_720_368_547_758.07))
     seen = Seen.of(team.stretch_at(pair, "{day}"))
     team.ana.send(Server.reviews.mark(pair, seen, day, day, "N".repeat(1_000)))
 
@@ -45,6 +48,7 @@ test "every screen has room for the longest values, names and notes" {
     for address in [
       "/", "/journal", "/rates", "/rates/{rate}", "/rates/{rate}/{calculator}", "/calculators",
       "/calculators/{calculator}", "/stretches", "/stretches/{rate}/{calculator}/{day}",
+      "/cases?folio={folio}",
     ] {
       tab.visit(address)
       expect not tab.overflows_horizontally(css("html, hgroup, .stats div, .account"))

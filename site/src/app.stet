@@ -5,6 +5,7 @@ import ./layout { Layout }
 import ./account_screen
 import ./calculator_screen
 import ./calculators_screen
+import ./cases_screen
 import ./journal_screen
 import ./overview_screen
 import ./pair_screen

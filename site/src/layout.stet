@@ -50,6 +50,7 @@ pub view Shell(children: view()) in Layout {
         <NavLink to="/stretches" section="stretches">
           <Icon name={icons.calendar_x}/>"Stretches"
         </NavLink>
+        <NavLink to="/cases" section="cases"><Icon name={icons.file_search}/>"Cases"</NavLink>
         <NavLink to="/rates" section="rates"><Icon name={icons.percent}/>"Rates"</NavLink>
         <NavLink to="/calculators" section="calculators">
           <Icon name={icons.calculator}/>"Calculators"

@@ -1,0 +1,60 @@
+// Looking up a folio, and downloading every affected case.
+import icons { Icon }
+import ../../share/days
+import ../../src/account
+import ../../src/cases { AffectingRate, FoundCase }
+import ./check_forms { CheckButton, CheckDialog, CheckMark }
+import ./facts
+import ./layout { Shell }
+
+view CasesScreen(edit folio: Text = "") at "/cases" in Shell {
+  live me = await Server.account.me()
+  live found = await Server.cases.search(@folio)
+
+  <title>"Cases"</title>
+  <header>
+    <hgroup><h1>"Cases"</h1><p>"Each stretch's page lists the cases of its days."</p></hgroup>
+    <a class="button" href="/cases.csv" rel="external">
+      <Icon name={icons.download}/>"Download affected cases"
+    </a>
+  </header>
+  <label class="folio-search">"Folio" <input type="search" value={edit @folio} autofocus/></label>
+  if @found.is_empty() {
+    <p class="empty">
+      if @folio.is_blank() { "Type a whole folio to see which rates affect it." } else { "No calculator has that folio." }
+    </p>
+  }
+  for case in @found key case.calculator.id {
+    <section class="found-case">
+      <hgroup>
+        <h2><a href="/calculators/{case.calculator.id}">{case.calculator.name}</a></h2>
+        <p>"Folio {case.folio}, on {days.show(case.day)}"</p>
+      </hgroup>
+      if case.rates.is_empty() { <p class="alert success">"No rate affects it."</p> }
+      <ul class="list">
+        for affecting in case.rates key "{affecting.rate.id} {case.folio}" {
+          <RateRow found={case} affecting={affecting} may_check={@me.allowed.has(:check_cases)}/>
+        }
+      </ul>
+    </section>
+  }
+}
+
+view RateRow(found: FoundCase, affecting: AffectingRate, may_check: Bool) {
+  var is_checking = false
+  AffectingRate { rate, case } = affecting
+
+  <li>
+    <div>
+      <a href={facts.stretch_link(case.pair, case.day)}>{rate.name}</a>
+      <small>
+        "Used: {facts.show(rate.unit, case.installed)}. Official: {facts.show(rate.unit, case.official)}."
+      </small>
+    </div>
+    <CheckMark check={case.check}/>
+    if may_check {
+      <CheckButton case={case} name="{rate.name} in {found.calculator.name}" on.open={@is_checking = true}/>
+    }
+    if @is_checking { <CheckDialog rate={rate} case={case} on.close={@is_checking = false}/> }
+  </li>
+}
