@@ -57,6 +57,25 @@ test "pointing at a reopened stretch gives its value, though it's no longer wron
   })
 }
 
+test "a stretch's drawing frames just that stretch, though the one beside it looks the same" {
+  play(() => {
+    team = Team()
+    pair = team.add_counter()
+    team.enter(pair.rate, "2027-02-11", 17)
+    (day, span) = each(("2027-02-03", "1 – 10 Feb"), ("2027-02-11", "11 – 20 Feb"))
+    tab = team.ana.open_tab("/stretches/{pair.rate}/{pair.calculator}/{day}")
+    tab.resize(each(390, 1_280), 800)
+    expect (tab.attribute(css("a.stretch[aria-current]"), "aria-label") else "").starts_with(span)
+
+    (frame, lane) =
+      (tab.bounding_box(css(".rows .current")), tab.bounding_box(css("a.stretch[aria-current]")))
+    expect (frame.x - lane.x).abs() < 1.0 and (frame.width - lane.width).abs() < 1.0
+    expect tab.is_visible("This stretch")
+    tab.click("IVA in Counter")
+    expect tab.count(css(".current")) == 0
+  })
+}
+
 // ## Any history, as the browser lays it out
 
 test "whatever the values are, each number is whole and by its own line" {

@@ -7,6 +7,10 @@
 .future { right: 0; border-left: 1.5px solid var(--foreground); z-index: 2; pointer-events: none }
 .future b { position: absolute; bottom: 0; right: 100%; padding-right: .3rem; font-weight: 600 }
 
+/* It's dashed, so that it isn't taken for the installed value's line. */
+.current { border: 2px dashed var(--primary-text); border-radius: 3px }
+.grid-lines > .current { inset-block: 1.5rem 1.25rem; min-width: 4px; z-index: 2; pointer-events: none }
+
 .lane { position: relative; display: grid; grid-template-columns: var(--name-width) 1fr; align-items: center }
 .lane.installed + .lane.official { margin-top: 1rem }
 .name { min-width: 0; padding-right: .75rem; line-height: 1.25; overflow-wrap: anywhere }

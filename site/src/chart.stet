@@ -17,7 +17,8 @@ pub view PeriodPicker(edit period: Period) {
   </div>
 }
 
-pub view Chart(window: DayWindow, children: view()) {
+// `current` is the stretch that the screen is about, which gets a frame.
+pub view Chart(window: DayWindow, children: view(), current: Stretch? = none) {
   <figure class="chart">
     <div class="rows">
       <div class="grid-lines" aria-hidden="true">
@@ -28,10 +29,14 @@ pub view Chart(window: DayWindow, children: view()) {
         if window.today < window.last {
           <span class="future" style.left="{window.end_of(window.today)}%"><b>"Today"</b></span>
         }
+        if current is some(stretch) and window.place(stretch.first, stretch.last) is some(place) {
+          <Placed class="current" place={place}/>
+        }
       </div>
       children()
     </div>
     <figcaption>
+      if current is not none { <span><i class="current"></i>"This stretch"</span> }
       for status in Status.all {
         <span><i class="stretch {status.tone}"></i>{status.label}</span>
       }
@@ -57,7 +62,7 @@ pub view OfficialLane(
   </div>
 }
 
-pub view InstalledLane(window: DayWindow, report: Report, children: view()) {
+pub view InstalledLane(window: DayWindow, report: Report, children: view(), current: Stretch? = none) {
   <div class="lane installed">
     <div class="name">children()</div>
     <div class="track">
@@ -70,6 +75,7 @@ pub view InstalledLane(window: DayWindow, report: Report, children: view()) {
           class="stretch {facts.status(stretch).tone}"
           href={facts.stretch_link(report.pair, stretch.first)}
           aria-label={summary(report, stretch)}
+          aria-current={if stretch == current { "page" }}
           data-tip={summary(report, stretch)}
           style.left="{place.left}%"
           style.width="{place.right - place.left}%"

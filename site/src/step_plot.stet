@@ -1,19 +1,19 @@
 // The two histories as lines on one scale, which shows how far apart they were, and in which
 // direction.
 import ../../share/amounts { Amount }
-import ../../src/reports { Report }
+import ../../src/reports { Report, Stretch }
 import ./chart { Chart, InstalledLane, OfficialLane }
 import ./chart_layout { Band, DayWindow }
 import ./facts
 
-pub view PairChart(window: DayWindow, report: Report) {
-  <Chart window={window}>
+pub view PairChart(window: DayWindow, report: Report, current: Stretch? = none) {
+  <Chart window={window} current={current}>
     <StepPlot window={window} report={report}/>
     <OfficialLane window={window} unit={report.rate.unit} values={report.official}>
       <i class="line-key official"></i>
       "Official"
     </OfficialLane>
-    <InstalledLane window={window} report={report}>
+    <InstalledLane window={window} report={report} current={current}>
       <i class="line-key installed"></i>"Installed"
     </InstalledLane>
   </Chart>

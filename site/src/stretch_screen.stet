@@ -54,6 +54,7 @@ view StretchScreen(
     <PairChart
       window={DayWindow.around(@stretch.first, @stretch.last, @report.today)}
       report={@report}
+      current={@stretch}
     />
   </section>
   <div class="columns">
