@@ -25,6 +25,8 @@ h1 a:hover { text-decoration: underline }
 .detail.danger { color: var(--destructive) }
 .detail.warning { color: var(--warning) }
 
+.found-case small { white-space: normal }
+
 .form-dialog { width: 32rem }
 .form-dialog form { margin-bottom: 0 }
 .form-dialog footer { justify-content: end }

@@ -51,7 +51,9 @@ test "every screen has room for the longest values, names and notes" {
       "/cases?folio={folio}",
     ] {
       tab.visit(address)
-      expect not tab.overflows_horizontally(css("html, hgroup, .stats div, .account"))
+      expect not tab.overflows_horizontally(
+        css("html, hgroup, .stats div, .account, .found-case small")
+      )
     }
   })
 }
