@@ -2,77 +2,12 @@
 """Fills the built server with ten years of a busy office, and then reviews, takes back, corrects
 and reviews again. Its spreadsheet is checked against one that's worked out here a day at a time,
 after each round and after a restart."""
-import csv, datetime, http.client, io, json, os, random, re, subprocess, tempfile, time, uuid
+import csv, datetime, io, random, tempfile, time
+from built_server import invited, is_up, signed_in, start, wait_for
 
 RATES, CALCULATORS, VALUES = 30, 4, 20
 START = datetime.date(2015, 1, 1)
 DAYS = 3_650  # Every calculator has caught up by then.
-PORT, PASSWORD = int(os.environ["PORT"]), "a-long-password"
-
-
-class Client:
-    def __init__(self):
-        self.connection = http.client.HTTPConnection("127.0.0.1", PORT, timeout=30)
-        self.headers = {"content-type": "application/json", "origin": f"http://127.0.0.1:{PORT}"}
-
-    def request(self, method, path, body=None):
-        headers = {**self.headers, "idempotency-key": str(uuid.uuid4())}
-        self.connection.request(method, path, body, headers)
-        reply = self.connection.getresponse()
-        text = reply.read().decode("utf-8-sig")
-        assert reply.status == 200, (path, reply.status, text)
-        if cookie := reply.getheader("set-cookie"):
-            self.headers["cookie"] = cookie.split(";")[0]
-        return text
-
-    def call(self, export, **arguments):
-        return json.loads(self.request("POST", f"/_calls/{export}", json.dumps(arguments)))
-
-
-def wait_for(find):
-    for _ in range(300):
-        if found := find():
-            return found
-        time.sleep(0.1)
-    raise TimeoutError()
-
-
-def is_up():
-    try:
-        Client().request("GET", "/healthz")
-        return True
-    except OSError:
-        return False
-
-
-def start(folder):
-    settings = {
-        **os.environ,
-        "DATA": f"{folder}/data",
-        "SMTP": "log",
-        "ADMIN_EMAIL": "admin@example.com",
-        "ADMIN_PASSWORD": PASSWORD,
-    }
-    with open(f"{folder}/log", "a") as log:
-        return subprocess.Popen([os.environ["PROGRAM"]], env=settings, stdout=log, stderr=log)
-
-
-def signed_in(name):
-    client = Client()
-    client.call("account/sign_in", email=f"{name}@example.com", password=PASSWORD)
-    return client
-
-
-def invited(folder, role):
-    def mailed_codes():
-        with open(f"{folder}/log") as log:
-            return re.findall(r"/reset#([\w-]+)", log.read())
-
-    earlier = len(mailed_codes())
-    signed_in("admin").call("people/invite", name=role, email=f"{role}@example.com", role=role)
-    code = wait_for(lambda: mailed_codes()[earlier:])[0]
-    Client().call("reset/set_password", code=code, password=PASSWORD)
-    return signed_in(role)
 
 
 def day(offset):
