@@ -19,7 +19,14 @@ const columns = [
   data_table.actions_column("Checking", width: 112),
 ]
 
-pub view CaseSection(report: Report, stretch: Stretch, page: CasePage, query: Query, may_check: Bool, on.query: Query) {
+pub view CaseSection(
+  report: Report,
+  stretch: Stretch,
+  page: CasePage,
+  query: Query,
+  may_check: Bool,
+  on.query: Query,
+) {
   live table = data_table.table(
     page.rows.map(case => Row { case }),
     row => row.case.folio,
@@ -54,7 +61,9 @@ pub view CaseSection(report: Report, stretch: Stretch, page: CasePage, query: Qu
             "case.folio" => "{case.folio}"
             "case.day" => "{days.show(case.day)}"
             "check" => <CheckMark check={case.check}/>
-            else => if may_check { <CheckButton case={case} name={case.folio} on.open={@checking = case}/> }
+            else => if may_check {
+              <CheckButton case={case} name={case.folio} on.open={@checking = case}/>
+            }
           }
         }
       </data_table.Table>
@@ -71,7 +80,9 @@ pub view CaseSection(report: Report, stretch: Stretch, page: CasePage, query: Qu
 
 view Totals(tally: Tally) {
   <dl class="stats">
-    <div><dt>"Checked"</dt><dd>"{tally.checked.with_commas()} of {tally.cases.with_commas()}"</dd></div>
+    <div>
+      <dt>"Checked"</dt><dd>"{tally.checked.with_commas()} of {tally.cases.with_commas()}"</dd>
+    </div>
     <div><dt>"To refund"</dt><dd>{amounts.show_cents(tally.to_refund)}</dd></div>
     <div><dt>"To charge"</dt><dd>{amounts.show_cents(tally.to_charge)}</dd></div>
   </dl>

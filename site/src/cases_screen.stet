@@ -21,7 +21,11 @@ view CasesScreen(edit folio: Text = "") at "/cases" in Shell {
   <label class="folio-search">"Folio" <input type="search" value={edit @folio} autofocus/></label>
   if @found.is_empty() {
     <p class="empty">
-      if @folio.is_blank() { "Type a whole folio to see which rates affect it." } else { "No calculator has that folio." }
+      if @folio.is_blank() {
+        "Type a whole folio to see which rates affect it."
+      } else {
+        "No calculator has that folio."
+      }
     </p>
   }
   for case in @found key case.calculator.id {
@@ -53,8 +57,14 @@ view RateRow(found: FoundCase, affecting: AffectingRate, may_check: Bool) {
     </div>
     <CheckMark check={case.check}/>
     if may_check {
-      <CheckButton case={case} name="{rate.name} in {found.calculator.name}" on.open={@is_checking = true}/>
+      <CheckButton
+        case={case}
+        name="{rate.name} in {found.calculator.name}"
+        on.open={@is_checking = true}
+      />
     }
-    if @is_checking { <CheckDialog rate={rate} case={case} on.close={@is_checking = false}/> }
+    if @is_checking {
+      <CheckDialog rate={rate} case={case} on.close={@is_checking = false}/>
+    }
   </li>
 }

@@ -62,7 +62,12 @@ pub view OfficialLane(
   </div>
 }
 
-pub view InstalledLane(window: DayWindow, report: Report, children: view(), current: Stretch? = none) {
+pub view InstalledLane(
+  window: DayWindow,
+  report: Report,
+  children: view(),
+  current: Stretch? = none,
+) {
   <div class="lane installed">
     <div class="name">children()</div>
     <div class="track">

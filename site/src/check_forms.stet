@@ -50,7 +50,11 @@ pub view CheckDialog(rate: RateLabel, case: AffectedCase, on.close) {
   live decision = calls.deciding_on(case)
   var draft = Draft<Outcome>.blank()
 
-  <FormDialog title="Check folio {case.folio}" subject="{rate.name}, {days.show(case.day)}" on.close={on.close()}>
+  <FormDialog
+    title="Check folio {case.folio}"
+    subject="{rate.name}, {days.show(case.day)}"
+    on.close={on.close()}
+  >
     <form
       edits={edit @draft}
       key="{case.pair.rate} {case.pair.calculator} {case.folio}"
@@ -64,7 +68,9 @@ pub view CheckDialog(rate: RateLabel, case: AffectedCase, on.close) {
         <div><dt>"The official value"</dt><dd>{facts.show(rate.unit, case.official)}</dd></div>
       </dl>
       if case.check is some(earlier) {
-        <p class="alert">"This replaces the check by {earlier.author}: {describe(earlier.outcome)}."</p>
+        <p class="alert">
+          "This replaces the check by {earlier.author}: {describe(earlier.outcome)}."
+        </p>
       }
       <div class="field-pair">
         <div>

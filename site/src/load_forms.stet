@@ -45,7 +45,9 @@ pub view LoadDialog(calculator: CalculatorId, name: Str, on.close) {
       if @chosen is some(file) {
         <LoadForm calculator={calculator} file={file} on.close={on.close()}/>
       } else {
-        if not @problem.is_empty() { <p class="alert danger effect" role="status">{@problem}</p> }
+        if not @problem.is_empty() {
+          <p class="alert danger effect" role="status">{@problem}</p>
+        }
         <footer><button type="button" on.click={on.close()}>"Cancel"</button></footer>
       }
     </div>
@@ -80,7 +82,10 @@ view LoadForm(calculator: CalculatorId, file: ChosenFile, on.close) {
 }
 
 fn sentence(effect: LoadEffect) -> Text {
-  if effect.refusal is some(why) { return "Nothing in this file can be loaded until it's mended. {why}" }
+  if effect.refusal is some(why) {
+    return "Nothing in this file can be loaded until it's mended. {why}"
+  }
+
   new_cases = effect.new_cases.with_noun("case is", "cases are")
   "{new_cases} new, and {effect.reopened.with_noun("reviewed day", "reviewed days")} would reopen."
 }
@@ -88,7 +93,11 @@ fn sentence(effect: LoadEffect) -> Text {
 pub view WithdrawLoadDialog(listed: ListedLoad, on.close) {
   load = listed.load
 
-  <FormDialog title="Withdraw a load" subject="#{listed.number}, by {listed.author}" on.close={on.close()}>
+  <FormDialog
+    title="Withdraw a load"
+    subject="#{listed.number}, by {listed.author}"
+    on.close={on.close()}
+  >
     <form
       on.submit={
         await Server.loads.withdraw(listed.number, form)
@@ -97,7 +106,9 @@ pub view WithdrawLoadDialog(listed: ListedLoad, on.close) {
     >
       <p>
         "Its "
-        <strong>"{facts.show_cases(load.count)}, of {days.show_span(load.first, load.last)},"</strong>
+        <strong>
+          "{facts.show_cases(load.count)}, of {days.show_span(load.first, load.last)},"
+        </strong>
         " will be removed, along with any checks. No day's status changes."
       </p>
       <ReasonField/>

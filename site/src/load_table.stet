@@ -23,7 +23,12 @@ const columns = [
 
 type Open = nothing | loading | withdrawing(ListedLoad)
 
-pub view Loads(calculator: CalculatorId, name: Str, loads: List<ListedLoad>, allowed: List<Action>) {
+pub view Loads(
+  calculator: CalculatorId,
+  name: Str,
+  loads: List<ListedLoad>,
+  allowed: List<Action>,
+) {
   live table = data_table.table(
     loads.map(listed => Row { listed }),
     row => "{row.listed.number}",
@@ -39,7 +44,11 @@ pub view Loads(calculator: CalculatorId, name: Str, loads: List<ListedLoad>, all
         <button on.click={@open = :loading}><Icon name={icons.upload}/>"Load cases"</button>
       }
     </header>
-    <data_table.Table table={@table} label="Loads" empty="No cases have been loaded. A developer does that.">
+    <data_table.Table
+      table={@table}
+      label="Loads"
+      empty="No cases have been loaded. A developer does that."
+    >
       view cell(row, field) {
         listed = row.listed
         match field {

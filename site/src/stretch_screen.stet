@@ -27,11 +27,11 @@ view StretchScreen(
 ) at "/stretches/{rate}/{calculator}/{day}" in Shell {
   live me = await Server.account.me()
   live page = await Server.reviews.stretch(Pair { rate, calculator }, day)
-  live listed = await Server.cases.in_stretch(
-    Pair { rate, calculator },
-    day,
-    Query { page: @case_page, page_size: @page_size },
-  )
+  live listed = await Server.cases.in_stretch(Pair { rate, calculator }, day, Query {
+    page: @case_page,
+    page_size: @page_size,
+  })
+
   live report = @page.report
   live stretch = @page.stretch
   live span = days.show_span(@stretch.first, @stretch.last)
