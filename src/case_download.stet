@@ -43,7 +43,11 @@ fn write_sheet<E>(db: State, today: Date, add: fn([u8]) fails E) fails E {
   for report in reports.all(db, today, reports.Filter {}) {
     (pair, comparison) = (report.pair, db.comparison(report.pair))
     for stretch in report.stretches {
-      for row in db.cases_on(pair.calculator, stretch.first.day_number(), stretch.last.day_number()) {
+      for row in db.cases_on(
+        pair.calculator,
+        stretch.first.day_number(),
+        stretch.last.day_number(),
+      ) {
         case = AffectedCase(db, pair.rate, row.key(), row.value(), comparison, today)
         writer.write_row(case_cells(report, case) + check_cells(case.check))
         if writer.pending_bytes() >= chunk_size { add(writer.take_text()) }

@@ -6,21 +6,31 @@ import unicode
 import ../share/days
 import ../share/days { EntryDate }
 import ./names
-import ./state { Folio, FolioKey }
+import ./state { CalculatorId, CaseKey, Folio, FolioKey }
 
 const max_lines = 10_000
 
 pub data NewCase { folio: Folio, folio_key: FolioKey, day: EntryDate }
 
+pub fn NewCase.key_in(self, calculator: CalculatorId) -> CaseKey {
+  (calculator, @day.day_number(), @folio_key)
+}
+
 // Returns the cases that aren't known yet, each just once, or refuses the file at its first bad
 // line. `saved_day` gives the day of a folio that the calculator already has.
 pub fn new_cases(text: Str, today: Date, saved_day: fn(Str) -> Date?) -> List<NewCase> {
+  claim if succeeds {
+    every case in result { case.day <= today }
+  }
+
   var reader = csv.reader(text, ',')
   reader.max_cells = 100  // so that a line of commas can't use up the memory
   is_folio_first = read_headings(edit reader)
 
   var found = List<NewCase>(), days_in_file = Map<Text, Date>(), line_count = 0
   while read_line(edit reader) {
+    invariant every case in found { case.day <= today }
+
     line_count += 1
     if line_count > max_lines {
       fail refusal(reader.line, "A file can have up to {max_lines.with_commas()} lines of cases.")
@@ -57,6 +67,8 @@ fn read_line(edit reader: csv.Reader) -> Bool {
 }
 
 fn read_case(reader: csv.Reader, is_folio_first: Bool, today: Date) -> NewCase {
+  claim if succeeds { result.day <= today }
+
   line = reader.line
   [left, right] = reader.row else fail refusal(line, "It needs just a folio and a day.")
   (typed_folio, typed_day) = if is_folio_first { (left, right) } else { (right, left) }

@@ -15,14 +15,14 @@ pub data Case { folio: Folio, load: ChangeNumber }
 // A *batch* is the cases that one load added on one day.
 pub data CaseIndexes {
   folio: store.Index<(Text, CalculatorId)>,
-  load: store.Index<ChangeNumber>,
+  load: store.Index<(CalculatorId, ChangeNumber)>,
   batch: store.Index<(ChangeNumber, DayNumber)>,
 }
 
 pub CaseIndexes is store.Indexes<CaseKey, Case> {
   fn add_keys(edit self, key: CaseKey, case: Case) {
     @folio.add_unique((Text(key.2), key.0))
-    @load.add(case.load)
+    @load.add((key.0, case.load))
     @batch.add((case.load, key.1))
   }
 }
@@ -36,16 +36,26 @@ pub fn State.find_case(self, calculator: CalculatorId, day: Date, folio: Str) ->
 }
 
 // By day and then folio.
-pub fn State.cases_on(self, calculator: CalculatorId, first: Day, last: Day) -> store.Iter<CaseKey, Case, store.InMemory> {
+pub fn State.cases_on(
+  self,
+  calculator: CalculatorId,
+  first: Day,
+  last: Day,
+) -> store.Iter<CaseKey, Case, store.InMemory> {
   @cases.all().from((calculator, first)).through((calculator, last))
 }
 
-pub fn State.days_loaded_by(self, load: ChangeNumber) -> Timeline<Bool> {
-  claim every day: Day {
-    result.on(day) == any key: CaseKey { key.1 == day and @cases.row(key)?.load == load }
-  }
+pub fn State.days_loaded_by(self, calculator: CalculatorId, load: ChangeNumber) -> Timeline<Bool> {
+  claim every day: Day { result.on(day) == @has_loaded(calculator, load, day) }
 
-  timeline.on_days(@cases.all_with_key(it => it.load, load).keys().map(key => Day(key.1)))
+  keys = @cases.all_with_key(it => it.load, (calculator, load)).keys()
+  timeline.on_days(keys.map(key => Day(key.1)))
+}
+
+pub spec fn State.has_loaded(self, calculator: CalculatorId, load: ChangeNumber, day: Day) -> Bool {
+  any key: CaseKey {
+    key.0 == calculator and key.1 == day and @cases.row(key)?.load == load
+  }
 }
 
 // ## Checks
@@ -70,10 +80,31 @@ pub fn batch_key(rate: RateId, key: CaseKey, case: Case) -> CheckKey {
 // `number` is the change that made it.
 pub data Check { outcome: Outcome, number: ChangeNumber }
 
-pub data CheckIndexes { load: store.Index<ChangeNumber> }
+pub data CheckIndexes { load: store.Index<(CalculatorId, ChangeNumber)> }
 
 pub CheckIndexes is store.Indexes<CheckKey, Check> {
-  fn add_keys(edit self, key: CheckKey, _check: Check) { @load.add(key.3) }
+  fn add_keys(edit self, key: CheckKey, _check: Check) { @load.add((key.1, key.3)) }
+}
+
+// No case of this load is left, and no check of one.
+fn State.has_none_of(self, calculator: CalculatorId, load: ChangeNumber) -> Bool {
+  claim result
+    == ((every key: CaseKey { key.0 != calculator or @cases.row(key)?.load != load })
+      and every key: CheckKey {
+        key.1 != calculator or key.3 != load or @checks.row(key) is none
+      })
+
+  cases = @cases.all_with_key(it => it.load, (calculator, load)).keys()
+  checks = @checks.all_with_key(it => it.load, (calculator, load)).keys()
+  prove if cases.size > 0 {
+    cases[0].0 == calculator and @cases.row(cases[0])?.load == load
+  }
+
+  prove if checks.size > 0 {
+    checks[0].1 == calculator and checks[0].3 == load and @checks.row(checks[0]) is not none
+  }
+
+  cases.is_empty() and checks.is_empty()
 }
 
 // Like a review, a check only counts while it's newer than its day's values. Otherwise it has
@@ -111,8 +142,19 @@ pub fn State.count_unchecked_cases(self, pair: Pair, first: Day, last: Day) -> I
 
   comparison = @comparison(pair)
   var count = 0
-  for row in @cases_on(pair.calculator, first, last) {
-    if not @is_checked(pair.rate, row.key(), row.value(), comparison) { count += 1 }
+
+  // This goes a day at a time, since a proof doesn't know which rows are in `cases_on`.
+  for day in first..last + 1 {
+    invariant count >= 0
+      and (count == 0) == every earlier in first..day { @is_all_checked(pair, earlier) }
+
+    unchecked = @cases.all().under((pair.calculator, day)).keys().filter(key => {
+      @cases.get(key) is some(case) and not @is_checked(pair.rate, key, case, comparison)
+    })
+
+    prove every _ in unchecked { not @is_all_checked(pair, day) }
+    prove (unchecked.size == 0) == @is_all_checked(pair, day)
+    count += unchecked.size
   }
 
   count
@@ -131,9 +173,12 @@ fn State.days_with_standing_checks(self, pair: Pair) -> Timeline<Bool> {
   claim every day: Day { result.on(day) == @has_standing_check(pair, day) }
 
   comparison = @comparison(pair)
-  standing = @checks.all()
-    .under(pair.ids())
-    .to_list()
-    .filter(((key, check)) => check.stands(comparison, key.2))
-  timeline.on_days(standing.map(((key, _)) => Day(key.2)))
+  standing = @checks.all().under(pair.ids()).keys().filter(key => {
+    @checks.get(key) is some(check) and check.stands(comparison, key.2)
+  })
+
+  days = standing.map(key => Day(key.2))
+  prove every key in standing { @has_standing_check(pair, key.2) and days.has(key.2) }
+  prove every day in days { @has_standing_check(pair, day) }
+  timeline.on_days(days)
 }

@@ -4,12 +4,14 @@ import server/backend { Tx }
 import ../share/days
 import ./access
 import ./cases { AffectedCase, Drawn }
+import ./history { ChangeNumber }
 import ./journal
 import ./office
 import ./reports { Stretch }
 import ./reviews
 import ./state
 import ./state { Check, CheckKey, Outcome, Pair, State }
+import ./timeline { Day }
 
 export mutation check(edit db: State, edit tx: Tx, seen: Seen<AffectedCase>, outcome: Outcome) {
   access.permit(tx.role, :check_cases)
@@ -52,25 +54,74 @@ export mutation check_rest(
 
   first = stretch.first.day_number()
   last = min(stretch.last.day_number(), min(today, drawn.on).day_number() - 1)
-  var keys = Set<CheckKey>(), count = 0
-  for row in db.cases_on(pair.calculator, first, last) {
-    (key, case) = (row.key(), row.value())
-    was_on_screen = max(case.load, comparison.last_change_on(key.1)) <= drawn.change
-    if not was_on_screen or db.is_checked(pair.rate, key, case, comparison) { continue }
-
-    // A lapsed check of the case's own would hide its batch's, so that's replaced.
-    own_key = state.check_key(pair.rate, key, case)
-    keys.add(if db.checks.has(own_key) { own_key } else { state.batch_key(pair.rate, key, case) })
-    count += 1
-  }
-
+  (keys, count) = rest_of(db, pair, first, last, drawn.change)
   if count == 0 {
     fail calls.invalid("None of the past cases that you saw is left to check.")
   }
 
-  check = Check { outcome: :no_change, number: db.next_change() }
-  for key in keys { db.checks.put(key, check) }
+  put_all(edit db, keys, Check { outcome: :no_change, number: db.next_change() })
   event = state.Event.checked_rest(count, stretch.first, days.date_of(last))
   journal.record(edit db, tx, event, rate: pair.rate, calculator: pair.calculator)
   count
+}
+
+// The rows to save for the cases of these days that have been unchecked since the change `seen`,
+// and how many cases those are.
+fn rest_of(
+  db: State,
+  pair: Pair,
+  first: Day,
+  last: Day,
+  seen: ChangeNumber,
+) -> (Set<CheckKey>, Int) {
+  claim every key in result.0 { is_remaining(db, key, pair, first, last, seen) }
+
+  comparison = db.comparison(pair)
+  var keys = Set<CheckKey>(), count = 0
+  for day in first..last + 1 {
+    invariant every key in keys { is_remaining(db, key, pair, first, last, seen) }
+
+    if comparison.last_change_on(day) > seen { continue }
+    for row in db.cases.all().under((pair.calculator, day)) {
+      invariant every key in keys { is_remaining(db, key, pair, first, last, seen) }
+
+      (key, case) = (row.key(), row.value())
+      if case.load > seen or db.is_checked(pair.rate, key, case, comparison) { continue }
+
+      // A lapsed check of the case's own would hide its batch's, so that's replaced.
+      own_key = state.check_key(pair.rate, key, case)
+      keys.add(if db.checks.has(own_key) { own_key } else { state.batch_key(pair.rate, key, case) })
+      count += 1
+    }
+  }
+
+  (keys, count)
+}
+
+// The row has no check that stands, and neither its load nor its day's values are newer than
+// `seen`.
+spec fn is_remaining(
+  db: State,
+  key: CheckKey,
+  pair: Pair,
+  first: Day,
+  last: Day,
+  seen: ChangeNumber,
+) -> Bool {
+  (rate, calculator, day, load, _) = key
+  comparison = db.comparison(pair)
+  Pair { rate, calculator } == pair
+    and first <= day <= last
+    and load <= seen
+    and comparison.last_change_on(day) <= seen
+    and if db.checks.row(key) is some(check) { not check.stands(comparison, day) }
+}
+
+fn put_all(edit db: State, keys: Set<CheckKey>, check: Check) {
+  claim identical(db, State { ..old db, checks: db.checks })
+  claim every key: CheckKey {
+    db.checks.row(key) == if keys.has(key) { some(check) } else { (old db).checks.row(key) }
+  }
+
+  for key in keys { db.checks.put(key, check) }
 }

@@ -22,8 +22,7 @@ pub fn describe(event: Event, unit: Unit) -> Text {
     :load_withdrawn(number, load) => "withdrew load #{number}, which had {contents(load)}"
     :checked(folio, day, outcome) =>
       "checked folio {folio}, of {days.show(day)}, as {verdict(outcome)}"
-    :checked_rest(count, first, last) =>
-      "checked {count.with_noun("remaining case", "remaining cases")} of {days.show_span(first, last)} as no change"
+    :checked_rest(count, first, last) => "checked {count.with_noun("remaining case", "remaining cases")} of {days.show_span(first, last)} as no change"
   }
 }
 

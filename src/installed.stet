@@ -112,7 +112,9 @@ spec fn may_save(db: State, tx: Tx, pair: Pair, revision: Revision) -> Bool {
 spec fn holds_days(db: State, tx: Tx, pair: Pair, revision: Revision) -> Bool {
   was = db.comparison(pair)
   revised = was.installed.revised(revision, db.next_change())
-  any day: Day { db.would_hold(pair, was.official, revised, office.today(tx.now), day) }
+  any day: Day {
+    db.would_hold(pair, was.official, revised, office.today(tx.now), day)
+  }
 }
 
 spec fn has_saved(db: State, before: State, pair: Pair, revision: Revision, reason: Str) -> Bool {

@@ -2,6 +2,7 @@
 import calls
 import time { Date }
 import server/backend { Tx, User }
+import server/store
 import ../share/days
 import ./access
 import ./account
@@ -10,7 +11,9 @@ import ./case_file { NewCase }
 import ./history { ChangeNumber }
 import ./journal
 import ./office
-import ./state { CalculatorId, Case, Load, Note, State }
+import ./state
+import ./state { CalculatorId, Case, CaseKey, CheckKey, Load, Note, Pair, RateId, State }
+import ./timeline { Day }
 
 // Returns how many cases were new.
 export mutation add(edit db: State, edit tx: Tx, calculator: CalculatorId, file: Text) -> Int {
@@ -19,19 +22,33 @@ export mutation add(edit db: State, edit tx: Tx, calculator: CalculatorId, file:
   dates = found.map(case => case.day)
   (some(first), some(last)) = (dates.min(), dates.max()) else return 0
 
-  change = db.next_change()
-  for case in found {
-    key = (calculator, case.day.day_number(), case.folio_key)
-    db.cases.insert(key, Case { folio: case.folio, load: change })
-  }
-
-  reopen_loaded_days(edit db, calculator)
-  load = Load { count: found.size, first, last }
-  journal.record(edit db, tx, :loaded(load), calculator: calculator)
+  save(edit db, tx, calculator, found, Load { count: found.size, first, last })
   found.size
 }
 
+fn save(edit db: State, tx: Tx, calculator: CalculatorId, found: [NewCase], load: Load) {
+  // `State.rules` asks these of a load.
+  claim if (old db).is_sound() { db.is_sound() }
+  claim if (old db).is_sound() { state.nothing_else_reopens_a_day(old db, db) }
+  claim every pair in db.uses_in(calculator) { state.has_its_reopenings(pair, old db, db) }
+
+  insert_cases(edit db, calculator, found)
+  reopen_loaded_days(edit db, calculator)
+  journal.record(edit db, tx, :loaded(load), calculator: calculator)
+
+  prove every ids: (RateId, CalculatorId), day: Day {
+    if db.marks.row(ids) is some(marks) {
+      marks.on(day) == (old db).mark_on(Pair.of(ids), day)
+        or (marks.on(day) == :reopened((old db).next_change()) and ids.1 == calculator)
+    }
+  }
+}
+
 pub fn new_cases(db: State, calculator: CalculatorId, file: Str, today: Date) -> List<NewCase> {
+  claim if succeeds {
+    every case in result { case.day <= today }
+  }
+
   _ = access.calculator(db, calculator)
   case_file.new_cases(file, today, folio_key => {
     (key, _) = try db.cases.find(it => it.folio, (Text(folio_key), calculator))
@@ -39,15 +56,74 @@ pub fn new_cases(db: State, calculator: CalculatorId, file: Str, today: Date) ->
   })
 }
 
+fn insert_cases(edit db: State, calculator: CalculatorId, found: [NewCase]) {
+  claim identical(db, State { ..old db, cases: db.cases })
+  claim db.cases.count_in(:all) == (old db).cases.count_in(:all) + found.size
+  claim every case in found {
+    db.cases.row(case.key_in(calculator)) == Case { folio: case.folio, load: db.next_change() }
+  }
+
+  claim every key: CaseKey {
+    identical(db.cases.row(key), (old db).cases.row(key))
+      or ((old db).cases.row(key) is none and any case in found { case.key_in(calculator) == key })
+  }
+
+  load = db.next_change()
+  for done, case in found {
+    invariant identical(db, State { ..old db, cases: db.cases })
+    invariant db.cases.count_in(:all) == (old db).cases.count_in(:all) + done
+    invariant every i in 0..done {
+      db.cases.row(found[i].key_in(calculator)) == Case { folio: found[i].folio, load }
+    }
+
+    invariant every key: CaseKey {
+      identical(db.cases.row(key), (old db).cases.row(key))
+        or ((old db).cases.row(key) is none
+          and any i in 0..done { found[i].key_in(calculator) == key })
+    }
+
+    db.cases.insert(case.key_in(calculator), Case { folio: case.folio, load })
+  }
+}
+
 // A review vouches for all of its days' cases, and nobody has checked the new ones.
 fn reopen_loaded_days(edit db: State, calculator: CalculatorId) {
-  change = db.next_change()
-  loaded_days = db.days_loaded_by(change)
-  for pair in db.uses_in(calculator) {
-    before = db.comparison(pair)
-    marks = before.reopened_on(loaded_days, change)
-    if not marks.agrees_with(before.marks) { db.marks.put(pair.ids(), marks) }
+  claim identical(db, State { ..old db, marks: db.marks })
+  claim every ids: (RateId, CalculatorId) {
+    identical(db.marks.row(ids), (old db).marks.row(ids))
+      or (ids.1 == calculator and db.installed.row(ids) is not none)
   }
+
+  claim every pair: Pair, day: Day {
+    is_reopened = pair.calculator == calculator
+      and db.installed.row(pair.ids()) is not none
+      and reopens(old db, pair, day)
+    db.mark_on(pair, day)
+      == if is_reopened { :reopened(db.next_change()) } else { (old db).mark_on(pair, day) }
+  }
+
+  (before, change, pairs) = (copy db, db.next_change(), db.uses_in(calculator))
+  loaded_days = db.days_loaded_by(calculator, change)
+  for done, pair in pairs {
+    invariant identical(db, State { ..before, marks: db.marks })
+    invariant every ids: (RateId, CalculatorId) {
+      identical(db.marks.row(ids), before.marks.row(ids))
+        or (ids.1 == calculator and db.installed.row(ids) is not none)
+    }
+
+    invariant every other: Pair, day: Day {
+      is_reopened = pairs[..done].has(other) and reopens(before, other, day)
+      db.mark_on(other, day)
+        == if is_reopened { :reopened(change) } else { before.mark_on(other, day) }
+    }
+
+    _ = db.set_marks(pair, before.comparison(pair).reopened_on(loaded_days, change))
+  }
+}
+
+spec fn reopens(db: State, pair: Pair, day: Day) -> Bool {
+  db.has_loaded(pair.calculator, db.next_change(), day)
+    and db.comparison(pair).on(day).standing is :reviewed(_)
 }
 
 // The cases that the load added go, with their checks. No day's standing changes.
@@ -56,16 +132,65 @@ export mutation withdraw(edit db: State, edit tx: Tx, number: ChangeNumber, reas
   entry = db.journal.get(number)
   (some(:loaded(load)), some(calculator)) =
     (entry?.event, entry?.calculator) else fail calls.not_found("There's no such load.")
-  if is_withdrawn(db, number) { fail calls.invalid("This load has already been withdrawn.") }
+  if is_withdrawn(db, calculator, number) {
+    fail calls.invalid("This load has already been withdrawn.")
+  }
 
-  for key in db.cases.all_with_key(it => it.load, number).keys() { db.cases.remove(key) }
-  for key in db.checks.all_with_key(it => it.load, number).keys() { db.checks.remove(key) }
+  remove_load(edit db, calculator, number)
   journal.record(edit db, tx, :load_withdrawn(number, load), calculator: calculator, note: reason)
 }
 
+fn remove_load(edit db: State, calculator: CalculatorId, number: ChangeNumber) {
+  claim identical(db, State { ..old db, cases: db.cases, checks: db.checks })
+  claim every key: CaseKey {
+    was = (old db).cases.row(key)
+    identical(
+      db.cases.row(key),
+      if key.0 == calculator and was?.load == number { none } else { was },
+    )
+  }
+
+  claim every key: CheckKey {
+    identical(
+      db.checks.row(key),
+      if key.1 == calculator and key.3 == number { none } else { (old db).checks.row(key) },
+    )
+  }
+
+  cases = db.cases.all_with_key(it => it.load, (calculator, number)).keys()
+  checks = db.checks.all_with_key(it => it.load, (calculator, number)).keys()
+  prove every key: CaseKey {
+    cases.has(key) == (key.0 == calculator and db.cases.row(key)?.load == number)
+  }
+
+  prove every key: CheckKey {
+    checks.has(key) == (key.1 == calculator and key.3 == number and db.checks.row(key) is not none)
+  }
+
+  remove_rows(edit db.cases, cases)
+  remove_rows(edit db.checks, checks)
+}
+
+fn remove_rows<K: store.SavedKey + Equal, V: store.Row + Copy + Owned, By: store.Indexes<K, V>>(
+  edit rows: store.Table<K, V, store.InMemory, By>,
+  keys: [K],
+) {
+  claim every key: K {
+    identical(rows.row(key), if keys.has(key) { none } else { (old rows).row(key) })
+  }
+
+  for done, removed in keys {
+    invariant every key: K {
+      identical(rows.row(key), if keys[..done].has(key) { none } else { (old rows).row(key) })
+    }
+
+    rows.remove(removed)
+  }
+}
+
 // Each load added a case, and only its withdrawal removes any.
-fn is_withdrawn(db: State, number: ChangeNumber) -> Bool {
-  db.cases.count_by(it => it.load, number) == 0
+fn is_withdrawn(db: State, calculator: CalculatorId, number: ChangeNumber) -> Bool {
+  db.cases.count_by(it => it.load, (calculator, number)) == 0
 }
 
 pub data ListedLoad {
@@ -82,6 +207,12 @@ export query list(_user: User, db: State, calculator: CalculatorId) -> List<List
     (number, entry) = (row.key(), row.value())
     :loaded(load) = entry.event else panic("that index has only loads")
     author = account.name_of(db, entry.author_id)
-    ListedLoad { number, at: entry.at, author, load, is_withdrawn: is_withdrawn(db, number) }
+    ListedLoad {
+      number,
+      at: entry.at,
+      author,
+      load,
+      is_withdrawn: is_withdrawn(db, calculator, number),
+    }
   })
 }

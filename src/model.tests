@@ -119,7 +119,8 @@ pub fn Model.unchecked_days(self, at: Use) -> Int {
 
 // By day and then folio.
 pub fn Model.lines(self, row: Row) -> List<Line> {
-  cases = @loaded_by.keys().filter(it => it.calculator == row.at.calculator and row.first <= it.day <= row.last)
+  cases = @loaded_by.keys()
+    .filter(it => it.calculator == row.at.calculator and row.first <= it.day <= row.last)
   cases.sorted_by(it => (it.day, it.folio)).map(case => Line {
     at: row.at,
     case,
@@ -220,7 +221,9 @@ pub fn Model.apply(edit self, author: Person, request: Request, note: Str) {
       @checks.retain(((_, case), _) => kept.has(case))
     }
     :check(line, pesos) => @checks[(line.at, line.case)] = Check { pesos, by: signature }
-    :check_rest(row, screen_changes, screen_day) => for line in @rest(row, screen_changes, screen_day) {
+    :check_rest(row, screen_changes, screen_day) => for line in @rest(
+      row, screen_changes, screen_day,
+    ) {
       @checks[(line.at, line.case)] = Check { pesos: 0, by: signature }
     }
   }

@@ -6,11 +6,12 @@ import ../share/amounts { Amount, Unit }
 import ../share/days
 import ../share/days { EntryDate }
 import ./access
-import ./history { Entry, Revision, Source }
+import ./history { Entry, History, Revision, Source }
 import ./journal
 import ./office
 import ./roles { Role }
-import ./state { Note, RateId, State }
+import ./state
+import ./state { CalculatorId, Note, Pair, RateId, State }
 import ./timeline { Day }
 
 pub data OfficialValue {
@@ -111,11 +112,7 @@ spec fn may_save(db: State, tx: Tx, rate: RateId, revision: Revision) -> Bool {
 
 spec fn holds_days(db: State, tx: Tx, rate: RateId, revision: Revision) -> Bool {
   revised = db.official_of(rate).revised(revision, db.next_change())
-  any pair in db.uses_of(rate) {
-    any day: Day {
-      db.would_hold(pair, revised, db.comparison(pair).installed, office.today(tx.now), day)
-    }
-  }
+  would_hold_any(db, rate, revised, office.today(tx.now))
 }
 
 spec fn has_saved(db: State, before: State, rate: RateId, revision: Revision, reason: Str) -> Bool {
@@ -124,6 +121,19 @@ spec fn has_saved(db: State, before: State, rate: RateId, revision: Revision, re
 }
 
 fn save(edit db: State, tx: Tx, rate: RateId, revision: Revision, reason: Note?) {
+  // `State.rules` asks these of each edit, and they're quicker to prove just once.
+  spec was_sound = succeeds and (old db).is_sound()
+  claim if was_sound { db.is_sound() }
+  claim if was_sound { state.corrections_reopen_reviewed_days(old db, db) }
+  claim if was_sound { state.nothing_else_reopens_a_day(old db, db) }
+  claim if was_sound {
+    state.only_a_review_closes_a_day(old db, db, true, office.today(tx.now).day_number())
+  }
+
+  claim if succeeds {
+    every pair in db.uses_of(rate) { state.has_its_holds(pair, old db, db, office.today(tx.now)) }
+  }
+
   (before, today) = (access.official(db, rate), office.today(tx.now))
   if before.clash_with(revision) is some(day) {
     fail calls.invalid(
@@ -140,15 +150,72 @@ fn save(edit db: State, tx: Tx, rate: RateId, revision: Revision, reason: Note?)
   }
 
   revised = before.revised(revision, db.next_change())
-  for pair in db.uses_of(rate) {
-    was = db.comparison(pair)
-    marks = db.marks_with_holds(pair, revised, was.installed, today)
-    if not marks.agrees_with(was.marks) {
-      access.hold(reason)
-      db.marks.put(pair.ids(), marks)
-    }
-  }
-
+  if save_holds(edit db, rate, revised, today) { access.hold(reason) }
   db.official.put(rate, revised)
   journal.record(edit db, tx, :official(revision), rate: rate, note: reason else "")
+
+  prove every ids: (RateId, CalculatorId), day: Day {
+    if db.marks.row(ids) is some(marks) { marks.on(day) == db.mark_on(Pair.of(ids), day) }
+  }
+
+  prove every pair: Pair, day: Day {
+    (was, now) = ((old db).comparison(pair), db.comparison(pair))
+    now.marks.on(day) == was.marks.on(day)
+      or (was.marks.on(day) is :unreviewed
+        and now.marks.on(day) == :held((old db).next_change())
+        and pair.rate == rate
+        and now.official.value_on(day) != was.official.value_on(day))
+  }
+}
+
+// Returns whether the edit holds any day, in any calculator.
+fn save_holds(edit db: State, rate: RateId, revised: History, today: Date) -> Bool {
+  claim identical(db, State { ..old db, marks: db.marks })
+  claim result == would_hold_any(old db, rate, revised, today)
+  claim every ids: (RateId, CalculatorId) {
+    identical(db.marks.row(ids), (old db).marks.row(ids))
+      or (ids.0 == rate and db.installed.row(ids) is not none)
+  }
+
+  claim every pair: Pair, day: Day {
+    was = (old db).comparison(pair)
+    is_held = pair.rate == rate
+      and db.installed.row(pair.ids()) is not none
+      and (old db).would_hold(pair, revised, was.installed, today, day)
+    db.mark_on(pair, day)
+      == if is_held { :held(db.next_change()) } else { (old db).mark_on(pair, day) }
+  }
+
+  (before, pairs) = (copy db, db.uses_of(rate))
+  var holds_any = false
+  for done, pair in pairs {
+    invariant identical(db, State { ..before, marks: db.marks })
+    invariant holds_any == any i in 0..done { holds_in(before, pairs[i], revised, today) }
+    invariant every ids: (RateId, CalculatorId) {
+      identical(db.marks.row(ids), before.marks.row(ids))
+        or (ids.0 == rate and db.installed.row(ids) is not none)
+    }
+
+    invariant every other: Pair, day: Day {
+      is_held = pairs[..done].has(other)
+        and before.would_hold(other, revised, before.comparison(other).installed, today, day)
+      db.mark_on(other, day)
+        == if is_held { :held(db.next_change()) } else { before.mark_on(other, day) }
+    }
+
+    marks = before.marks_with_holds(pair, revised, before.comparison(pair).installed, today)
+    if db.set_marks(pair, marks) { holds_any = true }
+  }
+
+  holds_any
+}
+
+spec fn would_hold_any(db: State, rate: RateId, revised: History, today: Date) -> Bool {
+  any pair in db.uses_of(rate) { holds_in(db, pair, revised, today) }
+}
+
+spec fn holds_in(db: State, pair: Pair, revised: History, today: Date) -> Bool {
+  any day: Day {
+    db.would_hold(pair, revised, db.comparison(pair).installed, today, day)
+  }
 }

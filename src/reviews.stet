@@ -98,7 +98,9 @@ export mutation mark(
       and shown.standing is not :reviewed(_)
       and shown.first <= first <= last <= shown.last
       and last < office.today(tx.now)
-      and every day in first.day_number()..=last.day_number() { (old db).is_all_checked(pair, day) })
+      and every day in first.day_number()..=last.day_number() {
+        (old db).is_all_checked(pair, day)
+      })
 
   // Those days are then reviewed, with the values that were on the analyst's screen.
   claim if succeeds and (old db).is_sound() {

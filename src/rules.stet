@@ -110,8 +110,11 @@ pub State is saved_state.Stored {
       tx.keeps_rule("a review covers only past days that needed one", are_due or only_follows)
     proved require kept_due
 
-    are_checked = (subject, event) is not (some(:marks(pair)), some(:reviewed(first, last)))
-      or before.count_unchecked_cases(pair, first.day_number(), last.day_number()) == 0
+    are_checked = journal.all_changes(before.journal, (_, _, now) => {
+      (now?.subject(), now?.event) is not (some(:marks(pair)), some(:reviewed(first, last)))
+        or before.count_unchecked_cases(pair, first.day_number(), last.day_number()) == 0
+    })
+
     kept_checked = tx.keeps_rule("a day with an unchecked case isn't reviewed", are_checked)
     proved require kept_checked
 
@@ -136,8 +139,11 @@ pub State is saved_state.Stored {
       tx.keeps_rule("a case comes and goes with its load, and isn't in the future", are_loaded)
     proved require kept_cases
 
-    reopens_days = (subject, event) is not (some(:cases(calculator)), some(:loaded(_)))
-      or reopens_its_days(calculator, before, after)
+    reopens_days = journal.all_changes(before.journal, (_, _, now) => {
+      (now?.subject(), now?.event) is not (some(:cases(calculator)), some(:loaded(_)))
+        or reopens_its_days(calculator, before, after)
+    })
+
     kept_reopening =
       tx.keeps_rule("a load reopens just the reviewed days of its cases", reopens_days)
     proved require kept_reopening
@@ -249,17 +255,41 @@ fn is_revision(was: History?, now: History?, change: ChangeNumber) -> Bool {
 
 // The pair's marks are as they were, apart from the holds that its new values call for.
 fn holds_its_days(pair: Pair, before: State, after: State, today: Date) -> Bool {
+  claim result == has_its_holds(pair, before, after, today)
+
   now = after.comparison(pair)
   now.marks.agrees_with(before.marks_with_holds(pair, now.official, now.installed, today))
 }
 
+pub spec fn has_its_holds(pair: Pair, before: State, after: State, today: Date) -> Bool {
+  now = after.comparison(pair)
+  every day: Day {
+    is_held = before.would_hold(pair, now.official, now.installed, today, day)
+    after.mark_on(pair, day)
+      == if is_held { :held(before.next_change()) } else { before.mark_on(pair, day) }
+  }
+}
+
 fn reopens_its_days(calculator: CalculatorId, before: State, after: State) -> Bool {
+  claim result
+    == every pair in after.uses_in(calculator) { has_its_reopenings(pair, before, after) }
+
   change = before.next_change()
-  loaded_days = after.days_loaded_by(change)
+  loaded_days = after.days_loaded_by(calculator, change)
   after.uses_in(calculator).all(pair => {
     after.comparison(pair).marks
       .agrees_with(before.comparison(pair).reopened_on(loaded_days, change))
   })
+}
+
+pub spec fn has_its_reopenings(pair: Pair, before: State, after: State) -> Bool {
+  change = before.next_change()
+  every day: Day {
+    is_reopened = after.has_loaded(pair.calculator, change, day)
+      and before.comparison(pair).on(day).standing is :reviewed(_)
+    after.mark_on(pair, day)
+      == if is_reopened { :reopened(change) } else { before.mark_on(pair, day) }
+  }
 }
 
 // Each check that has changed is this pair's, and bears this change's number.
@@ -307,9 +337,8 @@ fn tells_what_happened(entry: Change, before: State, after: State) -> Bool {
     }
     (:cases(_), :loaded(load)) =>
       load.count > 0 and after.cases.size() == before.cases.size() + load.count
-    (:cases(_), :load_withdrawn(number, load)) => before.journal.get(number)?.event == :loaded(load)
-      and after.cases.count_by(it => it.load, number) == 0
-      and after.checks.count_by(it => it.load, number) == 0
+    (:cases(calculator), :load_withdrawn(number, load)) =>
+      before.journal.get(number)?.event == :loaded(load) and after.has_none_of(calculator, number)
     (:checks(pair), :checked(folio, day, outcome)) => {
       (key, case) = before.find_case(pair.calculator, day, folio) else return false
       checked = check_key(pair.rate, key, case)
@@ -331,7 +360,7 @@ fn tells_what_happened(entry: Change, before: State, after: State) -> Bool {
 }
 
 // A reviewed day whose official or installed value changes is reopened, by this very change.
-spec fn corrections_reopen_reviewed_days(before: State, after: State) -> Bool {
+pub spec fn corrections_reopen_reviewed_days(before: State, after: State) -> Bool {
   every pair: Pair, day: DayNumber {
     (was, now) = (before.comparison(pair).on(day), after.comparison(pair).on(day))
     if was.standing is :reviewed(_) and not now.has_values_of(was) {
@@ -342,7 +371,7 @@ spec fn corrections_reopen_reviewed_days(before: State, after: State) -> Bool {
 
 // A day that keeps its values keeps its standing, unless this change reviews it, takes its review
 // back or loads a case on it.
-spec fn nothing_else_reopens_a_day(before: State, after: State) -> Bool {
+pub spec fn nothing_else_reopens_a_day(before: State, after: State) -> Bool {
   every pair: Pair, day: DayNumber {
     (was, now) = (before.comparison(pair).on(day), after.comparison(pair).on(day))
     if now.has_values_of(was) and now.standing != was.standing {
@@ -356,7 +385,7 @@ spec fn nothing_else_reopens_a_day(before: State, after: State) -> Bool {
 // A day that isn't reviewed stays that way, even if an old value is put back, until an analyst
 // reviews it. It has to be over and waiting, and their review counts from that moment. Nothing else
 // ends a hold, or changes the edit that it names.
-spec fn only_a_review_closes_a_day(
+pub spec fn only_a_review_closes_a_day(
   before: State,
   after: State,
   is_analyst: Bool,

@@ -174,6 +174,22 @@ pub fn State.comparison(self, pair: Pair) -> Comparison {
   }
 }
 
+pub spec fn State.mark_on(self, pair: Pair, day: Day) -> Standing {
+  @marks.row(pair.ids())?.on(day) else :unreviewed
+}
+
+// Saves the pair's marks if they differ from those that it has, and returns whether they do.
+pub fn State.set_marks(edit self, pair: Pair, marks: Timeline<Standing>) -> Bool {
+  claim identical(self, State { ..old self, marks: @marks })
+  claim @marks.differs_only_at(old @marks, pair.ids())
+  claim every day: Day { @mark_on(pair, day) == marks.on(day) }
+  claim result == any day: Day { (old self).mark_on(pair, day) != marks.on(day) }
+
+  differs = not marks.agrees_with(@marks.get(pair.ids()) else timeline.always(:unreviewed))
+  if differs { @marks.put(pair.ids(), marks) }
+  differs
+}
+
 // The rules and the reports both call `comparison`, so only this would notice a mistake in it.
 pub proof fn a_comparison_has_its_own_rows(db: State, pair: Pair, day: Day) {
   spec found = db.comparison(pair)

@@ -201,7 +201,9 @@ pub fn Team.check(self, pair: Pair, folio: Str, outcome: Outcome) {
 
 // Returns how many cases that covered.
 pub fn Team.check_rest(self, pair: Pair, day: Str) -> Int {
-  @ana.send(Server.checks.check_rest(pair, Seen.of(@stretch_at(pair, day)), @page_at(pair, day).drawn))
+  @ana.send(
+    Server.checks.check_rest(pair, Seen.of(@stretch_at(pair, day)), @page_at(pair, day).drawn)
+  )
 }
 
 pub fn Team.cases_to_check(self) -> Int { @dev.send(Server.cases.count_to_check()) }
