@@ -1,7 +1,7 @@
 // An analyst's word on what a wrong rate did to a case.
 import calls { Seen }
+import time { Date }
 import server/backend { Tx }
-import ../share/days
 import ./access
 import ./cases { AffectedCase, Drawn }
 import ./history { ChangeNumber }
@@ -10,10 +10,20 @@ import ./office
 import ./reports { Stretch }
 import ./reviews
 import ./state
-import ./state { Check, CheckKey, Outcome, Pair, State }
+import ./state { CaseKey, Check, CheckKey, Outcome, Pair, State }
 import ./timeline { Day }
 
 export mutation check(edit db: State, edit tx: Tx, seen: Seen<AffectedCase>, outcome: Outcome) {
+  // The case then has this check, and its day has the values that were on the analyst's screen.
+  spec shown = seen.value
+  spec finding = (old db).comparison(shown.pair).on(shown.day.day_number())
+  claim if succeeds {
+    db.find_case(shown.pair.calculator, shown.day, shown.folio) is some((key, case))
+      and db.check_of(shown.pair.rate, key, case)
+        == Check { outcome, number: (old db).next_change() }
+      and (finding.official, finding.installed) == (shown.official, shown.installed)
+  }
+
   access.permit(tx.role, :check_cases)
   AffectedCase { pair, folio, day, .. } = seen.value
   (comparison, today) = (access.comparison(db, pair), office.today(tx.now))
@@ -45,6 +55,15 @@ export mutation check_rest(
   seen: Seen<Stretch>,
   drawn: Drawn,
 ) -> Int {
+  claim if succeeds { seen.value.is_true_of(db.comparison(pair)) }
+
+  // A case that was loaded since the screen was drawn is left as it was.
+  claim every key: CaseKey {
+    if db.cases.row(key) is some(case) and case.load > drawn.change {
+      db.check_of(pair.rate, key, case) == (old db).check_of(pair.rate, key, case)
+    }
+  }
+
   access.permit(tx.role, :check_cases)
   (comparison, today) = (access.comparison(db, pair), office.today(tx.now))
   stretch = reviews.check_seen(comparison, seen, today)
@@ -52,16 +71,55 @@ export mutation check_rest(
     fail calls.invalid("These days have already been reviewed.")
   }
 
-  first = stretch.first.day_number()
-  last = min(stretch.last.day_number(), min(today, drawn.on).day_number() - 1)
-  (keys, count) = rest_of(db, pair, first, last, drawn.change)
-  if count == 0 {
-    fail calls.invalid("None of the past cases that you saw is left to check.")
+  yesterday = min(today, drawn.on).plus_days(-1) else fail nothing_left()
+  save_rest(edit db, tx, pair, stretch.first, min(stretch.last, yesterday), drawn.change)
+}
+
+fn nothing_left() -> calls.CallError {
+  calls.invalid("None of the past cases that you saw is left to check.")
+}
+
+fn save_rest(
+  edit db: State,
+  tx: Tx,
+  pair: Pair,
+  first: Date,
+  last: Date,
+  seen: ChangeNumber,
+) -> Int {
+  proved require every day in first.day_number()..=last.day_number() {
+    db.comparison(pair).is_open_on(day)
+  }
+
+  claim identical(db, State { ..old db, checks: db.checks, journal: db.journal })
+  claim every key: CheckKey {
+    identical(db.checks.row(key), (old db).checks.row(key))
+      or (is_remaining(old db, key, pair, first.day_number(), last.day_number(), seen)
+        and db.checks.row(key) == Check { outcome: :no_change, number: (old db).next_change() })
+  }
+
+  // `State.rules` asks this of every change.
+  claim if succeeds and (old db).is_sound() and (old db).has_sound_checks() {
+    db.has_sound_checks()
+  }
+
+  (keys, count) = rest_of(db, pair, first.day_number(), last.day_number(), seen)
+  if count == 0 { fail nothing_left() }
+
+  // So the pair has an installation, and none of these rows is on a reviewed day.
+  prove every key in keys { db.comparison(pair).is_open_on(key.2) }
+  prove every key in keys {
+    if db.is_sound() { db.installed.row((key.0, key.1)) is not none }
   }
 
   put_all(edit db, keys, Check { outcome: :no_change, number: db.next_change() })
-  event = state.Event.checked_rest(count, stretch.first, days.date_of(last))
-  journal.record(edit db, tx, event, rate: pair.rate, calculator: pair.calculator)
+  journal.record(
+    edit db,
+    tx,
+    :checked_rest(count, first, last),
+    rate: pair.rate,
+    calculator: pair.calculator,
+  )
   count
 }
 

@@ -30,6 +30,7 @@ fn save(edit db: State, tx: Tx, calculator: CalculatorId, found: [NewCase], load
   // `State.rules` asks these of a load.
   claim if (old db).is_sound() { db.is_sound() }
   claim if (old db).is_sound() { state.nothing_else_reopens_a_day(old db, db) }
+  claim if (old db).is_sound() and (old db).has_sound_checks() { db.has_sound_checks() }
   claim every pair in db.uses_in(calculator) { state.has_its_reopenings(pair, old db, db) }
 
   insert_cases(edit db, calculator, found)

@@ -130,6 +130,10 @@ fn save(edit db: State, tx: Tx, rate: RateId, revision: Revision, reason: Note?)
     state.only_a_review_closes_a_day(old db, db, true, office.today(tx.now).day_number())
   }
 
+  spec had_sound_checks = was_sound and (old db).has_sound_checks()
+  claim if had_sound_checks { db.has_sound_checks() }
+  claim if had_sound_checks { state.changes_lapse_checks(old db, db) }
+  claim if had_sound_checks { state.lapses_keep_days_waiting(old db, db) }
   claim if succeeds {
     every pair in db.uses_of(rate) { state.has_its_holds(pair, old db, db, office.today(tx.now)) }
   }

@@ -227,6 +227,16 @@ pub State is saved_state.Stored {
       proved require if before.is_sound() and not is_analyst {
         waiting_days_keep_waiting(before, after, today)
       }
+
+      proved require if before.is_sound() and before.has_sound_checks() {
+        changes_lapse_checks(before, after)
+      }
+
+      proved require if before.is_sound() and before.has_sound_checks() {
+        lapses_keep_days_waiting(before, after)
+      }
+
+      proved require cases_leave_values_alone(before, after)
     }
   }
 
@@ -245,6 +255,15 @@ pub State is saved_state.Stored {
     passes = before.journal.size() > 0 or after.passes_audit()
     checks.guard_rule("each day's review and last change are in the journal", passes)
     proved require if before.is_sound() and checks.have_passed() and passes { after.is_sound() }
+
+    are_backed = before.journal.size() > 0 or after.checks_pass_audit()
+    checks.guard_rule("each case on a reviewed day has a check that's in the journal", are_backed)
+    proved require if before.is_sound()
+        and before.has_sound_checks()
+        and checks.have_passed()
+        and are_backed {
+      after.has_sound_checks()
+    }
   }
 }
 
@@ -420,4 +439,34 @@ spec fn waiting_days_keep_waiting(before: State, after: State, today: Date) -> B
           and office.today(entry.at) == today)
     }
   }
+}
+
+// A check that this change leaves alone stands just if it did before, and its day keeps its values.
+// So putting an old value back doesn't revive one.
+pub spec fn changes_lapse_checks(before: State, after: State) -> Bool {
+  every key: CheckKey {
+    (pair, day) = (Pair { rate: key.0, calculator: key.1 }, key.2)
+    (was, now) = (before.comparison(pair), after.comparison(pair))
+    if before.checks.row(key) is some(check) {
+      check.stands(now, day) == (check.stands(was, day) and now.on(day).has_values_of(was.on(day)))
+    }
+  }
+}
+
+// Money may already have moved, so nobody's edit hides a day whose check it lapses.
+pub spec fn lapses_keep_days_waiting(before: State, after: State) -> Bool {
+  every pair: Pair, day: DayNumber {
+    (was, now) = (before.comparison(pair), after.comparison(pair))
+    if before.has_standing_check(pair, day) and not now.on(day).has_values_of(was.on(day)) {
+      now.is_open_on(day)
+    }
+  }
+}
+
+// A change that adds or removes a case never changes which days are wrong.
+spec fn cases_leave_values_alone(before: State, after: State) -> Bool {
+  (every key: CaseKey { after.cases.row(key) == before.cases.row(key) })
+    or every pair: Pair, day: DayNumber {
+      after.comparison(pair).on(day).has_values_of(before.comparison(pair).on(day))
+    }
 }

@@ -539,3 +539,18 @@ test "the invariants run the audit" {
   expect tx.broken_rule.map(error => "{error.text()}")
     == "each day's review and last change are in the journal"
 }
+
+test "a start refuses a case on a reviewed day that has no check, or a check that isn't in the journal" {
+  var db = register()
+  load_case(edit db, 4, "a")
+  expect db.checks_pass_audit()
+
+  key: CheckKey = ("iva", "payroll", 4, 3, "a")
+  record(edit db, :checked("a", days.date_of(4), :no_change), pair.rate, pair.calculator)
+  review(edit db, 2, 5, change: 5)
+  expect not db.checks_pass_audit()
+
+  number = each(4, 3, 99)
+  db.checks.put(key, Check { outcome: :no_change, number })
+  expect db.checks_pass_audit() == (number == 4)
+}

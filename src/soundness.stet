@@ -11,7 +11,7 @@ pub spec fn State.is_sound(self) -> Bool {
     and @has_no_stray_marks()
 }
 
-pub proof fn a_new_register_is_sound() { claim State {}.is_sound() }
+pub proof fn a_new_register_is_sound() { claim State {}.is_sound() and State {}.has_sound_checks() }
 
 spec fn State.is_numbered(self) -> Bool {
   every number: ChangeNumber {
@@ -87,6 +87,30 @@ pub proof fn each_standing_is_accounted_for(db: State, pair: Pair, day: DayNumbe
   claim db.accounts_for(pair, day, db.comparison(pair).on(day).standing)
 }
 
+// ## Cases
+
+// Each mutation is proved to keep this too, and a release tests it.
+pub spec fn State.has_sound_checks(self) -> Bool { @has_check_sources() and @backs_its_reviews() }
+
+// A check's number is that of an entry about this pair's checks, and its pair has a report.
+spec fn State.has_check_sources(self) -> Bool {
+  every key: CheckKey {
+    if @checks.row(key) is some(check) { @explains_check(key, check) }
+  }
+}
+
+fn State.explains_check(self, key: CheckKey, check: Check) -> Bool {
+  @installed.has((key.0, key.1))
+    and @journal.get(check.number)?.subject() == :checks(Pair { rate: key.0, calculator: key.1 })
+}
+
+// Every case on a reviewed day has a check for that rate, made since the day's values last changed.
+spec fn State.backs_its_reviews(self) -> Bool {
+  every pair: Pair, day: DayNumber {
+    if @comparison(pair).on(day).standing is :reviewed(_) { @is_all_checked(pair, day) }
+  }
+}
+
 // ## The same tests, as a start runs them
 
 fn State.passes_audit(self) -> Bool {
@@ -115,4 +139,23 @@ fn State.explains_marks(self, pair: Pair, marks: Timeline<Standing>) -> Bool {
   marks.all_runs().all(
     run => @explains_mark(pair, run.value, run.first) and @explains_mark(pair, run.value, run.last)
   )
+}
+
+fn State.checks_pass_audit(self) -> Bool {
+  claim if result { @has_sound_checks() }
+
+  @checks.all().to_list().all(((key, check)) => @explains_check(key, check))
+    and @marks.all().keys().all(ids => @backs_reviews_of(Pair.of(ids)))
+}
+
+fn State.backs_reviews_of(self, pair: Pair) -> Bool {
+  claim if result {
+    every day: DayNumber {
+      if @comparison(pair).on(day).standing is :reviewed(_) { @is_all_checked(pair, day) }
+    }
+  }
+
+  @comparison(pair).findings().all_runs().all(run => {
+    run.value.standing is not :reviewed(_) or @count_unchecked_cases(pair, run.first, run.last) == 0
+  })
 }
