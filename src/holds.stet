@@ -45,6 +45,12 @@ pub fn State.marks_with_holds(
   }
 
   (was, change) = (@comparison(pair), @next_change())
+  is_checked = @days_with_standing_checks(pair)
+
+  // Most of an analyst's edits end here, which saves going through each calculator's histories.
+  if installed == was.installed and is_checked.agrees_with(timeline.always(false)) {
+    return was.marks
+  }
 
   // Leaving out what was entered today lets a history be typed in, and a typo be put right.
   is_over = timeline.during(first_day, today.day_number() - 1)
@@ -58,7 +64,7 @@ pub fn State.marks_with_holds(
 
   is_changed =
     timeline.combine(is_reinstalled, was.official.differences(official), (a, b) => a or b)
-  is_lapsed = timeline.combine(is_changed, @days_with_standing_checks(pair), (a, b) => a and b)
+  is_lapsed = timeline.combine(is_changed, is_checked, (a, b) => a and b)
 
   is_held = timeline.combine(is_rewritten_wrong, is_lapsed, (a, b) => a or b)
   timeline.combine(was.marks, is_held, (mark, held) => {
