@@ -16,9 +16,13 @@ test "each rate's stretch has the cases of its own days" {
   play(() => {
     team = Team()
     Counter { iva, uma } = team.add_cases()
-    expect team.cases_at(iva, "2027-02-01") == ["A2 unchecked", "A3 unchecked", "A4 unchecked"]
-    expect team.cases_at(uma, "2027-02-10") == ["A3 unchecked"]
-    expect team.cases_to_check() == 4
+    for _ in 0..2 {
+      expect team.cases_at(iva, "2027-02-01") == ["A2 unchecked", "A3 unchecked", "A4 unchecked"]
+      expect team.cases_at(uma, "2027-02-10") == ["A3 unchecked"]
+      expect team.cases_to_check() == 4 and team.dev.get("/cases.csv").body.lines().size == 5
+      kill()
+      start([])
+    }
   })
 }
 

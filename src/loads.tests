@@ -178,6 +178,7 @@ test "the form says what a file would do, and an analyst can withdraw its load" 
 
     anas = team.ana.open_tab("/calculators/{iva.calculator}")
     expect not anas.is_visible("Load cases")
+    expect team.ana.open_tab("/").texts(css(".stats div"))[1] == "Days to review 2 in 2 stretches"
     anas.click("Withdraw load #{number}")
     anas.type("Reason", "The wrong file.")
     anas.click("Withdraw")
