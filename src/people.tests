@@ -38,10 +38,10 @@ test "an admin invites an analyst, makes them a developer, and disables them"
     anonymous().send(Server.reset.set_password(mailed_code("ann", since), "a-password"))
 
     ann = signed_in("ann")
-    expect ann.send(Server.account.me()).allowed == [:edit_official, :review]
+    expect ann.send(Server.account.me()).allowed == [:edit_official, :review, :check_cases]
     office.click("Change ann@example.com")
     office.click("Make developer")
-    expect ann.send(Server.account.me()).allowed == [:edit_installed]
+    expect ann.send(Server.account.me()).allowed == [:edit_installed, :load_cases]
     office.click("Change ann@example.com")
     office.click("Disable")
     expect ann.send(Server.account.me()) fails e and e.kind is :signed_out
