@@ -1,7 +1,7 @@
 # Notes
 
 ## Open questions about the spec
-There are none.
+- Should a check still count when its case is corrected to a day that has the same values, but only got them after the check was made? It goes with the case, as the ticket says. But a reviewed day's checks have to be newer than its values, so for now it arrives lapsed, and the form says so beforehand.
 
 ## Rules that must always hold
 Who may do what:
@@ -11,7 +11,7 @@ Who may do what:
 | Read the whole register, its cases and its journal | yes | yes | yes | yes |
 | Add or edit rates, and enter, correct or withdraw official values | | | yes | |
 | Mark days reviewed, or take a review back | | | yes | |
-| Check cases, or withdraw a load | | | yes | |
+| Check cases, correct a case's day, or withdraw a load | | | yes | |
 | Load a calculator's cases | | yes | | |
 | Add or edit calculators, and record, correct or withdraw installations | | yes | | |
 | Invite people, give roles, disable accounts and see email addresses | | | | yes |
@@ -28,6 +28,8 @@ Who may do what:
 - Every case on a reviewed day has an analyst's check for that rate, made since that day's values last changed.
 - Developers can't check a case or remove one.
 - A load is saved whole or not at all, and never changes which days are wrong.
+- Only an analyst corrects a case's day, and each correction is in the journal.
+- Correcting a case's day changes no other case, and never changes which days are wrong.
 - Nobody records an installation for a day that hasn't come.
 - Every change to a value, a review, a case or a check is in the journal, under the name of whoever made it. The journal is never edited, and nor is an author's name.
 - Every role that an admin gives is in the journal.
@@ -52,7 +54,7 @@ Who may do what:
 - A correction of what was installed reopens reviewed days too.
 - A reviewed day that a correction makes right stays listed, as reopened and “No longer wrong”. It isn't counted as wrong.
 - An analyst can take a review back, and its days then count as reopened.
-- A reopened stretch names the latest edit that changed its days. If its review was taken back, or a load reopened it, it goes on naming that instead.
+- A reopened stretch names the latest edit that changed its days. If its review was taken back, or a load or a case's correction reopened it, it goes on naming that instead.
 - In every total, a day counts once for each rate in each calculator. Today counts as a day to review if it's wrong.
 
 ### Held days
@@ -76,13 +78,23 @@ Who may do what:
 - A case is *affected*, once for each rate, when its day is in a listed stretch of that rate and calculator.
 - A check is for one rate, and is No change, Refund or Charge. The last two need an amount in pesos above zero, with two decimals at most.
 - A check can be made or replaced only while its day is over and waiting for review, and only with the values and the earlier check that were on the analyst's screen.
-- One step checks a stretch's remaining past cases as No change, including those whose checks have lapsed. It leaves out any that was loaded, or whose day ended or changed its values, since the screen was drawn. It's refused if that leaves none.
+- One step checks a stretch's remaining past cases as No change, including those whose checks have lapsed. It leaves out any that was loaded or corrected, or whose day ended or changed its values, since the screen was drawn. It's refused if that leaves none.
 - Days can't be reviewed while any of their cases is unchecked, and the refusal says how many. Taking a review back keeps its checks.
 - A check *lapses* when its day's official or installed value changes, even if that's put back. It's shown as lapsed until it's replaced, but its case is unchecked, and it's in no total.
 - Each load, withdrawal, check or one-step check is one journal entry. A load and its withdrawal are in their calculator's journal, and not in a rate's.
 
+### Correcting a case's day
+- An analyst corrects a case's day from a folio's search, with a reason. The new day can be any from 1970 to today, apart from the one that it has.
+- A correction is refused if the case has been corrected or withdrawn since the screen was drawn, even if it's back on the same day.
+- The case keeps its folio, its calculator and its load, whose line goes on giving the days that its file had. Everything else goes by the new day, including later files.
+- A check that hasn't lapsed goes with the case, with its author and time, if that rate's official and installed values are the same on both days. Any other check of the case is removed. It never gains one, even where the rest of its load was checked in one step.
+- A check that goes with the case lapses if the new day's values have changed since it was made.
+- The day that the case leaves keeps its status. The new day reopens in each rate where it's reviewed and the case arrives unchecked, and those stretches name the correction.
+- The form says beforehand how many checks would be removed or lapse, and how many days would reopen.
+- A correction is one entry in its calculator's journal, with the folio, both days and the reason.
+
 ### Reading cases
-- A stretch's page lists its cases by day and then folio, a page at a time, with how many are checked and the totals to refund and to charge. Folios go in the order of their characters, so A10 comes before A2.
+- A stretch's page lists its cases above the review form, by day and then folio, a page at a time, with how many are checked and the totals to refund and to charge. Folios go in the order of their characters, so A10 comes before A2.
 - The overview's “Cases to check” counts the affected cases that are unchecked, including today's.
 - A search is for a whole folio. It shows each calculator and day that has it, and each rate that affects it, with its check.
 - The cases' spreadsheet has a line for each affected case and rate. A lapsed check's line says who made it and when, and has no amount, so that a sum leaves it out.
@@ -96,4 +108,5 @@ Who may do what:
 ### The drawing
 - The plot always labels its highest and lowest values. It labels another only where that can't be taken for a different line's.
 - A lane shows a value whole or not at all, and pointing at any stretch gives its value.
+- A date on the time axis is shown whole or not at all.
 - On a stretch's page, the drawing marks which stretch that is.
