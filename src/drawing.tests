@@ -76,6 +76,50 @@ test "a stretch's drawing frames just that stretch, though the one beside it loo
   })
 }
 
+test "on a phone, a stretch's cases come before its review form, and no date is cut short" {
+  play(() => {
+    team = Team()
+    iva = team.add_cases().iva
+    team.check(iva, "A2", :no_change)
+    team.postpone(iva.rate, "2027-02-01", "2027-02-05")
+    tab = team.ana.open_tab("/stretches/{iva.rate}/{iva.calculator}/2027-02-01")
+    tab.resize(390, 800)
+    cases = tab.bounding_box(css(".cases"))
+    expect cases.y + cases.height <= tab.bounding_box(css("main form")).y
+    expect whole_dates(tab) == ["25 Jan", "1 Feb"]
+
+    tab.resize(1_280, 800)
+    expect whole_dates(tab) == ["25 Jan", "1 Feb", "8 Feb"]
+  })
+}
+
+test "wherever a stretch ends, each date is whole or out of sight" {
+  set_time_limit(2m)
+  play(() => {
+    team = Team()
+    iva = team.add_counter()
+    team.move(iva, "2027-02-21", "2027-02-{each(2..9).zero_pad(2)}")
+    tab = team.ana.open_tab("/stretches/{iva.rate}/{iva.calculator}/2027-02-01")
+    for width in [320, 390, 760, 1_280] {
+      tab.resize(width, 800)
+      expect whole_dates(tab)[..2] == ["25 Jan", "1 Feb"]
+    }
+  })
+}
+
+// The dates that are inside the drawing, which shows nothing else. It fails if one is partly so.
+fn whole_dates(tab: BrowserTab) -> List<Text> {
+  (frame, dates) = (tab.bounding_box(css(".grid-lines")), tab.texts(css(".tick span")))
+  var whole = List<Text>()
+  for i, box in tab.bounding_boxes(css(".tick span")) {
+    if not box.overlaps(frame) { continue }
+    expect box.x + box.width <= frame.x + frame.width and box.height < 25.0  // That's one line.
+    whole.push(dates[i])
+  }
+
+  whole
+}
+
 // ## Any history, as the browser lays it out
 
 test "whatever the values are, each number is whole and by its own line" {

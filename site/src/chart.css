@@ -3,9 +3,13 @@
 
 .grid-lines { position: absolute; inset: 0 0 0 var(--name-width); overflow: hidden }
 .grid-lines > span { position: absolute; inset-block: 0; white-space: nowrap }
-.tick { padding-left: .3rem; border-left: 1px solid var(--border); color: var(--muted-foreground) }
 .future { right: 0; border-left: 1.5px solid var(--foreground); z-index: 2; pointer-events: none }
 .future b { position: absolute; bottom: 0; right: 100%; padding-right: .3rem; font-weight: 600 }
+
+/* A date that doesn't fit before the right edge wraps out of sight, as a band's value does. */
+.tick { right: 0; display: flex; flex-wrap: wrap; align-items: start; border-left: 1px solid var(--border); color: var(--muted-foreground) }
+.tick::before { content: ""; height: 100% }
+.tick > span { flex: none; padding-left: .3rem }
 
 /* It's dashed, so that it isn't taken for the installed value's line. */
 .current { border: 2px dashed var(--primary-text); border-radius: 3px }

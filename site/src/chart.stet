@@ -22,9 +22,10 @@ pub view Chart(window: DayWindow, children: view(), current: Stretch? = none) {
   <figure class="chart">
     <div class="rows">
       <div class="grid-lines" aria-hidden="true">
-        // A label at the very end would be cut off.
-        for tick in window.ticks() if window.start_of(tick.day) < 95.0 {
-          <span class="tick" style.left="{window.start_of(tick.day)}%">{tick.label}</span>
+        for tick in window.ticks() {
+          <span class="tick" style.left="{window.start_of(tick.day)}%">
+            <span>{tick.label}</span>
+          </span>
         }
         if window.today < window.last {
           <span class="future" style.left="{window.end_of(window.today)}%"><b>"Today"</b></span>

@@ -57,6 +57,14 @@ view StretchScreen(
       current={@stretch}
     />
   </section>
+  <CaseSection
+    report={@report}
+    stretch={@stretch}
+    page={@listed}
+    query={Query { page: @case_page, page_size: @page_size }}
+    may_check={@me.allowed.has(:check_cases)}
+    on.query={(@case_page, @page_size) = (value.page, value.page_size)}
+  />
   <div class="columns">
     <section>
       <h2>"What happened"</h2>
@@ -77,14 +85,6 @@ view StretchScreen(
       />
     </section>
   </div>
-  <CaseSection
-    report={@report}
-    stretch={@stretch}
-    page={@listed}
-    query={Query { page: @case_page, page_size: @page_size }}
-    may_check={@me.allowed.has(:check_cases)}
-    on.query={(@case_page, @page_size) = (value.page, value.page_size)}
-  />
 }
 
 view Figures(unit: Unit, stretch: Stretch) {
