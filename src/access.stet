@@ -20,7 +20,7 @@ table may(role: Role, action: Action) -> Bool {
 table refusal(action: Action) -> Str {
   :edit_official  => "Only an analyst can change rates and their official values."
   :review         => "Only an analyst can mark days as reviewed, or take a review back."
-  :check_cases    => "Only an analyst can check a case, or withdraw a load."
+  :check_cases    => "Only an analyst can check a case, correct its day, or withdraw a load."
   :edit_installed => "Only a developer can change calculators and what's installed in them."
   :load_cases     => "Only a developer can load cases."
   :manage_people  => "Only an admin can manage people."

@@ -49,8 +49,10 @@ const for_everyone = """
   /_calls/reviews/stretch /_calls/previews/* /_calls/cases/* /_calls/loads/list
   """
 
-const for_analysts =
-  "/_calls/rates/* /_calls/official/* /_calls/reviews/* /_calls/checks/* /_calls/loads/withdraw"
+const for_analysts = """
+  /_calls/rates/* /_calls/official/* /_calls/reviews/* /_calls/checks/* /_calls/loads/withdraw
+  /_calls/corrections/*
+  """
 
 const for_developers = "/_calls/calculators/* /_calls/installed/* /_calls/loads/add"
 

@@ -1,6 +1,6 @@
 // The cases that a wrong rate touched, as people read them.
 import text_search
-import time { Date }
+import time { Date, DayNumber }
 import extra/data_table { Query }
 import server/backend { Now, User }
 import ../share/amounts { Amount }
@@ -14,7 +14,7 @@ import ./labels { CalculatorLabel, RateLabel }
 import ./names
 import ./office
 import ./reviews
-import ./state { Case, CaseKey, Check, Folio, Outcome, Pair, RateId, State }
+import ./state { CalculatorId, Case, CaseKey, Check, Folio, FolioKey, Outcome, Pair, RateId, State }
 import ./timeline { Day }
 
 pub data ShownCheck { outcome: Outcome, has_lapsed: Bool, author: Text, at: Moment }
@@ -75,7 +75,7 @@ fn Tally.new(db: State, pair: Pair, comparison: Comparison, first: Day, last: Da
     if folio_key.is_empty() {
       checked_batch = (load, day)
       tally.checked += db.cases.count_by(it => it.batch, (load, day))
-    } else if checked_batch != (load, day) {
+    } else if checked_batch != (load, day) or is_corrected(db, calculator, day, folio_key) {
       tally.checked += 1
     }
 
@@ -87,6 +87,11 @@ fn Tally.new(db: State, pair: Pair, comparison: Comparison, first: Day, last: Da
   }
 
   tally
+}
+
+fn is_corrected(db: State, calculator: CalculatorId, day: DayNumber, folio_key: Str) -> Bool {
+  FolioKey.of(folio_key) is some(key)
+    and db.cases.get((calculator, day, key))?.corrected is not none
 }
 
 // The latest change that a screen shows, and the day that it was drawn.
@@ -154,6 +159,7 @@ pub data FoundCase {
   calculator: CalculatorLabel,
   folio: Folio,
   day: Date,
+  placed_by: ChangeNumber,
   rates: List<AffectingRate>,
 }
 
@@ -185,6 +191,7 @@ fn FoundCase.new(db: State, key: CaseKey, case: Case, today: Date) -> FoundCase 
     calculator: labels.calculator(db, calculator),
     folio: case.folio,
     day: days.date_of(day),
+    placed_by: case.placed_by(),
     rates,
   }
 }

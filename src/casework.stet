@@ -9,10 +9,14 @@ pub type FolioKey = Text where not it.is_empty()
 // So a stretch's cases are next to each other, by day and then folio.
 pub type CaseKey = (CalculatorId, DayNumber, FolioKey)
 
-// `load` is the change that added it.
-pub data Case { folio: Folio, load: ChangeNumber }
+// `load` is the change that added it, and `corrected` is the last one that corrected its day.
+pub data Case { folio: Folio, load: ChangeNumber, corrected: ChangeNumber? = none }
 
-// A *batch* is the cases that one load added on one day.
+// The change that put the case on its day.
+pub fn Case.placed_by(self) -> ChangeNumber { max(@load, @corrected else @load) }
+
+// A *batch* is the cases that one load added on one day. A corrected case is in none, so that it
+// can't gain a one-step check by moving.
 pub data CaseIndexes {
   folio: store.Index<(Text, CalculatorId)>,
   load: store.Index<(CalculatorId, ChangeNumber)>,
@@ -23,7 +27,7 @@ pub CaseIndexes is store.Indexes<CaseKey, Case> {
   fn add_keys(edit self, key: CaseKey, case: Case) {
     @folio.add_unique((Text(key.2), key.0))
     @load.add((key.0, case.load))
-    @batch.add((case.load, key.1))
+    if case.corrected is none { @batch.add((case.load, key.1)) }
   }
 }
 
@@ -115,7 +119,8 @@ pub fn Check.stands(self, comparison: Comparison, day: Day) -> Bool {
 
 // The case's latest check for this rate, which may have lapsed.
 pub fn State.check_of(self, rate: RateId, key: CaseKey, case: Case) -> Check? {
-  @checks.get(check_key(rate, key, case)) else @checks.get(batch_key(rate, key, case))
+  own = @checks.get(check_key(rate, key, case))
+  if own is none and case.corrected is none { @checks.get(batch_key(rate, key, case)) } else { own }
 }
 
 pub fn State.is_checked(
@@ -181,4 +186,37 @@ fn State.days_with_standing_checks(self, pair: Pair) -> Timeline<Bool> {
   prove every key in standing { @has_standing_check(pair, key.2) and days.has(key.2) }
   prove every day in days { @has_standing_check(pair, day) }
   timeline.on_days(days)
+}
+
+// ## Correcting a case's day
+
+// The check that would go with the case to this day. It keeps its number, so it lapses there if the
+// day's values are newer.
+pub fn State.check_to_carry(self, pair: Pair, key: CaseKey, case: Case, day: Day) -> Check? {
+  check = try @check_of(pair.rate, key, case)
+  comparison = @comparison(pair)
+  (was, now) = (comparison.finding_on(key.1), comparison.finding_on(day))
+  has_same_values = (was.official, was.installed) == (now.official, now.installed)
+  if has_same_values and check.stands(comparison, key.1) { check } else { none }
+}
+
+// The pair's marks once the case is on this day. A review vouches for all of its days' cases, so
+// one that arrives unchecked reopens the day.
+pub fn State.marks_on_arrival(
+  self,
+  pair: Pair,
+  key: CaseKey,
+  case: Case,
+  day: Day,
+) -> Timeline<Standing> {
+  comparison = @comparison(pair)
+  if @check_to_carry(pair, key, case, day) is some(check) and check.stands(comparison, day) {
+    return comparison.marks
+  }
+
+  comparison.reopened_on(timeline.during(day, day), @next_change())
+}
+
+pub fn State.has_empty_batch(self, load: ChangeNumber, day: DayNumber) -> Bool {
+  @cases.count_by(it => it.batch, (load, day)) == 0
 }

@@ -28,7 +28,7 @@ export mutation check(edit db: State, edit tx: Tx, seen: Seen<AffectedCase>, out
   AffectedCase { pair, folio, day, .. } = seen.value
   (comparison, today) = (access.comparison(db, pair), office.today(tx.now))
   (key, case) = db.find_case(pair.calculator, day, folio)
-    else fail calls.invalid("That case has been withdrawn since you saw it.")
+    else fail calls.invalid("That case has been corrected or withdrawn since you saw it.")
 
   current = AffectedCase(db, pair.rate, key, case, comparison, today)
   if not current.may_be_checked {
@@ -57,9 +57,9 @@ export mutation check_rest(
 ) -> Int {
   claim if succeeds { seen.value.is_true_of(db.comparison(pair)) }
 
-  // A case that was loaded since the screen was drawn is left as it was.
+  // A case that was loaded or corrected since the screen was drawn is left as it was.
   claim every key: CaseKey {
-    if db.cases.row(key) is some(case) and case.load > drawn.change {
+    if db.cases.row(key) is some(case) and case.placed_by() > drawn.change {
       db.check_of(pair.rate, key, case) == (old db).check_of(pair.rate, key, case)
     }
   }
@@ -144,11 +144,12 @@ fn rest_of(
       invariant every key in keys { is_remaining(db, key, pair, first, last, seen) }
 
       (key, case) = (row.key(), row.value())
-      if case.load > seen or db.is_checked(pair.rate, key, case, comparison) { continue }
+      if case.placed_by() > seen or db.is_checked(pair.rate, key, case, comparison) { continue }
 
-      // A lapsed check of the case's own would hide its batch's, so that's replaced.
+      // A corrected case has no batch, and a lapsed check of a case's own would hide its batch's.
       own_key = state.check_key(pair.rate, key, case)
-      keys.add(if db.checks.has(own_key) { own_key } else { state.batch_key(pair.rate, key, case) })
+      needs_own = case.corrected is not none or db.checks.has(own_key)
+      keys.add(if needs_own { own_key } else { state.batch_key(pair.rate, key, case) })
       count += 1
     }
   }

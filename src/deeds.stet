@@ -23,6 +23,8 @@ pub fn describe(event: Event, unit: Unit) -> Text {
     :checked(folio, day, outcome) =>
       "checked folio {folio}, of {days.show(day)}, as {verdict(outcome)}"
     :checked_rest(count, first, last) => "checked {count.with_noun("remaining case", "remaining cases")} of {days.show_span(first, last)} as no change"
+    :day_corrected(folio, was, now) =>
+      "corrected the day of folio {folio} from {days.show(was)} to {days.show(now)}"
   }
 }
 

@@ -7,6 +7,7 @@ import ./calculators
 import ./case_download
 import ./cases
 import ./checks
+import ./corrections
 import ./download
 import ./installed
 import ./journal
@@ -32,6 +33,7 @@ pub fn add(edit router: backend.Router) {
   calculators.add_routes(edit router)
   cases.add_routes(edit router)
   checks.add_routes(edit router)
+  corrections.add_routes(edit router)
   installed.add_routes(edit router)
   journal.add_routes(edit router)
   official.add_routes(edit router)

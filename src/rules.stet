@@ -34,8 +34,8 @@ pub State is saved_state.Stored {
       tx.keeps_rule("only an analyst changes official values", is_analyst or same_official)
     proved require kept_official
 
-    // An edit marks the days that it holds, and a load those that it reopens. Rules below say which
-    // those are.
+    // An edit marks the days that it holds, and a load or a case's correction those that it
+    // reopens. Rules below say which those are.
     (change, today) = (before.next_change(), office.today(tx.now))
     subject = journal.get(change)?.subject()
     event = journal.get(change)?.event
@@ -43,7 +43,7 @@ pub State is saved_state.Stored {
       installed.has(ids) and match subject {
         some(:official(rate)) => rate == ids.0
         some(:installed(pair)) => pair.ids() == ids
-        some(:cases(calculator)) => calculator == ids.1 and event is some(:loaded(_))
+        some(:cases(calculator)) => calculator == ids.1 and event?.places_cases() == true
         else => false
       }
     })
@@ -58,7 +58,14 @@ pub State is saved_state.Stored {
       tx.keeps_rule("only a developer changes what's installed", is_developer or same_installed)
     proved require kept_installed
 
-    adds_no_cases = cases.all_changes(before.cases, (_, _, now) => now is none)
+    // A corrected case is saved under a new key. The rule about entries says that it's the same
+    // one.
+    corrects_day = event is some(:day_corrected(_, _, _))
+    kept_days =
+      tx.keeps_rule("only an analyst corrects a case's day", is_analyst or not corrects_day)
+    proved require kept_days
+
+    adds_no_cases = corrects_day or cases.all_changes(before.cases, (_, _, now) => now is none)
     kept_loads = tx.keeps_rule("only a developer loads cases", is_developer or adds_no_cases)
     proved require kept_loads
 
@@ -132,6 +139,7 @@ pub State is saved_state.Stored {
     are_loaded = cases.all_changes(before.cases, (key, was, now) => match (was, now, event) {
       (none, some(case), some(:loaded(_))) => case.load == change and key.1 <= today.day_number()
       (some(case), none, some(:load_withdrawn(number, _))) => case.load == number
+      (_, _, some(:day_corrected(_, _, day))) => day <= today
       else => false
     })
 
@@ -151,7 +159,7 @@ pub State is saved_state.Stored {
     are_timely = if subject is some(:checks(pair)) {
       checks_waiting_days(pair, before, after, today)
     } else {
-      checks.all_changes(before.checks, (key, _, now) => {
+      corrects_day or checks.all_changes(before.checks, (key, _, now) => {
         now is none and event is some(:load_withdrawn(number, _)) and key.3 == number
       })
     }
@@ -322,6 +330,51 @@ fn checks_waiting_days(pair: Pair, before: State, after: State, today: Date) -> 
   })
 }
 
+// The case is on another day, and is otherwise the same. No other has changed.
+fn moves_one_case(key: CaseKey, case: Case, day: DayNumber, before: State, after: State) -> Bool {
+  moved: CaseKey = (key.0, day, key.2)
+  not before.cases.has(moved)
+    and not after.cases.has(key)
+    and after.cases.get(moved) == Case { ..case, corrected: before.next_change() }
+    and after.cases.all_changes(before.cases, (changed, _, _) => changed == key or changed == moved)
+}
+
+// A batch's row only goes once the batch has no cases.
+fn moves_only_its_checks(
+  key: CaseKey,
+  case: Case,
+  day: DayNumber,
+  before: State,
+  after: State,
+) -> Bool {
+  after.checks.all_changes(before.checks, (changed, _, now) => {
+    rate = changed.0
+    if now is not none {
+      changed == check_key(rate, (key.0, day, key.2), case) and after.installed.has((rate, key.0))
+    } else {
+      changed == check_key(rate, key, case)
+        or (changed == batch_key(rate, key, case) and after.has_empty_batch(case.load, key.1))
+    }
+  })
+}
+
+// In each rate, the case has taken just the check that it should, and reopened its new day if need
+// be.
+fn settles_each_rate(
+  key: CaseKey,
+  case: Case,
+  day: DayNumber,
+  before: State,
+  after: State,
+) -> Bool {
+  after.uses_in(key.0).all(pair => {
+    not after.checks.has(check_key(pair.rate, key, case))
+      and after.checks.get(check_key(pair.rate, (key.0, day, key.2), case))
+        == before.check_to_carry(pair, key, case, day)
+      and after.comparison(pair).marks.agrees_with(before.marks_on_arrival(pair, key, case, day))
+  })
+}
+
 // Only a calculator can stop having a value, and a report would panic on such an official entry.
 fn lacks_value(event: Event) -> Bool {
   event is :official(:add(entry) | :correct(_, entry)) and entry.value is none
@@ -358,6 +411,12 @@ fn tells_what_happened(entry: Change, before: State, after: State) -> Bool {
       load.count > 0 and after.cases.size() == before.cases.size() + load.count
     (:cases(calculator), :load_withdrawn(number, load)) =>
       before.journal.get(number)?.event == :loaded(load) and after.has_none_of(calculator, number)
+    (:cases(calculator), :day_corrected(folio, was, now)) => {
+      (key, case) = before.find_case(calculator, was, folio) else return false
+      moves_one_case(key, case, now.day_number(), before, after)
+        and moves_only_its_checks(key, case, now.day_number(), before, after)
+        and settles_each_rate(key, case, now.day_number(), before, after)
+    }
     (:checks(pair), :checked(folio, day, outcome)) => {
       (key, case) = before.find_case(pair.calculator, day, folio) else return false
       checked = check_key(pair.rate, key, case)
@@ -389,7 +448,7 @@ pub spec fn corrections_reopen_reviewed_days(before: State, after: State) -> Boo
 }
 
 // A day that keeps its values keeps its standing, unless this change reviews it, takes its review
-// back or loads a case on it.
+// back or puts a case on it.
 pub spec fn nothing_else_reopens_a_day(before: State, after: State) -> Bool {
   every pair: Pair, day: DayNumber {
     (was, now) = (before.comparison(pair).on(day), after.comparison(pair).on(day))

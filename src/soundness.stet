@@ -54,7 +54,8 @@ fn State.explains_stamp(self, subject: Subject, stamp: ChangeNumber) -> Bool {
 }
 
 // A mark's entry is a review of this day in this pair, or the taking back of one. A hold's is an
-// edit of one of this pair's histories. A load of the calculator's cases may reopen a day too.
+// edit of one of this pair's histories. A load of the calculator's cases may reopen a day too, and
+// so may correcting a case to it.
 fn State.explains_mark(self, pair: Pair, mark: Standing, day: Day) -> Bool {
   (:reviewed(number) | :reopened(number) | :held(number)) = mark else return true
   entry = @journal.get(number) else return false
@@ -66,6 +67,10 @@ fn State.explains_mark(self, pair: Pair, mark: Standing, day: Day) -> Bool {
     return entry.subject() == :cases(pair.calculator)
   }
 
+  if mark is :reopened(_) and entry.event is :day_corrected(_, _, now) {
+    return entry.subject() == :cases(pair.calculator) and day == now.day_number()
+  }
+
   entry.subject() == :marks(pair) and match (mark, entry.event) {
     (:reviewed(_), :reviewed(first, last)) | (:reopened(_), :taken_back(first, last)) =>
       first.day_number() <= day <= last.day_number()
@@ -74,7 +79,8 @@ fn State.explains_mark(self, pair: Pair, mark: Standing, day: Day) -> Bool {
 }
 
 // The number in a day's standing leads to the review of that day, to the edit that held it, or to
-// what reopened it: taking a review back, a load, or an edit of one of its two histories.
+// what reopened it: taking a review back, a load, a case's correction, or an edit of one of its two
+// histories.
 pub spec fn State.accounts_for(self, pair: Pair, day: Day, standing: Standing) -> Bool {
   @explains_mark(pair, standing, day)
     or (standing is :reopened(number)

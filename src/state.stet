@@ -81,6 +81,10 @@ pub type Event =
   | load_withdrawn(number: ChangeNumber, load: Load)
   | checked(folio: Folio, day: Date, outcome: Outcome)
   | checked_rest(count: Int, first: Date, last: Date)
+  | day_corrected(folio: Folio, was: Date, now: Date)
+
+// It puts a case on a day, which reopens that day wherever it's reviewed and the case is unchecked.
+pub fn Event.places_cases(self) -> Bool { self is :loaded(_) | :day_corrected(_, _, _) }
 
 // An entry in the journal. `note` is the author's reason.
 pub data Change {
@@ -113,7 +117,8 @@ pub fn Change.subject(self) -> Subject? {
     (:installed(_), some(rate), some(calculator)) => :installed(Pair { rate, calculator })
     (:reviewed(_, _) | :taken_back(_, _), some(rate), some(calculator)) =>
       :marks(Pair { rate, calculator })
-    (:loaded(_) | :load_withdrawn(_, _), none, some(calculator)) => :cases(calculator)
+    (:loaded(_) | :load_withdrawn(_, _) | :day_corrected(_, _, _), none, some(calculator)) =>
+      :cases(calculator)
     (:checked(_, _, _) | :checked_rest(_, _, _), some(rate), some(calculator)) =>
       :checks(Pair { rate, calculator })
     (:account(change), none, none) => :account(change.id)

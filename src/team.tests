@@ -8,6 +8,7 @@ import ../share/days
 import ./calculators { CalculatorDetails }
 import ./cases { AffectedCase, CasePage }
 import ./checks
+import ./corrections { Placement }
 import ./installed { Installation }
 import ./loads
 import ./official { OfficialValue }
@@ -204,6 +205,22 @@ pub fn Team.check_rest(self, pair: Pair, day: Str) -> Int {
   @ana.send(
     Server.checks.check_rest(pair, Seen.of(@stretch_at(pair, day)), @page_at(pair, day).drawn)
   )
+}
+
+// Where a search shows the folio, which only one calculator has.
+pub fn Team.placement(self, folio: Str) -> Placement {
+  [found] = @ana.send(Server.cases.search(folio)) else panic("one calculator has it")
+  Placement {
+    calculator: found.calculator.id,
+    folio: found.folio,
+    day: found.day,
+    placed_by: found.placed_by,
+  }
+}
+
+pub fn Team.correct_day(self, folio: Str, day: Str) {
+  seen = Seen.of(@placement(folio))
+  @ana.send(Server.corrections.correct_day(seen, date(day), "The file says so."))
 }
 
 pub fn Team.cases_to_check(self) -> Int { @dev.send(Server.cases.count_to_check()) }

@@ -1,0 +1,169 @@
+import tasks
+import server/scenarios
+import server/scenarios { kill, start }
+import ./account { signed_in }
+import ./cases { Tally }
+import ./main { play }
+import ./people { invited }
+import ./team { Counter, Team, date, five_cases }
+import ./loads
+
+with scenarios
+
+fn journal_of(team: Team, calculator: CalculatorId) -> List<Text> {
+  team.dev.send(Server.journal.list(none, calculator, none)).changes
+    .map(change => { "{change.author} {change.deed}: {change.note}" })
+}
+
+test "the lists, counts, search and journal go by a case's new day, even after a restart" {
+  play(() => {
+    team = Team()
+    Counter { iva, uma } = team.add_cases()
+    earlier = journal_of(team, iva.calculator)
+    team.correct_day("A5", "2027-02-14")
+    for _ in 0..2 {
+      expect team.cases_at(iva, "2027-02-01")
+        == ["A2 unchecked", "A3 unchecked", "A5 unchecked", "A4 unchecked"]
+      expect team.cases_at(uma, "2027-02-10") == ["A3 unchecked", "A5 unchecked"]
+      expect team.cases_to_check() == 6
+      expect team.stretches(iva) + team.stretches(uma) == [
+        "1 – 20 Feb 2027: 15% for 16%, unreviewed",
+        "10 – 15 Feb 2027: 100% for 110%, unreviewed",
+      ]
+
+      [found] = team.dev.send(Server.cases.search("A5")) else panic("there's one")
+      expect found.day == date("2027-02-14")
+      expect found.rates.map(it => (it.rate.name, it.case.check)) == [("IVA", none), ("UMA", none)]
+
+      entries = journal_of(team, iva.calculator)
+      expect entries[1..] == earlier
+      expect entries[0]
+        == "ana corrected the day of folio A5 from 21 Feb 2027 to 14 Feb 2027: The file says so."
+      kill()
+      start([])
+    }
+  })
+}
+
+test "a case that's corrected to a right day is no longer affected" {
+  play(() => {
+    team = Team()
+    _ = team.add_cases()
+    team.correct_day("A3", each("2027-02-25", "2027-03-01", "1970-01-01"))
+    expect team.dev.send(Server.cases.search("A3")).map(it => it.rates.size) == [0]
+    expect team.cases_to_check() == 2 and team.dev.get("/cases.csv").body.lines().size == 3
+  })
+}
+
+test "a check goes with its case just while that rate's values are the same" {
+  play(() => {
+    (team, (bo, _)) = (Team(), invited("bo", :analyst))
+    Counter { iva, uma } = team.add_cases()
+    team.check(iva, "A3", :refund(120.50))
+    team.check(uma, "A3", :charge(30))
+    checks = [iva, uma].map(pair => team.case(pair, "A3").check)
+
+    others = Team { ana: bo, dev: copy team.dev }
+    others.correct_day("A3", "2027-02-13")
+    expect [iva, uma].map(pair => team.case(pair, "A3").check) == checks
+
+    others.correct_day("A3", "2027-02-18")
+    expect team.page_at(iva, "2027-02-01").tally
+      == Tally { cases: 3, checked: 1, to_refund: 120_50 }
+    expect team.page_at(uma, "2027-02-10").tally == Tally { cases: 0 }
+
+    others.correct_day("A3", "2027-02-12")
+    expect team.case(iva, "A3").check == checks[0] and team.case(uma, "A3").check is none
+    expect team.cases_to_check() == 3
+  })
+}
+
+test "a one-step check goes with its case too" {
+  play(() => {
+    team = Team()
+    iva = team.add_cases().iva
+    _ = team.check_rest(iva, "2027-02-01")
+    check = team.case(iva, "A4").check
+    team.correct_day("A4", each("2027-02-19", "2027-02-12"))
+    expect check?.outcome == :no_change and team.case(iva, "A4").check == check
+    expect team.page_at(iva, "2027-02-01").tally == Tally { cases: 3, checked: 3 }
+  })
+}
+
+test "a correction needs an analyst, a reason and another day that has come" {
+  play(() => {
+    (team, (vera, _)) = (Team(), invited("vera"))
+    calculator = team.add_cases().iva.calculator
+    (earlier, shown) = (journal_of(team, calculator), team.placement("A3"))
+    expect team.correct_day("A3", "2027-03-02") fails e and e.message == "2 Mar 2027 hasn't come."
+    expect team.correct_day("A3", "2027-02-12") fails e
+      and e.message == "The case already has this day."
+
+    correction = Server.corrections.correct_day(Seen.of(shown), date("2027-02-13"), "A typo.")
+    for client in [team.dev, vera, signed_in("admin")] {
+      expect client.send(correction) fails e and e.kind is :forbidden
+    }
+
+    expect journal_of(team, calculator) == earlier and team.placement("A3") == shown
+  })
+}
+
+test "a correction from an old screen is refused, even if the case is back on that day" {
+  play(() => {
+    team = Team()
+    calculator = team.add_cases().iva.calculator
+    (seen, is_back) = (Seen.of(team.placement("A3")), each(false, true))
+    if each(true, false) {
+      team.correct_day("A3", "2027-02-13")
+      if is_back { team.correct_day("A3", "2027-02-12") }
+    } else {
+      team.ana.send(Server.loads.withdraw(team.last_load(calculator), "The wrong file."))
+      if is_back { _ = team.load(calculator, five_cases) }
+    }
+
+    earlier = journal_of(team, calculator)
+    expect team.ana.send(
+      Server.corrections.correct_day(seen, date("2027-02-14"), "A typo.")
+    ) fails e and e.message == "That case has been corrected or withdrawn since you saw it."
+    expect journal_of(team, calculator) == earlier
+  })
+}
+
+test "when two analysts correct one case at once, the second is told" {
+  set_time_limit(2m)
+  play(() => {
+    simulate(only: [], () => {
+      (team, (bo, _)) = (Team(), invited("bo", :analyst))
+      _ = team.add_cases()
+      (seen, wanted) = (Seen.of(team.placement("A3")), [date("2027-02-13"), date("2027-02-14")])
+      replies = tasks.map_index(2, i => match i {
+        0 => team.ana.post_call(Server.corrections.correct_day(seen, wanted[0], "A typo."))
+        else => bo.post_call(Server.corrections.correct_day(seen, wanted[1], "A typo."))
+      })
+
+      winner = if replies[0].status() == 200 { 0 } else { 1 }
+      expect replies[1 - winner].contains("since you saw it")
+      expect team.placement("A3").day == wanted[winner]
+    })
+  })
+}
+
+test "later files go by the new day, and the case still belongs to its load" {
+  play(() => {
+    team = Team()
+    iva = team.add_cases().iva
+    loaded = team.dev.send(Server.loads.list(iva.calculator))
+    team.correct_day("A5", "2027-02-14")
+    team.check(iva, "A5", :refund(1))
+    expect team.load(iva.calculator, five_cases) fails e
+      and e.message == "Line 6: Folio A5 is already on 14 Feb 2027."
+    expect team.load(iva.calculator, five_cases[..4] + ["A5,2027-02-14"]) == 0
+    expect team.dev.send(Server.loads.list(iva.calculator)) == loaded
+    expect loaded.map(it => "{it.load.count} {it.load.first} {it.load.last}")
+      == ["5 2027-01-31 2027-02-21"]
+
+    team.ana.send(Server.loads.withdraw(loaded[0].number, "The wrong file."))
+    for n in 1..=5 { expect team.dev.send(Server.cases.search("A{n}")).is_empty() }
+    expect team.page_at(iva, "2027-02-01").tally == Tally { cases: 0 }
+  })
+}
