@@ -6,6 +6,7 @@ import ./cases { Tally }
 import ./main { play }
 import ./people { invited }
 import ./team { Counter, Team, date, five_cases }
+import ./checks
 import ./loads
 
 with scenarios
@@ -165,5 +166,109 @@ test "later files go by the new day, and the case still belongs to its load" {
     team.ana.send(Server.loads.withdraw(loaded[0].number, "The wrong file."))
     for n in 1..=5 { expect team.dev.send(Server.cases.search("A{n}")).is_empty() }
     expect team.page_at(iva, "2027-02-01").tally == Tally { cases: 0 }
+  })
+}
+
+// ## Reviewed days
+
+test "a case that arrives unchecked reopens a reviewed day, and the one that it leaves stays" {
+  play(() => {
+    team = Team()
+    Counter { iva, uma } = team.add_reviewed_cases()
+    team.review(uma, "2027-02-13", "2027-02-15")
+
+    // It has a check for IVA, and none for the UMA.
+    team.correct_day("A2", "2027-02-14")
+    kill()
+    start([])
+    expect team.stretches(iva) == ["1 – 20 Feb 2027: 15% for 16%, reviewed"]
+    expect team.stretches(uma)[1..] == [
+      "13 Feb 2027: 100% for 110%, reviewed",
+      "14 Feb 2027: 100% for 110%, reopened",
+      "15 Feb 2027: 100% for 110%, reviewed",
+    ]
+    expect team.story_of(uma, "2027-02-14") == [
+      "corrected the day of folio A2 from 1 Feb 2027 to 14 Feb 2027",
+      "reviewed 13 – 15 Feb 2027",
+    ]
+    expect team.dev.get("/stretches.csv").body
+      .replace("\"", "")
+      .contains("reopened,ana,2027-03-01,The file says so.")
+    expect team.review(uma, "2027-02-14", "2027-02-14") fails e and e.message.contains("1 case is")
+
+    team.correct_day("A2", "2027-01-05")
+    expect team.stretch_at(uma, "2027-02-14").standing is :reopened(_)
+    team.review(uma, "2027-02-14", "2027-02-14")
+  })
+}
+
+test "a check that's older than its new day's values lapses, so no review rests on it" {
+  play(() => {
+    team = Team()
+    iva = team.add_cases().iva
+    team.check(iva, "A3", :refund(120.50))
+    team.move(iva, "2027-02-21", "2027-02-25")
+    is_reviewed = each(true, false)
+    if is_reviewed { team.review(iva, "2027-02-23", "2027-02-23") }
+
+    team.correct_day("A3", "2027-02-23")
+    expect team.cases_at(iva, "2027-02-23").has("A3 lapsed refund 120.50")
+    expect (team.stretch_at(iva, "2027-02-23").standing is :reopened(_)) == is_reviewed
+    expect team.review(iva, "2027-02-23", "2027-02-23") fails e and e.message.contains("1 case is")
+  })
+}
+
+test "a lapsed check is removed, and isn't revived on a day whose values are older" {
+  play(() => {
+    team = Team()
+    iva = team.add_cases().iva
+    team.check(iva, "A2", :charge(30))
+    team.postpone(iva.rate, "2027-02-01", "2027-02-05")
+    team.postpone(iva.rate, "2027-02-05", "2027-02-01")
+    team.correct_day("A2", "2027-02-08")
+    expect team.case(iva, "A2").check is none
+  })
+}
+
+// ## One step
+
+test "a case gains no check by joining, or going back to, cases that were checked in one step" {
+  play(() => {
+    team = Team()
+    iva = team.add_counter()
+    _ = team.load(iva.calculator, ["B1,2027-02-12", "B2,2027-02-12", "B3,2027-02-25"])
+    _ = team.check_rest(iva, "2027-02-01")
+    team.correct_day("B1", "2027-02-25")
+    for folio in ["B1", "B3"] { team.correct_day(folio, "2027-02-12") }
+    expect team.cases_at(iva, "2027-02-01") == ["B1 unchecked", "B2 no change", "B3 unchecked"]
+    expect team.cases_to_check() == 2
+
+    expect team.check_rest(iva, "2027-02-01") == 2
+    expect team.page_at(iva, "2027-02-01").tally == Tally { cases: 3, checked: 3 }
+  })
+}
+
+test "one step leaves out a case that was corrected since the screen was drawn" {
+  play(() => {
+    team = Team()
+    iva = team.add_cases().iva
+    (seen, drawn) =
+      (Seen.of(team.stretch_at(iva, "2027-02-01")), team.page_at(iva, "2027-02-01").drawn)
+    team.correct_day("A5", "2027-02-12")
+    expect team.ana.send(Server.checks.check_rest(iva, seen, drawn)) == 3
+    expect team.cases_at(iva, "2027-02-01")
+      == ["A2 no change", "A3 no change", "A5 unchecked", "A4 no change"]
+  })
+}
+
+test "an edit holds the day that a checked case is on now, and not the one that it left" {
+  play(() => {
+    team = Team()
+    iva = team.add_cases().iva
+    _ = team.check_rest(iva, "2027-02-01")
+    team.correct_day("A2", "2027-02-03")
+    team.postpone(iva.rate, "2027-02-01", "2027-02-05")
+    expect team.stretches(iva)
+      == ["3 Feb 2027: 15% for 15%, held", "5 – 20 Feb 2027: 15% for 16%, unreviewed"]
   })
 }

@@ -353,6 +353,75 @@ test "a check's entry has its case and its outcome" {
   expect broken_case_rule(:analyst, db => check_case(edit db, 7, told: :refund(1))) == rule
 }
 
+// ## Correcting a case's day
+
+// Moves case a from day 7, and touches nothing else.
+fn move_case(edit db: State, day: DayNumber, load: ChangeNumber = 4) {
+  db.cases.remove(("payroll", 7, "a"))
+  db.cases.put(("payroll", day, "a"), Case { folio: "a", load, corrected: db.next_change() })
+  record(edit db, :day_corrected("a", days.date_of(7), days.date_of(day)), none, some("payroll"))
+}
+
+test "only an analyst corrects a case's day" (role: Role) {
+  expected: Text? = if role is :analyst { none } else { "only an analyst corrects a case's day" }
+  expect broken_case_rule(role, db => move_case(edit db, 9)) == expected
+}
+
+test "a correction moves just its case, to another day that has come, and keeps its load" {
+  rule = "an entry says just what was done"
+  expect broken_case_rule(:analyst, db => move_case(edit db, 7)) == rule
+  expect broken_case_rule(:analyst, db => move_case(edit db, 8, load: 5)) == rule
+  expect broken_case_rule(:analyst, db => {
+    move_case(edit db, 8)
+    db.cases.put(("payroll", 8, "b"), Case { folio: "b", load: 4 })
+  }) == rule
+
+  expect broken_case_rule(:analyst, db => move_case(edit db, 10))
+    == "a case comes and goes with its load, and isn't in the future"
+}
+
+test "a correction reopens just the reviewed day that its unchecked case arrives on" {
+  reopened = each(none, some((4, 4)), some((4, 5)))
+  broken = broken_case_rule(:analyst, db => {
+    if reopened is some((first, last)) { set_marks(edit db, first, last, :reopened(5)) }
+    move_case(edit db, 4)
+  })
+
+  expect broken == if reopened == (4, 4) { none } else { "an entry says just what was done" }
+}
+
+// Cases a and b of day 7 were checked in one step. Then Ann moves a, and edits the checks.
+fn is_fair_carry(day: DayNumber, edit_checks: fn(edit State)) -> Bool {
+  var before = register()
+  before.cases.put(("payroll", 7, "b"), Case { folio: "b", load: 3 })
+  load_case(edit before, 7, "a", count: 2)
+  before.checks.put(("iva", "payroll", 7, 3, ""), Check { outcome: :no_change, number: 4 })
+  record(
+    edit before,
+    :checked_rest(2, days.date_of(7), days.date_of(7)),
+    pair.rate,
+    pair.calculator,
+  )
+
+  var after = copy before, tx = saved_state.fake_tx("ann", noon, Role.analyst.rank())
+  move_case(edit after, day, load: 3)
+  edit_checks(edit after)
+  saved_state.run_rules(before, after, edit tx)
+  tx.broken_rule is none
+}
+
+fn carry(edit db: State, day: DayNumber, folio: Str = "a", outcome: Outcome = :no_change) {
+  db.checks.put(("iva", "payroll", day, 3, folio), Check { outcome, number: 4 })
+}
+
+test "a correction carries its case's check just to the same values, and touches no other" {
+  expect is_fair_carry(8, db => carry(edit db, 8)) and not is_fair_carry(8, _ => {})
+  expect is_fair_carry(1, _ => {}) and not is_fair_carry(1, db => carry(edit db, 1))
+  expect not is_fair_carry(8, db => carry(edit db, 8, outcome: :refund(1)))
+  expect not is_fair_carry(1, db => carry(edit db, 7, folio: "b"))
+  expect not is_fair_carry(1, db => db.checks.remove(("iva", "payroll", 7, 3, "")))
+}
+
 // ## The journal
 
 test "the journal is never edited" {
