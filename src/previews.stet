@@ -6,6 +6,8 @@ import ../share/days { EntryDate }
 import ./access
 import ./comparison
 import ./comparison { Comparison }
+import ./corrections
+import ./corrections { Placement }
 import ./history { Entry, History, Revision }
 import ./loads
 import ./office
@@ -80,6 +82,37 @@ export query load(
   }
 
   LoadEffect { new_cases: found.size, reopened: total.reopened }
+}
+
+// How many of the case's checks would be removed, how many would go with it but lapse, and in how
+// many rates its new day would reopen. The query gives none if the correction would be refused.
+pub data CorrectionEffect { removed: Int = 0, lapsed: Int = 0, reopened: Int = 0 }
+
+export query correction(
+  _user: User,
+  now: Now,
+  db: State,
+  shown: Placement,
+  day: EntryDate?,
+) -> CorrectionEffect? {
+  date = try day
+  (key, case) = corrections.case_to_move(db, shown, date, office.today(now)) catch _ { return none }
+  new_day = date.day_number()
+  var effect = CorrectionEffect {}
+  for pair in db.uses_in(shown.calculator) {
+    before = db.comparison(pair)
+    if db.check_to_carry(pair, key, case, new_day) is some(check) {
+      if not check.stands(before, new_day) { effect.lapsed += 1 }
+    } else if db.check_of(pair.rate, key, case) is not none {
+      effect.removed += 1
+    }
+
+    if db.marks_on_arrival(pair, key, case, new_day).on(new_day) != before.marks.on(new_day) {
+      effect.reopened += 1
+    }
+  }
+
+  effect
 }
 
 fn applied(history: History, proposal: Proposal, db: State) -> History? {

@@ -1,15 +1,23 @@
-// Looking up a folio, and downloading every affected case.
+// Looking up a folio, to check it or correct its day, and downloading every affected case.
 import icons { Icon }
 import ../../share/days
 import ../../src/account
 import ../../src/cases { AffectingRate, FoundCase }
 import ./check_forms { CheckButton, CheckDialog, CheckMark }
+import ./correction_form { CorrectDayDialog }
 import ./facts
 import ./layout { Shell }
 
 view CasesScreen(edit folio: Text = "") at "/cases" in Shell {
   live me = await Server.account.me()
   live found = await Server.cases.search(@folio)
+  var correcting: FoundCase? = none
+
+  // If it's withdrawn, its dialog stays open, and the server says so.
+  fn latest(case: FoundCase) -> FoundCase {
+    @found.first_where(it => (it.calculator.id, it.folio) == (case.calculator.id, case.folio))
+      else case
+  }
 
   <title>"Cases"</title>
   <header>
@@ -30,10 +38,20 @@ view CasesScreen(edit folio: Text = "") at "/cases" in Shell {
   }
   for case in @found key case.calculator.id {
     <section class="found-case">
-      <hgroup>
-        <h2><a href="/calculators/{case.calculator.id}">{case.calculator.name}</a></h2>
-        <p>"Folio {case.folio}, on {days.show(case.day)}"</p>
-      </hgroup>
+      <header>
+        <hgroup>
+          <h2><a href="/calculators/{case.calculator.id}">{case.calculator.name}</a></h2>
+          <p>"Folio {case.folio}, on {days.show(case.day)}"</p>
+        </hgroup>
+        if @me.allowed.has(:check_cases) {
+          <button
+            aria-label="Correct the day in {case.calculator.name}"
+            on.click={@correcting = case}
+          >
+            <Icon name={icons.pencil}/>"Correct the day"
+          </button>
+        }
+      </header>
       if case.rates.is_empty() { <p class="alert success">"No rate affects it."</p> }
       <ul class="list">
         for affecting in case.rates key "{affecting.rate.id} {case.folio}" {
@@ -41,6 +59,9 @@ view CasesScreen(edit folio: Text = "") at "/cases" in Shell {
         }
       </ul>
     </section>
+  }
+  if @correcting is some(case) {
+    <CorrectDayDialog case={latest(case)} on.close={@correcting = none}/>
   }
 }
 

@@ -1,0 +1,135 @@
+// Correcting a case's day, as an analyst does it on the screen.
+import test_tabs { BrowserTab, css }
+import server/scenarios
+import server/scenarios { becomes_true }
+import ./account { signed_in }
+import ./main { play }
+import ./people { invited }
+import ./team { Counter, Team, date }
+import ./journal
+import ./loads
+
+with scenarios, test_tabs
+
+// Fills in the form, and returns what it says would happen.
+fn propose(tab: BrowserTab, day: Str, reason: Str = "The file says so.") -> Text {
+  tab.click("Correct the day in Counter")
+  tab.type("New day", day)
+  tab.type("Reason", reason)
+  tab.texts(css("dialog .effect")).join("")
+}
+
+fn found(tab: BrowserTab) -> List<Text> {
+  tab.texts(css(".found-case hgroup p, .found-case strong, .found-case .badge"))
+}
+
+fn change_count(team: Team) -> Int {
+  team.dev.send(Server.journal.list(none, none, none)).changes.size
+}
+
+test "an analyst corrects a day from a search, and the overview and the journal follow" {
+  play(() => {
+    team = Team()
+    calculator = team.add_cases().iva.calculator
+    tab = team.ana.open_tab("/cases?folio=A5")
+    expect propose(tab, "2027-02-14") == "No check would be removed."
+    tab.click("Save")
+    expect found(tab) == ["Folio A5, on 14 Feb 2027", "Unchecked", "Unchecked"]
+    expect tab.count(css("dialog")) == 0
+
+    tab.visit("/")
+    figures = tab.texts(css(".stats dd:nth-child(2)"))
+    expect figures[3] == "6" and figures[1] == "26"
+    tab.visit("/journal?calculator={calculator}")
+    expect tab.texts(css(".deed"))[0]
+      == "ana corrected the day of folio A5 from 21 Feb 2027 to 14 Feb 2027."
+    expect tab.texts(css("blockquote")) == ["The file says so."]
+  })
+}
+
+test "the form says how many checks would be removed" {
+  play(() => {
+    team = Team()
+    Counter { iva, uma } = team.add_cases()
+    team.check(iva, "A3", :refund(120.50))
+    team.check(uma, "A3", :charge(30))
+    tab = team.ana.open_tab("/cases?folio=A3")
+    expect propose(tab, "2027-02-25") == "2 checks would be removed."
+    tab.click("Cancel")
+
+    expect propose(tab, "2027-02-13") == "No check would be removed."
+    tab.click("Save")
+    expect found(tab) == ["Folio A3, on 13 Feb 2027", "Refund $120.50", "Charge $30.00"]
+    expect propose(tab, "2027-02-18") == "1 check would be removed."
+    tab.click("Save")
+    expect propose(tab, "2027-02-12") == "No check would be removed."
+    tab.click("Save")
+    expect found(tab) == ["Folio A3, on 12 Feb 2027", "Refund $120.50", "Unchecked"]
+  })
+}
+
+test "the form says if a check would lapse, or a day would reopen" {
+  play(() => {
+    team = Team()
+    iva = team.add_reviewed_cases().iva
+    team.move(iva, "2027-02-21", "2027-02-25")
+    team.review(iva, "2027-02-22", "2027-02-24")
+    expect propose(team.ana.open_tab("/cases?folio=A3"), "2027-02-23")
+      == "No check would be removed. 1 check would lapse, being older than the new day's values. 1 reviewed day would reopen."
+  })
+}
+
+test "the form refuses a day that hasn't come, the same day, or no reason" {
+  play(() => {
+    team = Team()
+    _ = team.add_cases()
+    (tab, earlier) = (team.ana.open_tab("/cases?folio=A3"), change_count(team))
+    (day, reason, why) = each(
+      ("2027-03-02", "A typo.", "2 Mar 2027 hasn't come."),
+      ("2027-02-12", "A typo.", "The case already has this day."),
+      ("1969-12-31", "A typo.", "Enter a date from 1970 to 2099."),
+      ("2027-02-13", " ", "Say a few words, in up to 1,000 characters."),
+    )
+
+    _ = propose(tab, day, reason: reason)
+    tab.click("Save")
+    expect tab.texts(css(".field-error")) == [why] and change_count(team) == earlier
+  })
+}
+
+test "a correction is stopped if the case is corrected while the form is open" {
+  play(() => {
+    (team, (bo, _)) = (Team(), invited("bo", :analyst))
+    _ = team.add_cases()
+    tab = bo.open_tab("/cases?folio=A3")
+    _ = propose(tab, "2027-02-14")
+    team.correct_day("A3", "2027-02-13")
+    expect becomes_true(1m, () => tab.is_visible("Counter, 13 Feb 2027"))
+    tab.click("Save")
+    expect team.placement("A3").day == date("2027-02-13")
+  })
+}
+
+test "a correction is refused if the case is withdrawn while the form is open" {
+  play(() => {
+    team = Team()
+    calculator = team.add_cases().iva.calculator
+    tab = team.ana.open_tab("/cases?folio=A3")
+    _ = propose(tab, "2027-02-14")
+    team.ana.send(Server.loads.withdraw(team.last_load(calculator), "The wrong file."))
+    expect becomes_true(1m, () => found(tab).is_empty())
+    tab.click("Save")
+    expect tab.is_visible("That case has been corrected or withdrawn since you saw it.")
+  })
+}
+
+test "nobody else is offered a correction" {
+  play(() => {
+    team = Team()
+    _ = team.add_cases()
+    for client in [team.dev, invited("vera").0, signed_in("admin")] {
+      tab = client.open_tab("/cases?folio=A3")
+      expect found(tab).size == 3 and tab.count(css(".found-case button")) == 0
+    }
+  })
+}
