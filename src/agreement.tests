@@ -8,13 +8,14 @@ import server/scenarios
 import server/scenarios { TestClient, kill, start, wait }
 import ../share/amounts { Amount, Pesos }
 import ./cases { AffectedCase, Drawn, ShownCheck, Tally }
+import ./corrections { Placement }
 import ./installed { Installation }
 import ./main { play }
 import ./model
 import ./model { Book, Case, Entry, Line, Model, Person, Request, Row, Use, date_of }
 import ./official { OfficialValue }
 import ./people { invited }
-import ./previews { Effect, LoadEffect, NewValue, Proposal }
+import ./previews { CorrectionEffect, Effect, LoadEffect, NewValue, Proposal }
 import ./reports { Stretch }
 import ./state { CalculatorId, Note, Outcome, Pair, RateId }
 import ./team { Team, file_of }
@@ -33,7 +34,12 @@ test "it agrees when cases are loaded and checked too" (seed: u64) with scenario
   play(() => play_steps(seed, 120, has_cases: true))
 }
 
-fn play_steps(seed: u64, step_count: Int, has_cases: Bool = false) {
+test "it agrees when cases' days are corrected too" (seed: u64) with scenarios {
+  set_time_limit(3m)
+  play(() => play_steps(seed, 160, has_cases: true, has_corrections: true))
+}
+
+fn play_steps(seed: u64, step_count: Int, has_cases: Bool = false, has_corrections: Bool = false) {
   var office = Office()
   changes_so_far = office.clients.size + office.rates.size + office.calculators.size
   var rng = random.new(seed), register = Model(changes_so_far)
@@ -51,7 +57,11 @@ fn play_steps(seed: u64, step_count: Int, has_cases: Bool = false) {
 
     if rng.chance(0.2) { behind = copy register }
     shown = if rng.chance(0.2) { copy behind } else { copy register }
-    request = if has_cases and rng.chance(0.5) {
+    request = if has_corrections
+        and rng.chance(0.3)
+        and draw_correction(edit rng, shown) is some(it) {
+      it
+    } else if has_cases and rng.chance(0.5) {
       draw_case_request(edit rng, shown)
     } else {
       draw_request(edit rng, shown)
@@ -61,6 +71,7 @@ fn play_steps(seed: u64, step_count: Int, has_cases: Bool = false) {
     (before, promised) = (copy register, office.preview(request))
     is_accepted = register.accepts(person, request, note)
     promised_load = if is_accepted { office.preview_load(request) } else { none }
+    promised_correction = office.preview_correction(request)
     expect office.accepts(person, request, note) == is_accepted
 
     if is_accepted { register.apply(person, request, note) }
@@ -68,6 +79,15 @@ fn play_steps(seed: u64, step_count: Int, has_cases: Bool = false) {
     if promised_load is some(load) {
       expect load.new_cases == register.loaded_by.size - before.loaded_by.size
       expect load.reopened == effect(before, register).reopened
+    }
+
+    if is_accepted and request is :correct_day(case, _, day) {
+      carried = register.checks_of(Case { ..case, day })
+      expect promised_correction == CorrectionEffect {
+        removed: before.checks_of(case).size - carried.size,
+        lapsed: carried.count(check => check.has_lapsed),
+        reopened: effect(before, register).reopened,
+      }
     }
 
     office.expect_to_show(register)
@@ -126,6 +146,20 @@ fn draw_case_request(edit rng: Rng, shown: Model) -> Request {
   })
 
   :load(calculator, cases)
+}
+
+// It's often of a checked case, and to a day nearby, so that checks get carried.
+fn draw_correction(edit rng: Rng, shown: Model) -> Request? {
+  cases = shown.placed_by.keys()
+  checked = cases.filter(it => not shown.checks_of(it).is_empty())
+  case = try rng.choice(if checked.is_empty() or rng.chance(0.4) { cases } else { checked })
+  day = if rng.chance(0.6) {
+    max(case.day + rng.between(-2, 2), 0)
+  } else {
+    rng.below(model.day_count)
+  }
+
+  :correct_day(case, try shown.placed_by.get(case), day)
 }
 
 // It's usually someone whose job it is.
@@ -197,6 +231,9 @@ fn Office.accepts(self, person: Person, request: Request, note: Text) -> Bool {
         on: date_of(day),
       })
     )
+    :correct_day(case, placed_by, day) => client.post_call(
+      Server.corrections.correct_day(Seen.of(@placement(case, placed_by)), date_of(day), note)
+    )
   }
 
   expect reply.status() is 200 | 400 | 403 | 409
@@ -253,6 +290,11 @@ fn Office.preview(self, request: Request) -> Effect? {
 fn Office.preview_load(self, request: Request) -> LoadEffect? {
   :load(calculator, cases) = request else return none
   @client(:vera).send(Server.previews.load(@calculators[calculator], file(cases)))
+}
+
+fn Office.preview_correction(self, request: Request) -> CorrectionEffect? {
+  :correct_day(case, placed_by, day) = request else return none
+  @client(:vera).send(Server.previews.correction(@placement(case, placed_by), some(date_of(day))))
 }
 
 fn Office.expect_to_show_cases(edit self, register: Model) {
@@ -321,6 +363,15 @@ fn outcome(pesos: Int) -> Outcome {
   if pesos > 0 { :refund(Pesos.units(pesos * 100)) } else { :charge(Pesos.units(-pesos * 100)) }
 }
 
+fn Office.placement(self, case: Case, placed_by: Int) -> Placement {
+  Placement {
+    calculator: @calculators[case.calculator],
+    folio: folio(case),
+    day: date_of(case.day),
+    placed_by,
+  }
+}
+
 fn Office.affected(self, line: Line) -> AffectedCase {
   AffectedCase {
     pair: @pair(line.at),
@@ -375,7 +426,7 @@ fn stretch(row: Row) -> Stretch {
       :unreviewed => :unreviewed
       :held(by) => :held(by.number)
       :reviewed(by) => :reviewed(by.number)
-      :corrected(by) | :taken_back(by) | :loaded(by) => :reopened(by.number)
+      :corrected(by) | :taken_back(by) | :given_a_case(by) => :reopened(by.number)
     },
   }
 }
@@ -387,7 +438,7 @@ fn sheet_line(row: Row) -> Text {
     :unreviewed => "to review,,,"
     :held(by) => "to review,{by.author.name},{date_of(by.day)},{by.note}"
     :reviewed(by) => "reviewed,{by.author.name},{date_of(by.day)},{by.note}"
-    :corrected(by) | :taken_back(by) | :loaded(by) =>
+    :corrected(by) | :taken_back(by) | :given_a_case(by) =>
       "reopened,{by.author.name},{date_of(by.day)},{by.note}"
   }
 
@@ -406,7 +457,9 @@ fn effect(before: Model, after: Model) -> Effect {
       }
 
       if was.mark is not :held(_) and now.mark is :held(_) { total.held += 1 }
-      if was.mark is :reviewed(_) and now.mark is :corrected(_) | :loaded(_) { total.reopened += 1 }
+      if was.mark is :reviewed(_) and now.mark is :corrected(_) | :given_a_case(_) {
+        total.reopened += 1
+      }
     }
   }
 

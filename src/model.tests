@@ -36,7 +36,7 @@ pub type Mark =
   | reviewed(Signature)
   | corrected(Signature)
   | taken_back(Signature)
-  | loaded(Signature)
+  | given_a_case(Signature)
 
 pub data Cell { official: u8?, installed: u8?, mark: Mark }
 
@@ -65,6 +65,7 @@ pub type Request =
   | withdraw_load(number: Int)
   | check(Line, pesos: Int)
   | check_rest(Row, screen_changes: Int, screen_day: Int)
+  | correct_day(Case, placed_by: Int, day: Int)
 
 pub type Model {
   pub today: Int = first_today,
@@ -74,6 +75,7 @@ pub type Model {
   installed_value_set_on: Map<(Use, Int), Int> = Map(),
   changed_by: Map<(Use, Int), Int> = Map(),
   pub readonly loaded_by: Map<Case, Int> = Map(),
+  pub readonly placed_by: Map<Case, Int> = Map(),
   checks: Map<(Use, Case), Check> = Map(),
 }
 
@@ -138,7 +140,7 @@ pub fn Model.rest(self, row: Row, screen_changes: Int, screen_day: Int) -> List<
     line.is_open
       and not line.is_checked()
       and line.case.day < screen_day
-      and (@loaded_by.get(line.case) else 0) <= screen_changes
+      and (@placed_by.get(line.case) else 0) <= screen_changes
       and (@changed_by.get((row.at, line.case.day)) else 0) <= screen_changes
   })
 }
@@ -171,6 +173,8 @@ pub fn Model.accepts(self, person: Person, request: Request, note: Str) -> Bool 
     :check(line, _) => is_analyst and line.is_open and @all_lines().has(line)
     :check_rest(row, screen_changes, screen_day) =>
       is_analyst and @rows().has(row) and not @rest(row, screen_changes, screen_day).is_empty()
+    :correct_day(case, placed_by, day) =>
+      is_analyst and @placed_by.get(case) == placed_by and day != case.day and day <= @today
   }
 }
 
@@ -209,15 +213,17 @@ pub fn Model.apply(edit self, author: Person, request: Request, note: Str) {
     :load(calculator, cases) => for case in cases {
       if @loaded_by.has(case) { continue }
       @loaded_by[case] = signature.number
+      @placed_by[case] = signature.number
       for at in uses {
         if at.calculator == calculator and @cell(at, case.day).mark is :reviewed(_) {
-          @marks[(at, case.day)] = :loaded(signature)
+          @marks[(at, case.day)] = :given_a_case(signature)
         }
       }
     }
     :withdraw_load(number) => {
       @loaded_by.retain((_, load) => load != number)
       kept = @loaded_by.keys()
+      @placed_by.retain((case, _) => kept.has(case))
       @checks.retain(((_, case), _) => kept.has(case))
     }
     :check(line, pesos) => @checks[(line.at, line.case)] = Check { pesos, by: signature }
@@ -225,6 +231,32 @@ pub fn Model.apply(edit self, author: Person, request: Request, note: Str) {
       row, screen_changes, screen_day,
     ) {
       @checks[(line.at, line.case)] = Check { pesos: 0, by: signature }
+    }
+    :correct_day(case, _, day) => @correct_day(case, Case { ..case, day }, signature)
+  }
+}
+
+pub fn Model.checks_of(self, case: Case) -> List<Check> {
+  uses.filter_map(at => @checks.get((at, case)))
+}
+
+fn Model.correct_day(edit self, was: Case, now: Case, signature: Signature) {
+  @loaded_by[now] = @loaded_by.swap_remove(was) else panic("it was loaded")
+  _ = @placed_by.swap_remove(was)
+  @placed_by[now] = signature.number
+  for at in uses {
+    if at.calculator != was.calculator { continue }
+
+    (left, reached) = (@cell(at, was.day), @cell(at, now.day))
+    if @checks.swap_remove((at, was)) is some(check)
+        and not check.has_lapsed
+        and (left.official, left.installed) == (reached.official, reached.installed) {
+      has_lapsed = (@changed_by.get((at, now.day)) else 0) > check.by.number
+      @checks[(at, now)] = Check { ..check, has_lapsed }
+    }
+
+    if reached.mark is :reviewed(_) and @checks.get((at, now))?.has_lapsed != false {
+      @marks[(at, now.day)] = :given_a_case(signature)
     }
   }
 }
