@@ -209,6 +209,15 @@ pub fn State.marks_on_arrival(
   case: Case,
   day: Day,
 ) -> Timeline<Standing> {
+  claim every other: Day {
+    result.on(other)
+      == if other == day and @reopens_on_arrival(pair, key, case, day) {
+        :reopened(@next_change())
+      } else {
+        @mark_on(pair, other)
+      }
+  }
+
   comparison = @comparison(pair)
   if @check_to_carry(pair, key, case, day) is some(check) and check.stands(comparison, day) {
     return comparison.marks
@@ -217,6 +226,20 @@ pub fn State.marks_on_arrival(
   comparison.reopened_on(timeline.during(day, day), @next_change())
 }
 
+pub spec fn State.reopens_on_arrival(self, pair: Pair, key: CaseKey, case: Case, day: Day) -> Bool {
+  @comparison(pair).on(day).standing is :reviewed(_)
+    and if @check_to_carry(pair, key, case, day) is some(check) {
+      not check.stands(@comparison(pair), day)
+    }
+}
+
 pub fn State.has_empty_batch(self, load: ChangeNumber, day: DayNumber) -> Bool {
+  claim result == every key: CaseKey {
+    key.1 != day
+      or @cases.row(key) is not some(case)
+      or case.load != load
+      or case.corrected is not none
+  }
+
   @cases.count_by(it => it.batch, (load, day)) == 0
 }

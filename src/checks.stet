@@ -157,8 +157,8 @@ fn rest_of(
   (keys, count)
 }
 
-// The row has no check that stands, and neither its load nor its day's values are newer than
-// `seen`.
+// The row has no check that stands, and neither its cases' arrival nor its day's values are newer
+// than `seen`.
 spec fn is_remaining(
   db: State,
   key: CheckKey,
@@ -172,6 +172,11 @@ spec fn is_remaining(
   Pair { rate, calculator } == pair
     and first <= day <= last
     and load <= seen
+    and (every case_key: CaseKey {
+      if db.cases.row(case_key) is some(case) and state.check_key(rate, case_key, case) == key {
+        case.placed_by() <= seen
+      }
+    })
     and comparison.last_change_on(day) <= seen
     and if db.checks.row(key) is some(check) { not check.stands(comparison, day) }
 }

@@ -1,6 +1,6 @@
 // An analyst's remedy for a case that was loaded with the wrong day.
 import calls { Seen }
-import time { Date }
+import time { Date, DayNumber }
 import server/backend { Tx }
 import ../share/days
 import ../share/days { EntryDate }
@@ -8,8 +8,12 @@ import ./access
 import ./history { ChangeNumber }
 import ./journal
 import ./office
+import ./roles { Role }
 import ./state
-import ./state { CalculatorId, Case, CaseKey, Folio, Note, Pair, State }
+import ./state {
+  CalculatorId, Case, CaseKey, Check, CheckKey, Event, Folio, Note, Pair, RateId, State,
+}
+import ./timeline { Day }
 
 // Where a screen shows a case. `placed_by` tells if it has left that day and come back.
 pub data Placement { calculator: CalculatorId, folio: Folio, day: Date, placed_by: ChangeNumber }
@@ -21,12 +25,37 @@ export mutation correct_day(
   day: EntryDate,
   reason: Note,
 ) {
+  spec shown = seen.value
+  spec found = (old db).find_case(shown.calculator, shown.day, shown.folio)
+  claim succeeds
+    == (tx.role == Role.analyst.rank()
+      and found is some((_, case))
+      and (case.folio, case.placed_by()) == (shown.folio, shown.placed_by)
+      and day != shown.day
+      and day <= office.today(tx.now))
+  claim if succeeds {
+    journal.has_recorded(
+      db,
+      old db,
+      :cases(shown.calculator),
+      :day_corrected(shown.folio, shown.day, day),
+      reason,
+    )
+  }
+
+  claim if succeeds and (old db).has_sound_checks() and found is some((key, case)) {
+    has_moved(key, case, day.day_number(), old db, db)
+  }
+
+  claim if succeeds and found is some((key, _)) {
+    spares_other_cases(key, day.day_number(), old db, db)
+      and spares_other_days(key.0, day.day_number(), old db, db)
+  }
+
   access.permit(tx.role, :check_cases)
   (key, case) = case_to_move(db, seen.value, day, office.today(tx.now))
-  Placement { calculator, folio, day: was, .. } = seen.value
-
-  move(edit db, key, case, day.day_number())
-  journal.record(edit db, tx, :day_corrected(folio, was, day), calculator: calculator, note: reason)
+  event: Event = :day_corrected(seen.value.folio, seen.value.day, day)
+  save(edit db, tx, key, case, event, day.day_number(), reason)
 }
 
 // Returns the case if it's still where it was shown, and may go to this day.
@@ -48,20 +77,194 @@ fn out_of_date() -> calls.CallError {
   calls.invalid("That case has been corrected or withdrawn since you saw it.")
 }
 
-fn move(edit db: State, key: CaseKey, case: Case, day: time.DayNumber) {
+fn save(
+  edit db: State,
+  tx: Tx,
+  key: CaseKey,
+  case: Case,
+  event: Event,
+  day: DayNumber,
+  reason: Str,
+) {
+  proved require db.cases.row(key) == case and day != key.1
+  proved require event is :day_corrected(_, _, now) and now.day_number() == day
+  claim if (old db).has_sound_checks() { has_moved(key, case, day, old db, db) }
+  claim spares_other_cases(key, day, old db, db)
+  claim spares_other_days(key.0, day, old db, db)
+
+  // `State.rules` asks these of a correction.
+  claim every pair in db.uses_in(key.0) { state.is_settled(pair, key, case, day, old db, db) }
+  claim if (old db).is_sound() { db.is_sound() }
+  claim if (old db).is_sound() { state.nothing_else_reopens_a_day(old db, db) }
+  claim if (old db).is_sound() and (old db).has_sound_checks() { db.has_sound_checks() }
+
   before = copy db
   db.cases.remove(key)
   db.cases.insert((key.0, day, key.2), Case { ..case, corrected: before.next_change() })
+  move_checks(edit db, before, key, case, day)
+  reopen_new_day(edit db, before, key, case, day)
+  journal.record(edit db, tx, event, calculator: key.0, note: reason)
+
+  prove every other: CaseKey, rate: RateId {
+    if other != key and before.cases.row(other) is some(kept) {
+      db.cases.row(other) == kept
+        and db.checks.row(state.check_key(rate, other, kept))
+          == before.checks.row(state.check_key(rate, other, kept))
+    }
+  }
+
+  prove every other: CaseKey, rate: RateId {
+    if other != key and before.cases.row(other) is some(kept) and kept.corrected is none {
+      db.checks.row(state.batch_key(rate, other, kept))
+        == before.checks.row(state.batch_key(rate, other, kept))
+    }
+  }
+
+  prove every ids: (RateId, CalculatorId), other: Day {
+    if db.marks.row(ids) is some(marks) {
+      marks.on(other) == before.mark_on(Pair.of(ids), other)
+        or (marks.on(other) == :reopened(before.next_change()) and ids.1 == key.0 and other == day)
+    }
+  }
+}
+
+fn move_checks(edit db: State, before: State, key: CaseKey, case: Case, day: DayNumber) {
+  proved require day != key.1
+  claim identical(db, State { ..old db, checks: db.checks })
+  claim every row: CheckKey {
+    is_used = before.installed.row((row.0, key.0)) is not none
+    identical(
+      db.checks.row(row),
+      if is_used {
+        check_after(row, old db, before, key, case, day)
+      } else {
+        (old db).checks.row(row)
+      },
+    )
+  }
 
   // A one-step check that's left with no cases would still hold its day when it lapsed.
-  ends_batch = case.corrected is none and db.has_empty_batch(case.load, key.1)
-  for pair in before.uses_in(key.0) {
+  ends_batch = db.has_empty_batch(case.load, key.1)
+  pairs = before.uses_in(key.0)
+  for done, pair in pairs {
+    invariant identical(db, State { ..old db, checks: db.checks })
+    invariant every row: CheckKey {
+      is_done = pairs[..done].has(Pair { rate: row.0, calculator: key.0 })
+      identical(
+        db.checks.row(row),
+        if is_done {
+          check_after(row, old db, before, key, case, day)
+        } else {
+          (old db).checks.row(row)
+        },
+      )
+    }
+
     db.checks.remove(state.check_key(pair.rate, key, case))
     if ends_batch { db.checks.remove(state.batch_key(pair.rate, key, case)) }
-    if before.check_to_carry(pair, key, case, day) is some(check) {
-      db.checks.put(state.check_key(pair.rate, (key.0, day, key.2), case), check)
+    new_key = state.check_key(pair.rate, (key.0, day, key.2), case)
+    match before.check_to_carry(pair, key, case, day) {
+      some(check) => db.checks.put(new_key, check)
+      none => db.checks.remove(new_key)
+    }
+  }
+}
+
+// What a row of a rate that the calculator uses has afterwards. In `db`, only the case has moved.
+spec fn check_after(
+  row: CheckKey,
+  db: State,
+  before: State,
+  key: CaseKey,
+  case: Case,
+  day: DayNumber,
+) -> Check? {
+  rate = row.0
+  if row == state.check_key(rate, (key.0, day, key.2), case) {
+    before.check_to_carry(Pair { rate, calculator: key.0 }, key, case, day)
+  } else if row == state.check_key(rate, key, case)
+      or (row == state.batch_key(rate, key, case) and db.has_empty_batch(case.load, key.1)) {
+    none
+  } else {
+    db.checks.row(row)
+  }
+}
+
+fn reopen_new_day(edit db: State, before: State, key: CaseKey, case: Case, day: DayNumber) {
+  proved require identical(db.marks, before.marks)
+  claim identical(db, State { ..old db, marks: db.marks })
+  claim every ids: (RateId, CalculatorId) {
+    identical(db.marks.row(ids), before.marks.row(ids))
+      or (ids.1 == key.0 and before.installed.row(ids) is not none)
+  }
+
+  claim every pair: Pair, other: Day {
+    is_reopened = pair.calculator == key.0
+      and before.installed.row(pair.ids()) is not none
+      and other == day
+      and before.reopens_on_arrival(pair, key, case, day)
+    db.mark_on(pair, other)
+      == if is_reopened { :reopened(before.next_change()) } else { before.mark_on(pair, other) }
+  }
+
+  pairs = before.uses_in(key.0)
+  for done, pair in pairs {
+    invariant identical(db, State { ..old db, marks: db.marks })
+    invariant every ids: (RateId, CalculatorId) {
+      identical(db.marks.row(ids), before.marks.row(ids))
+        or (ids.1 == key.0 and before.installed.row(ids) is not none)
+    }
+
+    invariant every at: Pair, other: Day {
+      is_reopened =
+        pairs[..done].has(at) and other == day and before.reopens_on_arrival(at, key, case, day)
+      db.mark_on(at, other)
+        == if is_reopened { :reopened(before.next_change()) } else { before.mark_on(at, other) }
     }
 
     _ = db.set_marks(pair, before.marks_on_arrival(pair, key, case, day))
+  }
+}
+
+// ## What a correction does, in words that don't go through `State.check_to_carry`
+
+// The case is on its new day with the same folio and load. In each rate it has the check that it
+// had, if that stood and the two days have the same values, and otherwise none.
+spec fn has_moved(key: CaseKey, case: Case, day: DayNumber, before: State, after: State) -> Bool {
+  new_key: CaseKey = (key.0, day, key.2)
+  after.cases.row(key) is none
+    and after.cases.row(new_key) is some(moved)
+    and (moved.folio, moved.load) == (case.folio, case.load)
+    and every rate: RateId {
+      comparison = before.comparison(Pair { rate, calculator: key.0 })
+      is_carried = before.is_checked(rate, key, case, comparison)
+        and comparison.on(day).has_values_of(comparison.on(key.1))
+      after.check_of(rate, new_key, moved)
+        == if is_carried { before.check_of(rate, key, case) } else { none }
+    }
+}
+
+// Every other case is as it was, with the same checks, and no other has appeared.
+spec fn spares_other_cases(key: CaseKey, day: DayNumber, before: State, after: State) -> Bool {
+  every other: CaseKey {
+    if other != key and before.cases.row(other) is some(case) {
+      after.cases.row(other) == case and every rate: RateId {
+        after.check_of(rate, other, case) == before.check_of(rate, other, case)
+      }
+    } else {
+      after.cases.row(other) is none or other == (key.0, day, key.2)
+    }
+  }
+}
+
+// No day's values change. Nor does any day's standing, unless it's the new day and is reopened.
+spec fn spares_other_days(calculator: CalculatorId, day: Day, before: State, after: State) -> Bool {
+  every pair: Pair, other: Day {
+    (was, now) = (before.comparison(pair).on(other), after.comparison(pair).on(other))
+    now.has_values_of(was)
+      and (now.standing == was.standing
+        or ((pair.calculator, other) == (calculator, day)
+          and was.standing is :reviewed(_)
+          and now.standing is :reopened(_)))
   }
 }

@@ -10,6 +10,7 @@ import ./history { Entry, Revision, Source }
 import ./journal
 import ./office
 import ./roles { Role }
+import ./state
 import ./state { Note, Pair, State }
 import ./timeline { Day }
 
@@ -124,6 +125,16 @@ spec fn has_saved(db: State, before: State, pair: Pair, revision: Revision, reas
 }
 
 fn save(edit db: State, tx: Tx, pair: Pair, revision: Revision, reason: Note?) {
+  // `State.rules` asks these of each edit, and they're quicker to prove just once.
+  spec was_sound = succeeds and (old db).is_sound()
+  claim if was_sound { db.is_sound() }
+  claim if was_sound { state.corrections_reopen_reviewed_days(old db, db) }
+  claim if was_sound {
+    state.only_a_review_closes_a_day(old db, db, false, office.today(tx.now).day_number())
+  }
+
+  claim if was_sound and (old db).has_sound_checks() { state.changes_lapse_checks(old db, db) }
+
   (before, today) = (access.comparison(db, pair), office.today(tx.now))
   if before.installed.clash_with(revision) is some(day) {
     fail calls.invalid(

@@ -58,9 +58,12 @@ pub State is saved_state.Stored {
       tx.keeps_rule("only a developer changes what's installed", is_developer or same_installed)
     proved require kept_installed
 
-    // A corrected case is saved under a new key. The rule about entries says that it's the same
-    // one.
-    corrects_day = event is some(:day_corrected(_, _, _))
+    // A correction moves a case and its checks to new keys. The rule about entries says just how.
+    corrects_day = not journal.all_new_values(
+      before.journal,
+      it => it.event,
+      told => told is not :day_corrected(_, _, _),
+    )
     kept_days =
       tx.keeps_rule("only an analyst corrects a case's day", is_analyst or not corrects_day)
     proved require kept_days
@@ -349,11 +352,12 @@ fn moves_only_its_checks(
 ) -> Bool {
   after.checks.all_changes(before.checks, (changed, _, now) => {
     rate = changed.0
-    if now is not none {
-      changed == check_key(rate, (key.0, day, key.2), case) and after.installed.has((rate, key.0))
+    if changed == check_key(rate, (key.0, day, key.2), case) {
+      after.installed.has((rate, key.0))
+    } else if changed == batch_key(rate, key, case) {
+      now is none and after.has_empty_batch(case.load, key.1)
     } else {
-      changed == check_key(rate, key, case)
-        or (changed == batch_key(rate, key, case) and after.has_empty_batch(case.load, key.1))
+      now is none and changed == check_key(rate, key, case)
     }
   })
 }
@@ -367,12 +371,33 @@ fn settles_each_rate(
   before: State,
   after: State,
 ) -> Bool {
+  claim result
+    == every pair in after.uses_in(key.0) { is_settled(pair, key, case, day, before, after) }
+
   after.uses_in(key.0).all(pair => {
     not after.checks.has(check_key(pair.rate, key, case))
       and after.checks.get(check_key(pair.rate, (key.0, day, key.2), case))
         == before.check_to_carry(pair, key, case, day)
       and after.comparison(pair).marks.agrees_with(before.marks_on_arrival(pair, key, case, day))
   })
+}
+
+pub spec fn is_settled(
+  pair: Pair,
+  key: CaseKey,
+  case: Case,
+  day: DayNumber,
+  before: State,
+  after: State,
+) -> Bool {
+  after.checks.row(check_key(pair.rate, key, case)) is none
+    and after.checks.row(check_key(pair.rate, (key.0, day, key.2), case))
+      == before.check_to_carry(pair, key, case, day)
+    and every other: Day {
+      is_reopened = other == day and before.reopens_on_arrival(pair, key, case, day)
+      after.mark_on(pair, other)
+        == if is_reopened { :reopened(before.next_change()) } else { before.mark_on(pair, other) }
+    }
 }
 
 // Only a calculator can stop having a value, and a report would panic on such an official entry.
