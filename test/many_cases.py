@@ -1,6 +1,7 @@
 #!/usr/bin/env python3
-"""Loads ten of the largest files of cases into the built server, checks them in one step, and reads
-them back before and after a restart. It prints how long each kind of request took at most."""
+"""Loads ten of the largest files of cases into the built server, checks them in one step, corrects
+two of their days, and reads them back before and after a restart. It prints how long each kind of
+request took at most."""
 import collections, csv, io, tempfile, time
 from built_server import invited, is_up, signed_in, start, wait_for
 
@@ -74,6 +75,28 @@ def check_all(analyst, pair):
     timed(analyst, "reviews/mark", **review)
 
 
+def correct_day(analyst, folio, day):
+    """Returns what the form said would happen."""
+    found = analyst.call("cases/search", folio=folio)[0]
+    seen = {"calculator": found["calculator"]["id"], **{k: found[k] for k in ["folio", "day", "placed_by"]}}
+    analyst.refusal("corrections/correct_day", seen=seen, day=day, reason=" ")
+    effect = timed(analyst, "previews/correction", shown=seen, day=day)
+    timed(analyst, "corrections/correct_day", seen=seen, day=day, reason="R" * 1_000)
+    return effect
+
+
+def correct_days(analyst, pair):
+    """One case takes its check to another reviewed day. One loses its check, and then reopens a day."""
+    assert correct_day(analyst, "03-00001", "2025-02-04") == {"removed": 0, "lapsed": 0, "reopened": 0}
+    assert correct_day(analyst, "03-00002", "1970-01-01") == {"removed": 1, "lapsed": 0, "reopened": 0}
+    assert correct_day(analyst, "03-00002", "2025-02-04") == {"removed": 0, "lapsed": 0, "reopened": 1}
+    assert timed(analyst, "cases/count_to_check") == 1
+
+    seen = analyst.call("reviews/stretch", pair=pair, day="2025-02-04")["stretch"]
+    drawn = page_of(analyst, pair, 1)["drawn"]
+    assert timed(analyst, "checks/check_rest", pair=pair, seen=seen, drawn=drawn) == 1
+
+
 with tempfile.TemporaryDirectory() as folder:
     server = start(folder)
     try:
@@ -88,6 +111,7 @@ with tempfile.TemporaryDirectory() as folder:
         assert [case["folio"] for case in last["rows"]] == ["09-09999", "A3", "A4"]
         assert outcomes(developer) == {"unchecked": CASES}
         check_all(analyst, pair)
+        correct_days(analyst, pair)
 
         server.kill()
         server.wait()
@@ -105,7 +129,7 @@ with tempfile.TemporaryDirectory() as folder:
         assert outcomes(analyst) == {"no change": 1, "lapsed": CASES - LINES - 1}
 
         print(", ".join(f"{name} {seconds:.3f} s" for name, seconds in slowest.items()))
-        for name in ["cases/count_to_check", "cases/in_stretch", "reviews/stretch"]:
+        for name in ["cases/count_to_check", "cases/in_stretch", "reviews/stretch", "corrections/correct_day"]:
             assert slowest[name] < 2, f"{name} isn't prompt"
     finally:
         server.kill()
