@@ -2,7 +2,7 @@
 
 A register for a tax office's software team. Analysts enter official rates and limits, with the days that they took effect. Developers record the day that each calculator really began using a value. The app draws the two histories together, lists every stretch when a calculator was wrong, and keeps it open until an analyst has reviewed the work. A backdated correction reopens the reviewed days that it changes, and its form says how many before it's saved. If a developer's edit changes wrong days that nobody has reviewed, they're held on the list until an analyst does. Every change goes in a journal, including who was given which role, and the stretches can be downloaded as a spreadsheet.
 
-The affected work is in the register too. A developer loads the cases that a calculator handled from a CSV file, on that calculator's page. An analyst checks each affected case as No change, Refund or Charge, on its stretch's page, and its day can't be reviewed until then. Under Cases, anyone can look up a folio, or download the affected cases as a second spreadsheet.
+The affected work is in the register too. A developer loads the cases that a calculator handled from a CSV file, on that calculator's page. An analyst checks each affected case as No change, Refund or Charge, on its stretch's page, and its day can't be reviewed until then. Under Cases, anyone can look up a folio, or download the affected cases as a second spreadsheet. An analyst can correct a case's day there too.
 
 NOTES.md has who may do what, and the rules.
 
@@ -17,16 +17,16 @@ Sign in at http://127.0.0.1:8081, and invite an analyst and a developer from Peo
 
 ## What's proved
 **Of every mutation,** including any that's added later, for every day of every rate in every calculator (src/rules.stet):
-- A correction reopens each reviewed day whose official or installed value it changes. A day that keeps its values keeps its standing, unless that change reviews it, takes its review back or is a load. A load reopens just the reviewed days that it adds a case to.
+- A correction reopens each reviewed day whose official or installed value it changes. A day that keeps its values keeps its standing, unless that change reviews it, takes its review back or puts a case on it. A load reopens just the reviewed days that it adds a case to. Correcting a case's day reopens just the new day, where it's reviewed and the case arrives unchecked.
 - Nobody but an analyst takes a past day that's waiting for review off the list. The one exception is a day that isn't held or reopened, and whose installed value was already set or changed earlier on the day of the edit.
 - An edit of an official value or an installation holds just the days that NOTES.md says (src/holds.stet). A day stays held, under that same edit, until it's reviewed.
 - Only an analyst's review closes a day, so putting an old value back doesn't. The day has to be over and waiting for one.
 - Every case on a reviewed day has a check for that rate, made since that day's values last changed. A check is only made on a day that's over and waiting for review.
-- A check lapses exactly when its day's official or installed value changes, and stays lapsed if that's put back. Its day is then waiting for review.
-- A case is never edited or dated in the future, and it and its checks only go when their load is withdrawn. Adding or removing cases changes no day's values.
-- Only an analyst changes rates, official values, reviews or checks, or removes a case, only a developer changes calculators or installations, or adds a case, and only an admin sets someone else's name or adds a journal entry about an account.
-- Each change to the register adds one journal entry, with its author and time. An entry about a rate, a calculator, a value, a review or a single check names the only row that changed, apart from the days that it holds, and redoing it on the old row gives the new one. A load's says how many cases it added. A one-step check's has the days that it covers, and it saves only No change. No entry is ever edited or removed.
-- The number that a reviewed or reopened day bears leads to the journal's review of that day, or to the taking back, the edit or the load that reopened it. A held day's leads to an edit of one of its two histories (src/soundness.stet).
+- A check that stays on its day lapses exactly when that day's official or installed value changes, and stays lapsed if that's put back. Its day is then waiting for review.
+- A case is never dated in the future, is only edited by a correction of its day, and only goes when its load is withdrawn. A check only goes then, or when its case is corrected. Adding, correcting or removing cases changes no day's values.
+- Only an analyst changes rates, official values, reviews or checks, or corrects or removes a case, only a developer changes calculators or installations, or adds a case, and only an admin sets someone else's name or adds a journal entry about an account.
+- Each change to the register adds one journal entry, with its author and time. An entry about a rate, a calculator, a value, a review or a single check names the only row that changed, apart from the days that it holds, and redoing it on the old row gives the new one. A load's says how many cases it added. A corrected day's has the one case that moved, and both its days. A one-step check's has the days that it covers, and it saves only No change. No entry is ever edited or removed.
+- The number that a reviewed or reopened day bears leads to the journal's review of that day, or to the taking back, the edit, the load or the case's correction that reopened it. A held day's leads to an edit of one of its two histories (src/soundness.stet).
 - No installation is dated in the future, no official entry is saved without a value, a rate that has values keeps its unit, and no rate or calculator is removed.
 
 **Of the requests that edit values or review days** (src/official.stet, installed.stet and reviews.stet):
@@ -37,9 +37,16 @@ Sign in at http://127.0.0.1:8081, and invite an analyst and a developer from Peo
 
 **Of the requests that check cases** (src/checks.stet):
 - An accepted check is saved with the outcome that was sent, and its day has the values that were on the analyst's screen.
-- A one-step check is only accepted if the stretch has the values that were on their screen, and leaves alone every case that was loaded after the change that their page says it showed.
+- A one-step check is only accepted if the stretch has the values that were on their screen, and leaves alone every case that was loaded or corrected after the change that their page says it showed.
 
 That a fair check or load is accepted, and that one step misses no case, are only tested.
+
+**Of the request that corrects a case's day** (src/corrections.stet):
+- It's accepted exactly when an analyst sends another day that has come, and the case hasn't been corrected or withdrawn since their screen showed it. The journal then has the folio, both days and the reason.
+- The case keeps its folio and its load. In each rate it keeps its check if that hadn't lapsed and both days have the same values, and otherwise has none.
+- Every other case keeps its day and its checks. No day's values change, and no day's standing does, apart from the new day's reopening.
+
+That a search sends the right case to the form, and that later files go by the new day, are only tested. So is that a check which has left a day no longer holds it.
 
 **Of what people read** (src/reports.stet, reviews.stet and download.stet):
 - Each day from 1970 to today that's wrong or held, or was ever reviewed, is in exactly one stretch of its report, and on exactly one line of the spreadsheet. That has the day's values and standing, and says that it's wrong exactly when both values exist and differ. No other day is listed, and a report's stretch goes on until something changes.
@@ -61,10 +68,10 @@ Two rules are checked on every change and aren't proved: every role that an admi
 - That an invitation is refused if its name is taken, and that withdrawing one, disabling and enabling are in the journal.
 - What happens in a race, after a lost reply and after a restart.
 - That visitors see nothing, and that only admins see email addresses. No table is private, since everyone who is invited may read the whole register.
-- Everything on the screens: the forms, figures, lists and drawings, that long values fit, that a drawing's numbers are whole and by their own lines, and that it frames the right stretch.
-- Size. test/large_register.py gives the built server 120 uses of a rate, with 20 values each, and then reviews and corrects them. The overview sends all of the histories to the page, so it would need paging at many times that. test/many_cases.py loads 100,003 cases, reads them, and checks them in one step. Cases are kept in memory, like the rest of the register.
+- Everything on the screens: the forms, figures, lists and drawings, that long values fit, that a drawing's dates are whole, that its numbers are whole and by their own lines, and that it frames the right stretch.
+- Size. test/large_register.py gives the built server 120 uses of a rate, with 20 values each, and then reviews and corrects them. The overview sends all of the histories to the page, so it would need paging at many times that. test/many_cases.py loads 100,003 cases, reads them, checks them in one step, and corrects two of their days. Cases are kept in memory, like the rest of the register.
 
-src/agreement.tests sends the server random edits, reviews, take-backs, loads, checks and withdrawals, from each of four people and across restarts and midnights. After each, the reports, the cases and both spreadsheets have to match src/model.tests, which keeps the register a day at a time and shares no logic with the server.
+src/agreement.tests sends the server random edits, reviews, take-backs, loads, checks, corrected days and withdrawals, from each of four people and across restarts and midnights. After each, the reports, the cases and both spreadsheets have to match src/model.tests, which keeps the register a day at a time and shares no logic with the server.
 
 ## The code
 Start with src/timeline.stet, history.stet and comparison.stet, which are plain functions. src/state.stet and casework.stet have what's saved, rules.stet how it may change, and access.stet who may do what. Most other files in src/ export what the screens in site/src/ call, and share/ has what both sides use. The .tests files are the tests, and src/sample.tests makes up an office for them.
@@ -74,7 +81,7 @@ The page uses Stet's look, data tables, dialogs, menus, toasts, tooltips, icons,
 ## Putting it online
 Stet's pages are experimental, and `stet doc KNOWN.pages` lists their known bugs.
 
-For a hosting service, run `stet release --verify --target x86_64-linux-gnu` and then `stet deploy docker`, which adds a Dockerfile and out/backup. Ship everything in out/, and give it these settings. `stet doc DEPLOY BACKUPS` has the rest. Back up before you upgrade, since an earlier release won't start on data that has something which it doesn't know, such as a case, a held day or a journal entry about an account.
+For a hosting service, run `stet release --verify --target x86_64-linux-gnu` and then `stet deploy docker`, which adds a Dockerfile and out/backup. Ship everything in out/, and give it these settings. `stet doc DEPLOY BACKUPS` has the rest. Back up before you upgrade, since an earlier release won't start on data that has something which it doesn't know, such as a case, a correction of its day, a held day or a journal entry about an account.
 - HOST=0.0.0.0 serves other machines, and PORT is 8080 by default. HOSTS lists the names that people call it by, separated by commas, such as notes.example.com or a router's nas.lan or nas.fritz.box. The server refuses any other, apart from an address or a local name such as localhost.
 - STET_BEHIND_PROXY=https says that a proxy in front of it handles TLS. With no proxy, as on a local network, set it to `none`. Passwords and cookies then travel unencrypted.
 - DATA is the folder that it saves in, which has to be on a disk that lasts. After the first start, set DATA_THERE=1, so that it won't start empty if that disk is missing. Back it up with `out/backup --from FOLDER --to NEW_FOLDER`, and never with cp.
