@@ -82,7 +82,8 @@ fn set_up_team(name: Str) -> Customer {
   _ = team.load(pair.calculator, ["A1,2027-01-20", "A2,2027-01-21", "A3,2027-02-01"])
   team.check(pair, "A1", :refund(5))
   _ = team.check_rest(pair, "2027-01-20")
-  _ = team.load(pair.calculator, ["A4,2027-01-22", "A5,2027-01-07"])
+  _ = team.load(pair.calculator, ["A4,2027-01-22", "A5,2027-01-07", "B-{name},2027-01-23"])
+  team.correct_day("B-{name}", "2027-01-24")
 
   Customer {
     people: [copy analyst, copy developer, copy viewer],
