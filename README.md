@@ -16,45 +16,72 @@ Sign in at http://127.0.0.1:8081, and invite an analyst and a developer from Peo
 `stet prove` checks the claims, and `stet test --scripts` runs the tests. They need Node 22.15 or later, Chromium and Python 3.
 
 ## What's proved
-**Of every mutation,** including any that's added later, for every day of every rate in every calculator (src/rules.stet):
-- A correction reopens each reviewed day whose official or installed value it changes. A day that keeps its values keeps its standing, unless that change reviews it, takes its review back or puts a case on it. A load reopens just the reviewed days that it adds a case to. Correcting a case's day reopens just the new day, where it's reviewed and the case arrives unchecked.
-- Nobody but an analyst takes a past day that's waiting for review off the list. The one exception is a day that isn't held or reopened, and whose installed value was already set or changed earlier on the day of the edit.
-- An edit of an official value or an installation holds just the days that NOTES.md says (src/holds.stet). A day stays held, under that same edit, until it's reviewed.
-- Only an analyst's review closes a day, so putting an old value back doesn't. The day has to be over and waiting for one.
-- Every case on a reviewed day has a check for that rate, made since that day's values last changed. A check is only made on a day that's over and waiting for review.
-- A check that stays on its day lapses exactly when that day's official or installed value changes, and stays lapsed if that's put back. Its day is then waiting for review.
-- A case is never dated in the future, is only edited by a correction of its day, and only goes when its load is withdrawn. A check only goes then, or when its case is corrected. Adding, correcting or removing cases changes no day's values.
-- Only an analyst changes rates, official values, reviews or checks, or corrects or removes a case, only a developer changes calculators or installations, or adds a case, and only an admin sets someone else's name or adds a journal entry about an account.
-- Each change to the register adds one journal entry, with its author and time. An entry about a rate, a calculator, a value, a review or a single check names the only row that changed, apart from the days that it holds, and redoing it on the old row gives the new one. A load's says how many cases it added. A corrected day's has the one case that moved, and both its days. A one-step check's has the days that it covers, and it saves only No change. No entry is ever edited or removed.
-- The number that a reviewed or reopened day bears leads to the journal's review of that day, or to the taking back, the edit, the load or the case's correction that reopened it. A held day's leads to an edit of one of its two histories (src/soundness.stet).
-- No installation is dated in the future, no official entry is saved without a value, a rate that has values keeps its unit, and no rate or calculator is removed.
+A day's *values* are its official and its installed one. Its *status* is unreviewed, held, reviewed or reopened. A *report* is the list of stretches for one rate in one calculator.
 
-**Of the requests that edit values or review days** (src/official.stet, installed.stet and reviews.stet):
-- Each is accepted exactly when NOTES.md allows it, so a fair one isn't refused, and one from a screen that's out of date is.
-- A new value is only accepted in the unit that was on its author's screen, and one that holds days only with a reason.
-- What's saved is the entry and the note that were sent. An entry's value holds from its day until the next entry, and a withdrawn one's days go back to the value before it (src/history.stet).
+**Of every change,** including any kind that's added later, for every day of every rate in every calculator (src/rules.stet, holds.stet and soundness.stet).
+
+Days:
+- A reviewed day reopens when either of its values changes, when a load adds a case to it, or when a case is corrected to it and arrives unchecked. Nothing else reopens it, apart from taking its review back.
+- Only an analyst's review closes a day, so putting an old value back doesn't. The day has to be over and waiting for review.
+- Nobody but an analyst takes a past day that's waiting for review off the list. The one exception is a day that isn't held or reopened, and whose installed value was already set or changed earlier on the day of the edit.
+- An edit of an official value or an installation holds just the days that NOTES.md says. A day stays held until it's reviewed, and goes on naming that edit.
+
+Cases:
+- Every case on a reviewed day has a check for that rate, made since that day's values last changed.
+- A check is only made on a day that's over and waiting for review.
+- While a case stays on its day, its check lapses exactly when one of that day's values changes, and stays lapsed if that's put back. The day is then waiting for review.
+- A case is never dated in the future. Only its day can be changed, and it only goes when its load is withdrawn.
+- A check can be replaced, but is only removed when its load is withdrawn or its case's day is corrected.
+- Adding, correcting or removing cases changes no day's values.
+
+Who may do what:
+- Only an analyst changes rates, official values, reviews or checks, or corrects or removes a case.
+- Only a developer changes calculators or installations, or adds a case.
+- Only an admin sets someone else's name, or adds a journal entry about an account.
+
+The journal:
+- Each change to the register adds one entry, with its author and time. No entry is ever edited or removed.
+- An entry about a rate, a calculator, a value, a review or a single check says exactly what changed, apart from the days that it holds or reopens.
+- A load's entry says how many cases it added. A corrected day's has the case and both its days. A one-step check saves only No change, and only on the days that its entry gives.
+- A reviewed, reopened or held day always leads to the entry that made it so.
+
+Values:
+- No installation is dated in the future, and no official entry is saved without a value.
+- A rate that has values keeps its unit, and no rate or calculator is removed.
+
+**Of editing values and reviewing days** (src/official.stet, installed.stet, history.stet and reviews.stet):
+- Each request is accepted exactly when NOTES.md allows it. It's refused if the entry, the stretch or the unit that it's about has changed since the screen showed it. An edit that holds days needs a reason.
+- What's saved is the entry and the note that were sent. An entry's value holds from its day until the next entry, and a withdrawn one's days go back to the value before it.
 - The days that an analyst marks are then reviewed, with the values that were on their screen.
 
-**Of the requests that check cases** (src/checks.stet):
-- An accepted check is saved with the outcome that was sent, and its day has the values that were on the analyst's screen.
-- A one-step check is only accepted if the stretch has the values that were on their screen, and leaves alone every case that was loaded or corrected after the change that their page says it showed.
+**Of checking cases** (src/checks.stet):
+- A check is saved with the outcome that was sent.
+- A check, or a one-step check, is only accepted if its days have the values that were on the analyst's screen.
+- A one-step check leaves alone every case that was loaded since the screen was drawn.
 
-That a fair check or load is accepted, and that one step misses no case, are only tested.
+It's only tested that a fair check or load is accepted, that nobody replaces a check which they haven't seen, and that one step misses no case.
 
-**Of the request that corrects a case's day** (src/corrections.stet):
-- It's accepted exactly when an analyst sends another day that has come, and the case hasn't been corrected or withdrawn since their screen showed it. The journal then has the folio, both days and the reason.
+**Of correcting a case's day** (src/corrections.stet):
+- It's refused unless an analyst sends another day that has come, and the case is still on the day that their screen showed. The journal then has the folio, both days and the reason.
 - The case keeps its folio and its load. In each rate it keeps its check if that hadn't lapsed and both days have the same values, and otherwise has none.
-- Every other case keeps its day and its checks. No day's values change, and no day's standing does, apart from the new day's reopening.
+- Every other case keeps its day and its checks. No day's status changes, apart from the new day's reopening.
 
-That a search sends the right case to the form, and that later files go by the new day, are only tested. So is that a check which has left a day no longer holds it.
+A check that's kept may still stop counting. It lapses if the new day's values are newer than it, and that day isn't held for it. And it's shown only while that day is listed. So a refund can drop out of the totals, the search and the spreadsheet (REVIEWS.md).
 
-**Of what people read** (src/reports.stet, reviews.stet and download.stet):
-- Each day from 1970 to today that's wrong or held, or was ever reviewed, is in exactly one stretch of its report, and on exactly one line of the spreadsheet. That has the day's values and standing, and says that it's wrong exactly when both values exist and differ. No other day is listed, and a report's stretch goes on until something changes.
+These are only tested:
+- That the case is found by its folio, and so that a fair correction is accepted.
+- That an old screen is refused if the case has left its day and come back.
+- That a one-step check leaves out a case that was corrected since its screen was drawn.
+- That later files go by the new day, and that a check which has left a day no longer holds it.
+
+**Of what people read about days** (src/reports.stet, reviews.stet and download.stet):
+- Each day from 1970 to today that's wrong or held, or was ever reviewed, is in exactly one stretch of its report, and on exactly one line of the stretches' spreadsheet. No other day is listed.
+- That stretch or line has the day's values and status, and says that it's wrong exactly when both values exist and differ. A report's stretch goes on until something changes.
 - The list of reports leaves out no calculator that has such a day, unless a filter does.
 - A report counts just the days, up to today, that have an installed value and no official one. That the overview lists each such report is only tested.
-- A stretch's story, and its line's status, have the author and the note of the entry that gave it its standing.
+- A stretch's page and its line have the author and the note of the entry that gave it its status.
 
-**Where the proofs stop.** They begin at a request's arguments and end at a query's result, or at the spreadsheet's cells. They take Stet's store and its sign-in at their word, including the caller's role, and say nothing of a call that panics. Rows that another release saved aren't covered by the proofs about changes, so a new release audits them, and doesn't start if a day or a check bears a number that the journal doesn't account for, or if a case on a reviewed day is unchecked.
+**Where the proofs stop.** They're about the server, from what a request says to what a query returns or a spreadsheet's cells hold. So “on the screen” means what the page says that it showed. They take Stet's store and its sign-in at their word, including the caller's role, and say nothing of a call that panics. Data that another release saved isn't covered, so a new release audits it. It doesn't start if the journal doesn't account for a day's status or a check, or if a case on a reviewed day is unchecked.
 
 Two rules are checked on every change and aren't proved: every role that an admin gives is in the journal, and the name of an author in the journal is never changed or erased.
 
@@ -63,7 +90,7 @@ Two rules are checked on every change and aren't proved: every role that an admi
 - Printing an amount, and putting the spreadsheet's cells in the file under the right headings.
 - Reading a file of cases: which lines are refused or skipped, and that one bad line saves nothing. That the store saves a load whole or not at all is taken at its word.
 - All that's shown of cases: a stretch's list, its counts and totals, the overview's count, the search and their spreadsheet.
-- The counts in a preview or a refusal, the journal's wording, and its pages.
+- The counts in a preview or a refusal. The journal's wording and its pages, the days in a load's entry, and the count in a one-step check's.
 - That a rate's or a calculator's details are saved as they were typed, and that no two share a name.
 - That an invitation is refused if its name is taken, and that withdrawing one, disabling and enabling are in the journal.
 - What happens in a race, after a lost reply and after a restart.
