@@ -1,7 +1,7 @@
 // Correcting a case's day, as an analyst does it on the screen.
 import test_tabs { BrowserTab, css }
 import server/scenarios
-import server/scenarios { becomes_true }
+import server/scenarios { becomes_true, kill, start }
 import ./account { signed_in }
 import ./main { play }
 import ./people { invited }
@@ -78,6 +78,95 @@ test "the form says if a check would lapse, or a day would reopen" {
       == "No check would be removed. 1 check would lapse, being older than the new day's values. 1 reviewed day would reopen."
   })
 }
+
+// ## A check stays in sight
+
+test "a refund that arrives lapsed holds its day, even once that day is right" {
+  play(() => {
+    team = Team()
+    iva = team.add_cases().iva
+    team.check(iva, "A3", :refund(120.50))
+    team.move(iva, "2027-02-21", "2027-02-25")
+    tab = team.ana.open_tab("/cases?folio=A3")
+    expect propose(tab, "2027-02-23")
+      == "No check would be removed. 1 check would lapse, being older than the new day's values. 1 day would be held for review."
+    tab.click("Save")
+    team.move(iva, "2027-02-25", "2027-02-21")
+    for _ in 0..2 {
+      expect team.stretches(iva)
+        == ["1 – 20 Feb 2027: 15% for 16%, unreviewed", "23 Feb 2027: 16% for 16%, held"]
+      tab.visit("/cases?folio=A3")
+      expect tab.texts(css(".found-case .badge, .found-case del")) == ["Lapsed", "Refund $120.50"]
+
+      tab.click("IVA")
+      expect tab.texts(css(".standing .badge")) == ["To review", "No longer wrong"]
+      expect tab.texts(css(".deed, blockquote")) == [
+        "ana corrected the day of folio A3 from 12 Feb 2027 to 23 Feb 2027.",
+        "The file says so.",
+      ]
+      expect tab.is_visible(
+        "A case was corrected to this day and its check lapsed, so the day is held until an analyst reviews it."
+      )
+      expect tab.texts(css(".cases tbody tr"))[0]
+        .starts_with("A3 23 Feb 2027 Lapsed Refund $120.50")
+      expect sheet(team, "cases").has("A3,Counter,2027-02-23,IVA,16,16,lapsed,,ana,2027-03-01")
+      expect sheet(team, "stretches").has(
+        "IVA,Counter,2027-02-23,2027-02-23,1,16,16,percent,no,to review,ana,2027-03-01,The file says so."
+      )
+
+      tab.visit("/")
+      figures = tab.texts(css(".stats dd:nth-child(2)"))
+      expect figures[1] == "27" and figures[3] == "3"
+      kill()
+      start([])
+    }
+
+    expect team.review(iva, "2027-02-23", "2027-02-23") fails e and e.message.contains("1 case is")
+    team.check(iva, "A3", :no_change)
+    team.review(iva, "2027-02-23", "2027-02-23")
+  })
+}
+
+fn sheet(team: Team, name: Str) -> List<Text> {
+  team.dev.get("/{name}.csv").body.replace("\"", "").lines().map(line => Text(line.trim()))
+}
+
+test "an analyst's own edits don't hide a refund that arrived lapsed" {
+  play(() => {
+    team = Team()
+    iva = team.add_cases().iva
+    team.check(iva, "A3", :refund(120.50))
+    team.postpone(iva.rate, "2027-02-01", "2027-01-25")
+    team.correct_day("A3", "2027-01-27")
+    team.postpone(iva.rate, "2027-01-25", "2027-02-01")
+    expect team.stretches(iva)
+      == ["27 Jan 2027: 15% for 15%, held", "1 – 20 Feb 2027: 15% for 16%, unreviewed"]
+    expect team.cases_at(iva, "2027-01-27") == ["A3 lapsed refund 120.50"]
+  })
+}
+
+test "a refund doesn't go to a day that isn't listed, and the form counts it as removed" {
+  play(() => {
+    team = Team()
+    iva = team.add_cases().iva
+    _ = team.check_rest(iva, "2027-02-01")
+    team.review(iva, "2027-02-01", "2027-02-20")
+    team.postpone(iva.rate, "2027-02-01", "2027-02-05")
+    team.check(iva, "A2", :refund(30))
+    tab = team.ana.open_tab("/cases?folio=A2")
+    expect propose(tab, "2027-02-03") == "No check would be removed."
+    tab.click("Cancel")
+
+    expect propose(tab, "2027-01-30") == "1 check would be removed."
+    tab.click("Save")
+    expect team.stretches(iva)
+      == ["1 – 4 Feb 2027: 15% for 15%, reopened", "5 – 20 Feb 2027: 15% for 16%, reviewed"]
+    team.correct_day("A2", "2027-02-01")
+    expect team.cases_at(iva, "2027-02-01") == ["A2 unchecked"]
+  })
+}
+
+// ## Refusals
 
 test "the form refuses a day that hasn't come, the same day, or no reason" {
   play(() => {

@@ -3,8 +3,8 @@ import server/scenarios
 import ./account { signed_in }     // so that stet eval has it
 import ./sample { sample_office }  // so that stet eval has it
 
-// Starts the server and runs a scene.
-pub fn play(scene: fn()) {
+// Starts the server and runs a scene. `files` are on its disk beforehand.
+pub fn play(scene: fn(), files: [(Str, [u8])] = []) {
   settings: [Str] = [
     "ADMIN_EMAIL=admin@example.com",
     "ADMIN_PASSWORD=a-password",
@@ -13,5 +13,5 @@ pub fn play(scene: fn()) {
     "SITE_URL=https://app.example",
   ]
 
-  scenarios.run(main, settings: settings, scene)
+  scenarios.run(main, settings: settings, files: files, scene)
 }
