@@ -303,6 +303,10 @@ fn Office.expect_to_show_cases(edit self, register: Model) {
   expect latest.number == register.changes
   @times[latest.number] = latest.at
 
+  // Whatever the rules for holding days are, each check that anyone has made is on some list.
+  expect lines.count(line => line.check is not none)
+    == register.placed_by.keys().sum(case => register.checks_of(case).size)
+
   expect reader.send(Server.cases.count_to_check()) == lines.count(line => not line.is_checked())
   for row in register.rows() {
     page = reader.send(Server.cases.in_stretch(@pair(row.at), date_of(row.last), Query {

@@ -247,6 +247,10 @@ pub State is saved_state.Stored {
         lapses_keep_days_waiting(before, after)
       }
 
+      proved require if before.is_sound() and before.has_sound_checks() {
+        checks_stay_in_sight(before, after)
+      }
+
       proved require cases_leave_values_alone(before, after)
     }
   }
@@ -543,6 +547,19 @@ pub spec fn lapses_keep_days_waiting(before: State, after: State) -> Bool {
     (was, now) = (before.comparison(pair), after.comparison(pair))
     if before.has_standing_check(pair, day) and not now.on(day).has_values_of(was.on(day)) {
       now.is_open_on(day)
+    }
+  }
+}
+
+// People only see a check while its day is listed. So no change puts one on any other day, or takes
+// the day of one off the list, even if it has lapsed. An earlier release may have hidden some.
+pub spec fn checks_stay_in_sight(before: State, after: State) -> Bool {
+  every key: CheckKey {
+    (pair, day) = (Pair { rate: key.0, calculator: key.1 }, key.2)
+    was_hidden =
+      before.checks.row(key) is not none and not before.comparison(pair).is_listed_on(day)
+    if after.checks.row(key) is not none and not was_hidden {
+      after.comparison(pair).is_listed_on(day)
     }
   }
 }
