@@ -1,7 +1,7 @@
 # Notes
 
 ## Open questions about the spec
-- Should a check still count when its case is corrected to a day that has the same values, but only got them after the check was made? It goes with the case, as the ticket says. But a reviewed day's checks have to be newer than its values, so for now it arrives lapsed, and the form says so beforehand.
+None.
 
 ## Rules that must always hold
 Who may do what:
@@ -26,6 +26,7 @@ Who may do what:
 - Only an analyst's review closes a held day.
 - An analyst only signs for what they saw: days that are over, with the values that were on their screen.
 - Every case on a reviewed day has an analyst's check for that rate, made since that day's values last changed.
+- A check stays in sight, standing or lapsed, until an analyst replaces or removes it.
 - Developers can't check a case or remove one.
 - A load is saved whole or not at all, and never changes which days are wrong.
 - Only an analyst corrects a case's day, and each correction is in the journal.
@@ -60,11 +61,12 @@ Who may do what:
 ### Held days
 - When a developer's recording, correction or withdrawal changes the installed value of an unreviewed wrong day that's over, the day is *held*. It stays listed until an analyst reviews it, whatever anyone changes meanwhile. From then on it's like any reviewed day.
 - The exception: an edit doesn't hold a day whose installed value was already set or changed earlier on the day of that edit. An entry that repeats the value which a day already had doesn't count as setting it. The exception never releases a held day.
-- An edit that lapses a check on an unreviewed day holds that day too, even an analyst's edit, and even under the exception. A day that's already held or reopened stays so.
+- An edit that changes a value of an unreviewed day which has a check, standing or lapsed, holds that day too, even an analyst's edit, and even under the exception. A day that's already held or reopened stays so.
 - A held day is “To review”, and counts among the days to review. Unless its values differ, it's also “No longer wrong”, and isn't counted as wrong.
-- Its stretch and its line in the spreadsheet name the edit that held it, with the author and the reason. A later edit doesn't hold it again.
+- Its stretch and its line in the spreadsheet name the edit or the case's correction that held it, with the author and the reason. A later edit doesn't hold it again.
 - Recording an installation or entering an official value needs a reason if it holds days. Each edit's form says beforehand how many it would hold, and no form counts a held day among those that it clears.
 - An analyst's correction takes off the list the unreviewed days that it makes right, unless they're held. Days that were cleared before there were holds stay cleared.
+- A check that an earlier release left on a day that isn't listed stays out of sight until that day's values change, which holds it, or its case is corrected.
 
 ### Loading cases
 - A *case* is a folio and the day that a calculator handled it. A folio has 1 to 40 characters once it's trimmed, is compared as names are, and is unique within its calculator.
@@ -87,10 +89,10 @@ Who may do what:
 - An analyst corrects a case's day from a folio's search, with a reason. The new day can be any from 1970 to today, apart from the one that it has.
 - A correction is refused if the case has been corrected or withdrawn since the screen was drawn, even if it's back on the same day.
 - The case keeps its folio, its calculator and its load, whose line goes on giving the days that its file had. Everything else goes by the new day, including later files.
-- A check that hasn't lapsed goes with the case, with its author and time, if that rate's official and installed values are the same on both days. Any other check of the case is removed. It never gains one, even where the rest of its load was checked in one step.
-- A check that goes with the case lapses if the new day's values have changed since it was made.
+- A check that hasn't lapsed goes with the case, with its author and time, if that rate's official and installed values are the same on both days, and the new day is listed for that rate. Any other check of the case is removed. It never gains one, even where the rest of its load was checked in one step.
+- A check that goes with the case lapses if the new day's values have changed since it was made. If that day is unreviewed, the correction holds it in that rate.
 - The day that the case leaves keeps its status. The new day reopens in each rate where it's reviewed and the case arrives unchecked, and those stretches name the correction.
-- The form says beforehand how many checks would be removed or lapse, and how many days would reopen.
+- The form says beforehand how many checks would be removed or lapse, and how many days would be held or reopen.
 - A correction is one entry in its calculator's journal, with the folio, both days and the reason.
 
 ### Reading cases

@@ -24,12 +24,13 @@ Days:
 - A reviewed day reopens when either of its values changes, when a load adds a case to it, or when a case is corrected to it and arrives unchecked. Nothing else reopens it, apart from taking its review back.
 - Only an analyst's review closes a day, so putting an old value back doesn't. The day has to be over and waiting for review.
 - Nobody but an analyst takes a past day that's waiting for review off the list. The one exception is a day that isn't held or reopened, and whose installed value was already set or changed earlier on the day of the edit.
-- An edit of an official value or an installation holds just the days that NOTES.md says. A day stays held until it's reviewed, and goes on naming that edit.
+- An edit of an official value or an installation holds just the days that NOTES.md says. Nothing else holds a day, apart from correcting a case to it. A day stays held until it's reviewed, and goes on naming what held it.
 
 Cases:
 - Every case on a reviewed day has a check for that rate, made since that day's values last changed.
 - A check is only made on a day that's over and waiting for review.
 - While a case stays on its day, its check lapses exactly when one of that day's values changes, and stays lapsed if that's put back. The day is then waiting for review.
+- No check is put on a day that isn't listed, and a listed day that has a check, standing or lapsed, stays listed. That its stretch's page, the search and the spreadsheet then show the check is only tested.
 - A case is never dated in the future. Only its day can be changed, and it only goes when its load is withdrawn.
 - A check can be replaced, but is only removed when its load is withdrawn or its case's day is corrected.
 - Adding, correcting or removing cases changes no day's values.
@@ -63,10 +64,9 @@ It's only tested that a fair check or load is accepted, that nobody replaces a c
 
 **Of correcting a case's day** (src/corrections.stet):
 - It's refused unless an analyst sends another day that has come, and the case is still on the day that their screen showed. The journal then has the folio, both days and the reason.
-- The case keeps its folio and its load. In each rate it keeps its check if that hadn't lapsed and both days have the same values, and otherwise has none.
-- Every other case keeps its day and its checks. No day's status changes, apart from the new day's reopening.
-
-A check that's kept may still stop counting. It lapses if the new day's values are newer than it, and that day isn't held for it. And it's shown only while that day is listed. So a refund can drop out of the totals, the search and the spreadsheet (REVIEWS.md).
+- The case keeps its folio and its load. In each rate it keeps its check if that hadn't lapsed and the new day is listed with the same values, and otherwise has none.
+- An unreviewed new day is held in just the rates where the check arrives lapsed.
+- Every other case keeps its day and its checks. No day's status changes, apart from the new day's being held or reopened.
 
 These are only tested:
 - That the case is found by its folio, and so that a fair correction is accepted.
@@ -101,14 +101,14 @@ Two rules are checked on every change and aren't proved: every role that an admi
 src/agreement.tests sends the server random edits, reviews, take-backs, loads, checks, corrected days and withdrawals, from each of four people and across restarts and midnights. After each, the reports, the cases and both spreadsheets have to match src/model.tests, which keeps the register a day at a time and shares no logic with the server.
 
 ## The code
-Start with src/timeline.stet, history.stet and comparison.stet, which are plain functions. src/state.stet and casework.stet have what's saved, rules.stet how it may change, and access.stet who may do what. Most other files in src/ export what the screens in site/src/ call, and share/ has what both sides use. The .tests files are the tests, and src/sample.tests makes up an office for them.
+Start with src/timeline.stet, history.stet and comparison.stet, which are plain functions. src/state.stet and casework.stet have what's saved, rules.stet how it may change, and access.stet who may do what. Most other files in src/ export what the screens in site/src/ call, and share/ has what both sides use. The .tests files are the tests, and src/sample.tests makes up an office for them. src/earlier_register/ has the files of a small register that an earlier release saved.
 
 The page uses Stet's look, data tables, dialogs, menus, toasts, tooltips, icons, and the drop zone and button of uploads. It leaves out their queue, since a file of cases is previewed before it's sent. A folio's results are a list and not a table, since each calculator has just a few rates. Stet has no charts, so the drawings are its own. They leave out extra/zoomable, which would magnify the labels along with the days, and have buttons for the period instead. A review's days are two date fields and not a range slider, since they have to be exact. A rate is picked from a menu and not a combobox, since the list is short and the menu finds one by its first letters.
 
 ## Putting it online
 Stet's pages are experimental, and `stet doc KNOWN.pages` lists their known bugs.
 
-For a hosting service, run `stet release --verify --target x86_64-linux-gnu` and then `stet deploy docker`, which adds a Dockerfile and out/backup. Ship everything in out/, and give it these settings. `stet doc DEPLOY BACKUPS` has the rest. Back up before you upgrade, since an earlier release won't start on data that has something which it doesn't know, such as a case, a correction of its day, a held day or a journal entry about an account.
+For a hosting service, run `stet release --verify --target x86_64-linux-gnu` and then `stet deploy docker`, which adds a Dockerfile and out/backup. Ship everything in out/, and give it these settings. `stet doc DEPLOY BACKUPS` has the rest. Back up before you upgrade, since an earlier release won't start on data that has something which it doesn't know, such as a case, a correction of its day, a held day, a hold by such a correction or a journal entry about an account.
 - HOST=0.0.0.0 serves other machines, and PORT is 8080 by default. HOSTS lists the names that people call it by, separated by commas, such as notes.example.com or a router's nas.lan or nas.fritz.box. The server refuses any other, apart from an address or a local name such as localhost.
 - STET_BEHIND_PROXY=https says that a proxy in front of it handles TLS. With no proxy, as on a local network, set it to `none`. Passwords and cookies then travel unencrypted.
 - DATA is the folder that it saves in, which has to be on a disk that lasts. After the first start, set DATA_THERE=1, so that it won't start empty if that disk is missing. Back it up with `out/backup --from FOLDER --to NEW_FOLDER`, and never with cp.

@@ -87,6 +87,7 @@ fn play_steps(seed: u64, step_count: Int, has_cases: Bool = false, has_correctio
         removed: before.checks_of(case).size - carried.size,
         lapsed: carried.count(check => check.has_lapsed),
         reopened: effect(before, register).reopened,
+        held: effect(before, register).held,
       }
     }
 

@@ -165,43 +165,47 @@ pub fn State.count_unchecked_cases(self, pair: Pair, first: Day, last: Day) -> I
   count
 }
 
-pub spec fn State.has_standing_check(self, pair: Pair, day: Day) -> Bool {
+// The check may have lapsed.
+pub spec fn State.has_check(self, pair: Pair, day: Day) -> Bool {
   any key: CheckKey {
-    (key.0, key.1) == pair.ids()
-      and key.2 == day
-      and @checks.row(key) is some(check)
-      and check.stands(@comparison(pair), day)
+    (key.0, key.1) == pair.ids() and key.2 == day and @checks.row(key) is not none
   }
 }
 
-fn State.days_with_standing_checks(self, pair: Pair) -> Timeline<Bool> {
-  claim every day: Day { result.on(day) == @has_standing_check(pair, day) }
+fn State.days_with_checks(self, pair: Pair) -> Timeline<Bool> {
+  claim every day: Day { result.on(day) == @has_check(pair, day) }
 
-  comparison = @comparison(pair)
-  standing = @checks.all().under(pair.ids()).keys().filter(key => {
-    @checks.get(key) is some(check) and check.stands(comparison, key.2)
-  })
-
-  days = standing.map(key => Day(key.2))
-  prove every key in standing { @has_standing_check(pair, key.2) and days.has(key.2) }
-  prove every day in days { @has_standing_check(pair, day) }
+  keys = @checks.all().under(pair.ids()).keys()
+  days = keys.map(key => Day(key.2))
+  prove every key in keys { @has_check(pair, key.2) and days.has(key.2) }
+  prove every day in days { @has_check(pair, day) }
   timeline.on_days(days)
 }
 
 // ## Correcting a case's day
 
-// The check that would go with the case to this day. It keeps its number, so it lapses there if the
-// day's values are newer.
+// The check that would go with the case to this day. None goes to a day that isn't listed, where
+// nobody would see it. It keeps its number, so it lapses there if the day's values are newer.
 pub fn State.check_to_carry(self, pair: Pair, key: CaseKey, case: Case, day: Day) -> Check? {
   check = try @check_of(pair.rate, key, case)
   comparison = @comparison(pair)
   (was, now) = (comparison.finding_on(key.1), comparison.finding_on(day))
   has_same_values = (was.official, was.installed) == (now.official, now.installed)
-  if has_same_values and check.stands(comparison, key.1) { check } else { none }
+  if has_same_values and now.is_listed() and check.stands(comparison, key.1) { check } else { none }
 }
 
-// The pair's marks once the case is on this day. A review vouches for all of its days' cases, so
-// one that arrives unchecked reopens the day.
+// The mark of this day once the case is on it. A review vouches for all of its days' cases, so one
+// that arrives unchecked reopens the day. A check that lapses holds it, as in an edit.
+pub fn State.mark_on_arrival(self, pair: Pair, key: CaseKey, case: Case, day: Day) -> Standing {
+  comparison = @comparison(pair)
+  check_stands = @check_to_carry(pair, key, case, day).map(check => check.stands(comparison, day))
+  match (comparison.finding_on(day).standing, check_stands) {
+    (:reviewed(_), none | some(false)) => :reopened(@next_change())
+    (:unreviewed, some(false)) => :held(@next_change())
+    else => comparison.marks.on(day)
+  }
+}
+
 pub fn State.marks_on_arrival(
   self,
   pair: Pair,
@@ -211,26 +215,10 @@ pub fn State.marks_on_arrival(
 ) -> Timeline<Standing> {
   claim every other: Day {
     result.on(other)
-      == if other == day and @reopens_on_arrival(pair, key, case, day) {
-        :reopened(@next_change())
-      } else {
-        @mark_on(pair, other)
-      }
+      == if other == day { @mark_on_arrival(pair, key, case, day) } else { @mark_on(pair, other) }
   }
 
-  comparison = @comparison(pair)
-  if @check_to_carry(pair, key, case, day) is some(check) and check.stands(comparison, day) {
-    return comparison.marks
-  }
-
-  comparison.reopened_on(timeline.during(day, day), @next_change())
-}
-
-pub spec fn State.reopens_on_arrival(self, pair: Pair, key: CaseKey, case: Case, day: Day) -> Bool {
-  @comparison(pair).on(day).standing is :reviewed(_)
-    and if @check_to_carry(pair, key, case, day) is some(check) {
-      not check.stands(@comparison(pair), day)
-    }
+  @comparison(pair).marked(day, day, @mark_on_arrival(pair, key, case, day))
 }
 
 pub fn State.has_empty_batch(self, load: ChangeNumber, day: DayNumber) -> Bool {

@@ -47,6 +47,10 @@ export mutation correct_day(
     has_moved(key, case, day.day_number(), old db, db)
   }
 
+  claim if succeeds and (old db).has_sound_checks() and found is some((key, _)) {
+    holds_where_it_lapses((key.0, day.day_number(), key.2), old db, db)
+  }
+
   claim if succeeds and found is some((key, _)) {
     spares_other_cases(key, day.day_number(), old db, db)
       and spares_other_days(key.0, day.day_number(), old db, db)
@@ -89,6 +93,7 @@ fn save(
   proved require db.cases.row(key) == case and day != key.1
   proved require event is :day_corrected(_, _, now) and now.day_number() == day
   claim if (old db).has_sound_checks() { has_moved(key, case, day, old db, db) }
+  claim if (old db).has_sound_checks() { holds_where_it_lapses((key.0, day, key.2), old db, db) }
   claim spares_other_cases(key, day, old db, db)
   claim spares_other_days(key.0, day, old db, db)
 
@@ -102,7 +107,7 @@ fn save(
   db.cases.remove(key)
   db.cases.insert((key.0, day, key.2), Case { ..case, corrected: before.next_change() })
   move_checks(edit db, before, key, case, day)
-  reopen_new_day(edit db, before, key, case, day)
+  mark_new_day(edit db, before, key, case, day)
   journal.record(edit db, tx, event, calculator: key.0, note: reason)
 
   prove every other: CaseKey, rate: RateId {
@@ -123,7 +128,10 @@ fn save(
   prove every ids: (RateId, CalculatorId), other: Day {
     if db.marks.row(ids) is some(marks) {
       marks.on(other) == before.mark_on(Pair.of(ids), other)
-        or (marks.on(other) == :reopened(before.next_change()) and ids.1 == key.0 and other == day)
+        or (marks.on(other) is :reopened(number) | :held(number)
+          and number == before.next_change()
+          and ids.1 == key.0
+          and other == day)
     }
   }
 }
@@ -190,7 +198,7 @@ spec fn check_after(
   }
 }
 
-fn reopen_new_day(edit db: State, before: State, key: CaseKey, case: Case, day: DayNumber) {
+fn mark_new_day(edit db: State, before: State, key: CaseKey, case: Case, day: DayNumber) {
   proved require identical(db.marks, before.marks)
   claim identical(db, State { ..old db, marks: db.marks })
   claim every ids: (RateId, CalculatorId) {
@@ -199,12 +207,14 @@ fn reopen_new_day(edit db: State, before: State, key: CaseKey, case: Case, day: 
   }
 
   claim every pair: Pair, other: Day {
-    is_reopened = pair.calculator == key.0
-      and before.installed.row(pair.ids()) is not none
-      and other == day
-      and before.reopens_on_arrival(pair, key, case, day)
+    is_reached =
+      pair.calculator == key.0 and before.installed.row(pair.ids()) is not none and other == day
     db.mark_on(pair, other)
-      == if is_reopened { :reopened(before.next_change()) } else { before.mark_on(pair, other) }
+      == if is_reached {
+        before.mark_on_arrival(pair, key, case, day)
+      } else {
+        before.mark_on(pair, other)
+      }
   }
 
   pairs = before.uses_in(key.0)
@@ -216,10 +226,13 @@ fn reopen_new_day(edit db: State, before: State, key: CaseKey, case: Case, day: 
     }
 
     invariant every at: Pair, other: Day {
-      is_reopened =
-        pairs[..done].has(at) and other == day and before.reopens_on_arrival(at, key, case, day)
+      is_reached = pairs[..done].has(at) and other == day
       db.mark_on(at, other)
-        == if is_reopened { :reopened(before.next_change()) } else { before.mark_on(at, other) }
+        == if is_reached {
+          before.mark_on_arrival(at, key, case, day)
+        } else {
+          before.mark_on(at, other)
+        }
     }
 
     _ = db.set_marks(pair, before.marks_on_arrival(pair, key, case, day))
@@ -229,7 +242,7 @@ fn reopen_new_day(edit db: State, before: State, key: CaseKey, case: Case, day: 
 // ## What a correction does, in words that don't go through `State.check_to_carry`
 
 // The case is on its new day with the same folio and load. In each rate it has the check that it
-// had, if that stood and the two days have the same values, and otherwise none.
+// had, if that stood and the new day is listed with the same values, and otherwise none.
 spec fn has_moved(key: CaseKey, case: Case, day: DayNumber, before: State, after: State) -> Bool {
   new_key: CaseKey = (key.0, day, key.2)
   after.cases.row(key) is none
@@ -239,9 +252,25 @@ spec fn has_moved(key: CaseKey, case: Case, day: DayNumber, before: State, after
       comparison = before.comparison(Pair { rate, calculator: key.0 })
       is_carried = before.is_checked(rate, key, case, comparison)
         and comparison.on(day).has_values_of(comparison.on(key.1))
+        and comparison.is_listed_on(day)
       after.check_of(rate, new_key, moved)
         == if is_carried { before.check_of(rate, key, case) } else { none }
     }
+}
+
+// In each rate where the new day was unreviewed, the correction holds it just if the case's check
+// has lapsed.
+spec fn holds_where_it_lapses(new_key: CaseKey, before: State, after: State) -> Bool {
+  (calculator, day, _) = new_key
+  every rate: RateId {
+    (was, now) =
+      (before.comparison(Pair { rate, calculator }), after.comparison(Pair { rate, calculator }))
+    if was.on(day).standing is :unreviewed and after.cases.row(new_key) is some(moved) {
+      has_lapsed =
+        after.check_of(rate, new_key, moved) is some(check) and not check.stands(now, day)
+      now.on(day).standing == if has_lapsed { :held(before.next_change()) } else { :unreviewed }
+    }
+  }
 }
 
 // Every other case is as it was, with the same checks, and no other has appeared.
@@ -257,14 +286,15 @@ spec fn spares_other_cases(key: CaseKey, day: DayNumber, before: State, after: S
   }
 }
 
-// No day's values change. Nor does any day's standing, unless it's the new day and is reopened.
+// No day's values change. Nor does any day's standing, unless it's the new day and is reopened or
+// held.
 spec fn spares_other_days(calculator: CalculatorId, day: Day, before: State, after: State) -> Bool {
   every pair: Pair, other: Day {
     (was, now) = (before.comparison(pair).on(other), after.comparison(pair).on(other))
     now.has_values_of(was)
       and (now.standing == was.standing
         or ((pair.calculator, other) == (calculator, day)
-          and was.standing is :reviewed(_)
-          and now.standing is :reopened(_)))
+          and (was.standing, now.standing) is (:reviewed(_), :reopened(_))
+            | (:unreviewed, :held(_))))
   }
 }

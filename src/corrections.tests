@@ -213,8 +213,28 @@ test "a check that's older than its new day's values lapses, so no review rests 
 
     team.correct_day("A3", "2027-02-23")
     expect team.cases_at(iva, "2027-02-23").has("A3 lapsed refund 120.50")
-    expect (team.stretch_at(iva, "2027-02-23").standing is :reopened(_)) == is_reviewed
+    standing = team.stretch_at(iva, "2027-02-23").standing
+    expect if is_reviewed { standing is :reopened(_) } else { standing is :held(_) }
     expect team.review(iva, "2027-02-23", "2027-02-23") fails e and e.message.contains("1 case is")
+  })
+}
+
+test "a day is held in just the rate whose check lapses, and goes on naming what first held it" {
+  play(() => {
+    team = Team()
+    Counter { iva, uma } = team.add_cases()
+    for folio in ["A3", "A4"] { team.check(iva, folio, :no_change) }
+    team.move(iva, "2027-02-21", "2027-02-25")
+    team.move(uma, "2027-02-16", "2027-02-25")
+    for folio in ["A3", "A4"] { team.correct_day(folio, "2027-02-23") }
+    expect team.stretches(iva) + team.stretches(uma) == [
+      "1 – 22 Feb 2027: 15% for 16%, unreviewed",
+      "23 Feb 2027: 15% for 16%, held",
+      "24 Feb 2027: 15% for 16%, unreviewed",
+      "10 – 24 Feb 2027: 100% for 110%, unreviewed",
+    ]
+    expect team.story_of(iva, "2027-02-23")
+      == ["corrected the day of folio A3 from 12 Feb 2027 to 23 Feb 2027"]
   })
 }
 

@@ -1,6 +1,6 @@
 // A developer who changes what was installed on a wrong day could otherwise take it off the list,
 // which is as good as reviewing it. So their edit holds the day until an analyst has seen it.
-// Anyone's edit does if it lapses a check, since money may already have moved.
+// Anyone's edit does if the day has a check, even a lapsed one, since money may already have moved.
 part of state
 
 // The plain definition, for an edit that's made today and leaves these two histories.
@@ -19,8 +19,8 @@ pub spec fn State.would_hold(
     and first_day <= day < today.day_number()
     and was.differs_on(day)
     and not @was_made_on(was.installed.last_changed.on(day), today)
-  lapses_check = (changes_installed or changes_official) and @has_standing_check(pair, day)
-  was.on(day).standing is :unreviewed and (rewrites_wrong_day or lapses_check)
+  changes_checked_day = (changes_installed or changes_official) and @has_check(pair, day)
+  was.on(day).standing is :unreviewed and (rewrites_wrong_day or changes_checked_day)
 }
 
 fn State.was_made_on(self, change: ChangeNumber, date: Date) -> Bool {
@@ -45,7 +45,7 @@ pub fn State.marks_with_holds(
   }
 
   (was, change) = (@comparison(pair), @next_change())
-  is_checked = @days_with_standing_checks(pair)
+  is_checked = @days_with_checks(pair)
 
   // Most of an analyst's edits end here, which saves going through each calculator's histories.
   if installed == was.installed and is_checked.agrees_with(timeline.always(false)) {

@@ -250,9 +250,11 @@ fn Model.correct_day(edit self, was: Case, now: Case, signature: Signature) {
     (left, reached) = (@cell(at, was.day), @cell(at, now.day))
     if @checks.swap_remove((at, was)) is some(check)
         and not check.has_lapsed
-        and (left.official, left.installed) == (reached.official, reached.installed) {
+        and (left.official, left.installed) == (reached.official, reached.installed)
+        and @rows().any(row => row.at == at and row.first <= now.day <= row.last) {
       has_lapsed = (@changed_by.get((at, now.day)) else 0) > check.by.number
       @checks[(at, now)] = Check { ..check, has_lapsed }
+      if has_lapsed and reached.mark is :unreviewed { @marks[(at, now.day)] = :held(signature) }
     }
 
     if reached.mark is :reviewed(_) and @checks.get((at, now))?.has_lapsed != false {
@@ -294,7 +296,7 @@ fn Model.lapse_checks(edit self, before: Model, signature: Signature) {
 
       @changed_by[(at, day)] = signature.number
       for key, check in before.checks {
-        if key.0 != at or key.1.day != day or check.has_lapsed { continue }
+        if key.0 != at or key.1.day != day { continue }
         @checks[key] = Check { ..check, has_lapsed: true }
         if was.mark is :unreviewed { @marks[(at, day)] = :held(signature) }
       }

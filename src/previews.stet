@@ -85,8 +85,9 @@ export query load(
 }
 
 // How many of the case's checks would be removed, how many would go with it but lapse, and in how
-// many rates its new day would reopen. The query gives none if the correction would be refused.
-pub data CorrectionEffect { removed: Int = 0, lapsed: Int = 0, reopened: Int = 0 }
+// many rates its new day would reopen or be held. The query gives none if the correction would be
+// refused.
+pub data CorrectionEffect { removed: Int = 0, lapsed: Int = 0, reopened: Int = 0, held: Int = 0 }
 
 export query correction(
   _user: User,
@@ -107,9 +108,9 @@ export query correction(
       effect.removed += 1
     }
 
-    if db.marks_on_arrival(pair, key, case, new_day).on(new_day) != before.marks.on(new_day) {
-      effect.reopened += 1
-    }
+    mark = db.mark_on_arrival(pair, key, case, new_day)
+    if mark == :reopened(db.next_change()) { effect.reopened += 1 }
+    if mark == :held(db.next_change()) { effect.held += 1 }
   }
 
   effect

@@ -49,7 +49,8 @@ export query stretch(_user: User, now: Now, db: State, pair: Pair, day: Date) ->
   prove if db.is_sound()
       and found.standing is :reviewed(number) | :reopened(number) | :held(number) {
     db.journal.row(number) is some(entry)
-      and (entry.bears_on(pair) or (found.standing is :reopened(_) and entry.event.places_cases()))
+      and (entry.bears_on(pair)
+        or (found.standing is :reopened(_) | :held(_) and entry.event.places_cases()))
       and (found.standing is :reopened(_) | :held(_) or is_review_of(entry, found))
   }
 
@@ -60,7 +61,7 @@ export query stretch(_user: User, now: Now, db: State, pair: Pair, day: Date) ->
   })
 
   // A load or a case's correction isn't about any one rate, so it isn't among those.
-  if found.standing is :reopened(number)
+  if found.standing is :reopened(number) | :held(number)
       and db.journal.get(number) is some(entry)
       and entry.event.places_cases() {
     story.insert(0, journal.listed(db, number, entry))

@@ -34,8 +34,8 @@ pub State is saved_state.Stored {
       tx.keeps_rule("only an analyst changes official values", is_analyst or same_official)
     proved require kept_official
 
-    // An edit marks the days that it holds, and a load or a case's correction those that it
-    // reopens. Rules below say which those are.
+    // An edit, a load or a case's correction marks the days that it holds or reopens. Rules below
+    // say which those are.
     (change, today) = (before.next_change(), office.today(tx.now))
     subject = journal.get(change)?.subject()
     event = journal.get(change)?.event
@@ -366,8 +366,8 @@ fn moves_only_its_checks(
   })
 }
 
-// In each rate, the case has taken just the check that it should, and reopened its new day if need
-// be.
+// In each rate, the case has taken just the check that it should, and held or reopened its new day
+// if need be.
 fn settles_each_rate(
   key: CaseKey,
   case: Case,
@@ -398,9 +398,12 @@ pub spec fn is_settled(
     and after.checks.row(check_key(pair.rate, (key.0, day, key.2), case))
       == before.check_to_carry(pair, key, case, day)
     and every other: Day {
-      is_reopened = other == day and before.reopens_on_arrival(pair, key, case, day)
       after.mark_on(pair, other)
-        == if is_reopened { :reopened(before.next_change()) } else { before.mark_on(pair, other) }
+        == if other == day {
+          before.mark_on_arrival(pair, key, case, day)
+        } else {
+          before.mark_on(pair, other)
+        }
     }
 }
 
@@ -482,9 +485,12 @@ pub spec fn nothing_else_reopens_a_day(before: State, after: State) -> Bool {
   every pair: Pair, day: DayNumber {
     (was, now) = (before.comparison(pair).on(day), after.comparison(pair).on(day))
     if now.has_values_of(was) and now.standing != was.standing {
-      now.standing is :reviewed(number) | :reopened(number)
+      now.standing is :reviewed(number) | :reopened(number) | :held(number)
         and number == before.next_change()
         and after.explains_mark(pair, now.standing, day)
+        and if now.standing is :held(_) {
+          after.journal.row(number)?.event is some(:day_corrected(_, _, _))
+        }
     }
   }
 }
@@ -541,11 +547,11 @@ pub spec fn changes_lapse_checks(before: State, after: State) -> Bool {
   }
 }
 
-// Money may already have moved, so nobody's edit hides a day whose check it lapses.
+// Money may already have moved, so nobody's edit hides a day that has a check.
 pub spec fn lapses_keep_days_waiting(before: State, after: State) -> Bool {
   every pair: Pair, day: DayNumber {
     (was, now) = (before.comparison(pair), after.comparison(pair))
-    if before.has_standing_check(pair, day) and not now.on(day).has_values_of(was.on(day)) {
+    if before.has_check(pair, day) and not now.on(day).has_values_of(was.on(day)) {
       now.is_open_on(day)
     }
   }

@@ -390,6 +390,24 @@ test "a correction reopens just the reviewed day that its unchecked case arrives
   expect broken == if reopened == (4, 4) { none } else { "an entry says just what was done" }
 }
 
+test "a correction holds just the day on which its case's check lapses" {
+  var before = register()
+  load_case(edit before, 7, "a")
+  before.checks.put(("iva", "payroll", 7, 3, "a"), Check { outcome: :no_change, number: 4 })
+  record(edit before, :checked("a", days.date_of(7), :no_change), pair.rate, pair.calculator)
+
+  // Day 1 has the same values as day 7 from now on, and day 8 always had.
+  install(edit before, pair, Entry { ..eight, from: days.date_of(1) })
+  (day, is_held) = (each(1, 8), each(true, false))
+  var after = copy before, tx = saved_state.fake_tx("ann", noon, Role.analyst.rank())
+  if is_held { set_marks(edit after, day, day, :held(6)) }
+  move_case(edit after, day, load: 3)
+  after.checks.remove(("iva", "payroll", 7, 3, "a"))
+  carry(edit after, day)
+  saved_state.run_rules(before, after, edit tx)
+  expect (tx.broken_rule is none) == (is_held == (day == 1))
+}
+
 // Cases a and b of day 7 were checked in one step. Then Ann moves a, and edits the checks.
 fn is_fair_carry(day: DayNumber, edit_checks: fn(edit State)) -> Bool {
   var before = register()
@@ -588,6 +606,15 @@ test "a start refuses a hold that doesn't name an edit of one of that pair's his
   expect not is_accepted(db => {
     enter(edit db, "uma", sixteen)
     set_marks(edit db, 6, 7, :held(each(this_change, 4, 99)))
+  })
+}
+
+test "a start accepts a hold that names a case's correction, on just its new day" {
+  (first, last) = each((8, 8), (7, 8), (8, 9))
+  expect (first == last) == is_accepted(db => {
+    load_case(edit db, 7, "a")
+    move_case(edit db, 8)
+    set_marks(edit db, first, last, :held(5))
   })
 }
 

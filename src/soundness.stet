@@ -55,20 +55,20 @@ fn State.explains_stamp(self, subject: Subject, stamp: ChangeNumber) -> Bool {
 
 // A mark's entry is a review of this day in this pair, or the taking back of one. A hold's is an
 // edit of one of this pair's histories. A load of the calculator's cases may reopen a day too, and
-// so may correcting a case to it.
+// correcting a case to it may reopen or hold it.
 fn State.explains_mark(self, pair: Pair, mark: Standing, day: Day) -> Bool {
   (:reviewed(number) | :reopened(number) | :held(number)) = mark else return true
   entry = @journal.get(number) else return false
+  if mark is :reopened(_) | :held(_) and entry.event is :day_corrected(_, _, now) {
+    return entry.subject() == :cases(pair.calculator) and day == now.day_number()
+  }
+
   if mark is :held(_) {
     return entry.subject() == :installed(pair) or entry.subject() == :official(pair.rate)
   }
 
   if mark is :reopened(_) and entry.event is :loaded(_) {
     return entry.subject() == :cases(pair.calculator)
-  }
-
-  if mark is :reopened(_) and entry.event is :day_corrected(_, _, now) {
-    return entry.subject() == :cases(pair.calculator) and day == now.day_number()
   }
 
   entry.subject() == :marks(pair) and match (mark, entry.event) {
@@ -78,9 +78,8 @@ fn State.explains_mark(self, pair: Pair, mark: Standing, day: Day) -> Bool {
   }
 }
 
-// The number in a day's standing leads to the review of that day, to the edit that held it, or to
-// what reopened it: taking a review back, a load, a case's correction, or an edit of one of its two
-// histories.
+// The number in a day's standing leads to the review of that day, or to what held or reopened it:
+// taking a review back, a load, a case's correction, or an edit of one of its two histories.
 pub spec fn State.accounts_for(self, pair: Pair, day: Day, standing: Standing) -> Bool {
   @explains_mark(pair, standing, day)
     or (standing is :reopened(number)

@@ -83,7 +83,7 @@ pub type Event =
   | checked_rest(count: Int, first: Date, last: Date)
   | day_corrected(folio: Folio, was: Date, now: Date)
 
-// It puts a case on a day, which reopens that day wherever it's reviewed and the case is unchecked.
+// It puts a case on a day, which may reopen or hold that day in any of the calculator's rates.
 pub fn Event.places_cases(self) -> Bool { self is :loaded(_) | :day_corrected(_, _, _) }
 
 // An entry in the journal. `note` is the author's reason.

@@ -87,9 +87,9 @@ def correct_day(analyst, folio, day):
 
 def correct_days(analyst, pair):
     """One case takes its check to another reviewed day. One loses its check, and then reopens a day."""
-    assert correct_day(analyst, "03-00001", "2025-02-04") == {"removed": 0, "lapsed": 0, "reopened": 0}
-    assert correct_day(analyst, "03-00002", "1970-01-01") == {"removed": 1, "lapsed": 0, "reopened": 0}
-    assert correct_day(analyst, "03-00002", "2025-02-04") == {"removed": 0, "lapsed": 0, "reopened": 1}
+    assert correct_day(analyst, "03-00001", "2025-02-04") == {"removed": 0, "lapsed": 0, "reopened": 0, "held": 0}
+    assert correct_day(analyst, "03-00002", "1970-01-01") == {"removed": 1, "lapsed": 0, "reopened": 0, "held": 0}
+    assert correct_day(analyst, "03-00002", "2025-02-04") == {"removed": 0, "lapsed": 0, "reopened": 1, "held": 0}
     assert timed(analyst, "cases/count_to_check") == 1
 
     seen = analyst.call("reviews/stretch", pair=pair, day="2025-02-04")["stretch"]

@@ -66,6 +66,10 @@ fn sentences(effect: CorrectionEffect) -> Text {
     )
   }
 
+  if effect.held > 0 {
+    text.add(" {days.show_count(effect.held)} would be held for review.")
+  }
+
   if effect.reopened > 0 {
     text.add(" {effect.reopened.with_noun("reviewed day", "reviewed days")} would reopen.")
   }

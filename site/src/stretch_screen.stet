@@ -5,6 +5,7 @@ import ../../share/amounts { Amount, Unit }
 import ../../share/days
 import ../../src/account
 import ../../src/cases
+import ../../src/journal { ListedChange }
 import ../../src/reports { Report, Stretch }
 import ../../src/reviews
 import ../../src/state { CalculatorId, Pair, RateId }
@@ -69,7 +70,7 @@ view StretchScreen(
     <section>
       <h2>"What happened"</h2>
       <div class="account">
-        for sentence in explain(@report, @stretch) { <p>{sentence}</p> }
+        for sentence in explain(@report, @stretch, @page.story) { <p>{sentence}</p> }
       </div>
       if not @page.story.is_empty() {
         <ChangeList changes={@page.story} names_subjects={false}/>
@@ -109,12 +110,12 @@ fn gap(unit: Unit, size: Amount) -> Text {
   if size == 1 { "1 point" } else { "{Unit.number.show(size)} points" }
 }
 
-fn explain(report: Report, stretch: Stretch) -> List<Text> {
+fn explain(report: Report, stretch: Stretch, story: [ListedChange]) -> List<Text> {
   sentences = [
     official_side(report, stretch),
     late_notice(report, stretch),
     installed_side(report, stretch),
-    hold(stretch),
+    hold(stretch, story),
     ending(report, stretch),
   ]
 
@@ -148,8 +149,14 @@ fn installed_side(report: Report, stretch: Stretch) -> Text? {
   "{report.calculator.name} {doing} on {days.show(installation.from)}{aside(installation.release)}."
 }
 
-fn hold(stretch: Stretch) -> Text? {
-  if stretch.standing is not :held(_) { return none }
+fn hold(stretch: Stretch, story: [ListedChange]) -> Text? {
+  :held(number) = stretch.standing else return none
+
+  // An edit of a value is about a rate, and a case's correction isn't.
+  if story.any(change => change.number == number and change.rate is none) {
+    return "A case was corrected to this day and its check lapsed, so the day is held until an analyst reviews it."
+  }
+
   "An edit changed a value of these days before anyone had reviewed them, so they're held until an analyst does."
 }
 
