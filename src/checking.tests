@@ -98,6 +98,35 @@ test "one step leaves out a case that's loaded while its question is showing" {
   })
 }
 
+test "one step leaves out lapsed refunds and charges, and its question says how many" {
+  play(() => {
+    team = Team()
+    iva = team.add_reviewed_cases().iva
+    team.correct(iva.rate, "2027-02-01", 17)
+    tab = team.ana.open_tab(address(iva, "2027-02-01"))
+    tab.click("Check the rest as No change")
+    expect tab.is_visible("Check 1 case as No change?")
+    expect tab.texts(css("dialog"))
+      .join("")
+      .contains(
+        "It leaves out 2 cases with a lapsed refund or charge, which must be checked one by one."
+      )
+
+    tab.click("Check them")
+    expect team.cases_at(iva, "2027-02-01")
+      == ["A2 lapsed charge 30.00", "A3 lapsed refund 120.50", "A4 no change"]
+    expect tab.texts(css(".cases td del")) == ["Charge $30.00", "Refund $120.50"]
+    expect totals(tab) == ["Checked 1 of 3", "To refund $0.00", "To charge $0.00"]
+    expect tab.is_disabled("Check the rest as No change")
+    expect team.check_rest(iva, "2027-02-01") fails e and e.message.starts_with("None of the past")
+    expect team.review(iva, "2027-02-01", "2027-02-20") fails e
+      and e.message == "These days can't be reviewed, since 2 cases are unchecked."
+
+    team.check(iva, "A3", :no_change)
+    expect team.cases_at(iva, "2027-02-01")[1] == "A3 no change"
+  })
+}
+
 test "a check is stopped once if its day's value changes while the form is open" {
   play(() => {
     team = Team()

@@ -178,6 +178,22 @@ test "one step from an old screen is refused, or leaves a refund that has lapsed
   })
 }
 
+test "one step leaves a lapsed refund unchecked, though it covers the rest of that load and day" {
+  play(() => {
+    team = Team()
+    iva = team.add_counter()
+    _ = team.load(iva.calculator, List.filled_by(4, n => "B{n},2027-02-12"))
+    team.check(iva, "B1", :refund(2))
+    team.check(iva, "B2", :no_change)
+    team.correct(iva.rate, "2027-02-01", 17)
+    expect team.check_rest(iva, "2027-02-12") == 3
+    expect team.cases_at(iva, "2027-02-12")
+      == ["B0 no change", "B1 lapsed refund 2.00", "B2 no change", "B3 no change"]
+    expect team.page_at(iva, "2027-02-12").tally == Tally { cases: 4, checked: 3 }
+    expect team.cases_to_check() == 1 and team.page_at(iva, "2027-02-12").remaining == 0
+  })
+}
+
 // ## Reviews
 
 test "days are reviewed once their cases are checked, and taking that back keeps the checks" {
