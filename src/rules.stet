@@ -251,6 +251,7 @@ pub State is saved_state.Stored {
         checks_stay_in_sight(before, after)
       }
 
+      proved require amounts_are_replaced_one_by_one(before, after)
       proved require cases_leave_values_alone(before, after)
     }
   }
@@ -566,6 +567,24 @@ pub spec fn checks_stay_in_sight(before: State, after: State) -> Bool {
       before.checks.row(key) is not none and not before.comparison(pair).is_listed_on(day)
     if after.checks.row(key) is not none and not was_hidden {
       after.comparison(pair).is_listed_on(day)
+    }
+  }
+}
+
+// While a case stays on its day, it keeps its refund or its charge, standing or lapsed, unless this
+// change is a check of that one case for that rate.
+pub spec fn amounts_are_replaced_one_by_one(before: State, after: State) -> Bool {
+  every rate: RateId, key: CaseKey {
+    if before.cases.row(key) is some(was)
+        and after.cases.row(key) is some(now)
+        and before.check_of(rate, key, was) is some(check)
+        and check.outcome is :refund(_) | :charge(_)
+        and after.check_of(rate, key, now) != check {
+      after.journal.row(before.next_change()) is some(entry)
+        and entry.rate == rate
+        and entry.calculator == key.0
+        and entry.event is :checked(folio, day, _)
+        and before.find_case(key.0, day, folio) == (key, was)
     }
   }
 }
