@@ -27,6 +27,7 @@ Who may do what:
 - An analyst only signs for what they saw: days that are over, with the values that were on their screen.
 - Every case on a reviewed day has an analyst's check for that rate, made since that day's values last changed.
 - A check stays in sight, standing or lapsed, until an analyst replaces or removes it.
+- A refund or a charge is only ever replaced by a check of that one case.
 - Developers can't check a case or remove one.
 - A load is saved whole or not at all, and never changes which days are wrong.
 - Only an analyst corrects a case's day, and each correction is in the journal.
@@ -80,7 +81,7 @@ Who may do what:
 - A case is *affected*, once for each rate, when its day is in a listed stretch of that rate and calculator.
 - A check is for one rate, and is No change, Refund or Charge. The last two need an amount in pesos above zero, with two decimals at most.
 - A check can be made or replaced only while its day is over and waiting for review, and only with the values and the earlier check that were on the analyst's screen.
-- One step checks a stretch's remaining past cases as No change, including those whose checks have lapsed. It leaves out any that was loaded or corrected, or whose day ended or changed its values, since the screen was drawn. It's refused if that leaves none.
+- One step checks a stretch's remaining past cases as No change, including those whose No change has lapsed. It leaves out each whose lapsed check is a refund or a charge, and its question says how many of the past cases those are. It also leaves out any that was loaded or corrected, or whose day ended or changed its values, since the screen was drawn. It's refused if that leaves none.
 - Days can't be reviewed while any of their cases is unchecked, and the refusal says how many. Taking a review back keeps its checks.
 - A check *lapses* when its day's official or installed value changes, even if that's put back. It's shown as lapsed until it's replaced, but its case is unchecked, and it's in no total.
 - Each load, withdrawal, check or one-step check is one journal entry. A load and its withdrawal are in their calculator's journal, and not in a rate's.

@@ -33,6 +33,7 @@ Cases:
 - No check is put on a day that isn't listed, and a listed day that has a check, standing or lapsed, stays listed. That its stretch's page, the search and the spreadsheet then show the check is only tested.
 - A case is never dated in the future. Only its day can be changed, and it only goes when its load is withdrawn.
 - A check can be replaced, but is only removed when its load is withdrawn or its case's day is corrected.
+- While a case stays on its day, its refund or charge, standing or lapsed, is only replaced by a check of that one case.
 - Adding, correcting or removing cases changes no day's values.
 
 Who may do what:
@@ -60,7 +61,7 @@ Values:
 - A check, or a one-step check, is only accepted if its days have the values that were on the analyst's screen.
 - A one-step check leaves alone every case that was loaded since the screen was drawn.
 
-It's only tested that a fair check or load is accepted, that nobody replaces a check which they haven't seen, and that one step misses no case.
+It's only tested that a fair check or load is accepted, that nobody replaces a check which they haven't seen, and that one step misses no case that it should cover.
 
 **Of correcting a case's day** (src/corrections.stet):
 - It's refused unless an analyst sends another day that has come, and the case is still on the day that their screen showed. The journal then has the folio, both days and the reason.
@@ -90,7 +91,7 @@ Two rules are checked on every change and aren't proved: every role that an admi
 - Printing an amount, and putting the spreadsheet's cells in the file under the right headings.
 - Reading a file of cases: which lines are refused or skipped, and that one bad line saves nothing. That the store saves a load whole or not at all is taken at its word.
 - All that's shown of cases: a stretch's list, its counts and totals, the overview's count, the search and their spreadsheet.
-- The counts in a preview or a refusal. The journal's wording and its pages, the days in a load's entry, and the count in a one-step check's.
+- The counts in a preview, a question or a refusal. The journal's wording and its pages, the days in a load's entry, and the count in a one-step check's.
 - That a rate's or a calculator's details are saved as they were typed, and that no two share a name.
 - That an invitation is refused if its name is taken, and that withdrawing one, disabling and enabling are in the journal.
 - What happens in a race, after a lost reply and after a restart.

@@ -317,6 +317,9 @@ fn Office.expect_to_show_cases(edit self, register: Model) {
     expect page.rows == register.lines(row).map(line => @affected(line))
     expect page.tally == tally(register.lines(row))
     expect page.remaining == register.rest(row, register.changes, register.today).size
+    expect page.left_out == register.lines(row).count(line => {
+      line.is_open and line.check is some(check) and check.has_lapsed and check.pesos != 0
+    })
   }
 
   sheet = reader.get("/cases.csv").body.replace("\"", "")

@@ -69,13 +69,17 @@ fn Tally.new(db: State, pair: Pair, comparison: Comparison, first: Day, last: Da
   var checked_batch: (ChangeNumber, Day)? = none
   for row in db.checks.all().from((rate, calculator, first)).through((rate, calculator, last)) {
     ((_, _, day, load, folio_key), check) = (row.key(), row.value())
-    if not check.stands(comparison, day) { continue }
 
-    // A batch's row comes before those of its cases, and while it stands, so do they.
+    // A batch's row comes before those of its cases. A case that has its own goes by that instead.
+    if checked_batch == (load, day) and not is_corrected(db, calculator, day, folio_key) {
+      tally.checked -= 1
+    }
+
+    if not check.stands(comparison, day) { continue }
     if folio_key.is_empty() {
       checked_batch = (load, day)
       tally.checked += db.cases.count_by(it => it.batch, (load, day))
-    } else if checked_batch != (load, day) or is_corrected(db, calculator, day, folio_key) {
+    } else {
       tally.checked += 1
     }
 
@@ -94,15 +98,28 @@ fn is_corrected(db: State, calculator: CalculatorId, day: DayNumber, folio_key: 
     and db.cases.get((calculator, day, key))?.corrected is not none
 }
 
+// How many of these days' cases have a lapsed refund or charge. Each has a row of its own.
+fn count_lapsed_amounts(db: State, pair: Pair, comparison: Comparison, first: Day, last: Day) -> Int {
+  Pair { rate, calculator } = pair
+  var count = 0
+  for row in db.checks.all().from((rate, calculator, first)).through((rate, calculator, last)) {
+    ((_, _, day, _, _), check) = (row.key(), row.value())
+    if check.has_amount() and not check.stands(comparison, day) { count += 1 }
+  }
+
+  count
+}
+
 // The latest change that a screen shows, and the day that it was drawn.
 pub data Drawn { change: ChangeNumber, on: Date }
 
-// `remaining` is how many unchecked cases are on days that are over.
+// Of the unchecked cases on days that are over, one step covers `remaining` and not `left_out`.
 pub data CasePage {
   rows: List<AffectedCase>,
   query: Query,
   tally: Tally,
   remaining: Int,
+  left_out: Int,
   drawn: Drawn,
 }
 
@@ -132,9 +149,11 @@ export query in_stretch(
     }
   }
 
-  past = Tally(db, pair, comparison, first, min(last, today.day_number() - 1))
+  last_past_day = min(last, today.day_number() - 1)
+  past = Tally(db, pair, comparison, first, last_past_day)
+  left_out = count_lapsed_amounts(db, pair, comparison, first, last_past_day)
   drawn = Drawn { change: db.journal.size(), on: today }
-  CasePage { rows, query, tally, remaining: past.cases - past.checked, drawn }
+  CasePage { rows, query, tally, remaining: past.cases - past.checked - left_out, left_out, drawn }
 }
 
 // How many affected cases are unchecked. A case counts once for each rate.

@@ -84,6 +84,9 @@ pub fn batch_key(rate: RateId, key: CaseKey, case: Case) -> CheckKey {
 // `number` is the change that made it.
 pub data Check { outcome: Outcome, number: ChangeNumber }
 
+// Money may already have moved, so a one-step check leaves such a check alone, even once it lapses.
+pub fn Check.has_amount(self) -> Bool { @outcome is not :no_change }
+
 pub data CheckIndexes { load: store.Index<(CalculatorId, ChangeNumber)> }
 
 pub CheckIndexes is store.Indexes<CheckKey, Check> {

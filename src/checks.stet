@@ -47,7 +47,8 @@ export mutation check(edit db: State, edit tx: Tx, seen: Seen<AffectedCase>, out
 }
 
 // Checks a stretch's remaining past cases as No change, and returns how many there were. It covers
-// only those that were remaining on the analyst's screen too.
+// only those that were remaining on the analyst's screen too, and none with a lapsed refund or
+// charge.
 export mutation check_rest(
   edit db: State,
   edit tx: Tx,
@@ -76,7 +77,7 @@ export mutation check_rest(
 }
 
 fn nothing_left() -> calls.CallError {
-  calls.invalid("None of the past cases that you saw is left to check.")
+  calls.invalid("None of the past cases that you saw is left to check in one step.")
 }
 
 fn save_rest(
@@ -145,6 +146,7 @@ fn rest_of(
 
       (key, case) = (row.key(), row.value())
       if case.placed_by() > seen or db.is_checked(pair.rate, key, case, comparison) { continue }
+      if db.check_of(pair.rate, key, case)?.has_amount() == true { continue }
 
       // A corrected case has no batch, and a lapsed check of a case's own would hide its batch's.
       own_key = state.check_key(pair.rate, key, case)
@@ -157,8 +159,8 @@ fn rest_of(
   (keys, count)
 }
 
-// The row has no check that stands, and neither its cases' arrival nor its day's values are newer
-// than `seen`.
+// The row has no check that stands, and no refund or charge. Neither its cases' arrival nor its
+// day's values are newer than `seen`.
 spec fn is_remaining(
   db: State,
   key: CheckKey,
@@ -174,11 +176,13 @@ spec fn is_remaining(
     and load <= seen
     and (every case_key: CaseKey {
       if db.cases.row(case_key) is some(case) and state.check_key(rate, case_key, case) == key {
-        case.placed_by() <= seen
+        case.placed_by() <= seen and db.check_of(rate, case_key, case)?.has_amount() != true
       }
     })
     and comparison.last_change_on(day) <= seen
-    and if db.checks.row(key) is some(check) { not check.stands(comparison, day) }
+    and if db.checks.row(key) is some(check) {
+      not check.stands(comparison, day) and not check.has_amount()
+    }
 }
 
 fn put_all(edit db: State, keys: Set<CheckKey>, check: Check) {

@@ -172,9 +172,9 @@ test "one step from an old screen is refused, or leaves a refund that has lapsed
     expect team.cases_at(iva, "2027-02-01")[2..]
       == ["A3 lapsed refund 120.50", "A4 lapsed no change"]
 
-    // A new screen shows those two as remaining.
-    expect team.check_rest(iva, "2027-02-01") == 2
-    expect team.page_at(iva, "2027-02-01").tally == Tally { cases: 4, checked: 4, to_charge: 30_00 }
+    // A new screen shows the No change as remaining.
+    expect team.check_rest(iva, "2027-02-01") == 1
+    expect team.page_at(iva, "2027-02-01").tally == Tally { cases: 4, checked: 3, to_charge: 30_00 }
   })
 }
 

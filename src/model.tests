@@ -139,6 +139,7 @@ pub fn Model.rest(self, row: Row, screen_changes: Int, screen_day: Int) -> List<
   @lines(row).filter(line => {
     line.is_open
       and not line.is_checked()
+      and (line.check?.pesos else 0) == 0
       and line.case.day < screen_day
       and (@placed_by.get(line.case) else 0) <= screen_changes
       and (@changed_by.get((row.at, line.case.day)) else 0) <= screen_changes

@@ -461,7 +461,8 @@ fn tells_what_happened(entry: Change, before: State, after: State) -> Bool {
       after.checks.all_changes(before.checks, (key, was, now) => {
         first.day_number() <= key.2 <= last.day_number()
           and now?.outcome == :no_change
-          and (was is not some(replaced) or not replaced.stands(comparison, key.2))
+          and (was is not some(replaced)
+            or not (replaced.stands(comparison, key.2) or replaced.has_amount()))
       })
     }
     (:account(id), :account(told)) =>

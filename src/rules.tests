@@ -347,6 +347,20 @@ test "a one-step check is of its own days, and as no change" {
   expect broken == if is_fair { none } else { "an entry says just what was done" }
 }
 
+test "a one-step check replaces a lapsed No change, and no refund or charge" (outcome: Outcome) {
+  var before = register()
+  load_case(edit before, 7, "a")
+  before.checks.put(("iva", "payroll", 7, 3, "a"), Check { outcome, number: 4 })
+  record(edit before, :checked("a", days.date_of(7), outcome), pair.rate, pair.calculator)
+  enter(edit before, "iva", Entry { ..eight, value: 17 })
+
+  var after = copy before, tx = saved_state.fake_tx("ann", noon, Role.analyst.rank())
+  after.checks.put(("iva", "payroll", 7, 3, "a"), Check { outcome: :no_change, number: 6 })
+  record(edit after, :checked_rest(1, days.date_of(7), days.date_of(7)), pair.rate, pair.calculator)
+  saved_state.run_rules(before, after, edit tx)
+  expect (tx.broken_rule is none) == (outcome is :no_change)
+}
+
 test "a check's entry has its case and its outcome" {
   rule = "an entry says just what was done"
   expect broken_case_rule(:analyst, db => check_case(edit db, 8)) == rule

@@ -113,7 +113,7 @@ pub view CheckRestButton(pair: Pair, stretch: Stretch, page: CasePage) {
     on.click={
       // What's loaded while the question is showing isn't in its count, so it's left out too.
       (drawn, count) = (page.drawn, facts.show_cases(page.remaining))
-      detail = "That's each unchecked case in this stretch whose day is over, on every page."
+      detail = coverage(page.left_out)
       if await dialog.confirm("Check {count} as No change?", detail: detail, accept: "Check them") {
         checked = await Server.checks.check_rest(pair, @decision.seen, drawn)
         toasts.show("Checked {facts.show_cases(checked)} as No change.", kind: :success)
@@ -122,4 +122,12 @@ pub view CheckRestButton(pair: Pair, stretch: Stretch, page: CasePage) {
   >
     "Check the rest as No change"
   </button>
+}
+
+fn coverage(left_out: Int) -> Text {
+  if left_out == 0 {
+    return "That's each unchecked case in this stretch whose day is over, on every page."
+  }
+
+  "It leaves out {facts.show_cases(left_out)} with a lapsed refund or charge, which must be checked one by one. It covers each other unchecked case in this stretch whose day is over, on every page."
 }
