@@ -9,7 +9,7 @@
 import server/scenarios
 import server/scenarios { wait }
 import ./account { signed_in }
-import ./main { play }
+import ./main { play_with }
 import ./state { Pair }
 import ./team { Team }
 import ./reports
@@ -19,14 +19,11 @@ const state_1: [u8] = embed "earlier_register/state.1"
 
 // The scene is given the team, and IVA in Counter.
 fn play_on_it(scene: fn(Team, Pair)) {
-  play(
-    () => {
-      wait(5m)  // until the clock has passed its last change
-      team = Team { ana: signed_in("ana"), dev: signed_in("dev") }
-      scene(team, team.ana.send(Server.reports.list(none, none))[0].pair)
-    },
-    files: [("data/state.0", state_0), ("data/state.1", state_1)],
-  )
+  play_with([("data/state.0", state_0), ("data/state.1", state_1)], () => {
+    wait(5m)  // until the clock has passed its last change
+    team = Team { ana: signed_in("ana"), dev: signed_in("dev") }
+    scene(team, team.ana.send(Server.reports.list(none, none))[0].pair)
+  })
 }
 
 test "an edit doesn't hide a lapsed refund that was saved on a day with no hold" with scenarios {

@@ -3,8 +3,11 @@ import server/scenarios
 import ./account { signed_in }     // so that stet eval has it
 import ./sample { sample_office }  // so that stet eval has it
 
-// Starts the server and runs a scene. `files` are on its disk beforehand.
-pub fn play(scene: fn(), files: [(Str, [u8])] = []) {
+// Starts the server and runs a scene.
+pub fn play(scene: fn()) { play_with([], scene) }
+
+// The same, with these files on its disk beforehand.
+pub fn play_with(files: [(Str, [u8])], scene: fn()) {
   settings: [Str] = [
     "ADMIN_EMAIL=admin@example.com",
     "ADMIN_PASSWORD=a-password",
