@@ -57,6 +57,31 @@ test "pointing at a reopened stretch gives its value, though it's no longer wron
   })
 }
 
+test "pointing anywhere on a reopened day says so, and a click opens it" {
+  set_time_limit(2m)
+  play(() => {
+    team = Team()
+    iva = team.add_reviewed_cases().iva
+    _ = team.load(iva.calculator, ["B1,2027-02-12"])
+    tab = open_drawing(team, iva, each(390, 1_280))
+    tab.click(each("Year", "3 years"))
+    mark = css("a.stretch.warning")
+    point_all_over(tab, mark)
+    expect becomes_true(2s, () => tab.count(role(:tooltip)) == 1)
+    expect tab.texts(role(:tooltip)) == ["12 Feb 2027: used 15% instead of 16%. Reopened."]
+    tab.click(mark)
+    expect tab.texts(css("h1")) == ["12 Feb 2027"]
+  })
+}
+
+// Tries the mark's corners and its middle. It fails if something else is at one of them.
+fn point_all_over(tab: BrowserTab, mark: Str) {
+  box = tab.bounding_box(mark)
+  for x in [box.width - 1.0, box.width / 2.0, 0.5] {
+    for y in [0.5, box.height / 2.0, box.height - 1.0] { tab.point_at(mark, x, y) }
+  }
+}
+
 test "a stretch's drawing frames just that stretch, though the one beside it looks the same" {
   play(() => {
     team = Team()
