@@ -8,6 +8,7 @@ import ./main { play }
 import ./state { Pair }
 import ./team { Team, date }
 import ./reports
+import ./reports { Stretch }
 
 with scenarios, test_tabs
 
@@ -190,6 +191,64 @@ test "whatever the values are, each number is whole and by its own line" {
       }
     }
   })
+}
+
+test "however days are reviewed, no reviewed mark is in the way of one that's waiting" {
+  set_time_limit(3m)
+  play(() => {
+    team = Team()
+    iva = team.add_counter()
+    var rng = random.new(u64(each(0..6)))
+
+    // This leaves a few days unreviewed or reopened, among long and short reviews.
+    var first = 1
+    while first <= 20 {
+      last = min(first + rng.below(8), 20)
+      team.review(iva, february(first), february(last))
+      if last < 19 and rng.chance(0.5) {
+        _ = team.load(iva.calculator, ["B{last},{february(last)}"])
+      }
+
+      first = last + rng.between(1, 2)
+    }
+
+    tab = team.ana.open_tab(
+      ["/", "/rates/{iva.rate}", "/calculators/{iva.calculator}"][rng.below(3)]
+    )
+    for width in [390, 1_280] {
+      tab.resize(width, 2_000)
+      for period in ["3 months", "Year", "3 years"] {
+        tab.click(period)
+        expect_waiting_marks_in_front(tab, team.ana.send(Server.reports.one(iva)).stretches)
+      }
+    }
+  })
+}
+
+fn february(day: Int) -> Text { "2027-02-{day.zero_pad(2)}" }
+
+// A mark may be raised while it's pointed at, so the pointer comes from each reviewed one in turn.
+fn expect_waiting_marks_in_front(tab: BrowserTab, stretches: [Stretch]) {
+  boxes = tab.bounding_boxes(css("a.stretch"))
+  marks = stretches.map(stretch => css("a.stretch[href$='{stretch.first}']"))
+  for i, stretch in stretches {
+    if stretch.standing is :reviewed(_) { continue }
+
+    // Two that are both waiting may be too close to tell apart.
+    neighbors =
+      List.filled_by(boxes.size, j => j).filter(j => j != i and are_close(boxes[i], boxes[j]))
+    if neighbors.any(j => stretches[j].standing is not :reviewed(_)) { continue }
+
+    point_all_over(tab, marks[i])
+    for j in neighbors.filter(it => boxes[it].width > 10.0) {
+      tab.point_at(marks[j], boxes[j].width / 2.0, 16.0)
+      point_all_over(tab, marks[i])
+    }
+  }
+}
+
+fn are_close(a: BoundingBox, b: BoundingBox) -> Bool {
+  a.x < b.x + b.width + 1.0 and b.x < a.x + a.width + 1.0
 }
 
 fn expect_true_labels(tab: BrowserTab, values: [Amount]) {
