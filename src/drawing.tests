@@ -64,7 +64,8 @@ test "pointing anywhere on a reopened day says so, and a click opens it" {
     team = Team()
     iva = team.add_reviewed_cases().iva
     _ = team.load(iva.calculator, ["B1,2027-02-12"])
-    tab = open_drawing(team, iva, each(390, 1_280))
+    tab = team.ana.open_tab("/rates/{iva.rate}/{iva.calculator}")
+    tab.resize(each(390, 1_280), 1_200)  // Scrolling to the mark would dismiss its tooltip.
     tab.click(each("Year", "3 years"))
     mark = css("a.stretch.warning")
     point_all_over(tab, mark)
