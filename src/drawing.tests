@@ -134,6 +134,30 @@ test "wherever a stretch ends, each date is whole or out of sight" {
   })
 }
 
+test "on a tablet too, no date touches another, and at least two are shown" {
+  set_time_limit(2m)
+  play(() => {
+    team = Team()
+    iva = team.add_counter()
+    team.postpone(iva.rate, "2027-02-01", "2027-01-18")
+    pair = "{iva.rate}/{iva.calculator}"
+    tab = team.ana.open_tab(each("/stretches/{pair}/2027-01-18", "/rates/{pair}"))
+    for width in [780, 820, 900, 1_280, 768, 390, 320] {
+      tab.resize(width, 800)
+      expect whole_dates(tab).size >= 2
+      expect_dates_apart(tab)
+    }
+  })
+}
+
+fn expect_dates_apart(tab: BrowserTab) {
+  frame = tab.bounding_box(css(".grid-lines"))
+  shown = tab.bounding_boxes(css(".tick span")).filter(box => box.overlaps(frame))
+  for i in 1..shown.size {
+    expect shown[i - 1].x + shown[i - 1].width + 2.0 <= shown[i].x
+  }
+}
+
 // The dates that are inside the drawing, which shows nothing else. It fails if one is partly so.
 fn whole_dates(tab: BrowserTab) -> List<Text> {
   (frame, dates) = (tab.bounding_box(css(".grid-lines")), tab.texts(css(".tick span")))
