@@ -218,6 +218,25 @@ test "whatever the values are, each number is whole and by its own line" {
   })
 }
 
+// These lengths give each kind of axis, from weeks to decades, nearly as many dates as it can have.
+test "however long a stretch is, and at any width, its dates are whole and apart" {
+  set_time_limit(3m)
+  play(() => {
+    team = Team()
+    pair = Pair { rate: team.add_rate("ISR"), calculator: team.add_calculator("Counter") }
+    length = each(10, 35, 205, 620, 1_250, 2_500, 5_000, 12_000, 20_000)
+    first = date("2027-03-02").plus_days(-length) else panic("that's a date")
+    team.enter(pair.rate, "{first}", 16)
+    team.install(pair, "{first}", 15)
+    tab = team.ana.open_tab("/stretches/{pair.rate}/{pair.calculator}/{first}")
+    for step in 0..=16 {
+      tab.resize(1_360 - 65 * step, 800)
+      expect whole_dates(tab).size >= 2
+      expect_dates_apart(tab)
+    }
+  })
+}
+
 test "however days are reviewed, no reviewed mark is in the way of one that's waiting" {
   set_time_limit(3m)
   play(() => {
