@@ -112,5 +112,5 @@ Who may do what:
 - The plot always labels its highest and lowest values. It labels another only where that can't be taken for a different line's.
 - A lane shows a value whole or not at all, and pointing at any stretch gives its value.
 - Where marks overlap, one that's waiting for review is seen, pointed at and opened ahead of a reviewed one.
-- A date on the time axis is shown whole or not at all.
+- At any width, a date on the time axis is shown whole and clear of the others, or not at all.
 - On a stretch's page, the drawing marks which stretch that is.

@@ -6,10 +6,11 @@
 .future { right: 0; border-left: 1.5px solid var(--foreground); z-index: 5; pointer-events: none }
 .future b { position: absolute; bottom: 0; right: 100%; padding-right: .3rem; font-weight: 600 }
 
-/* A date that doesn't fit before the right edge wraps out of sight, as a band's value does. */
-.tick { right: 0; display: flex; flex-wrap: wrap; align-items: start; border-left: 1px solid var(--border); color: var(--muted-foreground) }
+/* A date that doesn't fit in its tick's room wraps out of sight, as a band's value does. One that
+   does fit covers any line that would cross it. */
+.tick { display: flex; flex-wrap: wrap; align-items: start; border-left: 1px solid var(--border); color: var(--muted-foreground) }
 .tick::before { content: ""; height: 100% }
-.tick > span { flex: none; padding-left: .3rem }
+.tick > span { z-index: 6; flex: none; margin-inline: .3rem .2rem; background: var(--background) }
 
 /* It's dashed, so that it isn't taken for the installed value's line. */
 .current { border: 2px dashed var(--primary-text); border-radius: 3px }
@@ -54,7 +55,6 @@ figcaption .unannounced { background-color: var(--primary); background-size: 100
   .chart { --name-width: 0rem }
   .lane { grid-template-columns: 1fr; gap: .2rem }
   .name { width: fit-content; background: var(--background) }
-  .tick:nth-child(even) { color: transparent }
 }
 
 @media print { .chart { print-color-adjust: exact } }

@@ -19,12 +19,15 @@ pub view PeriodPicker(edit period: Period) {
 
 // `current` is the stretch that the screen is about, which gets a frame.
 pub view Chart(window: DayWindow, children: view(), current: Stretch? = none) {
+  ticks = window.ticks()
+  longest_label = ticks.map(tick => tick.label.size).max() else 0
+
   <figure class="chart">
     <div class="rows">
       <div class="grid-lines" aria-hidden="true">
-        for tick in window.ticks() {
-          <span class="tick" style.left="{window.start_of(tick.day)}%">
-            <span>{tick.label}</span>
+        for tick in ticks {
+          <span class="tick" style.left="{window.start_of(tick.day)}%" style.width="{tick.room}%">
+            <span style.min-width="{longest_label}ch">{tick.label}</span>
           </span>
         }
         if window.today < window.last {

@@ -101,22 +101,36 @@ pub fn DayWindow.unannounced(self, values: [OfficialValue]) -> List<Place> {
 
 // ## The time axis
 
-pub data Tick { key day: Date, label: Text }
+// The label is only shown if the axis's longest would fit in `room`.
+pub data Tick { key day: Date, label: Text, room: F64 }
 
-// About six to twelve of them, on round dates.
+// Every second tick has room for two, and every fourth for four. So as the drawing narrows, the
+// labels in between go before those need their place. A year's label is among the last to go.
 pub fn DayWindow.ticks(self) -> List<Tick> {
+  dates = @round_dates()
+  starts = dates.map(((day, _)) => @start_of(day))
+  var spacing = 100.0
+  for i in 1..starts.size { spacing = min(spacing, starts[i] - starts[i - 1]) }
+
+  anchor = dates.find_where(((day, _)) => (day.month, day.day) == (1, 1)) else 0
+  List.filled_by(dates.size, i => {
+    (day, label) = dates[i]
+    shares = [4, 2].first_where(n => (i - anchor) % n == 0) else 1
+    Tick { day, label, room: min(F64(shares) * spacing, 100.0 - starts[i]) }
+  })
+}
+
+// About six to twelve of them, with their labels.
+fn DayWindow.round_dates(self) -> List<(Date, Text)> {
   length = days.count(@first, @last)
   if length <= 70 {
     mondays = @first.through(@last).filter(day => day.weekday() == 1)
-    return mondays.map(day => Tick { day, label: "{day.day} {days.month_name(day)}" })
+    return mondays.map(day => (day, "{day.day} {days.month_name(day)}"))
   }
 
   step = [1, 3, 6, 12, 24, 60].first_where(months => length <= months * 420) else 240
   starts = @first.year_month().through(@last.year_month()).map(month => month.first_day())
   starts
     .filter(day => day >= @first and (day.year * 12 + day.month - 1) % step == 0)
-    .map(day => Tick {
-      day,
-      label: if day.month == 1 { "{day.year}" } else { days.month_name(day) },
-    })
+    .map(day => (day, if day.month == 1 { "{day.year}" } else { days.month_name(day) }))
 }
