@@ -6,6 +6,7 @@
 // - invited bo@example.com, as a viewer named Bo + U+202E
 // - had A3 checked for IVA as a refund of $120.50, Counter's 16% moved to 25 February, and A3
 //   corrected to 23 February, where its check lapsed and held nothing
+import test_tabs { css }
 import server/scenarios
 import server/scenarios { wait }
 import ./account { signed_in }
@@ -36,5 +37,12 @@ test "an edit doesn't hide a lapsed refund that was saved on a day with no hold"
     }
 
     expect team.cases_at(iva, "2027-02-23") == ["A3 lapsed refund 120.50"]
+  })
+}
+
+test "a saved folio doesn't turn an analyst's entry backwards" with scenarios, test_tabs {
+  play_on_it((team, _) => {
+    deeds = team.ana.open_tab("/journal").texts(css(".deed"))
+    expect deeds.has("ana checked folio A9, of 12 Feb 2027, as a refund of $120.50.")
   })
 }

@@ -9,6 +9,7 @@ import ./main { play }
 import ./people
 import ./rates { RateDetails }
 import ./team { Team }
+import ./cases
 
 with scenarios
 
@@ -105,5 +106,36 @@ test "when invitations for one name race, just one is sent" {
 
       expect statuses.sorted() == [200, 400, 400]
     })
+  })
+}
+
+// ## Characters that change the direction of text
+
+test "a name that turns text around is refused, and one with accents isn't" {
+  play(() => {
+    team = Team()
+    iva = team.add_pair()
+    (name, status) = each(("\u{202e}AVI\u{202c}", 400), ("Año Señal", 200))
+    renamed_rate = Edit.of(RateDetails { name: "IVA" }, RateDetails { name })
+    renamed_calculator = Edit.of(CalculatorDetails { name: "Invoices" }, CalculatorDetails { name })
+    reply = match each(0..5) {
+      0 => team.ana.post_call(Server.rates.add(RateDetails { name }))
+      1 => team.ana.post_call(Server.rates.update(iva.rate, renamed_rate))
+      2 => team.dev.post_call(Server.calculators.add(CalculatorDetails { name }))
+      3 => team.dev.post_call(Server.calculators.update(iva.calculator, renamed_calculator))
+      else => signed_in("admin").post_call(Server.people.invite(name, "bo@example.com", :viewer))
+    }
+
+    expect reply.status() == status and reply.contains("an invisible character") == (status == 400)
+  })
+}
+
+test "a file with a folio that turns text around is refused whole, naming its line" {
+  play(() => {
+    team = Team()
+    calculator = team.add_cases().iva.calculator
+    expect team.load(calculator, ["B1,2027-02-12", "A9\u{202e},2027-02-12"]) fails e
+      and e.message.starts_with("Line 3: The folio has an invisible character")
+    expect team.dev.send(Server.cases.search("B1")).is_empty()
   })
 }
