@@ -78,6 +78,28 @@ pub State is saved_state.Stored {
       tx.keeps_rule("only an analyst checks a case or removes one", is_analyst or same_checks)
     proved require kept_checks
 
+    // ## Names and folios
+    // One that an earlier release saved may stay, and goes with its case to another day.
+    are_plain = names.all_new_values(
+      before.names,
+      it => it,
+      name => not direction.has_control(name),
+    )
+      and rates.all_new_values(before.rates, it => it.name, name => not direction.has_control(name))
+      and calculators.all_new_values(
+        before.calculators,
+        it => it.name,
+        name => not direction.has_control(name),
+      )
+      and (corrects_day
+        or cases.all_new_values(
+          before.cases,
+          it => it.folio,
+          folio => not direction.has_control(folio),
+        ))
+    kept_plain = tx.keeps_rule("no new name or folio can turn text around", are_plain)
+    proved require kept_plain
+
     // ## Values
     keeps_all = rates.all_changes(before.rates, (_, _, now) => now is not none)
       and calculators.all_changes(before.calculators, (_, _, now) => now is not none)

@@ -105,6 +105,26 @@ test "only an analyst marks days as reviewed" (role: Role) {
   expect broken_rule(role, db => review(edit db, 2, 8)) == expected
 }
 
+// ## Names and folios
+
+test "no new name or folio can turn text around" {
+  code = if each(true, false) { each(0x2029..0x2030) } else { each(0x2065..0x206b) }
+  name = "A{Char.of(code) else panic("it's a character")}"
+  expected: Text? = if code is 0x2029 | 0x202f | 0x2065 | 0x206a {
+    none
+  } else {
+    "no new name or folio can turn text around"
+  }
+
+  expect broken_rule(:viewer, db => db.names.put("ann", name)) == expected
+  expect broken_rule(:analyst, db => edit_rate(edit db, Rate { ..iva, name })) == expected
+  expect broken_case_rule(:developer, db => load_case(edit db, 9, name)) == expected
+  expect expected == broken_rule(:developer, db => {
+    db.calculators.put("payroll", Calculator { ..payroll, name })
+    record(edit db, :calculator(payroll, Calculator { ..payroll, name }), none, some("payroll"))
+  })
+}
+
 // ## Values
 
 test "a correction reopens just the days that it changes" {

@@ -10,6 +10,7 @@ import server/members
 import server/saved_state
 import server/store
 import ../share/amounts { Pesos, Unit }
+import ../share/direction
 import ./comparison { Comparison, first_day, Standing }
 import ./history
 import ./history { ChangeNumber, History, Revision }
