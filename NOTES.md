@@ -73,7 +73,7 @@ Who may do what:
 - A *case* is a folio and the day that a calculator handled it. A folio has 1 to 40 characters once it's trimmed, is compared as names are, and is unique within its calculator.
 - A file is CSV in UTF-8, with just the headings Folio and Day, in either order and any case, and up to 10,000 lines under them. Repeats count toward that, and blank lines don't. Days are written 2027-02-12.
 - A repeat of a known folio and day is skipped, and still belongs to the load that first added it. A load with nothing new adds no journal entry.
-- A malformed line, a future day, or one folio on two days refuses the whole file, naming the first bad line.
+- A malformed line, a future day, one folio on two days, or a new folio with a character that a name can't have refuses the whole file, naming the first bad line.
 - A new case reopens its day in every rate where that day is reviewed in that calculator, and those stretches name the load. The form says beforehand how many cases are new, and how many days would reopen.
 - Withdrawing a load needs a reason. The cases that it added go, with their checks, and no day's status changes.
 
@@ -105,6 +105,7 @@ Who may do what:
 ### Names and people
 - Rates and calculators can be renamed but not deleted. No two rates share a name, and no two calculators do, whatever their case, their spacing or any invisible characters.
 - An invitation is refused if someone else has that name, compared in the same way, even if they're disabled or have yet to accept. Namesakes who are already saved stay.
+- A new name of a rate, a calculator or a person is refused if it has any of U+202A to U+202E or U+2066 to U+2069, which turn text around. One that's already saved may stay.
 - The invitation form starts with no role, and needs one.
 - The journal records each invitation, withdrawn invitation, change of role, disabling and enabling, with the admin, the person's name and their role. It shows no email address, and leaves out a request that changes nothing.
 

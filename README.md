@@ -53,6 +53,9 @@ Values:
 - No installation is dated in the future, and no official entry is saved without a value.
 - A rate that has values keeps its unit, and no rate or calculator is removed.
 
+Names:
+- No new folio, and no new name of a rate, a calculator or a person, has any of U+202A to U+202E or U+2066 to U+2069.
+
 **Of editing values and reviewing days** (src/official.stet, installed.stet, history.stet and reviews.stet):
 - Each request is accepted exactly when NOTES.md allows it. It's refused if the entry, the stretch or the unit that it's about has changed since the screen showed it. An edit that holds days needs a reason.
 - What's saved is the entry and the note that were sent. An entry's value holds from its day until the next entry, and a withdrawn one's days go back to the value before it.

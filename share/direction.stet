@@ -3,10 +3,4 @@
 // These embed, override or isolate a direction, or end that. None of them can be seen.
 fn is_control(c: Char) -> Bool { c is '\u{202a}'..='\u{202e}' | '\u{2066}'..='\u{2069}' }
 
-pub fn has_control(text: Str) -> Bool {
-  for c in text.chars {
-    if is_control(c) { return true }
-  }
-
-  false
-}
+pub fn has_control(text: Str) -> Bool { text.chars.any(c => is_control(c)) }

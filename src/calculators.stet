@@ -43,8 +43,11 @@ export mutation update(
 }
 
 fn save(edit db: State, tx: Tx, id: CalculatorId, details: CalculatorDetails) {
-  if db.calculators.get(id)?.name != details.name and has_namesake(db, id, details.name) {
-    fail calls.invalid("There's already a calculator with that name.", field: "name")
+  if db.calculators.get(id)?.name != details.name {
+    names.check_new(details.name)
+    if has_namesake(db, id, details.name) {
+      fail calls.invalid("There's already a calculator with that name.", field: "name")
+    }
   }
 
   CalculatorDetails { name, description } = details

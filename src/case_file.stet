@@ -5,6 +5,7 @@ import time { Date }
 import unicode
 import ../share/days
 import ../share/days { EntryDate }
+import ../share/direction
 import ./names
 import ./state { CalculatorId, CaseKey, Folio, FolioKey }
 
@@ -16,11 +17,16 @@ pub fn NewCase.key_in(self, calculator: CalculatorId) -> CaseKey {
   (calculator, @day.day_number(), @folio_key)
 }
 
+// `State.rules` asks this of a new case.
+pub spec fn NewCase.may_be_saved(self, today: Date) -> Bool {
+  @day <= today and not direction.has_control(@folio)
+}
+
 // Returns the cases that aren't known yet, each just once, or refuses the file at its first bad
 // line. `saved_day` gives the day of a folio that the calculator already has.
 pub fn new_cases(text: Str, today: Date, saved_day: fn(Str) -> Date?) -> List<NewCase> {
   claim if succeeds {
-    every case in result { case.day <= today }
+    every case in result { case.may_be_saved(today) }
   }
 
   var reader = csv.reader(text, ',')
@@ -29,7 +35,7 @@ pub fn new_cases(text: Str, today: Date, saved_day: fn(Str) -> Date?) -> List<Ne
 
   var found = List<NewCase>(), days_in_file = Map<Text, Date>(), line_count = 0
   while read_line(edit reader) {
-    invariant every case in found { case.day <= today }
+    invariant every case in found { case.may_be_saved(today) }
 
     line_count += 1
     if line_count > max_lines {
@@ -37,7 +43,12 @@ pub fn new_cases(text: Str, today: Date, saved_day: fn(Str) -> Date?) -> List<Ne
     }
 
     case = read_case(reader, is_folio_first, today)
-    known_day = days_in_file.get(case.folio_key) else saved_day(case.folio_key)
+    saved_on = saved_day(case.folio_key)
+    if saved_on is none and direction.has_control(case.folio) {
+      fail refusal(reader.line, "The folio has an invisible character.")
+    }
+
+    known_day = days_in_file.get(case.folio_key) else saved_on
     if known_day is some(day) {
       if day == case.day { continue }
       fail refusal(reader.line, "Folio {case.folio} is already on {days.show(day)}.")

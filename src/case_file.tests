@@ -46,6 +46,8 @@ test "a refusal names the first bad line" {
     (" ,2027-02-12", "A folio has 1 to 40 characters."),
     ("\u{200b},2027-02-12", "A folio has 1 to 40 characters."),
     ("{"A".repeat(41)},2027-02-12", "A folio has 1 to 40 characters."),
+    ("A\u{2066}7,2027-02-12", "The folio has an invisible character."),
+    ("A6\u{202a},2027-02-02", "The folio has an invisible character."),
     ("A\u{fffd}7,2027-02-12", "Save the file as CSV in UTF-8."),
     ("\"A7,2027-02-12", "This isn't valid CSV. Look at its quotes."),
     ("A\"7,2027-02-12", "This isn't valid CSV. Look at its quotes."),

@@ -99,7 +99,13 @@ fn is_corrected(db: State, calculator: CalculatorId, day: DayNumber, folio_key: 
 }
 
 // How many of these days' cases have a lapsed refund or charge. Each has a row of its own.
-fn count_lapsed_amounts(db: State, pair: Pair, comparison: Comparison, first: Day, last: Day) -> Int {
+fn count_lapsed_amounts(
+  db: State,
+  pair: Pair,
+  comparison: Comparison,
+  first: Day,
+  last: Day,
+) -> Int {
   Pair { rate, calculator } = pair
   var count = 0
   for row in db.checks.all().from((rate, calculator, first)).through((rate, calculator, last)) {

@@ -6,14 +6,18 @@
 // - invited bo@example.com, as a viewer named Bo + U+202E
 // - had A3 checked for IVA as a refund of $120.50, Counter's 16% moved to 25 February, and A3
 //   corrected to 23 February, where its check lapsed and held nothing
+import calls { Edit }
 import test_tabs { css }
 import server/scenarios
 import server/scenarios { wait }
 import ./account { signed_in }
+import ./calculators { CalculatorDetails }
 import ./main { play_with }
+import ./rates { RateDetails }
 import ./state { Pair }
 import ./team { Team }
 import ./reports
+import ./people
 
 const state_0: [u8] = embed "earlier_register/state.0"
 const state_1: [u8] = embed "earlier_register/state.1"
@@ -44,5 +48,29 @@ test "a saved folio doesn't turn an analyst's entry backwards" with scenarios, t
   play_on_it((team, _) => {
     deeds = team.ana.open_tab("/journal").texts(css(".deed"))
     expect deeds.has("ana checked folio A9, of 12 Feb 2027, as a refund of $120.50.")
+  })
+}
+
+test "a name or a folio that's already saved can still be worked with" with scenarios {
+  play_on_it((team, iva) => {
+    rate = team.ana.send(Server.rates.list())
+        .first_where(it => it.id != iva.rate and it.details.name != "UMA")
+      else panic("it's saved")
+    described_rate = RateDetails { ..rate.details, description: "Not IVA." }
+    expect team.ana.send(Server.rates.update(rate.id, Edit.of(rate.details, described_rate))).name
+      == "\u{202e}AVI\u{202c}"
+
+    till = team.dev.send(Server.calculators.list())[1]
+    described_till = CalculatorDetails { ..till.details, description: "Retired." }
+    expect team.dev.send(
+      Server.calculators.update(till.id, Edit.of(till.details, described_till))
+    ).name == "Till\u{202e}"
+    expect signed_in("admin")
+      .send(Server.people.invite("Bo\u{202e}", "bo@example.com", :analyst)) succeeds
+
+    expect team.load(iva.calculator, ["A9\u{202e},2027-02-12", "B1,2027-02-12"]) == 1
+    team.correct_day("A9", "2027-02-13")
+    team.check(iva, "A9\u{202e}", :charge(1))
+    expect team.page_at(iva, "2027-02-13").tally.to_charge == 1_00
   })
 }

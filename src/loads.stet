@@ -47,7 +47,7 @@ fn save(edit db: State, tx: Tx, calculator: CalculatorId, found: [NewCase], load
 
 pub fn new_cases(db: State, calculator: CalculatorId, file: Str, today: Date) -> List<NewCase> {
   claim if succeeds {
-    every case in result { case.day <= today }
+    every case in result { case.may_be_saved(today) }
   }
 
   _ = access.calculator(db, calculator)

@@ -63,6 +63,7 @@ data Invitation { name: UserName, email: Text, role: Role }
 Invitation is backend.Change {
   fn save(self, staff: Staff, edit db: State, edit tx: Tx) {
     member = password_reset.invite(edit tx, @email, members.as_staff(staff), database)
+    if db.names.get(member.id) != @name { names.check_new(@name) }
     if has_namesake(db, member.id, @name) {
       fail calls.invalid("Someone else already has that name.", field: "name")
     }

@@ -83,8 +83,11 @@ export mutation update(
 }
 
 fn save(edit db: State, tx: Tx, id: RateId, details: RateDetails) {
-  if db.rates.get(id)?.name != details.name and has_namesake(db, id, details.name) {
-    fail calls.invalid("There's already a rate with that name.", field: "name")
+  if db.rates.get(id)?.name != details.name {
+    names.check_new(details.name)
+    if has_namesake(db, id, details.name) {
+      fail calls.invalid("There's already a rate with that name.", field: "name")
+    }
   }
 
   RateDetails { name, unit, description } = details
