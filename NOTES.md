@@ -1,7 +1,7 @@
 # Notes
 
 ## Open questions about the spec
-None.
+- Should a new description, source or release be refused too if it has a character that turns text around? For now it's accepted, since the ticket only names folios and names. It's harmless on the app's own screens, but Stet's message about two people's clashing edits quotes it as typed, and offers no way to change that.
 
 ## Rules that must always hold
 Who may do what:
@@ -106,6 +106,7 @@ Who may do what:
 - Rates and calculators can be renamed but not deleted. No two rates share a name, and no two calculators do, whatever their case, their spacing or any invisible characters.
 - An invitation is refused if someone else has that name, compared in the same way, even if they're disabled or have yet to accept. Namesakes who are already saved stay.
 - A new name of a rate, a calculator or a person is refused if it has any of U+202A to U+202E or U+2066 to U+2069, which turn text around. One that's already saved may stay.
+- No name, folio, note or other saved text changes how the words around it read. It's shown without those characters, and letters that run from right to left keep to their own text. A form's field and a spreadsheet's cell have it just as it was saved, and so does the message in the open question.
 - The invitation form starts with no role, and needs one.
 - The journal records each invitation, withdrawn invitation, change of role, disabling and enabling, with the admin, the person's name and their role. It shows no email address, and leaves out a request that changes nothing.
 

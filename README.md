@@ -8,6 +8,8 @@ NOTES.md has who may do what, and the rules.
 
 A new name of a rate, a calculator or an invited person can't be one that's taken, whatever its case, its spacing or any invisible characters. But letters that only look alike aren't noticed, so “Ana” with a Cyrillic А passes for another name.
 
+What people type is shown so that it can't turn the words around it, with one exception. If two people edit the same field at once, Stet's own message quotes the other's text as it was typed, so a U+202E in a description, a source or a release turns the rest of that message around.
+
 A stretch's mark in a drawing is at least four pixels wide. On a phone, that's about five days under Year, and two weeks under 3 years. So stretches can be too close to tell apart at all. One that's waiting for review is drawn over any that's reviewed, but may itself be under another that's waiting. A shorter period spreads them out, and the table of stretches has every one.
 
 ## Starting it
@@ -102,6 +104,7 @@ Two rules are checked on every change and aren't proved: every role that an admi
 - What happens in a race, after a lost reply and after a restart.
 - That visitors see nothing, and that only admins see email addresses. No table is private, since everyone who is invited may read the whole register.
 - Everything on the screens: the forms, figures, lists and drawings, that long values fit, that a drawing's dates are whole and apart, that its numbers are whole and by their own lines, that a waiting mark is in front of a reviewed one, and that it frames the right stretch.
+- That saved text doesn't turn the words around it. The test reads each screen's characters, and not where the browser puts them.
 - Size. test/large_register.py gives the built server 120 uses of a rate, with 20 values each, and then reviews and corrects them. The overview sends all of the histories to the page, so it would need paging at many times that. test/many_cases.py loads 100,003 cases, reads them, checks them in one step, and corrects two of their days. Cases are kept in memory, like the rest of the register.
 
 src/agreement.tests sends the server random edits, reviews, take-backs, loads, checks, corrected days and withdrawals, from each of four people and across restarts and midnights. After each, the reports, the cases and both spreadsheets have to match src/model.tests, which keeps the register a day at a time and shares no logic with the server.

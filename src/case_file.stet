@@ -51,7 +51,10 @@ pub fn new_cases(text: Str, today: Date, saved_day: fn(Str) -> Date?) -> List<Ne
     known_day = days_in_file.get(case.folio_key) else saved_on
     if known_day is some(day) {
       if day == case.day { continue }
-      fail refusal(reader.line, "Folio {case.folio} is already on {days.show(day)}.")
+      fail refusal(
+        reader.line,
+        "Folio {direction.isolated(case.folio)} is already on {days.show(day)}.",
+      )
     }
 
     days_in_file[case.folio_key] = case.day

@@ -2,6 +2,7 @@
 import ../share/amounts
 import ../share/amounts { Unit }
 import ../share/days
+import ../share/direction { isolated }
 import ./history { Entry, Revision }
 import ./roles { Role }
 import ./state { AccountChange, Calculator, Event, Load, Outcome, Rate }
@@ -21,10 +22,10 @@ pub fn describe(event: Event, unit: Unit) -> Text {
     :loaded(load) => "loaded {contents(load)}"
     :load_withdrawn(number, load) => "withdrew load #{number}, which had {contents(load)}"
     :checked(folio, day, outcome) =>
-      "checked folio {folio}, of {days.show(day)}, as {verdict(outcome)}"
+      "checked folio {isolated(folio)}, of {days.show(day)}, as {verdict(outcome)}"
     :checked_rest(count, first, last) => "checked {count.with_noun("remaining case", "remaining cases")} of {days.show_span(first, last)} as no change"
     :day_corrected(folio, was, now) =>
-      "corrected the day of folio {folio} from {days.show(was)} to {days.show(now)}"
+      "corrected the day of folio {isolated(folio)} from {days.show(was)} to {days.show(now)}"
   }
 }
 
@@ -41,8 +42,8 @@ fn verdict(outcome: Outcome) -> Text {
 }
 
 fn account_edit(change: AccountChange) -> Text {
-  AccountChange { name, role, step, .. } = change
-  match step {
+  (name, role) = (isolated(change.name), change.role)
+  match change.step {
     :invited => "invited {name} as {with_article(role)}"
     :invitation_withdrawn => "withdrew the invitation of {name} as {with_article(role)}"
     :role_changed(was) => "changed the role of {name} from {was.name} to {role.name}"
@@ -60,7 +61,10 @@ table with_article(role: Role) -> Str {
 
 fn rate_edit(was: Rate, now: Rate) -> Text {
   var edits = List<Text>()
-  if was.name != now.name { edits.push("renamed “{was.name}” to “{now.name}”") }
+  if was.name != now.name {
+    edits.push("renamed “{isolated(was.name)}” to “{isolated(now.name)}”")
+  }
+
   if was.unit != now.unit {
     edits.push("changed the unit from {was.unit.name} to {now.unit.name}")
   }
@@ -71,7 +75,10 @@ fn rate_edit(was: Rate, now: Rate) -> Text {
 
 fn calculator_edit(was: Calculator, now: Calculator) -> Text {
   var edits = List<Text>()
-  if was.name != now.name { edits.push("renamed “{was.name}” to “{now.name}”") }
+  if was.name != now.name {
+    edits.push("renamed “{isolated(was.name)}” to “{isolated(now.name)}”")
+  }
+
   if was.description != now.description { edits.push("edited the description") }
   edits.join(" and ")
 }
@@ -98,7 +105,7 @@ fn installed_edit(revision: Revision, unit: Unit) -> Text {
 fn terms(entry: Entry, unit: Unit) -> Text {
   value = entry.value.map(amount => unit.show(amount)) else "no value"
   var details = List<Text>()
-  if not entry.source.is_blank() { details.push(entry.source) }
+  if not entry.source.is_blank() { details.push(isolated(entry.source)) }
   if entry.announced is some(day) { details.push("announced {days.show(day)}") }
 
   main = "{value} from {days.show(entry.from)}"

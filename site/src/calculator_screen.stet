@@ -1,6 +1,7 @@
 // One calculator, and how it has followed each of its rates.
 import icons { Icon }
 import widgets/menus
+import ../../share/direction { isolated }
 import ../../src/account
 import ../../src/calculators
 import ../../src/loads
@@ -29,9 +30,9 @@ view CalculatorScreen(
   live may_edit = @me.allowed.has(:edit_installed)
   var is_editing = false
 
-  <title>{@details.name}</title>
+  <title>{isolated(@details.name)}</title>
   <header>
-    <hgroup><h1>{@details.name}</h1><p>{@details.description}</p></hgroup>
+    <hgroup><h1>{isolated(@details.name)}</h1><p>{isolated(@details.description)}</p></hgroup>
     <a class="button ghost" href="/journal?calculator={id}">
       <Icon name={icons.scroll_text}/>
       "Its journal"
@@ -61,7 +62,7 @@ view RateMenu(calculator: CalculatorId, choices: List<ListedRate>) {
     view label() { "Record an installation" <Icon name={icons.chevron_down}/> }
     for rate in choices {
       <menus.MenuLink href="/rates/{rate.id}/{calculator}?record=true">
-        {rate.details.name}
+        {isolated(rate.details.name)}
       </menus.MenuLink>
     }
     if choices.is_empty() {
@@ -79,7 +80,7 @@ view Histories(uses: List<Report>, edit period: Period) {
     <Chart window={window}>
       for report in uses {
         <OfficialLane window={window} unit={report.rate.unit} values={report.official}>
-          <a href={facts.pair_link(report.pair)}>{report.rate.name}</a>
+          <a href={facts.pair_link(report.pair)}>{isolated(report.rate.name)}</a>
           <small class="detail">"Official"</small>
         </OfficialLane>
         <InstalledLane window={window} report={report}>

@@ -2,6 +2,7 @@
 import fields
 import icons { Icon }
 import extra/data_table { DataTable }
+import ../../share/direction { isolated }
 import ../../src/account
 import ../../src/calculators { ListedCalculator }
 import ../../src/reports { Report }
@@ -51,8 +52,8 @@ view CalculatorsScreen() at "/calculators" in Shell {
     view cell(row, field) {
       match field {
         "name" => {
-          <a class="row-link" href="/calculators/{row.id}">{row.name}</a>
-          <small class="detail">{row.description}</small>
+          <a class="row-link" href="/calculators/{row.id}">{isolated(row.name)}</a>
+          <small class="detail">{isolated(row.description)}</small>
         }
         "summary.wrong" => <TodayMark summary={row.summary}/>
         else => "{@table.cell_text(row, field)}"

@@ -4,6 +4,7 @@ import extra/data_table
 import extra/data_table { Query }
 import ../../share/amounts
 import ../../share/days
+import ../../share/direction { isolated }
 import ../../src/cases { AffectedCase, CasePage, Tally }
 import ../../src/reports { Report, Stretch }
 import ./check_forms { CheckButton, CheckDialog, CheckMark, CheckRestButton }
@@ -58,7 +59,7 @@ pub view CaseSection(
         view cell(row, field) {
           case = row.case
           match field {
-            "case.folio" => "{case.folio}"
+            "case.folio" => "{isolated(case.folio)}"
             "case.day" => "{days.show(case.day)}"
             "check" => <CheckMark check={case.check}/>
             else => if may_check {

@@ -1,6 +1,7 @@
 // Looking up a folio, to check it or correct its day, and downloading every affected case.
 import icons { Icon }
 import ../../share/days
+import ../../share/direction { isolated }
 import ../../src/account
 import ../../src/cases { AffectingRate, FoundCase }
 import ./check_forms { CheckButton, CheckDialog, CheckMark }
@@ -40,8 +41,8 @@ view CasesScreen(edit folio: Text = "") at "/cases" in Shell {
     <section class="found-case">
       <header>
         <hgroup>
-          <h2><a href="/calculators/{case.calculator.id}">{case.calculator.name}</a></h2>
-          <p>"Folio {case.folio}, on {days.show(case.day)}"</p>
+          <h2><a href="/calculators/{case.calculator.id}">{isolated(case.calculator.name)}</a></h2>
+          <p>"Folio {isolated(case.folio)}, on {days.show(case.day)}"</p>
         </hgroup>
         if @me.allowed.has(:check_cases) {
           <button
@@ -71,7 +72,7 @@ view RateRow(found: FoundCase, affecting: AffectingRate, may_check: Bool) {
 
   <li>
     <div>
-      <a href={facts.stretch_link(case.pair, case.day)}>{rate.name}</a>
+      <a href={facts.stretch_link(case.pair, case.day)}>{isolated(rate.name)}</a>
       <small>
         "Used: {facts.show(rate.unit, case.installed)}. Official: {facts.show(rate.unit, case.official)}."
       </small>

@@ -3,6 +3,7 @@ import avatar { Avatar }
 import locale
 import ../../share/days
 import ../../share/days { office_zone }
+import ../../share/direction { isolated }
 import ../../src/journal { ListedChange }
 
 pub view ChangeList(changes: List<ListedChange>, names_subjects: Bool = true) {
@@ -12,8 +13,8 @@ pub view ChangeList(changes: List<ListedChange>, names_subjects: Bool = true) {
         <Avatar name={change.author}/>
         <div>
           if names_subjects { <Subject change={change}/> }
-          <p class="deed">"{change.author} {change.deed}."</p>
-          if not change.note.is_empty() { <blockquote>{change.note}</blockquote> }
+          <p class="deed">"{isolated(change.author)} {change.deed}."</p>
+          if not change.note.is_empty() { <blockquote>{isolated(change.note)}</blockquote> }
           <small>"#{change.number} · {moment(change.at)}"</small>
         </div>
       </li>
@@ -29,10 +30,10 @@ pub fn moment(at: Moment) -> Text {
 view Subject(change: ListedChange) {
   <p class="subject">
     if change.rate is none and change.calculator is none { "People" }
-    if change.rate is some(rate) { <a href="/rates/{rate.id}">{rate.name}</a> }
+    if change.rate is some(rate) { <a href="/rates/{rate.id}">{isolated(rate.name)}</a> }
     if change.calculator is some(calculator) {
       if change.rate is not none { <span class="muted">" in "</span> }
-      <a href="/calculators/{calculator.id}">{calculator.name}</a>
+      <a href="/calculators/{calculator.id}">{isolated(calculator.name)}</a>
     }
   </p>
 }

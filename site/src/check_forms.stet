@@ -5,6 +5,7 @@ import widgets/dialog
 import widgets/toasts
 import ../../share/amounts
 import ../../share/days
+import ../../share/direction { isolated }
 import ../../src/cases { AffectedCase, CasePage, ShownCheck }
 import ../../src/checks
 import ../../src/labels { RateLabel }
@@ -30,7 +31,7 @@ pub view CheckMark(check: ShownCheck?) {
       } else {
         <strong>{describe(made.outcome)}</strong>
       }
-      <small class="detail">"{made.author}, {change_list.moment(made.at)}"</small>
+      <small class="detail">"{isolated(made.author)}, {change_list.moment(made.at)}"</small>
     } else {
       <span class="badge danger">"Unchecked"</span>
     }
@@ -51,8 +52,8 @@ pub view CheckDialog(rate: RateLabel, case: AffectedCase, on.close) {
   var draft = Draft<Outcome>.blank()
 
   <FormDialog
-    title="Check folio {case.folio}"
-    subject="{rate.name}, {days.show(case.day)}"
+    title="Check folio {isolated(case.folio)}"
+    subject="{isolated(rate.name)}, {days.show(case.day)}"
     on.close={on.close()}
   >
     <form
@@ -69,7 +70,7 @@ pub view CheckDialog(rate: RateLabel, case: AffectedCase, on.close) {
       </dl>
       if case.check is some(earlier) {
         <p class="alert">
-          "This replaces the check by {earlier.author}: {describe(earlier.outcome)}."
+          "This replaces the check by {isolated(earlier.author)}: {describe(earlier.outcome)}."
         </p>
       }
       <div class="field-pair">

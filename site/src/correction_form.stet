@@ -2,6 +2,7 @@
 import calls
 import ../../share/days
 import ../../share/days { EntryDate }
+import ../../share/direction { isolated }
 import ../../src/cases { FoundCase }
 import ../../src/corrections { Placement }
 import ../../src/previews { CorrectionEffect }
@@ -19,8 +20,8 @@ pub view CorrectDayDialog(case: FoundCase, on.close) {
   var day: EntryDate? = none
 
   <FormDialog
-    title="Correct the day of folio {case.folio}"
-    subject="{case.calculator.name}, {days.show(case.day)}"
+    title="Correct the day of folio {isolated(case.folio)}"
+    subject="{isolated(case.calculator.name)}, {days.show(case.day)}"
     on.close={on.close()}
   >
     <form

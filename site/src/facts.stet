@@ -2,6 +2,7 @@
 import time { Date }
 import ../../share/amounts { Amount, Unit }
 import ../../share/days
+import ../../share/direction { isolated }
 import ../../src/installed { Installation }
 import ../../src/official { OfficialValue }
 import ../../src/reports { Report, Stretch }
@@ -78,6 +79,10 @@ pub fn summary(reports: [Report]) -> Summary {
 pub fn show(unit: Unit, value: Amount?) -> Text { value.map(it => unit.show(it)) else "None" }
 
 pub fn show_cases(count: Int) -> Text { count.with_noun("case", "cases") }
+
+pub fn pair_name(report: Report) -> Text {
+  "{isolated(report.rate.name)} in {isolated(report.calculator.name)}"
+}
 
 pub fn pair_link(pair: Pair) -> Href { "/rates/{pair.rate}/{pair.calculator}" }
 

@@ -12,8 +12,6 @@ import ./facts
 import ./form_parts
 import ./form_parts { AmountField, Field, FormButtons, FormDialog, HoldReasonField, ReasonField }
 
-fn subject(report: Report) -> Text { "{report.rate.name} in {report.calculator.name}" }
-
 // Neither the value nor the day is suggested, since the record has to say what really happened.
 pub view RecordDialog(report: Report, on.close) {
   live unit = calls.deciding_on(report.rate.unit)
@@ -23,7 +21,11 @@ pub view RecordDialog(report: Report, on.close) {
     editing.enter(edit it.in_use.using, "")
   })
 
-  <FormDialog title="Record an installation" subject={subject(report)} on.close={on.close()}>
+  <FormDialog
+    title="Record an installation"
+    subject={facts.pair_name(report)}
+    on.close={on.close()}
+  >
     <form
       edits={edit @draft}
       key="{report.pair.rate} {report.pair.calculator}"
@@ -43,7 +45,11 @@ pub view RecordDialog(report: Report, on.close) {
 pub view CorrectInstallationDialog(report: Report, saved: Installation, on.close) {
   var draft = Draft.of(saved).preset((edit it) => form_parts.tidy(edit it.in_use.using))
 
-  <FormDialog title="Correct an installation" subject={subject(report)} on.close={on.close()}>
+  <FormDialog
+    title="Correct an installation"
+    subject={facts.pair_name(report)}
+    on.close={on.close()}
+  >
     <form
       edits={edit @draft}
       key="{report.pair.rate} {report.pair.calculator} {saved.from}"
@@ -63,7 +69,11 @@ pub view CorrectInstallationDialog(report: Report, saved: Installation, on.close
 pub view WithdrawInstallationDialog(report: Report, saved: Installation, on.close) {
   live decision = calls.deciding_on(saved)
 
-  <FormDialog title="Withdraw an installation" subject={subject(report)} on.close={on.close()}>
+  <FormDialog
+    title="Withdraw an installation"
+    subject={facts.pair_name(report)}
+    on.close={on.close()}
+  >
     <form
       on.submit={
         await Server.installed.withdraw(report.pair, @decision.seen, form)

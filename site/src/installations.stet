@@ -3,6 +3,7 @@ import fields
 import icons { Icon }
 import extra/data_table
 import ../../share/days
+import ../../share/direction { isolated }
 import ../../src/installed { Installation }
 import ../../src/reports { Report }
 import ./form_parts { EntryButtons }
@@ -58,7 +59,7 @@ pub view Installations(report: Report, may_edit: Bool, edit is_recording: Bool) 
             :using(amount) => <strong>{report.rate.unit.show(amount)}</strong>
             :stopped => <span class="muted">"Stopped using it"</span>
           }
-          "saved.release" => "{saved.release}"
+          "saved.release" => "{isolated(saved.release)}"
           else => if may_edit {
             <EntryButtons
               name="the installation of {days.show(saved.from)}"

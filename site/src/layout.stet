@@ -8,6 +8,7 @@ import widgets/dialog
 import widgets/toasts
 import widgets/tooltips
 import ../../share/days
+import ../../share/direction { isolated }
 import ../../src/account
 import ./sign_in { SignInAgain }
 
@@ -63,7 +64,7 @@ pub view Shell(children: view()) in Layout {
       <div class="row whoami">
         <a href="/account" aria-label="Your account">
           <Avatar name={@me.name}/>
-          <span class="wide-only">{@me.name}<small>{@me.role.name}</small></span>
+          <span class="wide-only">{isolated(@me.name)}<small>{@me.role.name}</small></span>
         </a>
         <button class="ghost icon" aria-label="Sign out" on.click={Server.sign_out("/")}>
           <Icon name={icons.log_out}/>

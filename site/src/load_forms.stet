@@ -2,6 +2,7 @@
 import uploads
 import widgets/toasts
 import ../../share/days
+import ../../share/direction { isolated }
 import ../../src/loads { ListedLoad }
 import ../../src/previews { LoadEffect }
 import ../../src/state { CalculatorId }
@@ -32,7 +33,7 @@ pub view LoadDialog(calculator: CalculatorId, name: Str, on.close) {
     }
   }
 
-  <FormDialog title="Load cases" subject={name} on.close={on.close()}>
+  <FormDialog title="Load cases" subject={isolated(name)} on.close={on.close()}>
     <div class="stack">
       <uploads.DropZone class="empty" on.files={choose(value)}>
         <p>
@@ -95,7 +96,7 @@ pub view WithdrawLoadDialog(listed: ListedLoad, on.close) {
 
   <FormDialog
     title="Withdraw a load"
-    subject="#{listed.number}, by {listed.author}"
+    subject="#{listed.number}, by {isolated(listed.author)}"
     on.close={on.close()}
   >
     <form

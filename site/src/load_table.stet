@@ -3,6 +3,7 @@ import fields
 import icons { Icon }
 import extra/data_table
 import ../../share/days
+import ../../share/direction { isolated }
 import ../../src/access { Action }
 import ../../src/loads { ListedLoad }
 import ../../src/state { CalculatorId }
@@ -58,7 +59,7 @@ pub view Loads(
           }
           "listed.load.count" => "{listed.load.count.with_commas()}"
           "listed.load.first" => "{days.show_span(listed.load.first, listed.load.last)}"
-          "listed.at" => "{listed.author}, {change_list.moment(listed.at)}"
+          "listed.at" => "{isolated(listed.author)}, {change_list.moment(listed.at)}"
           else => if allowed.has(:check_cases) and not listed.is_withdrawn {
             <button
               class="ghost icon small"

@@ -3,6 +3,7 @@ import calls
 import editing { Draft }
 import time { Date }
 import ../../share/days
+import ../../share/direction { isolated }
 import ../../src/labels { RateLabel }
 import ../../src/official { OfficialValue }
 import ../../src/previews { NewValue, Proposal }
@@ -14,7 +15,7 @@ pub view EnterValueDialog(rate: RateLabel, on.close) {
   live unit = calls.deciding_on(rate.unit)
   var draft = Draft<OfficialValue>.blank()
 
-  <FormDialog title="Enter an official value" subject={rate.name} on.close={on.close()}>
+  <FormDialog title="Enter an official value" subject={isolated(rate.name)} on.close={on.close()}>
     <form
       edits={edit @draft}
       key={rate.id}
@@ -34,7 +35,7 @@ pub view EnterValueDialog(rate: RateLabel, on.close) {
 pub view CorrectValueDialog(rate: RateLabel, saved: OfficialValue, on.close) {
   var draft = Draft.of(saved).preset((edit it) => form_parts.tidy(edit it.value))
 
-  <FormDialog title="Correct an official value" subject={rate.name} on.close={on.close()}>
+  <FormDialog title="Correct an official value" subject={isolated(rate.name)} on.close={on.close()}>
     <form
       edits={edit @draft}
       key="{rate.id} {saved.from}"
@@ -54,7 +55,11 @@ pub view CorrectValueDialog(rate: RateLabel, saved: OfficialValue, on.close) {
 pub view WithdrawValueDialog(rate: RateLabel, saved: OfficialValue, on.close) {
   live decision = calls.deciding_on(saved)
 
-  <FormDialog title="Withdraw an official value" subject={rate.name} on.close={on.close()}>
+  <FormDialog
+    title="Withdraw an official value"
+    subject={isolated(rate.name)}
+    on.close={on.close()}
+  >
     <form
       on.submit={
         await Server.official.withdraw(rate.id, @decision.seen, form)

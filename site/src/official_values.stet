@@ -4,6 +4,7 @@ import icons { Icon }
 import time { Date }
 import extra/data_table
 import ../../share/days
+import ../../share/direction { isolated }
 import ../../src/labels { RateLabel }
 import ../../src/official { OfficialValue }
 import ./form_parts { EntryButtons }
@@ -59,7 +60,7 @@ pub view OfficialValues(rate: RateLabel, values: List<OfficialValue>, today: Dat
           }
           "saved.value" => <strong>{rate.unit.show(value.value)}</strong>
           "saved.announced" => <Announcement value={value}/>
-          "saved.source" => "{value.source}"
+          "saved.source" => "{isolated(value.source)}"
           else => if may_edit {
             <EntryButtons
               name="the value from {days.show(value.from)}"

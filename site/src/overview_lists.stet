@@ -2,6 +2,7 @@
 import locale
 import time { Date }
 import ../../share/days
+import ../../share/direction { isolated }
 import ../../src/rates { ListedRate }
 import ../../src/reports { Report }
 import ./badges { StatusBadge, VerdictMark }
@@ -105,7 +106,7 @@ pub view Unchecked(uses: List<Report>) {
 }
 
 view PairLink(report: Report) {
-  <a href={facts.pair_link(report.pair)}>"{report.rate.name} in {report.calculator.name}"</a>
+  <a href={facts.pair_link(report.pair)}>{facts.pair_name(report)}</a>
 }
 
 pub view ComingUp(uses: List<Report>, every_rate: List<ListedRate>) {
@@ -122,10 +123,10 @@ pub view ComingUp(uses: List<Report>, every_rate: List<ListedRate>) {
         next = rate.next else continue
         users = uses
           .filter(it => it.pair.rate == rate.id and facts.installed_on(it, today) is not none)
-          .map(it => it.calculator.name)
+          .map(it => isolated(it.calculator.name))
         <li>
           <div>
-            <a href="/rates/{rate.id}">{rate.details.name}</a>
+            <a href="/rates/{rate.id}">{isolated(rate.details.name)}</a>
             <small>
               "{rate.details.unit.show(next.value)} from {days.show(next.from)}"
               if not users.is_empty() { ", for {locale.list(users)}" }

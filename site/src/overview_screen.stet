@@ -1,6 +1,7 @@
 // The first screen: what's wrong now, what's waiting for review or can't be checked, and what's
 // about to change.
 import ../../share/days
+import ../../share/direction { isolated }
 import ../../src/account
 import ../../src/cases
 import ../../src/rates { ListedRate }
@@ -83,8 +84,8 @@ view EveryUse(uses: List<Report>, edit period: Period) {
       for report in uses {
         <InstalledLane window={window} report={report}>
           <a href={facts.pair_link(report.pair)}>
-            {report.rate.name}
-            <small class="detail">{report.calculator.name}</small>
+            {isolated(report.rate.name)}
+            <small class="detail">{isolated(report.calculator.name)}</small>
           </a>
         </InstalledLane>
       }

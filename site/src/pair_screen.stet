@@ -1,6 +1,7 @@
 // How one calculator has followed one rate.
 import icons { Icon }
 import ../../share/days
+import ../../share/direction { isolated }
 import ../../src/account
 import ../../src/reports
 import ../../src/reports { Report }
@@ -27,13 +28,13 @@ view PairScreen(
   live report = await Server.reports.one(Pair { rate, calculator })
   live window = DayWindow.recent(@period, @report.today, chart_layout.entry_dates([@report]))
 
-  <title>"{@report.rate.name} in {@report.calculator.name}"</title>
+  <title>{facts.pair_name(@report)}</title>
   <header>
     <hgroup>
       <h1>
-        <a href="/rates/{rate}">{@report.rate.name}</a>
+        <a href="/rates/{rate}">{isolated(@report.rate.name)}</a>
         <span class="muted">" in "</span>
-        <a href="/calculators/{calculator}">{@report.calculator.name}</a>
+        <a href="/calculators/{calculator}">{isolated(@report.calculator.name)}</a>
       </h1>
     </hgroup>
     <a class="button ghost" href="/journal?rate={rate}">

@@ -3,6 +3,7 @@ import avatar { Avatar }
 import icons { Icon }
 import widgets/menus
 import widgets/toasts
+import ../../share/direction { isolated }
 import ../../src/people { Person }
 import ../../src/roles { Role }
 import ./form_parts { Field, FormButtons, FormDialog }
@@ -38,7 +39,7 @@ view PeopleScreen() at "/people" in Shell {
 view PersonRow(person: Person) {
   <li tabindex="-1">
     <Avatar name={person.name}/>
-    <div>{person.name}<small>{person.email}</small></div>
+    <div>{isolated(person.name)}<small>{person.email}</small></div>
     if person.is_invited { <span class="badge warning">"Invited"</span> }
     if person.is_disabled { <span class="badge danger">"Disabled"</span> }
     <span class="badge role">{person.role.name}</span>

@@ -1,5 +1,6 @@
 // One rate: its official values, and how each calculator has followed them.
 import icons { Icon }
+import ../../share/direction { isolated }
 import ../../src/account
 import ../../src/labels { RateLabel }
 import ../../src/rates
@@ -24,9 +25,9 @@ view RateScreen(id: RateId, edit period: Period = :year) at "/rates/{id}" in She
   live window = DayWindow.recent(@period, @page.today, @dates)
   var is_editing = false
 
-  <title>{@rate.name}</title>
+  <title>{isolated(@rate.name)}</title>
   <header>
-    <hgroup><h1>{@rate.name}</h1><p>{@page.details.description}</p></hgroup>
+    <hgroup><h1>{isolated(@rate.name)}</h1><p>{isolated(@page.details.description)}</p></hgroup>
     <a class="button ghost" href="/journal?rate={id}">
       <Icon name={icons.scroll_text}/>"Its journal"
     </a>
@@ -46,7 +47,7 @@ view RateScreen(id: RateId, edit period: Period = :year) at "/rates/{id}" in She
         </OfficialLane>
         for report in @uses {
           <InstalledLane window={@window} report={report}>
-            <PairName report={report}>{report.calculator.name}</PairName>
+            <PairName report={report}>{isolated(report.calculator.name)}</PairName>
           </InstalledLane>
         }
       </Chart>

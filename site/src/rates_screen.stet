@@ -4,6 +4,7 @@ import icons { Icon }
 import time { Date }
 import extra/data_table { DataTable }
 import ../../share/days
+import ../../share/direction { isolated }
 import ../../src/account
 import ../../src/rates { ListedRate }
 import ../../src/reports { Report }
@@ -68,8 +69,8 @@ view RatesScreen() at "/rates" in Shell {
     view cell(row, field) {
       match field {
         "name" => {
-          <a class="row-link" href="/rates/{row.id}">{row.name}</a>
-          <small class="detail">{row.description}</small>
+          <a class="row-link" href="/rates/{row.id}">{isolated(row.name)}</a>
+          <small class="detail">{isolated(row.description)}</small>
         }
         "since" => if row.since is some(day) { {days.show(day)} }
         "summary.wrong" => <TodayMark summary={row.summary}/>

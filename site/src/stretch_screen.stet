@@ -3,6 +3,7 @@ import time { Date }
 import extra/data_table { Query }
 import ../../share/amounts { Amount, Unit }
 import ../../share/days
+import ../../share/direction { isolated }
 import ../../src/account
 import ../../src/cases
 import ../../src/journal { ListedChange }
@@ -37,14 +38,12 @@ view StretchScreen(
   live stretch = @page.stretch
   live span = days.show_span(@stretch.first, @stretch.last)
 
-  <title>"{@report.rate.name}, {@span}"</title>
+  <title>"{isolated(@report.rate.name)}, {@span}"</title>
   <header>
     <hgroup>
       <h1>{@span}</h1>
       <p>
-        <a href={facts.pair_link(@report.pair)}>
-          "{@report.rate.name} in {@report.calculator.name}"
-        </a>
+        <a href={facts.pair_link(@report.pair)}>{facts.pair_name(@report)}</a>
       </p>
     </hgroup>
     <div class="standing"><StatusBadge stretch={@stretch}/></div>
@@ -146,7 +145,7 @@ fn installed_side(report: Report, stretch: Stretch) -> Text? {
     :stopped => "stopped using this rate"
   }
 
-  "{report.calculator.name} {doing} on {days.show(installation.from)}{aside(installation.release)}."
+  "{isolated(report.calculator.name)} {doing} on {days.show(installation.from)}{aside(installation.release)}."
 }
 
 fn hold(stretch: Stretch, story: [ListedChange]) -> Text? {
@@ -169,5 +168,5 @@ fn ending(report: Report, stretch: Stretch) -> Text? {
 }
 
 fn aside(text: Str) -> Text {
-  if text.is_blank() { "" } else { " ({text})" }
+  if text.is_blank() { "" } else { " ({isolated(text)})" }
 }

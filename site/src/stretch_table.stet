@@ -3,6 +3,7 @@ import fields
 import extra/data_table
 import extra/data_table { Column, FilterOption }
 import ../../share/days
+import ../../share/direction { isolated }
 import ../../src/reports { Report, Stretch }
 import ../../src/state { Pair }
 import ./badges { StatusBadge }
@@ -26,8 +27,8 @@ pub fn rows(reports: [Report]) -> List<Row> {
   reports.flat_map(report => report.stretches.map(stretch => Row {
     pair: report.pair,
     stretch,
-    rate: report.rate.name,
-    calculator: report.calculator.name,
+    rate: isolated(report.rate.name),
+    calculator: isolated(report.calculator.name),
     length: facts.length(stretch),
     used: facts.show(report.rate.unit, stretch.installed),
     official: facts.show(report.rate.unit, stretch.official),
