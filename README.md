@@ -105,7 +105,7 @@ Two rules are checked on every change and aren't proved: every role that an admi
 - That visitors see nothing, and that only admins see email addresses. No table is private, since everyone who is invited may read the whole register.
 - Everything on the screens: the forms, figures, lists and drawings, that long values fit, that a drawing's dates are whole and apart, that its numbers are whole and by their own lines, that a waiting mark is in front of a reviewed one, and that it frames the right stretch.
 - That saved text doesn't turn the words around it. The test reads each screen's characters, and not where the browser puts them.
-- Size. test/large_register.py gives the built server 120 uses of a rate, with 20 values each, and then reviews and corrects them. The overview sends all of the histories to the page, so it would need paging at many times that. test/many_cases.py loads 100,003 cases, reads them, checks them in one step, and corrects two of their days. Cases are kept in memory, like the rest of the register.
+- Size. test/large_register.py gives the built server 120 uses of a rate, with 20 values each, and then reviews and corrects them. The overview sends all of the histories to the page, so it would need paging at many times that. test/many_cases.py loads 100,003 cases, reads them, checks them in one step before and after they lapse, and corrects some of their days. Cases are kept in memory, like the rest of the register.
 
 src/agreement.tests sends the server random edits, reviews, take-backs, loads, checks, corrected days and withdrawals, from each of four people and across restarts and midnights. After each, the reports, the cases and both spreadsheets have to match src/model.tests, which keeps the register a day at a time and shares no logic with the server.
 

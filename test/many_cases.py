@@ -1,6 +1,6 @@
 #!/usr/bin/env python3
 """Loads ten of the largest files of cases into the built server, checks them in one step, corrects
-two of their days, and reads them back before and after a restart. It prints how long each kind of
+some of their days, and reads them back before and after a restart. It prints how long each kind of
 request took at most."""
 import collections, csv, io, tempfile, time
 from built_server import invited, is_up, signed_in, start, wait_for
@@ -97,6 +97,23 @@ def correct_days(analyst, pair):
     assert timed(analyst, "checks/check_rest", pair=pair, seen=seen, drawn=drawn) == 1
 
 
+def check_lapsed(analyst, pair):
+    """One step covers every lapsed check but the refund."""
+    seen = analyst.call("reviews/stretch", pair=pair, day="2025-02-09")["stretch"]
+    page = timed(analyst, "cases/in_stretch", pair=pair, day="2025-02-09", query={})
+    assert (page["remaining"], page["left_out"]) == (page["tally"]["cases"] - 1, 1), page
+    assert timed(analyst, "checks/check_rest", pair=pair, seen=seen, drawn=page["drawn"]) == page["remaining"]
+    after = timed(analyst, "cases/in_stretch", pair=pair, day="2025-02-09", query={})
+    assert (after["tally"]["checked"], after["remaining"], after["left_out"]) == (page["remaining"], 0, 1), after
+
+
+def hold_a_day(analyst, developer, pair):
+    """A check goes to a day that has only just got the same values."""
+    installation = {"from": "2025-03-01", "in_use": {"using": 15}}
+    timed(developer, "installed/record", pair=pair, unit="percent", installation=installation)
+    assert correct_day(analyst, "04-00007", "2025-03-02") == {"removed": 0, "lapsed": 1, "reopened": 0, "held": 1}
+
+
 with tempfile.TemporaryDirectory() as folder:
     server = start(folder)
     try:
@@ -127,6 +144,8 @@ with tempfile.TemporaryDirectory() as folder:
         newest = timed(analyst, "loads/list", calculator=pair["calculator"])[-1]
         timed(analyst, "loads/withdraw", number=newest["number"], reason="The wrong file.")
         assert outcomes(analyst) == {"no change": 1, "lapsed": CASES - LINES - 1}
+        check_lapsed(analyst, pair)
+        hold_a_day(analyst, signed_in("developer"), pair)
 
         print(", ".join(f"{name} {seconds:.3f} s" for name, seconds in slowest.items()))
         for name in ["cases/count_to_check", "cases/in_stretch", "reviews/stretch", "corrections/correct_day"]:
