@@ -145,8 +145,11 @@ fn rest_of(
       invariant every key in keys { is_remaining(db, key, pair, first, last, seen) }
 
       (key, case) = (row.key(), row.value())
-      if case.placed_by() > seen or db.is_checked(pair.rate, key, case, comparison) { continue }
-      if db.check_of(pair.rate, key, case)?.has_amount() == true { continue }
+      if case.placed_by() > seen { continue }
+      if db.check_of(pair.rate, key, case) is some(check)
+          and (check.stands(comparison, day) or check.has_amount()) {
+        continue
+      }
 
       // A corrected case has no batch, and a lapsed check of a case's own would hide its batch's.
       own_key = state.check_key(pair.rate, key, case)
