@@ -34,7 +34,7 @@ Cases:
 - Every case on a reviewed day has a check for that rate, made since that day's values last changed.
 - A check is only made on a day that's over and waiting for review.
 - While a case stays on its day, its check lapses exactly when one of that day's values changes, and stays lapsed if that's put back. The day is then waiting for review.
-- No check is put on a day that isn't listed, and a listed day that has a check, standing or lapsed, stays listed. That its stretch's page, the search and the spreadsheet then show the check is only tested.
+- No check is put on a day that isn't listed, and a listed day stays listed for as long as it has a check, standing or lapsed. That its stretch's page, the search and the spreadsheet then show the check is only tested.
 - A case is never dated in the future. Only its day can be changed, and it only goes when its load is withdrawn.
 - A check can be replaced, but is only removed when its load is withdrawn or its case's day is corrected.
 - While a case stays on its day, its refund or charge, standing or lapsed, is only replaced by a check of that one case.
@@ -56,7 +56,7 @@ Values:
 - A rate that has values keeps its unit, and no rate or calculator is removed.
 
 Names:
-- No new folio, and no new name of a rate, a calculator or a person, has any of U+202A to U+202E or U+2066 to U+2069.
+- No new folio, and no new name of a rate, a calculator or a person, has a character that turns text around. That those are U+202A to U+202E and U+2066 to U+2069 is only tested.
 
 **Of editing values and reviewing days** (src/official.stet, installed.stet, history.stet and reviews.stet):
 - Each request is accepted exactly when NOTES.md allows it. It's refused if the entry, the stretch or the unit that it's about has changed since the screen showed it. An edit that holds days needs a reason.
