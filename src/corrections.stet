@@ -102,6 +102,9 @@ fn save(
   claim if (old db).is_sound() { db.is_sound() }
   claim if (old db).is_sound() { state.nothing_else_reopens_a_day(old db, db) }
   claim if (old db).is_sound() and (old db).has_sound_checks() { db.has_sound_checks() }
+  claim if (old db).is_sound() and (old db).has_sound_checks() {
+    state.checks_stay_in_sight(old db, db)
+  }
 
   before = copy db
   db.cases.remove(key)

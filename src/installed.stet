@@ -133,7 +133,10 @@ fn save(edit db: State, tx: Tx, pair: Pair, revision: Revision, reason: Note?) {
     state.only_a_review_closes_a_day(old db, db, false, office.today(tx.now).day_number())
   }
 
-  claim if was_sound and (old db).has_sound_checks() { state.changes_lapse_checks(old db, db) }
+  spec had_sound_checks = was_sound and (old db).has_sound_checks()
+  claim if had_sound_checks { db.has_sound_checks() }
+  claim if had_sound_checks { state.changes_lapse_checks(old db, db) }
+  claim if had_sound_checks { state.checks_stay_in_sight(old db, db) }
 
   (before, today) = (access.comparison(db, pair), office.today(tx.now))
   if before.installed.clash_with(revision) is some(day) {

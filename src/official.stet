@@ -134,6 +134,7 @@ fn save(edit db: State, tx: Tx, rate: RateId, revision: Revision, reason: Note?)
   claim if had_sound_checks { db.has_sound_checks() }
   claim if had_sound_checks { state.changes_lapse_checks(old db, db) }
   claim if had_sound_checks { state.lapses_keep_days_waiting(old db, db) }
+  claim if had_sound_checks { state.checks_stay_in_sight(old db, db) }
   claim if succeeds {
     every pair in db.uses_of(rate) { state.has_its_holds(pair, old db, db, office.today(tx.now)) }
   }

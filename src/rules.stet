@@ -80,23 +80,10 @@ pub State is saved_state.Stored {
 
     // ## Names and folios
     // One that an earlier release saved may stay, and goes with its case to another day.
-    are_plain = names.all_new_values(
-      before.names,
-      it => it,
-      name => not direction.has_control(name),
-    )
-      and rates.all_new_values(before.rates, it => it.name, name => not direction.has_control(name))
-      and calculators.all_new_values(
-        before.calculators,
-        it => it.name,
-        name => not direction.has_control(name),
-      )
-      and (corrects_day
-        or cases.all_new_values(
-          before.cases,
-          it => it.folio,
-          folio => not direction.has_control(folio),
-        ))
+    are_plain = names.all_new_values(before.names, it => it, name => is_plain(name))
+      and rates.all_new_values(before.rates, it => it.name, name => is_plain(name))
+      and calculators.all_new_values(before.calculators, it => it.name, name => is_plain(name))
+      and (corrects_day or cases.all_new_values(before.cases, it => it.folio, it => is_plain(it)))
     kept_plain = tx.keeps_rule("no new name or folio can turn text around", are_plain)
     proved require kept_plain
 
@@ -304,6 +291,8 @@ pub State is saved_state.Stored {
     }
   }
 }
+
+fn is_plain(text: Str) -> Bool { not direction.has_control(text) }
 
 // A history is never removed, and a change stamps its number on just the days that it alters.
 fn is_revision(was: History?, now: History?, change: ChangeNumber) -> Bool {
