@@ -71,10 +71,10 @@ fn set_up_team(name: Str) -> Customer {
     calculator: team.add_calculator("Invoices {name}"),
   }
 
-  team.enter(pair.rate, "2027-01-01", 17, announced: "2027-01-09")
-  team.correct(pair.rate, "2027-01-01", 18)
+  team.enter_official(pair.rate, "2027-01-01", 17, announced: "2027-01-09")
+  team.correct_official(pair.rate, "2027-01-01", 18)
   team.install(pair, "2027-01-02", 16)
-  team.move(pair, "2027-01-02", "2027-01-01")
+  team.move_installation(pair, "2027-01-02", "2027-01-01")
   _ = team.add_rate("Unused {name}")
   team.review(pair, "2027-01-01", "2027-01-10")
   team.take_back(pair, "2027-01-01")

@@ -34,7 +34,7 @@ test "the cases' spreadsheet has a line for each affected case and rate" {
   play(() => {
     team = Team()
     iva = team.add_reviewed_cases().iva
-    team.postpone(iva.rate, "2027-02-01", "2027-02-05")
+    team.move_official(iva.rate, "2027-02-01", "2027-02-05")
     _ = team.load(iva.calculator, ["007,2027-02-02", "=B1,2027-02-02"])
     expect sheet_lines(team) == [
       "Folio,Calculator,Day,Rate,Used,Official,Outcome,Amount,Checked by,Checked on",

@@ -1,3 +1,4 @@
+// Checking cases, by requests to the server. checks_on_screen.tests goes through the page.
 import calls { Seen }
 import tasks
 import server/scenarios
@@ -87,7 +88,7 @@ test "a check from a screen with an old value is refused" {
     team = Team()
     iva = team.add_cases().iva
     seen = Seen.of(team.case(iva, "A3"))
-    team.reinstall(iva, "2027-01-01", 14)
+    team.correct_installation(iva, "2027-01-01", 14)
     expect team.ana.send(Server.checks.check(seen, :no_change)) fails e
       and e.code == "changed_elsewhere"
     expect team.case(iva, "A3").check is none
@@ -120,7 +121,7 @@ test "one step checks the remaining past cases, with one entry, and each can the
   play(() => {
     team = Team()
     iva = team.add_counter()
-    team.uninstall(iva, "2027-02-21")
+    team.withdraw_installation(iva, "2027-02-21")
     _ = team.load(iva.calculator, [
       "B2,2027-02-21", "B1,2027-02-21", "B3,2027-02-21", "B4,2027-03-01",
     ])
@@ -163,11 +164,11 @@ test "one step from an old screen is refused, or leaves a refund that has lapsed
     _ = team.load(iva.calculator, ["B1,2027-02-02"])
     (seen, drawn) =
       (Seen.of(team.stretch_at(iva, "2027-02-01")), team.page_at(iva, "2027-02-01").drawn)
-    team.enter(iva.rate, "2027-02-12", 17)
+    team.enter_official(iva.rate, "2027-02-12", 17)
     expect team.ana.send(Server.checks.check_rest(iva, seen, drawn)) fails e
       and e.code == "changed_elsewhere"
 
-    team.withdraw(iva.rate, "2027-02-12")
+    team.withdraw_official(iva.rate, "2027-02-12")
     expect team.ana.send(Server.checks.check_rest(iva, seen, drawn)) == 1
     expect team.cases_at(iva, "2027-02-01")[2..]
       == ["A3 lapsed refund 120.50", "A4 lapsed no change"]
@@ -185,7 +186,7 @@ test "one step leaves a lapsed refund unchecked, though it covers the rest of th
     _ = team.load(iva.calculator, List.filled_by(4, n => "B{n},2027-02-12"))
     team.check(iva, "B1", :refund(2))
     team.check(iva, "B2", :no_change)
-    team.correct(iva.rate, "2027-02-01", 17)
+    team.correct_official(iva.rate, "2027-02-01", 17)
     expect team.check_rest(iva, "2027-02-12") == 3
     expect team.cases_at(iva, "2027-02-12")
       == ["B0 no change", "B1 lapsed refund 2.00", "B2 no change", "B3 no change"]
@@ -218,14 +219,14 @@ test "a check lapses when its day's value changes, even if that's put back" {
   play(() => {
     team = Team()
     iva = team.add_reviewed_cases().iva
-    team.postpone(iva.rate, "2027-02-01", "2027-02-05")
+    team.move_official(iva.rate, "2027-02-01", "2027-02-05")
     expect team.stretches(iva)
       == ["1 – 4 Feb 2027: 15% for 15%, reopened", "5 – 20 Feb 2027: 15% for 16%, reviewed"]
     expect team.cases_at(iva, "2027-02-01") == ["A2 lapsed charge 30.00"]
     expect team.page_at(iva, "2027-02-01").tally == Tally { cases: 1 }
     expect team.cases_at(iva, "2027-02-05") == ["A3 refund 120.50", "A4 no change"]
 
-    team.postpone(iva.rate, "2027-02-05", "2027-02-01")
+    team.move_official(iva.rate, "2027-02-05", "2027-02-01")
     expect team.review(iva, "2027-02-01", "2027-02-04") fails e and e.message.contains("1 case is")
     team.review(iva, "2027-02-02", "2027-02-04")
   })

@@ -1,3 +1,5 @@
+// Correcting a case's day, by requests to the server. corrections_on_screen.tests goes through the
+// page.
 import tasks
 import server/scenarios
 import server/scenarios { kill, start }
@@ -207,7 +209,7 @@ test "a check that's older than its new day's values lapses, so no review rests 
     team = Team()
     iva = team.add_cases().iva
     team.check(iva, "A3", :refund(120.50))
-    team.move(iva, "2027-02-21", "2027-02-25")
+    team.move_installation(iva, "2027-02-21", "2027-02-25")
     is_reviewed = each(true, false)
     if is_reviewed { team.review(iva, "2027-02-23", "2027-02-23") }
 
@@ -224,8 +226,8 @@ test "a day is held in just the rate whose check lapses, and goes on naming what
     team = Team()
     Counter { iva, uma } = team.add_cases()
     for folio in ["A3", "A4"] { team.check(iva, folio, :no_change) }
-    team.move(iva, "2027-02-21", "2027-02-25")
-    team.move(uma, "2027-02-16", "2027-02-25")
+    team.move_installation(iva, "2027-02-21", "2027-02-25")
+    team.move_installation(uma, "2027-02-16", "2027-02-25")
     for folio in ["A3", "A4"] { team.correct_day(folio, "2027-02-23") }
     expect team.stretches(iva) + team.stretches(uma) == [
       "1 – 22 Feb 2027: 15% for 16%, unreviewed",
@@ -243,8 +245,8 @@ test "a lapsed check is removed, and isn't revived on a day whose values are old
     team = Team()
     iva = team.add_cases().iva
     team.check(iva, "A2", :charge(30))
-    team.postpone(iva.rate, "2027-02-01", "2027-02-05")
-    team.postpone(iva.rate, "2027-02-05", "2027-02-01")
+    team.move_official(iva.rate, "2027-02-01", "2027-02-05")
+    team.move_official(iva.rate, "2027-02-05", "2027-02-01")
     team.correct_day("A2", "2027-02-08")
     expect team.case(iva, "A2").check is none
   })
@@ -287,7 +289,7 @@ test "an edit holds the day that a checked case is on now, and not the one that 
     iva = team.add_cases().iva
     _ = team.check_rest(iva, "2027-02-01")
     team.correct_day("A2", "2027-02-03")
-    team.postpone(iva.rate, "2027-02-01", "2027-02-05")
+    team.move_official(iva.rate, "2027-02-01", "2027-02-05")
     expect team.stretches(iva)
       == ["3 Feb 2027: 15% for 15%, held", "5 – 20 Feb 2027: 15% for 16%, unreviewed"]
   })

@@ -30,7 +30,7 @@ test "the spreadsheet has each stretch, and who reviewed or reopened it" {
       calculator: team.add_calculator("=Payroll"),
     }
 
-    team.enter(pair.rate, "2027-02-01", 11_492.66)
+    team.enter_official(pair.rate, "2027-02-01", 11_492.66)
     team.install(pair, "2027-02-01", 10_171)
     team.review(pair, "2027-02-01", "2027-02-20")
     team.install(pair, "2027-02-15", 11_492.66)
@@ -51,7 +51,7 @@ test "nothing that a person typed is left for a spreadsheet to turn into a numbe
   play(() => {
     (team, typed) = (Team(), each("007", "1e5", "3-4"))
     pair = Pair { rate: team.add_rate(typed), calculator: team.add_calculator(typed) }
-    team.enter(pair.rate, "2027-02-28", 17)
+    team.enter_official(pair.rate, "2027-02-28", 17)
     team.install(pair, "2027-02-28", 16)
     seen = team.stretch_at(pair, "2027-02-28")
     (analyst, _) = invited(typed, :analyst)

@@ -14,8 +14,8 @@ with scenarios, test_tabs
 
 fn add_close_values(team: Team) -> Pair {
   pair = Pair { rate: team.add_rate("ISR"), calculator: team.add_calculator("Counter") }
-  team.enter(pair.rate, "2026-01-01", 13.8)
-  team.enter(pair.rate, "2027-01-01", 15.2)
+  team.enter_official(pair.rate, "2026-01-01", 13.8)
+  team.enter_official(pair.rate, "2027-01-01", 15.2)
   team.install(pair, "2026-01-01", 13.8)
   team.install(pair, "2027-01-25", 15.2)
   team.install(pair, "2027-02-03", 15.02)
@@ -49,7 +49,7 @@ test "pointing at a reopened stretch gives its value, though it's no longer wron
     team = Team()
     pair = add_close_values(team)
     team.review(pair, "2027-01-01", "2027-01-24")
-    team.move(pair, "2027-01-25", "2027-01-20")
+    team.move_installation(pair, "2027-01-25", "2027-01-20")
     tab = open_drawing(team, pair, 1_280)
     tab.hover(css("a.stretch.warning"))
     expect becomes_true(2s, () => tab.count(role(:tooltip)) == 1)
@@ -88,7 +88,7 @@ test "a stretch's drawing frames just that stretch, though the one beside it loo
   play(() => {
     team = Team()
     pair = team.add_counter()
-    team.enter(pair.rate, "2027-02-11", 17)
+    team.enter_official(pair.rate, "2027-02-11", 17)
     (day, span) = each(("2027-02-03", "1 – 10 Feb"), ("2027-02-11", "11 – 20 Feb"))
     tab = team.ana.open_tab("/stretches/{pair.rate}/{pair.calculator}/{day}")
     tab.resize(each(390, 1_280), 800)
@@ -108,7 +108,7 @@ test "on a phone, a stretch's cases come before its review form, and no date is 
     team = Team()
     iva = team.add_cases().iva
     team.check(iva, "A2", :no_change)
-    team.postpone(iva.rate, "2027-02-01", "2027-02-05")
+    team.move_official(iva.rate, "2027-02-01", "2027-02-05")
     tab = team.ana.open_tab("/stretches/{iva.rate}/{iva.calculator}/2027-02-01")
     tab.resize(390, 800)
     cases = tab.bounding_box(css(".cases"))
@@ -125,7 +125,7 @@ test "wherever a stretch ends, each date is whole or out of sight" {
   play(() => {
     team = Team()
     iva = team.add_counter()
-    team.move(iva, "2027-02-21", "2027-02-{each(2..9).zero_pad(2)}")
+    team.move_installation(iva, "2027-02-21", "2027-02-{each(2..9).zero_pad(2)}")
     tab = team.ana.open_tab("/stretches/{iva.rate}/{iva.calculator}/2027-02-01")
     for width in [320, 390, 760, 1_280] {
       tab.resize(width, 800)
@@ -139,7 +139,7 @@ test "on a tablet too, no date touches another, and at least two are shown" {
   play(() => {
     team = Team()
     iva = team.add_counter()
-    team.postpone(iva.rate, "2027-02-01", "2027-01-18")
+    team.move_official(iva.rate, "2027-02-01", "2027-01-18")
     pair = "{iva.rate}/{iva.calculator}"
     tab = team.ana.open_tab(each("/stretches/{pair}/2027-01-18", "/rates/{pair}"))
     for width in [780, 820, 900, 1_280, 768, 390, 320] {
@@ -182,7 +182,7 @@ test "whatever the values are, each number is whole and by its own line" {
     for _ in 0..rng.between(2, 7) {
       value = Amount.units(rng.between(100, 140) * 100_000 + rng.below(2) * rng.below(100_000))
       if values.is_empty() or rng.chance(0.3) {
-        team.enter(pair.rate, "{day}", value)
+        team.enter_official(pair.rate, "{day}", value)
       } else {
         team.install(pair, "{day}", value)
       }
@@ -196,7 +196,7 @@ test "whatever the values are, each number is whole and by its own line" {
       team.review(pair, "{stretch.first}", "{min(stretch.last, date("2027-02-28"))}")
       first_use = team.ana.send(Server.reports.one(pair)).installed[0]
       if first_use.in_use != :using(values[0]) {
-        team.reinstall(pair, "{first_use.from}", values[0])
+        team.correct_installation(pair, "{first_use.from}", values[0])
       }
     }
 
@@ -226,7 +226,7 @@ test "however long a stretch is, and at any width, its dates are whole and apart
     pair = Pair { rate: team.add_rate("ISR"), calculator: team.add_calculator("Counter") }
     length = each(10, 35, 205, 620, 1_250, 2_500, 5_000, 12_000, 20_000)
     first = date("2027-03-02").plus_days(-length) else panic("that's a date")
-    team.enter(pair.rate, "{first}", 16)
+    team.enter_official(pair.rate, "{first}", 16)
     team.install(pair, "{first}", 15)
     tab = team.ana.open_tab("/stretches/{pair.rate}/{pair.calculator}/{first}")
     for step in 0..=16 {

@@ -35,9 +35,9 @@ test "an edit doesn't hide a lapsed refund that was saved on a day with no hold"
   play_on_it((team, iva) => {
     expect team.stretches(iva) == ["1 – 24 Feb 2027: 15% for 16%, unreviewed"]
     if each(true, false) {
-      team.move(iva, "2027-02-25", "2027-02-21")
+      team.move_installation(iva, "2027-02-25", "2027-02-21")
     } else {
-      team.postpone(iva.rate, "2027-02-01", "2027-02-25")
+      team.move_official(iva.rate, "2027-02-01", "2027-02-25")
     }
 
     expect team.cases_at(iva, "2027-02-23") == ["A3 lapsed refund 120.50"]

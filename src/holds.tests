@@ -26,7 +26,7 @@ test "a backdated installation leaves the wrong days on the list" {
   play(() => {
     team = Team()
     pair = team.add_counter()
-    team.move(pair, "2027-02-21", "2027-02-01")
+    team.move_installation(pair, "2027-02-21", "2027-02-01")
     expect team.stretches(pair) == ["1 – 20 Feb 2027: 16% for 16%, held"]
   })
 }
@@ -75,13 +75,13 @@ test "a typo can be put right on the same day, but that doesn't release a held d
   play(() => {
     team = Team()
     pair = team.add_counter()
-    team.reinstall(pair, "2027-01-01", 14, reason: "The first edit.")
-    team.reinstall(pair, "2027-01-01", 16)
+    team.correct_installation(pair, "2027-01-01", 14, reason: "The first edit.")
+    team.correct_installation(pair, "2027-01-01", 16)
     expect team.stretches(pair)
       == ["1 – 31 Jan 2027: 16% for 15%, unreviewed", "1 – 20 Feb 2027: 16% for 16%, held"]
     expect totals(team, pair) == ["31", "51"]
 
-    team.reinstall(pair, "2027-01-01", 15)
+    team.correct_installation(pair, "2027-01-01", 15)
     expect totals(team, pair) == ["20", "20"]
     expect sheet_lines(team) == [
       "IVA,Counter,2027-02-01,2027-02-20,20,15,16,percent,yes,to review,dev,2027-03-01,The first edit.",
@@ -94,15 +94,15 @@ test "a withdrawal holds the wrong days, and an analyst's correction doesn't rel
   play(() => {
     team = Team()
     pair = team.add_counter()
-    team.uninstall(pair, "2027-01-01")
+    team.withdraw_installation(pair, "2027-01-01")
     expect team.ana.open_tab("/stretches").texts(css("tbody tr"))
       == ["1 – 20 Feb 2027 20 IVA Counter None 16% To review No longer wrong"]
 
-    team.postpone(pair.rate, "2027-02-01", "2027-02-21")
+    team.move_official(pair.rate, "2027-02-01", "2027-02-21")
     expect team.stretches(pair) == ["1 – 20 Feb 2027: none for 15%, held"]
 
     // They stay even when the calculator has no entries left.
-    team.uninstall(pair, "2027-02-21")
+    team.withdraw_installation(pair, "2027-02-21")
     expect team.ana.open_tab("/").texts(css(".stats div"))[1] == "Days to review 20 in 1 stretch"
   })
 }
@@ -129,7 +129,7 @@ test "an analyst's correction takes the unreviewed days that it makes right off 
   play(() => {
     team = Team()
     pair = team.add_counter()
-    team.postpone(pair.rate, "2027-02-01", "2027-02-21")
+    team.move_official(pair.rate, "2027-02-01", "2027-02-21")
     expect team.stretches(pair).is_empty()
   })
 }
@@ -139,7 +139,7 @@ test "an edit that leaves a day's value as it was doesn't open the exception" {
     team = Team()
     pair = team.add_counter()
     team.install(pair, "2027-02-01", 15)
-    team.reinstall(pair, "2027-02-01", 16)
+    team.correct_installation(pair, "2027-02-01", 16)
     expect team.stretches(pair) == ["1 – 20 Feb 2027: 16% for 16%, held"]
   })
 }

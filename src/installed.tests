@@ -12,7 +12,7 @@ test "the days between the effective date and the installation are wrong" {
   play(() => {
     team = Team()
     pair = team.add_pair()
-    team.enter(pair.rate, "2027-01-01", 17)
+    team.enter_official(pair.rate, "2027-01-01", 17)
     team.install(pair, "2027-01-15", 17.00)
     expect team.stretches(pair) == ["1 – 14 Jan 2027: 16% for 17%, unreviewed"]
   })
@@ -22,7 +22,7 @@ test "a value that's installed early is wrong too, and so is a mistyped one" {
   play(() => {
     team = Team()
     pair = team.add_pair()
-    team.enter(pair.rate, "2027-01-01", 17)
+    team.enter_official(pair.rate, "2027-01-01", 17)
     team.install(pair, "2026-12-30", 17)
     team.install(pair, "2027-02-10", 17.000001)
     team.install(pair, "2027-02-11", 17)
@@ -37,7 +37,7 @@ test "a coming value makes a calculator wrong at midnight in Mexico City, and ea
   play(() => {
     team = Team()
     pair = team.add_pair()
-    team.enter(pair.rate, "2027-03-02", 17)
+    team.enter_official(pair.rate, "2027-03-02", 17)
     wait(20h)  // It's already 2 March in UTC.
     expect team.stretches(pair).is_empty()
     wait(1h)
@@ -52,7 +52,7 @@ test "a day isn't wrong before there's an official value, or once the calculator
     team = Team()
     pair = team.add_pair()
     team.install(pair, "2025-06-01", 15)
-    team.enter(pair.rate, "2027-01-01", 17)
+    team.enter_official(pair.rate, "2027-01-01", 17)
     stop = Installation { from: date("2027-01-04"), in_use: :stopped }
     team.dev.send(Server.installed.record(pair, Seen.of(:percent), stop, none))
     expect team.stretches(pair) == ["1 – 3 Jan 2027: 16% for 17%, unreviewed"]
@@ -66,8 +66,10 @@ test "an installation can't be dated tomorrow, or overwrite another" {
     expect team.install(pair, "2027-03-02", 17) fails e and e.message.contains("hasn't come")
     team.install(pair, "2027-03-01", 17)
     expect team.install(pair, "2027-03-01", 18) fails e and e.message.contains("already an install")
-    expect team.move(pair, "2027-03-01", "2027-03-02") fails e and e.message.contains("hasn't come")
-    expect team.move(pair, "2027-03-01", "2026-01-01") fails e and e.message.contains("already an")
+    expect team.move_installation(pair, "2027-03-01", "2027-03-02") fails e
+      and e.message.contains("hasn't come")
+    expect team.move_installation(pair, "2027-03-01", "2026-01-01") fails e
+      and e.message.contains("already an")
   })
 }
 
@@ -93,8 +95,9 @@ test "only a developer can record, correct or withdraw an installation" {
     pair = team.add_pair()
     intruders = Team { ana: team.ana, dev: other }
     expect intruders.install(pair, "2027-02-01", 8) fails e and e.kind is :forbidden
-    expect intruders.move(pair, "2026-01-01", "2026-01-02") fails e and e.kind is :forbidden
-    expect intruders.uninstall(pair, "2026-01-01") fails e and e.kind is :forbidden
+    expect intruders.move_installation(pair, "2026-01-01", "2026-01-02") fails e
+      and e.kind is :forbidden
+    expect intruders.withdraw_installation(pair, "2026-01-01") fails e and e.kind is :forbidden
   })
 }
 
@@ -114,7 +117,7 @@ test "a developer records, corrects and withdraws, and the figures follow" with 
   play(() => {
     team = Team()
     pair = team.add_pair()
-    team.enter(pair.rate, "2027-02-01", 17)
+    team.enter_official(pair.rate, "2027-02-01", 17)
     team.review(pair, "2027-02-01", "2027-02-04")
     tab = team.dev.open_tab("/rates/{pair.rate}/{pair.calculator}")
     (figures, stretches) = (css(".stats dd"), css(".stretches tbody tr"))
@@ -157,7 +160,7 @@ test "an amount of any size can be typed just as a correction's form shows it" w
     digits = each(1, 15, 125, 9_999)
     for zeros in 0..=14 by 2 {
       (amount, day) = (Amount.units(digits * 10.pow(zeros)), date("2027-01-01").with_day(zeros + 1))
-      team.enter(pair.rate, "{day}", amount)
+      team.enter_official(pair.rate, "{day}", amount)
       analyst.reload()
       analyst.click("Correct the value from {days.show(day)}")
       shown = analyst.value("Value")

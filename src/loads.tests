@@ -147,7 +147,7 @@ test "a withdrawn case's checks go with it, so they hold no day and don't come b
 
     expect team.load(iva.calculator, five_cases) == 5
     expect team.cases_at(iva, "2027-02-01") == ["A2 unchecked", "A3 unchecked", "A4 unchecked"]
-    team.postpone(iva.rate, "2027-02-01", "2027-02-21")
+    team.move_official(iva.rate, "2027-02-01", "2027-02-21")
     expect team.stretches(iva).is_empty()
   })
 }

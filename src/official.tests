@@ -11,10 +11,10 @@ test "the list has each rate's value today, and its next" {
   play(() => {
     team = Team()
     iva = team.add_rate("IVA")
-    team.enter(iva, "2027-04-01", 19)
-    team.enter(iva, "2027-03-02", 18)
-    team.enter(iva, "2027-03-01", 17)
-    team.enter(iva, "2010-01-01", 16)
+    team.enter_official(iva, "2027-04-01", 19)
+    team.enter_official(iva, "2027-03-02", 18)
+    team.enter_official(iva, "2027-03-01", 17)
+    team.enter_official(iva, "2010-01-01", 16)
     listed = copy team.dev.send(Server.rates.list())[0]
     expect listed.current?.value == 17 and listed.next?.value == 18
   })
@@ -24,10 +24,10 @@ test "an entry or a correction can't overwrite another value" {
   play(() => {
     team = Team()
     iva = team.add_rate("IVA")
-    team.enter(iva, "2027-01-01", 16)
-    team.enter(iva, "2027-02-01", 17)
+    team.enter_official(iva, "2027-01-01", 16)
+    team.enter_official(iva, "2027-02-01", 17)
     clash = "A value already takes effect on 1 Jan 2027. Correct that one instead."
-    expect team.enter(iva, "2027-01-01", 18) fails e and e.message == clash
+    expect team.enter_official(iva, "2027-01-01", 18) fails e and e.message == clash
 
     was = team.official_from(iva, "2027-02-01")
     moved = Edit.of(was, OfficialValue { ..was, from: date("2027-01-01") })
@@ -40,9 +40,9 @@ test "a value can't have been announced tomorrow" {
   play(() => {
     team = Team()
     iva = team.add_rate("IVA")
-    expect team.enter(iva, "2027-04-01", 17, announced: "2027-03-02") fails e
+    expect team.enter_official(iva, "2027-04-01", 17, announced: "2027-03-02") fails e
       and e.field == "announced"
-    team.enter(iva, "2027-04-01", 17, announced: "2027-03-01")
+    team.enter_official(iva, "2027-04-01", 17, announced: "2027-03-01")
   })
 }
 
@@ -50,9 +50,9 @@ test "a value that has changed can't be corrected or withdrawn from a screen tha
   play(() => {
     team = Team()
     iva = team.add_rate("IVA")
-    team.enter(iva, "2027-01-01", 16)
+    team.enter_official(iva, "2027-01-01", 16)
     was = team.official_from(iva, "2027-01-01")
-    team.correct(iva, "2027-01-01", 17)
+    team.correct_official(iva, "2027-01-01", 17)
 
     correction = Server.official.correct(
       iva,
@@ -64,7 +64,7 @@ test "a value that has changed can't be corrected or withdrawn from a screen tha
     expect team.ana.send(correction) fails e and e.code == "changed_elsewhere"
     expect team.ana.send(withdrawal) fails e and e.code == "changed_elsewhere"
 
-    team.withdraw(iva, "2027-01-01")
+    team.withdraw_official(iva, "2027-01-01")
     expect team.ana.send(correction) fails e and e.message.contains("moved or withdrawn")
   })
 }
@@ -73,11 +73,11 @@ test "only an analyst can enter, correct or withdraw a value" {
   play(() => {
     (team, (other, _)) = (Team(), invited("bo", each(:developer, :viewer, :admin)))
     iva = team.add_rate("IVA")
-    team.enter(iva, "2027-01-01", 16)
+    team.enter_official(iva, "2027-01-01", 16)
     intruders = Team { ana: other, dev: team.dev }
-    expect intruders.enter(iva, "2027-02-01", 8) fails e and e.kind is :forbidden
-    expect intruders.correct(iva, "2027-01-01", 8) fails e and e.kind is :forbidden
-    expect intruders.withdraw(iva, "2027-01-01") fails e and e.kind is :forbidden
+    expect intruders.enter_official(iva, "2027-02-01", 8) fails e and e.kind is :forbidden
+    expect intruders.correct_official(iva, "2027-01-01", 8) fails e and e.kind is :forbidden
+    expect intruders.withdraw_official(iva, "2027-01-01") fails e and e.kind is :forbidden
   })
 }
 
@@ -87,7 +87,7 @@ test "a rate's unit can change only until it has a value" {
     uma = team.add_rate("UMA")
     (percent, pesos) = (RateDetails { name: "UMA" }, RateDetails { name: "UMA", unit: :pesos })
     _ = team.ana.send(Server.rates.update(uma, Edit.of(percent, pesos)))
-    team.enter(uma, "2025-02-01", 113.14)
+    team.enter_official(uma, "2025-02-01", 113.14)
     expect team.ana.send(Server.rates.update(uma, Edit.of(pesos, percent))) fails e
       and e.field == "unit"
   })
@@ -97,9 +97,9 @@ test "the journal keeps what a correction replaced" {
   play(() => {
     team = Team()
     iva = team.add_rate("IVA")
-    team.enter(iva, "2027-01-01", 16, announced: "2027-01-09")
-    team.correct(iva, "2027-01-01", 17)
-    team.withdraw(iva, "2027-01-01")
+    team.enter_official(iva, "2027-01-01", 16, announced: "2027-01-09")
+    team.correct_official(iva, "2027-01-01", 17)
+    team.withdraw_official(iva, "2027-01-01")
     changes = team.dev.send(Server.journal.list(none, none, none)).changes
     terms = "from 1 Jan 2027 (announced 9 Jan 2027)"
     expect changes[..3].map(change => "{change.deed}: {change.note}") == [
@@ -117,7 +117,7 @@ test "an analyst enters a value that was announced late, corrects it and withdra
   play(() => {
     team = Team()
     uma = team.add_rate("UMA", unit: :pesos)
-    team.enter(uma, "2027-06-01", 130)
+    team.enter_official(uma, "2027-06-01", 130)
     tab = team.ana.open_tab("/rates/{uma}")
     rows = css(".official-values tbody tr")
 
@@ -152,12 +152,12 @@ test "a correction to the source doesn't undo another analyst's correction to th
   play(() => {
     team = Team()
     iva = team.add_rate("IVA")
-    team.enter(iva, "2027-01-01", 16)
+    team.enter_official(iva, "2027-01-01", 16)
     tab = invited("bo", :analyst).0.open_tab("/rates/{iva}")
     tab.click("Correct the value from 1 Jan 2027")
     tab.type("Source", "DOF")
     tab.type("Reason", "It had no source.")
-    team.correct(iva, "2027-01-01", 17)
+    team.correct_official(iva, "2027-01-01", 17)
     scenarios.wait(5s)
     tab.click("Save")
     expect team.official_from(iva, "2027-01-01").source == ""
@@ -172,7 +172,7 @@ test "a limit of 1500 can be corrected by changing one digit" with test_tabs {
   play(() => {
     team = Team()
     limit = team.add_rate("Limit", unit: :pesos)
-    team.enter(limit, "2027-01-01", 1_500)
+    team.enter_official(limit, "2027-01-01", 1_500)
     tab = team.ana.open_tab("/rates/{limit}")
     tab.click("Correct the value from 1 Jan 2027")
     tab.type("Value", tab.value("Value").replace("5", "6"))
@@ -207,7 +207,7 @@ test "a developer sees the values, but no way to change them" with test_tabs {
   play(() => {
     team = Team()
     iva = team.add_rate("IVA")
-    team.enter(iva, "2027-01-01", 16)
+    team.enter_official(iva, "2027-01-01", 16)
     tab = team.dev.open_tab("/rates/{iva}")
     expect tab.is_visible("16%")
     for button in ["Enter a value", "Edit details", "Correct the value from 1 Jan 2027"] {

@@ -54,7 +54,7 @@ test "an overview that's left open notices a value that takes effect at midnight
   set_time_limit(2m)
   play(() => {
     team = Team()
-    team.enter(team.add_pair().rate, "2027-03-02", 17)
+    team.enter_official(team.add_pair().rate, "2027-03-02", 17)
     wait(20h + 50m)
     tab = team.dev.open_tab("/")
     expect tab.is_visible("Every calculator is using the official values.")
@@ -76,10 +76,10 @@ test "days that a correction has made right are waiting for review, but don't co
   play(() => {
     team = Team()
     pair = team.add_pair()
-    team.enter(pair.rate, "2027-02-01", 17)
+    team.enter_official(pair.rate, "2027-02-01", 17)
     team.review(pair, "2027-02-01", "2027-02-10")
-    team.enter(pair.rate, "2027-02-11", 17)
-    team.correct(pair.rate, "2027-02-01", 16)
+    team.enter_official(pair.rate, "2027-02-11", 17)
+    team.correct_official(pair.rate, "2027-02-01", 16)
 
     tab = team.dev.open_tab("/")
     expect tab.has_text(css(".wrong-today"), "Wrong since 11 Feb 2027.")
@@ -105,7 +105,7 @@ test "past days that have no official value are listed, until an analyst enters 
     tab.click("IVA in Kiosk")
     expect tab.address() == "/rates/{kiosk.rate}/{kiosk.calculator}"
 
-    team.enter(kiosk.rate, "2026-12-01", 15)
+    team.enter_official(kiosk.rate, "2026-12-01", 15)
     tab.visit("/")
     expect tab.count(css(".unchecked")) == 0
   })

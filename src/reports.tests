@@ -39,7 +39,7 @@ test "a value isn't drawn as unannounced once an announced one has replaced it" 
   play(() => {
     team = Team()
     pair = team.add_late_pair()
-    team.enter(pair.rate, "2027-01-05", 17, announced: "2027-01-02")
+    team.enter_official(pair.rate, "2027-01-05", 17, announced: "2027-01-02")
 
     // The late value only held for 4 days, and each is 2.5% wide.
     tab = team.dev.open_tab("/stretches/{pair.rate}/{pair.calculator}/2027-01-01")
@@ -51,7 +51,7 @@ test "the installed line ends today, and the official one goes on" {
   play(() => {
     team = Team()
     pair = team.add_pair()
-    team.enter(pair.rate, "2027-02-10", 17)  // That's 20 days, with today.
+    team.enter_official(pair.rate, "2027-02-10", 17)  // That's 20 days, with today.
     tab = team.dev.open_tab("/stretches/{pair.rate}/{pair.calculator}/2027-03-01")
     expect tab.attribute(css("path.installed"), "d") == "M0.00 88.00H75.00"
     expect tab.attribute(css("path.official"), "d") == "M0.00 88.00H25.00V12.00H100.00"
@@ -124,7 +124,7 @@ test "a rate's screen has each of its calculators, and a calculator's each of it
 test "a developer gives a calculator its first rate" {
   play(() => {
     team = Team()
-    team.enter(team.add_rate("IVA"), "2026-01-01", 16)
+    team.enter_official(team.add_rate("IVA"), "2026-01-01", 16)
     tab = team.dev.open_tab("/calculators/{team.add_calculator("Refunds")}")
     tab.click("Record an installation")
     tab.click("IVA")
@@ -180,8 +180,8 @@ test "the least and the greatest values and dates can be shown" {
   play(() => {
     team = Team()
     pair = Pair { rate: team.add_rate("Limit", :pesos), calculator: team.add_calculator("Old") }
-    team.enter(pair.rate, "1970-01-01", 999_999_999_999.999999)
-    team.enter(pair.rate, "2099-12-31", 1)
+    team.enter_official(pair.rate, "1970-01-01", 999_999_999_999.999999)
+    team.enter_official(pair.rate, "2099-12-31", 1)
     team.install(pair, "1970-01-01", 0)
     team.review(pair, "1970-01-01", "2027-02-28")
     tab = team.ana.open_tab("/rates/{pair.rate}/{pair.calculator}?period=all_time")

@@ -1,3 +1,4 @@
+// Reviews, by requests to the server. reviews_on_screen.tests goes through the page.
 import calls { Edit }
 import tasks
 import server/scenarios
@@ -29,14 +30,14 @@ test "a backdated correction reopens just the reviewed days that it changes, eve
     team.review(pair, "2027-01-01", "2027-01-20")
     kill()
     start([])
-    team.enter(pair.rate, "2027-01-21", 17)
-    team.enter(pair.rate, "2027-01-11", 18)
+    team.enter_official(pair.rate, "2027-01-21", 17)
+    team.enter_official(pair.rate, "2027-01-11", 18)
     kill()
     start([])
     expect team.stretches(pair)
       == ["1 – 10 Jan 2027: 16% for 17%, reviewed", "11 – 20 Jan 2027: 16% for 18%, reopened"]
 
-    team.withdraw(pair.rate, "2027-01-11")
+    team.withdraw_official(pair.rate, "2027-01-11")
     expect team.stretches(pair)[1] == "11 – 20 Jan 2027: 16% for 17%, reopened"
     team.review(pair, "2027-01-11", "2027-01-20")
     expect team.stretches(pair)[1] == "11 – 20 Jan 2027: 16% for 17%, reviewed"
@@ -49,14 +50,14 @@ test "a correction reopens days in every calculator that uses the rate, and in n
     first = team.add_late_pair()
     second = Pair { ..first, calculator: team.add_calculator("Refunds") }
     other = Pair { ..first, rate: team.add_rate("IEPS") }
-    team.enter(other.rate, "2027-01-01", 17)
+    team.enter_official(other.rate, "2027-01-01", 17)
     for pair in [second, other] {
       team.install(pair, "2027-01-01", 16)
       team.install(pair, "2027-01-21", 17)
     }
 
     for pair in [first, second, other] { team.review(pair, "2027-01-01", "2027-01-20") }
-    team.correct(first.rate, "2027-01-01", 18)
+    team.correct_official(first.rate, "2027-01-01", 18)
     expect team.stretches(first)[0] == "1 – 20 Jan 2027: 16% for 18%, reopened"
     expect team.stretches(second)[0] == "1 – 20 Jan 2027: 16% for 18%, reopened"
     expect team.stretches(other) == ["1 – 20 Jan 2027: 16% for 17%, reviewed"]
@@ -80,12 +81,12 @@ test "a developer's correction can't make reviewed days vanish" {
     team = Team()
     pair = team.add_late_pair()
     team.review(pair, "2027-01-01", "2027-01-20")
-    team.move(pair, "2027-01-21", "2027-01-18")
+    team.move_installation(pair, "2027-01-21", "2027-01-18")
     expect team.stretches(pair)
       == ["1 – 17 Jan 2027: 16% for 17%, reviewed", "18 – 20 Jan 2027: 17% for 17%, reopened"]
 
-    team.uninstall(pair, "2026-01-01")
-    team.uninstall(pair, "2027-01-18")
+    team.withdraw_installation(pair, "2026-01-01")
+    team.withdraw_installation(pair, "2027-01-18")
     expect team.ana.send(Server.reports.list(none, none))[0].stretches.size == 2
   })
 }
@@ -94,7 +95,7 @@ test "a review stays inside its stretch, and can't include today" {
   play(() => {
     team = Team()
     pair = team.add_pair()
-    team.enter(pair.rate, "2027-02-20", 17)
+    team.enter_official(pair.rate, "2027-02-20", 17)
     seen = Seen.of(team.stretch_at(pair, "2027-02-20"))
     (first, last, refusal) = each(
       ("2027-02-19", "2027-02-21", "This stretch only covers 20 Feb – 1 Mar 2027."),
@@ -111,7 +112,7 @@ test "a calculator that stays wrong keeps adding days to review" {
   play(() => {
     team = Team()
     pair = team.add_pair()
-    team.enter(pair.rate, "2027-02-20", 17)
+    team.enter_official(pair.rate, "2027-02-20", 17)
     team.review(pair, "2027-02-20", "2027-02-28")
     wait(48h)
     expect team.stretches(pair)
@@ -125,9 +126,9 @@ test "a stretch that has changed can't be reviewed from a screen that's behind" 
     pair = team.add_late_pair()
     seen = team.stretch_at(pair, "2027-01-01")
     marking = Server.reviews.mark(pair, Seen.of(seen), seen.first, seen.last, "Checked.")
-    team.correct(pair.rate, "2027-01-01", 18)
+    team.correct_official(pair.rate, "2027-01-01", 18)
     expect team.ana.send(marking) fails e and e.code == "changed_elsewhere"
-    team.correct(pair.rate, "2027-01-01", 16)
+    team.correct_official(pair.rate, "2027-01-01", 16)
     expect team.ana.send(marking) fails e and e.message.contains("since you saw them")
   })
 }

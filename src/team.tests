@@ -38,7 +38,7 @@ fn Team.unit_of(self, rate: RateId) -> Seen<Unit> {
   Seen.of(listed.first_where(it => it.id == rate)?.details.unit else :percent)
 }
 
-pub fn Team.enter(self, rate: RateId, from: Str, value: Amount, announced: Str = "") {
+pub fn Team.enter_official(self, rate: RateId, from: Str, value: Amount, announced: Str = "") {
   official = OfficialValue { from: date(from), value, announced: Date.parse(announced) }
   @ana.send(Server.official.enter(rate, @unit_of(rate), official, none))
 }
@@ -48,19 +48,20 @@ pub fn Team.official_from(self, rate: RateId, from: Str) -> OfficialValue {
   copy (values.first_where(it => it.from == date(from)) else panic("no value begins then"))
 }
 
-pub fn Team.correct(self, rate: RateId, from: Str, value: Amount) {
+pub fn Team.correct_official(self, rate: RateId, from: Str, value: Amount) {
   was = @official_from(rate, from)
   change = Edit.of(was, OfficialValue { ..was, value })
   _ = @ana.send(Server.official.correct(rate, was.from, change, "An erratum."))
 }
 
-pub fn Team.postpone(self, rate: RateId, from: Str, to: Str) {
+// Changes the day that a value takes effect, to an earlier or a later one.
+pub fn Team.move_official(self, rate: RateId, from: Str, to: Str) {
   was = @official_from(rate, from)
   change = Edit.of(was, OfficialValue { ..was, from: date(to) })
   _ = @ana.send(Server.official.correct(rate, was.from, change, "It was put off."))
 }
 
-pub fn Team.withdraw(self, rate: RateId, from: Str) {
+pub fn Team.withdraw_official(self, rate: RateId, from: Str) {
   @ana.send(Server.official.withdraw(rate, Seen.of(@official_from(rate, from)), "A mistake."))
 }
 
@@ -78,26 +79,32 @@ pub fn Team.installation_from(self, pair: Pair, from: Str) -> Installation {
   copy (installed.first_where(it => it.from == date(from)) else panic("nothing was installed then"))
 }
 
-pub fn Team.move(self, pair: Pair, from: Str, to: Str) {
+pub fn Team.move_installation(self, pair: Pair, from: Str, to: Str) {
   was = @installation_from(pair, from)
   change = Edit.of(was, Installation { ..was, from: date(to) })
   _ = @dev.send(Server.installed.correct(pair, was.from, change, "The log says so."))
 }
 
-pub fn Team.reinstall(self, pair: Pair, from: Str, value: Amount, reason: Note = "A typo.") {
+pub fn Team.correct_installation(
+  self,
+  pair: Pair,
+  from: Str,
+  value: Amount,
+  reason: Note = "A typo.",
+) {
   was = @installation_from(pair, from)
   change = Edit.of(was, Installation { ..was, in_use: :using(value) })
   _ = @dev.send(Server.installed.correct(pair, was.from, change, reason))
 }
 
-pub fn Team.uninstall(self, pair: Pair, from: Str) {
+pub fn Team.withdraw_installation(self, pair: Pair, from: Str) {
   @dev.send(Server.installed.withdraw(pair, Seen.of(@installation_from(pair, from)), "A mistake."))
 }
 
 // IVA has been 16% since the start of 2026, and Invoices has used that from the first day.
 pub fn Team.add_pair(self) -> Pair {
   pair = Pair { rate: @add_rate("IVA"), calculator: @add_calculator("Invoices") }
-  @enter(pair.rate, "2026-01-01", 16)
+  @enter_official(pair.rate, "2026-01-01", 16)
   @install(pair, "2026-01-01", 16)
   pair
 }
@@ -106,7 +113,7 @@ pub fn Team.add_pair(self) -> Pair {
 // Invoices caught up on the 21st.
 pub fn Team.add_late_pair(self) -> Pair {
   pair = @add_pair()
-  @enter(pair.rate, "2027-01-01", 17, announced: "2027-01-13")
+  @enter_official(pair.rate, "2027-01-01", 17, announced: "2027-01-13")
   @install(pair, "2027-01-21", 17)
   pair
 }
@@ -116,8 +123,8 @@ pub fn Team.add_late_pair(self) -> Pair {
 pub fn Team.add_counter(self) -> Pair {
   move_clock(-24h)
   pair = Pair { rate: @add_rate("IVA"), calculator: @add_calculator("Counter") }
-  @enter(pair.rate, "2027-01-01", 15)
-  @enter(pair.rate, "2027-02-01", 16)
+  @enter_official(pair.rate, "2027-01-01", 15)
+  @enter_official(pair.rate, "2027-02-01", 16)
   @install(pair, "2027-01-01", 15)
   @install(pair, "2027-02-21", 16)
   move_clock(24h)
@@ -129,8 +136,8 @@ pub fn Team.add_counter(self) -> Pair {
 pub fn Team.add_uma(self, calculator: CalculatorId) -> Pair {
   move_clock(-24h)
   pair = Pair { rate: @add_rate("UMA", :pesos), calculator }
-  @enter(pair.rate, "2027-01-01", 100)
-  @enter(pair.rate, "2027-02-10", 110)
+  @enter_official(pair.rate, "2027-01-01", 100)
+  @enter_official(pair.rate, "2027-02-10", 110)
   @install(pair, "2027-01-01", 100)
   @install(pair, "2027-02-16", 110)
   move_clock(24h)

@@ -56,7 +56,7 @@ test "an installation fixes the unit too, even once it has been withdrawn" {
     team = Team()
     pair = add_unused_pair(team)
     team.install(pair, "2027-01-01", 16)
-    if each(false, true) { team.uninstall(pair, "2027-01-01") }
+    if each(false, true) { team.withdraw_installation(pair, "2027-01-01") }
     expect set_unit(team, pair, :pesos) fails e and e.field == "unit"
   })
 }

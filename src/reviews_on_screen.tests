@@ -49,7 +49,7 @@ test "a reopened stretch shows the correction that reopened it, and the review b
     tab = open_stretch(team.dev, pair, "2027-01-05")
     expect not tab.is_visible("Take back this review")
 
-    team.correct(pair.rate, "2027-01-01", 15.5)
+    team.correct_official(pair.rate, "2027-01-01", 15.5)
     expect becomes_true(10s, () => tab.texts(css(".standing")) == ["Reopened"])
     expect tab.texts(css(".stats div"))[2] == "Too high by 0.5 points"
     expect tab.texts(css("blockquote")) == ["An erratum.", "Checked."]
@@ -64,7 +64,7 @@ test "a correction that arrives while an analyst is typing stops their first pre
     pair = team.add_late_pair()
     tab = open_stretch(invited("bo", :analyst).0, pair, "2027-01-01")
     tab.type("What was checked", "All of it.")
-    team.enter(pair.rate, "2027-01-11", 18)
+    team.enter_official(pair.rate, "2027-01-11", 18)
     wait(5s)
     tab.click("Mark as reviewed")
     expect tab.has_text(css("main"), "has changed since")
@@ -81,7 +81,7 @@ test "a stretch that's still going is reviewed through yesterday, once, even if 
   play(() => {
     team = Team()
     pair = team.add_pair()
-    team.enter(pair.rate, "2027-02-20", 17)
+    team.enter_official(pair.rate, "2027-02-20", 17)
     tab = open_stretch(team.ana, pair, "2027-03-01")
     expect tab.is_visible("It's still wrong today.") and tab.value("Through") == "2027-02-28"
     tab.type("What was checked", "All so far.")

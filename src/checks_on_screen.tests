@@ -75,7 +75,7 @@ test "a lapsed check is still shown, but is in no total, and a developer gets no
   play(() => {
     team = Team()
     iva = team.add_reviewed_cases().iva
-    team.postpone(iva.rate, "2027-02-01", "2027-02-05")
+    team.move_official(iva.rate, "2027-02-01", "2027-02-05")
     tab = team.dev.open_tab(address(iva, "2027-02-01"))
     expect totals(tab) == ["Checked 0 of 1", "To refund $0.00", "To charge $0.00"]
     expect tab.texts(css(".cases tbody tr"))[0]
@@ -102,7 +102,7 @@ test "one step leaves out lapsed refunds and charges, and its question says how 
   play(() => {
     team = Team()
     iva = team.add_reviewed_cases().iva
-    team.correct(iva.rate, "2027-02-01", 17)
+    team.correct_official(iva.rate, "2027-02-01", 17)
     tab = team.ana.open_tab(address(iva, "2027-02-01"))
     tab.click("Check the rest as No change")
     expect tab.is_visible("Check 1 case as No change?")
@@ -134,7 +134,7 @@ test "a check is stopped once if its day's value changes while the form is open"
     tab = team.ana.open_tab(address(iva, "2027-02-01"))
     tab.click("Check A3")
     tab.type("Outcome", "No change")
-    team.reinstall(iva, "2027-01-01", 14)
+    team.correct_installation(iva, "2027-01-01", 14)
     expect becomes_true(1m, () => tab.texts(css("dialog dd")) == ["14%", "16%"])
     tab.click("Save")
     expect team.case(iva, "A3").check is none

@@ -72,7 +72,7 @@ test "the form says if a check would lapse, or a day would reopen" {
   play(() => {
     team = Team()
     iva = team.add_reviewed_cases().iva
-    team.move(iva, "2027-02-21", "2027-02-25")
+    team.move_installation(iva, "2027-02-21", "2027-02-25")
     team.review(iva, "2027-02-22", "2027-02-24")
     expect propose(team.ana.open_tab("/cases?folio=A3"), "2027-02-23")
       == "No check would be removed. 1 check would lapse, being older than the new day's values. 1 reviewed day would reopen."
@@ -86,12 +86,12 @@ test "a refund that arrives lapsed holds its day, even once that day is right" {
     team = Team()
     iva = team.add_cases().iva
     team.check(iva, "A3", :refund(120.50))
-    team.move(iva, "2027-02-21", "2027-02-25")
+    team.move_installation(iva, "2027-02-21", "2027-02-25")
     tab = team.ana.open_tab("/cases?folio=A3")
     expect propose(tab, "2027-02-23")
       == "No check would be removed. 1 check would lapse, being older than the new day's values. 1 day would be held for review."
     tab.click("Save")
-    team.move(iva, "2027-02-25", "2027-02-21")
+    team.move_installation(iva, "2027-02-25", "2027-02-21")
     for _ in 0..2 {
       expect team.stretches(iva)
         == ["1 – 20 Feb 2027: 15% for 16%, unreviewed", "23 Feb 2027: 16% for 16%, held"]
@@ -136,9 +136,9 @@ test "an analyst's own edits don't hide a refund that arrived lapsed" {
     team = Team()
     iva = team.add_cases().iva
     team.check(iva, "A3", :refund(120.50))
-    team.postpone(iva.rate, "2027-02-01", "2027-01-25")
+    team.move_official(iva.rate, "2027-02-01", "2027-01-25")
     team.correct_day("A3", "2027-01-27")
-    team.postpone(iva.rate, "2027-01-25", "2027-02-01")
+    team.move_official(iva.rate, "2027-01-25", "2027-02-01")
     expect team.stretches(iva)
       == ["27 Jan 2027: 15% for 15%, held", "1 – 20 Feb 2027: 15% for 16%, unreviewed"]
     expect team.cases_at(iva, "2027-01-27") == ["A3 lapsed refund 120.50"]
@@ -151,7 +151,7 @@ test "a refund doesn't go to a day that isn't listed, and the form counts it as 
     iva = team.add_cases().iva
     _ = team.check_rest(iva, "2027-02-01")
     team.review(iva, "2027-02-01", "2027-02-20")
-    team.postpone(iva.rate, "2027-02-01", "2027-02-05")
+    team.move_official(iva.rate, "2027-02-01", "2027-02-05")
     team.check(iva, "A2", :refund(30))
     tab = team.ana.open_tab("/cases?folio=A2")
     expect propose(tab, "2027-02-03") == "No check would be removed."
