@@ -16,11 +16,11 @@ import ./model { Book, Case, Entry, Line, Model, Person, Request, Row, Use, date
 import ./official { OfficialValue }
 import ./people { invited }
 import ./previews { CorrectionEffect, Effect, LoadEffect, NewValue, Proposal }
+import ./reading { journal_entries, sheet_lines }
 import ./reports { Stretch }
 import ./state { CalculatorId, Note, Outcome, Pair, RateId }
 import ./team { Team, file_of }
 import ./checks
-import ./journal
 import ./loads
 import ./reviews
 
@@ -300,7 +300,7 @@ fn Office.preview_correction(self, request: Request) -> CorrectionEffect? {
 
 fn Office.expect_to_show_cases(edit self, register: Model) {
   (reader, lines) = (@client(:vera), register.all_lines())
-  latest = reader.send(Server.journal.list(none, none, none)).changes[0]
+  latest = journal_entries(reader)[0]
   expect latest.number == register.changes
   @times[latest.number] = latest.at
 
@@ -322,8 +322,7 @@ fn Office.expect_to_show_cases(edit self, register: Model) {
     })
   }
 
-  sheet = reader.get("/cases.csv").body.replace("\"", "")
-  expect sheet.lines()[1..].map(it => Text(it.trim())) == lines.map(case_line)
+  expect sheet_lines(reader, "cases")[1..] == lines.map(case_line)
 }
 
 fn Office.expect_to_show(self, register: Model) {
@@ -341,8 +340,7 @@ fn Office.expect_to_show(self, register: Model) {
     }
   }
 
-  sheet = reader.get("/stretches.csv").body.replace("\"", "")
-  expect sheet.lines()[1..].map(it => Text(it.trim())) == rows.map(sheet_line)
+  expect sheet_lines(reader, "stretches")[1..] == rows.map(sheet_line)
 }
 
 // ## The model's answers, in the server's terms

@@ -3,13 +3,10 @@ import server/scenarios
 import server/scenarios { anonymous, kill, start }
 import ./main { play }
 import ./people { invited }
+import ./reading { sheet_lines }
 import ./team { Counter, Team, date }
 
 with scenarios
-
-fn sheet_lines(team: Team) -> List<Text> {
-  team.dev.get("/cases.csv").body.lines().map(line => line.trim().replace("\"", ""))
-}
 
 test "a search gives each calculator and day that has the folio, and each rate that affects it" {
   play(() => {
@@ -36,7 +33,7 @@ test "the cases' spreadsheet has a line for each affected case and rate" {
     iva = team.add_reviewed_cases().iva
     team.move_official(iva.rate, "2027-02-01", "2027-02-05")
     _ = team.load(iva.calculator, ["007,2027-02-02", "=B1,2027-02-02"])
-    expect sheet_lines(team) == [
+    expect sheet_lines(team.dev, "cases") == [
       "Folio,Calculator,Day,Rate,Used,Official,Outcome,Amount,Checked by,Checked on",
       "A2,Counter,2027-02-01,IVA,15,15,lapsed,,ana,2027-03-01",
       "'007,Counter,2027-02-02,IVA,15,15,unchecked,,,",

@@ -6,8 +6,8 @@ import server/scenarios { kill, start, wait }
 import ./cases { Tally }
 import ./main { play }
 import ./people { invited }
+import ./reading { journal_entries, sheet_lines }
 import ./team { Counter, Team, file_of }
-import ./journal
 import ./loads
 import ./reviews
 
@@ -20,7 +20,7 @@ test "each rate's stretch has the cases of its own days" {
     for _ in 0..2 {
       expect team.cases_at(iva, "2027-02-01") == ["A2 unchecked", "A3 unchecked", "A4 unchecked"]
       expect team.cases_at(uma, "2027-02-10") == ["A3 unchecked"]
-      expect team.cases_to_check() == 4 and team.dev.get("/cases.csv").body.lines().size == 5
+      expect team.cases_to_check() == 4 and sheet_lines(team.dev, "cases").size == 5
       kill()
       start([])
     }
@@ -43,12 +43,11 @@ test "a check is for one rate, and can be replaced" {
       == Tally { cases: 3, checked: 2, to_refund: 120_50, to_charge: 30_00 }
     expect team.cases_at(uma, "2027-02-10") == ["A3 unchecked"]
     expect team.cases_to_check() == 2
-    expect team.ana.send(Server.journal.list(iva.rate, none, none)).changes[..3].map(it => it.deed)
-      == [
-        "checked folio A2, of 1 Feb 2027, as a charge of $30.00",
-        "checked folio A3, of 12 Feb 2027, as a refund of $120.50",
-        "checked folio A3, of 12 Feb 2027, as a charge of $1.00",
-      ]
+    expect journal_entries(team.ana, rate: iva.rate)[..3].map(it => it.deed) == [
+      "checked folio A2, of 1 Feb 2027, as a charge of $30.00",
+      "checked folio A3, of 12 Feb 2027, as a refund of $120.50",
+      "checked folio A3, of 12 Feb 2027, as a charge of $1.00",
+    ]
   })
 }
 
@@ -129,7 +128,7 @@ test "one step checks the remaining past cases, with one entry, and each can the
     before = team.page_at(iva, "2027-02-21")
     expect before.remaining == 2 and team.check_rest(iva, "2027-02-21") == 2
     expect team.page_at(iva, "2027-02-21").drawn.change == before.drawn.change + 1
-    expect team.ana.send(Server.journal.list(none, none, none)).changes[0].deed
+    expect journal_entries(team.ana)[0].deed
       == "checked 2 remaining cases of 1 – 28 Feb 2027 as no change"
 
     team.check(iva, "B3", :charge(3))

@@ -3,19 +3,17 @@ import test_tabs { BrowserTab, css }
 import server/scenarios
 import server/scenarios { becomes_true }
 import ./main { play }
-import ./state { Pair }
+import ./reading { figure, stretch_address }
 import ./team { Team }
 
 with scenarios, test_tabs
-
-fn address(pair: Pair, day: Str) -> Text { "/stretches/{pair.rate}/{pair.calculator}/{day}" }
 
 fn totals(tab: BrowserTab) -> List<Text> { tab.texts(css(".cases .stats div")) }
 
 // The cases to check, and the days to review.
 fn overview(team: Team) -> List<Text> {
-  figures = team.dev.open_tab("/").texts(css(".stats dd:nth-child(2)"))
-  [figures[3], figures[1]]
+  tab = team.dev.open_tab("/")
+  [figure(tab, "Cases to check"), figure(tab, "Days to review")]
 }
 
 fn check(tab: BrowserTab, folio: Str, outcome: Str, amount: Str) {
@@ -29,8 +27,8 @@ test "an analyst checks a stretch's cases, and can then review it" {
   play(() => {
     team = Team()
     iva = team.add_cases().iva
-    expect overview(team) == ["4", "26"]
-    tab = team.ana.open_tab(address(iva, "2027-02-01"))
+    expect overview(team) == ["4 once for each rate", "26 in 2 stretches"]
+    tab = team.ana.open_tab(stretch_address(iva, "2027-02-01"))
     expect tab.texts(css(".cases tbody tr")) == [
       "A2 1 Feb 2027 Unchecked Check",
       "A3 12 Feb 2027 Unchecked Check",
@@ -51,7 +49,7 @@ test "an analyst checks a stretch's cases, and can then review it" {
 
     tab.click("Mark as reviewed")
     expect tab.count(css(".cases button")) == 0
-    expect overview(team) == ["1", "6"]
+    expect overview(team) == ["1 once for each rate", "6 in 1 stretch"]
   })
 }
 
@@ -59,7 +57,7 @@ test "a check needs an outcome, and a refund needs whole cents above zero" {
   play(() => {
     team = Team()
     iva = team.add_cases().iva
-    tab = team.ana.open_tab(address(iva, "2027-02-01"))
+    tab = team.ana.open_tab(stretch_address(iva, "2027-02-01"))
     if each(some("0"), some("1.005"), some("-3"), some(""), none) is some(amount) {
       check(tab, "A3", "Refund", amount)
     } else {
@@ -76,7 +74,7 @@ test "a lapsed check is still shown, but is in no total, and a developer gets no
     team = Team()
     iva = team.add_reviewed_cases().iva
     team.move_official(iva.rate, "2027-02-01", "2027-02-05")
-    tab = team.dev.open_tab(address(iva, "2027-02-01"))
+    tab = team.dev.open_tab(stretch_address(iva, "2027-02-01"))
     expect totals(tab) == ["Checked 0 of 1", "To refund $0.00", "To charge $0.00"]
     expect tab.texts(css(".cases tbody tr"))[0]
       .starts_with("A2 1 Feb 2027 Lapsed Charge $30.00 ana, 1 Mar")
@@ -88,7 +86,7 @@ test "one step leaves out a case that's loaded while its question is showing" {
   play(() => {
     team = Team()
     iva = team.add_cases().iva
-    tab = team.ana.open_tab(address(iva, "2027-02-01"))
+    tab = team.ana.open_tab(stretch_address(iva, "2027-02-01"))
     tab.click("Check the rest as No change")
     _ = team.load(iva.calculator, ["B1,2027-02-12"])
     expect becomes_true(1m, () => totals(tab)[0] == "Checked 0 of 4")
@@ -103,7 +101,7 @@ test "one step leaves out lapsed refunds and charges, and its question says how 
     team = Team()
     iva = team.add_reviewed_cases().iva
     team.correct_official(iva.rate, "2027-02-01", 17)
-    tab = team.ana.open_tab(address(iva, "2027-02-01"))
+    tab = team.ana.open_tab(stretch_address(iva, "2027-02-01"))
     tab.click("Check the rest as No change")
     expect tab.is_visible("Check 1 case as No change?")
     expect tab.texts(css("dialog"))
@@ -131,7 +129,7 @@ test "a check is stopped once if its day's value changes while the form is open"
   play(() => {
     team = Team()
     iva = team.add_cases().iva
-    tab = team.ana.open_tab(address(iva, "2027-02-01"))
+    tab = team.ana.open_tab(stretch_address(iva, "2027-02-01"))
     tab.click("Check A3")
     tab.type("Outcome", "No change")
     team.correct_installation(iva, "2027-01-01", 14)
@@ -148,7 +146,7 @@ test "a long list of cases is in pages, and its totals are of them all" {
     team = Team()
     iva = team.add_counter()
     _ = team.load(iva.calculator, List.filled_by(60, n => "F{n.zero_pad(2)},2027-02-02"))
-    tab = team.ana.open_tab(address(iva, "2027-02-01"))
+    tab = team.ana.open_tab(stretch_address(iva, "2027-02-01"))
     expect tab.count(css(".cases tbody tr")) == 25
     tab.click("Next page")
     check(tab, "F25", "Refund", "92233720368547758.07")

@@ -7,22 +7,18 @@ import ./account { signed_in }
 import ./cases { Tally }
 import ./main { play }
 import ./people { invited }
+import ./reading { entry_line, journal_entries, sheet_lines }
 import ./team { Counter, Team, date, five_cases }
 import ./checks
 import ./loads
 
 with scenarios
 
-fn journal_of(team: Team, calculator: CalculatorId) -> List<Text> {
-  team.dev.send(Server.journal.list(none, calculator, none)).changes
-    .map(change => { "{change.author} {change.deed}: {change.note}" })
-}
-
 test "the lists, counts, search and journal go by a case's new day, even after a restart" {
   play(() => {
     team = Team()
     Counter { iva, uma } = team.add_cases()
-    earlier = journal_of(team, iva.calculator)
+    earlier = journal_entries(team.dev, calculator: iva.calculator)
     team.correct_day("A5", "2027-02-14")
     for _ in 0..2 {
       expect team.cases_at(iva, "2027-02-01")
@@ -38,9 +34,9 @@ test "the lists, counts, search and journal go by a case's new day, even after a
       expect found.day == date("2027-02-14")
       expect found.rates.map(it => (it.rate.name, it.case.check)) == [("IVA", none), ("UMA", none)]
 
-      entries = journal_of(team, iva.calculator)
+      entries = journal_entries(team.dev, calculator: iva.calculator)
       expect entries[1..] == earlier
-      expect entries[0]
+      expect entry_line(entries[0])
         == "ana corrected the day of folio A5 from 21 Feb 2027 to 14 Feb 2027: The file says so."
       kill()
       start([])
@@ -54,7 +50,7 @@ test "a case that's corrected to a right day is no longer affected" {
     _ = team.add_cases()
     team.correct_day("A3", each("2027-02-25", "2027-03-01", "1970-01-01"))
     expect team.dev.send(Server.cases.search("A3")).map(it => it.rates.size) == [0]
-    expect team.cases_to_check() == 2 and team.dev.get("/cases.csv").body.lines().size == 3
+    expect team.cases_to_check() == 2 and sheet_lines(team.dev, "cases").size == 3
   })
 }
 
@@ -97,7 +93,7 @@ test "a correction needs an analyst, a reason and another day that has come" {
   play(() => {
     (team, (vera, _)) = (Team(), invited("vera"))
     calculator = team.add_cases().iva.calculator
-    (earlier, shown) = (journal_of(team, calculator), team.placement("A3"))
+    (earlier, shown) = (journal_entries(team.dev, calculator: calculator), team.placement("A3"))
     expect team.correct_day("A3", "2027-03-02") fails e and e.message == "2 Mar 2027 hasn't come."
     expect team.correct_day("A3", "2027-02-12") fails e
       and e.message == "The case already has this day."
@@ -107,7 +103,8 @@ test "a correction needs an analyst, a reason and another day that has come" {
       expect client.send(correction) fails e and e.kind is :forbidden
     }
 
-    expect journal_of(team, calculator) == earlier and team.placement("A3") == shown
+    expect journal_entries(team.dev, calculator: calculator) == earlier
+      and team.placement("A3") == shown
   })
 }
 
@@ -124,11 +121,11 @@ test "a correction from an old screen is refused, even if the case is back on th
       if is_back { _ = team.load(calculator, five_cases) }
     }
 
-    earlier = journal_of(team, calculator)
+    earlier = journal_entries(team.dev, calculator: calculator)
     expect team.ana.send(
       Server.corrections.correct_day(seen, date("2027-02-14"), "A typo.")
     ) fails e and e.message == "That case has been corrected or withdrawn since you saw it."
-    expect journal_of(team, calculator) == earlier
+    expect journal_entries(team.dev, calculator: calculator) == earlier
   })
 }
 
@@ -193,9 +190,8 @@ test "a case that arrives unchecked reopens a reviewed day, and the one that it 
       "corrected the day of folio A2 from 1 Feb 2027 to 14 Feb 2027",
       "reviewed 13 – 15 Feb 2027",
     ]
-    expect team.dev.get("/stretches.csv").body
-      .replace("\"", "")
-      .contains("reopened,ana,2027-03-01,The file says so.")
+    expect sheet_lines(team.dev, "stretches")
+      .any(line => line.ends_with("reopened,ana,2027-03-01,The file says so."))
     expect team.review(uma, "2027-02-14", "2027-02-14") fails e and e.message.contains("1 case is")
 
     team.correct_day("A2", "2027-01-05")

@@ -5,8 +5,8 @@ import server/scenarios { becomes_true, kill, start }
 import ./account { signed_in }
 import ./main { play }
 import ./people { invited }
+import ./reading { figure, journal_entries, sheet_lines }
 import ./team { Counter, Team, date }
-import ./journal
 import ./loads
 
 with scenarios, test_tabs
@@ -23,10 +23,6 @@ fn found(tab: BrowserTab) -> List<Text> {
   tab.texts(css(".found-case hgroup p, .found-case strong, .found-case .badge"))
 }
 
-fn change_count(team: Team) -> Int {
-  team.dev.send(Server.journal.list(none, none, none)).changes.size
-}
-
 test "an analyst corrects a day from a search, and the overview and the journal follow" {
   play(() => {
     team = Team()
@@ -38,8 +34,8 @@ test "an analyst corrects a day from a search, and the overview and the journal 
     expect tab.count(css("dialog")) == 0
 
     tab.visit("/")
-    figures = tab.texts(css(".stats dd:nth-child(2)"))
-    expect figures[3] == "6" and figures[1] == "26"
+    expect figure(tab, "Cases to check") == "6 once for each rate"
+    expect figure(tab, "Days to review") == "26 in 2 stretches"
     tab.visit("/journal?calculator={calculator}")
     expect tab.texts(css(".deed"))[0]
       == "ana corrected the day of folio A5 from 21 Feb 2027 to 14 Feb 2027."
@@ -109,14 +105,15 @@ test "a refund that arrives lapsed holds its day, even once that day is right" {
       )
       expect tab.texts(css(".cases tbody tr"))[0]
         .starts_with("A3 23 Feb 2027 Lapsed Refund $120.50")
-      expect sheet(team, "cases").has("A3,Counter,2027-02-23,IVA,16,16,lapsed,,ana,2027-03-01")
-      expect sheet(team, "stretches").has(
+      expect sheet_lines(team.dev, "cases")
+        .has("A3,Counter,2027-02-23,IVA,16,16,lapsed,,ana,2027-03-01")
+      expect sheet_lines(team.dev, "stretches").has(
         "IVA,Counter,2027-02-23,2027-02-23,1,16,16,percent,no,to review,ana,2027-03-01,The file says so."
       )
 
       tab.visit("/")
-      figures = tab.texts(css(".stats dd:nth-child(2)"))
-      expect figures[1] == "27" and figures[3] == "3"
+      expect figure(tab, "Cases to check") == "3 once for each rate"
+      expect figure(tab, "Days to review") == "27 in 3 stretches"
       kill()
       start([])
     }
@@ -125,10 +122,6 @@ test "a refund that arrives lapsed holds its day, even once that day is right" {
     team.check(iva, "A3", :no_change)
     team.review(iva, "2027-02-23", "2027-02-23")
   })
-}
-
-fn sheet(team: Team, name: Str) -> List<Text> {
-  team.dev.get("/{name}.csv").body.replace("\"", "").lines().map(line => Text(line.trim()))
 }
 
 test "an analyst's own edits don't hide a refund that arrived lapsed" {
@@ -172,7 +165,7 @@ test "the form refuses a day that hasn't come, the same day, or no reason" {
   play(() => {
     team = Team()
     _ = team.add_cases()
-    (tab, earlier) = (team.ana.open_tab("/cases?folio=A3"), change_count(team))
+    (tab, earlier) = (team.ana.open_tab("/cases?folio=A3"), journal_entries(team.dev))
     (day, reason, why) = each(
       ("2027-03-02", "A typo.", "2 Mar 2027 hasn't come."),
       ("2027-02-12", "A typo.", "The case already has this day."),
@@ -182,7 +175,7 @@ test "the form refuses a day that hasn't come, the same day, or no reason" {
 
     _ = propose(tab, day, reason: reason)
     tab.click("Save")
-    expect tab.texts(css(".field-error")) == [why] and change_count(team) == earlier
+    expect tab.texts(css(".field-error")) == [why] and journal_entries(team.dev) == earlier
   })
 }
 

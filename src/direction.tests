@@ -10,6 +10,7 @@ import ./installed { Installation }
 import ./main { play }
 import ./official { OfficialValue }
 import ./rates { RateDetails }
+import ./reading { pair_address, stretch_address }
 import ./roles { Role }
 import ./state { Pair }
 import ./team { Team, date }
@@ -122,7 +123,7 @@ test "no screen or dialog lets a name, a folio or a note turn the words around i
       ),
       (
         dev,
-        "/rates/{rate}/{calculator}",
+        pair_address(pair),
         [
           "Record an installation",
           "Correct the installation of 1 Jan 2027",
@@ -133,8 +134,8 @@ test "no screen or dialog lets a name, a folio or a note turn the words around i
       (ana, "/calculators/{calculator}", [css("button[data-tip=Withdraw]")]),
       (dev, "/calculators/{calculator}", ["Load cases", "Record an installation"]),
       (ana, "/stretches", []),
-      (ana, "/stretches/{rate}/{calculator}/2027-02-01", []),
-      (ana, "/stretches/{rate}/{calculator}/2027-02-13", [css(".cases td button")]),
+      (ana, stretch_address(pair, "2027-02-01"), []),
+      (ana, stretch_address(pair, "2027-02-13"), [css(".cases td button")]),
       (
         ana,
         "/cases?folio=A{in_names}",

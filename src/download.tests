@@ -3,6 +3,7 @@ import server/scenarios
 import server/scenarios { anonymous }
 import ./main { play }
 import ./people { invited }
+import ./reading { sheet_lines }
 import ./state { Pair }
 import ./team { Team }
 import ./reviews
@@ -36,8 +37,7 @@ test "the spreadsheet has each stretch, and who reviewed or reopened it" {
     team.install(pair, "2027-02-15", 11_492.66)
     team.install(pair, "2027-02-27", 9)
 
-    sheet = team.dev.get("/stretches.csv").body
-    expect sheet.lines()[1..].map(line => line.trim().replace("\"", "")) == [
+    expect sheet_lines(team.dev, "stretches")[1..] == [
       "Ceiling,'=Payroll,2027-02-01,2027-02-14,14,10171,11492.66,pesos,yes,reviewed,ana,2027-03-01,Checked.",
       "Ceiling,'=Payroll,2027-02-15,2027-02-20,6,11492.66,11492.66,pesos,no,reopened,dev,2027-03-01,",
       "Ceiling,'=Payroll,2027-02-27,2027-03-01,3,9,11492.66,pesos,yes,to review,,,",
@@ -57,7 +57,7 @@ test "nothing that a person typed is left for a spreadsheet to turn into a numbe
     (analyst, _) = invited(typed, :analyst)
     analyst.send(Server.reviews.mark(pair, Seen.of(seen), seen.first, seen.first, typed))
 
-    expect analyst.get("/stretches.csv").body.lines()[1].trim().replace("\"", "")
+    expect sheet_lines(analyst, "stretches")[1]
       == "'{typed},'{typed},2027-02-28,2027-02-28,1,16,17,percent,yes,reviewed,'{typed},2027-03-01,'{typed}"
   })
 }

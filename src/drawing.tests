@@ -5,6 +5,7 @@ import server/scenarios
 import server/scenarios { becomes_true }
 import ../share/amounts { Amount, Unit }
 import ./main { play }
+import ./reading { pair_address, stretch_address }
 import ./state { Pair }
 import ./team { Team, date }
 import ./reports
@@ -23,7 +24,7 @@ fn add_close_values(team: Team) -> Pair {
 }
 
 fn open_drawing(team: Team, pair: Pair, width: Int) -> BrowserTab {
-  tab = team.ana.open_tab("/rates/{pair.rate}/{pair.calculator}")
+  tab = team.ana.open_tab(pair_address(pair))
   tab.resize(width, 800)
   tab
 }
@@ -64,7 +65,7 @@ test "pointing anywhere on a reopened day says so, and a click opens it" {
     team = Team()
     iva = team.add_reviewed_cases().iva
     _ = team.load(iva.calculator, ["B1,2027-02-12"])
-    tab = team.ana.open_tab("/rates/{iva.rate}/{iva.calculator}")
+    tab = team.ana.open_tab(pair_address(iva))
     tab.resize(each(390, 1_280), 1_200)  // Scrolling to the mark would dismiss its tooltip.
     tab.click(each("Year", "3 years"))
     mark = css("a.stretch.warning")
@@ -90,7 +91,7 @@ test "a stretch's drawing frames just that stretch, though the one beside it loo
     pair = team.add_counter()
     team.enter_official(pair.rate, "2027-02-11", 17)
     (day, span) = each(("2027-02-03", "1 – 10 Feb"), ("2027-02-11", "11 – 20 Feb"))
-    tab = team.ana.open_tab("/stretches/{pair.rate}/{pair.calculator}/{day}")
+    tab = team.ana.open_tab(stretch_address(pair, day))
     tab.resize(each(390, 1_280), 800)
     expect (tab.attribute(css("a.stretch[aria-current]"), "aria-label") else "").starts_with(span)
 
@@ -109,7 +110,7 @@ test "on a phone, a stretch's cases come before its review form, and no date is 
     iva = team.add_cases().iva
     team.check(iva, "A2", :no_change)
     team.move_official(iva.rate, "2027-02-01", "2027-02-05")
-    tab = team.ana.open_tab("/stretches/{iva.rate}/{iva.calculator}/2027-02-01")
+    tab = team.ana.open_tab(stretch_address(iva, "2027-02-01"))
     tab.resize(390, 800)
     cases = tab.bounding_box(css(".cases"))
     expect cases.y + cases.height <= tab.bounding_box(css("main form")).y
@@ -126,7 +127,7 @@ test "wherever a stretch ends, each date is whole or out of sight" {
     team = Team()
     iva = team.add_counter()
     team.move_installation(iva, "2027-02-21", "2027-02-{each(2..9).zero_pad(2)}")
-    tab = team.ana.open_tab("/stretches/{iva.rate}/{iva.calculator}/2027-02-01")
+    tab = team.ana.open_tab(stretch_address(iva, "2027-02-01"))
     for width in [320, 390, 760, 1_280] {
       tab.resize(width, 800)
       expect whole_dates(tab)[..2] == ["25 Jan", "1 Feb"]
@@ -140,8 +141,7 @@ test "on a tablet too, no date touches another, and at least two are shown" {
     team = Team()
     iva = team.add_counter()
     team.move_official(iva.rate, "2027-02-01", "2027-01-18")
-    pair = "{iva.rate}/{iva.calculator}"
-    tab = team.ana.open_tab(each("/stretches/{pair}/2027-01-18", "/rates/{pair}"))
+    tab = team.ana.open_tab(each(stretch_address(iva, "2027-01-18"), pair_address(iva)))
     for width in [780, 820, 900, 1_280, 768, 390, 320] {
       tab.resize(width, 800)
       expect whole_dates(tab).size >= 2
@@ -228,7 +228,7 @@ test "however long a stretch is, and at any width, its dates are whole and apart
     first = date("2027-03-02").plus_days(-length) else panic("that's a date")
     team.enter_official(pair.rate, "{first}", 16)
     team.install(pair, "{first}", 15)
-    tab = team.ana.open_tab("/stretches/{pair.rate}/{pair.calculator}/{first}")
+    tab = team.ana.open_tab(stretch_address(pair, "{first}"))
     for step in 0..=16 {
       tab.resize(1_360 - 65 * step, 800)
       expect whole_dates(tab).size >= 2

@@ -4,6 +4,7 @@ import test_tabs { css }
 import server/scenarios
 import ./main { play }
 import ./official { OfficialValue }
+import ./reading { pair_address, stretch_address }
 import ./reviews
 import ./sample { sample_office }
 import ./state { Pair }
@@ -17,7 +18,7 @@ test "on a phone, a stretch's two values don't run into each other" {
     pair = Pair { rate: team.add_rate("Limit", :pesos), calculator: team.add_calculator("Regime") }
     team.enter_official(pair.rate, "2027-01-01", 300_000_000)
     team.install(pair, "2027-01-01", 250_000_000)
-    tab = team.ana.open_tab("/stretches/{pair.rate}/{pair.calculator}/2027-01-01")
+    tab = team.ana.open_tab(stretch_address(pair, "2027-01-01"))
     tab.resize(390, 800)
     expect not tab.overflows_horizontally(css(".stats div"))
   })
@@ -46,8 +47,8 @@ test "every screen has room for the longest values, names and notes" {
     tab.resize(each(390, 1_280), 800)
     (rate, calculator) = (pair.rate, pair.calculator)
     for address in [
-      "/", "/journal", "/rates", "/rates/{rate}", "/rates/{rate}/{calculator}", "/calculators",
-      "/calculators/{calculator}", "/stretches", "/stretches/{rate}/{calculator}/{day}",
+      "/", "/journal", "/rates", "/rates/{rate}", pair_address(pair), "/calculators",
+      "/calculators/{calculator}", "/stretches", stretch_address(pair, "{day}"),
       "/cases?folio={folio}",
     ] {
       tab.visit(address)

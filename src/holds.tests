@@ -6,6 +6,7 @@ import server/scenarios
 import server/scenarios { kill, start, wait }
 import ./installed { Installation }
 import ./main { play }
+import ./reading { figure, pair_address, sheet_lines }
 import ./team { Team, date }
 import ./reviews
 import ./reports
@@ -14,12 +15,8 @@ with scenarios
 
 // Its wrong days, and its days to review.
 fn totals(team: Team, pair: Pair) -> List<Text> {
-  tab = team.ana.open_tab("/rates/{pair.rate}/{pair.calculator}")
-  tab.texts(css(".stats div:nth-child(n + 3) dd"))
-}
-
-fn sheet_lines(team: Team) -> List<Text> {
-  team.ana.get("/stretches.csv").body.lines()[1..].map(line => line.trim().replace("\"", ""))
+  tab = team.ana.open_tab(pair_address(pair))
+  [figure(tab, "Wrong days in all"), figure(tab, "Days to review")]
 }
 
 test "a backdated installation leaves the wrong days on the list" {
@@ -36,7 +33,7 @@ test "a recording that holds days needs a reason, and they wait for an analyst" 
     team = Team()
     pair = team.add_counter()
     before = team.dev.send(Server.reports.one(pair))
-    tab = team.dev.open_tab("/rates/{pair.rate}/{pair.calculator}?record=true")
+    tab = team.dev.open_tab("{pair_address(pair)}?record=true")
     tab.type("Value", "16")
     tab.type("From", "2027-02-01")
     tab.type("Reason", each("", "  "))
@@ -51,7 +48,7 @@ test "a recording that holds days needs a reason, and they wait for an analyst" 
       expect tab.texts(css(".stretches tbody tr"))
         == ["1 – 20 Feb 2027 20 16% 16% To review No longer wrong"]
       expect totals(team, pair) == ["0", "20"]
-      expect sheet_lines(team) == [
+      expect sheet_lines(team.ana, "stretches")[1..] == [
         "IVA,Counter,2027-02-01,2027-02-20,20,16,16,percent,no,to review,dev,2027-03-01,Release 4.2",
       ]
       kill()
@@ -83,7 +80,7 @@ test "a typo can be put right on the same day, but that doesn't release a held d
 
     team.correct_installation(pair, "2027-01-01", 15)
     expect totals(team, pair) == ["20", "20"]
-    expect sheet_lines(team) == [
+    expect sheet_lines(team.ana, "stretches")[1..] == [
       "IVA,Counter,2027-02-01,2027-02-20,20,15,16,percent,yes,to review,dev,2027-03-01,The first edit.",
     ]
   })
@@ -103,7 +100,7 @@ test "a withdrawal holds the wrong days, and an analyst's correction doesn't rel
 
     // They stay even when the calculator has no entries left.
     team.withdraw_installation(pair, "2027-02-21")
-    expect team.ana.open_tab("/").texts(css(".stats div"))[1] == "Days to review 20 in 1 stretch"
+    expect figure(team.ana.open_tab("/"), "Days to review") == "20 in 1 stretch"
   })
 }
 
@@ -202,7 +199,7 @@ test "an analyst's correction holds the day whose check it lapses" with test_tab
     expect team.cases_at(iva, "2027-02-12") == ["A3 lapsed refund 120.50"]
     expect team.cases_to_check() == 2
     tab.visit("/")
-    expect tab.texts(css(".stats div"))[1] == "Days to review 7 in 2 stretches"
+    expect figure(tab, "Days to review") == "7 in 2 stretches"
     expect tab.texts(css(".review-queue li"))[1]
       == "12 Feb 2027 IVA in Counter, 1 day To review No longer wrong"
   })

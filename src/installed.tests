@@ -3,6 +3,7 @@ import server/scenarios
 import server/scenarios { wait }
 import ./main { play }
 import ./people { invited }
+import ./reading { journal_entries, pair_address }
 import ./roles { Role }
 import ./team { Team, date }
 
@@ -119,7 +120,7 @@ test "a developer records, corrects and withdraws, and the figures follow" with 
     pair = team.add_pair()
     team.enter_official(pair.rate, "2027-02-01", 17)
     team.review(pair, "2027-02-01", "2027-02-04")
-    tab = team.dev.open_tab("/rates/{pair.rate}/{pair.calculator}")
+    tab = team.dev.open_tab(pair_address(pair))
     (figures, stretches) = (css(".stats dd"), css(".stretches tbody tr"))
     expect tab.texts(figures) == ["17%", "16%", "Wrong", "29", "25"]
 
@@ -155,7 +156,7 @@ test "an amount of any size can be typed just as a correction's form shows it" w
   play(() => {
     team = Team()
     pair = Pair { rate: team.add_rate("Limit", :pesos), calculator: team.add_calculator("Payroll") }
-    address = "/rates/{pair.rate}/{pair.calculator}"
+    address = pair_address(pair)
     (analyst, developer) = (team.ana.open_tab(address), team.dev.open_tab(address))
     digits = each(1, 15, 125, 9_999)
     for zeros in 0..=14 by 2 {
@@ -183,7 +184,7 @@ test "an installation is recorded once, whatever the network does" with test_tab
   play(() => {
     team = Team()
     pair = team.add_pair()
-    tab = team.dev.open_tab("/rates/{pair.rate}/{pair.calculator}")
+    tab = team.dev.open_tab(pair_address(pair))
     tab.click("Record an installation")
     tab.type("Value", "17")
     tab.type("From", "2027-02-11")
@@ -191,7 +192,7 @@ test "an installation is recorded once, whatever the network does" with test_tab
     tab.click("Save")
     wait(45s)
     expect not tab.is_visible("Save")
-    expect team.dev.send(Server.journal.list(pair.rate, pair.calculator, none)).changes.size == 2
+    expect journal_entries(team.dev, rate: pair.rate, calculator: pair.calculator).size == 2
   })
 }
 
@@ -199,7 +200,7 @@ test "each role is offered just its own history to change" with test_tabs {
   play(() => {
     role = each(Role.viewer, :developer, :analyst, :admin)
     pair = Team().add_pair()
-    tab = invited("bo", role).0.open_tab("/rates/{pair.rate}/{pair.calculator}")
+    tab = invited("bo", role).0.open_tab(pair_address(pair))
     for button in ["Record an installation", "Withdraw the installation of 1 Jan 2026"] {
       expect tab.is_visible(button) == (role is :developer)
     }

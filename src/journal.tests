@@ -5,6 +5,7 @@ import ./account { signed_in }
 import ./main { play }
 import ./people { invited }
 import ./rates { RateDetails }
+import ./reading { pair_address }
 import ./team { Team }
 
 test "the journal says who did what, and can be narrowed to one rate" with scenarios, test_tabs {
@@ -49,7 +50,7 @@ test "a correction that changes nothing says so, and doesn't drop its reason"
       (team.ana, "Correct the value from 1 Jan 2026"),
       (team.dev, "Correct the installation of 1 Jan 2026"),
     )
-    tab = person.open_tab("/rates/{pair.rate}/{pair.calculator}")
+    tab = person.open_tab(pair_address(pair))
     tab.click(button)
     tab.type("Reason", "It should be 17%.")
     tab.click("Save")

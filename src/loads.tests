@@ -5,23 +5,19 @@ import server/scenarios
 import server/scenarios { kill, start }
 import ./main { play }
 import ./previews { LoadEffect }
+import ./reading { entry_line, figure, journal_entries }
 import ./state { Pair }
 import ./team { Counter, Team, five_cases, file_of }
 import ./checks
-import ./journal
 
 with scenarios
-
-fn deeds(team: Team) -> List<Text> {
-  team.ana.send(Server.journal.list(none, none, none)).changes.map(it => "{it.author} {it.deed}")
-}
 
 test "loading the same file again finds nothing new, and adds no entry" {
   play(() => {
     team = Team()
     calculator = team.add_cases().iva.calculator
-    before = deeds(team)
-    expect before[0] == "dev loaded 5 cases, of 31 Jan – 21 Feb 2027"
+    before = journal_entries(team.ana)
+    expect entry_line(before[0]) == "dev loaded 5 cases, of 31 Jan – 21 Feb 2027"
     kill()
     start([])
 
@@ -32,7 +28,7 @@ test "loading the same file again finds nothing new, and adds no entry" {
       expect team.dev.send(Server.loads.add(calculator, file)) == 0
     }
 
-    expect deeds(team) == before
+    expect journal_entries(team.ana) == before
   })
 }
 
@@ -115,11 +111,11 @@ test "withdrawing a load removes its cases, and the days that it reopened stay s
     Counter { iva, uma } = team.add_reviewed_cases()
     team.check(uma, "A3", :no_change)
     team.review(uma, "2027-02-10", "2027-02-15")
-    entry_count = deeds(team).size
+    entry_count = journal_entries(team.ana).size
     expect team.load(iva.calculator, ["B1,2027-02-12", "B2,2027-02-25", "A3,2027-02-12"]) == 2
     expect team.cases_at(iva, "2027-02-12") == ["A3 refund 120.50", "B1 unchecked"]
     expect team.cases_at(uma, "2027-02-12") == ["A3 no change", "B1 unchecked"]
-    expect team.cases_to_check() == 2 and deeds(team).size == entry_count + 1
+    expect team.cases_to_check() == 2 and journal_entries(team.ana).size == entry_count + 1
 
     (number, stretches) =
       (team.last_load(iva.calculator), team.stretches(iva) + team.stretches(uma))
@@ -127,7 +123,8 @@ test "withdrawing a load removes its cases, and the days that it reopened stay s
     expect team.dev.send(withdrawal) fails e and e.kind is :forbidden
     team.ana.send(withdrawal)
     expect team.ana.send(withdrawal) fails e and e.message.contains("already been withdrawn")
-    expect deeds(team)[0] == "ana withdrew load #{number}, which had 2 cases, of 12 – 25 Feb 2027"
+    expect entry_line(journal_entries(team.ana)[0])
+      == "ana withdrew load #{number}, which had 2 cases, of 12 – 25 Feb 2027: The wrong file."
     expect team.cases_to_check() == 0 and team.stretches(iva) + team.stretches(uma) == stretches
     expect team.cases_at(iva, "2027-02-12") == ["A3 refund 120.50"]
     for pair in [iva, uma] { team.review(pair, "2027-02-12", "2027-02-12") }
@@ -178,7 +175,7 @@ test "the form says what a file would do, and an analyst can withdraw its load" 
 
     anas = team.ana.open_tab("/calculators/{iva.calculator}")
     expect not anas.is_visible("Load cases")
-    expect team.ana.open_tab("/").texts(css(".stats div"))[1] == "Days to review 2 in 2 stretches"
+    expect figure(team.ana.open_tab("/"), "Days to review") == "2 in 2 stretches"
     anas.click("Withdraw load #{number}")
     anas.type("Reason", "The wrong file.")
     anas.click("Withdraw")

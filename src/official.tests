@@ -3,6 +3,7 @@ import server/scenarios
 import ./main { play }
 import ./people { invited }
 import ./rates { RateDetails }
+import ./reading { journal_entries }
 import ./team { Team, date }
 
 with scenarios
@@ -100,7 +101,7 @@ test "the journal keeps what a correction replaced" {
     team.enter_official(iva, "2027-01-01", 16, announced: "2027-01-09")
     team.correct_official(iva, "2027-01-01", 17)
     team.withdraw_official(iva, "2027-01-01")
-    changes = team.dev.send(Server.journal.list(none, none, none)).changes
+    changes = journal_entries(team.dev)
     terms = "from 1 Jan 2027 (announced 9 Jan 2027)"
     expect changes[..3].map(change => "{change.deed}: {change.note}") == [
       "withdrew the official value 17% {terms}: A mistake.",

@@ -5,6 +5,7 @@ import server/scenarios { wait }
 import ./account { signed_in }
 import ./installed { Installation }
 import ./main { play }
+import ./reading { figure, pair_address }
 import ./sample { sample_office }
 import ./state { Pair }
 import ./team { Team, date }
@@ -83,7 +84,7 @@ test "days that a correction has made right are waiting for review, but don't co
 
     tab = team.dev.open_tab("/")
     expect tab.has_text(css(".wrong-today"), "Wrong since 11 Feb 2027.")
-    expect tab.texts(css(".stats div"))[1] == "Days to review 29 in 2 stretches"
+    expect figure(tab, "Days to review") == "29 in 2 stretches"
     tab.click("Stretches")
     expect tab.is_visible("2 stretches, with 19 wrong days")
   })
@@ -101,9 +102,9 @@ test "past days that have no official value are listed, until an analyst enters 
 
     tab = team.dev.open_tab("/")
     expect tab.texts(css(".unchecked li")) == ["IVA in Kiosk 15 days with no official value"]
-    expect tab.texts(css(".stats div"))[1] == "Days to review 20 in 1 stretch"
+    expect figure(tab, "Days to review") == "20 in 1 stretch"
     tab.click("IVA in Kiosk")
-    expect tab.address() == "/rates/{kiosk.rate}/{kiosk.calculator}"
+    expect tab.address() == pair_address(kiosk)
 
     team.enter_official(kiosk.rate, "2026-12-01", 15)
     tab.visit("/")

@@ -4,6 +4,7 @@ import ./account { mailed_code, signed_in }
 import ./main { play }
 import ./people
 import ./rates { RateDetails }
+import ./reading { journal_entries }
 import ./reset
 import ./roles { Role }
 import ./journal
@@ -81,8 +82,7 @@ test "an admin can't change or erase the name that someone's changes are under" 
     admin.send(Server.people.set_disabled(ann_id, true))
     expect admin.send(inviting) fails e and e.code == "taken"
     expect admin.send(Server.people.withdraw(ann_id)) fails e and e.code == "in_use"
-    expect admin.send(Server.journal.list(none, none, none)).changes.map(it => it.author)
-      == ["Admin", "ann", "Admin"]
+    expect journal_entries(admin).map(it => it.author) == ["Admin", "ann", "Admin"]
   })
 }
 
@@ -160,8 +160,7 @@ test "a request that's refused, or that changes nothing, isn't in the journal" w
     expect admin.send(Server.people.set_role("nobody", :analyst)) fails e and e.kind is :not_found
     expect admin.send(Server.people.set_role(id_of(admin, "admin"), :analyst)) fails e
       and e.kind is :forbidden
-    expect admin.send(Server.journal.list(none, none, none)).changes.map(it => it.deed)
-      == ["invited ann as an analyst"]
+    expect journal_entries(admin).map(it => it.deed) == ["invited ann as an analyst"]
   })
 }
 
@@ -173,7 +172,7 @@ test "an invitation isn't sent again until a role has been chosen" with scenario
     invite_by_form(tab, "Luis", "luis@example.com", none)
     expect tab.texts(css(".role")) == ["admin", "developer"]
     expect tab.value("Their role") == "" and tab.count(css(".field-error")) == 1
-    expect admin.send(Server.journal.list(none, none, none)).changes.size == 1
+    expect journal_entries(admin).size == 1
   })
 }
 

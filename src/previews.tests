@@ -1,6 +1,7 @@
 import test_tabs { css }
 import server/scenarios
 import ./main { play }
+import ./reading { pair_address }
 import ./state { Pair }
 import ./team { Team }
 
@@ -44,7 +45,7 @@ test "a developer is told too, but not about an entry that's unfinished or would
     team = Team()
     pair = team.add_late_pair()
     team.review(pair, "2027-01-19", "2027-01-20")
-    tab = team.dev.open_tab("/rates/{pair.rate}/{pair.calculator}")
+    tab = team.dev.open_tab(pair_address(pair))
     tab.click("Correct the installation of 21 Jan 2027")
     tab.type("From", "2027-01-16")
     expect tab.texts(note)
@@ -59,7 +60,7 @@ test "each of a developer's forms says how many days it would hold" {
   play(() => {
     team = Team()
     pair = team.add_counter()
-    tab = team.dev.open_tab("/rates/{pair.rate}/{pair.calculator}")
+    tab = team.dev.open_tab(pair_address(pair))
     tab.click("Record an installation")
     tab.type("Value", "16")
     tab.type("From", "2027-02-01")

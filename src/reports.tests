@@ -2,6 +2,7 @@
 import test_tabs { BrowserTab, css }
 import server/scenarios
 import ./main { play }
+import ./reading { pair_address, stretch_address }
 import ./sample { sample_office }
 import ./state { Pair }
 import ./team { Team }
@@ -18,7 +19,7 @@ test "the drawing puts each value and stretch on its days" {
     pair = team.add_late_pair()
 
     // This shows the 20 wrong days with 10 on each side, so each day is 2.5% wide.
-    tab = team.dev.open_tab("/stretches/{pair.rate}/{pair.calculator}/2027-01-01")
+    tab = team.dev.open_tab(stretch_address(pair, "2027-01-01"))
     expect tab.attribute(css("path.official"), "d") == "M0.00 88.00H25.00V12.00H100.00"
     expect tab.attribute(css("path.installed"), "d") == "M0.00 88.00H75.00V12.00H100.00"
     expect ["x", "width", "y", "height"].map(
@@ -42,7 +43,7 @@ test "a value isn't drawn as unannounced once an announced one has replaced it" 
     team.enter_official(pair.rate, "2027-01-05", 17, announced: "2027-01-02")
 
     // The late value only held for 4 days, and each is 2.5% wide.
-    tab = team.dev.open_tab("/stretches/{pair.rate}/{pair.calculator}/2027-01-01")
+    tab = team.dev.open_tab(stretch_address(pair, "2027-01-01"))
     expect style_of(tab, ".track .unannounced") == "left: 25%; width: 10%;"
   })
 }
@@ -52,7 +53,7 @@ test "the installed line ends today, and the official one goes on" {
     team = Team()
     pair = team.add_pair()
     team.enter_official(pair.rate, "2027-02-10", 17)  // That's 20 days, with today.
-    tab = team.dev.open_tab("/stretches/{pair.rate}/{pair.calculator}/2027-03-01")
+    tab = team.dev.open_tab(stretch_address(pair, "2027-03-01"))
     expect tab.attribute(css("path.installed"), "d") == "M0.00 88.00H75.00"
     expect tab.attribute(css("path.official"), "d") == "M0.00 88.00H25.00V12.00H100.00"
     expect style_of(tab, ".future") == "left: 75%;"
@@ -66,7 +67,7 @@ test "a longer period brings older stretches into the drawing" {
     team.install(pair, "2026-01-10", 15)
     team.install(pair, "2026-01-12", 16)
     team.review(pair, "2026-01-10", "2026-01-11")
-    tab = team.dev.open_tab("/rates/{pair.rate}/{pair.calculator}")
+    tab = team.dev.open_tab(pair_address(pair))
     expect tab.count(css("a.stretch")) == 1
     tab.click("All")
     tab.click("10 – 11 Jan 2026: used 15% instead of 16%. Reviewed.")
@@ -154,7 +155,7 @@ test "a calculator that used a rate before its first official value is pointed o
   play(() => {
     team = Team()
     pair = team.add_pair()
-    tab = team.ana.open_tab("/rates/{pair.rate}/{pair.calculator}")
+    tab = team.ana.open_tab(pair_address(pair))
     expect tab.count(css(".alert")) == 0
     team.install(pair, "2025-12-31", 16)
     tab.reload()
@@ -184,7 +185,7 @@ test "the least and the greatest values and dates can be shown" {
     team.enter_official(pair.rate, "2099-12-31", 1)
     team.install(pair, "1970-01-01", 0)
     team.review(pair, "1970-01-01", "2027-02-28")
-    tab = team.ana.open_tab("/rates/{pair.rate}/{pair.calculator}?period=all_time")
+    tab = team.ana.open_tab("{pair_address(pair)}?period=all_time")
     expect tab.texts(css(".stats dd"))
       == ["$999,999,999,999.999999", "$0.00", "Wrong", "20,879", "1"]
     tab.click("1 Jan 1970 – 28 Feb 2027")

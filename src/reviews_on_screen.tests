@@ -4,21 +4,17 @@ import server/scenarios
 import server/scenarios { TestClient, becomes_true, wait }
 import ./main { play }
 import ./people { invited }
+import ./reading { figure, journal_entries, pair_address, stretch_address }
 import ./state { Pair }
 import ./team { Team }
-import ./journal
 
 with scenarios, test_tabs
-
-fn open_stretch(person: TestClient, pair: Pair, day: Str) -> BrowserTab {
-  person.open_tab("/stretches/{pair.rate}/{pair.calculator}/{day}")
-}
 
 test "an analyst reads what happened, and reviews a part of it" {
   play(() => {
     team = Team()
     pair = team.add_late_pair()
-    tab = team.ana.open_tab("/rates/{pair.rate}/{pair.calculator}")
+    tab = team.ana.open_tab(pair_address(pair))
     tab.click("1 – 20 Jan 2027")
     expect tab.texts(css(".stats div"))
       == ["The calculator used 16%", "The official value 17%", "Too low by 1 point", "Days 20"]
@@ -36,7 +32,7 @@ test "an analyst reads what happened, and reviews a part of it" {
       == ["ana reviewed 1 – 10 Jan 2027.", "Reissued 14 invoices."]
     expect tab.has_text(css(".account"), "when this stretch was already over")
 
-    rest = open_stretch(team.ana, pair, "2027-01-20")
+    rest = team.ana.open_tab(stretch_address(pair, "2027-01-20"))
     expect rest.texts(css("h1, .standing, .deed")) == ["11 – 20 Jan 2027", "To review"]
   })
 }
@@ -46,12 +42,12 @@ test "a reopened stretch shows the correction that reopened it, and the review b
     team = Team()
     pair = team.add_late_pair()
     team.review(pair, "2027-01-01", "2027-01-20")
-    tab = open_stretch(team.dev, pair, "2027-01-05")
+    tab = team.dev.open_tab(stretch_address(pair, "2027-01-05"))
     expect not tab.is_visible("Take back this review")
 
     team.correct_official(pair.rate, "2027-01-01", 15.5)
     expect becomes_true(10s, () => tab.texts(css(".standing")) == ["Reopened"])
-    expect tab.texts(css(".stats div"))[2] == "Too high by 0.5 points"
+    expect figure(tab, "Too high by") == "0.5 points"
     expect tab.texts(css("blockquote")) == ["An erratum.", "Checked."]
     expect tab.is_visible("These days are waiting for an analyst.")
       and not tab.is_visible("Mark as reviewed")
@@ -62,7 +58,7 @@ test "a correction that arrives while an analyst is typing stops their first pre
   play(() => {
     team = Team()
     pair = team.add_late_pair()
-    tab = open_stretch(invited("bo", :analyst).0, pair, "2027-01-01")
+    tab = invited("bo", :analyst).0.open_tab(stretch_address(pair, "2027-01-01"))
     tab.type("What was checked", "All of it.")
     team.enter_official(pair.rate, "2027-01-11", 18)
     wait(5s)
@@ -82,7 +78,7 @@ test "a stretch that's still going is reviewed through yesterday, once, even if 
     team = Team()
     pair = team.add_pair()
     team.enter_official(pair.rate, "2027-02-20", 17)
-    tab = open_stretch(team.ana, pair, "2027-03-01")
+    tab = team.ana.open_tab(stretch_address(pair, "2027-03-01"))
     expect tab.is_visible("It's still wrong today.") and tab.value("Through") == "2027-02-28"
     tab.type("What was checked", "All so far.")
     tab.set_network(each(:ok, :lost_reply(1), :repeat(5s)))
@@ -90,7 +86,7 @@ test "a stretch that's still going is reviewed through yesterday, once, even if 
     wait(45s)
     expect tab.texts(css("h1, .alert"))
       == ["1 Mar 2027", "Today can't be reviewed until it's over."]
-    expect team.ana.send(Server.journal.list(pair.rate, pair.calculator, none)).changes.size == 2
+    expect journal_entries(team.ana, rate: pair.rate, calculator: pair.calculator).size == 2
   })
 }
 
@@ -99,7 +95,7 @@ test "an analyst takes a review back" {
     team = Team()
     pair = team.add_late_pair()
     team.review(pair, "2027-01-01", "2027-01-20")
-    tab = open_stretch(team.ana, pair, "2027-01-01")
+    tab = team.ana.open_tab(stretch_address(pair, "2027-01-01"))
     tab.click("Take back this review")
     tab.type("Reason", "I checked the wrong month.")
     tab.click("Take back")
@@ -111,7 +107,7 @@ test "an analyst takes a review back" {
 test "a link to a day that wasn't wrong says so" {
   play(() => {
     team = Team()
-    tab = open_stretch(team.ana, team.add_late_pair(), "2027-01-21")
+    tab = team.ana.open_tab(stretch_address(team.add_late_pair(), "2027-01-21"))
     expect tab.is_visible("The calculator wasn't wrong on 21 Jan 2027, as the register stands now.")
   })
 }
@@ -123,7 +119,7 @@ test "a stretch doesn't show another calculator's review of the same days" {
     other = Pair { ..pair, calculator: team.add_calculator("Refunds") }
     team.install(other, "2027-01-01", 16)
     team.review(other, "2027-01-01", "2027-01-20")
-    expect open_stretch(team.ana, pair, "2027-01-01").texts(css(".standing, .deed"))
+    expect team.ana.open_tab(stretch_address(pair, "2027-01-01")).texts(css(".standing, .deed"))
       == ["To review"]
   })
 }

@@ -6,6 +6,7 @@ import server/scenarios { wait }
 import ../share/amounts { Unit }
 import ./main { play }
 import ./rates { RateDetails }
+import ./reading { pair_address }
 import ./state { Pair }
 import ./team { Team }
 
@@ -26,7 +27,7 @@ fn type_sixteen(team: Team, pair: Pair) -> BrowserTab {
     (team.ana, "Enter a value", "Takes effect on"),
     (team.dev, "Record an installation", "From"),
   )
-  tab = person.open_tab("/rates/{pair.rate}/{pair.calculator}")
+  tab = person.open_tab(pair_address(pair))
   tab.click(button)
   tab.type("Value", "16")
   tab.type(date_field, "2027-01-01")
