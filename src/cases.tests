@@ -1,10 +1,14 @@
+import calls { Seen }
 import test_tabs { css }
 import server/scenarios
 import server/scenarios { anonymous, kill, start }
 import ./main { play }
 import ./people { invited }
 import ./reading { sheet_lines }
-import ./team { Counter, Team, date }
+import ./team { Counter, Team, date, file_of }
+import ./corrections
+import ./loads
+import ./checks
 
 with scenarios
 
@@ -61,6 +65,22 @@ test "a stretch's cases come a page at a time, by day and then folio" {
     })
 
     expect pages == ["A2 C1", "A3 b1", "A4", "A4"]
+  })
+}
+
+test "someone who may not work on cases in some way is told who may" {
+  play(() => {
+    team = Team()
+    iva = team.add_cases().iva
+    (case, placement) = (Seen.of(team.case(iva, "A3")), Seen.of(team.placement("A3")))
+    correction = Server.corrections.correct_day(placement, date("2027-02-13"), "A typo.")
+    withdrawal = Server.loads.withdraw(team.last_load(iva.calculator), "The wrong file.")
+    refusal = "Only an analyst can check a case, correct its day, or withdraw a load."
+    expect team.dev.send(Server.checks.check(case, :no_change)) fails e and e.message == refusal
+    expect team.dev.send(correction) fails e and e.message == refusal
+    expect team.dev.send(withdrawal) fails e and e.message == refusal
+    expect team.ana.send(Server.loads.add(iva.calculator, file_of(["B1,2027-02-12"]))) fails e
+      and e.message == "Only a developer can load cases."
   })
 }
 

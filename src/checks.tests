@@ -231,6 +231,23 @@ test "a check lapses when its day's value changes, even if that's put back" {
   })
 }
 
+test "an edit of reopened days needs no reason, and lapses just their checks" {
+  play(() => {
+    team = Team()
+    iva = team.add_cases().iva
+    team.check(iva, "A3", :refund(120.50))
+    team.check(iva, "A2", :charge(30))
+    team.check(iva, "A4", :no_change)
+    team.review(iva, "2027-02-01", "2027-02-20")
+    team.take_back(iva, "2027-02-01")
+    team.install(iva, "2027-02-12", 14)
+    expect team.stretches(iva)
+      == ["1 – 11 Feb 2027: 15% for 16%, reopened", "12 – 20 Feb 2027: 14% for 16%, reopened"]
+    expect team.cases_at(iva, "2027-02-01") == ["A2 charge 30.00"]
+    expect team.cases_at(iva, "2027-02-12") == ["A3 lapsed refund 120.50", "A4 lapsed no change"]
+  })
+}
+
 test "when a review races a load, the new case's day is waiting afterwards" {
   set_time_limit(2m)
   play(() => {

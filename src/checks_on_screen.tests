@@ -125,6 +125,31 @@ test "one step leaves out lapsed refunds and charges, and its question says how 
   })
 }
 
+test "the counts follow a one-step check, the cases' own checks and a corrected case on one day" {
+  play(() => {
+    team = Team()
+    iva = team.add_cases().iva
+    _ = team.load(iva.calculator, [
+      "B1,2027-02-12", "B2,2027-02-12", "B3,2027-02-12", "B4,2027-02-25",
+    ])
+    team.check(iva, "B1", :refund(2))
+    team.correct_official(iva.rate, "2027-02-01", 17)
+    expect team.stretches(iva)[1] == "12 Feb 2027: 15% for 17%, held"
+    expect team.check_rest(iva, "2027-02-12") == 3
+    team.check(iva, "B2", :charge(3))
+    team.correct_day("B4", "2027-02-12")
+
+    tab = team.ana.open_tab(stretch_address(iva, "2027-02-12"))
+    expect totals(tab) == ["Checked 3 of 5", "To refund $0.00", "To charge $3.00"]
+    tab.click("Check the rest as No change")
+    expect tab.is_visible("Check 1 case as No change?")
+    expect tab.has_text(css("dialog"), "It leaves out 1 case with")
+    tab.click("Check them")
+    expect totals(tab) == ["Checked 4 of 5", "To refund $0.00", "To charge $3.00"]
+    expect tab.texts(css(".cases tbody tr"))[1].starts_with("B1 12 Feb 2027 Lapsed Refund $2.00")
+  })
+}
+
 test "a check is stopped once if its day's value changes while the form is open" {
   play(() => {
     team = Team()

@@ -5,7 +5,7 @@ import server/scenarios { becomes_true, kill, start }
 import ./account { signed_in }
 import ./main { play }
 import ./people { invited }
-import ./reading { figure, journal_entries, sheet_lines }
+import ./reading { figure, journal_entries, sheet_lines, stretch_address }
 import ./team { Counter, Team, date }
 import ./loads
 
@@ -72,6 +72,31 @@ test "the form says if a check would lapse, or a day would reopen" {
     team.review(iva, "2027-02-22", "2027-02-24")
     expect propose(team.ana.open_tab("/cases?folio=A3"), "2027-02-23")
       == "No check would be removed. 1 check would lapse, being older than the new day's values. 1 reviewed day would reopen."
+  })
+}
+
+test "one correction holds its day in one rate and reopens it in another" {
+  play(() => {
+    team = Team()
+    Counter { iva, uma } = team.add_cases()
+    team.check(iva, "A3", :refund(120.50))
+    team.check(uma, "A3", :charge(30))
+    team.move_installation(iva, "2027-02-21", "2027-02-25")
+    team.move_installation(uma, "2027-02-16", "2027-02-25")
+    team.review(uma, "2027-02-22", "2027-02-24")
+    tab = team.ana.open_tab("/cases?folio=A3")
+    expect propose(tab, "2027-02-23")
+      == "No check would be removed. 2 checks would lapse, being older than the new day's values. 1 day would be held for review. 1 reviewed day would reopen."
+    tab.click("Save")
+
+    expect team.stretches(iva)[1] == "23 Feb 2027: 15% for 16%, held"
+    expect team.stretches(uma)[2] == "23 Feb 2027: 100% for 110%, reopened"
+    for (pair, check) in [(iva, "Refund $120.50"), (uma, "Charge $30.00")] {
+      tab.visit(stretch_address(pair, "2027-02-23"))
+      expect tab.texts(css(".deed"))[0]
+        == "ana corrected the day of folio A3 from 12 Feb 2027 to 23 Feb 2027."
+      expect tab.texts(css(".cases tbody tr"))[0].starts_with("A3 23 Feb 2027 Lapsed {check}")
+    }
   })
 }
 

@@ -9,6 +9,7 @@ import ./reading { entry_line, figure, journal_entries }
 import ./state { Pair }
 import ./team { Counter, Team, five_cases, file_of }
 import ./checks
+import ./cases
 
 with scenarios
 
@@ -40,6 +41,19 @@ test "a file with a bad line saves nothing" {
     expect team.load(calculator, ["A6,2027-02-02", line]) fails e
       and e.message.starts_with("Line 3: ")
     expect team.load(calculator, ["A6,2027-02-03"]) == 1
+  })
+}
+
+test "a line of just a comma or just spaces refuses the file" {
+  play(() => {
+    team = Team()
+    calculator = team.add_cases().iva.calculator
+    (line, refusal) = each(
+      (",", "Line 3: A folio has 1 to 40 characters."),
+      ("   ", "Line 3: It needs just a folio and a day."),
+    )
+    expect team.load(calculator, ["B1,2027-02-12", line]) fails e and e.message == refusal
+    expect team.dev.send(Server.cases.search("B1")).is_empty()
   })
 }
 
@@ -146,6 +160,22 @@ test "a withdrawn case's checks go with it, so they hold no day and don't come b
     expect team.cases_at(iva, "2027-02-01") == ["A2 unchecked", "A3 unchecked", "A4 unchecked"]
     team.move_official(iva.rate, "2027-02-01", "2027-02-21")
     expect team.stretches(iva).is_empty()
+  })
+}
+
+test "withdrawing a load removes a case that a later file had too, until that's loaded again" {
+  play(() => {
+    team = Team()
+    iva = team.add_cases().iva
+    first_load = team.last_load(iva.calculator)
+    second_file: List<Text> = ["A3,2027-02-12", "B1,2027-02-13"]
+    expect team.load(iva.calculator, second_file) == 1
+    team.check(iva, "A3", :refund(120.50))
+    team.ana.send(Server.loads.withdraw(first_load, "The wrong file."))
+    expect team.cases_at(iva, "2027-02-01") == ["B1 unchecked"] and team.cases_to_check() == 2
+
+    expect team.load(iva.calculator, second_file) == 1
+    expect team.cases_at(iva, "2027-02-01") == ["A3 unchecked", "B1 unchecked"]
   })
 }
 

@@ -2,6 +2,7 @@ import calls { Edit }
 import random
 import random { Rng }
 import tasks
+import test_tabs { css }
 import server/scenarios
 import ./account { signed_in }
 import ./calculators { CalculatorDetails }
@@ -21,6 +22,19 @@ test "a name that was pasted with a stray space isn't taken for a new one" {
     expect team.add_rate("General{gap}IVA") fails e and e.message.contains("already a rate")
     expect team.add_calculator("Payment{gap}plans") fails e
       and e.message.contains("already a calculator")
+  })
+}
+
+test "a rate, a calculator and a person may have each other's names" with test_tabs {
+  play(() => {
+    team = Team()
+    _ = team.add_cases()
+    edited = RateDetails { name: "Counter", unit: :pesos, description: "Income tax" }
+    isr = team.add_rate("ISR", :percent)
+    _ = team.ana.send(Server.rates.update(isr, Edit.of(RateDetails { name: "ISR" }, edited)))
+    expect team.ana.open_tab("/journal").texts(css(".deed"))[0]
+      == "ana renamed “ISR” to “Counter” and changed the unit from percent to pesos and edited the description."
+    expect team.add_calculator("ana") succeeds
   })
 }
 
