@@ -1,26 +1,39 @@
 // Who may do what. Everyone who has been invited may read the whole register, and each mutation
 // begins by asking `permit`. If one forgets, `State.rules` still stops it.
 import calls
-import time { Date }
 import ./comparison { Comparison }
-import ./history { Entry, History, Revision }
+import ./history { History }
 import ./roles
 import ./roles { Role }
-import ./state { Calculator, CalculatorId, Note, Pair, Rate, RateId, State }
+import ./state { Calculator, CalculatorId, Pair, Rate, RateId, State }
 
-pub type Action = edit_official | review | check_cases | edit_installed | load_cases | manage_people
+pub type Action =
+  | edit_official
+  | review
+  | check_cases
+  | correct_cases
+  | withdraw_loads
+  | edit_installed
+  | load_cases
+  | manage_people
 
 table may(role: Role, action: Action) -> Bool {
-  :analyst   | :edit_official or :review or :check_cases => true
-  :developer | :edit_installed or :load_cases            => true
-  :admin     | :manage_people                            => true
-  _          | _                                         => false
+  :analyst   | :edit_official or :review      => true
+  :analyst   | :check_cases or :correct_cases => true
+  :analyst   | :withdraw_loads                => true
+  :developer | :edit_installed or :load_cases => true
+  :admin     | :manage_people                 => true
+  _          | _                              => false
 }
+
+const casework_refusal = "Only an analyst can check a case, correct its day, or withdraw a load."
 
 table refusal(action: Action) -> Str {
   :edit_official  => "Only an analyst can change rates and their official values."
   :review         => "Only an analyst can mark days as reviewed, or take a review back."
-  :check_cases    => "Only an analyst can check a case, correct its day, or withdraw a load."
+  :check_cases    => casework_refusal
+  :correct_cases  => casework_refusal
+  :withdraw_loads => casework_refusal
   :edit_installed => "Only a developer can change calculators and what's installed in them."
   :load_cases     => "Only a developer can load cases."
   :manage_people  => "Only an admin can manage people."
@@ -32,7 +45,7 @@ pub fn allowed(rank: Int) -> List<Action> {
 }
 
 pub fn permit(rank: Int, action: Action) {
-  claim if action is :edit_official | :review | :check_cases {
+  claim if action is :edit_official | :review | :check_cases | :correct_cases | :withdraw_loads {
     succeeds == (rank == Role.analyst.rank())
   }
 
@@ -57,26 +70,4 @@ pub fn official(db: State, id: RateId) -> History {
 pub fn comparison(db: State, pair: Pair) -> Comparison {
   _ = (rate(db, pair.rate), calculator(db, pair.calculator))
   db.comparison(pair)
-}
-
-// The entry that someone wants to correct or withdraw.
-pub fn entry(history: History, from: Date) -> Entry {
-  history.entry_from(from)
-    else fail calls.invalid("Someone has just moved or withdrawn that entry.")
-}
-
-// One that changes nothing is refused, so that its author doesn't take it for saved.
-pub fn correction(was: Entry, now: Entry) -> Revision {
-  if now == was {
-    fail calls.invalid("This is the same as what's saved. Change it, or cancel.")
-  }
-
-  :correct(was, now)
-}
-
-// An edit may only hold days if it says why.
-pub fn hold(reason: Note?) {
-  if reason is none {
-    fail calls.invalid("This holds wrong days for review, so it needs a reason.", field: "reason")
-  }
 }

@@ -334,7 +334,7 @@ fn Office.expect_to_show(self, register: Model) {
   for at in model.uses {
     report = reports.first_where(it => it.pair == @pair(at))
     expect (report?.installed else []) == register.entries_in(:installed(at)).map(installation)
-    expect (report?.unchecked_days else 0) == register.unchecked_days(at)
+    expect (report?.unofficial_days else 0) == register.unofficial_days(at)
     if report is some(found) {
       expect found.official == register.entries_in(:official(at.rate)).map(official_value)
     }

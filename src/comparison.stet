@@ -144,18 +144,18 @@ pub spec fn Comparison.differs_on(self, day: Day) -> Bool {
 }
 
 // On how many days up to today the calculator used a value that there's nothing to compare with.
-pub fn Comparison.count_unchecked(self, today: Day) -> Int {
+pub fn Comparison.count_unofficial_days(self, today: Day) -> Int {
   claim result == range_list(first_day, today + 1).count(day => {
     first_day <= day <= today
       and @installed.value_on(day) is not none
       and @official.value_on(day) is none
   })
 
-  is_unchecked = timeline.combine(@official.entries, @installed.entries, (official, installed) => {
+  is_unofficial = timeline.combine(@official.entries, @installed.entries, (official, installed) => {
     official?.value is none and installed?.value is not none
   })
 
-  timeline.count_days(is_unchecked, first_day, today)
+  timeline.count_days(is_unofficial, first_day, today)
 }
 
 // The day belongs in a stretch. This doesn't go through `Finding.is_listed`.

@@ -56,7 +56,7 @@ export mutation correct_day(
       and spares_other_days(key.0, day.day_number(), old db, db)
   }
 
-  access.permit(tx.role, :check_cases)
+  access.permit(tx.role, :correct_cases)
   (key, case) = case_to_move(db, seen.value, day, office.today(tx.now))
   event: Event = :day_corrected(seen.value.folio, seen.value.day, day)
   save(edit db, tx, key, case, event, day.day_number(), reason)
@@ -100,7 +100,7 @@ fn save(
   // `State.rules` asks these of a correction.
   claim every pair in db.uses_in(key.0) { state.is_settled(pair, key, case, day, old db, db) }
   claim if (old db).is_sound() { db.is_sound() }
-  claim if (old db).is_sound() { state.nothing_else_reopens_a_day(old db, db) }
+  claim if (old db).is_sound() { state.nothing_else_changes_a_standing(old db, db) }
   claim if (old db).is_sound() and (old db).has_sound_checks() { db.has_sound_checks() }
   claim if (old db).is_sound() and (old db).has_sound_checks() {
     state.checks_stay_in_sight(old db, db)

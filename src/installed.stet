@@ -9,6 +9,7 @@ import ./access
 import ./history { Entry, Revision, Source }
 import ./journal
 import ./office
+import ./revisions
 import ./roles { Role }
 import ./state
 import ./state { Note, Pair, State }
@@ -76,9 +77,9 @@ export mutation correct(
   }
 
   access.permit(tx.role, :edit_installed)
-  was = access.entry(access.comparison(db, pair).installed, was_from)
+  was = revisions.entry_to_revise(access.comparison(db, pair).installed, was_from)
   installation = change.over(Installation(was))
-  save(edit db, tx, pair, access.correction(was, installation.entry()), reason)
+  save(edit db, tx, pair, revisions.correction(was, installation.entry()), reason)
   installation
 }
 
@@ -97,7 +98,7 @@ export mutation withdraw(
   claim if succeeds and saved is some(was) { has_saved(db, old db, pair, :withdraw(was), reason) }
 
   access.permit(tx.role, :edit_installed)
-  was = access.entry(access.comparison(db, pair).installed, seen.value.from)
+  was = revisions.entry_to_revise(access.comparison(db, pair).installed, seen.value.from)
   seen.check_unchanged(Installation(was))
   save(edit db, tx, pair, :withdraw(was), reason)
 }
@@ -162,7 +163,7 @@ fn save(edit db: State, tx: Tx, pair: Pair, revision: Revision, reason: Note?) {
   }
 
   if not marks.agrees_with(before.marks) {
-    access.hold(reason)
+    revisions.require_reason_to_hold(reason)
     db.marks.put(pair.ids(), marks)
   }
 

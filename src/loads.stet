@@ -29,7 +29,7 @@ export mutation add(edit db: State, edit tx: Tx, calculator: CalculatorId, file:
 fn save(edit db: State, tx: Tx, calculator: CalculatorId, found: [NewCase], load: Load) {
   // `State.rules` asks these of a load.
   claim if (old db).is_sound() { db.is_sound() }
-  claim if (old db).is_sound() { state.nothing_else_reopens_a_day(old db, db) }
+  claim if (old db).is_sound() { state.nothing_else_changes_a_standing(old db, db) }
   claim if (old db).is_sound() and (old db).has_sound_checks() { db.has_sound_checks() }
   claim every pair in db.uses_in(calculator) { state.has_its_reopenings(pair, old db, db) }
 
@@ -129,7 +129,7 @@ spec fn reopens(db: State, pair: Pair, day: Day) -> Bool {
 
 // The cases that the load added go, with their checks. No day's standing changes.
 export mutation withdraw(edit db: State, edit tx: Tx, number: ChangeNumber, reason: Note) {
-  access.permit(tx.role, :check_cases)
+  access.permit(tx.role, :withdraw_loads)
   entry = db.journal.get(number)
   (some(:loaded(load)), some(calculator)) =
     (entry?.event, entry?.calculator) else fail calls.not_found("There's no such load.")

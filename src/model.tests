@@ -114,7 +114,7 @@ pub fn Model.rows(self) -> List<Row> {
   rows
 }
 
-pub fn Model.unchecked_days(self, at: Use) -> Int {
+pub fn Model.unofficial_days(self, at: Use) -> Int {
   cells = List.filled_by(@today + 1, day => @cell(at, day))
   cells.count(cell => cell.installed is not none and cell.official is none)
 }

@@ -9,6 +9,7 @@ import ./access
 import ./history { Entry, History, Revision, Source }
 import ./journal
 import ./office
+import ./revisions
 import ./roles { Role }
 import ./state
 import ./state { CalculatorId, Note, Pair, RateId, State }
@@ -78,9 +79,9 @@ export mutation correct(
   }
 
   access.permit(tx.role, :edit_official)
-  was = access.entry(access.official(db, rate), was_from)
+  was = revisions.entry_to_revise(access.official(db, rate), was_from)
   value = change.over(OfficialValue(was))
-  save(edit db, tx, rate, access.correction(was, value.entry()), reason)
+  save(edit db, tx, rate, revisions.correction(was, value.entry()), reason)
   value
 }
 
@@ -97,7 +98,7 @@ export mutation withdraw(
   }
 
   access.permit(tx.role, :edit_official)
-  was = access.entry(access.official(db, rate), seen.value.from)
+  was = revisions.entry_to_revise(access.official(db, rate), seen.value.from)
   seen.check_unchanged(OfficialValue(was))
   save(edit db, tx, rate, :withdraw(was), reason)
 }
@@ -125,7 +126,7 @@ fn save(edit db: State, tx: Tx, rate: RateId, revision: Revision, reason: Note?)
   spec was_sound = succeeds and (old db).is_sound()
   claim if was_sound { db.is_sound() }
   claim if was_sound { state.corrections_reopen_reviewed_days(old db, db) }
-  claim if was_sound { state.nothing_else_reopens_a_day(old db, db) }
+  claim if was_sound { state.nothing_else_changes_a_standing(old db, db) }
   claim if was_sound {
     state.only_a_review_closes_a_day(old db, db, true, office.today(tx.now).day_number())
   }
@@ -155,7 +156,7 @@ fn save(edit db: State, tx: Tx, rate: RateId, revision: Revision, reason: Note?)
   }
 
   revised = before.revised(revision, db.next_change())
-  if save_holds(edit db, rate, revised, today) { access.hold(reason) }
+  if save_holds(edit db, rate, revised, today) { revisions.require_reason_to_hold(reason) }
   db.official.put(rate, revised)
   journal.record(edit db, tx, :official(revision), rate: rate, note: reason else "")
 

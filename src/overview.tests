@@ -34,7 +34,7 @@ test "the overview adds up what's wrong, what's waiting and what's coming" {
       "23 – 31 Jan 2027 UMA, daily in Payroll, 9 days To review",
       "19 Feb – 1 Mar 2027 UMA, daily in Fines, 11 days To review",
     ]
-    expect tab.texts(css(".unchecked li"))
+    expect tab.texts(css(".unofficial li"))
       == ["Subsidy ceiling in Payroll 152 days with no official value"]
     expect tab.texts(css(".coming-up li"))
       == ["IEPS on petrol $6.6627 from 6 Mar 2027, for Invoice checker In 5 days"]
@@ -101,13 +101,13 @@ test "past days that have no official value are listed, until an analyst enters 
     team.install(kiosk, "2027-02-01", 16)
 
     tab = team.dev.open_tab("/")
-    expect tab.texts(css(".unchecked li")) == ["IVA in Kiosk 15 days with no official value"]
+    expect tab.texts(css(".unofficial li")) == ["IVA in Kiosk 15 days with no official value"]
     expect figure(tab, "Days to review") == "20 in 1 stretch"
     tab.click("IVA in Kiosk")
     expect tab.address() == pair_address(kiosk)
 
     team.enter_official(kiosk.rate, "2026-12-01", 15)
     tab.visit("/")
-    expect tab.count(css(".unchecked")) == 0
+    expect tab.count(css(".unofficial")) == 0
   })
 }

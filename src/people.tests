@@ -39,7 +39,8 @@ test "an admin invites an analyst, makes them a developer, and disables them"
     anonymous().send(Server.reset.set_password(mailed_code("ann", since), "a-password"))
 
     ann = signed_in("ann")
-    expect ann.send(Server.account.me()).allowed == [:edit_official, :review, :check_cases]
+    expect ann.send(Server.account.me()).allowed
+      == [:edit_official, :review, :check_cases, :correct_cases, :withdraw_loads]
     office.click("Change ann@example.com")
     office.click("Make developer")
     expect ann.send(Server.account.me()).allowed == [:edit_installed, :load_cases]

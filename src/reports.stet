@@ -59,7 +59,7 @@ pub data Report {
   official: List<OfficialValue>,
   installed: List<Installation>,
   stretches: List<Stretch>,
-  unchecked_days: Int,  // These had an installed value, and no official one.
+  unofficial_days: Int,  // These had an installed value, and no official one.
   today: Date,
 }
 
@@ -90,7 +90,7 @@ pub fn Report.new(db: State, pair: Pair, today: Date) -> Report {
       or saved.on(stretch.last.day_number() + 1) != saved.on(stretch.last.day_number())
   }
 
-  claim result.unchecked_days == saved.count_unchecked(today.day_number())
+  claim result.unofficial_days == saved.count_unofficial_days(today.day_number())
 
   // The histories that are drawn beside the stretches are the ones that were compared.
   spec official = saved.official.list()
@@ -112,7 +112,7 @@ pub fn Report.new(db: State, pair: Pair, today: Date) -> Report {
     official: comparison.official.list().map(entry => OfficialValue(entry)),
     installed: comparison.installed.list().map(entry => Installation(entry)),
     stretches: comparison.stretches(today.day_number()).map(run => Stretch(run)),
-    unchecked_days: comparison.count_unchecked(today.day_number()),
+    unofficial_days: comparison.count_unofficial_days(today.day_number()),
     today,
   }
 }

@@ -107,10 +107,10 @@ pub State is saved_state.Stored {
     kept_units = tx.keeps_rule("a rate with values keeps its unit", keeps_units)
     proved require kept_units
 
-    has_amount =
+    have_values =
       journal.all_new_values(before.journal, it => it.event, told => not lacks_value(told))
-    kept_amounts = tx.keeps_rule("an official entry has a value", has_amount)
-    proved require kept_amounts
+    kept_values = tx.keeps_rule("an official entry has a value", have_values)
+    proved require kept_values
 
     is_in_the_past = installed.all_changes(before.installed, (_, was, now) => {
       now is some(saved) and saved.adds_nothing_after(was else History.blank(), today)
@@ -239,7 +239,7 @@ pub State is saved_state.Stored {
     // ## What people then see, on every day of every pair
     if not tx.skips_proof {
       proved require if before.is_sound() { corrections_reopen_reviewed_days(before, after) }
-      proved require if before.is_sound() { nothing_else_reopens_a_day(before, after) }
+      proved require if before.is_sound() { nothing_else_changes_a_standing(before, after) }
       proved require if before.is_sound() {
         only_a_review_closes_a_day(before, after, is_analyst, today.day_number())
       }
@@ -494,7 +494,7 @@ pub spec fn corrections_reopen_reviewed_days(before: State, after: State) -> Boo
 
 // A day that keeps its values keeps its standing, unless this change reviews it, takes its review
 // back or puts a case on it.
-pub spec fn nothing_else_reopens_a_day(before: State, after: State) -> Bool {
+pub spec fn nothing_else_changes_a_standing(before: State, after: State) -> Bool {
   every pair: Pair, day: DayNumber {
     (was, now) = (before.comparison(pair).on(day), after.comparison(pair).on(day))
     if now.has_values_of(was) and now.standing != was.standing {

@@ -44,7 +44,7 @@ view CasesScreen(edit folio: Text = "") at "/cases" in Shell {
           <h2><a href="/calculators/{case.calculator.id}">{isolated(case.calculator.name)}</a></h2>
           <p>"Folio {isolated(case.folio)}, on {days.show(case.day)}"</p>
         </hgroup>
-        if @me.allowed.has(:check_cases) {
+        if @me.allowed.has(:correct_cases) {
           <button
             aria-label="Correct the day in {case.calculator.name}"
             on.click={@correcting = case}

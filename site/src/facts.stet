@@ -50,8 +50,8 @@ pub fn verdict_today(report: Report) -> Verdict {
   if official_on(report, report.today) is none { :unofficial } else { :right }
 }
 
-// The first day that the calculator used the rate, if there's no official value to check that by.
-pub fn unchecked_since(report: Report) -> Date? {
+// The first day that the calculator used the rate, if there's no official value for that day.
+pub fn unofficial_since(report: Report) -> Date? {
   first_use = (try report.installed.first_where(it => amount(it) is not none)).from
   if official_on(report, first_use) is none { first_use } else { none }
 }

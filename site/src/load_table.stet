@@ -60,7 +60,7 @@ pub view Loads(
           "listed.load.count" => "{listed.load.count.with_commas()}"
           "listed.load.first" => "{days.show_span(listed.load.first, listed.load.last)}"
           "listed.at" => "{isolated(listed.author)}, {change_list.moment(listed.at)}"
-          else => if allowed.has(:check_cases) and not listed.is_withdrawn {
+          else => if allowed.has(:withdraw_loads) and not listed.is_withdrawn {
             <button
               class="ghost icon small"
               aria-label="Withdraw load #{listed.number}"

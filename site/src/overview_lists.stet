@@ -85,19 +85,19 @@ pub view ReviewQueue(uses: List<Report>) {
   </section>
 }
 
-pub view Unchecked(uses: List<Report>) {
-  unchecked = uses.filter(report => report.unchecked_days > 0)
+pub view UnofficialDays(uses: List<Report>) {
+  unofficial = uses.filter(report => report.unofficial_days > 0)
 
-  if unchecked.is_empty() { return }
+  if unofficial.is_empty() { return }
 
-  <section class="unchecked">
+  <section class="unofficial">
     <h2>"Can't be checked yet"</h2>
     <ul class="list">
-      for report in unchecked {
+      for report in unofficial {
         <li>
           <div>
             <PairLink report={report}/>
-            <small>"{days.show_count(report.unchecked_days)} with no official value"</small>
+            <small>"{days.show_count(report.unofficial_days)} with no official value"</small>
           </div>
         </li>
       }

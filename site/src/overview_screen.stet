@@ -1,5 +1,5 @@
-// The first screen: what's wrong now, what's waiting for review or can't be checked, and what's
-// about to change.
+// The first screen: what's wrong now, what's waiting for review or has no official value, and
+// what's about to change.
 import ../../share/days
 import ../../share/direction { isolated }
 import ../../src/account
@@ -11,7 +11,7 @@ import ./chart_layout
 import ./chart_layout { Period, DayWindow }
 import ./facts
 import ./layout { Shell }
-import ./overview_lists { ComingUp, ReviewQueue, Unchecked, WrongToday }
+import ./overview_lists { ComingUp, ReviewQueue, UnofficialDays, WrongToday }
 
 view OverviewScreen(edit period: Period = :year) at "/" in Shell {
   live me = await Server.account.me()
@@ -35,7 +35,7 @@ view OverviewScreen(edit period: Period = :year) at "/" in Shell {
       <ReviewQueue uses={@uses}/>
       <ComingUp uses={@uses} every_rate={@every_rate}/>
     </div>
-    <Unchecked uses={@uses}/>
+    <UnofficialDays uses={@uses}/>
     <EveryUse uses={@uses} period={edit @period}/>
   }
 }

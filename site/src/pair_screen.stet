@@ -41,7 +41,7 @@ view PairScreen(
       <Icon name={icons.scroll_text}/>"The rate's journal"
     </a>
   </header>
-  if facts.unchecked_since(@report) is some(day) {
+  if facts.unofficial_since(@report) is some(day) {
     <p class="alert warning">
       "It was in use on {days.show(day)}, when there's no official value. Such days can't be checked until an analyst enters one."
     </p>
