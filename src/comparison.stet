@@ -1,7 +1,6 @@
 // Lays what a calculator used beside a rate's official values, to find the days that were wrong.
 // This has the register's main rules, as claims that are proved for every day.
 import ../share/amounts { Amount }
-import ./history
 import ./history { ChangeNumber, History }
 import ./timeline
 import ./timeline { Day, Run, Timeline }
@@ -235,44 +234,4 @@ pub spec fn Comparison.is_open_on(self, day: Day) -> Bool {
     :reopened(_) | :held(_) => true
     :reviewed(_) => false
   }
-}
-
-// ## What a change does to a day
-// In each of these, `change` has to be newer than whatever has happened to the day so far. It is in
-// the saved register (soundness.stet), and rules.stet proves the same things of every mutation.
-
-spec fn Comparison.is_older_than(self, change: ChangeNumber, day: Day) -> Bool {
-  @official.last_changed.on(day) < change
-    and @installed.last_changed.on(day) < change
-    and if @marks.on(day) is :reviewed(review) { review < change }
-}
-
-// Editing either history reopens a reviewed day if it changes that day's value, and otherwise
-// leaves the day alone. It never closes a day, even by putting an old value back.
-pub proof fn corrections_reopen_the_days_that_they_change(
-  before: Comparison,
-  after: Comparison,
-  change: ChangeNumber,
-  day: Day,
-) {
-  require before.is_older_than(change, day) and identical(before.marks, after.marks)
-  require history.is_stamped_on(day, before.official, after.official, change)
-  require history.is_stamped_on(day, before.installed, after.installed, change)
-
-  spec was = before.on(day)
-  spec now = after.on(day)
-  spec is_changed = was.official != now.official or was.installed != now.installed
-  claim if is_changed and was.standing is :reviewed(_) { now.standing == :reopened(change) }
-  claim if not is_changed { now == was }
-  claim if was.standing is :reopened(_) { now.needs_review() }
-  claim if was.standing is :unreviewed | :held(_) { now.standing == was.standing }
-}
-
-// A review closes the days that it covers, including those that had been held or reopened.
-pub proof fn a_review_closes_its_days(comparison: Comparison, change: ChangeNumber, day: Day) {
-  require comparison.official.last_changed.on(day) < change
-  require comparison.installed.last_changed.on(day) < change
-  require comparison.marks.on(day) == :reviewed(change)
-
-  claim not comparison.on(day).needs_review()
 }
