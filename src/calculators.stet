@@ -45,7 +45,7 @@ export mutation update(
 fn save(edit db: State, tx: Tx, id: CalculatorId, details: CalculatorDetails) {
   if db.calculators.get(id)?.name != details.name {
     names.check_new(details.name)
-    if has_namesake(db, id, details.name) {
+    if names.has_namesake(db.calculators, id, details.name, it => it.name) {
       fail calls.invalid("There's already a calculator with that name.", field: "name")
     }
   }
@@ -56,9 +56,4 @@ fn save(edit db: State, tx: Tx, id: CalculatorId, details: CalculatorDetails) {
 
   db.calculators.put(id, now)
   journal.record(edit db, tx, :calculator(was, now), calculator: id)
-}
-
-fn has_namesake(db: State, id: CalculatorId, name: Str) -> Bool {
-  key = names.reading_key(name)
-  db.calculators.all().any(row => row.key() != id and names.reading_key(row.value().name) == key)
 }

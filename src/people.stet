@@ -64,7 +64,7 @@ Invitation is backend.Change {
   fn save(self, staff: Staff, edit db: State, edit tx: Tx) {
     member = password_reset.invite(edit tx, @email, members.as_staff(staff), database)
     if db.names.get(member.id) != @name { names.check_new(@name) }
-    if has_namesake(db, member.id, @name) {
+    if names.has_namesake(db.names, member.id, @name, it => it) {
       fail calls.invalid("Someone else already has that name.", field: "name")
     }
 
@@ -72,11 +72,6 @@ Invitation is backend.Change {
     db.names.put(member.id, @name)
     record(edit db, tx, member.id, @role, :invited)
   }
-}
-
-fn has_namesake(db: State, id: Str, name: Str) -> Bool {
-  key = names.reading_key(name)
-  db.names.all().any(row => row.key() != id and names.reading_key(row.value()) == key)
 }
 
 // Removes someone who hasn't accepted, which ends their link and frees their address.

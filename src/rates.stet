@@ -85,7 +85,7 @@ export mutation update(
 fn save(edit db: State, tx: Tx, id: RateId, details: RateDetails) {
   if db.rates.get(id)?.name != details.name {
     names.check_new(details.name)
-    if has_namesake(db, id, details.name) {
+    if names.has_namesake(db.rates, id, details.name, it => it.name) {
       fail calls.invalid("There's already a rate with that name.", field: "name")
     }
   }
@@ -96,9 +96,4 @@ fn save(edit db: State, tx: Tx, id: RateId, details: RateDetails) {
 
   db.rates.put(id, now)
   journal.record(edit db, tx, :rate(was, now), rate: id)
-}
-
-fn has_namesake(db: State, id: RateId, name: Str) -> Bool {
-  key = names.reading_key(name)
-  db.rates.all().any(row => row.key() != id and names.reading_key(row.value().name) == key)
 }
