@@ -1,7 +1,9 @@
 // What the server saves. rules.stet says how that may change.
 part casework
 part holds
+part promises
 part rules
+part rules/corrected_day
 part soundness
 
 import time { Date, DayNumber }
