@@ -3,13 +3,14 @@ part casework
 part holds
 part promises
 part rules
-part rules/corrected_day
+part rules/cases, rules/corrected_day, rules/entries, rules/marks, rules/permissions, rules/values
 part soundness
 
 import time { Date, DayNumber }
 import unicode
 import server/members
 import server/saved_state
+import server/saved_state { Tx }
 import server/store
 import ../share/amounts { Pesos, Unit }
 import ../share/direction

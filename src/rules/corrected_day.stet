@@ -3,6 +3,14 @@
 // through.
 part of state
 
+fn corrects_a_day(before: State, after: State) -> Bool {
+  not after.journal.all_new_values(
+    before.journal,
+    it => it.event,
+    event => event is not :day_corrected(_, _, _),
+  )
+}
+
 fn is_exact_correction(
   key: CaseKey,
   case: Case,
