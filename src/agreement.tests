@@ -7,7 +7,7 @@ import extra/data_table { Query }
 import server/scenarios
 import server/scenarios { TestClient, kill, start, wait }
 import ../share/amounts { Amount, Pesos }
-import ./cases { AffectedCase, Drawn, ShownCheck, Tally }
+import ./cases { AffectedCase, Drawn, ShownCheck }
 import ./corrections { Placement }
 import ./installed { Installation }
 import ./main { play }
@@ -18,7 +18,7 @@ import ./people { invited }
 import ./previews { CorrectionEffect, Effect, LoadEffect, NewValue, Proposal }
 import ./reading { journal_entries, sheet_lines }
 import ./reports { Stretch }
-import ./state { CalculatorId, Note, Outcome, Pair, RateId }
+import ./state { CalculatorId, Note, Outcome, Pair, RateId, Tally }
 import ./team { Team, file_of }
 import ./checks
 import ./loads

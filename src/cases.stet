@@ -1,6 +1,6 @@
 // The cases that a wrong rate touched, as people read them.
 import text_search
-import time { Date, DayNumber }
+import time { Date }
 import extra/data_table { Query }
 import server/backend { Now, User }
 import ../share/amounts { Amount }
@@ -14,8 +14,7 @@ import ./labels { CalculatorLabel, RateLabel }
 import ./names
 import ./office
 import ./reviews
-import ./state { CalculatorId, Case, CaseKey, Check, Folio, FolioKey, Outcome, Pair, RateId, State }
-import ./timeline { Day }
+import ./state { CalculatorId, Case, CaseKey, Check, Folio, Outcome, Pair, RateId, State, Tally }
 
 pub data ShownCheck { outcome: Outcome, has_lapsed: Bool, author: Text, at: Moment }
 
@@ -58,64 +57,6 @@ pub fn AffectedCase.new(
   }
 }
 
-// The totals are in cents, and leave out the checks that have lapsed.
-pub data Tally { cases: Int, checked: Int = 0, to_refund: i128 = 0, to_charge: i128 = 0 }
-
-// This visits only the checks, since there may be far more cases.
-fn Tally.new(db: State, pair: Pair, comparison: Comparison, first: Day, last: Day) -> Tally {
-  Pair { rate, calculator } = pair
-  var tally = Tally { cases: db.cases_on(calculator, first, last).count() }
-
-  var checked_batch: (ChangeNumber, Day)? = none
-  for row in db.checks.all().from((rate, calculator, first)).through((rate, calculator, last)) {
-    ((_, _, day, load, folio_key), check) = (row.key(), row.value())
-
-    // A batch's row comes before those of its cases. A case that has its own goes by that instead.
-    if checked_batch == (load, day) and not is_corrected(db, calculator, day, folio_key) {
-      tally.checked -= 1
-    }
-
-    if not check.stands(comparison, day) { continue }
-    if folio_key.is_empty() {
-      checked_batch = (load, day)
-      tally.checked += db.cases.count_by(it => it.batch, (load, day))
-    } else {
-      tally.checked += 1
-    }
-
-    match check.outcome {
-      :no_change => {}
-      :refund(amount) => tally.to_refund += amount.units
-      :charge(amount) => tally.to_charge += amount.units
-    }
-  }
-
-  tally
-}
-
-fn is_corrected(db: State, calculator: CalculatorId, day: DayNumber, folio_key: Str) -> Bool {
-  FolioKey.of(folio_key) is some(key)
-    and db.cases.get((calculator, day, key))?.corrected is not none
-}
-
-// How many of these days' cases have a lapsed refund or charge. Each has a row of its own.
-fn count_lapsed_amounts(
-  db: State,
-  pair: Pair,
-  comparison: Comparison,
-  first: Day,
-  last: Day,
-) -> Int {
-  Pair { rate, calculator } = pair
-  var count = 0
-  for row in db.checks.all().from((rate, calculator, first)).through((rate, calculator, last)) {
-    ((_, _, day, _, _), check) = (row.key(), row.value())
-    if check.has_amount() and not check.stands(comparison, day) { count += 1 }
-  }
-
-  count
-}
-
 // The latest change that a screen shows, and the day that it was drawn.
 pub data Drawn { change: ChangeNumber, on: Date }
 
@@ -141,10 +82,10 @@ export query in_stretch(
   (comparison, today) = (access.comparison(db, pair), office.today(now))
   stretch = reviews.listed_stretch(comparison, day, today)
   (first, last) = (stretch.first.day_number(), stretch.last.day_number())
-  tally = Tally(db, pair, comparison, first, last)
+  counts = db.count_cases(pair, comparison, first, last)
 
   // A withdrawal may have taken away the page that was asked for.
-  last_page = max(tally.cases - 1, 0) / query.limit() * query.limit()
+  last_page = max(counts.tally.cases - 1, 0) / query.limit() * query.limit()
   var rows = List<AffectedCase>(), to_skip = min(query.offset(), last_page)
   for row in db.cases_on(pair.calculator, first, last) {
     if rows.size == query.limit() { break }
@@ -155,11 +96,20 @@ export query in_stretch(
     }
   }
 
-  last_past_day = min(last, today.day_number() - 1)
-  past = Tally(db, pair, comparison, first, last_past_day)
-  left_out = count_lapsed_amounts(db, pair, comparison, first, last_past_day)
-  drawn = Drawn { change: db.journal.size(), on: today }
-  CasePage { rows, query, tally, remaining: past.cases - past.checked - left_out, left_out, drawn }
+  past = if stretch.last < today {
+    counts
+  } else {
+    db.count_cases(pair, comparison, first, last - 1)
+  }
+
+  CasePage {
+    rows,
+    query,
+    tally: counts.tally,
+    remaining: past.remaining(),
+    left_out: past.left_out,
+    drawn: Drawn { change: db.journal.size(), on: today },
+  }
 }
 
 // How many affected cases are unchecked. A case counts once for each rate.
@@ -172,7 +122,7 @@ export query count_to_check(_user: User, now: Now, db: State) -> Int {
     for stretch in comparison.stretches(office.today(now).day_number()) {
       // A reviewed day has no unchecked case.
       if not stretch.value.needs_review() { continue }
-      tally = Tally(db, Pair.of(ids), comparison, stretch.first, stretch.last)
+      tally = db.count_cases(Pair.of(ids), comparison, stretch.first, stretch.last).tally
       count += tally.cases - tally.checked
     }
   }

@@ -36,7 +36,7 @@ export mutation check(edit db: State, edit tx: Tx, seen: Seen<AffectedCase>, out
   }
 
   seen.check_unchanged(current)
-  db.checks.put(state.check_key(pair.rate, key, case), Check { outcome, number: db.next_change() })
+  db.checks.put(state.own_key(pair.rate, key, case), Check { outcome, number: db.next_change() })
   journal.record(
     edit db,
     tx,
@@ -108,9 +108,9 @@ fn save_rest(
   if count == 0 { fail nothing_left() }
 
   // So the pair has an installation, and none of these rows is on a reviewed day.
-  prove every key in keys { db.comparison(pair).is_open_on(key.2) }
+  prove every key in keys { db.comparison(pair).is_open_on(state.day_of(key)) }
   prove every key in keys {
-    if db.is_sound() { db.installed.row((key.0, key.1)) is not none }
+    if db.is_sound() { db.installed.row(state.pair_of(key).ids()) is not none }
   }
 
   put_all(edit db, keys, Check { outcome: :no_change, number: db.next_change() })
@@ -124,7 +124,7 @@ fn save_rest(
   count
 }
 
-// The rows to save for the cases of these days that have been unchecked since the change `seen`,
+// The rows to save for the cases of these days that have been remaining since the change `seen`,
 // and how many cases those are.
 fn rest_of(
   db: State,
@@ -146,15 +146,11 @@ fn rest_of(
 
       (key, case) = (row.key(), row.value())
       if case.placed_by() > seen { continue }
-      if db.check_of(pair.rate, key, case) is some(check)
-          and (check.stands(comparison, day) or check.has_amount()) {
+      if state.progress(db.check_of(pair.rate, key, case), comparison, day) is not :remaining {
         continue
       }
 
-      // A corrected case has no batch, and a lapsed check of a case's own would hide its batch's.
-      own_key = state.check_key(pair.rate, key, case)
-      needs_own = case.corrected is not none or db.checks.has(own_key)
-      keys.add(if needs_own { own_key } else { state.batch_key(pair.rate, key, case) })
+      keys.add(db.one_step_key(pair.rate, key, case))
       count += 1
     }
   }
@@ -172,13 +168,12 @@ spec fn is_remaining(
   last: Day,
   seen: ChangeNumber,
 ) -> Bool {
-  (rate, calculator, day, load, _) = key
-  comparison = db.comparison(pair)
-  Pair { rate, calculator } == pair
+  (rate, day, comparison) = (pair.rate, state.day_of(key), db.comparison(pair))
+  state.pair_of(key) == pair
     and first <= day <= last
-    and load <= seen
+    and state.load_of(key) <= seen
     and (every case_key: CaseKey {
-      if db.cases.row(case_key) is some(case) and state.check_key(rate, case_key, case) == key {
+      if db.cases.row(case_key) is some(case) and state.own_key(rate, case_key, case) == key {
         case.placed_by() <= seen and db.check_of(rate, case_key, case)?.has_amount() != true
       }
     })

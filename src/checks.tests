@@ -3,10 +3,10 @@ import calls { Seen }
 import tasks
 import server/scenarios
 import server/scenarios { kill, start, wait }
-import ./cases { Tally }
 import ./main { play }
 import ./people { invited }
 import ./reading { journal_entries, sheet_lines }
+import ./state { Tally }
 import ./team { Counter, Team, file_of }
 import ./loads
 import ./reviews

@@ -10,9 +10,7 @@ import ./journal
 import ./office
 import ./roles { Role }
 import ./state
-import ./state {
-  CalculatorId, Case, CaseKey, Check, CheckKey, Event, Folio, Note, Pair, RateId, State,
-}
+import ./state { CalculatorId, Case, CaseKey, Event, Folio, Note, Pair, RateId, State }
 import ./timeline { Day }
 
 // Where a screen shows a case. `placed_by` tells if it has left that day and come back.
@@ -109,24 +107,9 @@ fn save(
   before = copy db
   db.cases.remove(key)
   db.cases.insert((key.0, day, key.2), Case { ..case, corrected: before.next_change() })
-  move_checks(edit db, before, key, case, day)
+  db.move_checks(before, key, case, day)
   mark_new_day(edit db, before, key, case, day)
   journal.record(edit db, tx, event, calculator: key.0, note: reason)
-
-  prove every other: CaseKey, rate: RateId {
-    if other != key and before.cases.row(other) is some(kept) {
-      db.cases.row(other) == kept
-        and db.checks.row(state.check_key(rate, other, kept))
-          == before.checks.row(state.check_key(rate, other, kept))
-    }
-  }
-
-  prove every other: CaseKey, rate: RateId {
-    if other != key and before.cases.row(other) is some(kept) and kept.corrected is none {
-      db.checks.row(state.batch_key(rate, other, kept))
-        == before.checks.row(state.batch_key(rate, other, kept))
-    }
-  }
 
   prove every ids: (RateId, CalculatorId), other: Day {
     if db.marks.row(ids) is some(marks) {
@@ -136,68 +119,6 @@ fn save(
           and ids.1 == key.0
           and other == day)
     }
-  }
-}
-
-fn move_checks(edit db: State, before: State, key: CaseKey, case: Case, day: DayNumber) {
-  proved require day != key.1
-  claim identical(db, State { ..old db, checks: db.checks })
-  claim every row: CheckKey {
-    is_used = before.installed.row((row.0, key.0)) is not none
-    identical(
-      db.checks.row(row),
-      if is_used {
-        check_after(row, old db, before, key, case, day)
-      } else {
-        (old db).checks.row(row)
-      },
-    )
-  }
-
-  // A one-step check that's left with no cases would still hold its day when it lapsed.
-  ends_batch = db.has_empty_batch(case.load, key.1)
-  pairs = before.uses_in(key.0)
-  for done, pair in pairs {
-    invariant identical(db, State { ..old db, checks: db.checks })
-    invariant every row: CheckKey {
-      is_done = pairs[..done].has(Pair { rate: row.0, calculator: key.0 })
-      identical(
-        db.checks.row(row),
-        if is_done {
-          check_after(row, old db, before, key, case, day)
-        } else {
-          (old db).checks.row(row)
-        },
-      )
-    }
-
-    db.checks.remove(state.check_key(pair.rate, key, case))
-    if ends_batch { db.checks.remove(state.batch_key(pair.rate, key, case)) }
-    new_key = state.check_key(pair.rate, (key.0, day, key.2), case)
-    match before.check_to_carry(pair, key, case, day) {
-      some(check) => db.checks.put(new_key, check)
-      none => db.checks.remove(new_key)
-    }
-  }
-}
-
-// What a row of a rate that the calculator uses has afterwards. In `db`, only the case has moved.
-spec fn check_after(
-  row: CheckKey,
-  db: State,
-  before: State,
-  key: CaseKey,
-  case: Case,
-  day: DayNumber,
-) -> Check? {
-  rate = row.0
-  if row == state.check_key(rate, (key.0, day, key.2), case) {
-    before.check_to_carry(Pair { rate, calculator: key.0 }, key, case, day)
-  } else if row == state.check_key(rate, key, case)
-      or (row == state.batch_key(rate, key, case) and db.has_empty_batch(case.load, key.1)) {
-    none
-  } else {
-    db.checks.row(row)
   }
 }
 

@@ -4,13 +4,14 @@ import tasks
 import server/scenarios
 import server/scenarios { kill, start }
 import ./account { signed_in }
-import ./cases { Tally }
 import ./main { play }
 import ./people { invited }
 import ./reading { entry_line, journal_entries, sheet_lines }
+import ./state { Tally }
 import ./team { Counter, Team, date, five_cases }
 import ./checks
 import ./loads
+import ./cases
 
 with scenarios
 

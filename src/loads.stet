@@ -2,7 +2,6 @@
 import calls
 import time { Date }
 import server/backend { Tx, User }
-import server/store
 import ../share/days
 import ./access
 import ./account
@@ -12,7 +11,7 @@ import ./history { ChangeNumber }
 import ./journal
 import ./office
 import ./state
-import ./state { CalculatorId, Case, CaseKey, CheckKey, Load, Note, Pair, RateId, State }
+import ./state { CalculatorId, Case, CaseKey, Load, Note, Pair, RateId, State }
 import ./timeline { Day }
 
 // Returns how many cases were new.
@@ -137,56 +136,8 @@ export mutation withdraw(edit db: State, edit tx: Tx, number: ChangeNumber, reas
     fail calls.invalid("This load has already been withdrawn.")
   }
 
-  remove_load(edit db, calculator, number)
+  db.remove_load(calculator, number)
   journal.record(edit db, tx, :load_withdrawn(number, load), calculator: calculator, note: reason)
-}
-
-fn remove_load(edit db: State, calculator: CalculatorId, number: ChangeNumber) {
-  claim identical(db, State { ..old db, cases: db.cases, checks: db.checks })
-  claim every key: CaseKey {
-    was = (old db).cases.row(key)
-    identical(
-      db.cases.row(key),
-      if key.0 == calculator and was?.load == number { none } else { was },
-    )
-  }
-
-  claim every key: CheckKey {
-    identical(
-      db.checks.row(key),
-      if key.1 == calculator and key.3 == number { none } else { (old db).checks.row(key) },
-    )
-  }
-
-  cases = db.cases.all_with_key(it => it.load, (calculator, number)).keys()
-  checks = db.checks.all_with_key(it => it.load, (calculator, number)).keys()
-  prove every key: CaseKey {
-    cases.has(key) == (key.0 == calculator and db.cases.row(key)?.load == number)
-  }
-
-  prove every key: CheckKey {
-    checks.has(key) == (key.1 == calculator and key.3 == number and db.checks.row(key) is not none)
-  }
-
-  remove_rows(edit db.cases, cases)
-  remove_rows(edit db.checks, checks)
-}
-
-fn remove_rows<K: store.SavedKey + Equal, V: store.Row + Copy + Owned, By: store.Indexes<K, V>>(
-  edit rows: store.Table<K, V, store.InMemory, By>,
-  keys: [K],
-) {
-  claim every key: K {
-    identical(rows.row(key), if keys.has(key) { none } else { (old rows).row(key) })
-  }
-
-  for done, removed in keys {
-    invariant every key: K {
-      identical(rows.row(key), if keys[..done].has(key) { none } else { (old rows).row(key) })
-    }
-
-    rows.remove(removed)
-  }
 }
 
 // Each load added a case, and only its withdrawal removes any.

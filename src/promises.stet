@@ -72,7 +72,7 @@ spec fn waiting_days_keep_waiting(before: State, after: State, today: Date) -> B
 // So putting an old value back doesn't revive one.
 pub spec fn changes_lapse_checks(before: State, after: State) -> Bool {
   every key: CheckKey {
-    (pair, day) = (Pair { rate: key.0, calculator: key.1 }, key.2)
+    (pair, day) = (pair_of(key), day_of(key))
     (was, now) = (before.comparison(pair), after.comparison(pair))
     if before.checks.row(key) is some(check) {
       check.stands(now, day) == (check.stands(was, day) and now.on(day).has_values_of(was.on(day)))
@@ -94,7 +94,7 @@ pub spec fn lapses_keep_days_waiting(before: State, after: State) -> Bool {
 // the day of one off the list, even if it has lapsed. An earlier release may have hidden some.
 pub spec fn checks_stay_in_sight(before: State, after: State) -> Bool {
   every key: CheckKey {
-    (pair, day) = (Pair { rate: key.0, calculator: key.1 }, key.2)
+    (pair, day) = (pair_of(key), day_of(key))
     was_hidden =
       before.checks.row(key) is not none and not before.comparison(pair).is_listed_on(day)
     if after.checks.row(key) is not none and not was_hidden {

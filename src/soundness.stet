@@ -105,8 +105,8 @@ spec fn State.has_check_sources(self) -> Bool {
 }
 
 fn State.explains_check(self, key: CheckKey, check: Check) -> Bool {
-  @installed.has((key.0, key.1))
-    and @journal.get(check.number)?.subject() == :checks(Pair { rate: key.0, calculator: key.1 })
+  pair = pair_of(key)
+  @installed.has(pair.ids()) and @journal.get(check.number)?.subject() == :checks(pair)
 }
 
 // Every case on a reviewed day has a check for that rate, made since the day's values last changed.

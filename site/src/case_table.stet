@@ -5,8 +5,9 @@ import extra/data_table { Query }
 import ../../share/amounts
 import ../../share/days
 import ../../share/direction { isolated }
-import ../../src/cases { AffectedCase, CasePage, Tally }
+import ../../src/cases { AffectedCase, CasePage }
 import ../../src/reports { Report, Stretch }
+import ../../src/state { Tally }
 import ./check_forms { CheckButton, CheckDialog, CheckMark, CheckRestButton }
 
 data Row { case: AffectedCase }

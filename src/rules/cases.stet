@@ -23,7 +23,7 @@ fn a_check_is_of_a_waiting_day(before: State, after: State, edit tx: Tx) {
     checks_waiting_days(pair, before, after, office.today(tx.now))
   } else {
     corrects_a_day(before, after) or after.checks.all_changes(before.checks, (key, _, now) => {
-      now is none and entry?.event is some(:load_withdrawn(number, _)) and key.3 == number
+      now is none and entry?.event is some(:load_withdrawn(number, _)) and load_of(key) == number
     })
   }
 
@@ -37,8 +37,9 @@ fn a_check_is_of_a_waiting_day(before: State, after: State, edit tx: Tx) {
 // Each check that has changed is this pair's, and bears this change's number.
 fn checks_waiting_days(pair: Pair, before: State, after: State, today: Date) -> Bool {
   comparison = before.comparison(pair)
-  after.checks.all_changes(before.checks, ((rate, calculator, day, _, _), _, now) => {
-    Pair { rate, calculator } == pair
+  after.checks.all_changes(before.checks, (key, _, now) => {
+    day = day_of(key)
+    pair_of(key) == pair
       and now?.number == before.next_change()
       and day < today.day_number()
       and comparison.finding_on(day).needs_review()

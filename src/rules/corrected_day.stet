@@ -32,7 +32,7 @@ fn moves_one_case(key: CaseKey, case: Case, day: DayNumber, before: State, after
     and after.cases.all_changes(before.cases, (changed, _, _) => changed == key or changed == moved)
 }
 
-// A batch's row only goes once the batch has no cases.
+// Only the case's own rows change, and its batch's once that has no cases (casework.stet).
 fn moves_only_its_checks(
   key: CaseKey,
   case: Case,
@@ -41,13 +41,13 @@ fn moves_only_its_checks(
   after: State,
 ) -> Bool {
   after.checks.all_changes(before.checks, (changed, _, now) => {
-    rate = changed.0
-    if changed == check_key(rate, (key.0, day, key.2), case) {
+    rate = pair_of(changed).rate
+    if changed == own_key(rate, (key.0, day, key.2), case) {
       after.installed.has((rate, key.0))
     } else if changed == batch_key(rate, key, case) {
       now is none and after.has_empty_batch(case.load, key.1)
     } else {
-      now is none and changed == check_key(rate, key, case)
+      now is none and changed == own_key(rate, key, case)
     }
   })
 }
@@ -65,8 +65,8 @@ fn settles_each_rate(
     == every pair in after.uses_in(key.0) { is_settled(pair, key, case, day, before, after) }
 
   after.uses_in(key.0).all(pair => {
-    not after.checks.has(check_key(pair.rate, key, case))
-      and after.checks.get(check_key(pair.rate, (key.0, day, key.2), case))
+    not after.checks.has(own_key(pair.rate, key, case))
+      and after.checks.get(own_key(pair.rate, (key.0, day, key.2), case))
         == before.check_to_carry(pair, key, case, day)
       and after.comparison(pair).marks.agrees_with(before.marks_on_arrival(pair, key, case, day))
   })
@@ -80,8 +80,8 @@ pub spec fn is_settled(
   before: State,
   after: State,
 ) -> Bool {
-  after.checks.row(check_key(pair.rate, key, case)) is none
-    and after.checks.row(check_key(pair.rate, (key.0, day, key.2), case))
+  after.checks.row(own_key(pair.rate, key, case)) is none
+    and after.checks.row(own_key(pair.rate, (key.0, day, key.2), case))
       == before.check_to_carry(pair, key, case, day)
     and every other: Day {
       after.mark_on(pair, other)

@@ -98,17 +98,17 @@ fn tells_what_happened(entry: Change, before: State, after: State) -> Bool {
     }
     (:checks(pair), :checked(folio, day, outcome)) => {
       (key, case) = before.find_case(pair.calculator, day, folio) else return false
-      checked = check_key(pair.rate, key, case)
+      checked = own_key(pair.rate, key, case)
       after.checks.get(checked) == Check { outcome, number: change }
         and after.checks.all_changes(before.checks, (changed, _, _) => changed == checked)
     }
     (:checks(pair), :checked_rest(_, first, last)) => {
       comparison = before.comparison(pair)
       after.checks.all_changes(before.checks, (key, was, now) => {
-        first.day_number() <= key.2 <= last.day_number()
+        first.day_number() <= day_of(key) <= last.day_number()
           and now?.outcome == :no_change
           and (was is not some(replaced)
-            or not (replaced.stands(comparison, key.2) or replaced.has_amount()))
+            or not (replaced.stands(comparison, day_of(key)) or replaced.has_amount()))
       })
     }
     (:account(id), :account(told)) =>
