@@ -105,10 +105,10 @@ fn save(
   }
 
   before = copy db
+  _ = db.mark_days(:arrival(key, case, day))
   db.cases.remove(key)
   db.cases.insert((key.0, day, key.2), Case { ..case, corrected: before.next_change() })
   db.move_checks(before, key, case, day)
-  mark_new_day(edit db, before, key, case, day)
   journal.record(edit db, tx, event, calculator: key.0, note: reason)
 
   prove every ids: (RateId, CalculatorId), other: Day {
@@ -119,47 +119,6 @@ fn save(
           and ids.1 == key.0
           and other == day)
     }
-  }
-}
-
-fn mark_new_day(edit db: State, before: State, key: CaseKey, case: Case, day: DayNumber) {
-  proved require identical(db.marks, before.marks)
-  claim identical(db, State { ..old db, marks: db.marks })
-  claim every ids: (RateId, CalculatorId) {
-    identical(db.marks.row(ids), before.marks.row(ids))
-      or (ids.1 == key.0 and before.installed.row(ids) is not none)
-  }
-
-  claim every pair: Pair, other: Day {
-    is_reached =
-      pair.calculator == key.0 and before.installed.row(pair.ids()) is not none and other == day
-    db.mark_on(pair, other)
-      == if is_reached {
-        before.mark_on_arrival(pair, key, case, day)
-      } else {
-        before.mark_on(pair, other)
-      }
-  }
-
-  pairs = before.uses_in(key.0)
-  for done, pair in pairs {
-    invariant identical(db, State { ..old db, marks: db.marks })
-    invariant every ids: (RateId, CalculatorId) {
-      identical(db.marks.row(ids), before.marks.row(ids))
-        or (ids.1 == key.0 and before.installed.row(ids) is not none)
-    }
-
-    invariant every at: Pair, other: Day {
-      is_reached = pairs[..done].has(at) and other == day
-      db.mark_on(at, other)
-        == if is_reached {
-          before.mark_on_arrival(at, key, case, day)
-        } else {
-          before.mark_on(at, other)
-        }
-    }
-
-    _ = db.set_marks(pair, before.marks_on_arrival(pair, key, case, day))
   }
 }
 

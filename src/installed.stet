@@ -162,11 +162,7 @@ fn save(edit db: State, tx: Tx, pair: Pair, revision: Revision, reason: Note?) {
     if before.marks.on(day) is not :unreviewed { marks.on(day) == before.marks.on(day) }
   }
 
-  if not marks.agrees_with(before.marks) {
-    revisions.require_reason_to_hold(reason)
-    db.marks.put(pair.ids(), marks)
-  }
-
+  if db.set_marks(pair, marks) { revisions.require_reason_to_hold(reason) }
   db.installed.put(pair.ids(), revised)
   journal.record(
     edit db,

@@ -33,7 +33,9 @@ fn save(edit db: State, tx: Tx, calculator: CalculatorId, found: [NewCase], load
   claim every pair in db.uses_in(calculator) { state.has_its_reopenings(pair, old db, db) }
 
   insert_cases(edit db, calculator, found)
-  reopen_loaded_days(edit db, calculator)
+
+  // A review vouches for all of its days' cases, and nobody has checked the new ones.
+  _ = db.mark_days(:load(calculator, db.days_loaded_by(calculator, db.next_change())))
   journal.record(edit db, tx, :loaded(load), calculator: calculator)
 
   prove every ids: (RateId, CalculatorId), day: Day {
@@ -84,46 +86,6 @@ fn insert_cases(edit db: State, calculator: CalculatorId, found: [NewCase]) {
 
     db.cases.insert(case.key_in(calculator), Case { folio: case.folio, load })
   }
-}
-
-// A review vouches for all of its days' cases, and nobody has checked the new ones.
-fn reopen_loaded_days(edit db: State, calculator: CalculatorId) {
-  claim identical(db, State { ..old db, marks: db.marks })
-  claim every ids: (RateId, CalculatorId) {
-    identical(db.marks.row(ids), (old db).marks.row(ids))
-      or (ids.1 == calculator and db.installed.row(ids) is not none)
-  }
-
-  claim every pair: Pair, day: Day {
-    is_reopened = pair.calculator == calculator
-      and db.installed.row(pair.ids()) is not none
-      and reopens(old db, pair, day)
-    db.mark_on(pair, day)
-      == if is_reopened { :reopened(db.next_change()) } else { (old db).mark_on(pair, day) }
-  }
-
-  (before, change, pairs) = (copy db, db.next_change(), db.uses_in(calculator))
-  loaded_days = db.days_loaded_by(calculator, change)
-  for done, pair in pairs {
-    invariant identical(db, State { ..before, marks: db.marks })
-    invariant every ids: (RateId, CalculatorId) {
-      identical(db.marks.row(ids), before.marks.row(ids))
-        or (ids.1 == calculator and db.installed.row(ids) is not none)
-    }
-
-    invariant every other: Pair, day: Day {
-      is_reopened = pairs[..done].has(other) and reopens(before, other, day)
-      db.mark_on(other, day)
-        == if is_reopened { :reopened(change) } else { before.mark_on(other, day) }
-    }
-
-    _ = db.set_marks(pair, before.comparison(pair).reopened_on(loaded_days, change))
-  }
-}
-
-spec fn reopens(db: State, pair: Pair, day: Day) -> Bool {
-  db.has_loaded(pair.calculator, db.next_change(), day)
-    and db.comparison(pair).on(day).standing is :reviewed(_)
 }
 
 // The cases that the load added go, with their checks. No day's standing changes.

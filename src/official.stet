@@ -156,7 +156,7 @@ fn save(edit db: State, tx: Tx, rate: RateId, revision: Revision, reason: Note?)
   }
 
   revised = before.revised(revision, db.next_change())
-  if save_holds(edit db, rate, revised, today) { revisions.require_reason_to_hold(reason) }
+  if db.mark_days(:official_edit(rate, revised, today)) { revisions.require_reason_to_hold(reason) }
   db.official.put(rate, revised)
   journal.record(edit db, tx, :official(revision), rate: rate, note: reason else "")
 
@@ -172,48 +172,6 @@ fn save(edit db: State, tx: Tx, rate: RateId, revision: Revision, reason: Note?)
         and pair.rate == rate
         and now.official.value_on(day) != was.official.value_on(day))
   }
-}
-
-// Returns whether the edit holds any day, in any calculator.
-fn save_holds(edit db: State, rate: RateId, revised: History, today: Date) -> Bool {
-  claim identical(db, State { ..old db, marks: db.marks })
-  claim result == would_hold_any(old db, rate, revised, today)
-  claim every ids: (RateId, CalculatorId) {
-    identical(db.marks.row(ids), (old db).marks.row(ids))
-      or (ids.0 == rate and db.installed.row(ids) is not none)
-  }
-
-  claim every pair: Pair, day: Day {
-    was = (old db).comparison(pair)
-    is_held = pair.rate == rate
-      and db.installed.row(pair.ids()) is not none
-      and (old db).would_hold(pair, revised, was.installed, today, day)
-    db.mark_on(pair, day)
-      == if is_held { :held(db.next_change()) } else { (old db).mark_on(pair, day) }
-  }
-
-  (before, pairs) = (copy db, db.uses_of(rate))
-  var holds_any = false
-  for done, pair in pairs {
-    invariant identical(db, State { ..before, marks: db.marks })
-    invariant holds_any == any i in 0..done { holds_in(before, pairs[i], revised, today) }
-    invariant every ids: (RateId, CalculatorId) {
-      identical(db.marks.row(ids), before.marks.row(ids))
-        or (ids.0 == rate and db.installed.row(ids) is not none)
-    }
-
-    invariant every other: Pair, day: Day {
-      is_held = pairs[..done].has(other)
-        and before.would_hold(other, revised, before.comparison(other).installed, today, day)
-      db.mark_on(other, day)
-        == if is_held { :held(db.next_change()) } else { before.mark_on(other, day) }
-    }
-
-    marks = before.marks_with_holds(pair, revised, before.comparison(pair).installed, today)
-    if db.set_marks(pair, marks) { holds_any = true }
-  }
-
-  holds_any
 }
 
 spec fn would_hold_any(db: State, rate: RateId, revised: History, today: Date) -> Bool {

@@ -1,6 +1,7 @@
 // What the server saves. rules.stet says how that may change.
 part casework
 part holds
+part marking
 part promises
 part rules
 part rules/cases, rules/corrected_day, rules/entries, rules/marks, rules/permissions, rules/values
