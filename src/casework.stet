@@ -319,6 +319,7 @@ pub fn State.marks_on_arrival(
 // `before` is the register from before that.
 pub fn State.move_checks(edit self, before: State, key: CaseKey, case: Case, day: DayNumber) {
   proved require day != key.1
+  proved require identical(self, State { ..before, cases: @cases, marks: @marks })
   claim identical(self, State { ..old self, checks: @checks })
   claim every row: CheckKey {
     is_used = before.installed.row((pair_of(row).rate, key.0)) is not none
@@ -337,6 +338,8 @@ pub fn State.move_checks(edit self, before: State, key: CaseKey, case: Case, day
       @check_of(rate, other, kept) == (old self).check_of(rate, other, kept)
     }
   }
+
+  claim if before.has_check_sources() { @has_check_sources() }
 
   // A batch's row that's left with no cases would still hold its day when it lapsed.
   ends_batch = @has_empty_batch(case.load, key.1)

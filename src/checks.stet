@@ -99,10 +99,8 @@ fn save_rest(
         and db.checks.row(key) == Check { outcome: :no_change, number: (old db).next_change() })
   }
 
-  // `State.rules` asks this of every change.
-  claim if succeeds and (old db).is_sound() and (old db).has_sound_checks() {
-    db.has_sound_checks()
-  }
+  // The store asks this of every change, and it's steadier to prove here.
+  claim if succeeds { state.checks_stay_sound(old db, db) }
 
   (keys, count) = rest_of(db, pair, first.day_number(), last.day_number(), seen)
   if count == 0 { fail nothing_left() }

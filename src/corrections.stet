@@ -94,15 +94,14 @@ fn save(
   claim if (old db).has_sound_checks() { holds_where_it_lapses((key.0, day, key.2), old db, db) }
   claim spares_other_cases(key, day, old db, db)
   claim spares_other_days(key.0, day, old db, db)
+  claim if (old db).is_sound() { is_checked_where_reviewed((key.0, day, key.2), db) }
+  claim state.stays_sound(old db, db)
+  claim state.keeps_promises_on_days(old db, db, tx)
+  claim state.checks_stay_sound(old db, db)
+  claim state.keeps_promises_on_checks(old db, db)
 
-  // `State.rules` asks these of a correction.
+  // `is_exact_correction` asks this, for the rule about a correction's entry.
   claim every pair in db.uses_in(key.0) { state.is_settled(pair, key, case, day, old db, db) }
-  claim if (old db).is_sound() { db.is_sound() }
-  claim if (old db).is_sound() { state.nothing_else_changes_a_standing(old db, db) }
-  claim if (old db).is_sound() and (old db).has_sound_checks() { db.has_sound_checks() }
-  claim if (old db).is_sound() and (old db).has_sound_checks() {
-    state.checks_stay_in_sight(old db, db)
-  }
 
   before = copy db
   _ = db.mark_days(:arrival(key, case, day))
@@ -152,6 +151,17 @@ spec fn holds_where_it_lapses(new_key: CaseKey, before: State, after: State) -> 
       has_lapsed =
         after.check_of(rate, new_key, moved) is some(check) and not check.stands(now, day)
       now.on(day).standing == if has_lapsed { :held(before.next_change()) } else { :unreviewed }
+    }
+  }
+}
+
+// In each rate where the new day is still reviewed, the case has come with a check that stands.
+spec fn is_checked_where_reviewed(new_key: CaseKey, after: State) -> Bool {
+  (calculator, day, _) = new_key
+  every rate: RateId {
+    now = after.comparison(Pair { rate, calculator })
+    if now.on(day).standing is :reviewed(_) and after.cases.row(new_key) is some(moved) {
+      after.is_checked(rate, new_key, moved, now)
     }
   }
 }

@@ -52,7 +52,7 @@ export mutation record(
 
   access.permit(tx.role, :edit_installed)
   unit.check_unchanged(access.rate(db, pair.rate).unit)
-  save(edit db, tx, pair, :add(installation.entry()), reason)
+  revise(edit db, tx, pair, :add(installation.entry()), reason)
 }
 
 export mutation correct(
@@ -79,7 +79,7 @@ export mutation correct(
   access.permit(tx.role, :edit_installed)
   was = revisions.entry_to_revise(access.comparison(db, pair).installed, was_from)
   installation = change.over(Installation(was))
-  save(edit db, tx, pair, revisions.correction(was, installation.entry()), reason)
+  revise(edit db, tx, pair, revisions.correction(was, installation.entry()), reason)
   installation
 }
 
@@ -100,7 +100,7 @@ export mutation withdraw(
   access.permit(tx.role, :edit_installed)
   was = revisions.entry_to_revise(access.comparison(db, pair).installed, seen.value.from)
   seen.check_unchanged(Installation(was))
-  save(edit db, tx, pair, :withdraw(was), reason)
+  revise(edit db, tx, pair, :withdraw(was), reason)
 }
 
 // All that it takes for an edit that has a reason to be accepted.
@@ -125,20 +125,9 @@ spec fn has_saved(db: State, before: State, pair: Pair, revision: Revision, reas
     and journal.has_recorded(db, before, :installed(pair), :installed(revision), reason)
 }
 
-fn save(edit db: State, tx: Tx, pair: Pair, revision: Revision, reason: Note?) {
-  // `State.rules` asks these of each edit, and they're quicker to prove just once.
-  spec was_sound = succeeds and (old db).is_sound()
-  claim if was_sound { db.is_sound() }
-  claim if was_sound { state.corrections_reopen_reviewed_days(old db, db) }
-  claim if was_sound {
-    state.only_a_review_closes_a_day(old db, db, false, office.today(tx.now).day_number())
-  }
-
-  spec had_sound_checks = was_sound and (old db).has_sound_checks()
-  claim if had_sound_checks { db.has_sound_checks() }
-  claim if had_sound_checks { state.changes_lapse_checks(old db, db) }
-  claim if had_sound_checks { state.checks_stay_in_sight(old db, db) }
-
+// The refusals are kept out of `save`, so that its proofs stay small. One that comes after it still
+// saves nothing, since a mutation that fails is undone.
+fn revise(edit db: State, tx: Tx, pair: Pair, revision: Revision, reason: Note?) {
   (before, today) = (access.comparison(db, pair), office.today(tx.now))
   if before.installed.clash_with(revision) is some(day) {
     fail calls.invalid(
@@ -154,15 +143,29 @@ fn save(edit db: State, tx: Tx, pair: Pair, revision: Revision, reason: Note?) {
     )
   }
 
+  holds_any = save(edit db, tx, pair, revision, reason else "")
+  if holds_any { revisions.require_reason_to_hold(reason) }
+}
+
+// Returns whether the edit holds any day.
+fn save(edit db: State, tx: Tx, pair: Pair, revision: Revision, reason: Str) -> Bool {
+  claim has_saved(db, old db, pair, revision, reason)
+  claim result == holds_days(old db, tx, pair, revision)
+  claim state.stays_sound(old db, db)
+  claim state.keeps_promises_on_days(old db, db, tx)
+  claim state.checks_stay_sound(old db, db)
+  claim state.keeps_promises_on_checks(old db, db)
+
+  before = db.comparison(pair)
   revised = before.installed.revised(revision, db.next_change())
-  marks = db.marks_with_holds(pair, before.official, revised, today)
+  marks = db.marks_with_holds(pair, before.official, revised, office.today(tx.now))
 
   // A hold replaces no review, so a reviewed day that this changes is still reopened.
   prove every day: Day {
     if before.marks.on(day) is not :unreviewed { marks.on(day) == before.marks.on(day) }
   }
 
-  if db.set_marks(pair, marks) { revisions.require_reason_to_hold(reason) }
+  holds_any = db.set_marks(pair, marks)
   db.installed.put(pair.ids(), revised)
   journal.record(
     edit db,
@@ -170,6 +173,9 @@ fn save(edit db: State, tx: Tx, pair: Pair, revision: Revision, reason: Note?) {
     :installed(revision),
     rate: pair.rate,
     calculator: pair.calculator,
-    note: reason else "",
+    note: reason,
   )
+
+  prove state.spares_reviewed_days(old db, db)
+  holds_any
 }

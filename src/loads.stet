@@ -26,10 +26,12 @@ export mutation add(edit db: State, edit tx: Tx, calculator: CalculatorId, file:
 }
 
 fn save(edit db: State, tx: Tx, calculator: CalculatorId, found: [NewCase], load: Load) {
-  // `State.rules` asks these of a load.
-  claim if (old db).is_sound() { db.is_sound() }
-  claim if (old db).is_sound() { state.nothing_else_changes_a_standing(old db, db) }
-  claim if (old db).is_sound() and (old db).has_sound_checks() { db.has_sound_checks() }
+  claim state.stays_sound(old db, db)
+  claim state.keeps_promises_on_days(old db, db, tx)
+  claim state.checks_stay_sound(old db, db)
+  claim state.keeps_promises_on_checks(old db, db)
+
+  // The rule `a_load_reopens_its_days` asks this.
   claim every pair in db.uses_in(calculator) { state.has_its_reopenings(pair, old db, db) }
 
   insert_cases(edit db, calculator, found)
@@ -44,6 +46,8 @@ fn save(edit db: State, tx: Tx, calculator: CalculatorId, found: [NewCase], load
         or (marks.on(day) == :reopened((old db).next_change()) and ids.1 == calculator)
     }
   }
+
+  prove state.spares_reviewed_days(old db, db)
 }
 
 pub fn new_cases(db: State, calculator: CalculatorId, file: Str, today: Date) -> List<NewCase> {

@@ -54,7 +54,7 @@ export mutation enter(
 
   access.permit(tx.role, :edit_official)
   unit.check_unchanged(access.rate(db, rate).unit)
-  save(edit db, tx, rate, :add(value.entry()), reason)
+  revise(edit db, tx, rate, :add(value.entry()), reason)
 }
 
 export mutation correct(
@@ -81,7 +81,7 @@ export mutation correct(
   access.permit(tx.role, :edit_official)
   was = revisions.entry_to_revise(access.official(db, rate), was_from)
   value = change.over(OfficialValue(was))
-  save(edit db, tx, rate, revisions.correction(was, value.entry()), reason)
+  revise(edit db, tx, rate, revisions.correction(was, value.entry()), reason)
   value
 }
 
@@ -100,7 +100,7 @@ export mutation withdraw(
   access.permit(tx.role, :edit_official)
   was = revisions.entry_to_revise(access.official(db, rate), seen.value.from)
   seen.check_unchanged(OfficialValue(was))
-  save(edit db, tx, rate, :withdraw(was), reason)
+  revise(edit db, tx, rate, :withdraw(was), reason)
 }
 
 // All that it takes for an edit that has a reason to be accepted.
@@ -113,7 +113,11 @@ spec fn may_save(db: State, tx: Tx, rate: RateId, revision: Revision) -> Bool {
 
 spec fn holds_days(db: State, tx: Tx, rate: RateId, revision: Revision) -> Bool {
   revised = db.official_of(rate).revised(revision, db.next_change())
-  would_hold_any(db, rate, revised, office.today(tx.now))
+  any pair: Pair, day: Day {
+    pair.rate == rate
+      and db.installed.row(pair.ids()) is not none
+      and db.would_hold(pair, revised, db.comparison(pair).installed, office.today(tx.now), day)
+  }
 }
 
 spec fn has_saved(db: State, before: State, rate: RateId, revision: Revision, reason: Str) -> Bool {
@@ -121,24 +125,10 @@ spec fn has_saved(db: State, before: State, rate: RateId, revision: Revision, re
     and journal.has_recorded(db, before, :official(rate), :official(revision), reason)
 }
 
-fn save(edit db: State, tx: Tx, rate: RateId, revision: Revision, reason: Note?) {
-  // `State.rules` asks these of each edit, and they're quicker to prove just once.
-  spec was_sound = succeeds and (old db).is_sound()
-  claim if was_sound { db.is_sound() }
-  claim if was_sound { state.corrections_reopen_reviewed_days(old db, db) }
-  claim if was_sound { state.nothing_else_changes_a_standing(old db, db) }
-  claim if was_sound {
-    state.only_a_review_closes_a_day(old db, db, true, office.today(tx.now).day_number())
-  }
-
-  spec had_sound_checks = was_sound and (old db).has_sound_checks()
-  claim if had_sound_checks { db.has_sound_checks() }
-  claim if had_sound_checks { state.changes_lapse_checks(old db, db) }
-  claim if had_sound_checks { state.lapses_keep_days_waiting(old db, db) }
-  claim if had_sound_checks { state.checks_stay_in_sight(old db, db) }
-  claim if succeeds {
-    every pair in db.uses_of(rate) { state.has_its_holds(pair, old db, db, office.today(tx.now)) }
-  }
+// The refusals are kept out of `save`, so that its proofs stay small. One that comes after it still
+// saves nothing, since a mutation that fails is undone.
+fn revise(edit db: State, tx: Tx, rate: RateId, revision: Revision, reason: Note?) {
+  proved require tx.role == Role.analyst.rank()
 
   (before, today) = (access.official(db, rate), office.today(tx.now))
   if before.clash_with(revision) is some(day) {
@@ -155,13 +145,35 @@ fn save(edit db: State, tx: Tx, rate: RateId, revision: Revision, reason: Note?)
     )
   }
 
-  revised = before.revised(revision, db.next_change())
-  if db.mark_days(:official_edit(rate, revised, today)) { revisions.require_reason_to_hold(reason) }
+  holds_any = save(edit db, tx, rate, revision, reason else "")
+  if holds_any { revisions.require_reason_to_hold(reason) }
+}
+
+// Returns whether the edit holds any day, in any calculator.
+fn save(edit db: State, tx: Tx, rate: RateId, revision: Revision, reason: Str) -> Bool {
+  proved require tx.role == Role.analyst.rank()
+  claim has_saved(db, old db, rate, revision, reason)
+  claim result == holds_days(old db, tx, rate, revision)
+  claim state.stays_sound(old db, db)
+  claim state.keeps_promises_on_days(old db, db, tx)
+  claim state.checks_stay_sound(old db, db)
+  claim state.keeps_promises_on_checks(old db, db)
+
+  // The rule `an_edit_holds_its_days` asks this.
+  claim every pair in db.uses_of(rate) {
+    state.has_its_holds(pair, old db, db, office.today(tx.now))
+  }
+
+  revised = db.official_of(rate).revised(revision, db.next_change())
+  holds_any = db.mark_days(:official_edit(rate, revised, office.today(tx.now)))
   db.official.put(rate, revised)
-  journal.record(edit db, tx, :official(revision), rate: rate, note: reason else "")
+  journal.record(edit db, tx, :official(revision), rate: rate, note: reason)
 
   prove every ids: (RateId, CalculatorId), day: Day {
-    if db.marks.row(ids) is some(marks) { marks.on(day) == db.mark_on(Pair.of(ids), day) }
+    if db.marks.row(ids) is some(marks) {
+      marks.on(day) == (old db).mark_on(Pair.of(ids), day)
+        or (marks.on(day) == :held((old db).next_change()) and ids.0 == rate)
+    }
   }
 
   prove every pair: Pair, day: Day {
@@ -172,14 +184,7 @@ fn save(edit db: State, tx: Tx, rate: RateId, revision: Revision, reason: Note?)
         and pair.rate == rate
         and now.official.value_on(day) != was.official.value_on(day))
   }
-}
 
-spec fn would_hold_any(db: State, rate: RateId, revised: History, today: Date) -> Bool {
-  any pair in db.uses_of(rate) { holds_in(db, pair, revised, today) }
-}
-
-spec fn holds_in(db: State, pair: Pair, revised: History, today: Date) -> Bool {
-  any day: Day {
-    db.would_hold(pair, revised, db.comparison(pair).installed, today, day)
-  }
+  prove state.spares_reviewed_days(old db, db)
+  holds_any
 }

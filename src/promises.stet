@@ -2,8 +2,39 @@
 // proved rests on these statements. None of them runs: `State.rules` has each one proved.
 part of state
 
+// The store asks these four of every change: the first two in `State.invariants`, and the others in
+// `State.rules`. They're too large to prove of a whole mutation that holds or reopens days, so each
+// of those writes in a `save` that claims all four. Keep the order of its claims, since each proof
+// uses the ones above it.
+
+pub spec fn stays_sound(before: State, after: State) -> Bool {
+  if before.is_sound() { after.is_sound() }
+}
+
+pub spec fn checks_stay_sound(before: State, after: State) -> Bool {
+  if before.is_sound() and before.has_sound_checks() { after.has_sound_checks() }
+}
+
+pub spec fn keeps_promises_on_days(before: State, after: State, tx: Tx) -> Bool {
+  today = office.today(tx.now)
+  if before.is_sound() {
+    corrections_reopen_reviewed_days(before, after)
+      and nothing_else_changes_a_standing(before, after)
+      and only_a_review_closes_a_day(before, after, is_analyst(tx), today.day_number())
+      and (is_analyst(tx) or waiting_days_keep_waiting(before, after, today))
+  }
+}
+
+pub spec fn keeps_promises_on_checks(before: State, after: State) -> Bool {
+  if before.is_sound() and before.has_sound_checks() {
+    changes_lapse_checks(before, after)
+      and lapses_keep_days_waiting(before, after)
+      and checks_stay_in_sight(before, after)
+  }
+}
+
 // A reviewed day whose official or installed value changes is reopened, by this very change.
-pub spec fn corrections_reopen_reviewed_days(before: State, after: State) -> Bool {
+spec fn corrections_reopen_reviewed_days(before: State, after: State) -> Bool {
   every pair: Pair, day: DayNumber {
     (was, now) = (before.comparison(pair).on(day), after.comparison(pair).on(day))
     if was.standing is :reviewed(_) and not now.has_values_of(was) {
@@ -14,7 +45,7 @@ pub spec fn corrections_reopen_reviewed_days(before: State, after: State) -> Boo
 
 // A day that keeps its values keeps its standing, unless this change reviews it, takes its review
 // back or puts a case on it.
-pub spec fn nothing_else_changes_a_standing(before: State, after: State) -> Bool {
+spec fn nothing_else_changes_a_standing(before: State, after: State) -> Bool {
   every pair: Pair, day: DayNumber {
     (was, now) = (before.comparison(pair).on(day), after.comparison(pair).on(day))
     if now.has_values_of(was) and now.standing != was.standing {
@@ -31,7 +62,7 @@ pub spec fn nothing_else_changes_a_standing(before: State, after: State) -> Bool
 // A day that isn't reviewed stays that way, even if an old value is put back, until an analyst
 // reviews it. It has to be over and waiting, and their review counts from that moment. Nothing else
 // ends a hold, or changes the edit that it names.
-pub spec fn only_a_review_closes_a_day(
+spec fn only_a_review_closes_a_day(
   before: State,
   after: State,
   is_analyst: Bool,
@@ -70,7 +101,7 @@ spec fn waiting_days_keep_waiting(before: State, after: State, today: Date) -> B
 
 // A check that this change leaves alone stands just if it did before, and its day keeps its values.
 // So putting an old value back doesn't revive one.
-pub spec fn changes_lapse_checks(before: State, after: State) -> Bool {
+spec fn changes_lapse_checks(before: State, after: State) -> Bool {
   every key: CheckKey {
     (pair, day) = (pair_of(key), day_of(key))
     (was, now) = (before.comparison(pair), after.comparison(pair))
@@ -81,7 +112,7 @@ pub spec fn changes_lapse_checks(before: State, after: State) -> Bool {
 }
 
 // Money may already have moved, so nobody's edit hides a day that has a check.
-pub spec fn lapses_keep_days_waiting(before: State, after: State) -> Bool {
+spec fn lapses_keep_days_waiting(before: State, after: State) -> Bool {
   every pair: Pair, day: DayNumber {
     (was, now) = (before.comparison(pair), after.comparison(pair))
     if before.has_check(pair, day) and not now.on(day).has_values_of(was.on(day)) {
@@ -92,7 +123,7 @@ pub spec fn lapses_keep_days_waiting(before: State, after: State) -> Bool {
 
 // People only see a check while its day is listed. So no change puts one on any other day, or takes
 // the day of one off the list, even if it has lapsed. An earlier release may have hidden some.
-pub spec fn checks_stay_in_sight(before: State, after: State) -> Bool {
+spec fn checks_stay_in_sight(before: State, after: State) -> Bool {
   every key: CheckKey {
     (pair, day) = (pair_of(key), day_of(key))
     was_hidden =
@@ -105,7 +136,7 @@ pub spec fn checks_stay_in_sight(before: State, after: State) -> Bool {
 
 // While a case stays on its day, it keeps its refund or its charge, standing or lapsed, unless this
 // change is a check of that one case for that rate.
-pub spec fn amounts_are_replaced_one_by_one(before: State, after: State) -> Bool {
+spec fn amounts_are_replaced_one_by_one(before: State, after: State) -> Bool {
   every rate: RateId, key: CaseKey {
     if before.cases.row(key) is some(was)
         and after.cases.row(key) is some(now)

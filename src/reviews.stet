@@ -118,6 +118,9 @@ export mutation mark(
     journal.has_recorded(db, old db, :marks(pair), :reviewed(first, last), note)
   }
 
+  // The store asks this of every change, and it's steadier to prove here.
+  claim if succeeds { state.checks_stay_sound(old db, db) }
+
   access.permit(tx.role, :review)
   (comparison, today) = (access.comparison(db, pair), office.today(tx.now))
   current = check_seen(comparison, seen, today)

@@ -61,29 +61,8 @@ pub State is saved_state.Stored {
 
     // promises.stet
     if not tx.skips_proof {
-      today = office.today(tx.now)
-      proved require if before.is_sound() { corrections_reopen_reviewed_days(before, after) }
-      proved require if before.is_sound() { nothing_else_changes_a_standing(before, after) }
-      proved require if before.is_sound() {
-        only_a_review_closes_a_day(before, after, is_analyst(tx), today.day_number())
-      }
-
-      proved require if before.is_sound() and not is_analyst(tx) {
-        waiting_days_keep_waiting(before, after, today)
-      }
-
-      proved require if before.is_sound() and before.has_sound_checks() {
-        changes_lapse_checks(before, after)
-      }
-
-      proved require if before.is_sound() and before.has_sound_checks() {
-        lapses_keep_days_waiting(before, after)
-      }
-
-      proved require if before.is_sound() and before.has_sound_checks() {
-        checks_stay_in_sight(before, after)
-      }
-
+      proved require keeps_promises_on_days(before, after, tx)
+      proved require keeps_promises_on_checks(before, after)
       proved require amounts_are_replaced_one_by_one(before, after)
       proved require cases_leave_values_alone(before, after)
     }

@@ -116,6 +116,17 @@ spec fn State.backs_its_reviews(self) -> Bool {
   }
 }
 
+// A step toward that after an edit. A day that's still reviewed has kept its values, so its checks
+// still stand.
+pub spec fn spares_reviewed_days(before: State, after: State) -> Bool {
+  every pair: Pair, day: DayNumber {
+    (was, now) = (before.comparison(pair), after.comparison(pair))
+    if before.is_sound() and now.on(day).standing is :reviewed(_) {
+      was.on(day).standing is :reviewed(_) and now.last_change_on(day) == was.last_change_on(day)
+    }
+  }
+}
+
 // ## The same tests, as a start runs them
 
 fn State.passes_audit(self) -> Bool {
