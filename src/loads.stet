@@ -48,6 +48,11 @@ fn save(edit db: State, tx: Tx, calculator: CalculatorId, found: [NewCase], load
   }
 
   prove state.spares_reviewed_days(old db, db)
+  prove every rate: RateId, key: CaseKey {
+    if db.comparison(Pair { rate, calculator: key.0 }).on(key.1).standing is :reviewed(_) {
+      identical(db.cases.row(key), (old db).cases.row(key)) or not (old db).is_sound()
+    }
+  }
 }
 
 pub fn new_cases(db: State, calculator: CalculatorId, file: Str, today: Date) -> List<NewCase> {
