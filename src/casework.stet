@@ -245,7 +245,7 @@ pub fn State.count_cases(
 ) -> Counts {
   Pair { rate, calculator } = pair
   var counts = Counts { tally: Tally { cases: @cases_on(calculator, first, last).count() } }
-  var checked_batches = Set<Batch>(), own_rows = List<(Batch, FolioKey)>()
+  var checked_batches = List<Batch>(), own_rows = List<(Batch, FolioKey)>()
   for row in @checks.all().from((rate, calculator, first)).through((rate, calculator, last)) {
     ((_, _, day, load, folio_key), check) = (row.key(), row.value())
     reached = progress(check, comparison, day)
@@ -253,7 +253,7 @@ pub fn State.count_cases(
       counts.add_case(check, reached)
       own_rows.push(((load, day), folio))
     } else if reached is :checked {
-      checked_batches.add((load, day))
+      checked_batches.push((load, day))
     }
   }
 
@@ -265,15 +265,21 @@ pub fn State.count_cases(
 fn State.count_going_by(
   self,
   calculator: CalculatorId,
-  batches: Set<Batch>,
+  batches: [Batch],
   own_rows: [(Batch, FolioKey)],
 ) -> Int {
-  var in_batches = 0
-  for batch in batches { in_batches += @cases.count_by(it => it.batch, batch) }
+  if batches.is_empty() { return 0 }
 
-  in_batches - own_rows.count((((load, day), folio)) => {
-    batches.has((load, day)) and @cases.get((calculator, day, folio))?.corrected is none
-  })
+  own_folios = own_rows.group_by(it => it.0)
+  var count = 0
+  for (load, day) in batches {
+    count += @cases.count_by(it => it.batch, (load, day))
+    for (_, folio) in own_folios.get((load, day)) else continue {
+      if @cases.get((calculator, day, folio))?.corrected is none { count -= 1 }
+    }
+  }
+
+  count
 }
 
 // ## Correcting a case's day
