@@ -36,7 +36,7 @@ In this example, IVA rose to 16% on 1 February 2025, but that was announced late
 src/readme.tests follows those six steps through the screens.
 
 ## What's proved and what's tested
-`stet prove` takes about four minutes on eight cores the first time, and seconds if little has changed. `stet test` takes two to five minutes. `stet test --thorough --scripts` searches much further and runs the built server too, which takes 15 to 25 minutes. They need Node 22.15 or later, Chromium and Python 3.
+`stet prove` takes three or four minutes on eight cores the first time, and seconds if little has changed. `stet test` takes two to five minutes. `stet test --thorough --scripts` searches much further and runs the built server too, which takes 15 to 25 minutes. They need Node 22.15 or later, Chromium and Python 3.
 
 These are proved of every change, even a kind that's added later (src/promises.stet, soundness.stet and rules/):
 - A reviewed day reopens when either of its values changes, when a load adds a case to it, or when a case is corrected to it and arrives unchecked. Nothing else reopens it, apart from taking its review back.
